@@ -1,0 +1,26 @@
+// Who may do what.
+import error
+import server/http { SignedIn }
+
+// `rank` is the number that the server library knows a role by.
+pub table Role | rank: Int {
+  farmer       | 1
+  gatekeeper   | 2
+  manager      | 3
+}
+
+// The manager signs in with a token from the settings, and has no row among the people.
+pub const manager_id = "manager"
+
+pub type Action = manage
+
+table may(role: Role, action: Action) -> Bool {
+  :manager | :manage => true
+  _        | _       => false
+}
+
+pub fn permit(caller: SignedIn<Text>, action: Action) {
+  if not Role.all.any(role => role.rank == caller.role and may(role, action)) {
+    fail error.forbidden("Your role can't do that.", code: "not_allowed")
+  }
+}

@@ -1,0 +1,50 @@
+// A service where rice farmers book and trade turns at canal gates. NOTES.md lists what must always
+// hold, and README.md says how each of those rules is checked.
+
+import cores
+import keys { Keys }
+import settings
+import system
+import server/config
+import server/http
+import server/saved_state
+import ./people
+import ./state { database }
+
+fn add_routes(edit router: http.Router<Text>) {
+  people.add_routes(edit router)
+  router.health("/healthz", () => true)
+}
+
+fn manager_token() -> keys.Key {
+  token = Keys.get("MANAGER_TOKEN") else fail settings.invalid("MANAGER_TOKEN", "is required")
+  if not keys.has_min_size(token, 16) {
+    fail settings.invalid("MANAGER_TOKEN", "needs at least 16 bytes")
+  }
+
+  token
+}
+
+fn main() {
+  system.private_file_modes()  // so that this machine's other users can't read what it saves
+  host = settings.host("HOST") else "127.0.0.1"
+  port = settings.port("PORT") else 8080
+  token = manager_token()
+  http_config = http.Config { max_body: 65_536, logged_params: ["id"] }
+
+  // Check the settings first, since opening the data may upgrade it, and that can't be undone.
+  http_config.validate(host)
+  with saved_state.Store = database.open() {
+    cores.each(config.core_count(port), _ => {
+      http.serve(
+        host,
+        port,
+        http_config,
+        request => people.sign_in(token, request),
+        http.coded_errors,
+        add_routes,
+        store: database.upkeep(),
+      )
+    })
+  }
+}

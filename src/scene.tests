@@ -1,0 +1,22 @@
+// What the scenes share. A scene runs the real server on a simulated network, disk and clock.
+import json
+import server/scenarios { Reply, TestClient, as_user }
+import ./main
+
+const manager_token = "the-managers-token-for-tests"
+
+pub fn with_server(scene: fn()) {
+  scenarios.run(main.main, settings: ["MANAGER_TOKEN={manager_token}"], scene)
+}
+
+pub fn manager() -> TestClient {
+  as_user("manager").with_header("authorization", "Bearer {manager_token}")
+}
+
+pub fn add_person(name: Str, role: Str) -> TestClient {
+  body = json.object().put("name", name).put("role", role).finish()
+  as_user(name).with_login(manager().post("/people", body))
+}
+
+// A refusal's status and code, as in "409 name_taken".
+pub fn refusal(reply: Reply) -> Text { "{reply.status()} {reply.text_at("error")}" }

@@ -1,0 +1,41 @@
+// The stored data, and the rules that every change to it has to follow.
+import error
+import server/saved_state { Tx }
+import server/store
+import ./access { Role }
+
+// Someone whose token has been revoked has no hash, and keeps their name and their history.
+pub data Person { role: Role, token_hash: Text? }
+
+pub data PersonIndexes { token: store.Index<Text> }
+
+pub PersonIndexes is store.Indexes<Text, Person> {
+  fn add_keys(edit self, _name: Text, person: Person) {
+    if person.token_hash is some(hash) { @token.add_unique(hash) }
+  }
+}
+
+pub type State {
+  pub people: store.Table<Text, Person, store.InMemory, PersonIndexes> = store.Table(),
+}
+
+pub State is store.Tables
+
+pub const database = saved_state.Database<State>.new()
+
+pub State is saved_state.Stored {
+  // A token may be revoked while a request that used it is still waiting for its turn.
+  fn check_caller(self, user: saved_state.AppUser, _now: Moment) {
+    hash = user.key_hash else return
+    if @people.get(user.id)?.token_hash != hash { fail error.new(401, code: "token_revoked") }
+  }
+
+  fn rules(before: State, after: State, edit tx: Tx) {
+    // A new table won't compile until it's listed here.
+    State { people } = after
+    is_manager = tx.role == Role.manager.rank
+
+    people_managed = people.all_changes(before.people, (_, _, _) => is_manager)
+    tx.guard_rule("only the manager changes people", people_managed)
+  }
+}
