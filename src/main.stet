@@ -10,9 +10,11 @@ import server/http
 import server/saved_state
 import ./people
 import ./state { database }
+import ./waterworks
 
 fn add_routes(edit router: http.Router<Text>) {
   people.add_routes(edit router)
+  waterworks.add_routes(edit router)
   router.health("/healthz", () => true)
 }
 

@@ -20,3 +20,17 @@ pub fn add_person(name: Str, role: Str) -> TestClient {
 
 // A refusal's status and code, as in "409 name_taken".
 pub fn refusal(reply: Reply) -> Text { "{reply.status()} {reply.text_at("error")}" }
+
+// With a supply of 100, 90 reaches the end of main, and its branches get 36 and 22.5.
+pub const small_canal = """
+  \{"stretches": [
+    \{"name": "main", "loss": 0.1, "minimum_flow": 10},
+    \{"name": "east", "parent": "main", "loss": 0.2, "minimum_flow": 5},
+    \{"name": "west", "parent": "main", "loss": 0.5, "minimum_flow": 2}
+  ], "gates": [
+    \{"name": "top", "stretch": "main", "draw": 40},
+    \{"name": "east-1", "stretch": "east", "draw": 20},
+    \{"name": "east-2", "stretch": "east", "draw": 10},
+    \{"name": "west-1", "stretch": "west", "draw": 10}
+  ]}
+  """

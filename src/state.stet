@@ -3,6 +3,7 @@ import error
 import server/saved_state { Tx }
 import server/store
 import ./access { Role }
+import ./canal { Canal }
 
 // Someone whose token has been revoked has no hash, and keeps their name and their history.
 pub data Person { role: Role, token_hash: Text? }
@@ -17,11 +18,17 @@ pub PersonIndexes is store.Indexes<Text, Person> {
 
 pub type State {
   pub people: store.Table<Text, Person, store.InMemory, PersonIndexes> = store.Table(),
+  // This has one row. As a plain field, the canal would be copied by every change.
+  canals: store.Table<Int, Canal> = store.Table(),
 }
 
 pub State is store.Tables
 
 pub const database = saved_state.Database<State>.new()
+
+pub fn State.canal(self) -> Canal { @canals.get(0) else Canal {} }
+
+pub fn State.set_canal(edit self, take network: Canal) { @canals.put(0, network) }
 
 pub State is saved_state.Stored {
   // A token may be revoked while a request that used it is still waiting for its turn.
@@ -32,10 +39,13 @@ pub State is saved_state.Stored {
 
   fn rules(before: State, after: State, edit tx: Tx) {
     // A new table won't compile until it's listed here.
-    State { people } = after
+    State { people, canals } = after
     is_manager = tx.role == Role.manager.rank
 
     people_managed = people.all_changes(before.people, (_, _, _) => is_manager)
     tx.guard_rule("only the manager changes people", people_managed)
+
+    water_managed = canals.all_changes(before.canals, (_, _, _) => is_manager)
+    tx.guard_rule("only the manager changes the canal", water_managed)
   }
 }

@@ -6,3 +6,11 @@ const name_characters = ascii_set("abcdefghijklmnopqrstuvwxyz0123456789-_")
 pub type Name = Text
   where 1 <= it.size <= 64 and it.bytes.all(byte => name_characters.has(byte)),
     "must be 1 to 64 of a-z, 0-9, - and _"
+
+// Litres a second, to the nearest millilitre. `units` counts millilitres a second.
+pub type Litres = Decimal(3)
+pub type Flow = Litres where 0 <= it <= 10_000_000
+
+// A part of the whole, which has `whole` units.
+pub type Fraction = Decimal(4)
+pub const whole = 10_000

@@ -1,0 +1,78 @@
+// The canal network, and the water that flows through it.
+//
+// The supply enters at the head. Along a stretch it first loses a fraction, and then the stretch's
+// open gates draw from it. What's left is the stretch's flow, which divides among its branches by
+// their shares.
+import ./units { Flow, Fraction, Name, whole }
+
+pub type Loss = Fraction where 0 <= it < 1
+pub type Share = Int where 1 <= it <= 1_000
+pub type Draw = Flow where it > 0
+
+pub const max_stretches = 500
+pub const max_gates = 2_000
+
+// `parent` is the position of the stretch that feeds this one, or none if the head does.
+pub data Stretch { name: Name, parent: Size?, share: Share, loss: Loss, minimum: Flow }
+
+pub data Gate { name: Name, stretch: Size, draw: Draw }
+
+// A parent comes before its branches, so the network has no loops.
+pub data Canal { stretches: List<Stretch> = [], gates: List<Gate> = [] }
+  where stretches.size <= max_stretches and gates.size <= max_gates,
+    every at, stretch in stretches {
+      if stretch.parent is some(parent) { parent < at }
+    },
+    every gate in gates { gate.stretch < stretches.size }
+
+pub fn Canal.find_gate(self, name: Str) -> Size? { @gates.find_where(gate => gate.name == name) }
+
+// The head is fork 0, and the end of each stretch is the fork after that stretch's position.
+fn Stretch.fork(self) -> Int {
+  if @parent is some(parent) { parent + 1 } else { 0 }
+}
+
+// The sum of the branches' shares at each fork.
+fn Canal.fork_shares(self) -> List<Int> {
+  var shares = List.filled(@stretches.size + 1, 0)
+  for stretch in @stretches { shares[stretch.fork()] += stretch.share }
+  shares
+}
+
+// What the open gates draw from each stretch.
+fn Canal.draws(self, is_open: [Bool]) -> List<Int> {
+  require is_open.size == @gates.size
+
+  var draws = List.filled(@stretches.size, 0)
+  for at, gate in @gates {
+    if is_open[at] { draws[gate.stretch] += gate.draw.units }
+  }
+
+  draws
+}
+
+// Each stretch's flow in millilitres a second, rounded down. It's negative where the open gates ask
+// for more than arrives, and then nothing goes on to the branches.
+pub fn Canal.flows(self, supply: Flow, is_open: [Bool]) -> List<Int> {
+  require is_open.size == @gates.size
+
+  (shares, draws) = (@fork_shares(), @draws(is_open))
+  var flows = List<Int>()
+  for at, stretch in @stretches {
+    above = if stretch.parent is some(parent) { max(flows[parent], 0) } else { supply.units }
+    kept = stretch.share * (whole - stretch.loss.units)
+    flows.push(above * kept / (shares[stretch.fork()] * whole) - draws[at])
+  }
+
+  flows
+}
+
+// Marks the stretches whose flows depend on `top`: itself, its branches, theirs, and so on.
+pub fn Canal.downstream_of(self, top: Size) -> List<Bool> {
+  var marks = List<Bool>()
+  for at, stretch in @stretches {
+    marks.push(at == top or (stretch.parent is some(parent) and marks[parent]))
+  }
+
+  marks
+}
