@@ -27,6 +27,43 @@ pub data Canal { stretches: List<Stretch> = [], gates: List<Gate> = [] }
 
 pub fn Canal.find_gate(self, name: Str) -> Size? { @gates.find_where(gate => gate.name == name) }
 
+// The sum of the shares of the stretches that `parent` feeds.
+spec fn Canal.shares_below(self, parent: Size?) -> Int {
+  @stretches.sum(stretch => if stretch.parent == parent { stretch.share } else { 0 })
+}
+
+spec fn Canal.drawn(self, is_open: [Bool], at: Int) -> Int {
+  require is_open.size == @gates.size
+
+  range_list(0, @gates.size).sum(gate => {
+    if is_open[gate] and @gates[gate].stretch == at { @gates[gate].draw.units } else { 0 }
+  })
+}
+
+// What a stretch's flow is. The claims about bookings and flags are stated in terms of this.
+pub spec fn Canal.flow(self, supply: Flow, is_open: [Bool], at: Int) -> Int {
+  require is_open.size == @gates.size and 0 <= at < @stretches.size
+  decreases at
+
+  stretch = @stretches[at]
+  above = if stretch.parent is some(parent) {
+    max(@flow(supply, is_open, parent), 0)
+  } else {
+    supply.units
+  }
+
+  divisor = max(@shares_below(stretch.parent), 1) * whole
+  above * (stretch.share * (whole - stretch.loss.units)) / divisor - @drawn(is_open, at)
+}
+
+// Whether the water in the stretch `at` has come through `top`, which may be the same stretch.
+pub spec fn Canal.feeds(self, top: Int, at: Int) -> Bool {
+  require 0 <= at < @stretches.size
+  decreases at
+
+  at == top or (@stretches[at].parent is some(parent) and @feeds(top, parent))
+}
+
 // The head is fork 0, and the end of each stretch is the fork after that stretch's position.
 fn Stretch.fork(self) -> Int {
   if @parent is some(parent) { parent + 1 } else { 0 }
@@ -34,6 +71,9 @@ fn Stretch.fork(self) -> Int {
 
 // The sum of the branches' shares at each fork.
 fn Canal.fork_shares(self) -> List<Int> {
+  claim result.size == @stretches.size + 1
+  claim every stretch in @stretches { result[stretch.fork()] == @shares_below(stretch.parent) }
+
   var shares = List.filled(@stretches.size + 1, 0)
   for stretch in @stretches { shares[stretch.fork()] += stretch.share }
   shares
@@ -42,6 +82,8 @@ fn Canal.fork_shares(self) -> List<Int> {
 // What the open gates draw from each stretch.
 fn Canal.draws(self, is_open: [Bool]) -> List<Int> {
   require is_open.size == @gates.size
+  claim result.size == @stretches.size
+  claim every at in 0..result.size { result[at] == @drawn(is_open, at) }
 
   var draws = List.filled(@stretches.size, 0)
   for at, gate in @gates {
@@ -55,6 +97,8 @@ fn Canal.draws(self, is_open: [Bool]) -> List<Int> {
 // for more than arrives, and then nothing goes on to the branches.
 pub fn Canal.flows(self, supply: Flow, is_open: [Bool]) -> List<Int> {
   require is_open.size == @gates.size
+  claim result.size == @stretches.size
+  claim every at in 0..result.size { result[at] == @flow(supply, is_open, at) }
 
   (shares, draws) = (@fork_shares(), @draws(is_open))
   var flows = List<Int>()
@@ -69,6 +113,9 @@ pub fn Canal.flows(self, supply: Flow, is_open: [Bool]) -> List<Int> {
 
 // Marks the stretches whose flows depend on `top`: itself, its branches, theirs, and so on.
 pub fn Canal.downstream_of(self, top: Size) -> List<Bool> {
+  claim result.size == @stretches.size
+  claim every at in 0..result.size { result[at] == @feeds(top, at) }
+
   var marks = List<Bool>()
   for at, stretch in @stretches {
     marks.push(at == top or (stretch.parent is some(parent) and marks[parent]))
