@@ -64,6 +64,29 @@ pub spec fn Canal.feeds(self, top: Int, at: Int) -> Bool {
   at == top or (@stretches[at].parent is some(parent) and @feeds(top, parent))
 }
 
+// Opening or closing a gate changes no flow but those downstream of it.
+pub proof fn gate_only_affects_downstream(
+  network: Canal,
+  supply: Flow,
+  before: [Bool],
+  after: [Bool],
+  gate: Int,
+  at: Int,
+) {
+  require before.size == network.gates.size and after.size == network.gates.size
+  require 0 <= gate < network.gates.size and 0 <= at < network.stretches.size
+  require every other in 0..before.size { other == gate or before[other] == after[other] }
+  require not network.feeds(network.gates[gate].stretch, at)
+  decreases at
+  claim network.flow(supply, after, at) == network.flow(supply, before, at)
+
+  prove network.drawn(after, at) == network.drawn(before, at)
+
+  if network.stretches[at].parent is some(parent) {
+    gate_only_affects_downstream(network, supply, before, after, gate, parent)
+  }
+}
+
 // The head is fork 0, and the end of each stretch is the fork after that stretch's position.
 fn Stretch.fork(self) -> Int {
   if @parent is some(parent) { parent + 1 } else { 0 }

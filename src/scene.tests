@@ -34,3 +34,11 @@ pub const small_canal = """
     \{"name": "west-1", "stretch": "west", "draw": 10}
   ]}
   """
+
+// A time of day, such as "10:30", on the day that a scene starts. That's just after 09:00.
+pub fn today(clock: Str) -> Text { "2027-03-01T{clock}:00.000Z" }
+
+pub fn enter_supply(from: Str, until: Str, flow: Int) -> Reply {
+  body = json.object().put("from", today(from)).put("until", today(until)).put("flow", flow)
+  manager().post("/supply", body.finish())
+}

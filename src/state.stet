@@ -4,6 +4,7 @@ import server/saved_state { Tx }
 import server/store
 import ./access { Role }
 import ./canal { Canal }
+import ./supply { Supply }
 
 // Someone whose token has been revoked has no hash, and keeps their name and their history.
 pub data Person { role: Role, token_hash: Text? }
@@ -20,6 +21,7 @@ pub type State {
   pub people: store.Table<Text, Person, store.InMemory, PersonIndexes> = store.Table(),
   // This has one row. As a plain field, the canal would be copied by every change.
   canals: store.Table<Int, Canal> = store.Table(),
+  pub supply: Supply = Supply.new(),
 }
 
 pub State is store.Tables
@@ -39,13 +41,14 @@ pub State is saved_state.Stored {
 
   fn rules(before: State, after: State, edit tx: Tx) {
     // A new table won't compile until it's listed here.
-    State { people, canals } = after
+    State { people, canals, supply } = after
     is_manager = tx.role == Role.manager.rank
 
     people_managed = people.all_changes(before.people, (_, _, _) => is_manager)
     tx.guard_rule("only the manager changes people", people_managed)
 
     water_managed = canals.all_changes(before.canals, (_, _, _) => is_manager)
-    tx.guard_rule("only the manager changes the canal", water_managed)
+      and (is_manager or supply.is_unchanged(before.supply))
+    tx.guard_rule("only the manager changes the canal and the supply", water_managed)
   }
 }

@@ -1,5 +1,5 @@
 import server/scenarios
-import ./scene { add_person, manager, refusal, small_canal, with_server }
+import ./scene { add_person, manager, refusal, enter_supply, small_canal, today, with_server }
 
 with scenarios
 
@@ -30,5 +30,19 @@ test "a canal that makes no sense is refused, with the field that's wrong" {
       reply = manager().put("/canal", small_canal.replace(good, bad))
       expect reply.status() == 400 and reply.text_at("field") == field
     }
+  })
+}
+
+test "a new supply replaces the old one for its own time only" {
+  with_server(() => {
+    expect enter_supply("06:00", "20:00", 100).status() == 204
+    expect enter_supply("12:00", "13:00", 40).status() == 204
+    expect refusal(enter_supply("13:00", "13:00", 40)) == "400 bad_times"
+
+    first = manager().get("/supply?limit=2")
+    expect first.text_at("items.0.until") == today("12:00")
+    expect first.json_at("items.1.flow") == "40.000"
+    expect manager().get("/supply?cursor={first.text_at("next")}").json_at("items")
+      == "[\{\"from\":\"{today("13:00")}\",\"until\":\"{today("20:00")}\",\"flow\":100.000}]"
   })
 }

@@ -1,0 +1,231 @@
+// Which gates are open when, and whether the canal's minimum flows are kept meanwhile.
+import ./canal { Canal }
+import ./span { Span }
+import ./supply { Period }
+import ./units { Flow }
+
+// `gate` is a position in the canal's gates. Where a gate's openings overlap, it still draws once.
+pub data Opening { gate: Size, span: Span }
+
+pub data Schedule { supply: List<Period>, openings: List<Opening> }
+
+// `flow` is in millilitres a second, and is negative if the gates ask for more than arrives.
+pub data Shortage { stretch: Size, at: Moment, flow: Int }
+
+pub fn Schedule.supply_at(self, moment: Moment) -> Flow {
+  @supply.first_where(period => period.span.covers(moment))?.flow else 0
+}
+
+spec fn Schedule.open_gates(self, network: Canal, moment: Moment) -> [Bool] {
+  claim result.size == network.gates.size
+
+  range_list(0, network.gates.size).map(gate => {
+    @openings.any(
+      opening => opening.gate == gate and opening.span.from <= moment < opening.span.until
+    )
+  })
+}
+
+pub spec fn Schedule.flow(self, network: Canal, stretch: Int, moment: Moment) -> Int {
+  require 0 <= stretch < network.stretches.size
+
+  network.flow(@supply_at(moment), @open_gates(network, moment), stretch)
+}
+
+pub spec fn Schedule.is_short(self, network: Canal, stretch: Int, moment: Moment) -> Bool {
+  require 0 <= stretch < network.stretches.size
+
+  @flow(network, stretch, moment) < network.stretches[stretch].minimum.units
+}
+
+pub fn Schedule.flows_at(self, network: Canal, moment: Moment) -> List<Int> {
+  claim result.size == network.stretches.size
+  claim every stretch in 0..result.size { result[stretch] == @flow(network, stretch, moment) }
+
+  var is_open = List.filled(network.gates.size, false)
+  for opening in @openings {
+    if opening.span.covers(moment) { is_open[opening.gate] = true }
+  }
+
+  prove is_open == @open_gates(network, moment)
+  network.flows(@supply_at(moment), is_open)
+}
+
+// The earlier of `limit` and the span's first start or end after `moment`.
+fn next_edge(span: Span, moment: Moment, limit: Moment) -> Moment {
+  if span.from > moment {
+    min(span.from, limit)
+  } else if span.until > moment {
+    min(span.until, limit)
+  } else {
+    limit
+  }
+}
+
+spec fn is_steady(span: Span, from: Moment, until: Moment) -> Bool {
+  not from < span.from < until and (span.until <= span.from or not from < span.until < until)
+}
+
+// The first time after `moment` that a gate moves or the supply changes, or else `limit`. No flow
+// changes before then, which is why a check of a few moments covers them all.
+fn Schedule.next_change(self, moment: Moment, limit: Moment) -> Moment {
+  require moment < limit
+  claim moment < result <= limit
+  claim every period in @supply { is_steady(period.span, moment, result) }
+  claim every opening in @openings { is_steady(opening.span, moment, result) }
+
+  var next = limit
+  for period in @supply { next = next_edge(period.span, moment, next) }
+  for opening in @openings { next = next_edge(opening.span, moment, next) }
+  next
+}
+
+proof fn flows_hold_steady(
+  plan: Schedule,
+  network: Canal,
+  from: Moment,
+  until: Moment,
+  moment: Moment,
+) {
+  require from <= moment < until
+  require every period in plan.supply { is_steady(period.span, from, until) }
+  require every opening in plan.openings { is_steady(opening.span, from, until) }
+  claim every stretch in 0..network.stretches.size {
+    plan.flow(network, stretch, moment) == plan.flow(network, stretch, from)
+  }
+
+  prove plan.supply_at(moment) == plan.supply_at(from)
+  prove plan.open_gates(network, moment) == plan.open_gates(network, from)
+}
+
+// The first moment of `span` at which a watched stretch is below its minimum.
+pub fn Schedule.first_shortage(self, network: Canal, is_watched: [Bool], span: Span) -> Shortage? {
+  require is_watched.size == network.stretches.size
+  claim if result is some(found) {
+    found.stretch < is_watched.size
+      and is_watched[found.stretch]
+      and span.covers(found.at)
+      and @is_short(network, found.stretch, found.at)
+      and found.flow == @flow(network, found.stretch, found.at)
+  }
+
+  claim every moment: Moment {
+    every stretch in 0..is_watched.size {
+      if span.covers(moment) and is_watched[stretch] and @is_short(network, stretch, moment) {
+        result is some(found) and found.at <= moment
+      }
+    }
+  }
+
+  var at = span.from
+  while at < span.until {
+    invariant span.from <= at
+    invariant every moment: Moment {
+      every stretch in 0..is_watched.size {
+        if span.from <= moment < at and is_watched[stretch] {
+          not @is_short(network, stretch, moment)
+        }
+      }
+    }
+
+    for stretch, flow in @flows_at(network, at) {
+      if is_watched[stretch] and flow < network.stretches[stretch].minimum.units {
+        return Shortage { stretch, at, flow }
+      }
+    }
+
+    next = @next_change(at, span.until)
+    prove every moment: Moment {
+      if at <= moment < next {
+        every stretch in 0..is_watched.size {
+          @flow(network, stretch, moment) == @flow(network, stretch, at)
+        }
+      }
+    } by {
+      if at <= moment < next { flows_hold_steady(self, network, at, next, moment) }
+    }
+
+    at = next
+  }
+
+  none
+}
+
+proof fn opening_only_affects_downstream(
+  before: Schedule,
+  after: Schedule,
+  network: Canal,
+  opening: Opening,
+  stretch: Int,
+  moment: Moment,
+) {
+  require opening.gate < network.gates.size and 0 <= stretch < network.stretches.size
+  require after.supply == before.supply and after.openings == before.openings + [opening]
+  claim if not (opening.span.covers(moment)
+      and network.feeds(network.gates[opening.gate].stretch, stretch)) {
+    after.flow(network, stretch, moment) == before.flow(network, stretch, moment)
+  }
+
+  (was_open, is_open) = (before.open_gates(network, moment), after.open_gates(network, moment))
+  if not opening.span.covers(moment) {
+    prove was_open == is_open
+  } else if not network.feeds(network.gates[opening.gate].stretch, stretch) {
+    canal.gate_only_affects_downstream(
+      network,
+      before.supply_at(moment),
+      was_open,
+      is_open,
+      opening.gate,
+      stretch,
+    )
+  }
+}
+
+// Adds an opening, unless a flow at or below its gate would then be under its minimum while the
+// gate is open. In that case this changes nothing, and returns the first such shortage.
+pub fn Schedule.admit(edit self, network: Canal, opening: Opening) -> Shortage? {
+  require opening.gate < network.gates.size
+  spec wanted = Schedule { supply: old @supply, openings: old @openings + [opening] }
+  spec top = network.gates[opening.gate].stretch
+  claim self == if result is none { wanted } else { old self }
+  claim if result is some(found) {
+    found.stretch < network.stretches.size
+      and network.feeds(top, found.stretch)
+      and opening.span.covers(found.at)
+      and wanted.is_short(network, found.stretch, found.at)
+      and found.flow == wanted.flow(network, found.stretch, found.at)
+  }
+
+  claim every moment: Moment {
+    every stretch in 0..network.stretches.size {
+      if opening.span.covers(moment)
+          and network.feeds(top, stretch)
+          and wanted.is_short(network, stretch, moment) {
+        result is some(found) and found.at <= moment
+      }
+    }
+  }
+
+  // The harm: nobody is left short who wasn't before, on any branch and at any time.
+  claim every moment: Moment {
+    every stretch in 0..network.stretches.size {
+      if @is_short(network, stretch, moment) { (old self).is_short(network, stretch, moment) }
+    }
+  }
+
+  @openings.push(opening)
+  prove every moment: Moment {
+    every stretch in 0..network.stretches.size {
+      if not (opening.span.covers(moment) and network.feeds(top, stretch)) {
+        @flow(network, stretch, moment) == (old self).flow(network, stretch, moment)
+      }
+    }
+  } by {
+    opening_only_affects_downstream(old self, self, network, opening, stretch, moment)
+  }
+
+  downstream = network.downstream_of(network.gates[opening.gate].stretch)
+  shortage = @first_shortage(network, downstream, opening.span)
+  if shortage is not none { _ = @openings.pop() }
+  shortage
+}

@@ -1,0 +1,20 @@
+// A stretch of time. It includes `from` and not `until`, so one turn can start as another ends.
+// It's empty unless `from` is before `until`.
+pub data Span { from: Moment, until: Moment }
+
+pub fn Span.covers(self, moment: Moment) -> Bool { @from <= moment < @until }
+
+pub fn Span.is_empty(self) -> Bool { @until <= @from }
+
+pub fn Span.intersection(self, other: Span) -> Span {
+  Span { from: max(@from, other.from), until: min(@until, other.until) }
+}
+
+pub fn Span.overlaps(self, other: Span) -> Bool { not @intersection(other).is_empty() }
+
+// The parts of this span that are before `other` and after it, leaving out any that's empty.
+pub fn Span.outside(self, other: Span) -> List<Span> {
+  earlier = Span { from: @from, until: min(@until, other.from) }
+  later = Span { from: max(@from, other.until), until: @until }
+  [earlier, later].filter(piece => not piece.is_empty())
+}
