@@ -24,3 +24,6 @@ pub fn permit(caller: SignedIn<Text>, action: Action) {
     fail error.forbidden("Your role can't do that.", code: "not_allowed")
   }
 }
+
+// Everyone else sees only their own balances and trades.
+pub fn sees_every_account(caller: SignedIn<Text>) -> Bool { caller.role == Role.manager.rank }

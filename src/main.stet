@@ -9,12 +9,14 @@ import server/config
 import server/http
 import server/saved_state
 import ./people
+import ./seasons
 import ./state { database }
 import ./waterworks
 
 fn add_routes(edit router: http.Router<Text>) {
   people.add_routes(edit router)
   waterworks.add_routes(edit router)
+  seasons.add_routes(edit router)
   router.health("/healthz", () => true)
 }
 

@@ -42,3 +42,28 @@ pub fn enter_supply(from: Str, until: Str, flow: Int) -> Reply {
   body = json.object().put("from", today(from)).put("until", today(until)).put("flow", flow)
   manager().post("/supply", body.finish())
 }
+
+pub fn allot_minutes(farmer: Str, gate: Str, minutes: Int) -> Reply {
+  body = json.object().put("minutes", minutes).finish()
+  manager().put("/seasons/dry/allotments/{farmer}/{gate}", body)
+}
+
+// Enters the small canal, a supply of 100 for today, and the season "dry".
+pub fn set_up_district() {
+  expect manager().put("/canal", small_canal).status() == 204
+  expect enter_supply("00:00", "23:00", 100).status() == 204
+  dates = `{"from":"2027-03-01T00:00:00Z","until":"2027-07-01T00:00:00Z"}`
+  expect manager().put("/seasons/dry", dates).status() == 200
+}
+
+// Adds a farmer who has 300 minutes at one gate.
+pub fn add_farmer(name: Str, gate: Str) -> TestClient {
+  farmer = add_person(name, "farmer")
+  expect allot_minutes(name, gate, 300).status() == 200
+  farmer
+}
+
+// The balance of a farmer's first account.
+pub fn balance(farmer: TestClient) -> Int {
+  farmer.get("/seasons/dry/balances").int_at("items.0.balance")
+}

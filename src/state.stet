@@ -3,7 +3,9 @@ import error
 import server/saved_state { Tx }
 import server/store
 import ./access { Role }
+import ./account { Account, AccountId }
 import ./canal { Canal }
+import ./span { Span }
 import ./supply { Supply }
 
 // Someone whose token has been revoked has no hash, and keeps their name and their history.
@@ -17,11 +19,27 @@ pub PersonIndexes is store.Indexes<Text, Person> {
   }
 }
 
+pub data AccountIndexes {
+  season: store.Index<Text>,
+  season_and_farmer: store.Index<(Text, Text)>,
+  gate: store.Index<Text>,
+}
+
+pub AccountIndexes is store.Indexes<AccountId, Account> {
+  fn add_keys(edit self, id: AccountId, _account: Account) {
+    @season.add(id.season)
+    @season_and_farmer.add((id.season, id.farmer))
+    @gate.add(id.gate)
+  }
+}
+
 pub type State {
   pub people: store.Table<Text, Person, store.InMemory, PersonIndexes> = store.Table(),
   // This has one row. As a plain field, the canal would be copied by every change.
   canals: store.Table<Int, Canal> = store.Table(),
   pub supply: Supply = Supply.new(),
+  pub seasons: store.Table<Text, Span> = store.Table(),
+  pub accounts: store.Table<AccountId, Account, store.InMemory, AccountIndexes> = store.Table(),
 }
 
 pub State is store.Tables
@@ -32,6 +50,8 @@ pub fn State.canal(self) -> Canal { @canals.get(0) else Canal {} }
 
 pub fn State.set_canal(edit self, take network: Canal) { @canals.put(0, network) }
 
+fn balance_of(held: Account?) -> Int { held?.balance() else 0 }
+
 pub State is saved_state.Stored {
   // A token may be revoked while a request that used it is still waiting for its turn.
   fn check_caller(self, user: saved_state.AppUser, _now: Moment) {
@@ -41,7 +61,7 @@ pub State is saved_state.Stored {
 
   fn rules(before: State, after: State, edit tx: Tx) {
     // A new table won't compile until it's listed here.
-    State { people, canals, supply } = after
+    State { people, canals, supply, seasons, accounts } = after
     is_manager = tx.role == Role.manager.rank
 
     people_managed = people.all_changes(before.people, (_, _, _) => is_manager)
@@ -50,5 +70,18 @@ pub State is saved_state.Stored {
     water_managed = canals.all_changes(before.canals, (_, _, _) => is_manager)
       and (is_manager or supply.is_unchanged(before.supply))
     tx.guard_rule("only the manager changes the canal and the supply", water_managed)
+
+    allotments_managed = seasons.all_changes(before.seasons, (_, _, _) => is_manager)
+      and accounts.all_changes(
+        before.accounts,
+        (_, was, now) => is_manager or was?.allotted == now?.allotted,
+      )
+    tx.guard_rule("only the manager changes seasons and allotments", allotments_managed)
+
+    no_overdraft = accounts.all_changes(before.accounts, (_, was, now) => {
+      balance_of(now) >= min(balance_of(was), 0)
+    })
+
+    tx.guard_rule("no change overdraws an account", no_overdraft)
   }
 }

@@ -14,3 +14,6 @@ pub type Flow = Litres where 0 <= it <= 10_000_000
 // A part of the whole, which has `whole` units.
 pub type Fraction = Decimal(4)
 pub const whole = 10_000
+
+// An allotment or a trade. This is about two years, so it's more than any season has.
+pub type Minutes = Int where 0 <= it <= 1_000_000

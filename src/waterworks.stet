@@ -26,6 +26,13 @@ fn set_canal(caller: SignedIn<Text>, request: Request, given: Layout) -> Respons
   access.permit(caller, :manage)
   network = given.to_canal()
   database.write(request, caller, (state, _) => {
+    kept = Set.of(network.gates.map(gate => gate.name))
+    for gate in state.canal().gates {
+      if not kept.has(gate.name) and state.accounts.count_by(it => it.gate, gate.name) > 0 {
+        fail error.conflict("A gate that has allotments can't be left out.", code: "gate_in_use")
+      }
+    }
+
     state.set_canal(network)
     http.empty(204)
   })

@@ -1,0 +1,121 @@
+// The routes for seasons, and for the minutes that farmers have in them.
+import error
+import json { Json }
+import server/http { Request, Response, SignedIn }
+import server/verbs { Verbs }
+import ./access
+import ./account { Account, AccountId }
+import ./paging { Page, Paging }
+import ./span { Span }
+import ./state { database }
+import ./units { Minutes, Name }
+
+pub fn add_routes(edit router: http.Router<Text>) {
+  router.read("GET /seasons", list)
+  router.write("PUT /seasons/:season", set_dates)
+  router.write("PUT /seasons/:season/allotments/:farmer/:gate", allot)
+  router.read("GET /seasons/:season/balances", list_balances)
+}
+
+data Dates is Json { from: Moment, until: Moment }
+data SeasonReply is Json { name: Text, from: Moment, until: Moment }
+
+fn describe(name: Str, span: Span) -> SeasonReply {
+  SeasonReply { name, from: span.from, until: span.until }
+}
+
+fn list(_: SignedIn<Text>, request: Request, paging: Paging) -> Page<SeasonReply> {
+  database.read(request, state => {
+    page = state.seasons.all().page(paging.cursor, paging.limit, describe)
+    Page { items: page.items, next: page.next }
+  })
+}
+
+fn set_dates(caller: SignedIn<Text>, request: Request, season: Name, dates: Dates) -> Response {
+  access.permit(caller, :manage)
+  span = Span { from: dates.from, until: dates.until }
+  if span.is_empty() {
+    fail error.bad_request("It must end after it starts.", code: "bad_times")
+  }
+
+  database.write(request, caller, (state, _) => {
+    for other in state.seasons.all() {
+      if other.key() != season and other.value().overlaps(span) {
+        fail error.conflict("Another season has some of that time.", code: "seasons_overlap")
+      }
+    }
+
+    state.seasons.put(season, span)
+    http.json_of(200, describe(season, span))
+  })
+}
+
+data BalanceReply is Json {
+  farmer: Text,
+  gate: Text,
+  allotted: Int,
+  received: Int,
+  given: Int,
+  charged: Int,
+  balance: Int,
+}
+
+fn describe_balance(id: AccountId, held: Account) -> BalanceReply {
+  Account { allotted, received, given, charged } = held
+  BalanceReply {
+    farmer: id.farmer,
+    gate: id.gate,
+    allotted,
+    received,
+    given,
+    charged,
+    balance: held.balance(),
+  }
+}
+
+data Allotment is Json { minutes: Minutes }
+
+fn allot(
+  caller: SignedIn<Text>,
+  request: Request,
+  season: Str,
+  farmer: Str,
+  gate: Str,
+  allotment: Allotment,
+) -> Response {
+  access.permit(caller, :manage)
+  database.write(request, caller, (state, _) => {
+    if not state.seasons.has(season) { fail error.not_found("There's no such season.") }
+    if state.people.get(farmer)?.role != :farmer { fail error.not_found("There's no such farmer.") }
+    if state.canal().find_gate(gate) is none { fail error.not_found("There's no such gate.") }
+
+    id = AccountId { season, farmer, gate }
+    before = state.accounts.get(id) else Account {}
+    after = Account { ..before, allotted: allotment.minutes }
+    if after.allotted < before.allotted and after.balance() < 0 {
+      fail error.conflict("Those minutes have been booked or traded.", code: "minutes_spent")
+    }
+
+    state.accounts.put(id, after)
+    http.json_of(200, describe_balance(id, after))
+  })
+}
+
+fn list_balances(
+  caller: SignedIn<Text>,
+  request: Request,
+  season: Str,
+  paging: Paging,
+) -> Page<BalanceReply> {
+  database.read(request, state => {
+    if not state.seasons.has(season) { fail error.not_found("There's no such season.") }
+    accounts = if access.sees_every_account(caller) {
+      state.accounts.all_with_key(it => it.season, season)
+    } else {
+      state.accounts.all_with_key(it => it.season_and_farmer, (season, caller.id))
+    }
+
+    page = accounts.page(paging.cursor, paging.limit, describe_balance)
+    Page { items: page.items, next: page.next }
+  })
+}
