@@ -12,10 +12,11 @@ pub table Role | rank: Int {
 // The manager signs in with a token from the settings, and has no row among the people.
 pub const manager_id = "manager"
 
-pub type Action = manage
+pub type Action = manage | farm
 
 table may(role: Role, action: Action) -> Bool {
   :manager | :manage => true
+  :farmer  | :farm   => true
   _        | _       => false
 }
 

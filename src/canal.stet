@@ -27,6 +27,12 @@ pub data Canal { stretches: List<Stretch> = [], gates: List<Gate> = [] }
 
 pub fn Canal.find_gate(self, name: Str) -> Size? { @gates.find_where(gate => gate.name == name) }
 
+pub fn Canal.gate_positions(self) -> Map<Text, Size> {
+  var positions = Map<Text, Size>()
+  for at, gate in @gates { positions[gate.name] = at }
+  positions
+}
+
 // The sum of the shares of the stretches that `parent` feeds.
 spec fn Canal.shares_below(self, parent: Size?) -> Int {
   @stretches.sum(stretch => if stretch.parent == parent { stretch.share } else { 0 })

@@ -8,6 +8,7 @@ import system
 import server/config
 import server/http
 import server/saved_state
+import ./bookings
 import ./people
 import ./seasons
 import ./state { database }
@@ -17,6 +18,7 @@ fn add_routes(edit router: http.Router<Text>) {
   people.add_routes(edit router)
   waterworks.add_routes(edit router)
   seasons.add_routes(edit router)
+  bookings.add_routes(edit router)
   router.health("/healthz", () => true)
 }
 

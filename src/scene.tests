@@ -67,3 +67,15 @@ pub fn add_farmer(name: Str, gate: Str) -> TestClient {
 pub fn balance(farmer: TestClient) -> Int {
   farmer.get("/seasons/dry/balances").int_at("items.0.balance")
 }
+
+pub fn book_turn(farmer: TestClient, gate: Str, start: Str, minutes: Int) -> Reply {
+  body = json.object().put("gate", gate).put("start", today(start)).put("minutes", minutes)
+  farmer.post("/turns", body.finish())
+}
+
+// Books a turn that has to be accepted, and returns its path.
+pub fn booked(farmer: TestClient, gate: Str, start: Str, minutes: Int) -> Text {
+  reply = book_turn(farmer, gate, start, minutes)
+  expect reply.status() == 201
+  "/turns/{reply.text_at("id")}"
+}

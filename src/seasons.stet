@@ -45,6 +45,12 @@ fn set_dates(caller: SignedIn<Text>, request: Request, season: Name, dates: Date
       }
     }
 
+    for row in state.turns.all_by(it => it.season_and_start).under(season) {
+      if not span.contains(row.value().booked()) {
+        fail error.conflict("Some of its turns would be outside it.", code: "turns_outside")
+      }
+    }
+
     state.seasons.put(season, span)
     http.json_of(200, describe(season, span))
   })

@@ -6,6 +6,8 @@ pub fn Span.covers(self, moment: Moment) -> Bool { @from <= moment < @until }
 
 pub fn Span.is_empty(self) -> Bool { @until <= @from }
 
+pub fn Span.contains(self, other: Span) -> Bool { @from <= other.from and other.until <= @until }
+
 pub fn Span.intersection(self, other: Span) -> Span {
   Span { from: max(@from, other.from), until: min(@until, other.until) }
 }

@@ -5,8 +5,11 @@ import server/store
 import ./access { Role }
 import ./account { Account, AccountId }
 import ./canal { Canal }
+import ./schedule { Schedule }
 import ./span { Span }
 import ./supply { Supply }
+import ./turn { Turn }
+import ./turns { Turns }
 
 // Someone whose token has been revoked has no hash, and keeps their name and their history.
 pub data Person { role: Role, token_hash: Text? }
@@ -40,6 +43,7 @@ pub type State {
   pub supply: Supply = Supply.new(),
   pub seasons: store.Table<Text, Span> = store.Table(),
   pub accounts: store.Table<AccountId, Account, store.InMemory, AccountIndexes> = store.Table(),
+  pub readonly turns: Turns = store.Table(),
 }
 
 pub State is store.Tables
@@ -49,6 +53,29 @@ pub const database = saved_state.Database<State>.new()
 pub fn State.canal(self) -> Canal { @canals.get(0) else Canal {} }
 
 pub fn State.set_canal(edit self, take network: Canal) { @canals.put(0, network) }
+
+pub fn State.season_containing(self, span: Span) -> Text? {
+  for season in @seasons.all() {
+    if season.value().contains(span) { return season.key() }
+  }
+
+  none
+}
+
+// All that affects the flows during `span`.
+pub fn State.schedule(self, network: Canal, span: Span) -> Schedule {
+  Schedule {
+    supply: @supply.during(span),
+    openings: turns.openings(turns.during(@turns, span), network),
+  }
+}
+
+pub fn State.add_turn(edit self, id: Str, new: Turn) {
+  var held = @accounts.get(new.account) else panic("a turn is booked from an account")
+  held.charged += new.charge()
+  @accounts.put(new.account, held)
+  @turns.insert(id, new)
+}
 
 fn balance_of(held: Account?) -> Int { held?.balance() else 0 }
 
@@ -61,7 +88,7 @@ pub State is saved_state.Stored {
 
   fn rules(before: State, after: State, edit tx: Tx) {
     // A new table won't compile until it's listed here.
-    State { people, canals, supply, seasons, accounts } = after
+    State { people, canals, supply, seasons, accounts, turns: all_turns } = after
     is_manager = tx.role == Role.manager.rank
 
     people_managed = people.all_changes(before.people, (_, _, _) => is_manager)
@@ -83,5 +110,15 @@ pub State is saved_state.Stored {
     })
 
     tx.guard_rule("no change overdraws an account", no_overdraft)
+
+    charges_add_up = all_turns.totals_match(
+      before.turns,
+      key: each_turn => each_turn.account,
+      amount: each_turn => each_turn.charge(),
+      totals: accounts,
+      totals_before: before.accounts,
+      total: held => held.charged,
+    )
+    tx.guard_rule("an account is charged for its own turns, and nothing else", charges_add_up)
   }
 }

@@ -1,0 +1,62 @@
+// The table of turns, and how to find those that matter at some time.
+import server/store
+import ./account { AccountId }
+import ./canal { Canal }
+import ./schedule { Opening }
+import ./span { Span }
+import ./turn { Turn }
+
+// The ids are in the order that the turns were booked.
+pub type Turns = store.Table<Text, Turn, store.InMemory, TurnIndexes>
+
+pub data TurnIndexes {
+  account: store.Index<AccountId>,
+  season_and_start: store.Index<(Text, Moment)>,
+  length_and_start: store.Index<(Int, Moment)>,
+}
+
+// A span of class n lasts at most 4^n minutes, so it can only reach a moment if it starts at most
+// that long before. One very long turn then doesn't make every search look far back.
+const length_classes = 18
+
+fn longest_of_class(class: Int) -> Duration { 1m * 4.pow(class) }
+
+fn length_class(span: Span) -> Int {
+  var class = 0
+  while longest_of_class(class) < span.until - span.from { class += 1 }
+  class
+}
+
+pub TurnIndexes is store.Indexes<Text, Turn> {
+  fn add_keys(edit self, _id: Text, turn: Turn) {
+    @account.add(turn.account)
+    @season_and_start.add((turn.account.season, turn.start))
+    @length_and_start.add((length_class(turn.booked()), turn.start))
+  }
+}
+
+// The turns whose gates are due to be open at some moment of `span`, by id.
+pub fn during(turns: Turns, span: Span) -> Map<Text, Turn> {
+  var found = Map<Text, Turn>()
+  for class in 0..length_classes {
+    earliest = span.from - longest_of_class(class)
+    for row in turns
+        .all_by(it => it.length_and_start)
+        .from((class, earliest))
+        .before((class, span.until)) {
+      turn = row.value()
+      if turn.booked().overlaps(span) { found[row.key()] = turn }
+    }
+  }
+
+  found
+}
+
+pub fn openings(found: Map<Text, Turn>, network: Canal) -> List<Opening> {
+  positions = network.gate_positions()
+  found.map((_, turn) => {
+    gate =
+      positions.get(turn.account.gate) else panic("a gate that has accounts stays in the canal")
+    Opening { gate, span: turn.booked() }
+  })
+}
