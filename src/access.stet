@@ -1,6 +1,7 @@
 // Who may do what.
 import error
 import server/http { SignedIn }
+import server/saved_state { Tx }
 
 // `rank` is the number that the server library knows a role by.
 pub table Role | rank: Int {
@@ -12,12 +13,13 @@ pub table Role | rank: Int {
 // The manager signs in with a token from the settings, and has no row among the people.
 pub const manager_id = "manager"
 
-pub type Action = manage | farm
+pub type Action = manage | farm | cancel
 
 table may(role: Role, action: Action) -> Bool {
-  :manager | :manage => true
-  :farmer  | :farm   => true
-  _        | _       => false
+  :manager            | :manage => true
+  :farmer             | :farm   => true
+  :farmer or :manager | :cancel => true
+  _                   | _       => false
 }
 
 pub fn permit(caller: SignedIn<Text>, action: Action) {
@@ -28,3 +30,5 @@ pub fn permit(caller: SignedIn<Text>, action: Action) {
 
 // Everyone else sees only their own balances and trades.
 pub fn sees_every_account(caller: SignedIn<Text>) -> Bool { caller.role == Role.manager.rank }
+
+pub fn is_manager(tx: Tx) -> Bool { tx.role == Role.manager.rank }

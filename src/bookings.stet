@@ -1,4 +1,4 @@
-// The routes by which farmers book turns, and everyone reads the timetable.
+// The routes by which farmers book and cancel turns, and everyone reads the timetable.
 import error
 import json { Json }
 import server/http { Created, Reply, Request, Response, SignedIn }
@@ -10,7 +10,7 @@ import ./paging { Page, PageSize }
 import ./schedule { Opening, Schedule, Shortage }
 import ./span { Span }
 import ./state { database, State }
-import ./turn { Turn, TurnMinutes }
+import ./turn { Status, Turn, TurnMinutes, Withdrawal }
 import ./units { Flow, Litres, Name }
 
 // This counts cancelled turns too, since they're kept.
@@ -18,6 +18,7 @@ const max_turns_per_account = 2_000
 
 pub fn add_routes(edit router: http.Router<Text>) {
   router.write("POST /turns", book)
+  router.write("POST /turns/:id/cancel", cancel)
   router.read("GET /turns/:id", show)
   router.read("GET /seasons/:season/turns", list)
 }
@@ -30,6 +31,7 @@ pub data TurnReply is Json {
   start: Moment,
   end: Moment,
   minutes: Int,
+  status: Status,
   charged: Int,
 }
 
@@ -43,6 +45,7 @@ pub fn describe(id: Str, held: Turn) -> TurnReply {
     start: held.start,
     end: held.booked().until,
     minutes: held.minutes,
+    status: held.status(),
     charged: held.charge(),
   }
 }
@@ -113,8 +116,33 @@ fn book(caller: SignedIn<Text>, request: Request, booking: Booking) -> Response 
     }
 
     id = tx.new_id()
-    state.add_turn(id, new)
+    state.save_turn(id, new)
     Created(describe(id, new)).respond()
+  })
+}
+
+fn cancel(caller: SignedIn<Text>, request: Request, id: Str) -> Response {
+  access.permit(caller, :cancel)
+  database.write(request, caller, (state, tx) => {
+    var held = error.found(state.turns.get(id))
+    if not access.is_manager(tx) {
+      if held.account.farmer != tx.user_id {
+        fail error.forbidden("That isn't your turn.", code: "not_allowed")
+      }
+
+      // Otherwise a farmer could use the water, and cancel before the gatekeeper had recorded it.
+      if held.start <= tx.now {
+        fail error.conflict("Only the manager can cancel a turn after its start.", code: "started")
+      }
+    }
+
+    if held.status() is not :booked {
+      fail error.conflict("That turn is no longer waiting to open.", code: "not_booked")
+    }
+
+    held.withdrawal = Withdrawal { at: tx.now, reason: :cancelled }
+    state.save_turn(id, held)
+    http.json_of(200, describe(id, held))
   })
 }
 

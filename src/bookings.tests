@@ -1,5 +1,5 @@
 import tasks
-import server/scenarios
+import server/scenarios { move_clock }
 import ./scene {
   add_farmer, allot_minutes, balance, book_turn, booked, manager, refusal, set_up_district, today,
   with_server,
@@ -86,5 +86,29 @@ test "the timetable is in order of starting, and can be narrowed" {
       found = List.filled_by(listed.int_at("items.size"), i => listed.text_at("items.{i}.start"))
       expect found == starts.words().map(today)
     }
+  })
+}
+
+test "a cancelled turn gives back its minutes, once, and frees its water" {
+  with_server(() => {
+    set_up_district()
+    (ann, bo) = (add_farmer("ann", "top"), add_farmer("bo", "east-1"))
+    path = booked(ann, "top", "10:00", 60)
+    expect bo.post("{path}/cancel", "").status() == 403
+    expect ann.post("{path}/cancel", "").text_at("status") == "cancelled"
+    expect refusal(ann.post("{path}/cancel", "")) == "409 not_booked"
+    expect balance(ann) == 300
+    _ = booked(bo, "east-1", "10:00", 60)
+  })
+}
+
+test "once a turn has started, only the manager can cancel it" {
+  with_server(() => {
+    set_up_district()
+    ann = add_farmer("ann", "top")
+    path = booked(ann, "top", "10:00", 60)
+    move_clock(1h)
+    expect refusal(ann.post("{path}/cancel", "")) == "409 started"
+    expect manager().post("{path}/cancel", "").status() == 200 and balance(ann) == 300
   })
 }

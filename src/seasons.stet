@@ -46,7 +46,8 @@ fn set_dates(caller: SignedIn<Text>, request: Request, season: Name, dates: Date
     }
 
     for row in state.turns.all_by(it => it.season_and_start).under(season) {
-      if not span.contains(row.value().booked()) {
+      held = row.value()
+      if held.withdrawal is none and not span.contains(held.booked()) {
         fail error.conflict("Some of its turns would be outside it.", code: "turns_outside")
       }
     }

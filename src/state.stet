@@ -70,11 +70,14 @@ pub fn State.schedule(self, network: Canal, span: Span) -> Schedule {
   }
 }
 
-pub fn State.add_turn(edit self, id: Str, new: Turn) {
+// Adds or changes a turn, and moves its farmer's balance by the change in its charge.
+pub fn State.save_turn(edit self, id: Str, new: Turn) {
+  previous = @turns.get(id)
+  if previous is some(was) and was.account != new.account { panic("a turn keeps its account") }
   var held = @accounts.get(new.account) else panic("a turn is booked from an account")
-  held.charged += new.charge()
+  held.charged += new.charge() - (previous?.charge() else 0)
   @accounts.put(new.account, held)
-  @turns.insert(id, new)
+  @turns.put(id, new)
 }
 
 fn balance_of(held: Account?) -> Int { held?.balance() else 0 }
@@ -89,7 +92,7 @@ pub State is saved_state.Stored {
   fn rules(before: State, after: State, edit tx: Tx) {
     // A new table won't compile until it's listed here.
     State { people, canals, supply, seasons, accounts, turns: all_turns } = after
-    is_manager = tx.role == Role.manager.rank
+    is_manager = access.is_manager(tx)
 
     people_managed = people.all_changes(before.people, (_, _, _) => is_manager)
     tx.guard_rule("only the manager changes people", people_managed)

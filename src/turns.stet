@@ -31,7 +31,9 @@ pub TurnIndexes is store.Indexes<Text, Turn> {
   fn add_keys(edit self, _id: Text, turn: Turn) {
     @account.add(turn.account)
     @season_and_start.add((turn.account.season, turn.start))
-    @length_and_start.add((length_class(turn.booked()), turn.start))
+    if not turn.due().is_empty() {
+      @length_and_start.add((length_class(turn.due()), turn.start))
+    }
   }
 }
 
@@ -45,7 +47,7 @@ pub fn during(turns: Turns, span: Span) -> Map<Text, Turn> {
         .from((class, earliest))
         .before((class, span.until)) {
       turn = row.value()
-      if turn.booked().overlaps(span) { found[row.key()] = turn }
+      if turn.due().overlaps(span) { found[row.key()] = turn }
     }
   }
 
@@ -57,6 +59,6 @@ pub fn openings(found: Map<Text, Turn>, network: Canal) -> List<Opening> {
   found.map((_, turn) => {
     gate =
       positions.get(turn.account.gate) else panic("a gate that has accounts stays in the canal")
-    Opening { gate, span: turn.booked() }
+    Opening { gate, span: turn.due() }
   })
 }
