@@ -13,13 +13,14 @@ pub table Role | rank: Int {
 // The manager signs in with a token from the settings, and has no row among the people.
 pub const manager_id = "manager"
 
-pub type Action = manage | farm | cancel
+pub type Action = manage | farm | cancel | record
 
 table may(role: Role, action: Action) -> Bool {
-  :manager            | :manage => true
-  :farmer             | :farm   => true
-  :farmer or :manager | :cancel => true
-  _                   | _       => false
+  :manager                | :manage => true
+  :farmer                 | :farm   => true
+  :farmer or :manager     | :cancel => true
+  :gatekeeper or :manager | :record => true
+  _                       | _       => false
 }
 
 pub fn permit(caller: SignedIn<Text>, action: Action) {

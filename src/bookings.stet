@@ -32,6 +32,9 @@ pub data TurnReply is Json {
   end: Moment,
   minutes: Int,
   status: Status,
+  opened: Moment?,
+  closed: Moment?,
+  recorded_by: Text?,
   charged: Int,
 }
 
@@ -46,6 +49,9 @@ pub fn describe(id: Str, held: Turn) -> TurnReply {
     end: held.booked().until,
     minutes: held.minutes,
     status: held.status(),
+    opened: held.run?.opened,
+    closed: held.run?.closed,
+    recorded_by: held.run?.recorded_by,
     charged: held.charge(),
   }
 }
@@ -104,9 +110,9 @@ fn book(caller: SignedIn<Text>, request: Request, booking: Booking) -> Response 
 
     new = turn_for(state, tx.user_id, booking)
     network = state.canal()
-    gate = network.find_gate(booking.gate) else panic("a gate that has accounts stays in the canal")
+    gate = network.gate_in_use(booking.gate)
     span = new.booked()
-    var plan = state.schedule(network, span)
+    var plan = state.schedule(network, span, tx.now)
     if plan.openings.any(other => other.gate == gate and other.span.overlaps(span)) {
       fail error.conflict("Another turn has that gate for some of that time.", code: "gate_taken")
     }

@@ -27,6 +27,10 @@ pub data Canal { stretches: List<Stretch> = [], gates: List<Gate> = [] }
 
 pub fn Canal.find_gate(self, name: Str) -> Size? { @gates.find_where(gate => gate.name == name) }
 
+pub fn Canal.gate_in_use(self, name: Str) -> Size {
+  @find_gate(name) else panic("a gate that has accounts stays in the canal")
+}
+
 pub fn Canal.gate_positions(self) -> Map<Text, Size> {
   var positions = Map<Text, Size>()
   for at, gate in @gates { positions[gate.name] = at }

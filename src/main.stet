@@ -10,6 +10,7 @@ import server/http
 import server/saved_state
 import ./bookings
 import ./people
+import ./records
 import ./seasons
 import ./state { database }
 import ./waterworks
@@ -19,6 +20,7 @@ fn add_routes(edit router: http.Router<Text>) {
   waterworks.add_routes(edit router)
   seasons.add_routes(edit router)
   bookings.add_routes(edit router)
+  records.add_routes(edit router)
   router.health("/healthz", () => true)
 }
 

@@ -79,3 +79,13 @@ pub fn booked(farmer: TestClient, gate: Str, start: Str, minutes: Int) -> Text {
   expect reply.status() == 201
   "/turns/{reply.text_at("id")}"
 }
+
+// `step` is "open" or "close".
+pub fn record_step(keeper: TestClient, path: Str, step: Str, at: Str) -> Reply {
+  keeper.post("{path}/{step}", json.object().put("at", today(at)).finish())
+}
+
+pub fn record_run(keeper: TestClient, path: Str, opened: Str, closed: Str) -> Reply {
+  body = json.object().put("opened", today(opened)).put("closed", today(closed))
+  keeper.put("{path}/record", body.finish())
+}

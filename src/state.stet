@@ -63,10 +63,10 @@ pub fn State.season_containing(self, span: Span) -> Text? {
 }
 
 // All that affects the flows during `span`.
-pub fn State.schedule(self, network: Canal, span: Span) -> Schedule {
+pub fn State.schedule(self, network: Canal, span: Span, now: Moment) -> Schedule {
   Schedule {
     supply: @supply.during(span),
-    openings: turns.openings(turns.during(@turns, span), network),
+    openings: turns.openings(turns.during(@turns, span, now), network, now),
   }
 }
 
@@ -93,6 +93,7 @@ pub State is saved_state.Stored {
     // A new table won't compile until it's listed here.
     State { people, canals, supply, seasons, accounts, turns: all_turns } = after
     is_manager = access.is_manager(tx)
+    is_staff = is_manager or tx.role == Role.gatekeeper.rank
 
     people_managed = people.all_changes(before.people, (_, _, _) => is_manager)
     tx.guard_rule("only the manager changes people", people_managed)
@@ -108,11 +109,12 @@ pub State is saved_state.Stored {
       )
     tx.guard_rule("only the manager changes seasons and allotments", allotments_managed)
 
+    // A late closing may overdraw an account.
     no_overdraft = accounts.all_changes(before.accounts, (_, was, now) => {
-      balance_of(now) >= min(balance_of(was), 0)
+      is_staff or balance_of(now) >= min(balance_of(was), 0)
     })
 
-    tx.guard_rule("no change overdraws an account", no_overdraft)
+    tx.guard_rule("no farmer overdraws an account", no_overdraft)
 
     charges_add_up = all_turns.totals_match(
       before.turns,
@@ -123,5 +125,9 @@ pub State is saved_state.Stored {
       total: held => held.charged,
     )
     tx.guard_rule("an account is charged for its own turns, and nothing else", charges_add_up)
+
+    staff_record =
+      all_turns.all_changes(before.turns, (_, was, now) => is_staff or was?.run == now?.run)
+    tx.guard_rule("no farmer records a gate's times", staff_record)
   }
 }

@@ -1,5 +1,6 @@
 // One farmer's turn at one gate, and what it costs them.
 import ./account { AccountId }
+import ./canal { Draw }
 import ./span { Span }
 
 // A turn can last up to a week.
@@ -8,28 +9,81 @@ pub type TurnMinutes = Int where 1 <= it <= 10_080
 pub type Reason = cancelled
 pub data Withdrawal { at: Moment, reason: Reason }
 
+// When the gate was really open. `draw` is what it drew then, since the canal may change later.
+pub data Run { opened: Moment, closed: Moment?, draw: Draw, recorded_by: Text }
+  where if closed is some(moment) { opened <= moment }
+
+// A gate that hasn't closed is open at this very moment too.
+pub fn Run.span_so_far(self, now: Moment) -> Span {
+  Span { from: @opened, until: @closed else max(now, @opened) + 1ms }
+}
+
+// A turn may have both a withdrawal and a run, if its gate was opened all the same.
 pub data Turn {
   account: AccountId,
   start: Moment,
   minutes: TurnMinutes,
   withdrawal: Withdrawal? = none,
+  run: Run? = none,
 }
 
-pub type Status = booked | cancelled
+pub type Status = booked | cancelled | open | closed
 
 pub fn Turn.status(self) -> Status {
+  if @run is some(run) {
+    return if run.closed is none { :open } else { :closed }
+  }
+
   if @withdrawal is none { :booked } else { :cancelled }
 }
 
 pub fn Turn.booked(self) -> Span { Span { from: @start, until: @start + 1m * @minutes } }
 
-// The time for which the turn has a right to water: what was booked, until it was withdrawn.
+// The time for which the turn has a right to water: what was booked, until it was withdrawn or its
+// gate was closed.
 pub fn Turn.due(self) -> Span {
   var span = @booked()
   if @withdrawal is some(withdrawal) { span.until = min(span.until, withdrawal.at) }
+  if @ran() is some(ran) { span.until = min(span.until, ran.until) }
   span
 }
 
+// The time for which the gate was open, once it has closed.
+pub fn Turn.ran(self) -> Span? {
+  run = try @run
+  Span { from: run.opened, until: try run.closed }
+}
+
+// Nobody knows when a gate that's open outside its turn will close, so bookings allow it this long.
+const overrun_allowance = 1h
+
+// The times at which the gate counts as drawing water: when it's due to, and when it really does.
+pub fn Turn.open_times(self, now: Moment) -> List<Span> {
+  var spans: List<Span> = [@due()]
+  if @run is some(run) {
+    expected_closing = if @due().covers(now) { @due().until } else { now + overrun_allowance }
+    spans.push(Span { from: run.opened, until: run.closed else expected_closing })
+  }
+
+  spans.filter(span => not span.is_empty())
+}
+
+const micros_per_minute = 60_000_000
+
+// Until the gate has closed, the booked minutes are held.
 pub fn Turn.charge(self) -> Int {
-  if @withdrawal is none { @minutes } else { 0 }
+  // A closed turn costs every minute that its gate began, and no more.
+  claim if @run is some(run) and run.closed is some(closed) {
+    (result - 1) * 60_000_000 < closed.micros() - run.opened.micros() <= result * 60_000_000
+  }
+
+  claim if @run is none and @withdrawal is not none { result == 0 }
+  claim if @status() is :booked or @status() is :open { result == @minutes }
+  claim result >= 0
+
+  if @ran() is some(ran) {
+    return (ran.until.micros() - ran.from.micros()).ceil_div(micros_per_minute)
+  }
+
+  if @run is none and @withdrawal is not none { 0 } else { @minutes }
 }

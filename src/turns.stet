@@ -13,6 +13,7 @@ pub data TurnIndexes {
   account: store.Index<AccountId>,
   season_and_start: store.Index<(Text, Moment)>,
   length_and_start: store.Index<(Int, Moment)>,
+  open_since: store.Index<Moment>,
 }
 
 // A span of class n lasts at most 4^n minutes, so it can only reach a moment if it starts at most
@@ -31,34 +32,42 @@ pub TurnIndexes is store.Indexes<Text, Turn> {
   fn add_keys(edit self, _id: Text, turn: Turn) {
     @account.add(turn.account)
     @season_and_start.add((turn.account.season, turn.start))
-    if not turn.due().is_empty() {
-      @length_and_start.add((length_class(turn.due()), turn.start))
-    }
+    @add_span(turn.due())
+    if turn.ran() is some(ran) { @add_span(ran) }
+    if turn.run is some(run) and run.closed is none { @open_since.add(run.opened) }
   }
 }
 
-// The turns whose gates are due to be open at some moment of `span`, by id.
-pub fn during(turns: Turns, span: Span) -> Map<Text, Turn> {
+fn TurnIndexes.add_span(edit self, span: Span) {
+  if not span.is_empty() { @length_and_start.add((length_class(span), span.from)) }
+}
+
+// The turns whose gates count as open at some moment of `span`, by id.
+pub fn during(turns: Turns, span: Span, now: Moment) -> Map<Text, Turn> {
   var found = Map<Text, Turn>()
+  for row in turns.all_by(it => it.open_since) { found[row.key()] = row.value() }
   for class in 0..length_classes {
     earliest = span.from - longest_of_class(class)
     for row in turns
         .all_by(it => it.length_and_start)
         .from((class, earliest))
         .before((class, span.until)) {
-      turn = row.value()
-      if turn.due().overlaps(span) { found[row.key()] = turn }
+      found[row.key()] = row.value()
     }
   }
 
+  found.retain((_, turn) => turn.open_times(now).any(open_time => open_time.overlaps(span)))
   found
 }
 
-pub fn openings(found: Map<Text, Turn>, network: Canal) -> List<Opening> {
+pub fn openings(found: Map<Text, Turn>, network: Canal, now: Moment) -> List<Opening> {
   positions = network.gate_positions()
-  found.map((_, turn) => {
+  var all = List<Opening>()
+  for _, turn in found {
     gate =
       positions.get(turn.account.gate) else panic("a gate that has accounts stays in the canal")
-    Opening { gate, span: turn.due() }
-  })
+    for span in turn.open_times(now) { all.push(Opening { gate, span }) }
+  }
+
+  all
 }

@@ -1,0 +1,102 @@
+// The routes by which gatekeepers record when gates really opened and closed. A record is a fact,
+// so it isn't refused for what it does to a flow or a balance.
+import error
+import json { Json }
+import server/http { Request, Response, SignedIn }
+import server/saved_state { Tx }
+import server/verbs { Verbs }
+import ./access
+import ./bookings
+import ./state { database, State }
+import ./turn { Run, Turn }
+import ./turns
+
+pub fn add_routes(edit router: http.Router<Text>) {
+  router.write("POST /turns/:id/open", open)
+  router.write("POST /turns/:id/close", close)
+  router.write("PUT /turns/:id/record", record_both)
+}
+
+// With no time, it's the time of the request.
+data When is Json { at: Moment? }
+
+fn open(caller: SignedIn<Text>, request: Request, id: Str, when: When) -> Response {
+  access.permit(caller, :record)
+  database.write(request, caller, (state, tx) => {
+    if error.found(state.turns.get(id)).run is not none {
+      fail error.conflict("That turn's opening is already recorded.", code: "already_opened")
+    }
+
+    record(edit state, tx, id, when.at else tx.now, none)
+  })
+}
+
+fn close(caller: SignedIn<Text>, request: Request, id: Str, when: When) -> Response {
+  access.permit(caller, :record)
+  database.write(request, caller, (state, tx) => {
+    held = error.found(state.turns.get(id))
+    if held.run is some(run) and run.closed is none {
+      return record(edit state, tx, id, run.opened, when.at else tx.now)
+    }
+
+    fail error.conflict("That turn isn't open.", code: "not_open")
+  })
+}
+
+data Times is Json { opened: Moment, closed: Moment }
+
+// For a turn that's written up afterward, and for the manager to correct one.
+fn record_both(caller: SignedIn<Text>, request: Request, id: Str, times: Times) -> Response {
+  access.permit(caller, :record)
+  database.write(request, caller, (state, tx) => {
+    if error.found(state.turns.get(id)).status() is :closed and not access.is_manager(tx) {
+      fail error.forbidden("Only the manager can correct a closed turn.", code: "not_allowed")
+    }
+
+    record(edit state, tx, id, times.opened, times.closed)
+  })
+}
+
+// An opening that's earlier than this is taken for a slip, such as the wrong turn or the wrong
+// year.
+const earliest_opening = 24h
+
+fn check_times(held: Turn, opened: Moment, closed: Moment?, now: Moment) {
+  last = closed else opened
+  if last < opened {
+    fail error.conflict("It can't close before it opened.", code: "bad_times")
+  }
+
+  if last > now {
+    fail error.conflict("That time hasn't come yet.", code: "in_the_future")
+  }
+
+  if opened < held.start - earliest_opening {
+    fail error.conflict("That's over a day before the turn starts.", code: "too_early")
+  }
+}
+
+// Two turns are never charged for the same time at one gate.
+fn check_gate_was_free(state: State, id: Str, gate: Str, run: Run, now: Moment) {
+  span = run.span_so_far(now)
+  for other_id, other in turns.during(state.turns, span, now) {
+    if other_id == id or other.account.gate != gate { continue }
+    if other.run is some(other_run) and other_run.span_so_far(now).overlaps(span) {
+      fail error.conflict("Another turn had that gate open then.", code: "gate_was_open")
+    }
+  }
+}
+
+fn record(edit state: State, tx: Tx, id: Str, opened: Moment, closed: Moment?) -> Response {
+  before = error.found(state.turns.get(id))
+  check_times(before, opened, closed, tx.now)
+
+  network = state.canal()
+  draw = before.run?.draw else network.gates[network.gate_in_use(before.account.gate)].draw
+  run = Run { opened, closed, draw, recorded_by: tx.user_id }
+  check_gate_was_free(state, id, before.account.gate, run, tx.now)
+
+  after = Turn { ..before, run }
+  state.save_turn(id, after)
+  http.json_of(200, bookings.describe(id, after))
+}

@@ -1,0 +1,94 @@
+import server/scenarios { TestClient, move_clock }
+import ./scene {
+  add_farmer, add_person, balance, book_turn, booked, manager, record_run, record_step, refusal,
+  set_up_district, with_server,
+}
+
+with scenarios
+
+// Ann has booked the top gate from 10:00 to 11:00, and Kim keeps the gates.
+fn with_turn(scene: fn(TestClient, TestClient, Str)) {
+  with_server(() => {
+    set_up_district()
+    ann = add_farmer("ann", "top")
+    scene(ann, add_person("kim", "gatekeeper"), booked(ann, "top", "10:00", 60))
+  })
+}
+
+test "the balance follows the real closing, whether it's early or late, even into debt" {
+  (closed, left) =
+    each(("10:00", 300), ("10:45", 255), ("11:00", 240), ("11:20", 220), ("16:00", -60))
+  with_turn((ann, kim, path) => {
+    move_clock(8h)
+    expect record_step(kim, path, "open", "10:00").text_at("status") == "open"
+    expect balance(ann) == 240
+    expect record_step(kim, path, "close", closed).int_at("charged") == 300 - left
+    expect balance(ann) == left
+    expect refusal(record_step(kim, path, "close", closed)) == "409 not_open"
+  })
+}
+
+test "a record with no time is for now, and part of a minute counts as one" {
+  with_turn((_, kim, path) => {
+    move_clock(1h)
+    expect kim.post("{path}/open", `{}`).status() == 200
+    move_clock(30m + 5s)
+    expect kim.post("{path}/close", `{}`).int_at("charged") == 31
+  })
+}
+
+test "a record that can't be true is refused" {
+  with_turn((ann, kim, path) => {
+    move_clock(2h)
+    expect record_step(ann, path, "open", "10:00").status() == 403
+    expect refusal(record_step(kim, path, "close", "10:00")) == "409 not_open"
+    expect refusal(record_step(kim, path, "open", "12:00")) == "409 in_the_future"
+    expect refusal(kim.post("{path}/open", `{"at":"2026-03-01T10:00:00Z"}`)) == "409 too_early"
+    expect record_step(kim, path, "open", "10:00").status() == 200
+    expect refusal(record_step(kim, path, "open", "10:05")) == "409 already_opened"
+    expect refusal(record_step(kim, path, "close", "09:59")) == "409 bad_times"
+    expect refusal(manager().post("{path}/cancel", "")) == "409 not_booked"
+  })
+}
+
+test "two turns aren't charged for the same time at one gate" {
+  with_turn((_, kim, first) => {
+    second = booked(add_farmer("bo", "top"), "top", "11:00", 60)
+    move_clock(4h)
+    expect record_step(kim, first, "open", "10:00").status() == 200
+    expect refusal(kim.post("{second}/open", `{}`)) == "409 gate_was_open"
+    expect record_step(kim, first, "close", "11:10").status() == 200
+    expect refusal(record_run(kim, second, "11:09", "12:00")) == "409 gate_was_open"
+    expect record_run(kim, second, "11:10", "12:00").int_at("charged") == 50
+  })
+}
+
+test "only the manager corrects a closed turn, and the balance follows" {
+  with_turn((ann, kim, path) => {
+    move_clock(8h)
+    expect record_run(kim, path, "10:00", "16:00").status() == 200
+    expect record_run(kim, path, "10:00", "11:06").status() == 403
+    expect record_run(manager(), path, "10:00", "11:06").text_at("recorded_by") == "manager"
+    expect balance(ann) == 234
+  })
+}
+
+test "a cancelled turn is charged if its gate was opened all the same" {
+  with_turn((ann, kim, path) => {
+    expect ann.post("{path}/cancel", "").status() == 200
+    move_clock(3h)
+    expect record_run(kim, path, "10:00", "10:30").status() == 200 and balance(ann) == 270
+  })
+}
+
+test "an overdue gate holds its water for the next hour, and a closed one frees it" {
+  with_turn((_, kim, path) => {
+    bo = add_farmer("bo", "east-1")
+    move_clock(2h + 30m)
+    expect record_step(kim, path, "open", "10:00").status() == 200
+    expect refusal(book_turn(bo, "east-1", "12:00", 30)) == "409 below_minimum_flow"
+    _ = booked(bo, "east-1", "12:40", 30)
+    expect kim.post("{path}/close", `{}`).status() == 200
+    _ = booked(bo, "east-1", "12:00", 30)
+  })
+}
