@@ -23,6 +23,9 @@ pub fn add_routes(edit router: http.Router<Text>) {
   router.read("GET /seasons/:season/turns", list)
 }
 
+// The other turn, and the first moment at which one shorted the other.
+pub data FlagReply { turn: Text, at: Moment }
+
 pub data TurnReply is Json {
   id: Text,
   season: Text,
@@ -36,9 +39,11 @@ pub data TurnReply is Json {
   closed: Moment?,
   recorded_by: Text?,
   charged: Int,
+  shorted: List<FlagReply>,
+  shorted_by: List<FlagReply>,
 }
 
-pub fn describe(id: Str, held: Turn) -> TurnReply {
+pub fn describe(state: State, id: Str, held: Turn) -> TurnReply {
   AccountId { season, farmer, gate } = held.account
   TurnReply {
     id,
@@ -53,6 +58,14 @@ pub fn describe(id: Str, held: Turn) -> TurnReply {
     closed: held.run?.closed,
     recorded_by: held.run?.recorded_by,
     charged: held.charge(),
+    shorted: state.flags.all()
+      .under(id)
+      .to_list()
+      .map(((ids, at)) => FlagReply { turn: ids.1, at }),
+    shorted_by: state.flags
+      .all_with_key(it => it.shorted, id)
+      .to_list()
+      .map(((ids, at)) => FlagReply { turn: ids.0, at }),
   }
 }
 
@@ -110,9 +123,10 @@ fn book(caller: SignedIn<Text>, request: Request, booking: Booking) -> Response 
 
     new = turn_for(state, tx.user_id, booking)
     network = state.canal()
-    gate = network.gate_in_use(booking.gate)
+    positions = network.gate_positions()
+    gate = positions.of(booking.gate)
     span = new.booked()
-    var plan = state.schedule(network, span, tx.now)
+    var plan = state.schedule(positions, span, tx.now)
     if plan.openings.any(other => other.gate == gate and other.span.overlaps(span)) {
       fail error.conflict("Another turn has that gate for some of that time.", code: "gate_taken")
     }
@@ -123,7 +137,7 @@ fn book(caller: SignedIn<Text>, request: Request, booking: Booking) -> Response 
 
     id = tx.new_id()
     state.save_turn(id, new)
-    Created(describe(id, new)).respond()
+    Created(describe(state, id, new)).respond()
   })
 }
 
@@ -148,12 +162,12 @@ fn cancel(caller: SignedIn<Text>, request: Request, id: Str) -> Response {
 
     held.withdrawal = Withdrawal { at: tx.now, reason: :cancelled }
     state.save_turn(id, held)
-    http.json_of(200, describe(id, held))
+    http.json_of(200, describe(state, id, held))
   })
 }
 
 fn show(_: SignedIn<Text>, request: Request, id: Str) -> TurnReply {
-  database.read(request, state => describe(id, error.found(state.turns.get(id))))
+  database.read(request, state => describe(state, id, error.found(state.turns.get(id))))
 }
 
 // `from` and `until` are limits on when a turn starts.
@@ -175,7 +189,7 @@ fn list(_: SignedIn<Text>, request: Request, season: Str, search: Search) -> Pag
     page = rows.page(search.cursor, search.limit, (id, held) => {
       if search.farmer is some(farmer) and farmer != held.account.farmer { return none }
       if search.gate is some(gate) and gate != held.account.gate { return none }
-      describe(id, held)
+      describe(state, id, held)
     })
 
     Page { items: page.items, next: page.next }

@@ -27,14 +27,17 @@ pub data Canal { stretches: List<Stretch> = [], gates: List<Gate> = [] }
 
 pub fn Canal.find_gate(self, name: Str) -> Size? { @gates.find_where(gate => gate.name == name) }
 
-pub fn Canal.gate_in_use(self, name: Str) -> Size {
-  @find_gate(name) else panic("a gate that has accounts stays in the canal")
+// For looking up the gates that accounts and turns name.
+pub type GatePositions { by_name: Map<Text, Size> }
+
+pub fn Canal.gate_positions(self) -> GatePositions {
+  var by_name = Map<Text, Size>()
+  for at, gate in @gates { by_name[gate.name] = at }
+  GatePositions { by_name }
 }
 
-pub fn Canal.gate_positions(self) -> Map<Text, Size> {
-  var positions = Map<Text, Size>()
-  for at, gate in @gates { positions[gate.name] = at }
-  positions
+pub fn GatePositions.of(self, name: Str) -> Size {
+  @by_name.get(name) else panic("a gate that has accounts stays in the canal")
 }
 
 // The sum of the shares of the stretches that `parent` feeds.

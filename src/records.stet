@@ -7,6 +7,7 @@ import server/saved_state { Tx }
 import server/verbs { Verbs }
 import ./access
 import ./bookings
+import ./flags
 import ./state { database, State }
 import ./turn { Run, Turn }
 import ./turns
@@ -92,11 +93,12 @@ fn record(edit state: State, tx: Tx, id: Str, opened: Moment, closed: Moment?) -
   check_times(before, opened, closed, tx.now)
 
   network = state.canal()
-  draw = before.run?.draw else network.gates[network.gate_in_use(before.account.gate)].draw
+  draw = before.run?.draw else network.gates[network.gate_positions().of(before.account.gate)].draw
   run = Run { opened, closed, draw, recorded_by: tx.user_id }
   check_gate_was_free(state, id, before.account.gate, run, tx.now)
 
   after = Turn { ..before, run }
   state.save_turn(id, after)
-  http.json_of(200, bookings.describe(id, after))
+  flags.update(edit state, network, id, before, after, tx.now)
+  http.json_of(200, bookings.describe(state, id, after))
 }

@@ -12,6 +12,14 @@ pub data Schedule { supply: List<Period>, openings: List<Opening> }
 // `flow` is in millilitres a second, and is negative if the gates ask for more than arrives.
 pub data Shortage { stretch: Size, at: Moment, flow: Int }
 
+// Leaves out whatever can't affect the flows during `span`.
+pub fn Schedule.during(self, span: Span) -> Schedule {
+  Schedule {
+    supply: @supply.filter(period => period.span.overlaps(span)),
+    openings: @openings.filter(opening => opening.span.overlaps(span)),
+  }
+}
+
 pub fn Schedule.supply_at(self, moment: Moment) -> Flow {
   @supply.first_where(period => period.span.covers(moment))?.flow else 0
 }

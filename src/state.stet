@@ -4,7 +4,7 @@ import server/saved_state { Tx }
 import server/store
 import ./access { Role }
 import ./account { Account, AccountId }
-import ./canal { Canal }
+import ./canal { Canal, GatePositions }
 import ./schedule { Schedule }
 import ./span { Span }
 import ./supply { Supply }
@@ -36,6 +36,12 @@ pub AccountIndexes is store.Indexes<AccountId, Account> {
   }
 }
 
+pub data FlagIndexes { shorted: store.Index<Text> }
+
+pub FlagIndexes is store.Indexes<(Text, Text), Moment> {
+  fn add_keys(edit self, ids: (Text, Text), _at: Moment) { @shorted.add(ids.1) }
+}
+
 pub type State {
   pub people: store.Table<Text, Person, store.InMemory, PersonIndexes> = store.Table(),
   // This has one row. As a plain field, the canal would be copied by every change.
@@ -44,6 +50,8 @@ pub type State {
   pub seasons: store.Table<Text, Span> = store.Table(),
   pub accounts: store.Table<AccountId, Account, store.InMemory, AccountIndexes> = store.Table(),
   pub readonly turns: Turns = store.Table(),
+  // By the turn that overran and the turn that it shorted, the first moment that it did so.
+  pub flags: store.Table<(Text, Text), Moment, store.InMemory, FlagIndexes> = store.Table(),
 }
 
 pub State is store.Tables
@@ -63,10 +71,10 @@ pub fn State.season_containing(self, span: Span) -> Text? {
 }
 
 // All that affects the flows during `span`.
-pub fn State.schedule(self, network: Canal, span: Span, now: Moment) -> Schedule {
+pub fn State.schedule(self, positions: GatePositions, span: Span, now: Moment) -> Schedule {
   Schedule {
     supply: @supply.during(span),
-    openings: turns.openings(turns.during(@turns, span, now), network, now),
+    openings: turns.openings(turns.during(@turns, span, now), positions, now),
   }
 }
 
@@ -91,7 +99,7 @@ pub State is saved_state.Stored {
 
   fn rules(before: State, after: State, edit tx: Tx) {
     // A new table won't compile until it's listed here.
-    State { people, canals, supply, seasons, accounts, turns: all_turns } = after
+    State { people, canals, supply, seasons, accounts, turns: all_turns, flags } = after
     is_manager = access.is_manager(tx)
     is_staff = is_manager or tx.role == Role.gatekeeper.rank
 
@@ -126,8 +134,10 @@ pub State is saved_state.Stored {
     )
     tx.guard_rule("an account is charged for its own turns, and nothing else", charges_add_up)
 
-    staff_record =
-      all_turns.all_changes(before.turns, (_, was, now) => is_staff or was?.run == now?.run)
-    tx.guard_rule("no farmer records a gate's times", staff_record)
+    staff_record = all_turns.all_changes(
+      before.turns,
+      (_, was, now) => is_staff or was?.run == now?.run,
+    ) and flags.all_changes(before.flags, (_, _, _) => is_staff)
+    tx.guard_rule("no farmer records a gate's times or changes a flag", staff_record)
   }
 }

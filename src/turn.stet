@@ -54,6 +54,9 @@ pub fn Turn.ran(self) -> Span? {
   Span { from: run.opened, until: try run.closed }
 }
 
+// The times for which the gate was open outside its turn, once it has closed.
+pub fn Turn.overruns(self) -> List<Span> { @ran()?.outside(@due()) else [] }
+
 // Nobody knows when a gate that's open outside its turn will close, so bookings allow it this long.
 const overrun_allowance = 1h
 

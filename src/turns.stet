@@ -1,7 +1,7 @@
 // The table of turns, and how to find those that matter at some time.
 import server/store
 import ./account { AccountId }
-import ./canal { Canal }
+import ./canal { GatePositions }
 import ./schedule { Opening }
 import ./span { Span }
 import ./turn { Turn }
@@ -60,12 +60,10 @@ pub fn during(turns: Turns, span: Span, now: Moment) -> Map<Text, Turn> {
   found
 }
 
-pub fn openings(found: Map<Text, Turn>, network: Canal, now: Moment) -> List<Opening> {
-  positions = network.gate_positions()
+pub fn openings(found: Map<Text, Turn>, positions: GatePositions, now: Moment) -> List<Opening> {
   var all = List<Opening>()
   for _, turn in found {
-    gate =
-      positions.get(turn.account.gate) else panic("a gate that has accounts stays in the canal")
+    gate = positions.of(turn.account.gate)
     for span in turn.open_times(now) { all.push(Opening { gate, span }) }
   }
 
