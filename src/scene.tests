@@ -50,8 +50,8 @@ pub fn allot_minutes(farmer: Str, gate: Str, minutes: Int) -> Reply {
 
 // Enters the small canal, a supply of 100 for today, and the season "dry".
 pub fn set_up_district() {
-  expect manager().put("/canal", small_canal).status() == 204
-  expect enter_supply("00:00", "23:00", 100).status() == 204
+  expect manager().put("/canal", small_canal).status() == 200
+  expect enter_supply("00:00", "23:00", 100).status() == 200
   dates = `{"from":"2027-03-01T00:00:00Z","until":"2027-07-01T00:00:00Z"}`
   expect manager().put("/seasons/dry", dates).status() == 200
 }

@@ -48,6 +48,6 @@ test "a gate can be left out of the canal until someone has an allotment there" 
     set_up_district()
     _ = add_farmer("ann", "top")
     expect refusal(manager().put("/canal", small_canal.replace("top", "new"))) == "409 gate_in_use"
-    expect manager().put("/canal", small_canal.replace("west-1", "new")).status() == 204
+    expect manager().put("/canal", small_canal.replace("west-1", "new")).status() == 200
   })
 }

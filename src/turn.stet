@@ -6,7 +6,7 @@ import ./span { Span }
 // A turn can last up to a week.
 pub type TurnMinutes = Int where 1 <= it <= 10_080
 
-pub type Reason = cancelled
+pub type Reason = cancelled | gave_way
 pub data Withdrawal { at: Moment, reason: Reason }
 
 // When the gate was really open. `draw` is what it drew then, since the canal may change later.
@@ -27,14 +27,18 @@ pub data Turn {
   run: Run? = none,
 }
 
-pub type Status = booked | cancelled | open | closed
+pub type Status = booked | cancelled | gave_way | open | closed
 
 pub fn Turn.status(self) -> Status {
   if @run is some(run) {
     return if run.closed is none { :open } else { :closed }
   }
 
-  if @withdrawal is none { :booked } else { :cancelled }
+  match @withdrawal?.reason {
+    none => :booked
+    some(:cancelled) => :cancelled
+    some(:gave_way) => :gave_way
+  }
 }
 
 pub fn Turn.booked(self) -> Span { Span { from: @start, until: @start + 1m * @minutes } }

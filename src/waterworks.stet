@@ -6,9 +6,13 @@ import server/verbs { Verbs }
 import ./access
 import ./layout { Layout }
 import ./paging { Page, Paging }
+import ./rationing { Demand }
+import ./schedule { Opening }
 import ./span { Span }
-import ./state { database }
+import ./state { database, State }
 import ./supply { Period }
+import ./turn { Turn, Withdrawal }
+import ./turns
 import ./units { Flow }
 
 pub fn add_routes(edit router: http.Router<Text>) {
@@ -18,6 +22,33 @@ pub fn add_routes(edit router: http.Router<Text>) {
   router.with(http.Options { max_body: 1 << 20 }, group => group.write("PUT /canal", set_canal))
 }
 
+// Ids of turns. Those that `must_close` are open now, and there's no longer enough water for them.
+data Rationed is Json { gave_way: List<Text>, must_close: List<Text> }
+
+// Withdraws the turns that no longer fit during `window`, and gives back their minutes. It counts
+// only the time that turns are due, so nobody loses a turn to a gate that's overdue.
+fn make_way(edit state: State, window: Span, now: Moment) -> Response {
+  network = state.canal()
+  positions = network.gate_positions()
+  affected = turns.during(state.turns, window, now).entry_list().sorted_by(entry => entry.key)
+  demands = affected.map(entry => Demand {
+    opening: Opening { gate: positions.of(entry.value.account.gate), span: entry.value.due() },
+    has_opened: entry.value.run is not none,
+  })
+
+  outcome = rationing.ration(network, state.supply.during(window), demands, window)
+  gave_way = outcome.gave_way.map(at => affected[at].key)
+  for id in gave_way {
+    held = state.turns.get(id) else panic("it was just found")
+    state.save_turn(id, Turn { ..held, withdrawal: Withdrawal { at: now, reason: :gave_way } })
+  }
+
+  http.json_of(200, Rationed {
+    gave_way,
+    must_close: outcome.must_close.map(at => affected[at].key),
+  })
+}
+
 fn show_canal(_: SignedIn<Text>, request: Request) -> Layout {
   database.read(request, state => Layout.of(state.canal()))
 }
@@ -25,7 +56,7 @@ fn show_canal(_: SignedIn<Text>, request: Request) -> Layout {
 fn set_canal(caller: SignedIn<Text>, request: Request, given: Layout) -> Response {
   access.permit(caller, :manage)
   network = given.to_canal()
-  database.write(request, caller, (state, _) => {
+  database.write(request, caller, (state, tx) => {
     kept = Set.of(network.gates.map(gate => gate.name))
     for gate in state.canal().gates {
       if not kept.has(gate.name) and state.accounts.count_by(it => it.gate, gate.name) > 0 {
@@ -34,7 +65,8 @@ fn set_canal(caller: SignedIn<Text>, request: Request, given: Layout) -> Respons
     }
 
     state.set_canal(network)
-    http.empty(204)
+    last_end = state.seasons.all().values().map(season => season.until).max() else tx.now
+    make_way(edit state, Span { from: tx.now, until: last_end }, tx.now)
   })
 }
 
@@ -60,8 +92,8 @@ fn set_supply(caller: SignedIn<Text>, request: Request, given: SupplyEntry) -> R
     fail error.bad_request("It must end after it starts.", code: "bad_times")
   }
 
-  database.write(request, caller, (state, _) => {
+  database.write(request, caller, (state, tx) => {
     state.supply.set(Period { span, flow: given.flow })
-    http.empty(204)
+    make_way(edit state, Span { from: max(span.from, tx.now), until: span.until }, tx.now)
   })
 }

@@ -1,5 +1,8 @@
-import server/scenarios
-import ./scene { add_person, manager, refusal, enter_supply, small_canal, today, with_server }
+import server/scenarios { move_clock }
+import ./scene {
+  add_farmer, add_person, balance, booked, enter_supply, manager, record_step, refusal,
+  set_up_district, small_canal, today, with_server,
+}
 
 with scenarios
 
@@ -7,12 +10,12 @@ test "the manager enters the canal, and a farmer reads it back" {
   with_server(() => {
     ann = add_person("ann", "farmer")
     expect ann.put("/canal", small_canal).status() == 403
-    expect manager().put("/canal", small_canal).status() == 204
+    expect manager().put("/canal", small_canal).status() == 200
     shown = ann.get("/canal")
     expect shown.json_at("stretches.2")
       == `{"name":"west","parent":"main","share":1,"loss":0.5000,"minimum_flow":2.000}`
     expect shown.json_at("gates.1") == `{"name":"east-1","stretch":"east","draw":20.000}`
-    expect manager().put("/canal", shown.body).status() == 204
+    expect manager().put("/canal", shown.body).status() == 200
   })
 }
 
@@ -35,8 +38,8 @@ test "a canal that makes no sense is refused, with the field that's wrong" {
 
 test "a new supply replaces the old one for its own time only" {
   with_server(() => {
-    expect enter_supply("06:00", "20:00", 100).status() == 204
-    expect enter_supply("12:00", "13:00", 40).status() == 204
+    expect enter_supply("06:00", "20:00", 100).status() == 200
+    expect enter_supply("12:00", "13:00", 40).status() == 200
     expect refusal(enter_supply("13:00", "13:00", 40)) == "400 bad_times"
 
     first = manager().get("/supply?limit=2")
@@ -44,5 +47,48 @@ test "a new supply replaces the old one for its own time only" {
     expect first.json_at("items.1.flow") == "40.000"
     expect manager().get("/supply?cursor={first.text_at("next")}").json_at("items")
       == "[\{\"from\":\"{today("13:00")}\",\"until\":\"{today("20:00")}\",\"flow\":100.000}]"
+  })
+}
+
+test "when the supply drops, the last booked gives way and gets its minutes back" {
+  with_server(() => {
+    set_up_district()
+    (ann, bo) = (add_farmer("ann", "east-2"), add_farmer("bo", "east-1"))
+    (first, second) = (booked(ann, "east-2", "10:00", 60), booked(bo, "east-1", "10:00", 60))
+    other_branch = booked(add_farmer("cy", "west-1"), "west-1", "10:00", 60)
+    expect enter_supply("11:00", "12:00", 0).int_at("gave_way.size") == 0
+
+    dropped = enter_supply("10:30", "11:00", 80)
+    expect dropped.int_at("gave_way.size") == 1
+      and "/turns/{dropped.text_at("gave_way.0")}" == second
+    expect [first, second, other_branch].map(path => ann.get(path).text_at("status"))
+      == ["booked", "gave_way", "booked"]
+    expect balance(ann) == 240 and balance(bo) == 300
+  })
+}
+
+test "a higher minimum makes turns give way too, and reports those that are open" {
+  with_server(() => {
+    set_up_district()
+    ann = add_farmer("ann", "east-1")
+    (first, second) = (booked(ann, "east-1", "10:00", 60), booked(ann, "east-1", "15:00", 60))
+    move_clock(1h + 10m)
+    _ = record_step(manager(), first, "open", "10:00")
+    changed =
+      manager().put("/canal", small_canal.replace(`"minimum_flow": 5`, `"minimum_flow": 17`))
+    expect "/turns/{changed.text_at("must_close.0")}" == first
+    expect "/turns/{changed.text_at("gave_way.0")}" == second
+  })
+}
+
+test "nobody gives way to an overdue gate, or for a time that has passed" {
+  with_server(() => {
+    set_up_district()
+    late = booked(add_farmer("ann", "top"), "top", "10:00", 60)
+    _ = booked(add_farmer("bo", "east-1"), "east-1", "11:00", 60)
+    move_clock(2h + 10m)
+    _ = record_step(manager(), late, "open", "10:00")
+    expect enter_supply("10:00", "13:00", 100).body == `{"gave_way":[],"must_close":[]}`
+    expect enter_supply("10:00", "11:05", 0).body == `{"gave_way":[],"must_close":[]}`
   })
 }

@@ -1,0 +1,63 @@
+import ./canal { forked }
+import ./units
+
+fn hour(n: Int) -> Moment { Moment.epoch() + 1h * n }
+
+fn hours(from: Int, until: Int) -> Span { Span { from: hour(from), until: hour(until) } }
+
+fn demand(gate: Size, from: Int, until: Int, has_opened: Bool = false) -> Demand {
+  Demand { opening: Opening { gate, span: hours(from, until) }, has_opened }
+}
+
+// 90 is enough for either gate, but not for both.
+fn ration_90(demands: [Demand]) -> Outcome {
+  ration(forked, [Period { span: hours(0, 24), flow: 90 }], demands, hours(0, 24))
+}
+
+test "the last booked gives way, even if it starts first" {
+  expect ration_90([demand(0, 3, 5), demand(1, 1, 4)]).gave_way.keys() == [1]
+  expect ration_90([demand(1, 3, 5), demand(0, 1, 4)]).gave_way.keys() == [1]
+}
+
+test "a gate that has opened keeps its water, and is reported if that's too much" {
+  expect ration_90([demand(0, 3, 5), demand(1, 0, 4, true)]) == Outcome { gave_way: Set.of([0]) }
+  expect ration_90([demand(0, 0, 5, true), demand(1, 0, 4, true)])
+    == Outcome { must_close: Set.of([0, 1]) }
+}
+
+type Hour = Int where 0 <= it <= 5
+type Gate = Int where 0 <= it <= 1
+type Level = none_expected | low | enough_for_one | plenty
+
+test "what's left fits, and nobody gives way who'd have fitted beside the earlier bookings" (
+  levels: [Level; 6],
+  wanted: List<(Gate, Hour, Hour)>,
+) {
+  var periods = List<Period>()
+  for at, level in levels {
+    flow: units.Flow = match level {
+      :none_expected => continue
+      :low => 55
+      :enough_for_one => 90
+      :plenty => 200
+    }
+
+    periods.push(Period { span: hours(at, at + 1), flow })
+  }
+
+  demands = wanted.map(((gate, a, b)) => demand(gate, min(a, b), max(a, b) + 1))
+  gave_way = ration(forked, periods, demands, hours(0, 6)).gave_way
+  var kept = Schedule { supply: periods, openings: [] }
+  for at, Demand { opening, .. } in demands {
+    if gave_way.has(at) {
+      var earlier = Schedule {
+        supply: periods,
+        openings: demands[..at].map(other => other.opening),
+      }
+
+      expect earlier.admit(forked, opening) is not none
+    } else {
+      expect kept.admit(forked, opening) is none
+    }
+  }
+}
