@@ -13,6 +13,7 @@ import ./people
 import ./records
 import ./seasons
 import ./state { database }
+import ./trading
 import ./waterworks
 
 fn add_routes(edit router: http.Router<Text>) {
@@ -21,6 +22,7 @@ fn add_routes(edit router: http.Router<Text>) {
   seasons.add_routes(edit router)
   bookings.add_routes(edit router)
   records.add_routes(edit router)
+  trading.add_routes(edit router)
   router.health("/healthz", () => true)
 }
 

@@ -5,11 +5,14 @@ import server/store
 import ./access { Role }
 import ./account { Account, AccountId }
 import ./canal { Canal, GatePositions }
+import ./conversion
 import ./schedule { Schedule }
 import ./span { Span }
 import ./supply { Supply }
+import ./trade { Terms, Trade, Trades }
 import ./turn { Turn }
 import ./turns { Turns }
+import ./units { Minutes }
 
 // Someone whose token has been revoked has no hash, and keeps their name and their history.
 pub data Person { role: Role, token_hash: Text? }
@@ -52,6 +55,7 @@ pub type State {
   pub readonly turns: Turns = store.Table(),
   // By the turn that overran and the turn that it shorted, the first moment that it did so.
   pub flags: store.Table<(Text, Text), Moment, store.InMemory, FlagIndexes> = store.Table(),
+  pub trades: Trades = store.Table(),
 }
 
 pub State is store.Tables
@@ -88,6 +92,29 @@ pub fn State.save_turn(edit self, id: Str, new: Turn) {
   @turns.put(id, new)
 }
 
+// What minutes at one gate are worth at another, as the canal is now.
+pub fn State.worth(self, gate: Str, minutes: Minutes, to_gate: Str) -> Minutes? {
+  network = @canal()
+  positions = network.gate_positions()
+  conversion.convert(network, positions.of(gate), minutes, positions.of(to_gate))
+}
+
+// A trade begins as the giver's offer, keeps its terms, and is answered once. Only the taker
+// accepts.
+fn is_agreed_step(was: Trade?, now: Trade?, user_id: Str) -> Bool {
+  new = now else return was is none
+  earlier = was else return new.status is :offered and new.terms.giver.farmer == user_id
+  earlier == new
+    or (earlier.status is :offered
+      and earlier.terms == new.terms
+      and user_id
+        == if new.status is :accepted | :declined {
+          new.terms.taker.farmer
+        } else {
+          new.terms.giver.farmer
+        })
+}
+
 fn balance_of(held: Account?) -> Int { held?.balance() else 0 }
 
 pub State is saved_state.Stored {
@@ -99,7 +126,7 @@ pub State is saved_state.Stored {
 
   fn rules(before: State, after: State, edit tx: Tx) {
     // A new table won't compile until it's listed here.
-    State { people, canals, supply, seasons, accounts, turns: all_turns, flags } = after
+    State { people, canals, supply, seasons, accounts, turns: all_turns, flags, trades } = after
     is_manager = access.is_manager(tx)
     is_staff = is_manager or tx.role == Role.gatekeeper.rank
 
@@ -139,5 +166,35 @@ pub State is saved_state.Stored {
       (_, was, now) => is_staff or was?.run == now?.run,
     ) and flags.all_changes(before.flags, (_, _, _) => is_staff)
     tx.guard_rule("no farmer records a gate's times or changes a flag", staff_record)
+
+    trades_agreed =
+      trades.all_changes(before.trades, (_, was, now) => is_agreed_step(was, now, tx.user_id))
+    tx.guard_rule("a trade takes both farmers' agreement", trades_agreed)
+
+    trades_add_up = trades.totals_match(
+      before.trades,
+      key: row => row.terms.giver,
+      amount: row => row.given(),
+      totals: accounts,
+      totals_before: before.accounts,
+      total: held => held.given,
+    )
+      and trades.totals_match(
+        before.trades,
+        key: row => row.terms.taker,
+        amount: row => row.received(),
+        totals: accounts,
+        totals_before: before.accounts,
+        total: held => held.received,
+      )
+    tx.guard_rule("minutes only move by accepted trades", trades_add_up)
+
+    trades_converted = trades.all_changes(before.trades, (_, _, now) => {
+      row = now else return true
+      Terms { giver, minutes, taker, to_minutes } = row.terms
+      row.status is not :accepted or after.worth(giver.gate, minutes, taker.gate) == to_minutes
+    })
+
+    tx.guard_rule("a trade is accepted at what its minutes are worth", trades_converted)
   }
 }

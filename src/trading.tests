@@ -1,0 +1,92 @@
+import tasks
+import server/scenarios { TestClient, day, move_clock }
+import ./scene {
+  add_farmer, balance, booked, manager, offer_minutes, refusal, set_up_district, small_canal,
+  with_server,
+}
+
+with scenarios
+
+// Ann offers 200 of her 300 minutes at the top gate to Bo. His gate draws half as much, but a fifth
+// is lost on the way there, so they're worth 320 to him.
+fn with_offer(scene: fn(TestClient, TestClient, Str)) {
+  with_server(() => {
+    set_up_district()
+    (ann, bo) = (add_farmer("ann", "top"), add_farmer("bo", "east-1"))
+    offered = offer_minutes(ann, "top", 200, "bo", "east-1")
+    expect offered.status() == 201 and offered.int_at("to_minutes") == 320
+    scene(ann, bo, "/trades/{offered.text_at("id")}")
+  })
+}
+
+test "minutes move when the other farmer accepts, and only once" {
+  with_offer((ann, bo, path) => {
+    expect ann.post("{path}/accept", "").status() == 403
+    expect manager().post("{path}/accept", "").status() == 403
+    expect balance(ann) == 300 and balance(bo) == 300
+    statuses =
+      simulate(only: [], () => tasks.map_index(2, _ => bo.post("{path}/accept", "").status()))
+    expect statuses.sorted() == [200, 409]
+    expect refusal(ann.post("{path}/withdraw", "")) == "409 not_offered"
+    expect balance(ann) == 100 and balance(bo) == 620
+  })
+}
+
+test "an offer that was declined or withdrawn can't be accepted" {
+  is_declined = each(true, false)
+  with_offer((ann, bo, path) => {
+    answer = if is_declined {
+      bo.post("{path}/decline", "")
+    } else {
+      ann.post("{path}/withdraw", "")
+    }
+
+    expect answer.text_at("status") == if is_declined { "declined" } else { "withdrawn" }
+    expect refusal(bo.post("{path}/accept", "")) == "409 not_offered"
+  })
+}
+
+test "the same minutes can't be both booked and traded, even at once" {
+  with_offer((ann, bo, path) => {
+    (accepted, booking) = simulate(only: [], () => {
+      tasks.all(() => bo.post("{path}/accept", ""), () => scene.book_turn(ann, "top", "10:00", 200))
+    })
+
+    expect refusal(if accepted.status() == 200 { booking } else { accepted })
+      == "409 not_enough_minutes"
+    expect balance(ann) == 100
+  })
+}
+
+test "an offer can't be accepted once its rate, its giver or its season has gone" {
+  with_offer((_, bo, path) => {
+    _ = manager().put("/canal", small_canal.replace(`"loss": 0.2`, `"loss": 0.3`))
+    expect refusal(bo.post("{path}/accept", "")) == "409 terms_changed"
+    _ = manager().delete("/people/ann/token")
+    expect refusal(bo.post("{path}/accept", "")) == "409 giver_revoked"
+    move_clock(day * 200)
+    expect refusal(bo.post("{path}/accept", "")) == "409 season_over"
+    expect bo.get(path).text_at("status") == "offered" and balance(bo) == 300
+  })
+}
+
+test "an offer that could never be accepted is refused" {
+  with_offer((ann, bo, _) => {
+    expect refusal(offer_minutes(ann, "top", 301, "bo", "east-1")) == "409 not_enough_minutes"
+    expect refusal(offer_minutes(ann, "top", 5, "bo", "west-1")) == "409 no_allotment"
+    expect refusal(offer_minutes(ann, "east-1", 5, "bo", "east-1")) == "409 no_allotment"
+    expect refusal(offer_minutes(ann, "top", 5, "ann", "top")) == "409 same_allotment"
+    expect refusal(offer_minutes(bo, "east-1", 1, "ann", "top")) == "409 too_small"
+    expect offer_minutes(ann, "top", -5, "bo", "east-1").status() == 400
+  })
+}
+
+test "only its two farmers and the manager see a trade" {
+  with_offer((ann, bo, path) => {
+    cy = add_farmer("cy", "top")
+    expect cy.get(path).status() == 404 and cy.post("{path}/accept", "").status() == 404
+    expect [ann, bo, manager(), cy].map(
+      person => person.get("/seasons/dry/trades").int_at("items.size")
+    ) == [1, 1, 1, 0]
+  })
+}
