@@ -11,6 +11,7 @@ import server/saved_state
 import ./bookings
 import ./people
 import ./records
+import ./reports
 import ./seasons
 import ./state { database }
 import ./trading
@@ -23,6 +24,7 @@ fn add_routes(edit router: http.Router<Text>) {
   bookings.add_routes(edit router)
   records.add_routes(edit router)
   trading.add_routes(edit router)
+  reports.add_routes(edit router)
   router.health("/healthz", () => true)
 }
 

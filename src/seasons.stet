@@ -116,13 +116,8 @@ fn list_balances(
 ) -> Page<BalanceReply> {
   database.read(request, state => {
     if not state.seasons.has(season) { fail error.not_found("There's no such season.") }
-    accounts = if access.sees_every_account(caller) {
-      state.accounts.all_with_key(it => it.season, season)
-    } else {
-      state.accounts.all_with_key(it => it.season_and_farmer, (season, caller.id))
-    }
-
-    page = accounts.page(paging.cursor, paging.limit, describe_balance)
+    page =
+      state.accounts_seen_by(caller, season).page(paging.cursor, paging.limit, describe_balance)
     Page { items: page.items, next: page.next }
   })
 }

@@ -1,5 +1,6 @@
 // The stored data, and the rules that every change to it has to follow.
 import error
+import server/http { SignedIn }
 import server/saved_state { Tx }
 import server/store
 import ./access { Role }
@@ -72,6 +73,18 @@ pub fn State.season_containing(self, span: Span) -> Text? {
   }
 
   none
+}
+
+pub fn State.accounts_seen_by(
+  self,
+  caller: SignedIn<Text>,
+  season: Str,
+) -> store.Iter<AccountId, Account, store.InMemory, store.ByIndex<AccountId>> {
+  from self
+  claim not result.has_started
+
+  if access.sees_every_account(caller) { return @accounts.all_with_key(it => it.season, season) }
+  @accounts.all_with_key(it => it.season_and_farmer, (season, caller.id))
 }
 
 // All that affects the flows during `span`.

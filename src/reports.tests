@@ -1,0 +1,51 @@
+import server/scenarios { move_clock }
+import ./scene {
+  add_farmer, booked, enter_supply, manager, record_run, set_up_district, today, with_server,
+}
+
+with scenarios
+
+test "the report says how the season went for each farmer" {
+  with_server(() => {
+    set_up_district()
+    (ann, bo) = (add_farmer("ann", "top"), add_farmer("bo", "east-1"))
+    late = booked(ann, "top", "10:00", 60)
+    _ = (booked(bo, "east-1", "11:00", 60), booked(bo, "east-1", "20:00", 60))
+    _ = enter_supply("20:00", "21:00", 0)
+    move_clock(4h)
+    _ = record_run(manager(), late, "10:00", "11:15")
+
+    expect json.decode<List<Line>>(manager().get("/seasons/dry/report").json_at("items")) == [
+      Line {
+        farmer: "ann",
+        gate: "top",
+        balance: 225,
+        turns_closed: 1,
+        minutes_used: 75,
+        litres_drawn: 180_000,
+        late_closings: 1,
+      },
+      Line {
+        farmer: "bo",
+        gate: "east-1",
+        balance: 240,
+        turns_shorted: 1,
+        turns_given_way: 1,
+        turns_unrecorded: 1,
+      },
+    ]
+    expect bo.get("/seasons/dry/report").int_at("items.size") == 1
+  })
+}
+
+test "a farmer can see the flows that are expected at any time" {
+  with_server(() => {
+    set_up_district()
+    ann = add_farmer("ann", "top")
+    _ = booked(ann, "top", "10:00", 60)
+    expect ann.get("/flows").json_at("stretches.1.flow") == "36.000"
+    expect ann.get("/flows?at={today("10:59")}").json_at("stretches.1")
+      == `{"stretch":"east","flow":20.000,"minimum_flow":5.000}`
+    expect ann.get("/flows?at={today("23:00")}").json_at("supply") == "0.000"
+  })
+}
