@@ -23,8 +23,9 @@ table may(role: Role, action: Action) -> Bool {
   _                       | _       => false
 }
 
-pub fn permit(caller: SignedIn<Text>, action: Action) {
-  if not Role.all.any(role => role.rank == caller.role and may(role, action)) {
+// Each change begins with this, so that a proof of the rules knows who it's for.
+pub fn permit(tx: Tx, action: Action) {
+  if not Role.all.any(role => role.rank == tx.role and may(role, action)) {
     fail error.forbidden("Your role can't do that.", code: "not_allowed")
   }
 }
@@ -33,3 +34,5 @@ pub fn permit(caller: SignedIn<Text>, action: Action) {
 pub fn sees_every_account(caller: SignedIn<Text>) -> Bool { caller.role == Role.manager.rank }
 
 pub fn is_manager(tx: Tx) -> Bool { tx.role == Role.manager.rank }
+
+pub fn is_staff(tx: Tx) -> Bool { is_manager(tx) or tx.role == Role.gatekeeper.rank }

@@ -115,8 +115,8 @@ fn turn_for(state: State, farmer: Str, booking: Booking) -> Turn {
 }
 
 fn book(caller: SignedIn<Text>, request: Request, booking: Booking) -> Response {
-  access.permit(caller, :farm)
   database.write(request, caller, (state, tx) => {
+    access.permit(tx, :farm)
     if booking.start < tx.now {
       fail error.conflict("A turn can't start in the past.", code: "in_the_past")
     }
@@ -136,15 +136,15 @@ fn book(caller: SignedIn<Text>, request: Request, booking: Booking) -> Response 
     }
 
     id = tx.new_id()
-    state.save_turn(id, new)
+    state.add_turn(id, new)
     Created(describe(state, id, new)).respond()
   })
 }
 
 fn cancel(caller: SignedIn<Text>, request: Request, id: Str) -> Response {
-  access.permit(caller, :cancel)
   database.write(request, caller, (state, tx) => {
-    var held = error.found(state.turns.get(id))
+    access.permit(tx, :cancel)
+    held = error.found(state.turns.get(id))
     if not access.is_manager(tx) {
       if held.account.farmer != tx.user_id {
         fail error.forbidden("That isn't your turn.", code: "not_allowed")
@@ -160,9 +160,8 @@ fn cancel(caller: SignedIn<Text>, request: Request, id: Str) -> Response {
       fail error.conflict("That turn is no longer waiting to open.", code: "not_booked")
     }
 
-    held.withdrawal = Withdrawal { at: tx.now, reason: :cancelled }
-    state.save_turn(id, held)
-    http.json_of(200, describe(state, id, held))
+    cancelled = state.withdraw_turn(id, Withdrawal { at: tx.now, reason: :cancelled })
+    http.json_of(200, describe(state, id, cancelled))
   })
 }
 

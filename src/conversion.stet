@@ -44,10 +44,12 @@ data Delivery { sent: Integer, arrives: Integer }
 
 fn delivery_to(network: Canal, at: Size) -> Delivery {
   require at < network.stretches.size
+  decreases at
   claim result.sent.value() == sent(network, at) and result.arrives.value() == arrives(network, at)
 
   stretch = network.stretches[at]
   above = if stretch.parent is some(parent) {
+    // allow(deep-input): a canal has at most `max_stretches` stretches.
     delivery_to(network, parent)
   } else {
     Delivery { sent: Integer.from_int(1), arrives: Integer.from_int(1) }

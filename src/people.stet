@@ -48,13 +48,13 @@ fn list(_: SignedIn<Text>, request: Request, paging: Paging) -> Page<PersonReply
 data NewPerson is Json { name: Name, role: Role }
 
 fn add(caller: SignedIn<Text>, request: Request, new: NewPerson) -> Response {
-  access.permit(caller, :manage)
   if new.role is :manager {
     fail error.bad_request("The role must be farmer or gatekeeper.", code: "bad_role")
   }
 
   token = auth.new_token()
-  database.write(request, caller, (state, _) => {
+  database.write(request, caller, (state, tx) => {
+    access.permit(tx, :manage)
     if new.name == access.manager_id or state.people.has(new.name) {
       fail error.conflict("Someone already has that name.", code: "name_taken")
     }
@@ -66,9 +66,9 @@ fn add(caller: SignedIn<Text>, request: Request, new: NewPerson) -> Response {
 }
 
 fn replace_token(caller: SignedIn<Text>, request: Request, name: Str) -> Response {
-  access.permit(caller, :manage)
   token = auth.new_token()
-  database.write(request, caller, (state, _) => {
+  database.write(request, caller, (state, tx) => {
+    access.permit(tx, :manage)
     person = Person { ..error.found(state.people.get(name)), token_hash: codec.hex(token.hash) }
     state.people.put(name, person)
     http.json_of(200, describe(name, person)).with_token("token", token)
@@ -76,8 +76,8 @@ fn replace_token(caller: SignedIn<Text>, request: Request, name: Str) -> Respons
 }
 
 fn revoke_token(caller: SignedIn<Text>, request: Request, name: Str) -> Response {
-  access.permit(caller, :manage)
-  database.write(request, caller, (state, _) => {
+  database.write(request, caller, (state, tx) => {
+    access.permit(tx, :manage)
     state.people.put(name, Person { ..error.found(state.people.get(name)), token_hash: none })
     http.empty(204)
   })

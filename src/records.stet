@@ -22,8 +22,8 @@ pub fn add_routes(edit router: http.Router<Text>) {
 data When is Json { at: Moment? }
 
 fn open(caller: SignedIn<Text>, request: Request, id: Str, when: When) -> Response {
-  access.permit(caller, :record)
   database.write(request, caller, (state, tx) => {
+    access.permit(tx, :record)
     if error.found(state.turns.get(id)).run is not none {
       fail error.conflict("That turn's opening is already recorded.", code: "already_opened")
     }
@@ -33,8 +33,8 @@ fn open(caller: SignedIn<Text>, request: Request, id: Str, when: When) -> Respon
 }
 
 fn close(caller: SignedIn<Text>, request: Request, id: Str, when: When) -> Response {
-  access.permit(caller, :record)
   database.write(request, caller, (state, tx) => {
+    access.permit(tx, :record)
     held = error.found(state.turns.get(id))
     if held.run is some(run) and run.closed is none {
       return record(edit state, tx, id, run.opened, when.at else tx.now)
@@ -48,8 +48,8 @@ data Times is Json { opened: Moment, closed: Moment }
 
 // For a turn that's written up afterward, and for the manager to correct one.
 fn record_both(caller: SignedIn<Text>, request: Request, id: Str, times: Times) -> Response {
-  access.permit(caller, :record)
   database.write(request, caller, (state, tx) => {
+    access.permit(tx, :record)
     if error.found(state.turns.get(id)).status() is :closed and not access.is_manager(tx) {
       fail error.forbidden("Only the manager can correct a closed turn.", code: "not_allowed")
     }
@@ -97,8 +97,7 @@ fn record(edit state: State, tx: Tx, id: Str, opened: Moment, closed: Moment?) -
   run = Run { opened, closed, draw, recorded_by: tx.user_id }
   check_gate_was_free(state, id, before.account.gate, run, tx.now)
 
-  after = Turn { ..before, run }
-  state.save_turn(id, after)
+  after = state.record_run(id, run)
   flags.update(edit state, network, id, before, after, tx.now)
   http.json_of(200, bookings.describe(state, id, after))
 }

@@ -32,13 +32,13 @@ fn list(_: SignedIn<Text>, request: Request, paging: Paging) -> Page<SeasonReply
 }
 
 fn set_dates(caller: SignedIn<Text>, request: Request, season: Name, dates: Dates) -> Response {
-  access.permit(caller, :manage)
   span = Span { from: dates.from, until: dates.until }
   if span.is_empty() {
     fail error.bad_request("It must end after it starts.", code: "bad_times")
   }
 
-  database.write(request, caller, (state, _) => {
+  database.write(request, caller, (state, tx) => {
+    access.permit(tx, :manage)
     for other in state.seasons.all() {
       if other.key() != season and other.value().overlaps(span) {
         fail error.conflict("Another season has some of that time.", code: "seasons_overlap")
@@ -90,8 +90,8 @@ fn allot(
   gate: Str,
   allotment: Allotment,
 ) -> Response {
-  access.permit(caller, :manage)
-  database.write(request, caller, (state, _) => {
+  database.write(request, caller, (state, tx) => {
+    access.permit(tx, :manage)
     if not state.seasons.has(season) { fail error.not_found("There's no such season.") }
     if state.people.get(farmer)?.role != :farmer { fail error.not_found("There's no such farmer.") }
     if state.canal().find_gate(gate) is none { fail error.not_found("There's no such gate.") }

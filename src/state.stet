@@ -1,4 +1,6 @@
 // The stored data, and the rules that every change to it has to follow.
+part rules
+
 import error
 import server/http { SignedIn }
 import server/saved_state { Tx }
@@ -11,7 +13,7 @@ import ./schedule { Schedule }
 import ./span { Span }
 import ./supply { Supply }
 import ./trade { Terms, Trade, Trades }
-import ./turn { Turn }
+import ./turn { Run, Turn, Withdrawal }
 import ./turns { Turns }
 import ./units { Minutes }
 
@@ -95,14 +97,34 @@ pub fn State.schedule(self, positions: GatePositions, span: Span, now: Moment) -
   }
 }
 
-// Adds or changes a turn, and moves its farmer's balance by the change in its charge.
-pub fn State.save_turn(edit self, id: Str, new: Turn) {
-  previous = @turns.get(id)
-  if previous is some(was) and was.account != new.account { panic("a turn keeps its account") }
-  var held = @accounts.get(new.account) else panic("a turn is booked from an account")
-  held.charged += new.charge() - (previous?.charge() else 0)
-  @accounts.put(new.account, held)
-  @turns.put(id, new)
+fn State.add_charge(edit self, id: AccountId, minutes: Int) {
+  held = @accounts.get(id) else panic("a turn is booked from an account")
+  @accounts.put(id, Account { ..held, charged: held.charged + minutes })
+}
+
+pub fn State.add_turn(edit self, id: Str, new: Turn) {
+  @turns.insert(id, new)
+  @add_charge(new.account, new.charge())
+}
+
+// Withdraws a turn, which gives back its minutes, and returns it as it now is.
+pub fn State.withdraw_turn(edit self, id: Str, withdrawal: Withdrawal) -> Turn {
+  var held = @turns.get(id) else panic("the caller has just found that turn")
+  was_charged = held.charge()
+  held.withdrawal = withdrawal
+  @turns.put(id, held)
+  @add_charge(held.account, held.charge() - was_charged)
+  held
+}
+
+// Saves a turn's real times, charges for them, and returns it as it now is.
+pub fn State.record_run(edit self, id: Str, run: Run) -> Turn {
+  var held = @turns.get(id) else panic("the caller has just found that turn")
+  was_charged = held.charge()
+  held.run = run
+  @turns.put(id, held)
+  @add_charge(held.account, held.charge() - was_charged)
+  held
 }
 
 // What minutes at one gate are worth at another, as the canal is now.
@@ -112,24 +134,6 @@ pub fn State.worth(self, gate: Str, minutes: Minutes, to_gate: Str) -> Minutes? 
   conversion.convert(network, positions.of(gate), minutes, positions.of(to_gate))
 }
 
-// A trade begins as the giver's offer, keeps its terms, and is answered once. Only the taker
-// accepts.
-fn is_agreed_step(was: Trade?, now: Trade?, user_id: Str) -> Bool {
-  new = now else return was is none
-  earlier = was else return new.status is :offered and new.terms.giver.farmer == user_id
-  earlier == new
-    or (earlier.status is :offered
-      and earlier.terms == new.terms
-      and user_id
-        == if new.status is :accepted | :declined {
-          new.terms.taker.farmer
-        } else {
-          new.terms.giver.farmer
-        })
-}
-
-fn balance_of(held: Account?) -> Int { held?.balance() else 0 }
-
 pub State is saved_state.Stored {
   // A token may be revoked while a request that used it is still waiting for its turn.
   fn check_caller(self, user: saved_state.AppUser, _now: Moment) {
@@ -138,76 +142,52 @@ pub State is saved_state.Stored {
   }
 
   fn rules(before: State, after: State, edit tx: Tx) {
-    // A new table won't compile until it's listed here.
-    State { people, canals, supply, seasons, accounts, turns: all_turns, flags, trades } = after
-    is_manager = access.is_manager(tx)
-    is_staff = is_manager or tx.role == Role.gatekeeper.rank
+    // A new table won't compile until it's listed here. Give it a rule in rules.stet.
+    State {
+      people: _,
+      canals: _,
+      supply: _,
+      seasons: _,
+      accounts: _,
+      turns: _,
+      flags: _,
+      trades: _,
+    } = after
 
-    people_managed = people.all_changes(before.people, (_, _, _) => is_manager)
-    tx.guard_rule("only the manager changes people", people_managed)
-
-    water_managed = canals.all_changes(before.canals, (_, _, _) => is_manager)
-      and (is_manager or supply.is_unchanged(before.supply))
-    tx.guard_rule("only the manager changes the canal and the supply", water_managed)
-
-    allotments_managed = seasons.all_changes(before.seasons, (_, _, _) => is_manager)
-      and accounts.all_changes(
-        before.accounts,
-        (_, was, now) => is_manager or was?.allotted == now?.allotted,
-      )
-    tx.guard_rule("only the manager changes seasons and allotments", allotments_managed)
-
-    // A late closing may overdraw an account.
-    no_overdraft = accounts.all_changes(before.accounts, (_, was, now) => {
-      is_staff or balance_of(now) >= min(balance_of(was), 0)
-    })
-
-    tx.guard_rule("no farmer overdraws an account", no_overdraft)
-
-    charges_add_up = all_turns.totals_match(
-      before.turns,
-      key: each_turn => each_turn.account,
-      amount: each_turn => each_turn.charge(),
-      totals: accounts,
-      totals_before: before.accounts,
-      total: held => held.charged,
+    managed = tx.keeps_rule(
+      "only the manager sets up the district",
+      access.is_manager(tx) or is_setup_unchanged(before, after),
     )
-    tx.guard_rule("an account is charged for its own turns, and nothing else", charges_add_up)
+    proved require managed
 
-    staff_record = all_turns.all_changes(
-      before.turns,
-      (_, was, now) => is_staff or was?.run == now?.run,
-    ) and flags.all_changes(before.flags, (_, _, _) => is_staff)
-    tx.guard_rule("no farmer records a gate's times or changes a flag", staff_record)
-
-    trades_agreed =
-      trades.all_changes(before.trades, (_, was, now) => is_agreed_step(was, now, tx.user_id))
-    tx.guard_rule("a trade takes both farmers' agreement", trades_agreed)
-
-    trades_add_up = trades.totals_match(
-      before.trades,
-      key: row => row.terms.giver,
-      amount: row => row.given(),
-      totals: accounts,
-      totals_before: before.accounts,
-      total: held => held.given,
+    recorded = tx.keeps_rule(
+      "no farmer records a gate's times or changes a flag",
+      access.is_staff(tx) or are_records_unchanged(before, after),
     )
-      and trades.totals_match(
-        before.trades,
-        key: row => row.terms.taker,
-        amount: row => row.received(),
-        totals: accounts,
-        totals_before: before.accounts,
-        total: held => held.received,
-      )
-    tx.guard_rule("minutes only move by accepted trades", trades_add_up)
+    proved require recorded
 
-    trades_converted = trades.all_changes(before.trades, (_, _, now) => {
-      row = now else return true
-      Terms { giver, minutes, taker, to_minutes } = row.terms
-      row.status is not :accepted or after.worth(giver.gate, minutes, taker.gate) == to_minutes
-    })
+    own_turns = tx.keeps_rule(
+      "farmers book their own turns, and change nobody else's",
+      changes_own_turns(before, after, tx),
+    )
+    proved require own_turns
 
-    tx.guard_rule("a trade is accepted at what its minutes are worth", trades_converted)
+    charged = tx.keeps_rule("an account is charged for its turns", charges_add_up(before, after))
+    proved require charged
+
+    covered = tx.keeps_rule(
+      "no farmer overdraws an account",
+      access.is_staff(tx) or overdraws_nobody(before, after),
+    )
+    proved require covered
+
+    agreed =
+      tx.keeps_rule("a trade takes both farmers", trades_are_agreed(before, after, tx.user_id))
+    proved require agreed
+
+    moved = tx.keeps_rule("minutes only move by accepted trades", trades_add_up(before, after))
+    proved require moved
+
+    tx.guard_rule("a trade is accepted at its worth", trades_are_at_their_worth(before, after))
   }
 }

@@ -68,8 +68,8 @@ fn check_can_give(state: State, giver: AccountId, minutes: Minutes, now: Moment)
 data Offer is Json { season: Name, gate: Name, minutes: Minutes, to_farmer: Name, to_gate: Name }
 
 fn offer(caller: SignedIn<Text>, request: Request, given: Offer) -> Response {
-  access.permit(caller, :farm)
   database.write(request, caller, (state, tx) => {
+    access.permit(tx, :farm)
     giver = AccountId { season: given.season, farmer: tx.user_id, gate: given.gate }
     taker = AccountId { season: given.season, farmer: given.to_farmer, gate: given.to_gate }
     if giver == taker {
@@ -120,8 +120,8 @@ fn settle(edit state: State, tx: Tx, id: Str, status: Status) -> Trade {
 }
 
 fn accept(caller: SignedIn<Text>, request: Request, id: Str) -> Response {
-  access.permit(caller, :farm)
   database.write(request, caller, (state, tx) => {
+    access.permit(tx, :farm)
     accepted = settle(edit state, tx, id, :accepted)
     Terms { giver, minutes, taker, to_minutes } = accepted.terms
     check_can_give(state, giver, minutes, tx.now)
@@ -145,15 +145,15 @@ fn accept(caller: SignedIn<Text>, request: Request, id: Str) -> Response {
 }
 
 fn decline(caller: SignedIn<Text>, request: Request, id: Str) -> Response {
-  access.permit(caller, :farm)
   database.write(request, caller, (state, tx) => {
+    access.permit(tx, :farm)
     http.json_of(200, describe(id, settle(edit state, tx, id, :declined)))
   })
 }
 
 fn withdraw(caller: SignedIn<Text>, request: Request, id: Str) -> Response {
-  access.permit(caller, :farm)
   database.write(request, caller, (state, tx) => {
+    access.permit(tx, :farm)
     http.json_of(200, describe(id, settle(edit state, tx, id, :withdrawn)))
   })
 }

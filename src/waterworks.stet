@@ -39,8 +39,7 @@ fn make_way(edit state: State, window: Span, now: Moment) -> Response {
   outcome = rationing.ration(network, state.supply.during(window), demands, window)
   gave_way = outcome.gave_way.map(at => affected[at].key)
   for id in gave_way {
-    held = state.turns.get(id) else panic("it was just found")
-    state.save_turn(id, Turn { ..held, withdrawal: Withdrawal { at: now, reason: :gave_way } })
+    _ = state.withdraw_turn(id, Withdrawal { at: now, reason: :gave_way })
   }
 
   http.json_of(200, Rationed {
@@ -54,9 +53,9 @@ fn show_canal(_: SignedIn<Text>, request: Request) -> Layout {
 }
 
 fn set_canal(caller: SignedIn<Text>, request: Request, given: Layout) -> Response {
-  access.permit(caller, :manage)
   network = given.to_canal()
   database.write(request, caller, (state, tx) => {
+    access.permit(tx, :manage)
     kept = Set.of(network.gates.map(gate => gate.name))
     for gate in state.canal().gates {
       if not kept.has(gate.name) and state.accounts.count_by(it => it.gate, gate.name) > 0 {
@@ -86,13 +85,13 @@ fn list_supply(_: SignedIn<Text>, request: Request, paging: Paging) -> Page<Supp
 }
 
 fn set_supply(caller: SignedIn<Text>, request: Request, given: SupplyEntry) -> Response {
-  access.permit(caller, :manage)
   span = Span { from: given.from, until: given.until }
   if span.is_empty() {
     fail error.bad_request("It must end after it starts.", code: "bad_times")
   }
 
   database.write(request, caller, (state, tx) => {
+    access.permit(tx, :manage)
     state.supply.set(Period { span, flow: given.flow })
     make_way(edit state, Span { from: max(span.from, tx.now), until: span.until }, tx.now)
   })

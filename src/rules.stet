@@ -1,0 +1,83 @@
+// What each rule in `State.rules` tests. They compare the data before and after one change.
+part of state
+
+fn is_setup_unchanged(before: State, after: State) -> Bool {
+  after.people.all_changes(before.people, (_, _, _) => false)
+    and after.canals.all_changes(before.canals, (_, _, _) => false)
+    and after.supply.is_unchanged(before.supply)
+    and after.seasons.all_changes(before.seasons, (_, _, _) => false)
+    and after.accounts.all_changes(before.accounts, (_, was, now) => was?.allotted == now?.allotted)
+}
+
+fn are_records_unchanged(before: State, after: State) -> Bool {
+  after.turns.all_changes(before.turns, (_, was, now) => was?.run == now?.run)
+    and after.flags.all_changes(before.flags, (_, _, _) => false)
+}
+
+// Staff may record or withdraw anyone's turn, but can't book one for them.
+fn changes_own_turns(before: State, after: State, tx: Tx) -> Bool {
+  after.turns.all_new_values(before.turns, row => row.account, id => id.farmer == tx.user_id)
+    and (access.is_staff(tx)
+      or after.turns.all_old_rows(before.turns, row => row.account.farmer == tx.user_id))
+}
+
+fn charges_add_up(before: State, after: State) -> Bool {
+  after.turns.totals_match(
+    before.turns,
+    key: row => row.account,
+    amount: row => row.charge(),
+    totals: after.accounts,
+    totals_before: before.accounts,
+    total: held => held.charged,
+  )
+}
+
+// An account that a late closing left in debt can still be paid into.
+fn overdraws_nobody(before: State, after: State) -> Bool {
+  after.accounts.all_changes(before.accounts, (_, was, now) => {
+    (now?.balance() else 0) >= min(was?.balance() else 0, 0)
+  })
+}
+
+// A trade begins as the giver's offer, keeps its terms, and is answered once. Only the taker
+// accepts.
+fn trades_are_agreed(before: State, after: State, user_id: Str) -> Bool {
+  after.trades.all_changes(before.trades, (_, was, now) => {
+    new = now else return false
+    Terms { giver, taker, .. } = new.terms
+    earlier = was else return new.status is :offered and user_id == giver.farmer
+    earlier.status is :offered
+      and earlier.terms == new.terms
+      and user_id == if new.status is :accepted | :declined { taker.farmer } else { giver.farmer }
+  })
+}
+
+fn trades_add_up(before: State, after: State) -> Bool {
+  given_adds_up = after.trades.totals_match(
+    before.trades,
+    key: row => row.terms.giver,
+    amount: row => row.given(),
+    totals: after.accounts,
+    totals_before: before.accounts,
+    total: held => held.given,
+  )
+
+  received_adds_up = after.trades.totals_match(
+    before.trades,
+    key: row => row.terms.taker,
+    amount: row => row.received(),
+    totals: after.accounts,
+    totals_before: before.accounts,
+    total: held => held.received,
+  )
+
+  given_adds_up and received_adds_up
+}
+
+fn trades_are_at_their_worth(before: State, after: State) -> Bool {
+  after.trades.all_changes(before.trades, (_, _, now) => {
+    row = now else return true
+    Terms { giver, minutes, taker, to_minutes } = row.terms
+    row.status is not :accepted or after.worth(giver.gate, minutes, taker.gate) == to_minutes
+  })
+}
