@@ -7,7 +7,7 @@ import ./scene {
 }
 
 // Each gate has one farmer, of the same name. `head_draw` is its draw over what's left after
-// losses, times 0.9.
+// losses, times 1.8.
 table Gate | label: Str | head_draw: Int {
   top      | "top"      | 80
   east_1   | "east-1"   | 50

@@ -45,13 +45,14 @@ fn list(_: SignedIn<Text>, request: Request, paging: Paging) -> Page<PersonReply
   })
 }
 
-data NewPerson is Json { name: Name, role: Role }
+table NewRole | role: Role {
+  farmer      | :farmer
+  gatekeeper  | :gatekeeper
+}
+
+data NewPerson is Json { name: Name, role: NewRole }
 
 fn add(caller: SignedIn<Text>, request: Request, new: NewPerson) -> Response {
-  if new.role is :manager {
-    fail error.bad_request("The role must be farmer or gatekeeper.", code: "bad_role")
-  }
-
   token = auth.new_token()
   database.write(request, caller, (state, tx) => {
     access.permit(tx, :manage)
@@ -59,7 +60,7 @@ fn add(caller: SignedIn<Text>, request: Request, new: NewPerson) -> Response {
       fail error.conflict("Someone already has that name.", code: "name_taken")
     }
 
-    person = Person { role: new.role, token_hash: codec.hex(token.hash) }
+    person = Person { role: new.role.role, token_hash: codec.hex(token.hash) }
     state.people.insert(new.name, person)
     Created(describe(new.name, person)).respond().with_token("token", token)
   })

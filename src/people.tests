@@ -35,11 +35,11 @@ test "only the manager adds people, and nobody can be added in another's place" 
     for body, expected in Map.of_pairs([
       (`{"name":"ann","role":"gatekeeper"}`, "409 name_taken"),
       (`{"name":"manager","role":"farmer"}`, "409 name_taken"),
-      (`{"name":"bo","role":"manager"}`, "400 bad_role"),
     ]) {
       expect refusal(manager().post("/people", body)) == expected
     }
 
+    expect manager().post("/people", `{"name":"bo","role":"manager"}`).text_at("field") == "role"
     expect manager().post("/people", `{"name":"key:bo","role":"farmer"}`).status() == 400
   })
 }

@@ -1,0 +1,106 @@
+// Tests that cover every route: who may call it, what breaks it, and what survives a failure.
+import tasks
+import server/access_test { Customer }
+import server/request_search
+import server/scenarios { Reply, TestClient, move_clock }
+import ./scene {
+  add_farmer, add_person, balance, book_turn, booked, manager, offer_minutes, set_up_district,
+  with_server,
+}
+
+with scenarios
+
+fn with_district(scene: fn()) {
+  with_server(() => {
+    set_up_district()
+    scene()
+  })
+}
+
+fn book_with_key(farmer: TestClient, i: Int) -> Reply {
+  book_turn(farmer.with_header("idempotency-key", "key-{i}"), "top", "1{i}:00", 30)
+}
+
+// This runs many times, with a crash, a power loss, a full disk or a failed sync at each write.
+test "whatever fails, a booking that was confirmed is kept, and a retry isn't charged twice" {
+  with_district(() => {
+    ann = add_farmer("ann", "top")
+    replies = simulate(() => tasks.map_index(3, i => book_with_key(ann, i)))
+    saved = ann.get("/seasons/dry/turns")
+    for reply in replies {
+      if reply.end is :status(201) { expect saved.contains(reply.text_at("id")) }
+    }
+
+    expect balance(ann) == 300 - 30 * saved.int_at("items.size")
+    expect tasks.map_index(3, i => book_with_key(ann, i)).all(reply => reply.status() == 201)
+    expect balance(ann) == 210
+  })
+}
+
+test "whatever fails, a trade moves both farmers' minutes or neither's" {
+  with_district(() => {
+    (ann, bo) = (add_farmer("ann", "top"), add_farmer("bo", "east-1"))
+    path = "/trades/{offer_minutes(ann, "top", 100, "bo", "east-1").text_at("id")}"
+    reply = simulate(() => bo.post("{path}/accept", ""))
+    is_accepted = bo.get(path).text_at("status") == "accepted"
+    expect is_accepted or reply.end is not :status(200)
+    expect (balance(ann), balance(bo)) == if is_accepted { (200, 460) } else { (300, 300) }
+  })
+}
+
+// Two farmers who trade with each other, and the turns and offers that the other routes need.
+fn set_up_neighbours(name: Str) -> Customer {
+  (farmer, neighbour) = (add_farmer(name, "east-2"), add_farmer("{name}-next", "west-1"))
+  (keeper, leaver) = (add_person("{name}-keeper", "gatekeeper"), add_farmer("{name}-gone", "top"))
+  expect manager().delete("/people/{name}-gone/token").status() == 204
+  expect manager().put("/canal", manager().get("/canal").body).status() == 200
+
+  hour = 10 + 2 * manager().get("/people").int_at("items.size") / 4
+  _ = (booked(farmer, "east-2", "{hour}:00", 30), booked(neighbour, "west-1", "{hour}:00", 30))
+  _ = farmer.post("{booked(farmer, "east-2", "{hour}:30", 30)}/cancel", "")
+  for _ in 0..2 {
+    _ = offer_minutes(farmer, "east-2", 20, "{name}-next", "west-1")
+    _ = offer_minutes(neighbour, "west-1", 20, name, "east-2")
+  }
+
+  first = booked(farmer, "east-2", "{hour + 1}:00", 30)
+  expect keeper.post("{first}/open", `{}`).status() == 200
+  expect keeper.post("{first}/close", `{}`).status() == 200
+
+  Customer {
+    people: [farmer, neighbour],
+    staff: [manager(), keeper],
+    staff_only: [
+      "POST DELETE /people/*",
+      "PUT /canal",
+      "POST /supply",
+      "PUT /seasons/*",
+      "/turns/:id/open",
+      "/turns/:id/close",
+      "/turns/:id/record",
+    ],
+    refused: [
+      (keeper, "POST PUT DELETE /* except /turns/:id/open /turns/:id/close /turns/:id/record"),
+      (leaver, "/* except /healthz"),
+    ],
+  }
+}
+
+test "each route keeps to its roles, and keeps one farmer's minutes from another" {
+  set_time_limit(5m)
+
+  // The whole district can read the canal, its people and the timetable. Any farmer can be sent an
+  // offer.
+  access_test.run(with_district, set_up_neighbours, [
+    :shared("GET /canal"),
+    :shared_reply("GET /people"),
+    :shared("GET /seasons/:season/turns"),
+    :shared("GET /turns/:id"),
+    :shared_input("POST /trades", "to_farmer"),
+  ])
+}
+
+test "no sequence of requests breaks a rule or panics" (seed: request_search.Seed) {
+  set_time_limit(5m)
+  request_search.run(with_district, seed, set_up_neighbours)
+}
