@@ -1,6 +1,7 @@
 // Flags the turns that were shorted by a gate that was open outside its own turn.
 import ./canal { Canal }
 import ./schedule { Opening, Schedule }
+import ./span { Span }
 import ./state { State }
 import ./turn { Turn }
 import ./turns
@@ -24,40 +25,112 @@ spec fn shorts(
         and plan.is_short(network, stretch, moment)))
 }
 
-fn first_shorted(plan: Schedule, network: Canal, overrun: Opening, due: Opening) -> Moment? {
-  require overrun.gate < network.gates.size and due.gate < network.gates.size
-  claim if result is some(first) { shorts(plan, network, overrun, due, first) }
-  claim every moment: Moment {
-    if shorts(plan, network, overrun, due, moment) { result is some(first) and first <= moment }
+// For each of the turns that are due, the first moment at which the overrun shorts it.
+fn first_shorted(
+  plan: Schedule,
+  network: Canal,
+  overrun: Opening,
+  dues: [Opening],
+) -> List<Moment?> {
+  require overrun.gate < network.gates.size and dues.all(due => due.gate < network.gates.size)
+  claim result.size == dues.size
+  claim every i in 0..dues.size {
+    if result[i] is some(first) { shorts(plan, network, overrun, dues[i], first) }
   }
 
-  both = overrun.span.intersection(due.span)
-  if both.is_empty() { return none }
-  if overrun.gate == due.gate { return both.from }
+  claim every i in 0..dues.size {
+    every moment: Moment {
+      if shorts(plan, network, overrun, dues[i], moment) {
+        result[i] is some(first) and first <= moment
+      }
+    }
+  }
 
-  stretch = network.gates[due.gate].stretch
-  if not network.downstream_of(network.gates[overrun.gate].stretch)[stretch] { return none }
-  is_watched = List.filled_by(network.stretches.size, at => at == stretch)
-  plan.first_shortage(network, is_watched, both)?.at
+  is_downstream = network.downstream_of(network.gates[overrun.gate].stretch)
+  var firsts: List<Moment?> = List.filled(dues.size, none), at = overrun.span.from
+  while at < overrun.span.until {
+    invariant overrun.span.from <= at and firsts.size == dues.size
+    invariant every i in 0..dues.size {
+      is_first_before(plan, network, overrun, dues[i], at, firsts[i])
+    }
+
+    flows = plan.flows_at(network, at)
+    steady = Span { from: at, until: plan.next_change(at, overrun.span.until) }
+    prove every moment: Moment {
+      if steady.covers(moment) {
+        every stretch in 0..flows.size { plan.flow(network, stretch, moment) == flows[stretch] }
+      }
+    } by {
+      if steady.covers(moment) {
+        schedule.flows_hold_steady(plan, network, at, steady.until, moment)
+      }
+    }
+
+    for done, due in dues {
+      invariant firsts.size == dues.size
+      invariant every i in 0..dues.size {
+        is_first_before(
+          plan,
+          network,
+          overrun,
+          dues[i],
+          if i < done { steady.until } else { at },
+          firsts[i],
+        )
+      }
+
+      if firsts[done] is not none or not due.span.overlaps(steady) { continue }
+      stretch = network.gates[due.gate].stretch
+      is_short =
+        is_downstream[stretch] and flows[stretch] < network.stretches[stretch].minimum.units
+      if is_short or due.gate == overrun.gate { firsts[done] = max(due.span.from, at) }
+    }
+
+    at = steady.until
+  }
+
+  firsts
+}
+
+// Whether `found` is the first moment before `limit` at which the overrun shorts the turn.
+spec fn is_first_before(
+  plan: Schedule,
+  network: Canal,
+  overrun: Opening,
+  due: Opening,
+  limit: Moment,
+  found: Moment?,
+) -> Bool {
+  require overrun.gate < network.gates.size and due.gate < network.gates.size
+
+  (if found is some(first) { first < limit and shorts(plan, network, overrun, due, first) })
+    and every moment: Moment {
+      if moment < limit and shorts(plan, network, overrun, due, moment) {
+        found is some(first) and first <= moment
+      }
+    }
 }
 
 // Replaces the flags that name this turn as their cause.
 fn flag_shorted_by(edit state: State, network: Canal, id: Str, cause: Turn, now: Moment) {
   _ = state.flags.remove_range(:under(id))
   positions = network.gate_positions()
-  for span in cause.overruns() {
-    overrun = Opening { gate: positions.of(cause.account.gate), span }
-    others = turns.during(state.turns, span, now)
+
+  // The work grows with the square of the turns in a span, and a gate may be forgotten for weeks.
+  for span in cause.overruns().flat_map(overrun => overrun.pieces(12h)) {
+    found = turns.during(state.turns, span, now)
     plan = Schedule {
       supply: state.supply.during(span),
-      openings: turns.openings(others, positions, now),
+      openings: turns.openings(found, positions, now),
     }
 
-    for other_id, other in others {
-      if other_id == id or state.flags.has((id, other_id)) { continue }
-      due = Opening { gate: positions.of(other.account.gate), span: other.due() }
-      if first_shorted(plan.during(due.span), network, overrun, due) is some(at) {
-        state.flags.insert((id, other_id), at)
+    dues =
+      found.map((_, other) => Opening { gate: positions.of(other.account.gate), span: other.due() })
+    overrun = Opening { gate: positions.of(cause.account.gate), span }
+    firsts = first_shorted(plan, network, overrun, dues)
+    for at, other_id in found.keys() {
+      if firsts[at] is some(first) and not state.flags.has((id, other_id)) {
+        state.flags.insert((id, other_id), first)
       }
     }
   }

@@ -77,3 +77,18 @@ test "a turn that had already closed wasn't shorted, whichever record comes firs
     expect flag_count(day.east) == 0
   })
 }
+
+test "a gate that was forgotten for weeks flags each turn once, from its first moment" {
+  with_day(day => {
+    _ = record_step(day.kim, day.first, "open", "10:00")
+
+    // This turn is due across two pieces of the overrun.
+    _ = manager()
+      .post("/supply", `{"from":"2027-03-01T22:00:00Z","until":"2027-03-03T00:00:00Z","flow":100}`)
+    night = booked(add_farmer("ed", "east-1"), "east-1", "22:30", 120)
+    move_clock(24h * 40)
+    expect day.kim.post("{day.first}/close", `{}`).int_at("shorted.size") == 3
+    expect flag_count(night) == 1
+      and manager().get(night).text_at("shorted_by.0.at") == today("22:30")
+  })
+}

@@ -42,7 +42,11 @@ fn main() {
   host = settings.host("HOST") else "127.0.0.1"
   port = settings.port("PORT") else 8080
   token = manager_token()
-  http_config = http.Config { max_body: 65_536, logged_params: ["id"] }
+  http_config = http.Config {
+    max_body: 65_536,
+    cpu: 2s,  // A week's booking on the largest canal takes about a tenth of this.
+    logged_params: ["id", "name", "season", "farmer", "gate"],
+  }
 
   // Check the settings first, since opening the data may upgrade it, and that can't be undone.
   http_config.validate(host)

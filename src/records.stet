@@ -13,9 +13,12 @@ import ./turn { Run, Turn }
 import ./turns
 
 pub fn add_routes(edit router: http.Router<Text>) {
-  router.write("POST /turns/:id/open", open)
-  router.write("POST /turns/:id/close", close)
-  router.write("PUT /turns/:id/record", record_both)
+  // A gate that was forgotten for weeks has many turns to flag.
+  router.with(http.Options { cpu: 30s }, group => {
+    group.write("POST /turns/:id/open", open)
+    group.write("POST /turns/:id/close", close)
+    group.write("PUT /turns/:id/record", record_both)
+  })
 }
 
 // With no time, it's the time of the request.

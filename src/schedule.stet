@@ -12,14 +12,6 @@ pub data Schedule { supply: List<Period>, openings: List<Opening> }
 // `flow` is in millilitres a second, and is negative if the gates ask for more than arrives.
 pub data Shortage { stretch: Size, at: Moment, flow: Int }
 
-// Leaves out whatever can't affect the flows during `span`.
-pub fn Schedule.during(self, span: Span) -> Schedule {
-  Schedule {
-    supply: @supply.filter(period => period.span.overlaps(span)),
-    openings: @openings.filter(opening => opening.span.overlaps(span)),
-  }
-}
-
 pub fn Schedule.supply_at(self, moment: Moment) -> Flow {
   @supply.first_where(period => period.span.covers(moment))?.flow else 0
 }
@@ -70,13 +62,13 @@ fn next_edge(span: Span, moment: Moment, limit: Moment) -> Moment {
   }
 }
 
-spec fn is_steady(span: Span, from: Moment, until: Moment) -> Bool {
+pub spec fn is_steady(span: Span, from: Moment, until: Moment) -> Bool {
   not from < span.from < until and (span.until <= span.from or not from < span.until < until)
 }
 
 // The first time after `moment` that a gate moves or the supply changes, or else `limit`. No flow
 // changes before then, which is why a check of a few moments covers them all.
-fn Schedule.next_change(self, moment: Moment, limit: Moment) -> Moment {
+pub fn Schedule.next_change(self, moment: Moment, limit: Moment) -> Moment {
   require moment < limit
   claim moment < result <= limit
   claim every period in @supply { is_steady(period.span, moment, result) }
@@ -88,7 +80,7 @@ fn Schedule.next_change(self, moment: Moment, limit: Moment) -> Moment {
   next
 }
 
-proof fn flows_hold_steady(
+pub proof fn flows_hold_steady(
   plan: Schedule,
   network: Canal,
   from: Moment,

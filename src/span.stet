@@ -20,3 +20,16 @@ pub fn Span.outside(self, other: Span) -> List<Span> {
   later = Span { from: max(@from, other.until), until: @until }
   [earlier, later].filter(piece => not piece.is_empty())
 }
+
+// Cuts this span into pieces of at most `longest`, in order.
+pub fn Span.pieces(self, longest: Duration) -> List<Span> {
+  require longest > 0s
+
+  var pieces = List<Span>(), from = @from
+  while from < @until {
+    pieces.push(Span { from, until: min(from + longest, @until) })
+    from += longest
+  }
+
+  pieces
+}

@@ -18,8 +18,12 @@ import ./units { Flow }
 pub fn add_routes(edit router: http.Router<Text>) {
   router.read("GET /canal", show_canal)
   router.read("GET /supply", list_supply)
-  router.write("POST /supply", set_supply)
-  router.with(http.Options { max_body: 1 << 20 }, group => group.write("PUT /canal", set_canal))
+
+  // Either of these may have to look at every turn that's still to come.
+  router.with(http.Options { max_body: 1 << 20, cpu: 30s, memory: 1 << 30 }, group => {
+    group.write("PUT /canal", set_canal)
+    group.write("POST /supply", set_supply)
+  })
 }
 
 // Ids of turns. Those that `must_close` are open now, and there's no longer enough water for them.
