@@ -5,6 +5,8 @@
   as at a proportional weir, so water that one branch leaves unused doesn't go to another.
 - **What does it mean to short a turn?** Here, that its gate was still held, or that its stretch
   couldn't feed the open gates and keep its minimum, during the time that it had booked.
+- **Is a late closing charged if the gate also opened late?** Here a farmer pays for the time that
+  the gate was open, so an hour's turn that opens and closes ten minutes late still costs an hour.
 - **What if a late closing costs more than the farmer has left?** Here the balance goes below
   zero. The debt stays in that season's report, and isn't carried to the next season.
 
@@ -18,3 +20,45 @@
 6. If someone's late closing shorts my turn, my turn is flagged.
 7. Only the manager changes the canal, the supply and the allotments, and no farmer records a
    gate's times.
+
+## Other rules
+**Turns**
+- A turn can't start in the past, lies inside one season, and has its gate to itself. Seasons
+  don't overlap, and a season's dates can't be changed to leave out one of its turns.
+- A booking is refused if a flow downstream of it is short already. A shortage upstream or on
+  another branch doesn't refuse it.
+- Where no supply has been entered, there's none. A negative flow means that the gates ask for more
+  than arrives.
+- A farmer can cancel until the turn's start, and the manager until its opening is recorded. A turn
+  that's never opened or cancelled keeps its booked charge.
+
+**Records and flags**
+- Any gatekeeper can record any gate. A time can't be in the future, or over a day before the
+  turn's start, and two turns can't have had one gate open at once.
+- A closing ends the turn, and frees the rest of its time. A turn that was cancelled or gave way is
+  charged if its gate was opened all the same.
+- While a gate is open outside its turn, bookings take it to stay open for one more hour.
+- An early opening flags turns as a late closing does. Flags appear once the closing is recorded.
+- Flags are worked out again, from the canal and the supply as they're then entered, when a record
+  for the same time is made or corrected. A new canal or supply alone doesn't change them.
+- A flag refunds nothing. The manager can allot more minutes.
+
+**Giving way**
+- When the supply or the canal changes, the time to come is checked in order. At each moment that a
+  flow is short, the turns at or above it give way, the last booked first, until it isn't.
+- A turn gives way whole, gets its minutes back, and isn't restored if water comes free.
+- A turn that has opened never gives way, and nobody gives way to a gate that's overdue.
+
+**Trades and allotments**
+- A trade goes one way, within a season that hasn't ended, to an allotment that exists (it may be
+  of 0 minutes). A farmer can trade between two of their own gates.
+- An offer holds no minutes. It can't be accepted while the giver lacks them or has no token, or if
+  a new canal has changed what it's worth. One that's worth less than a minute is refused.
+- An allotment can't be lowered below what has been spent. A gate that has ever had an allotment
+  can't be left out of the canal, and a change to its draw or losses leaves its minutes as they are.
+
+**Sizes**
+- A canal has up to 500 stretches and 2,000 gates, a share is 1 to 1,000, and a flow is at most
+  10,000,000 L/s. A name is 1 to 64 of a-z, 0-9, - and _.
+- A turn lasts up to a week, and an allotment or a trade is up to 1,000,000 minutes. Each allotment
+  can make 2,000 bookings and 2,000 offers.
