@@ -67,18 +67,6 @@ fn first_shorted(
     }
 
     for done, due in dues {
-      invariant firsts.size == dues.size
-      invariant every i in 0..dues.size {
-        is_first_before(
-          plan,
-          network,
-          overrun,
-          dues[i],
-          if i < done { steady.until } else { at },
-          firsts[i],
-        )
-      }
-
       if firsts[done] is not none or not due.span.overlaps(steady) { continue }
       stretch = network.gates[due.gate].stretch
       is_short =

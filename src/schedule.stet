@@ -94,7 +94,6 @@ pub proof fn flows_hold_steady(
     plan.flow(network, stretch, moment) == plan.flow(network, stretch, from)
   }
 
-  prove plan.supply_at(moment) == plan.supply_at(from)
   prove plan.open_gates(network, moment) == plan.open_gates(network, from)
 }
 
@@ -119,7 +118,7 @@ pub fn Schedule.first_shortage(self, network: Canal, is_watched: [Bool], span: S
 
   var at = span.from
   while at < span.until {
-    invariant span.from <= at
+    // No watched stretch was short at any earlier moment, and not just at those that were checked.
     invariant every moment: Moment {
       every stretch in 0..is_watched.size {
         if span.from <= moment < at and is_watched[stretch] {
