@@ -34,7 +34,8 @@
 
 **Records and flags**
 - Any gatekeeper can record any gate. A time can't be in the future, or over a day before the
-  turn's start, and two turns can't have had one gate open at once.
+  turn's start, and two turns can't have had one gate open at once. A time within the server's
+  current millisecond is saved as the start of that millisecond.
 - A closing ends the turn, and frees the rest of its time. A turn that was cancelled or gave way is
   charged if its gate was opened all the same.
 - While a gate is open outside its turn, bookings take it to stay open for one more hour.

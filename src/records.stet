@@ -24,6 +24,8 @@ pub fn add_routes(edit router: http.Router<Text>) {
 // With no time, it's the time of the request.
 data When is Json { at: Moment? }
 
+fn When.time(self, now: Moment) -> Moment { past_time(@at else now, now) }
+
 fn open(caller: SignedIn<Text>, request: Request, id: Str, when: When) -> Response {
   database.write(request, caller, (state, tx) => {
     access.permit(tx, :record)
@@ -31,7 +33,7 @@ fn open(caller: SignedIn<Text>, request: Request, id: Str, when: When) -> Respon
       fail error.conflict("That turn's opening is already recorded.", code: "already_opened")
     }
 
-    record(edit state, tx, id, when.at else tx.now, none)
+    record(edit state, tx, id, when.time(tx.now), none)
   })
 }
 
@@ -40,7 +42,7 @@ fn close(caller: SignedIn<Text>, request: Request, id: Str, when: When) -> Respo
     access.permit(tx, :record)
     held = error.found(state.turns.get(id))
     if held.run is some(run) and run.closed is none {
-      return record(edit state, tx, id, run.opened, when.at else tx.now)
+      return record(edit state, tx, id, run.opened, when.time(tx.now))
     }
 
     fail error.conflict("That turn isn't open.", code: "not_open")
@@ -57,7 +59,7 @@ fn record_both(caller: SignedIn<Text>, request: Request, id: Str, times: Times) 
       fail error.forbidden("Only the manager can correct a closed turn.", code: "not_allowed")
     }
 
-    record(edit state, tx, id, times.opened, times.closed)
+    record(edit state, tx, id, past_time(times.opened, tx.now), past_time(times.closed, tx.now))
   })
 }
 
@@ -65,19 +67,24 @@ fn record_both(caller: SignedIn<Text>, request: Request, id: Str, times: Times) 
 // year.
 const earliest_opening = 24h
 
-fn check_times(held: Turn, opened: Moment, closed: Moment?, now: Moment) {
-  last = closed else opened
-  if last < opened {
+fn check_times(held: Turn, opened: Moment, closed: Moment?) {
+  if closed is some(moment) and moment < opened {
     fail error.conflict("It can't close before it opened.", code: "bad_times")
-  }
-
-  if last > now {
-    fail error.conflict("That time hasn't come yet.", code: "in_the_future")
   }
 
   if opened < held.start - earliest_opening {
     fail error.conflict("That's over a day before the turn starts.", code: "too_early")
   }
+}
+
+// The store rounds `now` down to a millisecond, so a caller with a finer clock can honestly give a
+// time just after it. That's saved as `now`, so that it isn't after the next record's default time.
+fn past_time(given: Moment, now: Moment) -> Moment {
+  if given >= now + 1ms {
+    fail error.conflict("That time hasn't come yet.", code: "in_the_future")
+  }
+
+  min(given, now)
 }
 
 // Two turns are never charged for the same time at one gate.
@@ -93,7 +100,7 @@ fn check_gate_was_free(state: State, id: Str, gate: Str, run: Run, now: Moment) 
 
 fn record(edit state: State, tx: Tx, id: Str, opened: Moment, closed: Moment?) -> Response {
   before = error.found(state.turns.get(id))
-  check_times(before, opened, closed, tx.now)
+  check_times(before, opened, closed)
 
   network = state.canal()
   draw = before.run?.draw else network.gates[network.gate_positions().of(before.account.gate)].draw

@@ -37,6 +37,27 @@ test "a record with no time is for now, and part of a minute counts as one" {
   })
 }
 
+fn at(moment: Moment) -> Text { json.object().put("at", moment).finish() }
+
+test "a time in the server's current millisecond is now, and the next one is the future" {
+  with_turn((_, kim, first) => {
+    second = booked(add_farmer("bo", "top"), "top", "11:00", 60)
+    move_clock(1h)
+    now = kim.post("{first}/open", `{}`).text_at("opened")
+
+    // The store's time stands still while the clock catches up again.
+    move_clock(-30s)
+    moment = json.decode<Moment>(json.encode(now))
+    expect refusal(kim.post("{first}/close", at(moment + 1ms))) == "409 in_the_future"
+    expect kim.post("{first}/close", at(moment + 999us)).text_at("closed") == now
+    expect kim.post("{second}/open", at(moment + 400us)).text_at("opened") == now
+    expect kim.post("{second}/close", `{}`).text_at("closed") == now
+
+    times = json.object().put("opened", moment + 1us).put("closed", moment + 2us).finish()
+    expect manager().put("{second}/record", times).text_at("closed") == now
+  })
+}
+
 test "a record that can't be true is refused" {
   with_turn((ann, kim, path) => {
     move_clock(2h)
