@@ -3,6 +3,8 @@
 // The supply enters at the head. Along a stretch it first loses a fraction, and then the stretch's
 // open gates draw from it. What's left is the stretch's flow, which divides among its branches by
 // their shares.
+part proofs/canal
+
 import ./units { Flow, Fraction, Name, whole }
 
 pub type Loss = Fraction where 0 <= it < 1
@@ -30,9 +32,31 @@ pub fn Canal.find_gate(self, name: Str) -> Size? { @gates.find_where(gate => gat
 // For looking up the gates that accounts and turns name.
 pub type GatePositions { by_name: Map<Text, Size> }
 
+// No two gates of a layout have one name.
+pub spec fn Canal.position_of(self, name: Str) -> Int? {
+  claim if result is some(at) { 0 <= at < @gates.size and @gates[at].name == name }
+
+  @gates.find_last_where(gate => gate.name == name)
+}
+
+pub spec fn GatePositions.are_for(self, network: Canal) -> Bool {
+  every name, at in @by_name { network.position_of(name) is some(found) and found == at }
+}
+
 pub fn Canal.gate_positions(self) -> GatePositions {
+  claim result.are_for(self)
+
   var by_name = Map<Text, Size>()
-  for at, gate in @gates { by_name[gate.name] = at }
+  for at, gate in @gates {
+    invariant every name, last in by_name {
+      last < at
+        and @gates[last].name == name
+        and every later in last + 1..at { @gates[later].name != name }
+    }
+
+    by_name[gate.name] = at
+  }
+
   GatePositions { by_name }
 }
 
@@ -100,6 +124,34 @@ pub proof fn gate_only_affects_downstream(
   }
 }
 
+// Whether some flow at or below this gate is under its minimum.
+pub spec fn Canal.is_short_below(self, supply: Flow, is_open: [Bool], gate: Int) -> Bool {
+  require is_open.size == @gates.size and 0 <= gate < @gates.size
+
+  any at in 0..@stretches.size {
+    @feeds(@gates[gate].stretch, at) and @flow(supply, is_open, at) < @stretches[at].minimum.units
+  }
+}
+
+// A shortage lasts for as long as the open gates above it stay open, whatever the others do.
+pub proof fn shortage_remains(network: Canal, supply: Flow, was: [Bool], now: [Bool], gate: Int) {
+  require was.size == network.gates.size and now.size == network.gates.size
+  require 0 <= gate < network.gates.size and network.is_short_below(supply, was, gate)
+  require every other in 0..was.size {
+    if was[other] and network.is_short_below(supply, was, other) { now[other] }
+  }
+
+  claim network.is_short_below(supply, now, gate)
+
+  prove every at in 0..network.stretches.size {
+    if network.flow(supply, was, at) < network.stretches[at].minimum.units {
+      network.flow(supply, now, at) <= network.flow(supply, was, at)
+    }
+  } by {
+    more_gates_leave_less(network, supply, was, now, at)
+  }
+}
+
 // The head is fork 0, and the end of each stretch is the fork after that stretch's position.
 fn Stretch.fork(self) -> Int {
   if @parent is some(parent) { parent + 1 } else { 0 }
@@ -155,6 +207,54 @@ pub fn Canal.downstream_of(self, top: Size) -> List<Bool> {
   var marks = List<Bool>()
   for at, stretch in @stretches {
     marks.push(at == top or (stretch.parent is some(parent) and marks[parent]))
+  }
+
+  marks
+}
+
+// Marks the stretches that are under their minimum, and all those that feed one.
+pub fn Canal.feeding_shortages(self, flows: [Int]) -> List<Bool> {
+  require flows.size == @stretches.size
+  claim result.size == @stretches.size
+  claim every top in 0..result.size {
+    result[top]
+      == any at in 0..flows.size { @feeds(top, at) and flows[at] < @stretches[at].minimum.units }
+  }
+
+  var marks = List.filled(flows.size, false)
+  for at, stretch in reverse @stretches {
+    invariant marks.size == flows.size
+    invariant every top in 0..marks.size {
+      if marks[top] {
+        any low in 0..flows.size {
+          @feeds(top, low) and flows[low] < @stretches[low].minimum.units
+        }
+      }
+    }
+
+    invariant every done in at..marks.size {
+      (if flows[done] < @stretches[done].minimum.units { marks[done] })
+        and if marks[done] and @stretches[done].parent is some(parent) { marks[parent] }
+    }
+
+    if flows[at] < stretch.minimum.units { marks[at] = true }
+    if marks[at] and stretch.parent is some(parent) {
+      prove every low in 0..flows.size {
+        if @feeds(at, low) { @feeds(parent, low) }
+      } by {
+        parent_feeds_too(self, parent, at, low)
+      }
+
+      marks[parent] = true
+    }
+  }
+
+  prove every top in 0..marks.size {
+    every at in 0..marks.size {
+      if marks[at] and @feeds(top, at) { marks[top] }
+    }
+  } by {
+    marks_reach_the_top(self, marks, top, at)
   }
 
   marks

@@ -16,7 +16,7 @@ pub fn Schedule.supply_at(self, moment: Moment) -> Flow {
   @supply.first_where(period => period.span.covers(moment))?.flow else 0
 }
 
-spec fn Schedule.open_gates(self, network: Canal, moment: Moment) -> [Bool] {
+pub spec fn Schedule.open_gates(self, network: Canal, moment: Moment) -> [Bool] {
   claim result.size == network.gates.size
 
   range_list(0, network.gates.size).map(gate => {

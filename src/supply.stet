@@ -6,6 +6,18 @@ import ./units { Flow }
 
 pub data Period { span: Span, flow: Flow }
 
+// Each period ends by the time that the next one starts.
+pub spec fn are_in_order(periods: [Period]) -> Bool {
+  (every period in periods { period.span.from < period.span.until })
+    and every later in 0..periods.size {
+      every earlier in 0..later { periods[earlier].span.until <= periods[later].span.from }
+    }
+}
+
+pub spec fn flow_at(periods: [Period], moment: Moment) -> Flow {
+  periods.first_where(period => period.span.from <= moment < period.span.until)?.flow else 0
+}
+
 data Row { from: Moment, flow: Flow }
 
 // Periods never overlap. Each is kept under its end, so those after a moment are next to each
