@@ -1,7 +1,7 @@
 // One farmer's turn at one gate, and what it costs them.
 import ./account { AccountId }
 import ./canal { Draw }
-import ./span { Span }
+import ./span { Span, any_covers }
 
 // A turn can last up to a week.
 pub type TurnMinutes = Int where 1 <= it <= 10_080
@@ -41,11 +41,38 @@ pub fn Turn.status(self) -> Status {
   }
 }
 
+// A turn has a right to water for the time that was booked, until it's withdrawn or its gate
+// closes. This and the next two are what the claims about bookings and flags mean by a turn's
+// times.
+pub spec fn Turn.is_due(self, moment: Moment) -> Bool {
+  @start <= moment < @start + 1m * @minutes
+    and not (@withdrawal is some(withdrawal) and withdrawal.at <= moment)
+    and not (@run is some(run) and run.closed is some(closed) and closed <= moment)
+}
+
+// Whether its gate was open outside its turn, which is only settled once the gate has closed.
+pub spec fn Turn.overran(self, moment: Moment) -> Bool {
+  @run is some(run)
+    and run.closed is some(closed)
+    and run.opened <= moment < closed
+    and not @is_due(moment)
+}
+
+// Whether its gate counts as drawing water at `moment`, from what's known `now`. A gate that's open
+// in its turn is expected to close on time, and any other to stay open for an hour.
+pub spec fn Turn.draws(self, moment: Moment, now: Moment) -> Bool {
+  if @is_due(moment) { return true }
+  run = @run else return false
+  if run.closed is some(closed) { return run.opened <= moment < closed }
+  run.opened <= moment and if @is_due(now) { moment <= now } else { moment < now + 1h }
+}
+
 pub fn Turn.booked(self) -> Span { Span { from: @start, until: @start + 1m * @minutes } }
 
-// The time for which the turn has a right to water: what was booked, until it was withdrawn or its
-// gate was closed.
+// The time for which the turn has a right to water.
 pub fn Turn.due(self) -> Span {
+  claim every moment: Moment { result.covers(moment) == @is_due(moment) }
+
   var span = @booked()
   if @withdrawal is some(withdrawal) { span.until = min(span.until, withdrawal.at) }
   if @ran() is some(ran) { span.until = min(span.until, ran.until) }
@@ -59,13 +86,19 @@ pub fn Turn.ran(self) -> Span? {
 }
 
 // The times for which the gate was open outside its turn, once it has closed.
-pub fn Turn.overruns(self) -> List<Span> { @ran()?.outside(@due()) else [] }
+pub fn Turn.overruns(self) -> List<Span> {
+  claim every moment: Moment { any_covers(result, moment) == @overran(moment) }
+
+  @ran()?.outside(@due()) else []
+}
 
 // Nobody knows when a gate that's open outside its turn will close, so bookings allow it this long.
 const overrun_allowance = 1h
 
 // The times at which the gate counts as drawing water: when it's due to, and when it really does.
 pub fn Turn.open_times(self, now: Moment) -> List<Span> {
+  claim every moment: Moment { any_covers(result, moment) == @draws(moment, now) }
+
   var spans: List<Span> = [@due()]
   if @run is some(run) {
     expected_closing = if @due().covers(now) { @due().until } else { now + overrun_allowance }

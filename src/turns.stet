@@ -1,4 +1,6 @@
 // The table of turns, and how to find those that matter at some time.
+part proofs/turns
+
 import server/store
 import ./account { AccountId }
 import ./canal { GatePositions }
@@ -18,14 +20,20 @@ pub data TurnIndexes {
 
 // A span of class n lasts at most 4^n minutes, so it can only reach a moment if it starts at most
 // that long before. One very long turn then doesn't make every search look far back.
-const length_classes = 18
+const length_classes = 19
 
-fn longest_of_class(class: Int) -> Duration { 1m * 4.pow(class) }
+fn longest_of_class(class: Int) -> Duration {
+  require 0 <= class < length_classes
 
+  1m * (1 << (2 * class))
+}
+
+// A proof can only tell what an index holds if there's no loop here.
 fn length_class(span: Span) -> Int {
-  var class = 0
-  while longest_of_class(class) < span.until - span.from { class += 1 }
-  class
+  claim 0 <= result < length_classes and span.until - span.from <= longest_of_class(result)
+
+  whole_minutes = max((span.until - span.from - 1us) / 1m, 0)
+  (whole_minutes.bit_width() + 1) / 2
 }
 
 pub TurnIndexes is store.Indexes<Text, Turn> {
@@ -38,22 +46,101 @@ pub TurnIndexes is store.Indexes<Text, Turn> {
   }
 }
 
-fn TurnIndexes.add_span(edit self, span: Span) {
+inline fn TurnIndexes.add_span(edit self, span: Span) {
   if not span.is_empty() { @length_and_start.add((length_class(span), span.from)) }
+}
+
+// The turns that have a span of this class which starts during `starts`.
+fn of_class(turns: Turns, class: Int, starts: Span) -> List<Text> {
+  claim every id: Text {
+    every from: Moment {
+      if starts.covers(from) and is_filed(turns, id, class, from) { result.has(id) }
+    }
+  }
+
+  all = turns.all_by(it => it.length_and_start)
+  prove every id: Text {
+    every from: Moment {
+      if is_filed(turns, id, class, from) { all.rows_left().has(id) }
+    }
+  }
+
+  later = all.from((class, starts.from))
+  prove every id: Text {
+    every from: Moment {
+      if starts.from <= from and is_filed(turns, id, class, from) { later.rows_left().has(id) }
+    }
+  }
+
+  rows = later.before((class, starts.until))
+  prove every id: Text {
+    every from: Moment {
+      if starts.from <= from < starts.until and is_filed(turns, id, class, from) {
+        rows.rows_left().has(id)
+      }
+    }
+  }
+
+  rows.keys()
+}
+
+fn still_open(turns: Turns) -> List<Text> {
+  claim every id: Text {
+    if turns.row(id) is some(turn) and turn.status() is :open { result.has(id) }
+  }
+
+  // This holds of any table, but a proof only learns that `add_keys` ran by walking an index.
+  claim every id: Text {
+    if turns.row(id) is some(turn) { has_spans_filed(turns, id, turn) }
+  }
+
+  turns.all_by(it => it.open_since).keys()
+}
+
+fn fetch(edit found: Map<Text, Turn>, turns: Turns, ids: [Text]) {
+  claim every id, turn in found { turns.row(id) == turn or (old found).get(id) == turn }
+  claim every id, _ in old found { found.has(id) }
+  claim every id in ids { found.has(id) }
+
+  for id in ids {
+    found[id] = turns.get(id) else panic("an index has only the table's rows")
+  }
 }
 
 // The turns whose gates count as open at some moment of `span`, by id.
 pub fn during(turns: Turns, span: Span, now: Moment) -> Map<Text, Turn> {
-  var found = Map<Text, Turn>()
-  for row in turns.all_by(it => it.open_since) { found[row.key()] = row.value() }
-  for class in 0..length_classes {
-    earliest = span.from - longest_of_class(class)
-    for row in turns
-        .all_by(it => it.length_and_start)
-        .from((class, earliest))
-        .before((class, span.until)) {
-      found[row.key()] = row.value()
+  claim every id, turn in result { turns.row(id) == turn }
+  claim every id: Text {
+    every moment: Moment {
+      if turns.row(id) is some(turn) and span.covers(moment) and turn.draws(moment, now) {
+        result.has(id)
+      }
     }
+  }
+
+  var found = Map<Text, Turn>()
+  fetch(edit found, turns, still_open(turns))
+  for class in 0..length_classes {
+    invariant every id, turn in found { turns.row(id) == turn }
+    invariant every id: Text {
+      if turns.row(id) is some(turn)
+          and (turn.status() is :open or is_near(turns, id, span, class)) {
+        found.has(id)
+      }
+    }
+
+    starts = Span { from: span.from - longest_of_class(class), until: span.until }
+    fetch(edit found, turns, of_class(turns, class, starts))
+  }
+
+  prove every id: Text {
+    every moment: Moment {
+      if turns.row(id) is some(turn) and span.covers(moment) and turn.draws(moment, now) {
+        found.has(id)
+      }
+    }
+  } by {
+    drawing_turn_is_near(turns, id, span, moment, now)
   }
 
   found.retain((_, turn) => turn.open_times(now).any(open_time => open_time.overlaps(span)))
