@@ -5,12 +5,13 @@ import server/http { Created, Reply, Request, Response, SignedIn }
 import server/verbs { Verbs }
 import ./access
 import ./account { AccountId }
-import ./canal { Canal }
+import ./canal { Canal, GatePositions }
 import ./paging { Page, PageSize }
 import ./schedule { Opening, Schedule, Shortage }
 import ./span { Span }
 import ./state { database, State }
 import ./turn { Status, Turn, TurnMinutes, Withdrawal }
+import ./turns
 import ./units { Flow, Litres, Name }
 
 // This counts cancelled turns too, since they're kept.
@@ -114,6 +115,138 @@ fn turn_for(state: State, farmer: Str, booking: Booking) -> Turn {
   Turn { account: id, start: booking.start, minutes: booking.minutes }
 }
 
+type Clash = gate_taken | short(Shortage)
+
+// A stretch's flow if this gate were open too, going by all of the stored turns and supply.
+spec fn flow_with(state: State, gate: Int, stretch: Int, moment: Moment, now: Moment) -> Int {
+  require 0 <= gate < state.canal().gates.size and 0 <= stretch < state.canal().stretches.size
+
+  is_open = state.open_gates(moment, now).with_item_at(gate, true)
+  state.canal().flow(state.supply.at(moment), is_open, stretch)
+}
+
+spec fn would_short(state: State, gate: Int, stretch: Int, moment: Moment, now: Moment) -> Bool {
+  require 0 <= gate < state.canal().gates.size and 0 <= stretch < state.canal().stretches.size
+
+  network = state.canal()
+  network.feeds(network.gates[gate].stretch, stretch)
+    and flow_with(state, gate, stretch, moment, now) < network.stretches[stretch].minimum.units
+}
+
+// Why a gate can't be opened for this time, if it can't.
+fn find_clash(
+  state: State,
+  network: Canal,
+  positions: GatePositions,
+  opening: Opening,
+  now: Moment,
+) -> Clash? {
+  proved require identical(network, state.canal()) and positions.are_for(network)
+  proved require opening.gate < network.gates.size
+  spec gate = opening.gate
+  spec stretches = network.stretches.size
+
+  // A booking is only refused for a reason that's true.
+  claim if state.is_valid() and result is some(:gate_taken) {
+    any moment: Moment {
+      opening.span.covers(moment) and state.open_gates(moment, now)[gate]
+    }
+  }
+
+  claim if state.is_valid() and result is some(:short(found)) {
+    found.stretch < stretches
+      and opening.span.covers(found.at)
+      and would_short(state, gate, found.stretch, found.at, now)
+      and found.flow == flow_with(state, gate, found.stretch, found.at, now)
+  }
+
+  // No reason is missed, and a shortage is the first.
+  claim if state.is_valid() and result is not some(:gate_taken) {
+    every moment: Moment {
+      if opening.span.covers(moment) { not state.open_gates(moment, now)[gate] }
+    }
+  }
+
+  claim if state.is_valid() and result is not some(:gate_taken) {
+    every moment: Moment {
+      every stretch in 0..stretches {
+        if opening.span.covers(moment) and would_short(state, gate, stretch, moment, now) {
+          result is some(:short(found)) and found.at <= moment
+        }
+      }
+    }
+  }
+
+  var plan = state.schedule(positions, opening.span, now)
+  prove if state.is_valid() {
+    every moment: Moment {
+      if opening.span.covers(moment) {
+        state.open_gates(moment, now)[gate] == schedule.has_open(plan.openings, gate, moment)
+      }
+    }
+  }
+
+  if plan.openings.first_where(
+    other => other.gate == opening.gate and other.span.overlaps(opening.span)
+  ) is some(other) {
+    prove schedule.has_open(plan.openings, gate, max(other.span.from, opening.span.from))
+    return :gate_taken
+  }
+
+  :short(try plan.admit(network, opening))
+}
+
+// Adds a new turn, unless it clashes with what's already booked.
+fn try_to_add(edit state: State, id: Str, new: Turn, now: Moment) -> Clash? {
+  proved require new.withdrawal is none and new.run is none
+  claim if (old state).is_valid() and result is none { state.has_water_for(new, old state, now) }
+  claim if (old state).is_valid() { state.has_no_new_shortage(old state, now) }
+
+  network = state.canal()
+  positions = network.gate_positions()
+  opening = Opening { gate: positions.of(new.account.gate), span: new.booked() }
+  if find_clash(state, network, positions, opening, now) is some(clash) { return clash }
+  state.add_turn(id, new)
+  prove every moment: Moment {
+    state.open_gates(moment, now)
+      == if new.is_due(moment) {
+        (old state).open_gates(moment, now).with_item_at(opening.gate, true)
+      } else {
+        (old state).open_gates(moment, now)
+      }
+  } by {
+    turns.new_turn_opens_its_gate(
+      (old state).turns,
+      state.turns,
+      network,
+      id,
+      new,
+      opening.gate,
+      moment,
+      now,
+    )
+  }
+
+  prove every moment: Moment {
+    every stretch in 0..network.stretches.size {
+      if not network.feeds(network.gates[opening.gate].stretch, stretch) {
+        state.is_short(stretch, moment, now) == (old state).is_short(stretch, moment, now)
+      }
+    }
+  } by {
+    canal.gate_only_affects_downstream(
+      network,
+      state.supply.at(moment),
+      (old state).open_gates(moment, now),
+      state.open_gates(moment, now),
+      opening.gate,
+      stretch,
+    )
+  }
+
+  none
+}
+
 fn book(caller: SignedIn<Text>, request: Request, booking: Booking) -> Response {
   database.write(request, caller, (state, tx) => {
     access.permit(tx, :farm)
@@ -122,22 +255,13 @@ fn book(caller: SignedIn<Text>, request: Request, booking: Booking) -> Response 
     }
 
     new = turn_for(state, tx.user_id, booking)
-    network = state.canal()
-    positions = network.gate_positions()
-    gate = positions.of(booking.gate)
-    span = new.booked()
-    var plan = state.schedule(positions, span, tx.now)
-    if plan.openings.any(other => other.gate == gate and other.span.overlaps(span)) {
-      fail error.conflict("Another turn has that gate for some of that time.", code: "gate_taken")
-    }
-
-    if plan.admit(network, Opening { gate, span }) is some(shortage) {
-      return refuse_for(shortage, network)
-    }
-
     id = tx.new_id()
-    state.add_turn(id, new)
-    Created(describe(state, id, new)).respond()
+    match try_to_add(edit state, id, new, tx.now) {
+      none => Created(describe(state, id, new)).respond()
+      some(:short(shortage)) => refuse_for(shortage, state.canal())
+      some(:gate_taken) =>
+        fail error.conflict("Another turn has that gate for some of that time.", code: "gate_taken")
+    }
   })
 }
 

@@ -39,8 +39,12 @@ pub spec fn Canal.position_of(self, name: Str) -> Int? {
   @gates.find_last_where(gate => gate.name == name)
 }
 
+pub spec fn Canal.is_gate(self, name: Str, gate: Int) -> Bool {
+  @position_of(name) is some(found) and found == gate
+}
+
 pub spec fn GatePositions.are_for(self, network: Canal) -> Bool {
-  every name, at in @by_name { network.position_of(name) is some(found) and found == at }
+  every name, at in @by_name { network.is_gate(name, at) }
 }
 
 pub fn Canal.gate_positions(self) -> GatePositions {

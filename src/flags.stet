@@ -101,17 +101,15 @@ spec fn is_first_before(
 
 // Replaces the flags that name this turn as their cause.
 fn flag_shorted_by(edit state: State, network: Canal, id: Str, cause: Turn, now: Moment) {
+  proved require identical(network, state.canal())
+
   _ = state.flags.remove_range(:under(id))
   positions = network.gate_positions()
 
   // The work grows with the square of the turns in a span, and a gate may be forgotten for weeks.
   for span in cause.overruns().flat_map(overrun => overrun.pieces(12h)) {
     found = turns.during(state.turns, span, now)
-    plan = Schedule {
-      supply: state.supply.during(span),
-      openings: turns.openings(found, positions, now),
-    }
-
+    plan = state.schedule_of(found, positions, span, now)
     dues =
       found.map((_, other) => Opening { gate: positions.of(other.account.gate), span: other.due() })
     overrun = Opening { gate: positions.of(cause.account.gate), span }
@@ -127,6 +125,8 @@ fn flag_shorted_by(edit state: State, network: Canal, id: Str, cause: Turn, now:
 // Brings the flags up to date once a turn's record has been saved. Records can come in any order,
 // so this also looks again at each overrun that the record may have made better or worse.
 pub fn update(edit state: State, network: Canal, id: Str, before: Turn, after: Turn, now: Moment) {
+  proved require identical(network, state.canal())
+
   unchanged = before.due().intersection(after.due())
   changed =
     (before.open_times(now) + after.open_times(now)).flat_map(span => span.outside(unchanged))

@@ -81,3 +81,34 @@ fn trades_are_at_their_worth(before: State, after: State) -> Bool {
     row.status is not :accepted or after.worth(giver.gate, minutes, taker.gate) == to_minutes
   })
 }
+
+// Whether a new turn has its gate to itself, and leaves every flow at or below it at its minimum.
+pub spec fn State.has_water_for(self, new: Turn, before: State, now: Moment) -> Bool {
+  network = @canal()
+  gate = network.position_of(new.account.gate) else return false
+  every moment: Moment {
+    if new.is_due(moment) {
+      not turns.open_gates(before.turns, network, moment, now)[gate]
+        and not network.is_short_below(@supply.at(moment), @open_gates(moment, now), gate)
+    }
+  }
+}
+
+// The harm: nobody is left short who wasn't before, on any branch and at any time.
+pub spec fn State.has_no_new_shortage(self, before: State, now: Moment) -> Bool {
+  every moment: Moment {
+    every stretch in 0..@canal().stretches.size {
+      if @is_short(stretch, moment, now) {
+        stretch < before.canal().stretches.size and before.is_short(stretch, moment, now)
+      }
+    }
+  }
+}
+
+spec fn new_turns_have_water(before: State, after: State, now: Moment) -> Bool {
+  every id: Text {
+    if before.turns.row(id) is none and after.turns.row(id) is some(new) {
+      after.has_water_for(new, before, now) and after.has_no_new_shortage(before, now)
+    }
+  }
+}

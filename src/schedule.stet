@@ -13,17 +13,21 @@ pub data Schedule { supply: List<Period>, openings: List<Opening> }
 pub data Shortage { stretch: Size, at: Moment, flow: Int }
 
 pub fn Schedule.supply_at(self, moment: Moment) -> Flow {
+  claim result == supply.flow_at(@supply, moment)
+
   @supply.first_where(period => period.span.covers(moment))?.flow else 0
+}
+
+pub spec fn has_open(openings: [Opening], gate: Int, moment: Moment) -> Bool {
+  any opening in openings {
+    opening.gate == gate and opening.span.from <= moment < opening.span.until
+  }
 }
 
 pub spec fn Schedule.open_gates(self, network: Canal, moment: Moment) -> [Bool] {
   claim result.size == network.gates.size
 
-  range_list(0, network.gates.size).map(gate => {
-    @openings.any(
-      opening => opening.gate == gate and opening.span.from <= moment < opening.span.until
-    )
-  })
+  range_list(0, network.gates.size).map(gate => has_open(@openings, gate, moment))
 }
 
 pub spec fn Schedule.flow(self, network: Canal, stretch: Int, moment: Moment) -> Int {
@@ -205,6 +209,19 @@ pub fn Schedule.admit(edit self, network: Canal, opening: Opening) -> Shortage? 
     }
   }
 
+  // The same flows, for a caller that doesn't build `wanted`.
+  claim every moment: Moment {
+    every stretch in 0..network.stretches.size {
+      if opening.span.covers(moment) {
+        wanted.flow(network, stretch, moment) == network.flow(
+          (old self).supply_at(moment),
+          (old self).open_gates(network, moment).with_item_at(opening.gate, true),
+          stretch,
+        )
+      }
+    }
+  }
+
   // The harm: nobody is left short who wasn't before, on any branch and at any time.
   claim every moment: Moment {
     every stretch in 0..network.stretches.size {
@@ -213,6 +230,13 @@ pub fn Schedule.admit(edit self, network: Canal, opening: Opening) -> Shortage? 
   }
 
   @openings.push(opening)
+  prove every moment: Moment {
+    if opening.span.covers(moment) {
+      @open_gates(network, moment)
+        == (old self).open_gates(network, moment).with_item_at(opening.gate, true)
+    }
+  }
+
   prove every moment: Moment {
     every stretch in 0..network.stretches.size {
       if not (opening.span.covers(moment) and network.feeds(top, stretch)) {

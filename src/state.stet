@@ -89,12 +89,68 @@ pub fn State.accounts_seen_by(
   @accounts.all_with_key(it => it.season_and_farmer, (season, caller.id))
 }
 
+// What the proofs take for granted about the stored data. `rules` proves that every change keeps it
+// true.
+pub spec fn State.is_valid(self) -> Bool { @supply.is_valid() }
+
+pub proof fn new_state_is_valid() { claim State {}.is_valid() }
+
+pub spec fn State.open_gates(self, moment: Moment, now: Moment) -> [Bool] {
+  claim result.size == @canal().gates.size
+
+  turns.open_gates(@turns, @canal(), moment, now)
+}
+
+pub spec fn State.is_short(self, stretch: Int, moment: Moment, now: Moment) -> Bool {
+  require 0 <= stretch < @canal().stretches.size
+
+  @canal().flow(@supply.at(moment), @open_gates(moment, now), stretch)
+    < @canal().stretches[stretch].minimum.units
+}
+
+// Whether a schedule has the supply and the open gates that the whole of the stored data gives.
+pub spec fn State.agrees_with(self, plan: Schedule, span: Span, now: Moment) -> Bool {
+  every moment: Moment {
+    if span.covers(moment) {
+      plan.supply_at(moment) == @supply.at(moment)
+        and plan.open_gates(@canal(), moment) == @open_gates(moment, now)
+    }
+  }
+}
+
 // All that affects the flows during `span`.
 pub fn State.schedule(self, positions: GatePositions, span: Span, now: Moment) -> Schedule {
-  Schedule {
+  proved require positions.are_for(@canal())
+  claim if @is_valid() { @agrees_with(result, span, now) }
+
+  @schedule_of(turns.during(@turns, span, now), positions, span, now)
+}
+
+// The same, for a caller that has already found the turns.
+pub fn State.schedule_of(
+  self,
+  found: Map<Text, Turn>,
+  positions: GatePositions,
+  span: Span,
+  now: Moment,
+) -> Schedule {
+  proved require positions.are_for(@canal()) and turns.are_found(@turns, found, span, now)
+  claim if @is_valid() { @agrees_with(result, span, now) }
+
+  plan = Schedule {
     supply: @supply.during(span),
-    openings: turns.openings(turns.during(@turns, span, now), positions, now),
+    openings: turns.openings(found, proof_only(@canal()), positions, now),
   }
+
+  prove every moment: Moment {
+    every gate in 0..@canal().gates.size {
+      if span.covers(moment) {
+        schedule.has_open(plan.openings, gate, moment) == @open_gates(moment, now)[gate]
+      }
+    }
+  }
+
+  plan
 }
 
 fn State.add_charge(edit self, id: AccountId, minutes: Int) {
@@ -189,5 +245,11 @@ pub State is saved_state.Stored {
     proved require moved
 
     tx.guard_rule("a trade is accepted at its worth", trades_are_at_their_worth(before, after))
+
+    // These are about every moment, so they're only proved, and cost nothing as the server runs.
+    if not tx.skips_proof {
+      proved require if before.is_valid() { after.is_valid() }
+      proved require if before.is_valid() { new_turns_have_water(before, after, tx.now) }
+    }
   }
 }

@@ -3,7 +3,7 @@ part proofs/turns
 
 import server/store
 import ./account { AccountId }
-import ./canal { GatePositions }
+import ./canal { Canal, GatePositions }
 import ./schedule { Opening }
 import ./span { Span }
 import ./turn { Turn }
@@ -107,16 +107,21 @@ fn fetch(edit found: Map<Text, Turn>, turns: Turns, ids: [Text]) {
   }
 }
 
-// The turns whose gates count as open at some moment of `span`, by id.
-pub fn during(turns: Turns, span: Span, now: Moment) -> Map<Text, Turn> {
-  claim every id, turn in result { turns.row(id) == turn }
-  claim every id: Text {
+// Whether `found` is from the table, and leaves out no turn whose gate counts as open during
+// `span`.
+pub spec fn are_found(turns: Turns, found: Map<Text, Turn>, span: Span, now: Moment) -> Bool {
+  (every id, turn in found { turns.row(id) == turn }) and every id: Text {
     every moment: Moment {
       if turns.row(id) is some(turn) and span.covers(moment) and turn.draws(moment, now) {
-        result.has(id)
+        found.has(id)
       }
     }
   }
+}
+
+// The turns whose gates count as open at some moment of `span`, by id.
+pub fn during(turns: Turns, span: Span, now: Moment) -> Map<Text, Turn> {
+  claim are_found(turns, result, span, now)
 
   var found = Map<Text, Turn>()
   fetch(edit found, turns, still_open(turns))
@@ -147,11 +152,73 @@ pub fn during(turns: Turns, span: Span, now: Moment) -> Map<Text, Turn> {
   found
 }
 
-pub fn openings(found: Map<Text, Turn>, positions: GatePositions, now: Moment) -> List<Opening> {
+// Which gates count as open at `moment`, going by every turn in the table.
+pub spec fn open_gates(turns: Turns, network: Canal, moment: Moment, now: Moment) -> [Bool] {
+  claim result.size == network.gates.size
+
+  range_list(0, network.gates.size).map(gate => any id: Text {
+    turns.row(id) is some(turn)
+      and network.is_gate(turn.account.gate, gate)
+      and turn.draws(moment, now)
+  })
+}
+
+pub proof fn new_turn_opens_its_gate(
+  before: Turns,
+  after: Turns,
+  network: Canal,
+  id: Str,
+  new: Turn,
+  gate: Int,
+  moment: Moment,
+  now: Moment,
+) {
+  require before.row(id) is none
+    and after.row(id) == new
+    and network.is_gate(new.account.gate, gate)
+  require every other: Text { other == id or after.row(other) == before.row(other) }
+
+  spec was_open = open_gates(before, network, moment, now)
+  claim open_gates(after, network, moment, now)
+    == if new.draws(moment, now) { was_open.with_item_at(gate, true) } else { was_open }
+}
+
+fn openings_of(turn: Turn, gate: Size, now: Moment) -> List<Opening> {
+  claim every other: Int {
+    every moment: Moment {
+      schedule.has_open(result, other, moment) == (other == gate and turn.draws(moment, now))
+    }
+  }
+
+  turn.open_times(now).map(span => Opening { gate, span })
+}
+
+pub fn openings(
+  found: Map<Text, Turn>,
+  network: ProofOnly<Canal>,
+  positions: GatePositions,
+  now: Moment,
+) -> List<Opening> {
+  proved require positions.are_for(network)
+  claim every gate: Int {
+    every moment: Moment {
+      schedule.has_open(result, gate, moment) == any _, turn in found {
+        network.is_gate(turn.account.gate, gate) and turn.draws(moment, now)
+      }
+    }
+  }
+
   var all = List<Opening>()
   for _, turn in found {
-    gate = positions.of(turn.account.gate)
-    for span in turn.open_times(now) { all.push(Opening { gate, span }) }
+    invariant every gate: Int {
+      every moment: Moment {
+        schedule.has_open(all, gate, moment) == any id, done in found {
+          not _rest.has(id) and network.is_gate(done.account.gate, gate) and done.draws(moment, now)
+        }
+      }
+    }
+
+    all.append(openings_of(turn, positions.of(turn.account.gate), now))
   }
 
   all

@@ -32,6 +32,10 @@ data Rationed is Json { gave_way: List<Text>, must_close: List<Text> }
 // Withdraws the turns that no longer fit during `window`, and gives back their minutes. It counts
 // only the time that turns are due, so nobody loses a turn to a gate that's overdue.
 fn make_way(edit state: State, window: Span, now: Moment) -> Response {
+  claim every id: Text {
+    if (old state).turns.row(id) is none { state.turns.row(id) is none }
+  }
+
   network = state.canal()
   positions = network.gate_positions()
   affected = turns.during(state.turns, window, now).entry_list().sorted_by(entry => entry.key)
