@@ -8,10 +8,10 @@ import ./span { Span }
 import ./supply { Period }
 import ./units { Flow }
 
-// A turn that has already opened can't be taken back, so only a gatekeeper can end it.
-pub data Demand { opening: Opening, has_opened: Bool }
+// A demand `stays` if its turn can't be taken back, as when it has already opened.
+pub data Demand { opening: Opening, stays: Bool }
 
-// Positions among the demands. Those that `must_close` have opened, and still leave a flow short.
+// Positions among the demands. Those that `must_close` stay, and still leave a flow short.
 pub data Outcome { gave_way: Set<Int> = Set(), must_close: Set<Int> = Set() }
 
 pub spec fn Demand.covers(self, moment: Moment) -> Bool {
@@ -37,18 +37,18 @@ pub spec fn gates_left(
 }
 
 // The gates that would be open if the only demands were `last`, those that were booked before it,
-// and those that have opened.
+// and those that stay.
 pub spec fn gates_up_to(network: Canal, demands: [Demand], last: Int, moment: Moment) -> [Bool] {
   claim result.size == network.gates.size
 
   range_list(0, network.gates.size).map(gate => any at in 0..demands.size {
     demands[at].opening.gate == gate
       and demands[at].covers(moment)
-      and (at <= last or demands[at].has_opened)
+      and (at <= last or demands[at].stays)
   })
 }
 
-// No flow is short below a demand that's left, unless that has opened and is told to close.
+// No flow is short below a demand that's left, unless that stays and is told to close.
 pub spec fn Outcome.fits(
   self,
   network: Canal,
@@ -63,7 +63,7 @@ pub spec fn Outcome.fits(
     if demand.covers(moment)
         and not @gave_way.has(at)
         and network.is_short_below(flow, is_open, demand.opening.gate) {
-      demand.has_opened and @must_close.has(at)
+      demand.stays and @must_close.has(at)
     }
   }
 }
@@ -168,12 +168,12 @@ fn Outcome.settle(
   claim every at in @gave_way {
     (old @gave_way).has(at)
       or (0 <= at < demands.size
-        and not demands[at].has_opened
+        and not demands[at].stays
         and is_one_too_many(network, flow, demands, at, moment))
   }
 
   claim every at in @must_close {
-    (old @must_close).has(at) or (0 <= at < demands.size and demands[at].has_opened)
+    (old @must_close).has(at) or (0 <= at < demands.size and demands[at].stays)
   }
 
   while not active.is_empty() {
@@ -182,12 +182,12 @@ fn Outcome.settle(
     invariant every at in @gave_way {
       (old @gave_way).has(at)
         or (0 <= at < demands.size
-          and not demands[at].has_opened
+          and not demands[at].stays
           and is_one_too_many(network, flow, demands, at, moment))
     }
 
     too_many = overdrawing(network, periods, demands, proof_only(@gave_way), active, moment)
-    last_booked = too_many.filter(at => not demands[at].has_opened).max() else {
+    last_booked = too_many.filter(at => not demands[at].stays).max() else {
       @must_close.extend(too_many)
       return
     }
@@ -251,9 +251,9 @@ fn activate(edit waiting: List<Int>, edit active: List<Int>, demands: [Demand], 
 pub fn ration(network: Canal, periods: [Period], demands: [Demand], window: Span) -> Outcome {
   proved require have_gates(network, demands)
 
-  // A turn that has opened stays, and no other is told to close.
-  claim every at in result.gave_way { 0 <= at < demands.size and not demands[at].has_opened }
-  claim every at in result.must_close { 0 <= at < demands.size and demands[at].has_opened }
+  // A demand that stays never gives way, and no other is told to close.
+  claim every at in result.gave_way { 0 <= at < demands.size and not demands[at].stays }
+  claim every at in result.must_close { 0 <= at < demands.size and demands[at].stays }
 
   // What's left fits, at every moment.
   claim if supply.are_in_order(periods) {
@@ -286,8 +286,8 @@ pub fn ration(network: Canal, periods: [Period], demands: [Demand], window: Span
         or (done > 0 and demands[at].opening.span.until <= moments[done - 1])
     }
 
-    invariant every at in outcome.gave_way { 0 <= at < demands.size and not demands[at].has_opened }
-    invariant every at in outcome.must_close { 0 <= at < demands.size and demands[at].has_opened }
+    invariant every at in outcome.gave_way { 0 <= at < demands.size and not demands[at].stays }
+    invariant every at in outcome.must_close { 0 <= at < demands.size and demands[at].stays }
     invariant if supply.are_in_order(periods) {
       every at in outcome.gave_way { had_to_give_way(network, periods, demands, at, window) }
     }

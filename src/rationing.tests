@@ -5,8 +5,8 @@ fn hour(n: Int) -> Moment { Moment.epoch() + 1h * n }
 
 fn hours(from: Int, until: Int) -> Span { Span { from: hour(from), until: hour(until) } }
 
-fn demand(gate: Size, from: Int, until: Int, has_opened: Bool = false) -> Demand {
-  Demand { opening: Opening { gate, span: hours(from, until) }, has_opened }
+fn demand(gate: Size, from: Int, until: Int, stays: Bool = false) -> Demand {
+  Demand { opening: Opening { gate, span: hours(from, until) }, stays }
 }
 
 // 90 is enough for either gate, but not for both.

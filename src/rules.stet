@@ -112,3 +112,17 @@ spec fn new_turns_have_water(before: State, after: State, now: Moment) -> Bool {
     }
   }
 }
+
+spec fn turns_made_way(before: State, after: State, now: Moment) -> Bool {
+  every moment: Moment {
+    if now <= moment
+        and (not identical(after.canal(), before.canal())
+          or after.supply.at(moment) != before.supply.at(moment)) {
+      every id: Text {
+        if after.turns.row(id) is some(held) and held.status() is :booked {
+          not after.lacks_water(held, moment)
+        }
+      }
+    }
+  }
+}

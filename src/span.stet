@@ -2,6 +2,8 @@
 // It's empty unless `from` is before `until`.
 pub data Span { from: Moment, until: Moment }
 
+pub const end_of_time = Moment.epoch() + 1us * (1 << 59)
+
 pub fn Span.covers(self, moment: Moment) -> Bool { @from <= moment < @until }
 
 pub fn Span.is_empty(self) -> Bool { @until <= @from }

@@ -108,6 +108,24 @@ pub spec fn State.is_short(self, stretch: Int, moment: Moment, now: Moment) -> B
     < @canal().stretches[stretch].minimum.units
 }
 
+// The gates whose turns are due, which leaves out any that's open outside its turn.
+pub spec fn State.due_gates(self, moment: Moment) -> [Bool] {
+  claim result.size == @canal().gates.size
+
+  range_list(0, @canal().gates.size).map(gate => any id: Text {
+    @turns.row(id) is some(held)
+      and @canal().is_gate(held.account.gate, gate)
+      and held.is_due(moment)
+  })
+}
+
+// Whether a turn is due while the turns that are due leave a flow short at or below its gate.
+pub spec fn State.lacks_water(self, held: Turn, moment: Moment) -> Bool {
+  held.is_due(moment)
+    and @canal().position_of(held.account.gate) is some(gate)
+    and @canal().is_short_below(@supply.at(moment), @due_gates(moment), gate)
+}
+
 // Whether a schedule has the supply and the open gates that the whole of the stored data gives.
 pub spec fn State.agrees_with(self, plan: Schedule, span: Span, now: Moment) -> Bool {
   every moment: Moment {
@@ -250,6 +268,7 @@ pub State is saved_state.Stored {
     if not tx.skips_proof {
       proved require if before.is_valid() { after.is_valid() }
       proved require if before.is_valid() { new_turns_have_water(before, after, tx.now) }
+      proved require if before.is_valid() { turns_made_way(before, after, tx.now) }
     }
   }
 }

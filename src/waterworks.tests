@@ -92,3 +92,17 @@ test "nobody gives way to an overdue gate, or for a time that has passed" {
     expect enter_supply("10:00", "11:05", 0).body == `{"gave_way":[],"must_close":[]}`
   })
 }
+
+test "a turn that's over doesn't give way or have to close, even if the clock is set back" {
+  with_server(() => {
+    set_up_district()
+    cancelled = booked(add_farmer("ann", "east-1"), "east-1", "10:00", 60)
+    closed = booked(add_farmer("bo", "west-1"), "west-1", "10:00", 60)
+    move_clock(1h + 40m)
+    expect manager().post("{cancelled}/cancel", "").status() == 200
+    expect scene.record_run(manager(), closed, "10:00", "10:35").status() == 200
+    move_clock(-30m)
+    expect enter_supply("10:00", "11:00", 0).body == `{"gave_way":[],"must_close":[]}`
+    expect manager().get(cancelled).text_at("status") == "cancelled"
+  })
+}

@@ -1,0 +1,174 @@
+// Withdraws the stored turns that rationing picks, once the supply or the canal has changed.
+part proofs/giving_way
+
+import json { Json }
+import ./canal { Canal }
+import ./rationing { Demand, Outcome }
+import ./schedule { Opening }
+import ./span { Span }
+import ./state { State }
+import ./supply { Period }
+import ./turn { Turn, Withdrawal }
+import ./turns
+
+// Ids of turns. Those that `must_close` are open now, and there's no longer enough water for them.
+pub data Rationed is Json { gave_way: List<Text>, must_close: List<Text> }
+
+// The gates that would be due without the waiting turns that were booked after `last`.
+spec fn gates_up_to(state: State, last: Text, moment: Moment) -> [Bool] {
+  claim result.size == state.canal().gates.size
+
+  range_list(0, state.canal().gates.size).map(gate => any id: Text {
+    state.turns.row(id) is some(held)
+      and state.canal().is_gate(held.account.gate, gate)
+      and held.is_due(moment)
+      and (id <= last or held.status() is not :booked)
+  })
+}
+
+// Whether a turn would leave a flow short during `window`, even with no later booking beside it.
+spec fn had_to_give_way(state: State, id: Text, window: Span) -> Bool {
+  held = state.turns.row(id) else return false
+  gate = state.canal().position_of(held.account.gate) else return false
+  any moment: Moment {
+    window.covers(moment)
+      and held.is_due(moment)
+      and state.canal()
+        .is_short_below(state.supply.at(moment), gates_up_to(state, id, moment), gate)
+  }
+}
+
+// Whether these turns were waiting to open and have now given way, and no other has changed.
+spec fn only_withdrew(before: State, after: State, ids: [Text], now: Moment) -> Bool {
+  every id: Text {
+    if ids.has(id) {
+      before.turns.row(id) is some(held)
+        and held.status() is :booked
+        and after.turns.row(id)
+          == Turn { ..held, withdrawal: Withdrawal { at: now, reason: :gave_way } }
+    } else {
+      after.turns.row(id) == before.turns.row(id)
+    }
+  }
+}
+
+// The turns that are due during `window`, in the order that they were booked.
+fn find_demands(
+  state: State,
+  network: Canal,
+  window: Span,
+  now: Moment,
+) -> (List<Text>, List<Demand>) {
+  proved require identical(network, state.canal())
+  claim are_demands(state, result.0, result.1, window)
+
+  positions = network.gate_positions()
+  found = turns.during(state.turns, window, now)
+  ids = found.keys().sorted()
+  prove every id: Text { ids.has(id) == found.has(id) }
+  prove every j in 0..ids.size {
+    every i in 0..j { ids[i] < ids[j] }
+  }
+
+  var demands = List<Demand>()
+  for done, id in ids {
+    invariant demands.size == done
+      and every at in 0..done { is_demand_of(state, ids[at], demands[at]) }
+
+    held = found[id]
+    demands.push(Demand {
+      opening: Opening { gate: positions.of(held.account.gate), span: held.due() },
+      stays: held.status() is not :booked,
+    })
+  }
+
+  (ids, demands)
+}
+
+fn ids_at(ids: [Text], positions: Set<Int>) -> List<Text> {
+  proved require every at in positions { 0 <= at < ids.size }
+  claim every id in result {
+    any at in positions { ids[at] == id }
+  }
+
+  claim every at in positions { result.has(ids[at]) }
+
+  positions.keys().map(at => ids[at])
+}
+
+fn withdraw_all(edit state: State, ids: [Text], now: Moment) {
+  proved require every id in ids {
+    state.turns.row(id) is some(held) and held.status() is :booked
+  }
+
+  claim only_withdrew(old state, state, ids, now)
+
+  for done, id in ids {
+    invariant only_withdrew(old state, state, ids[..done], now)
+
+    _ = state.withdraw_turn(id, Withdrawal { at: now, reason: :gave_way })
+  }
+}
+
+// Withdraws the turns that no longer fit during `window`, and gives back their minutes. It counts
+// only the time that turns are due, so nobody loses a turn to a gate that's overdue.
+pub fn make_way(edit state: State, window: Span, now: Moment) -> Rationed {
+  proved require now <= window.from
+  claim only_withdrew(old state, state, result.gave_way, now)
+
+  // What's left fits, but for the turns that can't be taken back. If one is open, it has to close.
+  claim if state.is_valid() {
+    every id: Text {
+      every moment: Moment {
+        if state.turns.row(id) is some(held)
+            and window.covers(moment)
+            and state.lacks_water(held, moment) {
+          held.status() is not :booked and if held.status() is :open { result.must_close.has(id) }
+        }
+      }
+    }
+  }
+
+  // The harm: nobody loses a turn for nothing, to a later booking, or to a gate that's overdue.
+  claim if state.is_valid() {
+    every id in result.gave_way { had_to_give_way(old state, id, window) }
+  }
+
+  network = state.canal()
+  (ids, demands) = find_demands(state, network, window, now)
+  periods = state.supply.during(window)
+  outcome = rationing.ration(network, periods, demands, window)
+  gave_way = ids_at(ids, outcome.gave_way)
+  prove every at in 0..ids.size { gave_way.has(ids[at]) == outcome.gave_way.has(at) }
+
+  // If the clock has been set back, a turn that's over may still be due.
+  must_close = ids_at(ids, outcome.must_close).filter(id => state.turns.get(id)?.status() == :open)
+  withdraw_all(edit state, gave_way, now)
+
+  prove if state.is_valid() {
+    every at in outcome.gave_way { had_to_give_way(old state, ids[at], window) }
+  } by {
+    prove every at in outcome.gave_way { had_to_give_way(old state, ids[at], window) } by {
+      reason_is_stored(old state, ids, demands, periods, window, at)
+    }
+  }
+
+  prove every id: Text {
+    every moment: Moment {
+      if state.is_valid()
+          and state.turns.row(id) is some(held)
+          and window.covers(moment)
+          and state.lacks_water(held, moment) {
+        any at in outcome.must_close {
+          ids[at] == id and held.status() is not :booked and (old state).turns.row(id) == held
+        }
+      }
+    }
+  } by {
+    if state.is_valid() and window.covers(moment) {
+      stored_turns_fit(old state, state, ids, demands, outcome, gave_way, window, now, id, moment)
+    }
+  }
+
+  Rationed { gave_way, must_close }
+}
