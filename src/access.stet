@@ -35,4 +35,6 @@ pub fn sees_every_account(caller: SignedIn<Text>) -> Bool { caller.role == Role.
 
 pub fn is_manager(tx: Tx) -> Bool { tx.role == Role.manager.rank }
 
+pub fn is_farmer(tx: Tx) -> Bool { tx.role == Role.farmer.rank }
+
 pub fn is_staff(tx: Tx) -> Bool { is_manager(tx) or tx.role == Role.gatekeeper.rank }

@@ -14,11 +14,47 @@ fn are_records_unchanged(before: State, after: State) -> Bool {
     and after.flags.all_changes(before.flags, (_, _, _) => false)
 }
 
-// Staff may record or withdraw anyone's turn, but can't book one for them.
+// Staff can't book a turn for someone. The next three rules say what they may do to one.
 fn changes_own_turns(before: State, after: State, tx: Tx) -> Bool {
   after.turns.all_new_values(before.turns, row => row.account, id => id.farmer == tx.user_id)
     and (access.is_staff(tx)
       or after.turns.all_old_rows(before.turns, row => row.account.farmer == tx.user_id))
+}
+
+// A turn begins as a farmer's booking for a time to come, and is never moved, resized or removed.
+fn turns_are_as_booked(before: State, after: State, tx: Tx) -> Bool {
+  after.turns.all_changes(before.turns, (_, was, now) => {
+    new = now else return false
+    earlier =
+      was else return access.is_farmer(tx) and new.status() is :booked and tx.now <= new.start
+    new.account == earlier.account and new.start == earlier.start and new.minutes == earlier.minutes
+  })
+}
+
+// A withdrawal gives back the turn's minutes, so it has to come before any water could be taken.
+// It's final, and can't be backdated.
+fn withdrawals_are_in_time(before: State, after: State, tx: Tx) -> Bool {
+  after.turns.all_changes(before.turns, (_, was, now) => {
+    if was?.withdrawal == now?.withdrawal { return true }
+    (earlier, new) = (was else return false, now else return false)
+    Withdrawal { at, reason } = new.withdrawal else return false
+    earlier.status() is :booked
+      and new.run is none
+      and at == tx.now
+      and (access.is_manager(tx)
+        or (access.is_farmer(tx) and reason is :cancelled and tx.now < earlier.start))
+  })
+}
+
+// A record is signed, is of a time that has come, and is never taken away.
+fn records_are_kept(before: State, after: State, tx: Tx) -> Bool {
+  after.turns.all_changes(before.turns, (_, was, now) => {
+    if was?.run == now?.run { return true }
+    run = now?.run else return false
+    run.recorded_by == tx.user_id
+      and (run.closed else run.opened) <= tx.now
+      and (was?.run?.closed is none or (access.is_manager(tx) and run.closed is not none))
+  })
 }
 
 fn charges_add_up(before: State, after: State) -> Bool {
@@ -122,6 +158,30 @@ spec fn turns_made_way(before: State, after: State, now: Moment) -> Bool {
         if after.turns.row(id) is some(held) and held.status() is :booked {
           not after.lacks_water(held, moment)
         }
+      }
+    }
+  }
+}
+
+// The harm: nobody pays for a time when someone else's turn had the gate.
+spec fn records_share_no_time(before: State, after: State, now: Moment) -> Bool {
+  every id: Text {
+    if after.turns.row(id) is some(held)
+        and held.run != before.turns.row(id)?.run
+        and held.run is some(run) {
+      after.had_gate_alone(id, held.account.gate, run, now)
+    }
+  }
+}
+
+pub spec fn State.had_gate_alone(self, id: Str, gate: Str, run: Run, now: Moment) -> Bool {
+  every other_id: Text {
+    every moment: Moment {
+      if other_id != id
+          and @turns.row(other_id) is some(other)
+          and other.account.gate == gate
+          and other.run is some(other_run) {
+        not (moment < now and run.was_open(moment) and other_run.was_open(moment))
       }
     }
   }

@@ -246,6 +246,22 @@ pub State is saved_state.Stored {
     )
     proved require own_turns
 
+    as_booked =
+      tx.keeps_rule("a turn stays as a farmer booked it", turns_are_as_booked(before, after, tx))
+    proved require as_booked
+
+    in_time = tx.keeps_rule(
+      "a farmer cancels before the start, and the manager before the opening",
+      withdrawals_are_in_time(before, after, tx),
+    )
+    proved require in_time
+
+    records_kept = tx.keeps_rule(
+      "a record is signed and past, and only the manager corrects a closing",
+      records_are_kept(before, after, tx),
+    )
+    proved require records_kept
+
     charged = tx.keeps_rule("an account is charged for its turns", charges_add_up(before, after))
     proved require charged
 
@@ -269,6 +285,7 @@ pub State is saved_state.Stored {
       proved require if before.is_valid() { after.is_valid() }
       proved require if before.is_valid() { new_turns_have_water(before, after, tx.now) }
       proved require if before.is_valid() { turns_made_way(before, after, tx.now) }
+      proved require records_share_no_time(before, after, tx.now)
     }
   }
 }

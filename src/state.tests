@@ -3,7 +3,7 @@
 import ./canal { forked }
 import ./supply { Period }
 
-const start = Moment.epoch()
+const start = Moment.epoch() + 1h
 const anns = AccountId { season: "dry", farmer: "ann", gate: "top" }
 const bos = AccountId { season: "dry", farmer: "bo", gate: "low" }
 const anns_turn = Turn { account: anns, start, minutes: 10 }
@@ -15,10 +15,15 @@ const offer = Trade {
 
 // The rule that this person would break by this edit, or "" for none.
 fn broken_by(user_id: Str, make_edit: fn(edit State)) -> Text {
+  broken_at(start - 1ms, anns_turn, user_id, make_edit)
+}
+
+// The same, at another time, or with another turn stored.
+fn broken_at(now: Moment, stored: Turn, user_id: Str, make_edit: fn(edit State)) -> Text {
   var before = State {}
   before.set_canal(forked)
   for id in [anns, bos] { before.accounts.put(id, Account { allotted: 100 }) }
-  before.add_turn("turn", anns_turn)
+  before.add_turn("turn", stored)
   before.trades.put("offer", offer)
   before.trades.put("generous", Trade { ..offer, terms: Terms { ..offer.terms, to_minutes: 61 } })
 
@@ -28,7 +33,7 @@ fn broken_by(user_id: Str, make_edit: fn(edit State)) -> Text {
     else => :farmer
   }
 
-  var after = copy before, tx = saved_state.fake_tx(user_id, start, role.rank)
+  var after = copy before, tx = saved_state.fake_tx(user_id, now, role.rank)
   make_edit(edit after)
   saved_state.run_rules(before, after, edit tx)
   tx.broken_rule.map(rule => "{rule.text()}") else ""
@@ -54,22 +59,90 @@ test "only the manager sets up the district" {
   expect broken == if user_id == "manager" { "" } else { "only the manager sets up the district" }
 }
 
+fn broken_by_record(user_id: Str, stored: Turn, run: Run) -> Text {
+  broken_at(start + 200m, stored, user_id, state => { _ = state.record_run("turn", run) })
+}
+
 test "no farmer records a gate's times or changes a flag" {
   run = Run { opened: start, closed: start + 200m, draw: 30, recorded_by: "kim" }
   rule = "no farmer records a gate's times or changes a flag"
-  expect broken_by("kim", state => { _ = state.record_run("turn", run) }) == ""
-  expect broken_by("ann", state => { _ = state.record_run("turn", run) }) == rule
+  expect broken_by_record("kim", anns_turn, run) == ""
+  expect broken_by_record("ann", anns_turn, run) == rule
   expect broken_by("ann", state => state.flags.put(("a", "b"), start)) == rule
 }
 
 test "farmers book their own turns, and change nobody else's" {
   rule = "farmers book their own turns, and change nobody else's"
-  cancelled = Withdrawal { at: start, reason: :cancelled }
+  cancelled = Withdrawal { at: start - 1ms, reason: :cancelled }
   expect broken_by("ann", state => { _ = state.withdraw_turn("turn", cancelled) }) == ""
   expect broken_by("bo", state => { _ = state.withdraw_turn("turn", cancelled) }) == rule
   expect broken_by("kim", state => state.add_turn("new", anns_turn)) == rule
   expect broken_by("bo", state => state.turns.put("turn", Turn { ..anns_turn, account: bos }))
     == rule
+}
+
+test "a turn stays as a farmer booked it" {
+  rule = "a turn stays as a farmer booked it"
+  user_id = each("manager", "kim", "ann")
+  for changed in [Turn { ..anns_turn, start: start + 1m }, Turn { ..anns_turn, minutes: 11 }] {
+    expect broken_by(user_id, state => state.turns.put("turn", changed)) == rule
+  }
+
+  expect broken_by(user_id, state => state.turns.remove("turn")) == rule
+  own = Turn { ..anns_turn, account: AccountId { ..anns, farmer: user_id, gate: "low" } }
+  expect broken_by(user_id, state => state.turns.put("turn", own)) == rule
+  if user_id != "ann" {
+    expect broken_by(user_id, state => state.turns.put("new", own)) == rule
+  }
+}
+
+test "a new turn is for a time to come" {
+  expect broken_at(start, anns_turn, "ann", state => state.add_turn("new", anns_turn)) == ""
+  expect broken_at(start + 1ms, anns_turn, "ann", state => state.add_turn("new", anns_turn))
+    == "a turn stays as a farmer booked it"
+}
+
+const withdrawal_rule = "a farmer cancels before the start, and the manager before the opening"
+const opening = Run { opened: start, closed: none, draw: 30, recorded_by: "kim" }
+
+fn may_withdraw(user_id: Str, now: Moment, stored: Turn, withdrawal: Withdrawal) -> Bool {
+  broken = broken_at(now, stored, user_id, state => { _ = state.withdraw_turn("turn", withdrawal) })
+  expect broken == "" or broken == withdrawal_rule
+  broken == ""
+}
+
+test "a farmer cancels before the start, the manager at any time, and a gatekeeper never" {
+  (now, reason) = (each(start - 1ms, start, start + 1h), each(turn.Reason.all))
+  withdrawal = Withdrawal { at: now, reason }
+  expect may_withdraw("ann", now, anns_turn, withdrawal) == (now < start and reason is :cancelled)
+  expect may_withdraw("manager", now, anns_turn, withdrawal)
+  expect not may_withdraw("kim", now, anns_turn, withdrawal)
+}
+
+test "not even the manager withdraws a turn that has opened, or backdates or undoes a withdrawal" {
+  withdrawal = Withdrawal { at: start, reason: each(turn.Reason.all) }
+  withdrawn = Turn { ..anns_turn, withdrawal: Withdrawal { at: start - 1m, reason: :cancelled } }
+  expect not may_withdraw("manager", start, Turn { ..anns_turn, run: opening }, withdrawal)
+  expect not may_withdraw("manager", start, withdrawn, withdrawal)
+  expect not may_withdraw("manager", start + 1ms, anns_turn, withdrawal)
+  expect broken_at(start, withdrawn, "manager", state => state.turns.put("turn", anns_turn))
+    == withdrawal_rule
+}
+
+test "a record is signed and past, and only the manager corrects a closing" {
+  rule = "a record is signed and past, and only the manager corrects a closing"
+  closing = Run { ..opening, closed: start + 10m }
+  (open, closed) = (Turn { ..anns_turn, run: opening }, Turn { ..anns_turn, run: closing })
+  expect broken_by_record("kim", open, closing) == ""
+  expect broken_by_record("kim", open, Run { ..closing, recorded_by: "manager" }) == rule
+  expect broken_by_record("kim", open, Run { ..closing, closed: start + 201m }) == rule
+  expect broken_by_record("kim", anns_turn, Run { ..opening, opened: start + 201m }) == rule
+
+  corrected = Run { ..closing, closed: start + 5m }
+  expect broken_by_record("kim", closed, corrected) == rule
+  expect broken_by_record("manager", closed, Run { ..corrected, recorded_by: "manager" }) == ""
+  expect broken_by_record("manager", closed, Run { ..opening, recorded_by: "manager" }) == rule
+  expect broken_at(start, open, "manager", state => state.turns.put("turn", anns_turn)) == rule
 }
 
 test "a turn is paid for, from minutes that the farmer has" {

@@ -13,6 +13,10 @@ pub data Withdrawal { at: Moment, reason: Reason }
 pub data Run { opened: Moment, closed: Moment?, draw: Draw, recorded_by: Text }
   where if closed is some(moment) { opened <= moment }
 
+pub spec fn Run.was_open(self, moment: Moment) -> Bool {
+  @opened <= moment and if @closed is some(closed) { moment < closed }
+}
+
 // A gate that hasn't closed is open at this very moment too.
 pub fn Run.span_so_far(self, now: Moment) -> Span {
   Span { from: @opened, until: @closed else max(now, @opened) + 1ms }
