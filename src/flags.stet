@@ -1,14 +1,11 @@
-// Flags the turns that were shorted by a gate that was open outside its own turn.
+// Finds the turns that were shorted by a gate that was open outside its own turn.
 import ./canal { Canal }
 import ./schedule { Opening, Schedule }
 import ./span { Span }
-import ./state { State }
-import ./turn { Turn }
-import ./turns
 
 // Whether an overrun keeps a turn from its water at this moment: it holds that turn's gate, or it
 // draws at or above the turn's stretch while that can't feed its gates and keep its minimum.
-spec fn shorts(
+pub spec fn shorts(
   plan: Schedule,
   network: Canal,
   overrun: Opening,
@@ -26,7 +23,7 @@ spec fn shorts(
 }
 
 // For each of the turns that are due, the first moment at which the overrun shorts it.
-fn first_shorted(
+pub fn first_shorted(
   plan: Schedule,
   network: Canal,
   overrun: Opening,
@@ -97,47 +94,4 @@ spec fn is_first_before(
         found is some(first) and first <= moment
       }
     }
-}
-
-// Replaces the flags that name this turn as their cause.
-fn flag_shorted_by(edit state: State, network: Canal, id: Str, cause: Turn, now: Moment) {
-  proved require identical(network, state.canal())
-
-  _ = state.flags.remove_range(:under(id))
-  positions = network.gate_positions()
-
-  // The work grows with the square of the turns in a span, and a gate may be forgotten for weeks.
-  for span in cause.overruns().flat_map(overrun => overrun.pieces(12h)) {
-    found = turns.during(state.turns, span, now)
-    plan = state.schedule_of(found, positions, span, now)
-    dues =
-      found.map((_, other) => Opening { gate: positions.of(other.account.gate), span: other.due() })
-    overrun = Opening { gate: positions.of(cause.account.gate), span }
-    firsts = first_shorted(plan, network, overrun, dues)
-    for at, other_id in found.keys() {
-      if firsts[at] is some(first) and not state.flags.has((id, other_id)) {
-        state.flags.insert((id, other_id), first)
-      }
-    }
-  }
-}
-
-// Brings the flags up to date once a turn's record has been saved. Records can come in any order,
-// so this also looks again at each overrun that the record may have made better or worse.
-pub fn update(edit state: State, network: Canal, id: Str, before: Turn, after: Turn, now: Moment) {
-  proved require identical(network, state.canal())
-
-  unchanged = before.due().intersection(after.due())
-  changed =
-    (before.open_times(now) + after.open_times(now)).flat_map(span => span.outside(unchanged))
-
-  var causes = Map<Text, Turn>()
-  causes[id] = after
-  for span in changed {
-    for other_id, other in turns.during(state.turns, span, now) {
-      if other.overruns().any(overrun => overrun.overlaps(span)) { causes[other_id] = other }
-    }
-  }
-
-  for cause_id, cause in causes { flag_shorted_by(edit state, network, cause_id, cause, now) }
 }

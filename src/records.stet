@@ -7,7 +7,7 @@ import server/saved_state { Tx }
 import server/verbs { Verbs }
 import ./access
 import ./bookings
-import ./flags
+import ./flagging
 import ./state { database, State }
 import ./turn { Run, Turn }
 import ./turns
@@ -109,7 +109,6 @@ fn record(edit state: State, tx: Tx, id: Str, opened: Moment, closed: Moment?) -
   run = Run { opened, closed, draw, recorded_by: tx.user_id }
   check_gate_was_free(state, id, before.account.gate, run, tx.now)
 
-  after = state.record_run(id, run)
-  flags.update(edit state, network, id, before, after, tx.now)
+  after = flagging.save_record(edit state, network, id, run, tx.now)
   http.json_of(200, bookings.describe(state, id, after))
 }

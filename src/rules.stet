@@ -186,3 +186,17 @@ pub spec fn State.had_gate_alone(self, id: Str, gate: Str, run: Run, now: Moment
     }
   }
 }
+
+// Every record brings the flags up to date, and no change at all adds a wrong flag or drops a true
+// one.
+spec fn flags_follow_records(before: State, after: State, now: Moment) -> Bool {
+  (every id: Text {
+    if after.turns.row(id)?.run != before.turns.row(id)?.run {
+      flagging.follow_record(before, after, id, now)
+    }
+  })
+    and every ids: (Text, Text) {
+      flag = after.flags.row(ids)
+      flag == before.flags.row(ids) or flagging.is_right(after, ids.0, ids.1, flag, now)
+    }
+}

@@ -9,6 +9,7 @@ import ./access { Role }
 import ./account { Account, AccountId }
 import ./canal { Canal, GatePositions }
 import ./conversion
+import ./flagging
 import ./schedule { Schedule }
 import ./span { Span }
 import ./supply { Supply }
@@ -285,6 +286,7 @@ pub State is saved_state.Stored {
       proved require if before.is_valid() { after.is_valid() }
       proved require if before.is_valid() { new_turns_have_water(before, after, tx.now) }
       proved require if before.is_valid() { turns_made_way(before, after, tx.now) }
+      proved require if before.is_valid() { flags_follow_records(before, after, tx.now) }
       proved require records_share_no_time(before, after, tx.now)
     }
   }

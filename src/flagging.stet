@@ -1,0 +1,367 @@
+// Keeps the stored flags up to date as records are made and corrected.
+import ./canal { Canal, GatePositions }
+import ./flags
+import ./schedule { Opening }
+import ./span { Span, any_covers }
+import ./state { State }
+import ./turn { Run, Turn }
+import ./turns
+
+// The same rule as `flags.shorts`, for two stored turns, going by all of the stored turns and
+// supply.
+pub spec fn turn_shorts(
+  state: State,
+  cause_id: Text,
+  other_id: Text,
+  moment: Moment,
+  now: Moment,
+) -> Bool {
+  network = state.canal()
+  cause = state.turns.row(cause_id) else return false
+  other = state.turns.row(other_id) else return false
+  cause_gate = network.position_of(cause.account.gate) else return false
+  gate = network.position_of(other.account.gate) else return false
+  stretch = network.gates[gate].stretch
+  cause.overran(moment)
+    and other.is_due(moment)
+    and (cause_gate == gate
+      or (network.feeds(network.gates[cause_gate].stretch, stretch)
+        and state.is_short(stretch, moment, now)))
+}
+
+// Whether `flag` is the first moment at which one turn shorted another, or none if it never did.
+pub spec fn is_right(
+  state: State,
+  cause_id: Text,
+  other_id: Text,
+  flag: Moment?,
+  now: Moment,
+) -> Bool {
+  (if flag is some(first) { turn_shorts(state, cause_id, other_id, first, now) })
+    and every moment: Moment {
+      if turn_shorts(state, cause_id, other_id, moment, now) {
+        flag is some(first) and first <= moment
+      }
+    }
+}
+
+// Whether the flags are as they should be after a record for the turn `id`. Those that it causes
+// are right. Any other is right too, unless it was already out of date and has been left alone.
+pub spec fn follow_record(before: State, after: State, id: Text, now: Moment) -> Bool {
+  every ids: (Text, Text) {
+    flag = after.flags.row(ids)
+    is_right(after, ids.0, ids.1, flag, now)
+      or (ids.0 != id
+        and flag == before.flags.row(ids)
+        and not is_right(before, ids.0, ids.1, flag, now))
+  }
+}
+
+// The turns that an overrun shorts during `span`, each with the first moment that it does.
+fn shorted_during(
+  state: State,
+  network: Canal,
+  positions: GatePositions,
+  id: Str,
+  span: Span,
+  now: Moment,
+) -> List<(Text, Moment)> {
+  proved require identical(network, state.canal()) and positions.are_for(network)
+  proved require state.turns.row(id) is some(cause) and every moment: Moment {
+    if span.covers(moment) { cause.overran(moment) }
+  }
+
+  claim if state.is_valid() {
+    every (other_id, first) in result { turn_shorts(state, id, other_id, first, now) }
+  }
+
+  claim if state.is_valid() {
+    every other_id: Text {
+      every moment: Moment {
+        if span.covers(moment) and turn_shorts(state, id, other_id, moment, now) {
+          any (found_id, first) in result { found_id == other_id and first <= moment }
+        }
+      }
+    }
+  }
+
+  cause = state.turns.get(id) else panic("the caller has just found that turn")
+  overrun = Opening { gate: positions.of(cause.account.gate), span }
+  found = turns.during(state.turns, span, now)
+  plan = state.schedule_of(found, positions, span, now)
+  ids = found.keys()
+  dues = dues_of(ids, found, proof_only(network), positions)
+  firsts = flags.first_shorted(plan, network, overrun, dues)
+  prove every at in 0..ids.size {
+    every moment: Moment {
+      if state.is_valid() {
+        flags.shorts(plan, network, overrun, dues[at], moment)
+          == (span.covers(moment) and turn_shorts(state, id, ids[at], moment, now))
+      }
+    }
+  }
+
+  prove every other_id: Text {
+    every moment: Moment {
+      if span.covers(moment) and turn_shorts(state, id, other_id, moment, now) { ids.has(other_id) }
+    }
+  }
+
+  var shorted = List<(Text, Moment)>()
+  for at, other_id in ids {
+    invariant every (found_id, first) in shorted {
+      any i in 0..at { ids[i] == found_id and firsts[i] == first }
+    }
+
+    invariant every i in 0..at {
+      if firsts[i] is some(first) { shorted.has((ids[i], first)) }
+    }
+
+    if firsts[at] is some(first) { shorted.push((other_id, first)) }
+  }
+
+  shorted
+}
+
+fn dues_of(
+  ids: [Text],
+  found: Map<Text, Turn>,
+  network: ProofOnly<Canal>,
+  positions: GatePositions,
+) -> List<Opening> {
+  proved require positions.are_for(network)
+  claim result.size == ids.size
+  claim every at in 0..ids.size {
+    found.get(ids[at]) is some(held)
+      and network.is_gate(held.account.gate, result[at].gate)
+      and result[at].span == held.due()
+  }
+
+  ids.map(id => Opening { gate: positions.of(found[id].account.gate), span: found[id].due() })
+}
+
+// Flags each of these turns, unless it has an earlier flag from this cause.
+fn add_flags(edit state: State, id: Text, shorted: [(Text, Moment)]) {
+  claim every ids: (Text, Text) {
+    state.flags.row(ids) == (old state).flags.row(ids)
+      or (ids.0 == id and state.flags.row(ids) is some(first) and shorted.has((ids.1, first)))
+  }
+
+  claim every ids: (Text, Text) {
+    if (old state).flags.row(ids) is some(was) {
+      state.flags.row(ids) is some(first) and first <= was
+    }
+  }
+
+  claim every (other_id, moment) in shorted {
+    state.flags.row((id, other_id)) is some(first) and first <= moment
+  }
+
+  for (other_id, first) in shorted {
+    if state.flags.get((id, other_id)) is some(earlier) and earlier <= first { continue }
+    state.flags.put((id, other_id), first)
+  }
+}
+
+// The work grows with the square of the turns in a span, and a gate may be forgotten for weeks.
+fn overrun_pieces(cause: Turn) -> List<Span> {
+  claim every moment: Moment { any_covers(result, moment) == cause.overran(moment) }
+
+  cause.overruns().flat_map(overrun => overrun.pieces(12h))
+}
+
+// Replaces the flags that name this turn as their cause.
+fn flag_shorted_by(edit state: State, network: Canal, id: Text, cause: Turn, now: Moment) {
+  proved require identical(network, state.canal()) and state.turns.row(id) == cause
+  claim every ids: (Text, Text) {
+    ids.0 == id or state.flags.row(ids) == (old state).flags.row(ids)
+  }
+
+  claim if state.is_valid() {
+    every other_id: Text {
+      is_right(old state, id, other_id, state.flags.row((id, other_id)), now)
+    }
+  }
+
+  positions = network.gate_positions()
+  pieces = overrun_pieces(cause)
+  var shorted = List<(Text, Moment)>()
+  for done, span in pieces {
+    invariant if state.is_valid() {
+      every (other_id, first) in shorted { turn_shorts(state, id, other_id, first, now) }
+    }
+
+    invariant if state.is_valid() {
+      every other_id: Text {
+        every moment: Moment {
+          if any_covers(pieces[..done], moment) and turn_shorts(state, id, other_id, moment, now) {
+            any (found_id, first) in shorted { found_id == other_id and first <= moment }
+          }
+        }
+      }
+    }
+
+    prove every moment: Moment {
+      if span.covers(moment) { any_covers(pieces, moment) }
+    }
+
+    shorted.append(shorted_during(state, network, positions, id, span, now))
+  }
+
+  _ = state.flags.remove_range(:under(id))
+  prove every other_id: Text { state.flags.row((id, other_id)) is none }
+  add_flags(edit state, id, shorted)
+}
+
+// The times at which a new record changes whether a turn is due, or whether its gate is open.
+fn changed_times(before: Turn, after: Turn, now: Moment) -> List<Span> {
+  claim every moment: Moment {
+    any_covers(result, moment)
+      or (before.is_due(moment) == after.is_due(moment)
+        and before.draws(moment, now) == after.draws(moment, now))
+  }
+
+  unchanged = before.due().intersection(after.due())
+  (before.open_times(now) + after.open_times(now)).flat_map(span => span.outside(unchanged))
+}
+
+// The turns that overran at any of these times.
+fn overran_during(state: State, spans: [Span], now: Moment) -> Map<Text, Turn> {
+  claim every id, held in result { state.turns.row(id) == held }
+  claim every id: Text {
+    every moment: Moment {
+      if state.turns.row(id) is some(held) and held.overran(moment) and any_covers(spans, moment) {
+        result.has(id)
+      }
+    }
+  }
+
+  var causes = Map<Text, Turn>()
+  for done, span in spans {
+    invariant every id, held in causes { state.turns.row(id) == held }
+    invariant every id: Text {
+      every moment: Moment {
+        if state.turns.row(id) is some(held)
+            and held.overran(moment)
+            and any_covers(spans[..done], moment) {
+          causes.has(id)
+        }
+      }
+    }
+
+    found = turns.during(state.turns, span, now)
+    spec earlier = causes
+    for id, held in found {
+      invariant every other_id, other in causes { state.turns.row(other_id) == other }
+      invariant every other_id, _ in earlier { causes.has(other_id) }
+      invariant every other_id, other in found {
+        every moment: Moment {
+          if other.overran(moment) and span.covers(moment) {
+            _rest.has(other_id) or causes.has(other_id)
+          }
+        }
+      }
+
+      if held.overruns().any(overrun => overrun.overlaps(span)) { causes[id] = held }
+    }
+  }
+
+  causes
+}
+
+fn flag_all(edit state: State, network: Canal, causes: Map<Text, Turn>, now: Moment) {
+  proved require identical(network, state.canal())
+    and every id, cause in causes { state.turns.row(id) == cause }
+  claim every ids: (Text, Text) {
+    causes.has(ids.0) or state.flags.row(ids) == (old state).flags.row(ids)
+  }
+
+  claim if state.is_valid() {
+    every ids: (Text, Text) {
+      if causes.has(ids.0) { is_right(old state, ids.0, ids.1, state.flags.row(ids), now) }
+    }
+  }
+
+  for id, cause in causes {
+    invariant every ids: (Text, Text) {
+      causes.has(ids.0) or state.flags.row(ids) == (old state).flags.row(ids)
+    }
+
+    invariant if state.is_valid() {
+      every ids: (Text, Text) {
+        if causes.has(ids.0) and not _rest.has(ids.0) {
+          is_right(old state, ids.0, ids.1, state.flags.row(ids), now)
+        }
+      }
+    }
+
+    flag_shorted_by(edit state, network, id, cause, now)
+  }
+}
+
+// Saves a turn's record, brings the flags up to date, and returns the turn. Records can come in any
+// order, so this also looks again at each overrun that the record may have made better or worse.
+pub fn save_record(edit state: State, network: Canal, id: Text, run: Run, now: Moment) -> Turn {
+  proved require identical(network, state.canal())
+  claim if state.is_valid() { follow_record(old state, state, id, now) }
+
+  before = state.turns.get(id) else panic("the caller has just found that turn")
+  after = state.record_run(id, run)
+  changed = changed_times(before, after, now)
+  var causes = overran_during(state, changed, now)
+  causes[id] = after
+  spec recorded = state
+  prove every ids: (Text, Text) {
+    every moment: Moment {
+      if not causes.has(ids.0) {
+        turn_shorts(state, ids.0, ids.1, moment, now)
+          == turn_shorts(old state, ids.0, ids.1, moment, now)
+      }
+    }
+  } by {
+    shorts_as_before(old state, state, id, before, after, ids, moment, now)
+  }
+
+  flag_all(edit state, network, causes, now)
+  prove every ids: (Text, Text) {
+    every moment: Moment {
+      turn_shorts(state, ids.0, ids.1, moment, now)
+        == turn_shorts(recorded, ids.0, ids.1, moment, now)
+    }
+  }
+
+  after
+}
+
+// A record only changes who's shorted at the moments that it changes its own turn.
+proof fn shorts_as_before(
+  was: State,
+  state: State,
+  id: Text,
+  before: Turn,
+  after: Turn,
+  ids: (Text, Text),
+  moment: Moment,
+  now: Moment,
+) {
+  require was.turns.row(id) == before
+    and state.turns.row(id) == after
+    and after.account == before.account
+  require every other: Text {
+    other == id or state.turns.row(other) == was.turns.row(other)
+  }
+
+  require identical(state.canal(), was.canal())
+    and identical(state.supply, was.supply)
+    and ids.0 != id
+  require if state.turns.row(ids.0) is some(cause) and cause.overran(moment) {
+    before.is_due(moment) == after.is_due(moment)
+      and before.draws(moment, now) == after.draws(moment, now)
+  }
+
+  claim turn_shorts(state, ids.0, ids.1, moment, now) == turn_shorts(was, ids.0, ids.1, moment, now)
+
+  if before.draws(moment, now) == after.draws(moment, now) {
+    prove state.open_gates(moment, now) == was.open_gates(moment, now)
+  }
+}
