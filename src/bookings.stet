@@ -290,11 +290,15 @@ fn cancel(caller: SignedIn<Text>, request: Request, id: Str) -> Response {
 }
 
 fn show(_: SignedIn<Text>, request: Request, id: Str) -> TurnReply {
-  database.read(request, state => describe(state, id, error.found(state.turns.get(id))))
+  database.read(request, state => find_turn(state, id))
+}
+
+pub fn find_turn(state: State, id: Str) -> TurnReply {
+  describe(state, id, error.found(state.turns.get(id)))
 }
 
 // `from` and `until` are limits on when a turn starts.
-data Search is http.Query {
+pub data Search is http.Query {
   farmer: Text?,
   gate: Text?,
   from: Moment?,
@@ -304,17 +308,19 @@ data Search is http.Query {
 }
 
 fn list(_: SignedIn<Text>, request: Request, season: Str, search: Search) -> Page<TurnReply> {
-  database.read(request, state => {
-    if not state.seasons.has(season) { fail error.not_found("There's no such season.") }
-    var rows = state.turns.all_by(it => it.season_and_start).under(season)
-    if search.from is some(from) { rows = rows.from((season, from)) }
-    if search.until is some(until) { rows = rows.before((season, until)) }
-    page = rows.page(search.cursor, search.limit, (id, held) => {
-      if search.farmer is some(farmer) and farmer != held.account.farmer { return none }
-      if search.gate is some(gate) and gate != held.account.gate { return none }
-      describe(state, id, held)
-    })
+  database.read(request, state => timetable(state, season, search))
+}
 
-    Page { items: page.items, next: page.next }
+pub fn timetable(state: State, season: Str, search: Search) -> Page<TurnReply> {
+  if not state.seasons.has(season) { fail error.not_found("There's no such season.") }
+  var rows = state.turns.all_by(it => it.season_and_start).under(season)
+  if search.from is some(from) { rows = rows.from((season, from)) }
+  if search.until is some(until) { rows = rows.before((season, until)) }
+  page = rows.page(search.cursor, search.limit, (id, held) => {
+    if search.farmer is some(farmer) and farmer != held.account.farmer { return none }
+    if search.gate is some(gate) and gate != held.account.gate { return none }
+    describe(state, id, held)
   })
+
+  Page { items: page.items, next: page.next }
 }

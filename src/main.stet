@@ -10,6 +10,7 @@ import server/http
 import server/saved_state
 import ./bookings
 import ./people
+import ./privacy
 import ./records
 import ./reports
 import ./seasons

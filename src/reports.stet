@@ -3,8 +3,11 @@ import error
 import json { Json }
 import server/http { Request, SignedIn }
 import server/verbs { Verbs }
+import ./access { Role }
 import ./account { Account, AccountId }
+import ./canal { Canal }
 import ./paging { Page, Paging }
+import ./schedule { Schedule }
 import ./span { Span }
 import ./state { database, State }
 import ./units { Flow, Litres }
@@ -14,7 +17,7 @@ pub fn add_routes(edit router: http.Router<Text>) {
   router.read("GET /flows", flows)
 }
 
-data Line is Json {
+pub data Line is Json {
   farmer: Text,
   gate: Text,
   balance: Int,
@@ -27,7 +30,7 @@ data Line is Json {
   turns_unrecorded: Int = 0,  // Their time is over, and no closing has been recorded.
 }
 
-fn line_for(state: State, id: AccountId, held: Account, now: Moment) -> Line {
+pub fn line_for(state: State, id: AccountId, held: Account, now: Moment) -> Line {
   var line = Line { farmer: id.farmer, gate: id.gate, balance: held.balance() }
   for row in state.turns.all_with_key(it => it.account, id) {
     turn = row.value()
@@ -57,34 +60,59 @@ fn season_report(
   paging: Paging,
 ) -> Page<Line> {
   now = Clock.now()
-  database.read(request, state => {
-    if not state.seasons.has(season) { fail error.not_found("There's no such season.") }
-    page = state.accounts_seen_by(caller, season)
-      .page(paging.cursor, paging.limit, (id, held) => line_for(state, id, held, now))
-    Page { items: page.items, next: page.next }
-  })
+  database.read(request, state => report_seen_by(state, caller, season, paging, now))
+}
+
+pub fn report_seen_by(
+  state: State,
+  caller: SignedIn<Text>,
+  season: Str,
+  paging: Paging,
+  now: Moment,
+) -> Page<Line> {
+  // Anyone but the manager is only shown the lines for their own accounts.
+  claim if succeeds and caller.role != Role.manager.rank {
+    every item in result.items {
+      any id: AccountId {
+        id.farmer == caller.id
+          and state.accounts.row(id) is some(held)
+          and item == line_for(state, id, held, now)
+      }
+    }
+  }
+
+  if not state.seasons.has(season) { fail error.not_found("There's no such season.") }
+  page = state.accounts_seen_by(caller, season)
+    .page(paging.cursor, paging.limit, (id, held) => line_for(state, id, held, now))
+  Page { items: page.items, next: page.next }
 }
 
 data When is http.Query { at: Moment? }
-data StretchFlow { stretch: Text, flow: Litres, minimum_flow: Flow }
-data Flows is Json { at: Moment, supply: Flow, stretches: List<StretchFlow> }
+pub data StretchFlow { stretch: Text, flow: Litres, minimum_flow: Flow }
+pub data Flows is Json { at: Moment, supply: Flow, stretches: List<StretchFlow> }
 
 fn flows(_: SignedIn<Text>, request: Request, when: When) -> Flows {
   now = Clock.now()
   at = when.at else now
-  database.read(request, state => {
-    network = state.canal()
-    plan = state.schedule(network.gate_positions(), Span { from: at, until: at + 1ms }, now)
-    var stretches = List<StretchFlow>()
-    for position, flow in plan.flows_at(network, at) {
-      stretch = network.stretches[position]
-      stretches.push(StretchFlow {
-        stretch: stretch.name,
-        flow: Litres.units(flow),
-        minimum_flow: stretch.minimum,
-      })
-    }
+  database.read(request, state => flows_at(state, at, now))
+}
 
-    Flows { at, supply: plan.supply_at(at), stretches }
-  })
+pub fn flows_at(state: State, at: Moment, now: Moment) -> Flows {
+  network = state.canal()
+  plan = state.schedule(network.gate_positions(), Span { from: at, until: at + 1ms }, now)
+  describe_flows(network, plan, at)
+}
+
+fn describe_flows(network: Canal, plan: Schedule, at: Moment) -> Flows {
+  var stretches = List<StretchFlow>()
+  for position, flow in plan.flows_at(network, at) {
+    stretch = network.stretches[position]
+    stretches.push(StretchFlow {
+      stretch: stretch.name,
+      flow: Litres.units(flow),
+      minimum_flow: stretch.minimum,
+    })
+  }
+
+  Flows { at, supply: plan.supply_at(at), stretches }
 }

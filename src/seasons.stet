@@ -3,11 +3,11 @@ import error
 import json { Json }
 import server/http { Request, Response, SignedIn }
 import server/verbs { Verbs }
-import ./access
+import ./access { Role }
 import ./account { Account, AccountId }
 import ./paging { Page, Paging }
 import ./span { Span }
-import ./state { database }
+import ./state { database, State }
 import ./units { Minutes, Name }
 
 pub fn add_routes(edit router: http.Router<Text>) {
@@ -57,7 +57,7 @@ fn set_dates(caller: SignedIn<Text>, request: Request, season: Name, dates: Date
   })
 }
 
-data BalanceReply is Json {
+pub data BalanceReply is Json {
   farmer: Text,
   gate: Text,
   allotted: Int,
@@ -114,10 +114,27 @@ fn list_balances(
   season: Str,
   paging: Paging,
 ) -> Page<BalanceReply> {
-  database.read(request, state => {
-    if not state.seasons.has(season) { fail error.not_found("There's no such season.") }
-    page =
-      state.accounts_seen_by(caller, season).page(paging.cursor, paging.limit, describe_balance)
-    Page { items: page.items, next: page.next }
-  })
+  database.read(request, state => balances_seen_by(state, caller, season, paging))
+}
+
+pub fn balances_seen_by(
+  state: State,
+  caller: SignedIn<Text>,
+  season: Str,
+  paging: Paging,
+) -> Page<BalanceReply> {
+  // Anyone but the manager is only shown their own accounts.
+  claim if succeeds and caller.role != Role.manager.rank {
+    every item in result.items {
+      any id: AccountId {
+        id.farmer == caller.id
+          and state.accounts.row(id) is some(held)
+          and item == describe_balance(id, held)
+      }
+    }
+  }
+
+  if not state.seasons.has(season) { fail error.not_found("There's no such season.") }
+  page = state.accounts_seen_by(caller, season).page(paging.cursor, paging.limit, describe_balance)
+  Page { items: page.items, next: page.next }
 }

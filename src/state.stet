@@ -85,6 +85,11 @@ pub fn State.accounts_seen_by(
 ) -> store.Iter<AccountId, Account, store.InMemory, store.ByIndex<AccountId>> {
   from self
   claim not result.has_started
+  claim every id: AccountId {
+    if result.plan.rows.get(id) is some(held) {
+      @accounts.row(id) == held and (caller.role == Role.manager.rank or id.farmer == caller.id)
+    }
+  }
 
   if access.sees_every_account(caller) { return @accounts.all_with_key(it => it.season, season) }
   @accounts.all_with_key(it => it.season_and_farmer, (season, caller.id))

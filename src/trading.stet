@@ -4,7 +4,7 @@ import json { Json }
 import server/http { Created, Reply, Request, Response, SignedIn }
 import server/saved_state { Tx }
 import server/verbs { Verbs }
-import ./access
+import ./access { Role }
 import ./account { AccountId }
 import ./paging { Page, Paging }
 import ./state { database, State }
@@ -22,7 +22,7 @@ pub fn add_routes(edit router: http.Router<Text>) {
   router.read("GET /seasons/:season/trades", list)
 }
 
-data TradeReply is Json {
+pub data TradeReply is Json {
   id: Text,
   season: Text,
   farmer: Text,
@@ -103,7 +103,7 @@ fn offer(caller: SignedIn<Text>, request: Request, given: Offer) -> Response {
 }
 
 // Gives an open offer its answer, if that answer is the caller's to give.
-fn settle(edit state: State, tx: Tx, id: Str, status: Status) -> Trade {
+pub fn settle(edit state: State, tx: Tx, id: Str, status: Status) -> Trade {
   var held = error.found(state.trades.get(id))
   if not held.has_party(tx.user_id) { fail error.not_found() }
   if held.decider(status) != tx.user_id {
@@ -159,26 +159,42 @@ fn withdraw(caller: SignedIn<Text>, request: Request, id: Str) -> Response {
 }
 
 fn show(caller: SignedIn<Text>, request: Request, id: Str) -> TradeReply {
-  database.read(request, state => {
-    held = error.found(state.trades.get(id))
-    if not (access.sees_every_account(caller) or held.has_party(caller.id)) {
-      fail error.not_found()
-    }
+  database.read(request, state => trade_seen_by(state, caller, id))
+}
 
-    describe(id, held)
-  })
+pub fn trade_seen_by(state: State, caller: SignedIn<Text>, id: Str) -> TradeReply {
+  held = error.found(state.trades.get(id))
+  if not (access.sees_every_account(caller) or held.has_party(caller.id)) { fail error.not_found() }
+
+  describe(id, held)
 }
 
 fn list(caller: SignedIn<Text>, request: Request, season: Str, paging: Paging) -> Page<TradeReply> {
-  database.read(request, state => {
-    if not state.seasons.has(season) { fail error.not_found("There's no such season.") }
-    rows = if access.sees_every_account(caller) {
-      state.trades.all_with_key(it => it.season, season)
-    } else {
-      state.trades.all_with_key(it => it.season_and_party, (season, caller.id))
-    }
+  database.read(request, state => trades_seen_by(state, caller, season, paging))
+}
 
-    page = rows.page(paging.cursor, paging.limit, describe)
-    Page { items: page.items, next: page.next }
-  })
+pub fn trades_seen_by(
+  state: State,
+  caller: SignedIn<Text>,
+  season: Str,
+  paging: Paging,
+) -> Page<TradeReply> {
+  // Anyone but the manager is only shown trades that they gave or were offered.
+  claim if succeeds and caller.role != Role.manager.rank {
+    every item in result.items {
+      (item.farmer == caller.id or item.to_farmer == caller.id)
+        and state.trades.row(item.id) is some(held)
+        and item == describe(item.id, held)
+    }
+  }
+
+  if not state.seasons.has(season) { fail error.not_found("There's no such season.") }
+  rows = if access.sees_every_account(caller) {
+    state.trades.all_with_key(it => it.season, season)
+  } else {
+    state.trades.all_with_key(it => it.season_and_party, (season, caller.id))
+  }
+
+  page = rows.page(paging.cursor, paging.limit, describe)
+  Page { items: page.items, next: page.next }
 }
