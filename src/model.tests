@@ -1,21 +1,87 @@
-// Compares the server with a plain model of the small canal, which goes half an hour at a time and
-// calls none of the server's code. The morning is for planning, and the evening for records.
-import server/scenarios { TestClient, kill, move_clock, start }
+// Compares the server with a plain model of a small canal, which calls none of the server's code.
+// Time is cut into slots, and the model works everything out afresh at the start of each.
+import json
+import server/scenarios { Reply, TestClient, kill, move_clock, start }
 import ./scene {
-  add_farmer, balance, book_turn, enter_supply, manager, offer_minutes, record_run, set_up_district,
-  today, with_server,
+  add_farmer, allot_minutes, balance, manager, offer_minutes, refusal, set_up_district, with_server,
 }
 
-// Each gate has one farmer, of the same name. `head_draw` is its draw over what's left after
-// losses, times 1.8.
-table Gate | label: Str | head_draw: Int {
-  top      | "top"      | 80
-  east_1   | "east-1"   | 50
-  east_2   | "east-2"   | 25
-  west_1   | "west-1"   | 40
+with scenarios
+
+// Each gate has one farmer, of the same name.
+table Gate | label: Str {
+  top      | "top"
+  east_1   | "east-1"
+  east_2   | "east-2"
+  west_1   | "west-1"
 }
 
 type Reach = main | east | west
+
+// The canals that the manager may enter. `main_loss` is in tenths.
+table Works | main_loss: Int | east_share: Int | east_minimum: Int | top_draw: Int | east_2: Reach {
+  original  | 1              | 1               | 5                 | 40            | :east
+  leaky     | 3              | 1               | 5                 | 40            | :east
+  new_weir  | 1              | 3               | 5                 | 20            | :east
+  strict    | 1              | 1               | 16                | 50            | :east
+  moved     | 0              | 1               | 5                 | 40            | :west
+}
+
+fn Works.reach_of(self, gate: Gate) -> Reach {
+  match gate {
+    :top => :main
+    :east_1 => :east
+    :east_2 => @east_2
+    :west_1 => :west
+  }
+}
+
+fn Works.draws_from(self, gate: Gate, reach: Reach) -> Bool {
+  gate is :top or @reach_of(gate) == reach
+}
+
+fn Works.draw(self, gate: Gate) -> Int { [@top_draw, 20, 10, 10][Int(gate)] }
+
+fn Works.loss(self, reach: Reach) -> Int { [@main_loss, 2, 5][Int(reach)] }
+
+fn Works.minimum(self, reach: Reach) -> Int { [10, @east_minimum, 2][Int(reach)] }
+
+fn Works.share(self, reach: Reach) -> Int {
+  if reach is :east { @east_share } else { 1 }
+}
+
+// The tenths of the water in main that would survive the way to this gate.
+fn Works.survives(self, gate: Gate) -> Int {
+  if gate is :top { 10 } else { 10 - @loss(@reach_of(gate)) }
+}
+
+fn Works.layout(self) -> Text {
+  stretches = Reach.all.map(reach => {
+    parent = if reach is :main { "null" } else { `"main"` }
+    """
+      \{"name": "{reach.name}", "parent": {parent}, "share": {@share(reach)},
+      "loss": 0.{@loss(reach)}, "minimum_flow": {@minimum(reach)}}
+      """
+  })
+
+  var gates = Gate.all.map(gate => {
+    entry = json.object().put("name", gate.label).put("stretch", @reach_of(gate).name)
+    entry.put("draw", @draw(gate)).finish()
+  })
+
+  gates.swap(0, Int(self) % gates.size)  // A turn mustn't depend on where its gate is listed.
+  "\{\"stretches\": [{stretches.join(",")}], \"gates\": [{gates.join(",")}]}"
+}
+
+// Three of the widest make the longest turn that can be booked.
+table Width | minutes: Int {
+  half_hour | 30
+  minute    | 1
+  short     | 4
+  long      | 257
+  days      | 3_360
+}
+
 type Slot = Int where 0 <= it <= 5
 type Length = Int where 1 <= it <= 3
 type Which = Int where 0 <= it <= 7
@@ -26,6 +92,7 @@ type Plan =
   | book_pair(Gate, Gate, Slot, Length)  // one straight after the other, so that overruns matter
   | cancel(Which)
   | supply(Slot, Length, Level)
+  | canal(Works)
   | trade(Gate, Gate, Length)
   | crash
 
@@ -34,134 +101,178 @@ type Records = List<(Which, Slot, Length)> where it.size <= 8
 
 const slots = 12
 
-fn clock(slot: Int) -> Text { "{10 + slot / 2}:{(slot % 2 * 30).zero_pad(2)}" }
+fn moment_at(reply: Reply, path: Str) -> Moment { json.decode<Moment>(reply.json_at(path)) }
+
+fn ids_at(reply: Reply, path: Str) -> Set<Text> {
+  Set.of(json.decode<List<Text>>(reply.json_at(path)))
+}
 
 data ModelTurn {
-  path: Text,
+  id: Text,
   gate: Gate,
-  from: Int,
-  until: Int,
+  from: Moment,
+  until: Moment,
   is_live: Bool = true,
-  ran: (Int, Int)? = none,
+  ran: (Moment, Moment)? = none,
 }
 
-fn ModelTurn.is_due(self, slot: Int) -> Bool {
-  @is_live and @from <= slot < @until and slot < (@ran?.1 else slots)
+fn ModelTurn.is_due(self, at: Moment) -> Bool {
+  @is_live and @from <= at < @until and at < (@ran?.1 else @until)
 }
 
-fn ModelTurn.is_running(self, slot: Int) -> Bool {
-  @ran is some((from, until)) and from <= slot < until
+fn ModelTurn.is_running(self, at: Moment) -> Bool {
+  @ran is some((from, until)) and from <= at < until
 }
 
 fn ModelTurn.cost(self) -> Int {
-  if @ran is some((from, until)) { return 30 * (until - from) }
-  if @is_live { 30 * (@until - @from) } else { 0 }
+  if @ran is some((from, until)) { return (until - from) / 1m }
+  if @is_live { (@until - @from) / 1m } else { 0 }
 }
-
-table reach_of(gate: Gate) -> Reach {
-  :top               => :main
-  :east_1 or :east_2 => :east
-  :west_1            => :west
-}
-
-fn draws_from(gate: Gate, reach: Reach) -> Bool { gate is :top or reach_of(gate) == reach }
 
 data Model {
-  supply: [Int; slots] = [100; slots],
-  traded: [Int; 4] = [0; 4],
+  farmers: List<TestClient>,
+  edges: List<Moment>,  // Each slot's start, and then the last one's end.
+  minutes: [Int; 4],    // What each farmer has been allotted and traded.
+  works: Works = :original,
+  supplies: List<(Moment, Moment, Int)> = [],  // In the order that they were entered.
   turns: List<ModelTurn> = [],
 }
 
-fn Model.drawn(self, gate: Gate, slot: Int, draw: Int) -> Int {
-  is_open = @turns.any(turn => turn.gate == gate and (turn.is_due(slot) or turn.is_running(slot)))
-  if is_open { draw } else { 0 }
-}
-
-fn Model.is_short(self, reach: Reach, slot: Int) -> Bool {
-  main_flow = @supply[slot] * 900 - @drawn(:top, slot, 40_000)
-  half = max(main_flow, 0) / 2
-  match reach {
-    :main => main_flow < 10_000
-    :east => half * 8 / 10 - @drawn(:east_1, slot, 20_000) - @drawn(:east_2, slot, 10_000) < 5_000
-    :west => half / 2 - @drawn(:west_1, slot, 10_000) < 2_000
+// Sets up a district whose slots take these widths in rotation, from 10:00.
+fn Model.new(widths: [Width], allotted: Int) -> Model {
+  set_up_district()
+  farmers = Gate.all.map(gate => add_farmer(gate.label, gate.label))
+  for gate in Gate.all {
+    expect allot_minutes(gate.label, gate.label, allotted).status() == 200
   }
+
+  var edges: List<Moment> = [json.decode<Moment>(json.encode(scene.today("10:00")))]
+  for slot in 0..slots {
+    edges.push(edges[slot] + 1m * widths[slot % widths.size].minutes)
+  }
+
+  var model = Model { farmers, edges, minutes: [allotted; 4] }
+  model.set_supply(edges[0], edges[slots], 100)
+  model
 }
 
-fn Model.leaves_short(self, gate: Gate, slot: Int) -> Bool {
-  Reach.all.any(reach => draws_from(gate, reach) and @is_short(reach, slot))
+// In millilitres a second.
+fn Model.flow(self, reach: Reach, at: Moment) -> Int {
+  (above, shares) = if reach is :main {
+    (1_000 * (@supplies.last_where(((from, until, _)) => from <= at < until)?.2 else 0), 1)
+  } else {
+    (max(@flow(:main, at), 0), @works.east_share + 1)
+  }
+
+  open_gates = Gate.all.filter(gate => {
+    @works.reach_of(gate) == reach
+      and @turns.any(turn => turn.gate == gate and (turn.is_due(at) or turn.is_running(at)))
+  })
+
+  above * @works.share(reach) * (10 - @works.loss(reach)) / (shares * 10)
+    - 1_000 * open_gates.sum(gate => @works.draw(gate))
+}
+
+fn Model.is_short(self, reach: Reach, at: Moment) -> Bool {
+  @flow(reach, at) < 1_000 * @works.minimum(reach)
+}
+
+fn Model.leaves_short(self, gate: Gate, at: Moment) -> Bool {
+  Reach.all.any(reach => @works.draws_from(gate, reach) and @is_short(reach, at))
 }
 
 fn Model.balance(self, gate: Gate) -> Int {
-  300 + @traded[Int(gate)] - @turns.filter(turn => turn.gate == gate).sum(turn => turn.cost())
+  @minutes[Int(gate)] - @turns.filter(turn => turn.gate == gate).sum(turn => turn.cost())
 }
 
-fn Model.shorts(self, cause: ModelTurn, other: ModelTurn, slot: Int) -> Bool {
-  reach = reach_of(other.gate)
-  cause.path != other.path
-    and cause.is_running(slot)
-    and not cause.is_due(slot)
-    and other.is_due(slot)
-    and (cause.gate == other.gate or (draws_from(cause.gate, reach) and @is_short(reach, slot)))
+fn Model.shorts(self, cause: ModelTurn, other: ModelTurn, at: Moment) -> Bool {
+  reach = @works.reach_of(other.gate)
+  cause.is_running(at)
+    and not cause.is_due(at)
+    and other.is_due(at)
+    and (cause.gate == other.gate
+      or (@works.draws_from(cause.gate, reach) and @is_short(reach, at)))
 }
 
-fn Model.book(edit self, farmers: [TestClient], gate: Gate, from: Int, length: Int) {
-  reply = book_turn(farmers[Int(gate)], gate.label, clock(from), 30 * length)
-  wanted = List.filled_by(length, i => from + i)
-  if @balance(gate) < 30 * length {
+fn Model.book(edit self, gate: Gate, slot: Int, length: Int) {
+  (from, until) = (@edges[slot], @edges[slot + length])
+  new = ModelTurn { id: "", gate, from, until }
+  body = json.object().put("gate", gate.label).put("start", from).put("minutes", new.cost())
+  reply = @farmers[Int(gate)].post("/turns", body.finish())
+  if @balance(gate) < new.cost() {
     expect reply.text_at("error") == "not_enough_minutes"
     return
   }
 
-  if @turns.any(turn => turn.gate == gate and wanted.any(slot => turn.is_due(slot))) {
+  wanted = @edges.filter(at => new.is_due(at))
+  if @turns.any(turn => turn.gate == gate and wanted.any(at => turn.is_due(at))) {
     expect reply.text_at("error") == "gate_taken"
     return
   }
 
-  var trial = copy self
-  trial.turns.push(ModelTurn { path: "", gate, from, until: from + length })
-  if wanted.first_where(slot => trial.leaves_short(gate, slot)) is some(slot) {
-    expect reply.text_at("at") == today(clock(slot))
-    expect Reach.from_name(reply.text_at("stretch")) is some(reach) and trial.is_short(reach, slot)
+  trial = Model { ..self, turns: @turns + [new] }
+  if wanted.first_where(at => trial.leaves_short(gate, at)) is some(at) {
+    expect moment_at(reply, "at") == at
+    expect Reach.from_name(reply.text_at("stretch")) is some(reach)
+      and @works.draws_from(gate, reach)
+      and trial.is_short(reach, at)
+      and reply.json_at("flow").replace(".", "").to_int() == trial.flow(reach, at)
     return
   }
 
-  @turns.push(ModelTurn { path: "/turns/{reply.text_at("id")}", gate, from, until: from + length })
+  @turns.push(ModelTurn { ..new, id: reply.text_at("id") })
 }
 
-fn Model.set_supply(edit self, from: Int, until: Int, flow: Int) {
-  expect enter_supply(clock(from), clock(until), flow).status() == 200
-  for slot in from..until {
-    @supply[slot] = flow
-    while @turns.find_last_where(turn => turn.is_due(slot) and @leaves_short(turn.gate, slot))
-        is some(at) {
-      @turns[at].is_live = false
+// `reply` is the answer to a new supply or canal, which applies between these times.
+fn Model.give_way(edit self, reply: Reply, from: Moment, until: Moment) {
+  var gave_way = Set<Text>()
+  for at in @edges.filter(edge => from <= edge < until) {
+    while @turns.find_last_where(turn => turn.is_due(at) and @leaves_short(turn.gate, at))
+        is some(last) {
+      @turns[last].is_live = false
+      gave_way.add(@turns[last].id)
     }
   }
+
+  expect ids_at(reply, "gave_way") == gave_way
 }
 
-fn Model.trade(edit self, farmers: [TestClient], giver: Gate, taker: Gate, minutes: Int) {
-  offered = offer_minutes(farmers[Int(giver)], giver.label, minutes, taker.label, taker.label)
+fn Model.set_supply(edit self, from: Moment, until: Moment, flow: Int) {
+  body = json.object().put("from", from).put("until", until).put("flow", flow)
+  @supplies.push((from, until, flow))
+  @give_way(manager().post("/supply", body.finish()), from, until)
+}
+
+fn Model.set_canal(edit self, works: Works) {
+  @works = works
+  @give_way(manager().put("/canal", works.layout()), @edges[0], @edges[slots])
+}
+
+fn Model.trade(edit self, giver: Gate, taker: Gate, minutes: Int) {
+  offered = offer_minutes(@farmers[Int(giver)], giver.label, minutes, taker.label, taker.label)
   expect (offered.status() == 201) == (giver != taker and minutes <= @balance(giver))
   if offered.status() != 201 { return }
-  expect farmers[Int(taker)].post("/trades/{offered.text_at("id")}/accept", "").status() == 200
-  @traded[Int(giver)] -= minutes
-  @traded[Int(taker)] += minutes * giver.head_draw / taker.head_draw
+  expect @farmers[Int(taker)].post("/trades/{offered.text_at("id")}/accept", "").status() == 200
+  @minutes[Int(giver)] -= minutes
+  @minutes[Int(taker)] += minutes * @works.draw(giver) * @works.survives(taker)
+    / (@works.draw(taker) * @works.survives(giver))
 }
 
-fn Model.follow(edit self, farmers: [TestClient], plan: Plan) {
+fn Model.follow(edit self, plan: Plan) {
   match plan {
-    :book(gate, from, length) => @book(farmers, gate, from, length)
-    :book_pair(first, second, from, length) => {
-      @book(farmers, first, from, 1)
-      @book(farmers, second, from + 1, length)
+    :book(gate, slot, length) => @book(gate, slot, length)
+    :book_pair(first, second, slot, length) => {
+      @book(first, slot, 1)
+      @book(second, slot + 1, length)
     }
     :cancel(which) => if edit @turns.get(which) is some(turn) {
-      reply = farmers[Int(turn.gate)].post("{turn.path}/cancel", "")
+      reply = @farmers[Int(turn.gate)].post("/turns/{turn.id}/cancel", "")
       expect reply.status() == if turn.is_live { 200 } else { 409 }
       turn.is_live = false
     }
-    :supply(from, length, level) => @set_supply(from, from + length, level * 25)
-    :trade(giver, taker, length) => @trade(farmers, giver, taker, 49 * length)
+    :supply(slot, length, level) => @set_supply(@edges[slot], @edges[slot + length], level * 25)
+    :canal(works) => @set_canal(works)
+    :trade(giver, taker, length) => @trade(giver, taker, 49 * length)
     :crash => {
       kill()
       start([])
@@ -169,52 +280,70 @@ fn Model.follow(edit self, farmers: [TestClient], plan: Plan) {
   }
 }
 
-fn Model.record(edit self, at: Int, from: Int, until: Int) {
-  turn = @turns[at]
+fn Model.record(edit self, which: Int, from: Moment, until: Moment) {
+  turn = @turns[which]
   was_open = @turns.any(other => {
-    other.path != turn.path
+    other.id != turn.id
       and other.gate == turn.gate
       and other.ran is some((opened, closed))
       and opened < until
       and from < closed
   })
 
-  expect record_run(manager(), turn.path, clock(from), clock(until)).status()
-    == if was_open { 409 } else { 200 }
-  if not was_open { @turns[at].ran = (from, until) }
+  body = json.object().put("opened", from).put("closed", until).finish()
+  reply = manager().put("/turns/{turn.id}/record", body)
+  if turn.from - from > 24h {
+    expect refusal(reply) == "409 too_early"
+  } else if was_open {
+    expect refusal(reply) == "409 gate_was_open"
+  } else {
+    expect reply.status() == 200
+    @turns[which].ran = (from, until)
+  }
 }
 
-fn Model.check_against(self, farmers: [TestClient]) {
-  for gate in Gate.all { expect balance(farmers[Int(gate)]) == @balance(gate) }
+fn Model.check(self) {
+  for gate in Gate.all { expect balance(@farmers[Int(gate)]) == @balance(gate) }
   for turn in @turns {
-    shown = manager().get(turn.path)
+    shown = manager().get("/turns/{turn.id}")
     expect shown.int_at("charged") == turn.cost()
     flags = List.filled_by(shown.int_at("shorted_by.size"), i => {
-      ("/turns/{shown.text_at("shorted_by.{i}.turn")}", shown.text_at("shorted_by.{i}.at"))
+      (shown.text_at("shorted_by.{i}.turn"), moment_at(shown, "shorted_by.{i}.at"))
     })
 
     expect flags == @turns.filter_map(cause => {
-      first =
-        try List.filled_by(slots, slot => Int(slot)).find_where(slot => @shorts(cause, turn, slot))
-      (cause.path, today(clock(first)))
+      (cause.id, try @edges.first_where(at => @shorts(cause, turn, at)))
     })
   }
 }
 
-test "the server agrees with a plain model" (plans: Plans, records: Records) with scenarios {
-  set_time_limit(5m)
+// Makes all of the plans before the first slot, and all of the records after the last.
+fn plan_then_record(widths: [Width], allotted: Int, plans: [Plan], records: Records) {
   with_server(() => {
-    set_up_district()
-    farmers = Gate.all.map(gate => add_farmer(gate.label, gate.label))
-    var model = Model {}
-    for plan in plans { model.follow(farmers, plan) }
-    model.check_against(farmers)
+    var model = Model(widths, allotted)
+    for plan in plans { model.follow(plan) }
+    model.check()
 
-    move_clock(10h)
-    for (which, from, length) in records {
-      if not model.turns.is_empty() { model.record(which % model.turns.size, from, from + length) }
+    move_clock(model.edges[slots] - model.edges[0] + 4h)
+    for (which, slot, length) in records {
+      if model.turns.is_empty() { break }
+      model.record(which % model.turns.size, model.edges[slot], model.edges[slot + length])
     }
 
-    model.check_against(farmers)
+    model.check()
   })
+}
+
+test "the server agrees with a plain model" (plans: Plans, records: Records) {
+  set_time_limit(5m)
+  plan_then_record([:half_hour], 300, plans, records)
+}
+
+test "it agrees when turns last from a minute to a week" (
+  widths: [Width; 4],
+  plans: [Plan; 20],
+  records: Records,
+) {
+  set_time_limit(5m)
+  plan_then_record(widths, 20_000, plans, records)
 }
