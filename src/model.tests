@@ -1,5 +1,6 @@
 // Compares the server with a plain model of a small canal, which calls none of the server's code.
-// Time is cut into slots, and the model works everything out afresh at the start of each.
+// Time is cut into slots. Turns, supply and records keep to those, and the model works everything
+// out afresh at each moment that something could change.
 import json
 import server/scenarios { Reply, TestClient, kill, move_clock, start }
 import ./scene {
@@ -99,38 +100,76 @@ type Plan =
 type Plans = List<Plan> where it.size <= 14
 type Records = List<(Which, Slot, Length)> where it.size <= 8
 
-const slots = 12
+type Ago = Int where 0 <= it <= 2
 
-fn moment_at(reply: Reply, path: Str) -> Moment { json.decode<Moment>(reply.json_at(path)) }
+// What can happen once the slots have begun. A record is of a time some slots ago.
+type Event =
+  | plan(Plan)
+  | hand_over(Gate, Gate, Length)  // a pair of turns that starts in the next slot
+  | open(Which, Ago)
+  | close(Which, Ago)
+  | write_up(Which, Ago, Length)
+  | manager_cancels(Which)
+  | correct_supply(Length, Level)
+
+const slots = 18
+
+// Rounded down to a second.
+fn moment_at(reply: Reply, path: Str) -> Moment {
+  Moment.from_seconds(json.decode<Moment>(reply.json_at(path)).seconds())
+}
+
+fn millilitres_at(reply: Reply, path: Str) -> Int? { reply.json_at(path).replace(".", "").to_int() }
 
 fn ids_at(reply: Reply, path: Str) -> Set<Text> {
   Set.of(json.decode<List<Text>>(reply.json_at(path)))
 }
+
+type Flags = List<(Text, Moment)>
 
 data ModelTurn {
   id: Text,
   gate: Gate,
   from: Moment,
   until: Moment,
-  is_live: Bool = true,
-  ran: (Moment, Moment)? = none,
+  withdrawn: Moment? = none,
+  opened: Moment? = none,
+  closed: Moment? = none,
+  // The turns that it shorted, if a new canal or supply has left those flags out of date.
+  old_flags: Flags? = none,
 }
+
+fn ModelTurn.is_waiting(self) -> Bool { @withdrawn is none and @opened is none }
+
+fn ModelTurn.is_open(self) -> Bool { @opened is not none and @closed is none }
 
 fn ModelTurn.is_due(self, at: Moment) -> Bool {
-  @is_live and @from <= at < @until and at < (@ran?.1 else @until)
+  @from <= at < @until and at < (@withdrawn else @until) and at < (@closed else @until)
 }
 
-fn ModelTurn.is_running(self, at: Moment) -> Bool {
-  @ran is some((from, until)) and from <= at < until
+fn ModelTurn.overran(self, at: Moment) -> Bool {
+  @opened is some(from) and @closed is some(until) and from <= at < until and not @is_due(at)
+}
+
+// A gate that's open outside its turn is taken to stay open for one more hour.
+fn ModelTurn.draws(self, at: Moment, now: Moment) -> Bool {
+  expected_closing = if @is_due(now) { @until } else { now + 1h }
+  @is_due(at) or (@opened is some(from) and from <= at < (@closed else expected_closing))
+}
+
+fn ModelTurn.had_gate(self, at: Moment, now: Moment) -> Bool {
+  @opened is some(from) and from <= at <= now and not (@closed is some(until) and until <= at)
 }
 
 fn ModelTurn.cost(self) -> Int {
-  if @ran is some((from, until)) { return (until - from) / 1m }
-  if @is_live { (@until - @from) / 1m } else { 0 }
+  if @opened is some(from) and @closed is some(until) { return (until - from) / 1m }
+  if @is_waiting() or @is_open() { (@until - @from) / 1m } else { 0 }
 }
 
 data Model {
   farmers: List<TestClient>,
+  keeper: TestClient,
+  now: Moment,
   edges: List<Moment>,  // Each slot's start, and then the last one's end.
   minutes: [Int; 4],    // What each farmer has been allotted and traded.
   works: Works = :original,
@@ -151,9 +190,27 @@ fn Model.new(widths: [Width], allotted: Int) -> Model {
     edges.push(edges[slot] + 1m * widths[slot % widths.size].minutes)
   }
 
-  var model = Model { farmers, edges, minutes: [allotted; 4] }
+  keeper = scene.add_person("kim", "gatekeeper")
+  var model = Model { farmers, keeper, now: edges[0] - 1h, edges, minutes: [allotted; 4] }
   model.set_supply(edges[0], edges[slots], 100)
   model
+}
+
+// The server's clock runs on while it answers, but stays within this second.
+fn Model.move_to(edit self, now: Moment) {
+  move_clock(now - Moment.from_ms(scenarios.checkpoint().at) + 10ms)
+  @now = now
+}
+
+fn Model.moments(self) -> List<Moment> {
+  (@edges + @turns.filter_map(turn => turn.withdrawn) + [@now]).sorted()
+}
+
+// The slot that began this many slots ago, or else the first.
+fn Model.slot_ago(self, ago: Int) -> Int { max(@edges.count(edge => edge <= @now) - 1 - ago, 0) }
+
+fn Model.is_drawing(self, gate: Gate, at: Moment) -> Bool {
+  @turns.any(turn => turn.gate == gate and turn.draws(at, @now))
 }
 
 // In millilitres a second.
@@ -164,10 +221,7 @@ fn Model.flow(self, reach: Reach, at: Moment) -> Int {
     (max(@flow(:main, at), 0), @works.east_share + 1)
   }
 
-  open_gates = Gate.all.filter(gate => {
-    @works.reach_of(gate) == reach
-      and @turns.any(turn => turn.gate == gate and (turn.is_due(at) or turn.is_running(at)))
-  })
+  open_gates = Gate.all.filter(gate => { @works.reach_of(gate) == reach and @is_drawing(gate, at) })
 
   above * @works.share(reach) * (10 - @works.loss(reach)) / (shares * 10)
     - 1_000 * open_gates.sum(gate => @works.draw(gate))
@@ -187,11 +241,15 @@ fn Model.balance(self, gate: Gate) -> Int {
 
 fn Model.shorts(self, cause: ModelTurn, other: ModelTurn, at: Moment) -> Bool {
   reach = @works.reach_of(other.gate)
-  cause.is_running(at)
-    and not cause.is_due(at)
+  cause.overran(at)
     and other.is_due(at)
     and (cause.gate == other.gate
       or (@works.draws_from(cause.gate, reach) and @is_short(reach, at)))
+}
+
+fn Model.shorted_by(self, cause: ModelTurn) -> Flags {
+  overrun = @moments().filter(at => cause.overran(at))
+  @turns.filter_map(other => (other.id, try overrun.first_where(at => @shorts(cause, other, at))))
 }
 
 fn Model.book(edit self, gate: Gate, slot: Int, length: Int) {
@@ -199,13 +257,18 @@ fn Model.book(edit self, gate: Gate, slot: Int, length: Int) {
   new = ModelTurn { id: "", gate, from, until }
   body = json.object().put("gate", gate.label).put("start", from).put("minutes", new.cost())
   reply = @farmers[Int(gate)].post("/turns", body.finish())
+  if from < @now {
+    expect reply.text_at("error") == "in_the_past"
+    return
+  }
+
   if @balance(gate) < new.cost() {
     expect reply.text_at("error") == "not_enough_minutes"
     return
   }
 
   wanted = @edges.filter(at => new.is_due(at))
-  if @turns.any(turn => turn.gate == gate and wanted.any(at => turn.is_due(at))) {
+  if wanted.any(at => @is_drawing(gate, at)) {
     expect reply.text_at("error") == "gate_taken"
     return
   }
@@ -216,35 +279,72 @@ fn Model.book(edit self, gate: Gate, slot: Int, length: Int) {
     expect Reach.from_name(reply.text_at("stretch")) is some(reach)
       and @works.draws_from(gate, reach)
       and trial.is_short(reach, at)
-      and reply.json_at("flow").replace(".", "").to_int() == trial.flow(reach, at)
+      and millilitres_at(reply, "flow") == trial.flow(reach, at)
     return
   }
 
   @turns.push(ModelTurn { ..new, id: reply.text_at("id") })
 }
 
+fn Model.cancel(edit self, which: Int, by_manager: Bool) {
+  turn = @turns.get(which) else return
+  caller = if by_manager { manager() } else { @farmers[Int(turn.gate)] }
+  reply = caller.post("/turns/{turn.id}/cancel", "")
+  if turn.from <= @now and not by_manager {
+    expect refusal(reply) == "409 started"
+  } else if not turn.is_waiting() {
+    expect refusal(reply) == "409 not_booked"
+  } else {
+    expect reply.status() == 200
+    @turns[which].withdrawn = @now
+  }
+}
+
+// Whether a turn is short of water, not counting any gate that's open outside its turn.
+fn Model.lacks_water(self, turn: ModelTurn, at: Moment) -> Bool {
+  turn.is_due(at)
+    and Model { ..self, turns: @turns.filter(other => other.is_due(at)) }.leaves_short(
+      turn.gate, at,
+    )
+}
+
 // `reply` is the answer to a new supply or canal, which applies between these times.
 fn Model.give_way(edit self, reply: Reply, from: Moment, until: Moment) {
+  times = @moments().filter(at => max(from, @now) <= at < until)
   var gave_way = Set<Text>()
-  for at in @edges.filter(edge => from <= edge < until) {
-    while @turns.find_last_where(turn => turn.is_due(at) and @leaves_short(turn.gate, at))
+  for at in times {
+    while @turns.find_last_where(turn => turn.is_waiting() and @lacks_water(turn, at))
         is some(last) {
-      @turns[last].is_live = false
+      @turns[last].withdrawn = @now
       gave_way.add(@turns[last].id)
     }
   }
 
   expect ids_at(reply, "gave_way") == gave_way
+  must_close = @turns.filter(turn => times.any(at => @lacks_water(turn, at)))
+  expect ids_at(reply, "must_close") == Set.of(must_close.map(turn => turn.id))
+}
+
+// A new canal or supply alone doesn't change the flags.
+fn Model.keep_flags_of(edit self, earlier: Model) {
+  for which, cause in earlier.turns {
+    flags = cause.old_flags else earlier.shorted_by(cause)
+    @turns[which].old_flags = if flags == @shorted_by(cause) { none } else { flags }
+  }
 }
 
 fn Model.set_supply(edit self, from: Moment, until: Moment, flow: Int) {
   body = json.object().put("from", from).put("until", until).put("flow", flow)
+  earlier = self
   @supplies.push((from, until, flow))
+  @keep_flags_of(earlier)
   @give_way(manager().post("/supply", body.finish()), from, until)
 }
 
 fn Model.set_canal(edit self, works: Works) {
+  earlier = self
   @works = works
+  @keep_flags_of(earlier)
   @give_way(manager().put("/canal", works.layout()), @edges[0], @edges[slots])
 }
 
@@ -258,19 +358,18 @@ fn Model.trade(edit self, giver: Gate, taker: Gate, minutes: Int) {
     / (@works.draw(taker) * @works.survives(giver))
 }
 
+// A plan's slots are counted from the one that's under way.
 fn Model.follow(edit self, plan: Plan) {
+  base = @slot_ago(0)
   match plan {
-    :book(gate, slot, length) => @book(gate, slot, length)
+    :book(gate, slot, length) => @book(gate, base + slot, length)
     :book_pair(first, second, slot, length) => {
-      @book(first, slot, 1)
-      @book(second, slot + 1, length)
+      @book(first, base + slot, 1)
+      @book(second, base + slot + 1, length)
     }
-    :cancel(which) => if edit @turns.get(which) is some(turn) {
-      reply = @farmers[Int(turn.gate)].post("/turns/{turn.id}/cancel", "")
-      expect reply.status() == if turn.is_live { 200 } else { 409 }
-      turn.is_live = false
-    }
-    :supply(slot, length, level) => @set_supply(@edges[slot], @edges[slot + length], level * 25)
+    :cancel(which) => @cancel(which, by_manager: false)
+    :supply(slot, length, level) =>
+      @set_supply(@edges[base + slot], @edges[base + slot + length], level * 25)
     :canal(works) => @set_canal(works)
     :trade(giver, taker, length) => @trade(giver, taker, 49 * length)
     :crash => {
@@ -280,40 +379,102 @@ fn Model.follow(edit self, plan: Plan) {
   }
 }
 
-fn Model.record(edit self, which: Int, from: Moment, until: Moment) {
-  turn = @turns[which]
-  was_open = @turns.any(other => {
-    other.id != turn.id
-      and other.gate == turn.gate
-      and other.ran is some((opened, closed))
-      and opened < until
-      and from < closed
-  })
-
-  body = json.object().put("opened", from).put("closed", until).finish()
-  reply = manager().put("/turns/{turn.id}/record", body)
-  if turn.from - from > 24h {
+// `reply` is the answer to a record that would give a turn these times.
+fn Model.record(edit self, reply: Reply, which: Int, opened: Moment, closed: Moment?) {
+  was = @turns[which]
+  new = ModelTurn { ..was, opened, closed, old_flags: none }
+  held_times = @edges.filter(at => new.had_gate(at, @now))
+  others = @turns.filter(other => other.id != new.id and other.gate == new.gate)
+  if (closed else opened) < opened {
+    expect refusal(reply) == "409 bad_times"
+  } else if new.from - opened > 24h {
     expect refusal(reply) == "409 too_early"
-  } else if was_open {
+  } else if others.any(other => held_times.any(at => other.had_gate(at, @now))) {
     expect refusal(reply) == "409 gate_was_open"
   } else {
     expect reply.status() == 200
-    @turns[which].ran = (from, until)
+    @turns[which] = new
+    off_plan = @moments().filter(at => {
+      (was.draws(at, @now) or new.draws(at, @now)) and not (was.is_due(at) and new.is_due(at))
+    })
+
+    for edit cause in @turns {
+      if off_plan.any(at => cause.overran(at)) { cause.old_flags = none }
+    }
   }
+}
+
+// Records both times at once. Only the manager can do that for a turn that has closed.
+fn Model.write_up(edit self, which: Int, from: Moment, until: Moment) {
+  path = "/turns/{@turns[which].id}/record"
+  body = json.object().put("opened", from).put("closed", until).finish()
+  var reply = @keeper.put(path, body)
+  if @turns[which].closed is not none {
+    expect refusal(reply) == "403 not_allowed"
+    reply = manager().put(path, body)
+  }
+
+  @record(reply, which, from, until)
+}
+
+// Opens a turn's gate, or closes it if it's open.
+fn Model.move_gate(edit self, which: Int, ago: Int) {
+  (turn, at) = (@turns[which], @edges[@slot_ago(ago)])
+  body = json.object().put("at", at).finish()
+  match turn.opened {
+    none => @record(@keeper.post("/turns/{turn.id}/open", body), which, at, none)
+    some(opened) => @record(@keeper.post("/turns/{turn.id}/close", body), which, opened, at)
+  }
+}
+
+// The position of one of the turns that suit an event, so that few events come to nothing.
+fn Model.pick(self, which: Int, suits: fn(ModelTurn) -> Bool) -> Int? {
+  found = List.filled_by(@turns.size, at => Int(at)).filter(at => suits(@turns[at]))
+  if found.is_empty() { none } else { found[which % found.size] }
+}
+
+fn Model.play(edit self, event: Event) {
+  next = @edges[@slot_ago(0) + 1]
+  match event {
+    :plan(plan) => @follow(plan)
+    :hand_over(first, second, length) => @follow(:book_pair(first, second, 1, length))
+    :open(which, ago) =>
+      @move_gate(@pick(which, turn => turn.opened is none and turn.from <= next) else return, ago)
+    :close(which, ago) => @move_gate(@pick(which, turn => turn.is_open()) else return, ago)
+    :write_up(which, ago, length) => @write_up(
+      @pick(which, turn => turn.from <= next) else return,
+      @edges[@slot_ago(ago + length)],
+      @edges[@slot_ago(ago)],
+    )
+    :manager_cancels(which) =>
+      @cancel(@pick(which, turn => @now < turn.until) else return, by_manager: true)
+    :correct_supply(length, level) => @set_supply(@edges[@slot_ago(length)], next, level * 25)
+  }
+}
+
+fn flags_at(shown: Reply, path: Str) -> Flags {
+  List.filled_by(shown.int_at("{path}.size"), i => {
+    (shown.text_at("{path}.{i}.turn"), moment_at(shown, "{path}.{i}.at"))
+  })
 }
 
 fn Model.check(self) {
   for gate in Gate.all { expect balance(@farmers[Int(gate)]) == @balance(gate) }
-  for turn in @turns {
+  flags = @turns.map(cause => (cause.id, cause.old_flags else @shorted_by(cause)))
+  for which, turn in @turns {
     shown = manager().get("/turns/{turn.id}")
     expect shown.int_at("charged") == turn.cost()
-    flags = List.filled_by(shown.int_at("shorted_by.size"), i => {
-      (shown.text_at("shorted_by.{i}.turn"), moment_at(shown, "shorted_by.{i}.at"))
+    expect flags_at(shown, "shorted") == flags[which].1
+    expect flags_at(shown, "shorted_by") == flags.filter_map(((cause_id, shorted)) => {
+      (cause_id, (try shorted.first_where(flag => flag.0 == turn.id)).1)
     })
+  }
 
-    expect flags == @turns.filter_map(cause => {
-      (cause.id, try @edges.first_where(at => @shorts(cause, turn, at)))
-    })
+  for at in @edges[@slot_ago(2)..slots].first_items(6) {
+    shown = manager().get("/flows?at={at}")
+    for i, reach in Reach.all {
+      expect millilitres_at(shown, "stretches.{i}.flow") == @flow(reach, at)
+    }
   }
 }
 
@@ -324,10 +485,10 @@ fn plan_then_record(widths: [Width], allotted: Int, plans: [Plan], records: Reco
     for plan in plans { model.follow(plan) }
     model.check()
 
-    move_clock(model.edges[slots] - model.edges[0] + 4h)
+    model.move_to(model.edges[slots])
     for (which, slot, length) in records {
       if model.turns.is_empty() { break }
-      model.record(which % model.turns.size, model.edges[slot], model.edges[slot + length])
+      model.write_up(which % model.turns.size, model.edges[slot], model.edges[slot + length])
     }
 
     model.check()
@@ -346,4 +507,24 @@ test "it agrees when turns last from a minute to a week" (
 ) {
   set_time_limit(5m)
   plan_then_record(widths, 20_000, plans, records)
+}
+
+test "it agrees when gates are left open, and plans and records come in any order" (
+  widths: [Width; 2],
+  plans: [Plan; 6],
+  events: [[Event; 5]; 10],
+) {
+  set_time_limit(5m)
+  with_server(() => {
+    var model = Model(widths, 20_000)
+    for plan in plans { model.follow(plan) }
+    for slot, happenings in events {
+      for i, event in happenings {
+        model.move_to(model.edges[slot] + 1s * (i + 1))
+        model.play(event)
+      }
+
+      model.check()
+    }
+  })
 }
