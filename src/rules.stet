@@ -118,6 +118,17 @@ fn trades_are_at_their_worth(before: State, after: State) -> Bool {
   })
 }
 
+// The harm, which would show even if `worth` looked up the wrong gates.
+spec fn trades_create_no_water(before: State, after: State) -> Bool {
+  every id: Text {
+    if after.trades.row(id) is some(row)
+        and row.status is :accepted
+        and before.trades.row(id) != row {
+      after.is_covered(row.terms.giver.gate, row.given(), row.terms.taker.gate, row.received())
+    }
+  }
+}
+
 // Whether a new turn has its gate to itself, and leaves every flow at or below it at its minimum.
 pub spec fn State.has_water_for(self, new: Turn, before: State, now: Moment) -> Bool {
   network = @canal()

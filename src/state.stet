@@ -207,8 +207,17 @@ pub fn State.record_run(edit self, id: Str, run: Run) -> Turn {
   held
 }
 
+// Whether `to_minutes` at `to_gate` take no more water from the head than `minutes` at `gate`.
+pub spec fn State.is_covered(self, gate: Str, minutes: Int, to_gate: Str, to_minutes: Int) -> Bool {
+  from = @canal().position_of(gate) else return false
+  to = @canal().position_of(to_gate) else return false
+  conversion.is_covered(@canal(), from, minutes, to, to_minutes)
+}
+
 // What minutes at one gate are worth at another, as the canal is now.
 pub fn State.worth(self, gate: Str, minutes: Minutes, to_gate: Str) -> Minutes? {
+  claim if result is some(received) { @is_covered(gate, minutes, to_gate, received) }
+
   network = @canal()
   positions = network.gate_positions()
   conversion.convert(network, positions.of(gate), minutes, positions.of(to_gate))
@@ -284,15 +293,19 @@ pub State is saved_state.Stored {
     moved = tx.keeps_rule("minutes only move by accepted trades", trades_add_up(before, after))
     proved require moved
 
-    tx.guard_rule("a trade is accepted at its worth", trades_are_at_their_worth(before, after))
+    fair =
+      tx.keeps_rule("a trade is accepted at its worth", trades_are_at_their_worth(before, after))
+    proved require fair
 
-    // These are about every moment, so they're only proved, and cost nothing as the server runs.
+    // These are about every moment or every row, so they're only proved, and cost nothing as the
+    // server runs.
     if not tx.skips_proof {
       proved require if before.is_valid() { after.is_valid() }
       proved require if before.is_valid() { new_turns_have_water(before, after, tx.now) }
       proved require if before.is_valid() { turns_made_way(before, after, tx.now) }
       proved require if before.is_valid() { flags_follow_records(before, after, tx.now) }
       proved require records_share_no_time(before, after, tx.now)
+      proved require trades_create_no_water(before, after)
     }
   }
 }
