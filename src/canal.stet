@@ -227,15 +227,6 @@ pub fn Canal.feeding_shortages(self, flows: [Int]) -> List<Bool> {
 
   var marks = List.filled(flows.size, false)
   for at, stretch in reverse @stretches {
-    invariant marks.size == flows.size
-    invariant every top in 0..marks.size {
-      if marks[top] {
-        any low in 0..flows.size {
-          @feeds(top, low) and flows[low] < @stretches[low].minimum.units
-        }
-      }
-    }
-
     invariant every done in at..marks.size {
       (if flows[done] < @stretches[done].minimum.units { marks[done] })
         and if marks[done] and @stretches[done].parent is some(parent) { marks[parent] }

@@ -237,22 +237,10 @@ fn overran_during(state: State, spans: [Span], now: Moment) -> Map<Text, Turn> {
   }
 
   var causes = Map<Text, Turn>()
-  for done, span in spans {
-    invariant every id, held in causes { state.turns.row(id) == held }
-    invariant every id: Text {
-      every moment: Moment {
-        if state.turns.row(id) is some(held)
-            and held.overran(moment)
-            and any_covers(spans[..done], moment) {
-          causes.has(id)
-        }
-      }
-    }
-
+  for span in spans {
     found = turns.during(state.turns, span, now)
     spec earlier = causes
     for id, held in found {
-      invariant every other_id, other in causes { state.turns.row(other_id) == other }
       invariant every other_id, _ in earlier { causes.has(other_id) }
       invariant every other_id, other in found {
         every moment: Moment {

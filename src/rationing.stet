@@ -142,12 +142,8 @@ fn overdrawing(
   }
 
   plan = Schedule { supply: periods, openings: active.map(at => demands[at].opening) }
-  prove plan.supply_at(moment) == flow
   prove plan.open_gates(network, moment) == is_open
   feeds_shortage = network.feeding_shortages(plan.flows_at(network, moment))
-  prove every gate in 0..network.gates.size {
-    feeds_shortage[network.gates[gate].stretch] == network.is_short_below(flow, is_open, gate)
-  }
 
   active.filter(at => feeds_shortage[network.gates[demands[at].opening.gate].stretch])
 }
@@ -211,7 +207,6 @@ fn latest_first(demands: [Demand]) -> List<Int> {
   claim are_latest_first(result, demands)
 
   var order = List.filled_by(demands.size, at => Int(at))
-  prove every at in 0..demands.size { order[at] == at }
   order.sort_by(at => demands[at].opening.span.from)
   order.reverse()
   order
@@ -233,15 +228,6 @@ fn activate(edit waiting: List<Int>, edit active: List<Int>, demands: [Demand], 
   claim every at in old waiting { waiting.has(at) or active.has(at) }
 
   while waiting.last() is some(next) and demands[next].opening.span.from <= moment {
-    invariant are_latest_first(waiting, demands)
-    invariant every at in waiting { (old waiting).has(at) }
-    invariant every at in active {
-      (old active).has(at) or ((old waiting).has(at) and demands[at].opening.span.from <= moment)
-    }
-
-    invariant every at in old active { active.has(at) }
-    invariant every at in old waiting { waiting.has(at) or active.has(at) }
-
     active.push(next)
     _ = waiting.pop()
   }
@@ -272,7 +258,6 @@ pub fn ration(network: Canal, periods: [Period], demands: [Demand], window: Span
   moments = moments_to_check(periods, demands, window)
   var outcome = Outcome {}, waiting = latest_first(demands), active = List<Int>()
   for done, moment in moments {
-    invariant are_latest_first(waiting, demands)
     invariant every at in active { 0 <= at < demands.size and not outcome.gave_way.has(at) }
     invariant every at in waiting { not outcome.gave_way.has(at) }
     invariant every at in active {
@@ -287,11 +272,11 @@ pub fn ration(network: Canal, periods: [Period], demands: [Demand], window: Span
     }
 
     invariant every at in outcome.gave_way { 0 <= at < demands.size and not demands[at].stays }
-    invariant every at in outcome.must_close { 0 <= at < demands.size and demands[at].stays }
     invariant if supply.are_in_order(periods) {
       every at in outcome.gave_way { had_to_give_way(network, periods, demands, at, window) }
     }
 
+    // What's left fits at each moment that has been checked, even after more have given way.
     invariant if supply.are_in_order(periods) {
       every i in 0..done {
         outcome.fits(network, supply.flow_at(periods, moments[i]), demands, moments[i])

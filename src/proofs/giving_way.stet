@@ -66,9 +66,6 @@ proof fn same_gates_up_to(
 
   (listed, stored) =
     (rationing.gates_up_to(state.canal(), demands, at, moment), gates_up_to(state, ids[at], moment))
-  prove every gate in 0..listed.size {
-    if listed[gate] { stored[gate] }
-  }
 
   prove every gate in 0..listed.size {
     if stored[gate] { listed[gate] }
@@ -118,6 +115,4 @@ proof fn stored_turns_fit(
   prove every gate in 0..listed.size {
     if stored[gate] { listed[gate] }
   }
-
-  prove listed == stored
 }

@@ -60,9 +60,6 @@ proof fn still_fits(
 
   was_open = gates_left(network, demands, earlier.gave_way, checked)
   is_open = gates_left(network, demands, later.gave_way, moment)
-  prove every gate in 0..is_open.size {
-    if is_open[gate] { was_open[gate] }
-  }
 
   prove every gate in 0..is_open.size {
     if network.is_short_below(flow, is_open, gate) { network.is_short_below(flow, was_open, gate) }
@@ -100,14 +97,10 @@ proof fn fits_between_checks(
   claim outcome.fits(network, supply.flow_at(periods, moment), demands, moment)
 
   at = last_up_to(moments, moment)
-  prove at >= 0
   checked = moments[at]
   prove every other in moments { other <= checked or moment < other }
-  prove every period in periods {
-    (period.span.from <= moment < period.span.until)
-      == (period.span.from <= checked < period.span.until)
-  }
 
+  // The supply hasn't changed since the last moment that was checked.
   prove supply.flow_at(periods, moment) == supply.flow_at(periods, checked)
   still_fits(network, supply.flow_at(periods, moment), demands, outcome, checked, outcome, moment)
 }

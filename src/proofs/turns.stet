@@ -35,6 +35,8 @@ proof fn drawing_turn_is_near(turns: Turns, id: Text, span: Span, moment: Moment
 
   turn = turns.row(id) else return
   if not span.covers(moment) { return }
+
+  // The turn is due then, or its gate ran then, and that span can't have started much earlier.
   if turn.due().covers(moment) {
     prove span.from - longest_of_class(length_class(turn.due())) <= turn.due().from
     prove is_near(turns, id, span, length_classes)
