@@ -9,6 +9,11 @@
   the gate was open, so an hour's turn that opens and closes ten minutes late still costs an hour.
 - **What if a late closing costs more than the farmer has left?** Here the balance goes below
   zero. The debt stays in that season's report, and isn't carried to the next season.
+- **Should correcting the supply for a past time change its flags?** Here it doesn't, until a record
+  for that time is made as "Records and flags" says. So the manager who enters a lower supply
+  afterward has to send the late closing's record again to flag the turns that it shorted.
+- **How much may farmers know of each other?** The spec doesn't say. Here the timetable, with each
+  turn's charge, is open to all, and so are the two things under "Privacy".
 
 ## Rules that must always hold
 1. No booking takes a flow downstream of its gate below the minimum, at any moment. A refusal says
@@ -20,6 +25,12 @@
 6. If someone's late closing shorts my turn, my turn is flagged.
 7. Only the manager changes the canal, the supply and the allotments, and no farmer records a
    gate's times.
+8. After a new canal or supply, the turns that are still waiting fit. A turn that has opened stays,
+   and I only give way if my turn doesn't fit beside those that were booked earlier or have opened.
+9. My turn keeps the gate, start and length that I booked. I can't cancel it once it has started,
+   and no gatekeeper can cancel it at all.
+10. Only I and the manager can see my balances, and only its two farmers and the manager can see a
+    trade.
 
 ## Other rules
 **Turns**
@@ -40,8 +51,9 @@
   charged if its gate was opened all the same.
 - While a gate is open outside its turn, bookings take it to stay open for one more hour.
 - An early opening flags turns as a late closing does. Flags appear once the closing is recorded.
-- Flags are worked out again, from the canal and the supply as they're then entered, when a record
-  for the same time is made or corrected. A new canal or supply alone doesn't change them.
+- An overrun's flags are worked out again, from the canal and the supply as they're then entered,
+  when its own record is corrected, or when another record for the same time has or had a gate open
+  outside its turn, or closed early. A new canal or supply alone doesn't change them.
 - A flag refunds nothing. The manager can allot more minutes.
 
 **Giving way**
@@ -57,6 +69,10 @@
   a new canal has changed what it's worth. One that's worth less than a minute is refused.
 - An allotment can't be lowered below what has been spent. A gate that has ever had an allotment
   can't be left out of the canal, and a change to its draw or losses leaves its minutes as they are.
+
+**Privacy**
+- Making an offer shows whether the other farmer has an allotment at that gate, but not its size.
+- Trying to accept an offer shows whether its giver still has those minutes, and still has a token.
 
 **Sizes**
 - A canal has up to 500 stretches and 2,000 gates, a share is 1 to 1,000, and a flow is at most

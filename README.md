@@ -79,31 +79,62 @@ NOTES.md says how those are chosen, and has the other rules that the spec left o
 
 ## What's proved, and what's tested
 
-**Proved**
-- Given the supply and the other open gates, the check on a booking refuses it exactly when a flow
-  at or below its gate would be under its minimum at some moment of the turn, and gives the first
-  such moment and a stretch that's short then. A booking that it accepts leaves no stretch short, on
-  any branch, that wasn't short already. Finding that supply and those gates, and that the route
-  obeys the check, are only tested.
-- Converting minutes never creates water, and loses less than a minute. On an unchanged canal,
-  minutes that are converted there and back never come to more than there were.
+The proofs trust the library's store and sign-in. They're about requests that finish, and one that
+panics saves nothing. "The supply" and "the canal" are what the manager has entered.
+
+**Proved for every route,** so a new route can't break these either:
+- *Bookings.* At every moment of a new turn, no earlier booking has its gate, and every flow at or
+  below that gate is at its minimum or more. It leaves no stretch short, on any branch, that wasn't
+  short already. This goes by all of the stored turns and supply, so it covers finding them.
+- *Giving way.* After a new canal, and wherever a new supply differs, no waiting turn is left with a
+  flow short at or below its gate at any time to come. Gates that are open outside their turns
+  aren't counted. A turn that has opened never gives way.
+- *Flags.* A record leaves its turn with a flag for exactly the turns that it shorted, each at the
+  first moment that it did. No change adds a wrong flag or drops a true one, and a record leaves
+  every other flag right that was right before. A new canal or supply can leave flags out of date,
+  as NOTES.md says. That nothing else does is only tested.
+- *Turns.* A farmer books only for themselves and for a time to come, and changes nobody else's
+  turn. A turn never changes its farmer, gate, start or length, and is never removed. Its farmer can
+  only cancel it before its start, the manager only before its opening is recorded, and a gatekeeper
+  never.
+- *Records.* No farmer records a gate's times or changes a flag. A record names who made it, isn't
+  of the future and is never taken away, and only the manager corrects a closed turn. It never has a
+  gate open at a time when another turn's record has.
+- *Minutes.* An account is charged for its own turns and nothing else, and gives and receives
+  exactly what its accepted trades say. Nothing that a farmer does takes a balance below zero, or
+  further below.
+- *Trades.* Only the giver makes an offer, only the taker accepts it, its terms don't change, and
+  it's answered once. It's accepted at what it's worth then, and creates no water.
+- Only the manager changes people, the canal, the supply, seasons and allotments.
+
+The proofs about flows rest on supply periods never overlapping, which is proved of an empty store
+and of every change. Data that an earlier version saved isn't checked.
+
+**Proved of the functions that the routes call.** That each route gives them the right values, and
+puts their answers in its reply, is only tested.
+- A booking is refused for its gate or its water only if that's true. A shortage is given with its
+  first moment, a stretch that's short then, and that stretch's flow.
+- A turn only gives way if it would leave a flow short with no other gates open but those of earlier
+  bookings and of turns that can't be taken back. Those earlier bookings may give way too, at a
+  later moment. Every open turn that's left short is told to close. That no other is, is only tested.
+- A new supply replaces the old one for its own time, and for no other.
+- Converting minutes loses less than a minute. On an unchanged canal, minutes that are converted
+  there and back never come to more than there were.
 - A closed turn costs the minutes that its gate was open, rounded up.
-- Given the supply and the open gates, the search for flags finds exactly the turns that an overrun
-  shorted, and the first moment that it did. Finding the overruns and the turns, and keeping the
-  flags up to date, are only tested.
-- For every route, trusting the library's store and sign-in:
-  - An account is charged for its own turns and nothing else, and gives and receives exactly what
-    its accepted trades say.
-  - Only the giver makes an offer, only the taker accepts it, its terms don't change, and it's
-    answered once.
-  - Nothing that a farmer does takes a balance below zero, or further below.
-  - Nobody books for someone else, and a farmer changes nobody else's turn.
-  - No farmer records a gate's times or changes a flag.
-  - Only the manager changes people, the canal, the supply, seasons and allotments.
+- A trade, a turn, the timetable, the flows and a line of the report look the same to a farmer or a
+  gatekeeper whatever anyone else's balances and trades are, and so do their refusals. Trying to
+  answer someone else's offer doesn't show that it exists.
+- Each item in a farmer's list of balances, trades or report lines is their own. That a list's order
+  and cursor give nothing away is only tested.
 
-**Checked on every change:** that a trade is accepted at what the conversion gives for it then.
-
-**Only tested:** all the rest, including who gives way, who may read what, the reports, and that
-what was confirmed survives a crash or a full disk. Bookings, trades, records and flags are also
-compared with a plain model. On the largest canal, with 120 gates open at once and 150,000 turns
-booked, a booking took 2 ms and a drop in supply took 2 s, during which other writes wait.
+**Only tested:** all the rest, including that a valid request is accepted, the figures in the
+reports, and that what was confirmed survives a crash or a full disk. How long a reply takes isn't
+checked for leaks at all.
+- The server is compared with a plain model of five small canals, with turns from a minute to a
+  week. Bookings, cancellations, trades, records, gates left open, new canals and supplies, and
+  crashes come in any order.
+- Scenes are played with and without a secret balance or trade, and another farmer and a gatekeeper
+  have to get the same replies from the routes that they may use. NOTES.md lists what is meant to
+  show.
+- On the largest canal, with 120 gates open at once and 150,000 turns booked, a booking took 3 ms
+  and a drop in supply took 3 s, during which other writes wait.
