@@ -121,7 +121,7 @@ type Clash = gate_taken | short(Shortage)
 spec fn flow_with(state: State, gate: Int, stretch: Int, moment: Moment, now: Moment) -> Int {
   require 0 <= gate < state.canal().gates.size and 0 <= stretch < state.canal().stretches.size
 
-  is_open = state.open_gates(moment, now).with_item_at(gate, true)
+  is_open = state.open_gates(:reserved, moment, now).with_item_at(gate, true)
   state.canal().flow(state.supply.at(moment), is_open, stretch)
 }
 
@@ -149,7 +149,7 @@ fn find_clash(
   // A booking is only refused for a reason that's true.
   claim if state.is_valid() and result is some(:gate_taken) {
     any moment: Moment {
-      opening.span.covers(moment) and state.open_gates(moment, now)[gate]
+      opening.span.covers(moment) and state.open_gates(:reserved, moment, now)[gate]
     }
   }
 
@@ -163,7 +163,7 @@ fn find_clash(
   // No reason is missed, and a shortage is the first.
   claim if state.is_valid() and result is not some(:gate_taken) {
     every moment: Moment {
-      if opening.span.covers(moment) { not state.open_gates(moment, now)[gate] }
+      if opening.span.covers(moment) { not state.open_gates(:reserved, moment, now)[gate] }
     }
   }
 
@@ -177,11 +177,12 @@ fn find_clash(
     }
   }
 
-  var plan = state.schedule(positions, opening.span, now)
+  var plan = state.schedule(positions, :reserved, opening.span, now)
   prove if state.is_valid() {
     every moment: Moment {
       if opening.span.covers(moment) {
-        state.open_gates(moment, now)[gate] == schedule.has_open(plan.openings, gate, moment)
+        state.open_gates(:reserved, moment, now)[gate]
+          == schedule.has_open(plan.openings, gate, moment)
       }
     }
   }
@@ -208,11 +209,11 @@ fn try_to_add(edit state: State, id: Str, new: Turn, now: Moment) -> Clash? {
   if find_clash(state, network, positions, opening, now) is some(clash) { return clash }
   state.add_turn(id, new)
   prove every moment: Moment {
-    state.open_gates(moment, now)
+    state.open_gates(:reserved, moment, now)
       == if new.is_due(moment) {
-        (old state).open_gates(moment, now).with_item_at(opening.gate, true)
+        (old state).open_gates(:reserved, moment, now).with_item_at(opening.gate, true)
       } else {
-        (old state).open_gates(moment, now)
+        (old state).open_gates(:reserved, moment, now)
       }
   } by {
     turns.new_turn_opens_its_gate(
@@ -237,8 +238,8 @@ fn try_to_add(edit state: State, id: Str, new: Turn, now: Moment) -> Clash? {
     canal.gate_only_affects_downstream(
       network,
       state.supply.at(moment),
-      (old state).open_gates(moment, now),
-      state.open_gates(moment, now),
+      (old state).open_gates(:reserved, moment, now),
+      state.open_gates(:reserved, moment, now),
       opening.gate,
       stretch,
     )

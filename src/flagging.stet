@@ -22,11 +22,12 @@ pub spec fn turn_shorts(
   cause_gate = network.position_of(cause.account.gate) else return false
   gate = network.position_of(other.account.gate) else return false
   stretch = network.gates[gate].stretch
+  flow = network.flow(state.supply.at(moment), state.open_gates(:drawn, moment, now), stretch)
   cause.overran(moment)
     and other.is_due(moment)
     and (cause_gate == gate
       or (network.feeds(network.gates[cause_gate].stretch, stretch)
-        and state.is_short(stretch, moment, now)))
+        and flow < network.stretches[stretch].minimum.units))
 }
 
 // Whether `flag` is the first moment at which one turn shorted another, or none if it never did.
@@ -88,7 +89,7 @@ fn shorted_during(
   cause = state.turns.get(id) else panic("the caller has just found that turn")
   overrun = Opening { gate: positions.of(cause.account.gate), span }
   found = turns.during(state.turns, span, now)
-  plan = state.schedule_of(found, positions, span, now)
+  plan = state.schedule_of(found, positions, :drawn, span, now)
   ids = found.keys()
   dues = dues_of(ids, found, proof_only(network), positions)
   firsts = flags.first_shorted(plan, network, overrun, dues)
@@ -222,7 +223,7 @@ fn changed_times(before: Turn, after: Turn, now: Moment) -> List<Span> {
   }
 
   unchanged = before.due().intersection(after.due())
-  (before.open_times(now) + after.open_times(now)).flat_map(span => span.outside(unchanged))
+  (before.reserved_times(now) + after.reserved_times(now)).flat_map(span => span.outside(unchanged))
 }
 
 // The turns that overran at any of these times.
@@ -350,6 +351,6 @@ proof fn shorts_as_before(
   claim turn_shorts(state, ids.0, ids.1, moment, now) == turn_shorts(was, ids.0, ids.1, moment, now)
 
   if before.draws(moment, now) == after.draws(moment, now) {
-    prove state.open_gates(moment, now) == was.open_gates(moment, now)
+    prove state.open_gates(:drawn, moment, now) == was.open_gates(:drawn, moment, now)
   }
 }

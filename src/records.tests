@@ -113,3 +113,14 @@ test "an overdue gate holds its water for the next hour, and a closed one frees 
     _ = booked(bo, "east-1", "12:00", 30)
   })
 }
+
+test "a turn that opened late keeps all of its time from bookings, even if the clock is set back" {
+  with_turn((_, kim, path) => {
+    (bo, cy) = (add_farmer("bo", "top"), add_farmer("cy", "east-1"))
+    move_clock(2h)
+    expect record_step(kim, path, "open", "10:30").status() == 200
+    move_clock(-90m)
+    expect refusal(book_turn(bo, "top", "10:00", 30)) == "409 gate_taken"
+    expect refusal(book_turn(cy, "east-1", "10:00", 30)) == "409 below_minimum_flow"
+  })
+}

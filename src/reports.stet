@@ -99,7 +99,7 @@ fn flows(_: SignedIn<Text>, request: Request, when: When) -> Flows {
 
 pub fn flows_at(state: State, at: Moment, now: Moment) -> Flows {
   network = state.canal()
-  plan = state.schedule(network.gate_positions(), Span { from: at, until: at + 1ms }, now)
+  plan = state.schedule(network.gate_positions(), :drawn, Span { from: at, until: at + 1ms }, now)
   describe_flows(network, plan, at)
 }
 

@@ -135,8 +135,12 @@ pub spec fn State.has_water_for(self, new: Turn, before: State, now: Moment) -> 
   gate = network.position_of(new.account.gate) else return false
   every moment: Moment {
     if new.is_due(moment) {
-      not turns.open_gates(before.turns, network, moment, now)[gate]
-        and not network.is_short_below(@supply.at(moment), @open_gates(moment, now), gate)
+      not turns.open_gates(before.turns, network, :reserved, moment, now)[gate]
+        and not network.is_short_below(
+          @supply.at(moment),
+          @open_gates(:reserved, moment, now),
+          gate,
+        )
     }
   }
 }

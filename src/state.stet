@@ -14,7 +14,7 @@ import ./schedule { Schedule }
 import ./span { Span }
 import ./supply { Supply }
 import ./trade { Terms, Trade, Trades }
-import ./turn { Run, Turn, Withdrawal }
+import ./turn { Basis, Run, Turn, Withdrawal }
 import ./turns { Turns }
 import ./units { Minutes }
 
@@ -101,16 +101,17 @@ pub spec fn State.is_valid(self) -> Bool { @supply.is_valid() }
 
 pub proof fn new_state_is_valid() { claim State {}.is_valid() }
 
-pub spec fn State.open_gates(self, moment: Moment, now: Moment) -> [Bool] {
+pub spec fn State.open_gates(self, basis: Basis, moment: Moment, now: Moment) -> [Bool] {
   claim result.size == @canal().gates.size
 
-  turns.open_gates(@turns, @canal(), moment, now)
+  turns.open_gates(@turns, @canal(), basis, moment, now)
 }
 
+// Whether what's reserved leaves a stretch below its minimum.
 pub spec fn State.is_short(self, stretch: Int, moment: Moment, now: Moment) -> Bool {
   require 0 <= stretch < @canal().stretches.size
 
-  @canal().flow(@supply.at(moment), @open_gates(moment, now), stretch)
+  @canal().flow(@supply.at(moment), @open_gates(:reserved, moment, now), stretch)
     < @canal().stretches[stretch].minimum.units
 }
 
@@ -133,21 +134,27 @@ pub spec fn State.lacks_water(self, held: Turn, moment: Moment) -> Bool {
 }
 
 // Whether a schedule has the supply and the open gates that the whole of the stored data gives.
-pub spec fn State.agrees_with(self, plan: Schedule, span: Span, now: Moment) -> Bool {
+pub spec fn State.agrees_with(self, plan: Schedule, basis: Basis, span: Span, now: Moment) -> Bool {
   every moment: Moment {
     if span.covers(moment) {
       plan.supply_at(moment) == @supply.at(moment)
-        and plan.open_gates(@canal(), moment) == @open_gates(moment, now)
+        and plan.open_gates(@canal(), moment) == @open_gates(basis, moment, now)
     }
   }
 }
 
 // All that affects the flows during `span`.
-pub fn State.schedule(self, positions: GatePositions, span: Span, now: Moment) -> Schedule {
+pub fn State.schedule(
+  self,
+  positions: GatePositions,
+  basis: Basis,
+  span: Span,
+  now: Moment,
+) -> Schedule {
   proved require positions.are_for(@canal())
-  claim if @is_valid() { @agrees_with(result, span, now) }
+  claim if @is_valid() { @agrees_with(result, basis, span, now) }
 
-  @schedule_of(turns.during(@turns, span, now), positions, span, now)
+  @schedule_of(turns.during(@turns, span, now), positions, basis, span, now)
 }
 
 // The same, for a caller that has already found the turns.
@@ -155,21 +162,22 @@ pub fn State.schedule_of(
   self,
   found: Map<Text, Turn>,
   positions: GatePositions,
+  basis: Basis,
   span: Span,
   now: Moment,
 ) -> Schedule {
   proved require positions.are_for(@canal()) and turns.are_found(@turns, found, span, now)
-  claim if @is_valid() { @agrees_with(result, span, now) }
+  claim if @is_valid() { @agrees_with(result, basis, span, now) }
 
   plan = Schedule {
     supply: @supply.during(span),
-    openings: turns.openings(found, proof_only(@canal()), positions, now),
+    openings: turns.openings(found, proof_only(@canal()), positions, basis, now),
   }
 
   prove every moment: Moment {
     every gate in 0..@canal().gates.size {
       if span.covers(moment) {
-        schedule.has_open(plan.openings, gate, moment) == @open_gates(moment, now)[gate]
+        schedule.has_open(plan.openings, gate, moment) == @open_gates(basis, moment, now)[gate]
       }
     }
   }

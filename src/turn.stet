@@ -62,13 +62,26 @@ pub spec fn Turn.overran(self, moment: Moment) -> Bool {
     and not @is_due(moment)
 }
 
-// Whether its gate counts as drawing water at `moment`, from what's known `now`. A gate that's open
+// Whether its gate and its water are taken at `moment`, from what's known `now`. A gate that's open
 // in its turn is expected to close on time, and any other to stay open for an hour.
-pub spec fn Turn.draws(self, moment: Moment, now: Moment) -> Bool {
+pub spec fn Turn.reserves(self, moment: Moment, now: Moment) -> Bool {
   if @is_due(moment) { return true }
   run = @run else return false
   if run.closed is some(closed) { return run.opened <= moment < closed }
   run.opened <= moment and if @is_due(now) { moment <= now } else { moment < now + 1h }
+}
+
+// Whether it counts as drawing water at `moment`.
+pub spec fn Turn.draws(self, moment: Moment, now: Moment) -> Bool { @reserves(moment, now) }
+
+// When a gate counts as open. Bookings go by what's reserved, and flows and flags by what's drawn.
+pub type Basis = reserved | drawn
+
+pub spec fn Turn.is_open(self, basis: Basis, moment: Moment, now: Moment) -> Bool {
+  match basis {
+    :reserved => @reserves(moment, now)
+    :drawn => @draws(moment, now)
+  }
 }
 
 pub fn Turn.booked(self) -> Span { Span { from: @start, until: @start + 1m * @minutes } }
@@ -99,9 +112,9 @@ pub fn Turn.overruns(self) -> List<Span> {
 // Nobody knows when a gate that's open outside its turn will close, so bookings allow it this long.
 const overrun_allowance = 1h
 
-// The times at which the gate counts as drawing water: when it's due to, and when it really does.
-pub fn Turn.open_times(self, now: Moment) -> List<Span> {
-  claim every moment: Moment { any_covers(result, moment) == @draws(moment, now) }
+// The times at which the gate is due to be open, and those at which it really is.
+pub fn Turn.reserved_times(self, now: Moment) -> List<Span> {
+  claim every moment: Moment { any_covers(result, moment) == @reserves(moment, now) }
 
   var spans: List<Span> = [@due()]
   if @run is some(run) {
@@ -110,6 +123,12 @@ pub fn Turn.open_times(self, now: Moment) -> List<Span> {
   }
 
   spans.filter(span => not span.is_empty())
+}
+
+pub fn Turn.open_times(self, basis: Basis, now: Moment) -> List<Span> {
+  claim every moment: Moment { any_covers(result, moment) == @is_open(basis, moment, now) }
+
+  @reserved_times(now)
 }
 
 const micros_per_minute = 60_000_000

@@ -6,7 +6,7 @@ import ./account { AccountId }
 import ./canal { Canal, GatePositions }
 import ./schedule { Opening }
 import ./span { Span }
-import ./turn { Turn }
+import ./turn { Basis, Turn }
 
 // The ids are in the order that the turns were booked.
 pub type Turns = store.Table<Text, Turn, store.InMemory, TurnIndexes>
@@ -107,19 +107,18 @@ fn fetch(edit found: Map<Text, Turn>, turns: Turns, ids: [Text]) {
   }
 }
 
-// Whether `found` is from the table, and leaves out no turn whose gate counts as open during
-// `span`.
+// Whether `found` is from the table, and leaves out no turn that reserves any of `span`.
 pub spec fn are_found(turns: Turns, found: Map<Text, Turn>, span: Span, now: Moment) -> Bool {
   (every id, turn in found { turns.row(id) == turn }) and every id: Text {
     every moment: Moment {
-      if turns.row(id) is some(turn) and span.covers(moment) and turn.draws(moment, now) {
+      if turns.row(id) is some(turn) and span.covers(moment) and turn.reserves(moment, now) {
         found.has(id)
       }
     }
   }
 }
 
-// The turns whose gates count as open at some moment of `span`, by id.
+// The turns that are due or open at some moment of `span`, by id.
 pub fn during(turns: Turns, span: Span, now: Moment) -> Map<Text, Turn> {
   claim are_found(turns, result, span, now)
 
@@ -140,26 +139,32 @@ pub fn during(turns: Turns, span: Span, now: Moment) -> Map<Text, Turn> {
 
   prove every id: Text {
     every moment: Moment {
-      if turns.row(id) is some(turn) and span.covers(moment) and turn.draws(moment, now) {
+      if turns.row(id) is some(turn) and span.covers(moment) and turn.reserves(moment, now) {
         found.has(id)
       }
     }
   } by {
-    drawing_turn_is_near(turns, id, span, moment, now)
+    reserving_turn_is_near(turns, id, span, moment, now)
   }
 
-  found.retain((_, turn) => turn.open_times(now).any(open_time => open_time.overlaps(span)))
+  found.retain((_, turn) => turn.reserved_times(now).any(reserved => reserved.overlaps(span)))
   found
 }
 
 // Which gates count as open at `moment`, going by every turn in the table.
-pub spec fn open_gates(turns: Turns, network: Canal, moment: Moment, now: Moment) -> [Bool] {
+pub spec fn open_gates(
+  turns: Turns,
+  network: Canal,
+  basis: Basis,
+  moment: Moment,
+  now: Moment,
+) -> [Bool] {
   claim result.size == network.gates.size
 
   range_list(0, network.gates.size).map(gate => any id: Text {
     turns.row(id) is some(turn)
       and network.is_gate(turn.account.gate, gate)
-      and turn.draws(moment, now)
+      and turn.is_open(basis, moment, now)
   })
 }
 
@@ -178,32 +183,34 @@ pub proof fn new_turn_opens_its_gate(
     and network.is_gate(new.account.gate, gate)
   require every other: Text { other == id or after.row(other) == before.row(other) }
 
-  spec was_open = open_gates(before, network, moment, now)
-  claim open_gates(after, network, moment, now)
-    == if new.draws(moment, now) { was_open.with_item_at(gate, true) } else { was_open }
+  spec was_open = open_gates(before, network, :reserved, moment, now)
+  claim open_gates(after, network, :reserved, moment, now)
+    == if new.reserves(moment, now) { was_open.with_item_at(gate, true) } else { was_open }
 }
 
-fn openings_of(turn: Turn, gate: Size, now: Moment) -> List<Opening> {
+fn openings_of(turn: Turn, gate: Size, basis: Basis, now: Moment) -> List<Opening> {
   claim every other: Int {
     every moment: Moment {
-      schedule.has_open(result, other, moment) == (other == gate and turn.draws(moment, now))
+      schedule.has_open(result, other, moment)
+        == (other == gate and turn.is_open(basis, moment, now))
     }
   }
 
-  turn.open_times(now).map(span => Opening { gate, span })
+  turn.open_times(basis, now).map(span => Opening { gate, span })
 }
 
 pub fn openings(
   found: Map<Text, Turn>,
   network: ProofOnly<Canal>,
   positions: GatePositions,
+  basis: Basis,
   now: Moment,
 ) -> List<Opening> {
   proved require positions.are_for(network)
   claim every gate: Int {
     every moment: Moment {
       schedule.has_open(result, gate, moment) == any _, turn in found {
-        network.is_gate(turn.account.gate, gate) and turn.draws(moment, now)
+        network.is_gate(turn.account.gate, gate) and turn.is_open(basis, moment, now)
       }
     }
   }
@@ -213,12 +220,14 @@ pub fn openings(
     invariant every gate: Int {
       every moment: Moment {
         schedule.has_open(all, gate, moment) == any id, done in found {
-          not _rest.has(id) and network.is_gate(done.account.gate, gate) and done.draws(moment, now)
+          not _rest.has(id)
+            and network.is_gate(done.account.gate, gate)
+            and done.is_open(basis, moment, now)
         }
       }
     }
 
-    all.append(openings_of(turn, positions.of(turn.account.gate), now))
+    all.append(openings_of(turn, positions.of(turn.account.gate), basis, now))
   }
 
   all

@@ -27,9 +27,9 @@ spec fn is_near(turns: Turns, id: Text, span: Span, classes: Int) -> Bool {
 }
 
 // So a search that looks back by each class's longest span misses nothing.
-proof fn drawing_turn_is_near(turns: Turns, id: Text, span: Span, moment: Moment, now: Moment) {
+proof fn reserving_turn_is_near(turns: Turns, id: Text, span: Span, moment: Moment, now: Moment) {
   require if turns.row(id) is some(turn) { has_spans_filed(turns, id, turn) }
-  claim if turns.row(id) is some(turn) and span.covers(moment) and turn.draws(moment, now) {
+  claim if turns.row(id) is some(turn) and span.covers(moment) and turn.reserves(moment, now) {
     turn.status() is :open or is_near(turns, id, span, length_classes)
   }
 
