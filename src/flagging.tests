@@ -1,0 +1,164 @@
+// A handover at which one gate closes late, and the next one opens late.
+import json
+import tasks
+import server/scenarios { TestClient, kill, move_clock, start }
+import ./scene {
+  add_farmer, add_person, booked, enter_supply, manager, record_run, record_step, set_up_district,
+  today, with_server,
+}
+
+with scenarios
+
+// A supply of 100 feeds any two of these gates, but not all three.
+const one_stretch = """
+  \{"stretches": [\{"name": "main", "loss": 0, "minimum_flow": 10}], "gates": [
+    \{"name": "a", "stretch": "main", "draw": 40},
+    \{"name": "b", "stretch": "main", "draw": 40},
+    \{"name": "c", "stretch": "main", "draw": 40}
+  ]}
+  """
+
+// The turn `a` is booked from 06:00 to 07:00, and `b` and `c` for the hour after that.
+data Handover { kim: TestClient, a: Text, b: Text, c: Text }
+
+fn with_handover(gate_of_c: Str, scene: fn(Handover)) {
+  with_server(() => {
+    move_clock(-4h)
+    set_up_district()
+    expect manager().put("/canal", one_stretch).status() == 200
+    day = Handover {
+      kim: add_person("kim", "gatekeeper"),
+      a: booked(add_farmer("ann", "a"), "a", "06:00", 60),
+      b: booked(add_farmer("bo", "b"), "b", "07:00", 60),
+      c: booked(add_farmer("cy", gate_of_c), gate_of_c, "07:00", 60),
+    }
+
+    move_clock(4h)
+    scene(day)
+  })
+}
+
+fn write_up(path: Str, opened: Str, closed: Str) {
+  expect record_run(manager(), path, opened, closed).status() == 200
+}
+
+// Makes the usual record for each of these turns, in order.
+fn Handover.record(self, letters: Str) {
+  for letter in letters.chars {
+    match letter {
+      'a' => write_up(@a, "06:00", "07:20")
+      'b' => write_up(@b, "07:00", "08:00")
+      else => write_up(@c, "07:30", "08:00")
+    }
+  }
+}
+
+// The time of day of each of a turn's flags.
+fn shorted_at(path: Str) -> List<Text> {
+  shown = manager().get(path)
+  List.filled_by(shown.int_at("shorted_by.size"), i => {
+    copy shown.text_at("shorted_by.{i}.at")[11..16]
+  })
+}
+
+fn flow_at(clock: Str) -> Text {
+  manager().get("/flows?at={today(clock)}").json_at("stretches.0.flow")
+}
+
+test "only the farmer who was kept waiting is flagged, in whatever order the records come" {
+  order = each("abc", "acb", "bac", "bca", "cab", "cba")
+  with_handover("c", day => {
+    day.record(order)
+    late = manager().get(day.a)
+    expect late.int_at("shorted.size") == 1 and "/turns/{late.text_at("shorted.0.turn")}" == day.c
+    expect shorted_at(day.b).is_empty() and shorted_at(day.c) == ["07:00"]
+    expect ["07:10", "07:25", "07:30"].map(flow_at) == ["20.000", "60.000", "20.000"]
+    expect [day.a, day.b, day.c].map(path => manager().get(path).int_at("charged")) == [80, 60, 30]
+    report = manager().get("/seasons/dry/report")
+    expect [1, 2].map(i => report.int_at("items.{i}.turns_shorted")) == [0, 1]
+  })
+}
+
+test "records that come at the same time give the same flags" {
+  with_handover("c", day => {
+    _ = tasks.map_index(3, i => day.record("abc"[i..i + 1]))
+    expect shorted_at(day.b).is_empty() and shorted_at(day.c) == ["07:00"]
+  })
+}
+
+test "a turn draws until its late opening is recorded, which needs no closing" {
+  restarts = each(false, true)
+  with_handover("c", day => {
+    day.record("ab")
+    expect shorted_at(day.b) == ["07:00"] and shorted_at(day.c) == ["07:00"]
+    expect flow_at("07:10") == "-20.000"
+
+    expect record_step(day.kim, day.c, "open", "07:30").status() == 200
+    if restarts {
+      kill()
+      start([])
+    }
+
+    expect shorted_at(day.b).is_empty() and shorted_at(day.c) == ["07:00"]
+    expect flow_at("07:10") == "20.000"
+  })
+}
+
+test "correcting a late opening moves the neighbour's flag, and not the turn's own" {
+  with_handover("c", day => {
+    day.record("abc")
+    write_up(day.c, "07:10", "08:00")
+    expect shorted_at(day.b) == ["07:10"] and shorted_at(day.c) == ["07:00"]
+    expect flow_at("07:05") == "20.000" and flow_at("07:10") == "-20.000"
+    write_up(day.c, "07:00", "08:00")
+    expect shorted_at(day.b) == ["07:00"] and shorted_at(day.c) == ["07:00"]
+    write_up(day.c, "07:20", "08:00")
+    expect shorted_at(day.b).is_empty() and shorted_at(day.c) == ["07:00"]
+  })
+}
+
+test "a turn that waited isn't flagged while there was water for it" {
+  with_handover("c", day => {
+    day.record("ac")
+    write_up(day.b, "07:02", "08:00")
+    expect shorted_at(day.b).is_empty() and shorted_at(day.c) == ["07:02"]
+  })
+}
+
+test "a neighbour who was short even with the late gate shut is flagged" {
+  with_handover("c", day => {
+    expect enter_supply("07:00", "07:20", 80).status() == 200
+    day.record("abc")
+    expect shorted_at(day.b) == ["07:00"] and shorted_at(day.c) == ["07:00"]
+    expect flow_at("07:10") == "0.000"
+  })
+}
+
+test "a turn that waited for the same gate is flagged, and that gate draws once" {
+  with_handover("a", day => {
+    day.record("abc")
+    expect shorted_at(day.b).is_empty() and shorted_at(day.c) == ["07:00"]
+    expect flow_at("07:10") == "20.000" and flow_at("07:25") == "60.000"
+  })
+}
+
+test "a turn whose gate was shut for all of its time is still flagged" {
+  (order, opened) = (each("abc", "cba"), each("07:30", "08:10"))
+  with_handover("c", day => {
+    day.record(order)
+    write_up(day.c, opened, opened)
+    expect shorted_at(day.b).is_empty() and shorted_at(day.c) == ["07:00"]
+    expect flow_at("07:25") == "60.000" and flow_at("07:45") == "60.000"
+  })
+}
+
+test "after a corrected supply, a late opening updates the flags, and a record on time doesn't" {
+  with_handover("c", day => {
+    day.record("ac")
+    expect enter_supply("07:00", "07:20", 80).status() == 200
+    day.record("b")
+    expect shorted_at(day.b).is_empty()
+    write_up(day.c, "07:35", "08:00")
+    expect shorted_at(day.b) == ["07:00"]
+  })
+}
