@@ -22,7 +22,8 @@ pub spec fn turn_shorts(
   cause_gate = network.position_of(cause.account.gate) else return false
   gate = network.position_of(other.account.gate) else return false
   stretch = network.gates[gate].stretch
-  flow = network.flow(state.supply.at(moment), state.open_gates(:drawn, moment, now), stretch)
+  is_open = state.open_gates(:drawn, moment, now).with_item_at(gate, true)
+  flow = network.flow(state.supply.at(moment), is_open, stretch)
   cause.overran(moment)
     and other.is_due(moment)
     and (cause_gate == gate

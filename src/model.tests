@@ -152,9 +152,13 @@ fn ModelTurn.overran(self, at: Moment) -> Bool {
 }
 
 // A gate that's open outside its turn is taken to stay open for one more hour.
-fn ModelTurn.draws(self, at: Moment, now: Moment) -> Bool {
+fn ModelTurn.reserves(self, at: Moment, now: Moment) -> Bool {
   expected_closing = if @is_due(now) { @until } else { now + 1h }
   @is_due(at) or (@opened is some(from) and from <= at < (@closed else expected_closing))
+}
+
+fn ModelTurn.was_shut(self, at: Moment) -> Bool {
+  (@opened is some(from) and at < from) or (@closed is some(until) and until <= at)
 }
 
 fn ModelTurn.had_gate(self, at: Moment, now: Moment) -> Bool {
@@ -209,30 +213,36 @@ fn Model.moments(self) -> List<Moment> {
 // The slot that began this many slots ago, or else the first.
 fn Model.slot_ago(self, ago: Int) -> Int { max(@edges.count(edge => edge <= @now) - 1 - ago, 0) }
 
-fn Model.is_drawing(self, gate: Gate, at: Moment) -> Bool {
-  @turns.any(turn => turn.gate == gate and turn.draws(at, @now))
+// What a booking has to fit beside.
+fn Model.reserved(self, at: Moment) -> List<Gate> {
+  @turns.filter(turn => turn.reserves(at, @now)).map(turn => turn.gate)
+}
+
+// What the flows and the flags go by.
+fn Model.drawing(self, at: Moment) -> List<Gate> {
+  @turns.filter(turn => turn.reserves(at, @now) and not turn.was_shut(at)).map(turn => turn.gate)
 }
 
 // In millilitres a second.
-fn Model.flow(self, reach: Reach, at: Moment) -> Int {
+fn Model.flow(self, reach: Reach, at: Moment, open: [Gate]) -> Int {
   (above, shares) = if reach is :main {
     (1_000 * (@supplies.last_where(((from, until, _)) => from <= at < until)?.2 else 0), 1)
   } else {
-    (max(@flow(:main, at), 0), @works.east_share + 1)
+    (max(@flow(:main, at, open), 0), @works.east_share + 1)
   }
 
-  open_gates = Gate.all.filter(gate => { @works.reach_of(gate) == reach and @is_drawing(gate, at) })
+  open_gates = Gate.all.filter(gate => @works.reach_of(gate) == reach and open.has(gate))
 
   above * @works.share(reach) * (10 - @works.loss(reach)) / (shares * 10)
     - 1_000 * open_gates.sum(gate => @works.draw(gate))
 }
 
-fn Model.is_short(self, reach: Reach, at: Moment) -> Bool {
-  @flow(reach, at) < 1_000 * @works.minimum(reach)
+fn Model.is_short(self, reach: Reach, at: Moment, open: [Gate]) -> Bool {
+  @flow(reach, at, open) < 1_000 * @works.minimum(reach)
 }
 
-fn Model.leaves_short(self, gate: Gate, at: Moment) -> Bool {
-  Reach.all.any(reach => @works.draws_from(gate, reach) and @is_short(reach, at))
+fn Model.leaves_short(self, gate: Gate, at: Moment, open: [Gate]) -> Bool {
+  Reach.all.any(reach => @works.draws_from(gate, reach) and @is_short(reach, at, open))
 }
 
 fn Model.balance(self, gate: Gate) -> Int {
@@ -244,7 +254,8 @@ fn Model.shorts(self, cause: ModelTurn, other: ModelTurn, at: Moment) -> Bool {
   cause.overran(at)
     and other.is_due(at)
     and (cause.gate == other.gate
-      or (@works.draws_from(cause.gate, reach) and @is_short(reach, at)))
+      or (@works.draws_from(cause.gate, reach)
+        and @is_short(reach, at, @drawing(at) + [other.gate])))
 }
 
 fn Model.shorted_by(self, cause: ModelTurn) -> Flags {
@@ -268,18 +279,18 @@ fn Model.book(edit self, gate: Gate, slot: Int, length: Int) {
   }
 
   wanted = @edges.filter(at => new.is_due(at))
-  if wanted.any(at => @is_drawing(gate, at)) {
+  if wanted.any(at => @reserved(at).has(gate)) {
     expect reply.text_at("error") == "gate_taken"
     return
   }
 
   trial = Model { ..self, turns: @turns + [new] }
-  if wanted.first_where(at => trial.leaves_short(gate, at)) is some(at) {
+  if wanted.first_where(at => trial.leaves_short(gate, at, trial.reserved(at))) is some(at) {
     expect moment_at(reply, "at") == at
     expect Reach.from_name(reply.text_at("stretch")) is some(reach)
       and @works.draws_from(gate, reach)
-      and trial.is_short(reach, at)
-      and millilitres_at(reply, "flow") == trial.flow(reach, at)
+      and trial.is_short(reach, at, trial.reserved(at))
+      and millilitres_at(reply, "flow") == trial.flow(reach, at, trial.reserved(at))
     return
   }
 
@@ -302,10 +313,8 @@ fn Model.cancel(edit self, which: Int, by_manager: Bool) {
 
 // Whether a turn is short of water, not counting any gate that's open outside its turn.
 fn Model.lacks_water(self, turn: ModelTurn, at: Moment) -> Bool {
-  turn.is_due(at)
-    and Model { ..self, turns: @turns.filter(other => other.is_due(at)) }.leaves_short(
-      turn.gate, at,
-    )
+  due = @turns.filter(other => other.is_due(at)).map(other => other.gate)
+  turn.is_due(at) and @leaves_short(turn.gate, at, due)
 }
 
 // `reply` is the answer to a new supply or canal, which applies between these times.
@@ -395,7 +404,8 @@ fn Model.record(edit self, reply: Reply, which: Int, opened: Moment, closed: Mom
     expect reply.status() == 200
     @turns[which] = new
     off_plan = @moments().filter(at => {
-      (was.draws(at, @now) or new.draws(at, @now)) and not (was.is_due(at) and new.is_due(at))
+      [was, new].any(turn => turn.reserves(at, @now))
+        and [was, new].any(turn => not turn.is_due(at) or turn.was_shut(at))
     })
 
     for edit cause in @turns {
@@ -473,7 +483,7 @@ fn Model.check(self) {
   for at in @edges[@slot_ago(2)..slots].first_items(6) {
     shown = manager().get("/flows?at={at}")
     for i, reach in Reach.all {
-      expect millilitres_at(shown, "stretches.{i}.flow") == @flow(reach, at)
+      expect millilitres_at(shown, "stretches.{i}.flow") == @flow(reach, at, @drawing(at))
     }
   }
 }
@@ -522,6 +532,39 @@ test "it agrees when gates are left open, and plans and records come in any orde
       for i, event in happenings {
         model.move_to(model.edges[slot] + 1s * (i + 1))
         model.play(event)
+      }
+
+      model.check()
+    }
+  })
+}
+
+type FewSlots = Int where 0 <= it <= 3
+
+// A turn, the slot at which its gate moved, and how long it was open if both times are recorded.
+type HandoverRecord = (Which, FewSlots, FewSlots?)
+
+// The tests above seldom have a flag that depends on a third turn's record. Here most do.
+test "it agrees after each record of a busy handover, however early or late the gates move" (
+  works: Works,
+  records: [HandoverRecord; 10],
+) {
+  set_time_limit(5m)
+  with_server(() => {
+    var model = Model([Width.half_hour], 300)
+    model.set_canal(works)
+    model.book(:top, 0, 1)
+    for gate in Gate.all[1..] { model.book(gate, 1, 2) }
+    model.book(:top, 3, 1)
+
+    model.move_to(model.edges[3] + 1s)
+    model.write_up(0, model.edges[0], model.edges[3])
+    for (choice, slot, length) in records {
+      which = choice % model.turns.size
+      if length is some(count) {
+        model.write_up(which, model.edges[slot], model.edges[min(slot + count, 3)])
+      } else if model.turns[which].closed is none {
+        model.move_gate(which, ago: 3 - slot)
       }
 
       model.check()

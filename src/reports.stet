@@ -98,6 +98,14 @@ fn flows(_: SignedIn<Text>, request: Request, when: When) -> Flows {
 }
 
 pub fn flows_at(state: State, at: Moment, now: Moment) -> Flows {
+  claim result.stretches.size == state.canal().stretches.size
+  claim if state.is_valid() {
+    every position, shown in result.stretches {
+      shown.flow.units
+        == state.canal().flow(state.supply.at(at), state.open_gates(:drawn, at, now), position)
+    }
+  }
+
   network = state.canal()
   plan = state.schedule(network.gate_positions(), :drawn, Span { from: at, until: at + 1ms }, now)
   describe_flows(network, plan, at)

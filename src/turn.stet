@@ -71,8 +71,11 @@ pub spec fn Turn.reserves(self, moment: Moment, now: Moment) -> Bool {
   run.opened <= moment and if @is_due(now) { moment <= now } else { moment < now + 1h }
 }
 
-// Whether it counts as drawing water at `moment`.
-pub spec fn Turn.draws(self, moment: Moment, now: Moment) -> Bool { @reserves(moment, now) }
+// Whether it counts as drawing water at `moment`. It draws nothing before a recorded opening. With
+// no record, nobody knows that its gate stayed shut.
+pub spec fn Turn.draws(self, moment: Moment, now: Moment) -> Bool {
+  @reserves(moment, now) and not (@run is some(run) and moment < run.opened)
+}
 
 // When a gate counts as open. Bookings go by what's reserved, and flows and flags by what's drawn.
 pub type Basis = reserved | drawn
@@ -127,6 +130,13 @@ pub fn Turn.reserved_times(self, now: Moment) -> List<Span> {
 
 pub fn Turn.open_times(self, basis: Basis, now: Moment) -> List<Span> {
   claim every moment: Moment { any_covers(result, moment) == @is_open(basis, moment, now) }
+
+  // The harm: no turn is said to draw water while its record shows its gate shut.
+  claim if basis is :drawn and @run is some(run) {
+    every moment: Moment {
+      if any_covers(result, moment) { run.was_open(moment) }
+    }
+  }
 
   @reserved_times(now)
 }
