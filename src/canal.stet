@@ -101,6 +101,7 @@ pub spec fn Canal.flow(self, supply: Flow, is_open: [Bool], at: Int) -> Int {
 pub spec fn Canal.feeds(self, top: Int, at: Int) -> Bool {
   require 0 <= at < @stretches.size
   decreases at
+  claim if result { top <= at }
 
   at == top or (@stretches[at].parent is some(parent) and @feeds(top, parent))
 }
@@ -201,6 +202,22 @@ pub fn Canal.flows(self, supply: Flow, is_open: [Bool]) -> List<Int> {
   }
 
   flows
+}
+
+// The flow that a gate's stretch would have with that gate open, given the `flows` as they are.
+pub fn Canal.flow_if_open(
+  self,
+  supply: ProofOnly<Flow>,
+  is_open: [Bool],
+  flows: [Int],
+  gate: Size,
+) -> Int {
+  require is_open.size == @gates.size and flows.size == @stretches.size and gate < @gates.size
+  proved require every at in 0..flows.size { flows[at] == @flow(supply, is_open, at) }
+  claim result == @flow(supply, is_open.with_item_at(gate, true), @gates[gate].stretch)
+
+  proof opening_takes_its_draw(self, supply, is_open, gate)
+  flows[@gates[gate].stretch] - if is_open[gate] { 0 } else { @gates[gate].draw.units }
 }
 
 // Marks the stretches whose flows depend on `top`: itself, its branches, theirs, and so on.

@@ -215,7 +215,7 @@ fn flag_shorted_by(edit state: State, network: Canal, id: Text, cause: Turn, now
   add_flags(edit state, id, shorted)
 }
 
-// The times at which a new record changes whether a turn is due, or whether its gate is open.
+// The times at which a new record may change whether a turn is due, or whether it draws.
 fn changed_times(before: Turn, after: Turn, now: Moment) -> List<Span> {
   claim every moment: Moment {
     any_covers(result, moment)
@@ -223,8 +223,9 @@ fn changed_times(before: Turn, after: Turn, now: Moment) -> List<Span> {
         and before.draws(moment, now) == after.draws(moment, now))
   }
 
-  unchanged = before.due().intersection(after.due())
-  (before.reserved_times(now) + after.reserved_times(now)).flat_map(span => span.outside(unchanged))
+  unchanged = before.served().intersection(after.served())
+  reserved = before.open_times(:reserved, now) + after.open_times(:reserved, now)
+  reserved.flat_map(span => span.outside(unchanged))
 }
 
 // The turns that overran at any of these times.

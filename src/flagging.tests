@@ -1,5 +1,4 @@
 // A handover at which one gate closes late, and the next one opens late.
-import json
 import tasks
 import server/scenarios { TestClient, kill, move_clock, start }
 import ./scene {

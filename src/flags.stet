@@ -4,7 +4,8 @@ import ./schedule { Opening, Schedule }
 import ./span { Span }
 
 // Whether an overrun keeps a turn from its water at this moment: it holds that turn's gate, or it
-// draws at or above the turn's stretch while that can't feed its gates and keep its minimum.
+// draws at or above the turn's stretch while that can't feed its gates and keep its minimum. The
+// turn's own gate counts as open, so a farmer who was kept waiting is shorted too.
 pub spec fn shorts(
   plan: Schedule,
   network: Canal,
@@ -15,11 +16,13 @@ pub spec fn shorts(
   require overrun.gate < network.gates.size and due.gate < network.gates.size
 
   stretch = network.gates[due.gate].stretch
+  is_open = plan.open_gates(network, moment).with_item_at(due.gate, true)
+  flow = network.flow(plan.supply_at(moment), is_open, stretch)
   overrun.span.covers(moment)
     and due.span.covers(moment)
     and (overrun.gate == due.gate
       or (network.feeds(network.gates[overrun.gate].stretch, stretch)
-        and plan.is_short(network, stretch, moment)))
+        and flow < network.stretches[stretch].minimum.units))
 }
 
 // For each of the turns that are due, the first moment at which the overrun shorts it.
@@ -51,11 +54,12 @@ pub fn first_shorted(
       is_first_before(plan, network, overrun, dues[i], at, firsts[i])
     }
 
-    flows = plan.flows_at(network, at)
+    (supply, is_open) = (plan.supply_at(at), plan.gates_at(network, at))
+    flows = network.flows(supply, is_open)
     steady = Span { from: at, until: plan.next_change(at, overrun.span.until) }
     prove every moment: Moment {
       if steady.covers(moment) {
-        every stretch in 0..flows.size { plan.flow(network, stretch, moment) == flows[stretch] }
+        plan.supply_at(moment) == supply and plan.open_gates(network, moment) == is_open
       }
     } by {
       if steady.covers(moment) {
@@ -66,8 +70,8 @@ pub fn first_shorted(
     for done, due in dues {
       if firsts[done] is not none or not due.span.overlaps(steady) { continue }
       stretch = network.gates[due.gate].stretch
-      is_short =
-        is_downstream[stretch] and flows[stretch] < network.stretches[stretch].minimum.units
+      flow = network.flow_if_open(proof_only(supply), is_open, flows, due.gate)
+      is_short = is_downstream[stretch] and flow < network.stretches[stretch].minimum.units
       if is_short or due.gate == overrun.gate { firsts[done] = max(due.span.from, at) }
     }
 

@@ -42,17 +42,22 @@ pub spec fn Schedule.is_short(self, network: Canal, stretch: Int, moment: Moment
   @flow(network, stretch, moment) < network.stretches[stretch].minimum.units
 }
 
-pub fn Schedule.flows_at(self, network: Canal, moment: Moment) -> List<Int> {
-  claim result.size == network.stretches.size
-  claim every stretch in 0..result.size { result[stretch] == @flow(network, stretch, moment) }
+pub fn Schedule.gates_at(self, network: Canal, moment: Moment) -> List<Bool> {
+  claim result == @open_gates(network, moment)
 
   var is_open = List.filled(network.gates.size, false)
   for opening in @openings {
     if opening.span.covers(moment) { is_open[opening.gate] = true }
   }
 
-  prove is_open == @open_gates(network, moment)
-  network.flows(@supply_at(moment), is_open)
+  is_open
+}
+
+pub fn Schedule.flows_at(self, network: Canal, moment: Moment) -> List<Int> {
+  claim result.size == network.stretches.size
+  claim every stretch in 0..result.size { result[stretch] == @flow(network, stretch, moment) }
+
+  network.flows(@supply_at(moment), @gates_at(network, moment))
 }
 
 // The earlier of `limit` and the span's first start or end after `moment`.
@@ -94,6 +99,8 @@ pub proof fn flows_hold_steady(
   require from <= moment < until
   require every period in plan.supply { is_steady(period.span, from, until) }
   require every opening in plan.openings { is_steady(opening.span, from, until) }
+  claim plan.supply_at(moment) == plan.supply_at(from)
+  claim plan.open_gates(network, moment) == plan.open_gates(network, from)
   claim every stretch in 0..network.stretches.size {
     plan.flow(network, stretch, moment) == plan.flow(network, stretch, from)
   }

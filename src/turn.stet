@@ -99,6 +99,13 @@ pub fn Turn.due(self) -> Span {
   span
 }
 
+// The part of that time in which it draws water, which leaves out any wait for a late opening.
+pub fn Turn.served(self) -> Span {
+  var span = @due()
+  if @run is some(run) { span.from = max(span.from, run.opened) }
+  span
+}
+
 // The time for which the gate was open, once it has closed.
 pub fn Turn.ran(self) -> Span? {
   run = try @run
@@ -115,19 +122,7 @@ pub fn Turn.overruns(self) -> List<Span> {
 // Nobody knows when a gate that's open outside its turn will close, so bookings allow it this long.
 const overrun_allowance = 1h
 
-// The times at which the gate is due to be open, and those at which it really is.
-pub fn Turn.reserved_times(self, now: Moment) -> List<Span> {
-  claim every moment: Moment { any_covers(result, moment) == @reserves(moment, now) }
-
-  var spans: List<Span> = [@due()]
-  if @run is some(run) {
-    expected_closing = if @due().covers(now) { @due().until } else { now + overrun_allowance }
-    spans.push(Span { from: run.opened, until: run.closed else expected_closing })
-  }
-
-  spans.filter(span => not span.is_empty())
-}
-
+// The times at which the gate counts as open: in its turn, and when it really is.
 pub fn Turn.open_times(self, basis: Basis, now: Moment) -> List<Span> {
   claim every moment: Moment { any_covers(result, moment) == @is_open(basis, moment, now) }
 
@@ -138,7 +133,13 @@ pub fn Turn.open_times(self, basis: Basis, now: Moment) -> List<Span> {
     }
   }
 
-  @reserved_times(now)
+  var spans: List<Span> = [if basis is :reserved { @due() } else { @served() }]
+  if @run is some(run) {
+    expected_closing = if @due().covers(now) { @due().until } else { now + overrun_allowance }
+    spans.push(Span { from: run.opened, until: run.closed else expected_closing })
+  }
+
+  spans.filter(span => not span.is_empty())
 }
 
 const micros_per_minute = 60_000_000

@@ -147,7 +147,9 @@ pub fn during(turns: Turns, span: Span, now: Moment) -> Map<Text, Turn> {
     reserving_turn_is_near(turns, id, span, moment, now)
   }
 
-  found.retain((_, turn) => turn.reserved_times(now).any(reserved => reserved.overlaps(span)))
+  found.retain(
+    (_, turn) => turn.open_times(:reserved, now).any(reserved => reserved.overlaps(span))
+  )
   found
 }
 

@@ -19,6 +19,22 @@ proof fn more_gates_leave_less(network: Canal, supply: Flow, few: [Bool], more: 
   }
 }
 
+// Opening a gate takes just its draw from its own stretch, since what arrives there is unchanged.
+proof fn opening_takes_its_draw(network: Canal, supply: Flow, was: [Bool], gate: Int) {
+  require was.size == network.gates.size and 0 <= gate < was.size
+
+  spec at = network.gates[gate].stretch
+  spec opened = was.with_item_at(gate, true)
+  spec extra = if was[gate] { 0 } else { network.gates[gate].draw.units }
+  claim network.flow(supply, opened, at) == network.flow(supply, was, at) - extra
+
+  prove network.drawn(opened, at) == network.drawn(was, at) + extra
+
+  if network.stretches[at].parent is some(parent) {
+    gate_only_affects_downstream(network, supply, was, opened, gate, parent)
+  }
+}
+
 proof fn parent_feeds_too(network: Canal, parent: Int, branch: Int, at: Int) {
   require 0 <= branch < network.stretches.size and 0 <= at < network.stretches.size
   require network.stretches[branch].parent is some(above) and above == parent
