@@ -59,6 +59,33 @@ pub spec fn follow_record(before: State, after: State, id: Text, now: Moment) ->
   }
 }
 
+// Records keep the flags right, and only one flag is right for the same turns, canal and supply,
+// at any time after the closing. So the order in which the records came can't matter.
+pub proof fn same_records_give_same_flag(
+  one: State,
+  two: State,
+  ids: (Text, Text),
+  flag: Moment?,
+  now: Moment,
+  later: Moment,
+) {
+  require identical(one.canal(), two.canal()) and identical(one.supply, two.supply)
+  require every id: Text { one.turns.row(id) == two.turns.row(id) }
+  require now <= later and if one.turns.row(ids.0)?.run?.closed is some(closed) { closed <= now }
+  require is_right(one, ids.0, ids.1, flag, now)
+  claim every other: Moment? { is_right(two, ids.0, ids.1, other, later) == (other == flag) }
+
+  prove every moment: Moment {
+    if moment < now {
+      one.open_gates(:drawn, moment, now) == two.open_gates(:drawn, moment, later)
+    }
+  }
+
+  prove every moment: Moment {
+    turn_shorts(one, ids.0, ids.1, moment, now) == turn_shorts(two, ids.0, ids.1, moment, later)
+  }
+}
+
 // The turns that an overrun shorts during `span`, each with the first moment that it does.
 fn shorted_during(
   state: State,
