@@ -97,7 +97,7 @@ def main():
         # A turn of four hours starts every two minutes, so 120 gates are open at once.
         first = now() + timedelta(hours=1)
         book_nth = lambda n: book(2 + n % (GATES - 2), first + timedelta(minutes=2 * n), 240)
-        timed(f"{TURNS} bookings", lambda: together(book_nth, TURNS))
+        turns = timed(f"{TURNS} bookings", lambda: together(book_nth, TURNS))
         week = timed("a booking of a week", lambda: book(0, first, 10_080))
 
         offer = {"season": "dry", "gate": gate(0), "minutes": 900_000}
@@ -120,9 +120,26 @@ def main():
         early = {"opened": (first - timedelta(hours=23)).isoformat(), "closed": now().isoformat()}
         timed("a record", lambda: call(MANAGER, "PUT", f"/turns/{week['id']}/record", early))
 
+        # While 120 gates are open outside their turns, 120 others are due. About 761 L/s reaches
+        # those, so the last 48 are short, until it turns out that the first 48 hadn't opened.
+        due = now() + timedelta(seconds=5)
+        waiting = timed("120 more bookings", lambda: together(lambda n: book(GATES - 1 - n, due, 30), 120))
+        time.sleep(max((due - now()).total_seconds(), 0) + 1)
+
+        def record(turn, opened, closed):
+            times = {"opened": opened, "closed": closed}
+            body = {name: (due + timedelta(milliseconds=ms)).isoformat() for name, ms in times.items()}
+            return call(MANAGER, "PUT", f"/turns/{turn['id']}/record", body)
+
+        overruns = timed("120 overruns", lambda: [record(turns[n], 0, 500 + n) for n in range(120)])
+        assert len(overruns[-1]["shorted"]) == 48
+        open_now = lambda turn: call(MANAGER, "POST", f"/turns/{turn['id']}/open", {"at": None})
+        timed("48 late openings", lambda: [open_now(turn) for turn in waiting[:48]])
+        assert all(call(MANAGER, "GET", f"/turns/{turn['id']}")["shorted"] == [] for turn in overruns)
+
         halved = timed("half of the water", lambda: set_supply(1000))["gave_way"]
         dried = timed("no water", lambda: set_supply(0))["gave_way"]
-        assert halved and len(halved) + len(dried) == TURNS
+        assert halved and len(halved) + len(dried) == TURNS - len(overruns) + len(waiting[48:])
         assert book(1, first, 1, 409)["error"] == "below_minimum_flow"
 
         server.terminate()
