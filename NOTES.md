@@ -1,19 +1,8 @@
 # Notes
 
 ## Open questions about the spec
-- **How does water divide at a fork?** The spec doesn't say. Here each branch takes a fixed share,
-  as at a proportional weir, so water that one branch leaves unused doesn't go to another.
-- **What does it mean to short a turn?** Here, that its gate was still held, or that its stretch
-  couldn't feed the open gates and keep its minimum, during the time that it had booked.
-- **Is a late closing charged if the gate also opened late?** Here a farmer pays for the time that
-  the gate was open, so an hour's turn that opens and closes ten minutes late still costs an hour.
-- **What if a late closing costs more than the farmer has left?** Here the balance goes below
-  zero. The debt stays in that season's report, and isn't carried to the next season.
-- **Should correcting the supply for a past time change its flags?** Here it doesn't, until a record
-  for that time is made as "Records and flags" says. So the manager who enters a lower supply
-  afterward has to send the late closing's record again to flag the turns that it shorted.
-- **How much may farmers know of each other?** The spec doesn't say. Here the timetable, with each
-  turn's charge, is open to all, and so are the two things under "Privacy".
+- **Should the manager be able to correct an opening and leave the gate open?** Here an opening can
+  be recorded alone, but it's only corrected along with a closing, by `PUT /turns/:id/record`.
 
 ## Rules that must always hold
 1. No booking takes a flow downstream of its gate below the minimum, at any moment. A refusal says
@@ -22,7 +11,8 @@
 3. My minutes move only if I offered them and the other farmer accepted, and only once.
 4. I can't book or give away minutes that I don't have.
 5. I pay for the time that my gate was really open, and for nobody else's.
-6. If someone's late closing shorts my turn, my turn is flagged.
+6. If someone's late closing leaves too little water for my gate during my turn, my turn is flagged,
+   whether or not my gate had opened.
 7. Only the manager changes the canal, the supply and the allotments, and no farmer records a
    gate's times.
 8. After a new canal or supply, the turns that are still waiting fit. A turn that has opened stays,
@@ -31,8 +21,16 @@
    and no gatekeeper can cancel it at all.
 10. Only I and the manager can see my balances, and only its two farmers and the manager can see a
     trade.
+11. A turn is never counted as drawing water at a time when its record shows its gate shut, except
+    to judge its own flags.
+12. On an unchanged canal and supply, the same records give the same flags in whatever order they
+    arrive.
 
 ## Other rules
+**Water**
+- Each branch at a fork takes a fixed share, as at a proportional weir, so water that one branch
+  leaves unused doesn't go to another.
+
 **Turns**
 - A turn can't start in the past, lies inside one season, and has its gate to itself. Seasons
   don't overlap, and a season's dates can't be changed to leave out one of its turns.
@@ -49,11 +47,21 @@
   current millisecond is saved as the start of that millisecond.
 - A closing ends the turn, and frees the rest of its time. A turn that was cancelled or gave way is
   charged if its gate was opened all the same.
+- A farmer pays for the time that the gate was open, so an hour's turn that opens and closes ten
+  minutes late still costs an hour.
+- A late closing can take a balance below zero. The debt stays in that season's report, and isn't
+  carried to the next season.
+- A late opening frees none of the turn's time for bookings, even if the clock is set back.
 - While a gate is open outside its turn, bookings take it to stay open for one more hour.
+- A turn is shorted if its gate was still held, or if its stretch couldn't feed the open gates and
+  keep its minimum. It's judged from its booked start until it ends, closes or is withdrawn, as
+  though its own gate were open throughout.
 - An early opening flags turns as a late closing does. Flags appear once the closing is recorded.
 - An overrun's flags are worked out again, from the canal and the supply as they're then entered,
   when its own record is corrected, or when another record for the same time has or had a gate open
-  outside its turn, or closed early. A new canal or supply alone doesn't change them.
+  outside its turn, opened late or closed early. Until then, saved flags stay as they are.
+- A new canal or supply alone doesn't change flags. So the manager who enters a lower supply
+  afterward has to send the late closing's record again to flag the turns that it shorted.
 - A flag refunds nothing. The manager can allot more minutes.
 
 **Giving way**
@@ -71,6 +79,7 @@
   can't be left out of the canal, and a change to its draw or losses leaves its minutes as they are.
 
 **Privacy**
+- The timetable, with each turn's charge, is open to everyone who's signed in.
 - Making an offer shows whether the other farmer has an allotment at that gate, but not its size.
 - Trying to accept an offer shows whether its giver still has those minutes, and still has a token.
 

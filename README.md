@@ -45,6 +45,11 @@ What's left is that stretch's flow, which has to be at least its `minimum_flow`,
 among its branches by their `share`s (equal unless given). Flows are in litres a second, with three
 decimal places, and are rounded down at each stretch. A loss has four places.
 
+Once a turn's opening is recorded, it draws nothing before that, in the flows or in other turns'
+flags. Its own flags are judged as though its gate were open, so a farmer who was kept waiting is
+still flagged. A turn with no record counts as drawing for its booked time, since nobody knows that
+it stayed shut. Until it's recorded, the flows may be too low, and a neighbour flagged for nothing.
+
 A farmer's minutes belong to one gate and one season. In a trade, a minute is worth the water that
 has to enter the head for it: the gate's draw, divided by the fraction that survives the way there.
 
@@ -90,9 +95,13 @@ panics saves nothing. "The supply" and "the canal" are what the manager has ente
   flow short at or below its gate at any time to come. Gates that are open outside their turns
   aren't counted. A turn that has opened never gives way.
 - *Flags.* A record leaves its turn with a flag for exactly the turns that it shorted, each at the
-  first moment that it did. No change adds a wrong flag or drops a true one, and a record leaves
-  every other flag right that was right before. A new canal or supply can leave flags out of date,
-  as NOTES.md says. That nothing else does is only tested.
+  first moment that it did. Each is judged with its own gate open, and with no other turn drawing
+  before its recorded opening. No change adds a wrong flag or drops a true one, and a record, even
+  of an opening alone, leaves every other flag right that was right before. A new canal or supply
+  can leave flags out of date, as NOTES.md says, and so can an earlier version. That nothing else
+  does is only tested.
+- *The order of records.* Only one set of flags is right for the same turns, records, canal and
+  supply, unless the clock is set back. So flags that were right end up the same in any order.
 - *Turns.* A farmer books only for themselves and for a time to come, and changes nobody else's
   turn. A turn never changes its farmer, gate, start or length, and is never removed. Its farmer can
   only cancel it before its start, the manager only before its opening is recorded, and a gatekeeper
@@ -117,6 +126,8 @@ puts their answers in its reply, is only tested.
 - A turn only gives way if it would leave a flow short with no other gates open but those of earlier
   bookings and of turns that can't be taken back. Those earlier bookings may give way too, at a
   later moment. Every open turn that's left short is told to close. That no other is, is only tested.
+- The flows shown are those of the supply and all of the stored turns. No turn draws in them while
+  its record shows its gate shut.
 - A new supply replaces the old one for its own time, and for no other.
 - Converting minutes loses less than a minute. On an unchanged canal, minutes that are converted
   there and back never come to more than there were.
@@ -132,9 +143,10 @@ reports, and that what was confirmed survives a crash or a full disk. How long a
 checked for leaks at all.
 - The server is compared with a plain model of five small canals, with turns from a minute to a
   week. Bookings, cancellations, trades, records, gates left open, new canals and supplies, and
-  crashes come in any order.
+  crashes come in any order. It's also compared after each record of a busy handover.
 - Scenes are played with and without a secret balance or trade, and another farmer and a gatekeeper
   have to get the same replies from the routes that they may use. NOTES.md lists what is meant to
   show.
 - On the largest canal, with 120 gates open at once and 150,000 turns booked, a booking took 3 ms
-  and a drop in supply took 3 s, during which other writes wait.
+  and a drop in supply took 3 s, during which other writes wait. A late opening during 120
+  overruns at once took 0.15 s.
