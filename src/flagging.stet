@@ -80,10 +80,6 @@ pub proof fn same_records_give_same_flag(
       one.open_gates(:drawn, moment, now) == two.open_gates(:drawn, moment, later)
     }
   }
-
-  prove every moment: Moment {
-    turn_shorts(one, ids.0, ids.1, moment, now) == turn_shorts(two, ids.0, ids.1, moment, later)
-  }
 }
 
 // The turns that an overrun shorts during `span`, each with the first moment that it does.

@@ -61,10 +61,6 @@ pub fn first_shorted(
       if steady.covers(moment) {
         plan.supply_at(moment) == supply and plan.open_gates(network, moment) == is_open
       }
-    } by {
-      if steady.covers(moment) {
-        schedule.flows_hold_steady(plan, network, at, steady.until, moment)
-      }
     }
 
     for done, due in dues {

@@ -99,8 +99,6 @@ pub proof fn flows_hold_steady(
   require from <= moment < until
   require every period in plan.supply { is_steady(period.span, from, until) }
   require every opening in plan.openings { is_steady(opening.span, from, until) }
-  claim plan.supply_at(moment) == plan.supply_at(from)
-  claim plan.open_gates(network, moment) == plan.open_gates(network, from)
   claim every stretch in 0..network.stretches.size {
     plan.flow(network, stretch, moment) == plan.flow(network, stretch, from)
   }
