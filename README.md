@@ -149,4 +149,4 @@ checked for leaks at all.
   show.
 - On the largest canal, with 120 gates open at once and 150,000 turns booked, a booking took 3 ms
   and a drop in supply took 3 s, during which other writes wait. A late opening during 120
-  overruns at once took 0.15 s.
+  overruns at once took under 0.2 s.
