@@ -4,8 +4,8 @@ import server/access_test { Customer }
 import server/request_search
 import server/scenarios { Reply, TestClient, move_clock }
 import ./scene {
-  add_farmer, add_person, balance, book_turn, booked, manager, offer_minutes, set_up_district,
-  with_server,
+  add_farmer, add_person, balance, book_turn, booked, enter_supply, manager, offer_minutes, refusal,
+  set_up_district, with_server,
 }
 
 with scenarios
@@ -45,6 +45,25 @@ test "whatever fails, a trade moves both farmers' minutes or neither's" {
     is_accepted = bo.get(path).text_at("status") == "accepted"
     expect is_accepted or reply.end is not :status(200)
     expect (balance(ann), balance(bo)) == if is_accepted { (200, 460) } else { (300, 300) }
+  })
+}
+
+// The store holds some space back, and only spends it on those that it knows to be staff.
+test "once the disk is full, farmers are refused, and the manager and gatekeepers carry on" {
+  with_district(() => {
+    (ann, kim) = (add_farmer("ann", "top"), add_person("kim", "gatekeeper"))
+    paths = ["10:00", "12:00", "14:00"].map(start => booked(ann, "top", start, 60))
+    scenarios.wait(90m)
+    scenarios.main_host().edit_disk(disk => { disk.free_bytes = 0 })
+    expect refusal(book_turn(ann, "top", "16:00", 60)) == "507 full"
+
+    expect manager().delete("/people/ann/token").status() == 204
+    expect ann.get("/seasons/dry/balances").status() == 401
+    expect manager().post("/people/ann/token", "").status() == 200
+    expect kim.post("{paths[0]}/open", `{}`).status() == 200
+    expect kim.post("{paths[0]}/close", `{}`).status() == 200
+    expect manager().post("{paths[1]}/cancel", "").status() == 200
+    expect enter_supply("14:00", "15:00", 0).int_at("gave_way.size") == 1
   })
 }
 
