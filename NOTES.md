@@ -88,3 +88,5 @@
   10,000,000 L/s. A name is 1 to 64 of a-z, 0-9, - and _.
 - A turn lasts up to a week, and an allotment or a trade is up to 1,000,000 minutes. Each allotment
   can make 2,000 bookings and 2,000 offers.
+- Once the disk or the memory is full, farmers' writes get 507. Small changes by the manager and
+  gatekeepers are still saved, until the store's reserve runs out.

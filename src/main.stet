@@ -8,6 +8,7 @@ import system
 import server/config
 import server/http
 import server/saved_state
+import ./access { Role }
 import ./bookings
 import ./people
 import ./privacy
@@ -47,6 +48,8 @@ fn main() {
     max_body: 65_536,
     cpu: 2s,  // A week's booking on the largest canal takes about a tenth of this.
     logged_params: ["id", "name", "season", "farmer", "gate"],
+    // Gatekeepers and the manager may use the store's reserve, once its disk or memory is full.
+    staff_role: Role.gatekeeper.rank,
   }
 
   // Check the settings first, since opening the data may upgrade it, and that can't be undone.
