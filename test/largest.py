@@ -142,6 +142,17 @@ def main():
         assert halved and len(halved) + len(dried) == TURNS - len(overruns) + len(waiting[48:])
         assert book(1, first, 1, 409)["error"] == "below_minimum_flow"
 
+        # Each gate has three short turns a day, and the water lasts for all but the week's last minute.
+        set_supply(2000)
+        monday, count = first + timedelta(days=30), 21 * GATES
+        book_short = lambda n: book(2 + n % (GATES - 2), monday + timedelta(weeks=1) * n / count, 5)
+        timed(f"{count} bookings in one week", lambda: together(book_short, count))
+        last_minute = monday + timedelta(minutes=10_079)
+        call(MANAGER, "POST", "/supply", {**season, "from": last_minute.isoformat(), "flow": 0})
+        refused = timed("a refusal of that week", lambda: book(1, monday, 10_080, 409))
+        assert datetime.fromisoformat(refused["at"].replace("Z", "+00:00")) == last_minute
+        timed("a booking of the rest of it", lambda: book(1, monday, 10_079))
+
         server.terminate()
         assert server.wait(20) == 0
     finally:
