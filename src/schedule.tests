@@ -1,3 +1,4 @@
+import tasks
 import ./canal { forked }
 
 fn hour(n: Int) -> Moment { Moment.epoch() + 1h * n }
@@ -50,4 +51,34 @@ test "a shortage on another branch doesn't refuse an opening" {
 
 test "a gate that's open twice over draws once" {
   expect with_openings([top(1, 3), top(2, 4)]).flows_at(forked, hour(2))[0] == 51_000
+}
+
+// What there's a lot of in a busy week.
+type Crowd = turns | supplies | both
+
+const week = hours(0, 168)
+
+// Something changes every ten seconds, and there's enough water until the last time that it does.
+fn busy_week(crowd: Crowd) -> Schedule {
+  pieces = week.pieces(10s)
+  watered = Span { from: week.from, until: week.until - 10s }
+  periods: List<Span> = if crowd is :turns { [watered] } else { watered.pieces(10s) }
+  Schedule {
+    supply: periods.map(span => Period { span, flow: 200 }),
+    openings: if crowd is :supplies { [] } else { pieces.map(span => Opening { gate: 0, span }) },
+  }
+}
+
+// A test's CPU time is a count of its steps, so this doesn't depend on the machine.
+test "a week's booking is answered within a request's time, whatever crowds the week" {
+  (crowd, is_refused) = (each(Crowd.all), each(false, true))
+  busy = busy_week(crowd)
+  dry_from = week.until - 10s
+  span = Span { from: week.from, until: if is_refused { week.until } else { dry_from } }
+  shortage = tasks.isolated(limits: tasks.Limits { cpu: :total(2s) }, () => {
+    var plan = copy busy
+    plan.admit(forked, Opening { gate: 1, span })
+  })
+
+  expect shortage?.at == if is_refused { dry_from } else { none }
 }
