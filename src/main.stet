@@ -46,7 +46,7 @@ fn main() {
   token = manager_token()
   http_config = http.Config {
     max_body: 65_536,
-    cpu: 2s,  // A week's booking on the largest canal takes about a tenth of this.
+    cpu: 2s,  // That's enough to book a week that has about 100,000 turns, on the largest canal.
     logged_params: ["id", "name", "season", "farmer", "gate"],
     // Gatekeepers and the manager may use the store's reserve, once its disk or memory is full.
     staff_role: Role.gatekeeper.rank,

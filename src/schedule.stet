@@ -106,24 +106,82 @@ pub proof fn flows_hold_steady(
   prove plan.open_gates(network, moment) == plan.open_gates(network, from)
 }
 
-// The first moment of `span` at which a watched stretch is below its minimum.
-pub fn Schedule.first_shortage(self, network: Canal, is_watched: [Bool], span: Span) -> Shortage? {
+// The part of this schedule that matters during `span`.
+fn Schedule.during(self, span: Span) -> Schedule {
+  claim every moment: Moment {
+    if span.covers(moment) { result.supply_at(moment) == @supply_at(moment) }
+  }
+
+  claim every moment: Moment {
+    every gate: Int {
+      if span.covers(moment) {
+        has_open(result.openings, gate, moment) == has_open(@openings, gate, moment)
+      }
+    }
+  }
+
+  Schedule {
+    supply: @supply.filter(period => period.span.overlaps(span)),
+    openings: @openings.filter(opening => opening.span.overlaps(span)),
+  }
+}
+
+// Whether `first` is the first shortage of a watched stretch during `span`, or none if there's
+// none.
+spec fn Schedule.is_first_shortage(
+  self,
+  network: Canal,
+  is_watched: [Bool],
+  span: Span,
+  first: Shortage?,
+) -> Bool {
   require is_watched.size == network.stretches.size
-  claim if result is some(found) {
+
+  (if first is some(found) {
     found.stretch < is_watched.size
       and is_watched[found.stretch]
       and span.covers(found.at)
       and @is_short(network, found.stretch, found.at)
       and found.flow == @flow(network, found.stretch, found.at)
-  }
-
-  claim every moment: Moment {
-    every stretch in 0..is_watched.size {
-      if span.covers(moment) and is_watched[stretch] and @is_short(network, stretch, moment) {
-        result is some(found) and found.at <= moment
+  })
+    and every moment: Moment {
+      every stretch in 0..is_watched.size {
+        if span.covers(moment) and is_watched[stretch] and @is_short(network, stretch, moment) {
+          first is some(found) and found.at <= moment
+        }
       }
     }
+}
+
+// The first moment of `span` at which a watched stretch is below its minimum.
+pub fn Schedule.first_shortage(self, network: Canal, is_watched: [Bool], span: Span) -> Shortage? {
+  require is_watched.size == network.stretches.size
+  claim @is_first_shortage(network, is_watched, span, result)
+
+  var from = span.from
+  while from < span.until {
+    invariant span.from <= from
+    invariant @is_first_shortage(network, is_watched, Span { from: span.from, until: from }, none)
+
+    piece = Span { from, until: min(from + 1h, span.until) }
+    nearby = @during(piece)
+    prove every moment: Moment {
+      if piece.covers(moment) {
+        nearby.open_gates(network, moment) == @open_gates(network, moment)
+      }
+    }
+
+    if nearby.scan(network, is_watched, piece) is some(found) { return found }
+    from = piece.until
   }
+
+  none
+}
+
+// This reads the whole schedule at each change, so it's only given an hour's at a time.
+fn Schedule.scan(self, network: Canal, is_watched: [Bool], span: Span) -> Shortage? {
+  require is_watched.size == network.stretches.size
+  claim @is_first_shortage(network, is_watched, span, result)
 
   var at = span.from
   while at < span.until {
