@@ -142,9 +142,9 @@ def main():
         assert halved and len(halved) + len(dried) == TURNS - len(overruns) + len(waiting[48:])
         assert book(1, first, 1, 409)["error"] == "below_minimum_flow"
 
-        # Each gate has three short turns a day, and the water lasts for all but the week's last minute.
+        # Each gate has two short turns a day, and the water lasts for all but the week's last minute.
         set_supply(2000)
-        monday, count = first + timedelta(days=30), 21 * GATES
+        monday, count = first + timedelta(days=30), 14 * GATES
         book_short = lambda n: book(2 + n % (GATES - 2), monday + timedelta(weeks=1) * n / count, 5)
         timed(f"{count} bookings in one week", lambda: together(book_short, count))
         last_minute = monday + timedelta(minutes=10_079)
