@@ -1,7 +1,7 @@
-import server/scenarios
+import server/scenarios { Reply, move_clock }
 import ./scene {
-  add_farmer, add_person, allot_minutes, balance, manager, refusal, set_up_district, small_canal,
-  with_server,
+  add_farmer, add_person, allot_minutes, balance, booked, enter_supply, manager, record_run,
+  record_step, refusal, set_up_district, small_canal, today, with_server,
 }
 
 with scenarios
@@ -49,5 +49,43 @@ test "a gate can be left out of the canal until someone has an allotment there" 
     _ = add_farmer("ann", "top")
     expect refusal(manager().put("/canal", small_canal.replace("top", "new"))) == "409 gate_in_use"
     expect manager().put("/canal", small_canal.replace("west-1", "new")).status() == 200
+  })
+}
+
+fn end_season_at(clock: Str) -> Reply {
+  dates = json.object().put("from", today("00:00")).put("until", today(clock))
+  manager().put("/seasons/dry", dates.finish())
+}
+
+// Ann's turn from 10:00 to 11:00 was cancelled or gave way, and it's now past noon.
+fn with_withdrawn_turn(is_cancelled: Bool, scene: fn(Str)) {
+  with_server(() => {
+    set_up_district()
+    path = booked(add_farmer("ann", "top"), "top", "10:00", 60)
+    _ = if is_cancelled {
+      manager().post("{path}/cancel", "")
+    } else {
+      enter_supply("10:00", "11:00", 0)
+    }
+
+    move_clock(3h)
+    scene(path)
+  })
+}
+
+test "a season can't leave out a withdrawn turn whose gate was opened all the same" {
+  with_withdrawn_turn(each(true, false), path => {
+    expect record_step(manager(), path, "open", "10:00").status() == 200
+    expect end_season_at("10:00").status() == 409
+    expect record_step(manager(), path, "close", "11:00").status() == 200
+    expect refusal(end_season_at("10:00")) == "409 turns_outside"
+  })
+}
+
+test "it can leave out one that wasn't, and a later record of that doesn't freeze its dates" {
+  with_withdrawn_turn(each(true, false), path => {
+    expect end_season_at("09:30").status() == 200
+    expect record_run(manager(), path, "10:00", "11:00").int_at("charged") == 60
+    expect end_season_at("10:00").status() == 200
   })
 }
