@@ -164,6 +164,22 @@ spec fn new_turns_have_water(before: State, after: State, now: Moment) -> Bool {
   }
 }
 
+spec fn State.is_in_its_season(self, held: Turn) -> Bool {
+  @seasons.row(held.account.season) is some(season)
+    and season.from <= held.start
+    and held.start + 1m * held.minutes <= season.until
+}
+
+// A turn begins inside its season, and can only be left out if it was withdrawn and never opened.
+spec fn turns_stay_in_season(before: State, after: State) -> Bool {
+  every id: Text {
+    if after.turns.row(id) is some(held)
+        and (before.turns.row(id) is none or before.is_in_its_season(held)) {
+      after.is_in_its_season(held) or (held.withdrawal is not none and held.run is none)
+    }
+  }
+}
+
 spec fn turns_made_way(before: State, after: State, now: Moment) -> Bool {
   every moment: Moment {
     if now <= moment

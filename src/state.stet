@@ -71,6 +71,8 @@ pub fn State.canal(self) -> Canal { @canals.get(0) else Canal {} }
 pub fn State.set_canal(edit self, take network: Canal) { @canals.put(0, network) }
 
 pub fn State.season_containing(self, span: Span) -> Text? {
+  claim if result is some(name) { @seasons.row(name) is some(dates) and dates.contains(span) }
+
   for season in @seasons.all() {
     if season.value().contains(span) { return season.key() }
   }
@@ -312,6 +314,7 @@ pub State is saved_state.Stored {
       proved require if before.is_valid() { new_turns_have_water(before, after, tx.now) }
       proved require if before.is_valid() { turns_made_way(before, after, tx.now) }
       proved require if before.is_valid() { flags_follow_records(before, after, tx.now) }
+      proved require turns_stay_in_season(before, after)
       proved require records_share_no_time(before, after, tx.now)
       proved require trades_create_no_water(before, after)
     }
