@@ -33,7 +33,8 @@
 
 **Turns**
 - A turn can't start in the past, lies inside one season, and has its gate to itself. Seasons
-  don't overlap, and a season's dates can't be changed to leave out one of its turns.
+  don't overlap, and a season's dates can't be changed to leave out one of its turns, unless that
+  was withdrawn and has no record. If it's recorded afterward, it's still charged to that season.
 - A booking is refused if a flow downstream of it is short already. A shortage upstream or on
   another branch doesn't refuse it.
 - Where no supply has been entered, there's none. A negative flow means that the gates ask for more

@@ -106,6 +106,8 @@ panics saves nothing. "The supply" and "the canal" are what the manager has ente
   turn. A turn never changes its farmer, gate, start or length, and is never removed. Its farmer can
   only cancel it before its start, the manager only before its opening is recorded, and a gatekeeper
   never.
+- *Seasons.* A new turn is inside its season, and new dates only leave out one that was withdrawn
+  and has no record.
 - *Records.* No farmer records a gate's times or changes a flag. A record names who made it, isn't
   of the future and is never taken away, and only the manager corrects a closed turn. It never has a
   gate open at a time when another turn's record has.

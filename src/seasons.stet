@@ -8,6 +8,7 @@ import ./account { Account, AccountId }
 import ./paging { Page, Paging }
 import ./span { Span }
 import ./state { database, State }
+import ./turn { Turn }
 import ./units { Minutes, Name }
 
 pub fn add_routes(edit router: http.Router<Text>) {
@@ -31,6 +32,35 @@ fn list(_: SignedIn<Text>, request: Request, paging: Paging) -> Page<SeasonReply
   })
 }
 
+// A withdrawn turn may be left out, and then stays out even if its gate is recorded afterward.
+fn is_left_out(held: Turn, earlier: Span, dates: Span) -> Bool {
+  if held.status() is :cancelled | :gave_way { return false }
+  earlier.contains(held.booked()) and not dates.contains(held.booked())
+}
+
+fn leaves_out_a_turn(state: State, season: Text, dates: Span) -> Bool {
+  claim if not result and state.seasons.row(season) is some(was) {
+    every id: Text {
+      if state.turns.row(id) is some(held) and held.account.season == season {
+        not is_left_out(held, was, dates)
+      }
+    }
+  }
+
+  earlier = state.seasons.get(season) else return false
+  for row in state.turns.all_by(it => it.season_and_start).under(season) {
+    invariant every id: Text {
+      if state.turns.row(id) is some(held) and held.account.season == season {
+        _rest.rows_left().has(id) or not is_left_out(held, earlier, dates)
+      }
+    }
+
+    if is_left_out(row.value(), earlier, dates) { return true }
+  }
+
+  false
+}
+
 fn set_dates(caller: SignedIn<Text>, request: Request, season: Name, dates: Dates) -> Response {
   span = Span { from: dates.from, until: dates.until }
   if span.is_empty() {
@@ -45,11 +75,8 @@ fn set_dates(caller: SignedIn<Text>, request: Request, season: Name, dates: Date
       }
     }
 
-    for row in state.turns.all_by(it => it.season_and_start).under(season) {
-      held = row.value()
-      if held.withdrawal is none and not span.contains(held.booked()) {
-        fail error.conflict("Some of its turns would be outside it.", code: "turns_outside")
-      }
+    if leaves_out_a_turn(state, season, span) {
+      fail error.conflict("Some of its turns would be outside it.", code: "turns_outside")
     }
 
     state.seasons.put(season, span)
