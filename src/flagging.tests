@@ -2,8 +2,8 @@
 import tasks
 import server/scenarios { TestClient, kill, move_clock, start }
 import ./scene {
-  add_farmer, add_person, booked, enter_supply, manager, record_run, record_step, set_up_district,
-  today, with_server,
+  add_farmer, add_person, booked, correct_opening, enter_supply, manager, record_run, record_step,
+  set_up_district, today, with_server,
 }
 
 with scenarios
@@ -113,6 +113,19 @@ test "correcting a late opening moves the neighbour's flag, and not the turn's o
     expect shorted_at(day.b) == ["07:00"] and shorted_at(day.c) == ["07:00"]
     write_up(day.c, "07:20", "08:00")
     expect shorted_at(day.b).is_empty() and shorted_at(day.c) == ["07:00"]
+  })
+}
+
+test "so does correcting it while the gate is still open" {
+  with_handover("c", day => {
+    day.record("ab")
+    expect record_step(day.kim, day.c, "open", "07:30").status() == 200
+    expect correct_opening(manager(), day.c, "07:10").status() == 200
+    expect shorted_at(day.b) == ["07:10"] and shorted_at(day.c) == ["07:00"]
+    expect flow_at("07:05") == "20.000" and flow_at("07:10") == "-20.000"
+    expect correct_opening(day.kim, day.c, "07:20").text_at("status") == "open"
+    expect shorted_at(day.b).is_empty() and flow_at("09:30") == "60.000"
+    expect record_step(day.kim, day.c, "close", "08:00").int_at("charged") == 40
   })
 }
 
