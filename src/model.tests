@@ -108,6 +108,7 @@ type Event =
   | hand_over(Gate, Gate, Length)  // a pair of turns that starts in the next slot
   | open(Which, Ago)
   | close(Which, Ago)
+  | correct_opening(Which, Ago)
   | write_up(Which, Ago, Length)
   | manager_cancels(Which)
   | correct_supply(Length, Level)
@@ -427,6 +428,16 @@ fn Model.write_up(edit self, which: Int, from: Moment, until: Moment) {
   @record(reply, which, from, until)
 }
 
+fn Model.correct_opening(edit self, which: Int, opened: Moment) {
+  body = json.object().put("opened", opened).finish()
+  reply = manager().put("/turns/{@turns[which].id}/record", body)
+  if @turns[which].is_open() {
+    @record(reply, which, opened, none)
+  } else {
+    expect refusal(reply) == "409 not_open"
+  }
+}
+
 // Opens a turn's gate, or closes it if it's open.
 fn Model.move_gate(edit self, which: Int, ago: Int) {
   (turn, at) = (@turns[which], @edges[@slot_ago(ago)])
@@ -451,6 +462,8 @@ fn Model.play(edit self, event: Event) {
     :open(which, ago) =>
       @move_gate(@pick(which, turn => turn.opened is none and turn.from <= next) else return, ago)
     :close(which, ago) => @move_gate(@pick(which, turn => turn.is_open()) else return, ago)
+    :correct_opening(which, ago) =>
+      @correct_opening(@pick(which, turn => turn.is_open()) else return, @edges[@slot_ago(ago)])
     :write_up(which, ago, length) => @write_up(
       @pick(which, turn => turn.from <= next) else return,
       @edges[@slot_ago(ago + length)],
@@ -548,6 +561,7 @@ type HandoverRecord = (Which, FewSlots, FewSlots?)
 test "it agrees after each record of a busy handover, however early or late the gates move" (
   works: Works,
   records: [HandoverRecord; 10],
+  corrections: [(Which, FewSlots)?; 10],
 ) {
   set_time_limit(5m)
   with_server(() => {
@@ -559,7 +573,7 @@ test "it agrees after each record of a busy handover, however early or late the 
 
     model.move_to(model.edges[3] + 1s)
     model.write_up(0, model.edges[0], model.edges[3])
-    for (choice, slot, length) in records {
+    for i, (choice, slot, length) in records {
       which = choice % model.turns.size
       if length is some(count) {
         model.write_up(which, model.edges[slot], model.edges[min(slot + count, 3)])
@@ -568,6 +582,10 @@ test "it agrees after each record of a busy handover, however early or late the 
       }
 
       model.check()
+      if corrections[i] is some((other, opened)) {
+        model.correct_opening(other % model.turns.size, model.edges[opened])
+        model.check()
+      }
     }
   })
 }
