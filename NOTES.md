@@ -1,8 +1,7 @@
 # Notes
 
 ## Open questions about the spec
-- **Should the manager be able to correct an opening and leave the gate open?** Here an opening can
-  be recorded alone, but it's only corrected along with a closing, by `PUT /turns/:id/record`.
+None.
 
 ## Rules that must always hold
 1. No booking takes a flow downstream of its gate below the minimum, at any moment. A refusal says
@@ -46,6 +45,8 @@
 - Any gatekeeper can record any gate. A time can't be in the future, or over a day before the
   turn's start, and two turns can't have had one gate open at once. A time within the server's
   current millisecond is saved as the start of that millisecond.
+- Until a turn has closed, any gatekeeper can correct its opening. Its record names only the last
+  person who changed it.
 - A closing ends the turn, and frees the rest of its time. A turn that was cancelled or gave way is
   charged if its gate was opened all the same.
 - A farmer pays for the time that the gate was open, so an hour's turn that opens and closes ten

@@ -70,7 +70,7 @@ Send `Authorization: Bearer TOKEN`. Times are RFC 3339. A list has `items` and `
 | `POST /turns` | farmer | `gate`, `start`, `minutes`. The refusal `below_minimum_flow` has `stretch`, `at`, `flow` and `minimum_flow` |
 | `POST /turns/:id/cancel` | its farmer, manager | Gives back its minutes |
 | `POST /turns/:id/open`, `/close` | gatekeeper, manager | `at`, or `{}` for now |
-| `PUT /turns/:id/record` | gatekeeper, manager | `opened`, `closed`. Only the manager can correct a closed turn |
+| `PUT /turns/:id/record` | gatekeeper, manager | `opened`, `closed`. Leave out `closed` to correct an open turn and keep it open. Only the manager can correct a closed turn |
 | `POST /trades` | farmer | `season`, `gate`, `minutes`, `to_farmer`, `to_gate`. The reply has `to_minutes` |
 | `POST /trades/:id/accept`, `/decline` | the farmer it's offered to | |
 | `POST /trades/:id/withdraw` | the farmer who offered it | |

@@ -17,7 +17,7 @@ pub fn add_routes(edit router: http.Router<Text>) {
   router.with(http.Options { cpu: 30s }, group => {
     group.write("POST /turns/:id/open", open)
     group.write("POST /turns/:id/close", close)
-    group.write("PUT /turns/:id/record", record_both)
+    group.write("PUT /turns/:id/record", write_up)
   })
 }
 
@@ -49,17 +49,23 @@ fn close(caller: SignedIn<Text>, request: Request, id: Str, when: When) -> Respo
   })
 }
 
-data Times is Json { opened: Moment, closed: Moment }
+data Times is Json { opened: Moment, closed: Moment? }
 
-// For a turn that's written up afterward, and for the manager to correct one.
-fn record_both(caller: SignedIn<Text>, request: Request, id: Str, times: Times) -> Response {
+// For a turn that's written up afterward, and to correct one. With no closing, it stays open.
+fn write_up(caller: SignedIn<Text>, request: Request, id: Str, times: Times) -> Response {
   database.write(request, caller, (state, tx) => {
     access.permit(tx, :record)
-    if error.found(state.turns.get(id)).status() is :closed and not access.is_manager(tx) {
+    status = error.found(state.turns.get(id)).status()
+    if status is :closed and not access.is_manager(tx) {
       fail error.forbidden("Only the manager can correct a closed turn.", code: "not_allowed")
     }
 
-    record(edit state, tx, id, past_time(times.opened, tx.now), past_time(times.closed, tx.now))
+    if times.closed is none and status is not :open {
+      fail error.conflict("That turn isn't open, so give its closing too.", code: "not_open")
+    }
+
+    closed = times.closed.map(given => past_time(given, tx.now))
+    record(edit state, tx, id, past_time(times.opened, tx.now), closed)
   })
 }
 
