@@ -84,6 +84,22 @@ test "two turns aren't charged for the same time at one gate" {
   })
 }
 
+test "nor do two turns have one gate open at once, even if the clock is set back" {
+  has_closed = each(false, true)
+  with_turn((_, kim, first) => {
+    second = booked(add_farmer("bo", "top"), "top", "11:00", 60)
+    move_clock(3h)
+    expect record_step(kim, second, "open", "11:00").status() == 200
+    if has_closed {
+      expect record_step(kim, second, "close", "12:00").status() == 200
+    }
+
+    move_clock(-100m)
+    expect record_step(kim, first, "open", "10:00").status() == 409
+    expect record_run(kim, first, "10:00", "10:15").status() == 200
+  })
+}
+
 test "only the manager corrects a closed turn, and the balance follows" {
   with_turn((ann, kim, path) => {
     move_clock(8h)
