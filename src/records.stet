@@ -95,7 +95,7 @@ fn past_time(given: Moment, now: Moment) -> Moment {
 
 // Two turns are never charged for the same time at one gate.
 fn check_gate_was_free(state: State, id: Str, gate: Str, run: Run, now: Moment) {
-  claim if succeeds { state.had_gate_alone(id, gate, run, now) }
+  claim if succeeds { state.had_gate_alone(id, gate, run) }
 
   span = run.span_so_far(now)
   for other_id, other in turns.during(state.turns, span, now) {

@@ -195,24 +195,24 @@ spec fn turns_made_way(before: State, after: State, now: Moment) -> Bool {
 }
 
 // The harm: nobody pays for a time when someone else's turn had the gate.
-spec fn records_share_no_time(before: State, after: State, now: Moment) -> Bool {
+spec fn records_share_no_time(before: State, after: State) -> Bool {
   every id: Text {
     if after.turns.row(id) is some(held)
         and held.run != before.turns.row(id)?.run
         and held.run is some(run) {
-      after.had_gate_alone(id, held.account.gate, run, now)
+      after.had_gate_alone(id, held.account.gate, run)
     }
   }
 }
 
-pub spec fn State.had_gate_alone(self, id: Str, gate: Str, run: Run, now: Moment) -> Bool {
+pub spec fn State.had_gate_alone(self, id: Str, gate: Str, run: Run) -> Bool {
   every other_id: Text {
     every moment: Moment {
       if other_id != id
           and @turns.row(other_id) is some(other)
           and other.account.gate == gate
           and other.run is some(other_run) {
-        not (moment < now and run.was_open(moment) and other_run.was_open(moment))
+        not (run.was_open(moment) and other_run.was_open(moment))
       }
     }
   }

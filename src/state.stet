@@ -315,7 +315,7 @@ pub State is saved_state.Stored {
       proved require if before.is_valid() { turns_made_way(before, after, tx.now) }
       proved require if before.is_valid() { flags_follow_records(before, after, tx.now) }
       proved require turns_stay_in_season(before, after)
-      proved require records_share_no_time(before, after, tx.now)
+      proved require records_share_no_time(before, after)
       proved require trades_create_no_water(before, after)
     }
   }
