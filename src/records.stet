@@ -94,13 +94,11 @@ fn past_time(given: Moment, now: Moment) -> Moment {
 }
 
 // Two turns are never charged for the same time at one gate.
-fn check_gate_was_free(state: State, id: Str, gate: Str, run: Run, now: Moment) {
+fn check_gate_was_free(state: State, id: Str, gate: Text, run: Run) {
   claim if succeeds { state.had_gate_alone(id, gate, run) }
 
-  span = run.span_so_far(now)
-  for other_id, other in turns.during(state.turns, span, now) {
-    if other_id == id or other.account.gate != gate { continue }
-    if other.run is some(other_run) and other_run.span_so_far(now).overlaps(span) {
+  for other_id, other in turns.recorded_at(state.turns, gate) {
+    if other_id != id and other.run is some(other_run) and other_run.overlaps(run) {
       fail error.conflict("Another turn had that gate open then.", code: "gate_was_open")
     }
   }
@@ -113,7 +111,7 @@ fn record(edit state: State, tx: Tx, id: Str, opened: Moment, closed: Moment?) -
   network = state.canal()
   draw = before.run?.draw else network.gates[network.gate_positions().of(before.account.gate)].draw
   run = Run { opened, closed, draw, recorded_by: tx.user_id }
-  check_gate_was_free(state, id, before.account.gate, run, tx.now)
+  check_gate_was_free(state, id, before.account.gate, run)
 
   after = flagging.save_record(edit state, network, id, run, tx.now)
   http.json_of(200, bookings.describe(state, id, after))

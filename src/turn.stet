@@ -17,10 +17,13 @@ pub spec fn Run.was_open(self, moment: Moment) -> Bool {
   @opened <= moment and if @closed is some(closed) { moment < closed }
 }
 
-// A gate that hasn't closed is open at this very moment too.
-pub fn Run.span_so_far(self, now: Moment) -> Span {
-  Span { from: @opened, until: @closed else max(now, @opened) + 1ms }
+// A gate that hasn't closed stays open, whatever the clock says.
+pub fn Run.overlaps(self, other: Run) -> Bool {
+  later_opening = max(@opened, other.opened)
+  not (@has_closed_by(later_opening) or other.has_closed_by(later_opening))
 }
+
+fn Run.has_closed_by(self, moment: Moment) -> Bool { @closed is some(closed) and closed <= moment }
 
 // A turn may have both a withdrawal and a run, if its gate was opened all the same.
 pub data Turn {

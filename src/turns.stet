@@ -16,6 +16,7 @@ pub data TurnIndexes {
   season_and_start: store.Index<(Text, Moment)>,
   length_and_start: store.Index<(Int, Moment)>,
   open_since: store.Index<Moment>,
+  recorded_gate: store.Index<Text>,
 }
 
 // A span of class n lasts at most 4^n minutes, so it can only reach a moment if it starts at most
@@ -43,6 +44,7 @@ pub TurnIndexes is store.Indexes<Text, Turn> {
     @add_span(turn.due())
     if turn.ran() is some(ran) { @add_span(ran) }
     if turn.run is some(run) and run.closed is none { @open_since.add(run.opened) }
+    if turn.run is some(run) { @recorded_gate.add(turn.account.gate) }
   }
 }
 
@@ -150,6 +152,20 @@ pub fn during(turns: Turns, span: Span, now: Moment) -> Map<Text, Turn> {
   found.retain(
     (_, turn) => turn.open_times(:reserved, now).any(reserved => reserved.overlaps(span))
   )
+  found
+}
+
+// The turns that have a record at this gate, by id.
+pub fn recorded_at(turns: Turns, gate: Text) -> Map<Text, Turn> {
+  claim every id, turn in result { turns.row(id) == turn }
+  claim every id: Text {
+    if turns.row(id) is some(turn) and turn.account.gate == gate and turn.run is not none {
+      result.has(id)
+    }
+  }
+
+  var found = Map<Text, Turn>()
+  fetch(edit found, turns, turns.all_with_key(it => it.recorded_gate, gate).keys())
   found
 }
 
