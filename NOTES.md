@@ -1,7 +1,19 @@
 # Notes
 
 ## Open questions about the spec
-None.
+- **Should a closing before a turn's start end the turn?** Here it does. So a gatekeeper who records
+  a gate as opened and shut, up to a day ahead, has in effect cancelled the turn, despite rule 9.
+  The alternative is to keep the booking, and let a turn have more than one record.
+- **Should the manager be able to take back a mistaken closing?** Here it can only be moved. If
+  someone has booked the water that it freed, moving it later within the turn flags nobody.
+- **Should `must_close` list a gate that's open early or overdue?** Here it doesn't, even if the new
+  supply can't feed it. It's only listed if it's short during its own turn.
+- **Should a turn be kept if giving it up saves nobody?** Here, with a supply of 30 and a minimum of
+  10, a turn of 5 L/s gives way, and then so does an earlier one of 40. The 5 would have fitted.
+- **Should a turn give way once it has started, if its opening isn't recorded yet?** Here it does.
+  All of its minutes come back until it's recorded, and the report doesn't count it as unrecorded.
+- **Should a gate that's open outside its turn hold minutes?** Here it's charged at its closing, so
+  its farmer can first trade away the minutes that it's using, and end the season in debt.
 
 ## Rules that must always hold
 1. No booking takes a flow downstream of its gate below the minimum, at any moment. A refusal says
@@ -79,6 +91,10 @@ None.
   a new canal has changed what it's worth. One that's worth less than a minute is refused.
 - An allotment can't be lowered below what has been spent. A gate that has ever had an allotment
   can't be left out of the canal, and a change to its draw or losses leaves its minutes as they are.
+
+**Reports**
+- A late closing is any closing after the booked end. A turn that gave way no longer counts as that
+  once it has a record.
 
 **Privacy**
 - The timetable, with each turn's charge, is open to everyone who's signed in.

@@ -93,19 +93,19 @@ panics saves nothing. "The supply" and "the canal" are what the manager has ente
   short already. This goes by all of the stored turns and supply, so it covers finding them.
 - *Giving way.* After a new canal, and wherever a new supply differs, no waiting turn is left with a
   flow short at or below its gate at any time to come. Gates that are open outside their turns
-  aren't counted. A turn that has opened never gives way.
+  aren't counted. A turn whose opening is recorded never gives way.
 - *Flags.* A record leaves its turn with a flag for exactly the turns that it shorted, each at the
   first moment that it did. Each is judged with its own gate open, and with no other turn drawing
   before its recorded opening. No change adds a wrong flag or drops a true one, and a record, even
   of an opening alone, leaves every other flag right that was right before. A new canal or supply
-  can leave flags out of date, as NOTES.md says, and so can an earlier version. That nothing else
-  does is only tested.
+  can leave flags out of date, as NOTES.md says, and so can an earlier version, or a clock that's
+  set back. That nothing else does is only tested.
 - *The order of records.* Only one set of flags is right for the same turns, records, canal and
   supply, unless the clock is set back. So flags that were right end up the same in any order.
 - *Turns.* A farmer books only for themselves and for a time to come, and changes nobody else's
   turn. A turn never changes its farmer, gate, start or length, and is never removed. Its farmer can
   only cancel it before its start, the manager only before its opening is recorded, and a gatekeeper
-  never.
+  never. But a gatekeeper's closing ends a turn, even before its start.
 - *Seasons.* A new turn is inside its season, and new dates only leave out one that was withdrawn
   and has no record.
 - *Records.* No farmer records a gate's times or changes a flag. A record names who made it, isn't
@@ -126,8 +126,9 @@ puts their answers in its reply, is only tested.
 - A booking is refused for its gate or its water only if that's true. A shortage is given with its
   first moment, a stretch that's short then, and that stretch's flow.
 - A turn only gives way if it would leave a flow short with no other gates open but those of earlier
-  bookings and of turns that can't be taken back. Those earlier bookings may give way too, at a
-  later moment. Every open turn that's left short is told to close. That no other is, is only tested.
+  bookings and of turns that can't be taken back. Those earlier bookings may give way too, at
+  that moment or later, so it might have fitted in the end. Every open turn that's left short in its
+  booked time is told to close. That no other is, is only tested.
 - The flows shown are those of the supply and all of the stored turns. No turn draws in them while
   its record shows its gate shut.
 - A new supply replaces the old one for its own time, and for no other.
@@ -152,3 +153,6 @@ checked for leaks at all.
 - On the largest canal, with 120 gates open at once and 150,000 turns booked, a booking took 3 ms
   and a drop in supply took 3 s, during which other writes wait. A late opening during 120
   overruns at once took under 0.2 s.
+- Other writes wait for these too. Booking a week that has 28,000 turns takes about 0.6 s, even if
+  it's refused, and a booking gets 2 s. A record that works out overruns again takes about 0.5 s for
+  each month of each one, at 720 turns a day, and a record gets 30 s.

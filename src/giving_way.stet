@@ -129,7 +129,7 @@ pub fn make_way(edit state: State, window: Span, now: Moment) -> Rationed {
     }
   }
 
-  // The harm: nobody loses a turn for nothing, to a later booking, or to a gate that's overdue.
+  // The harm: nobody loses a turn to a later booking, or to a gate that's overdue.
   claim if state.is_valid() {
     every id in result.gave_way { had_to_give_way(old state, id, window) }
   }

@@ -250,7 +250,7 @@ pub fn ration(network: Canal, periods: [Period], demands: [Demand], window: Span
     }
   }
 
-  // The harm: nobody loses a turn for nothing, or to a later booking that hasn't opened.
+  // The harm: nobody loses a turn to a later booking that hasn't opened.
   claim if supply.are_in_order(periods) {
     every at in result.gave_way { had_to_give_way(network, periods, demands, at, window) }
   }
