@@ -44,7 +44,7 @@ pub TurnIndexes is store.Indexes<Text, Turn> {
     @add_span(turn.due())
     if turn.ran() is some(ran) { @add_span(ran) }
     if turn.run is some(run) and run.closed is none { @open_since.add(run.opened) }
-    if turn.run is some(run) { @recorded_gate.add(turn.account.gate) }
+    if turn.run is not none { @recorded_gate.add(turn.account.gate) }
   }
 }
 
