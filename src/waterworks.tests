@@ -50,6 +50,16 @@ test "a new supply replaces the old one for its own time only" {
   })
 }
 
+test "a supply can't end after the year 9999 in UTC, since no reply could say when" {
+  with_server(() => {
+    endless = `{"from":"2027-03-01T00:00:00Z","until":"9999-12-31T23:59:59-05:00","flow":100}`
+    refused = manager().post("/supply", endless)
+    expect refused.status() == 400 and refused.text_at("field") == "until"
+    expect manager().post("/supply", endless.replace("-05:00", "Z")).status() == 200
+    expect manager().get("/supply").text_at("items.0.until") == "9999-12-31T23:59:59.000Z"
+  })
+}
+
 test "when the supply drops, the last booked gives way and gets its minutes back" {
   with_server(() => {
     set_up_district()
