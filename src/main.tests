@@ -1,11 +1,13 @@
 // Tests that cover every route: who may call it, what breaks it, and what survives a failure.
+import json
 import tasks
+import time
 import server/access_test { Customer }
 import server/request_search
 import server/scenarios { Reply, TestClient, move_clock }
 import ./scene {
   add_farmer, add_person, balance, book_turn, booked, enter_supply, manager, offer_minutes, refusal,
-  set_up_district, with_server,
+  set_up_district, today, with_server,
 }
 
 with scenarios
@@ -64,6 +66,28 @@ test "once the disk is full, farmers are refused, and the manager and gatekeeper
     expect kim.post("{paths[0]}/close", `{}`).status() == 200
     expect manager().post("{paths[1]}/cancel", "").status() == 200
     expect enter_supply("14:00", "15:00", 0).int_at("gave_way.size") == 1
+  })
+}
+
+// RFC 3339 only has the years 0 to 9999, and an offset can take a time outside them in UTC.
+test "a time is sent back as RFC 3339, or else it's refused" {
+  given = each("0000-01-01T00:00:00", "9999-12-31T23:59:59.999999")
+    + each("Z", "+00:01", "-00:01", "+23:59", "-23:59")
+  (in_utc, other) = (time.parse(given), today("12:00"))
+  (from, until) = if given < other { (given, other) } else { (other, given) }
+  dates = json.object().put("from", from).put("until", until)
+  with_server(() => {
+    for (reply, shown_at) in [
+      (manager().put("/seasons/long", dates.finish()), "/seasons"),
+      (manager().post("/supply", dates.put("flow", 1).finish()), "/supply"),
+    ] {
+      expect reply.status() == if in_utc is none { 400 } else { 200 }
+      expect if in_utc is some(moment) { manager().get(shown_at).contains(time.format(moment)) }
+    }
+
+    flows = manager().get("/flows?at={given.percent_encode()}")
+    expect flows.status() == if in_utc is none { 400 } else { 200 }
+    expect if in_utc is some(moment) { flows.text_at("at") == time.format(moment) }
   })
 }
 
