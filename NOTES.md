@@ -103,7 +103,7 @@
 
 **Sizes**
 - A canal has up to 500 stretches and 2,000 gates, a share is 1 to 1,000, and a flow is at most
-  10,000,000 L/s. A name is 1 to 64 of a-z, 0-9, - and _.
+  10,000,000 L/s. A name is 1 to 64 of a-z, 0-9, - and _. A time is in the years 0 to 9999, in UTC.
 - A turn lasts up to a week, and an allotment or a trade is up to 1,000,000 minutes. Each allotment
   can make 2,000 bookings and 2,000 offers.
 - Once the disk or the memory is full, farmers' writes get 507. Small changes by the manager and

@@ -10,7 +10,7 @@ import ./paging { Page, Paging }
 import ./schedule { Schedule }
 import ./span { Span }
 import ./state { database, State }
-import ./units { Flow, Litres }
+import ./units { Flow, Litres, Time }
 
 pub fn add_routes(edit router: http.Router<Text>) {
   router.read("GET /seasons/:season/report", season_report)
@@ -87,7 +87,7 @@ pub fn report_seen_by(
   Page { items: page.items, next: page.next }
 }
 
-data When is http.Query { at: Moment? }
+data When is http.Query { at: Time? }
 pub data StretchFlow { stretch: Text, flow: Litres, minimum_flow: Flow }
 pub data Flows is Json { at: Moment, supply: Flow, stretches: List<StretchFlow> }
 

@@ -9,7 +9,7 @@ import ./paging { Page, Paging }
 import ./span { Span }
 import ./state { database, State }
 import ./turn { Turn }
-import ./units { Minutes, Name }
+import ./units { Minutes, Name, Time }
 
 pub fn add_routes(edit router: http.Router<Text>) {
   router.read("GET /seasons", list)
@@ -18,7 +18,7 @@ pub fn add_routes(edit router: http.Router<Text>) {
   router.read("GET /seasons/:season/balances", list_balances)
 }
 
-data Dates is Json { from: Moment, until: Moment }
+data Dates is Json { from: Time, until: Time }
 data SeasonReply is Json { name: Text, from: Moment, until: Moment }
 
 fn describe(name: Str, span: Span) -> SeasonReply {

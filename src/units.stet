@@ -17,3 +17,10 @@ pub const whole = 10_000
 
 // An allotment or a trade. This is about two years, so it's more than any season has.
 pub type Minutes = Int where 0 <= it <= 1_000_000
+
+// A reply gives its times in UTC, and RFC 3339 can only write these years.
+pub type Time = Moment
+  where start_of_year_0 <= it < start_of_year_10000, "must be in the years 0 to 9999, in UTC"
+
+const start_of_year_0 = Moment.from_seconds(-62_167_219_200)
+const start_of_year_10000 = Moment.from_seconds(253_402_300_800)

@@ -10,7 +10,7 @@ import ./paging { Page, Paging }
 import ./span { Span, end_of_time }
 import ./state { database }
 import ./supply { Period }
-import ./units { Flow }
+import ./units { Flow, Time }
 
 pub fn add_routes(edit router: http.Router<Text>) {
   router.read("GET /canal", show_canal)
@@ -59,7 +59,9 @@ fn list_supply(_: SignedIn<Text>, request: Request, paging: Paging) -> Page<Supp
   })
 }
 
-fn set_supply(caller: SignedIn<Text>, request: Request, given: SupplyEntry) -> Response {
+data NewSupply is Json { from: Time, until: Time, flow: Flow }
+
+fn set_supply(caller: SignedIn<Text>, request: Request, given: NewSupply) -> Response {
   span = Span { from: given.from, until: given.until }
   if span.is_empty() {
     fail error.bad_request("It must end after it starts.", code: "bad_times")
