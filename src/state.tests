@@ -13,6 +13,9 @@ const offer = Trade {
   offered_at: start,
 }
 
+// Only this module can build one.
+pub fn empty_state() -> State { State {} }
+
 // The rule that this person would break by this edit, or "" for none.
 fn broken_by(user_id: Str, make_edit: fn(edit State)) -> Text {
   broken_at(start - 1ms, anns_turn, user_id, make_edit)

@@ -1,0 +1,63 @@
+// A record works out the flags of every overrun at its time, while other writes wait. These tests
+// limit that work. A test's CPU time is a count of its steps, so they don't depend on the machine.
+import tasks
+import ./account { Account, AccountId }
+import ./canal { Canal, Gate, Stretch }
+import ./flagging
+import ./span { Span }
+import ./state { State, empty_state }
+import ./supply { Period }
+import ./turn { Run, Turn, TurnMinutes }
+import ./units { Flow }
+
+const handover = Moment.epoch() + 24h
+
+// The largest canal, as one long line with no losses. Each gate draws 10 L/s.
+fn district(flow: Flow) -> State {
+  stretches = List.filled_by(canal.max_stretches, at => {
+    Stretch { name: "s{at}", parent: Size.of(at - 1), share: 1, loss: 0, minimum: 0 }
+  })
+
+  gates = List.filled_by(canal.max_gates, at => Gate { name: "g{at}", stretch: at / 4, draw: 10 })
+  var state = empty_state()
+  state.set_canal(Canal { stretches, gates })
+  state.supply.set(Period { span: Span { from: handover - 24h, until: handover + 240h }, flow })
+  state
+}
+
+fn add_turn(edit state: State, id: Str, gate: Int, start: Moment, minutes: TurnMinutes) {
+  account = AccountId { season: "dry", farmer: "ann", gate: "g{gate}" }
+  if not state.accounts.has(account) { state.accounts.put(account, Account {}) }
+  state.add_turn(id, Turn { account, start, minutes })
+}
+
+fn run(opened: Moment, closed: Moment?) -> Run {
+  Run { opened, closed, draw: 10, recorded_by: "kim" }
+}
+
+// The even gates' turns end at the handover, and the odd gates' turns begin. The even gates closed
+// one after another over the next 20 minutes, but for the first, which is still open.
+fn busy_handover(flow: Flow) -> State {
+  var state = district(flow)
+  for n in 0..1_000 {
+    add_turn(edit state, "late-{n}", 2 * n, handover - 1h, 60)
+    add_turn(edit state, "next-{n}", 2 * n + 1, handover, 60)
+    closed = if n == 0 { none } else { some(handover + 1.2s * n) }
+    _ = state.record_run("late-{n}", run(handover - 1h, closed))
+  }
+
+  state
+}
+
+fn record_within(limit: Duration, state: State, id: Text, new: Run) -> State {
+  tasks.isolated(limits: tasks.Limits { cpu: :total(limit) }, () => {
+    var after = copy state
+    _ = flagging.save_record(edit after, state.canal(), id, new, handover + 240h)
+    after
+  })
+}
+
+test "the last late closing of a handover at every gate is recorded within a second" {
+  after = record_within(1s, busy_handover(20_000), "late-0", run(handover - 1h, handover + 20m))
+  expect after.turns.get("late-0")?.charge() == 80 and after.flags.size() == 0
+}
