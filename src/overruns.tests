@@ -61,3 +61,42 @@ test "the last late closing of a handover at every gate is recorded within a sec
   after = record_within(1s, busy_handover(20_000), "late-0", run(handover - 1h, handover + 20m))
   expect after.turns.get("late-0")?.charge() == 80 and after.flags.size() == 0
 }
+
+// 120 gates were left open from the handover until the next day, but for the first, which is still
+// open. Each of the others has a turn meanwhile.
+fn forgotten_gates(flow: Flow) -> State {
+  var state = district(flow)
+  for n in 0..120 {
+    add_turn(edit state, "late-{n}", n, handover - 1h, 60)
+    closed = if n == 0 { none } else { some(handover + 24h + 10s * n) }
+    _ = state.record_run("late-{n}", run(handover - 1h, closed))
+  }
+
+  for n in 0..1_880 {
+    add_turn(edit state, "next-{n}", 1_999 - n, handover + 40s * n, 240)
+  }
+
+  state
+}
+
+type Crowd = at_handover | forgotten
+
+// Each kind of record that can change the flags of every overrun around it.
+table Entry     | id: Str  | opened: Duration | closed: Duration? {
+  late_closing  | "late-0" | -1h              | 20m
+  late_opening  | "next-1" | 10m              | none
+  early_closing | "next-1" | 0s               | 1s
+  correction    | "late-1" | -1h              | 15m
+}
+
+test "a record is made within a second, however many overruns it's among, and however long" {
+  (crowd, entry, is_short) = (each(Crowd.all), each(Entry.all), each(false, true))
+  busy = match crowd {
+    :at_handover => busy_handover(if is_short { 19_500 } else { 20_000 })
+    :forgotten => forgotten_gates(if is_short { 4_700 } else { 20_000 })
+  }
+
+  new = run(handover + entry.opened, entry.closed.map(after => handover + after))
+  after = record_within(1s, busy, entry.id, new)
+  expect (after.flags.size() > 0) == is_short
+}
