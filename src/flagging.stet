@@ -1,6 +1,6 @@
 // Keeps the stored flags up to date as records are made and corrected.
 import ./canal { Canal, GatePositions }
-import ./flags
+import ./flags { Need }
 import ./schedule { Opening }
 import ./span { Span, any_covers }
 import ./state { State }
@@ -82,70 +82,60 @@ pub proof fn same_records_give_same_flag(
   }
 }
 
-// The turns that an overrun shorts during `span`, each with the first moment that it does.
-fn shorted_during(
+// Whether a gate is starved, going by all of the stored turns and supply.
+spec fn is_starved(state: State, gate: Int, moment: Moment, now: Moment) -> Bool {
+  require 0 <= gate < state.canal().gates.size
+
+  network = state.canal()
+  stretch = network.gates[gate].stretch
+  is_open = state.open_gates(:drawn, moment, now).with_item_at(gate, true)
+  network.flow(state.supply.at(moment), is_open, stretch) < network.stretches[stretch].minimum.units
+}
+
+spec fn is_true_need(state: State, need: Need, now: Moment) -> Bool {
+  state.turns.row(need.turn) is some(held)
+    and state.canal().is_gate(held.account.gate, need.gate)
+    and every moment: Moment {
+      (if need.due.covers(moment) { held.is_due(moment) })
+        and if state.is_valid() {
+          any_covers(need.starved, moment)
+            == (need.due.covers(moment) and is_starved(state, need.gate, moment, now))
+        }
+    }
+}
+
+// Whether each of these needs is true, and they leave out no turn that's due at any of the `times`.
+spec fn are_needs(state: State, needs: [Need], times: [Span], now: Moment) -> Bool {
+  (every need in needs { is_true_need(state, need, now) }) and every id: Text {
+    every moment: Moment {
+      if any_covers(times, moment) and state.turns.row(id) is some(held) and held.is_due(moment) {
+        any need in needs { need.turn == id and need.due.covers(moment) }
+      }
+    }
+  }
+}
+
+fn needs_in_piece(
   state: State,
   network: Canal,
   positions: GatePositions,
-  id: Str,
-  span: Span,
+  piece: Span,
   now: Moment,
-) -> List<(Text, Moment)> {
+) -> List<Need> {
   proved require identical(network, state.canal()) and positions.are_for(network)
-  proved require state.turns.row(id) is some(cause) and every moment: Moment {
-    if span.covers(moment) { cause.overran(moment) }
-  }
+  claim are_needs(state, result, [piece], now)
 
-  claim if state.is_valid() {
-    every (other_id, first) in result { turn_shorts(state, id, other_id, first, now) }
-  }
-
-  claim if state.is_valid() {
-    every other_id: Text {
-      every moment: Moment {
-        if span.covers(moment) and turn_shorts(state, id, other_id, moment, now) {
-          any (found_id, first) in result { found_id == other_id and first <= moment }
-        }
-      }
-    }
-  }
-
-  cause = state.turns.get(id) else panic("the caller has just found that turn")
-  overrun = Opening { gate: positions.of(cause.account.gate), span }
-  found = turns.during(state.turns, span, now)
-  plan = state.schedule_of(found, positions, :drawn, span, now)
+  found = turns.during(state.turns, piece, now)
+  plan = state.schedule_of(found, positions, :drawn, piece, now)
   ids = found.keys()
   dues = dues_of(ids, found, proof_only(network), positions)
-  firsts = flags.first_shorted(plan, network, overrun, dues)
-  prove every at in 0..ids.size {
-    every moment: Moment {
-      if state.is_valid() {
-        flags.shorts(plan, network, overrun, dues[at], moment)
-          == (span.covers(moment) and turn_shorts(state, id, ids[at], moment, now))
-      }
-    }
-  }
-
-  prove every other_id: Text {
-    every moment: Moment {
-      if span.covers(moment) and turn_shorts(state, id, other_id, moment, now) { ids.has(other_id) }
-    }
-  }
-
-  var shorted = List<(Text, Moment)>()
-  for at, other_id in ids {
-    invariant every (found_id, first) in shorted {
-      any i in 0..at { ids[i] == found_id and firsts[i] == first }
-    }
-
-    invariant every i in 0..at {
-      if firsts[i] is some(first) { shorted.has((ids[i], first)) }
-    }
-
-    if firsts[at] is some(first) { shorted.push((other_id, first)) }
-  }
-
-  shorted
+  starved = flags.starved_times(plan, network, dues, piece)
+  List.filled_by(ids.size, at => Need {
+    turn: ids[at],
+    gate: dues[at].gate,
+    due: dues[at].span.intersection(piece),
+    starved: starved[at],
+  })
 }
 
 fn dues_of(
@@ -165,77 +155,67 @@ fn dues_of(
   ids.map(id => Opening { gate: positions.of(found[id].account.gate), span: found[id].due() })
 }
 
-// Flags each of these turns, unless it has an earlier flag from this cause.
-fn add_flags(edit state: State, id: Text, shorted: [(Text, Moment)]) {
-  claim every ids: (Text, Text) {
-    state.flags.row(ids) == (old state).flags.row(ids)
-      or (ids.0 == id and state.flags.row(ids) is some(first) and shorted.has((ids.1, first)))
+fn needs_during(
+  state: State,
+  network: Canal,
+  positions: GatePositions,
+  times: [Span],
+  now: Moment,
+) -> List<Need> {
+  proved require identical(network, state.canal()) and positions.are_for(network)
+  claim are_needs(state, result, times, now)
+
+  // The work grows with the square of the turns in a piece, and a gate may be forgotten for weeks.
+  pieces = span.union(times).flat_map(joined => joined.pieces(12h))
+  prove every moment: Moment { any_covers(pieces, moment) == any_covers(times, moment) }
+  var needs = List<Need>()
+  for done, piece in pieces {
+    invariant are_needs(state, needs, pieces[..done], now)
+
+    needs.append(needs_in_piece(state, network, positions, piece, now))
   }
 
+  needs
+}
+
+// Replaces the flags that name this turn as their cause. Most are as they were, and aren't written.
+fn set_flags(edit state: State, id: Text, shorted: Map<Text, Moment>) {
   claim every ids: (Text, Text) {
-    if (old state).flags.row(ids) is some(was) {
-      state.flags.row(ids) is some(first) and first <= was
+    state.flags.row(ids)
+      == if ids.0 == id { shorted.get(ids.1) } else { (old state).flags.row(ids) }
+  }
+
+  saved = state.flags.all().under(id).keys()
+  for done, flagged in saved {
+    invariant every ids: (Text, Text) {
+      is_dropped = saved[..done].has(ids) and not shorted.has(ids.1)
+      state.flags.row(ids) == if is_dropped { none } else { (old state).flags.row(ids) }
     }
+
+    if not shorted.has(flagged.1) { state.flags.remove(flagged) }
   }
 
-  claim every (other_id, moment) in shorted {
-    state.flags.row((id, other_id)) is some(first) and first <= moment
-  }
+  spec kept = state.flags
+  for other_id, first in shorted {
+    invariant every ids: (Text, Text) {
+      is_set = ids.0 == id and shorted.has(ids.1) and not _rest.has(ids.1)
+      state.flags.row(ids) == if is_set { shorted.get(ids.1) } else { kept.row(ids) }
+    }
 
-  for (other_id, first) in shorted {
-    if state.flags.get((id, other_id)) is some(earlier) and earlier <= first { continue }
-    state.flags.put((id, other_id), first)
+    if state.flags.get((id, other_id)) != first { state.flags.put((id, other_id), first) }
   }
 }
 
-// The work grows with the square of the turns in a span, and a gate may be forgotten for weeks.
-fn overrun_pieces(cause: Turn) -> List<Span> {
-  claim every moment: Moment { any_covers(result, moment) == cause.overran(moment) }
-
-  cause.overruns().flat_map(overrun => overrun.pieces(12h))
-}
-
-// Replaces the flags that name this turn as their cause.
-fn flag_shorted_by(edit state: State, network: Canal, id: Text, cause: Turn, now: Moment) {
-  proved require identical(network, state.canal()) and state.turns.row(id) == cause
-  claim every ids: (Text, Text) {
-    ids.0 == id or state.flags.row(ids) == (old state).flags.row(ids)
-  }
-
-  claim if state.is_valid() {
-    every other_id: Text {
-      is_right(old state, id, other_id, state.flags.row((id, other_id)), now)
+fn overruns_of(causes: Map<Text, Turn>) -> List<Span> {
+  claim every _, cause in causes {
+    every moment: Moment {
+      if cause.overran(moment) { any_covers(result, moment) }
     }
   }
 
-  positions = network.gate_positions()
-  pieces = overrun_pieces(cause)
-  var shorted = List<(Text, Moment)>()
-  for done, span in pieces {
-    invariant if state.is_valid() {
-      every (other_id, first) in shorted { turn_shorts(state, id, other_id, first, now) }
-    }
-
-    invariant if state.is_valid() {
-      every other_id: Text {
-        every moment: Moment {
-          if any_covers(pieces[..done], moment) and turn_shorts(state, id, other_id, moment, now) {
-            any (found_id, first) in shorted { found_id == other_id and first <= moment }
-          }
-        }
-      }
-    }
-
-    prove every moment: Moment {
-      if span.covers(moment) { any_covers(pieces, moment) }
-    }
-
-    shorted.append(shorted_during(state, network, positions, id, span, now))
-  }
-
-  _ = state.flags.remove_range(:under(id))
-  prove every other_id: Text { state.flags.row((id, other_id)) is none }
-  add_flags(edit state, id, shorted)
+  var overruns = List<Span>()
+  for _, cause in causes { overruns.append(cause.overruns()) }
+  overruns
 }
 
 // The times at which a new record may change whether a turn is due, or whether it draws.
@@ -296,6 +276,9 @@ fn flag_all(edit state: State, network: Canal, causes: Map<Text, Turn>, now: Mom
     }
   }
 
+  positions = network.gate_positions()
+  overruns = overruns_of(causes)
+  needs = needs_during(state, network, positions, overruns, now)
   for id, cause in causes {
     invariant every ids: (Text, Text) {
       causes.has(ids.0) or state.flags.row(ids) == (old state).flags.row(ids)
@@ -309,7 +292,15 @@ fn flag_all(edit state: State, network: Canal, causes: Map<Text, Turn>, now: Mom
       }
     }
 
-    flag_shorted_by(edit state, network, id, cause, now)
+    shorted =
+      flags.first_shorted(network, positions.of(cause.account.gate), cause.overruns(), needs)
+    prove if state.is_valid() {
+      every other_id: Text {
+        is_right(old state, id, other_id, shorted.get(other_id), now)
+      }
+    }
+
+    set_flags(edit state, id, shorted)
   }
 }
 

@@ -1,62 +1,42 @@
-// Finds the turns that were shorted by a gate that was open outside its own turn.
+// Finds the turns that were shorted by a gate that was open outside its own turn. Hundreds of gates
+// may overrun at one handover, so the flows are worked out once, and each overrun is judged by
+// that.
 import ./canal { Canal }
 import ./schedule { Opening, Schedule }
-import ./span { Span }
+import ./span { Span, any_covers }
 
-// Whether an overrun keeps a turn from its water at this moment: it holds that turn's gate, or it
-// draws at or above the turn's stretch while that can't feed its gates and keep its minimum. The
-// turn's own gate counts as open, so a farmer who was kept waiting is shorted too.
-pub spec fn shorts(
-  plan: Schedule,
-  network: Canal,
-  overrun: Opening,
-  due: Opening,
-  moment: Moment,
-) -> Bool {
-  require overrun.gate < network.gates.size and due.gate < network.gates.size
+// Whether a gate's stretch can't feed the open gates and keep its minimum. The gate itself counts
+// as open, so a farmer who was kept waiting is shorted too.
+pub spec fn is_starved(plan: Schedule, network: Canal, gate: Int, moment: Moment) -> Bool {
+  require 0 <= gate < network.gates.size
 
-  stretch = network.gates[due.gate].stretch
-  is_open = plan.open_gates(network, moment).with_item_at(due.gate, true)
-  flow = network.flow(plan.supply_at(moment), is_open, stretch)
-  overrun.span.covers(moment)
-    and due.span.covers(moment)
-    and (overrun.gate == due.gate
-      or (network.feeds(network.gates[overrun.gate].stretch, stretch)
-        and flow < network.stretches[stretch].minimum.units))
+  stretch = network.gates[gate].stretch
+  is_open = plan.open_gates(network, moment).with_item_at(gate, true)
+  network.flow(plan.supply_at(moment), is_open, stretch) < network.stretches[stretch].minimum.units
 }
 
-// For each of the turns that are due, the first moment at which the overrun shorts it.
-pub fn first_shorted(
+// For each of the turns that are due, the times during `window` at which its gate is starved.
+pub fn starved_times(
   plan: Schedule,
   network: Canal,
-  overrun: Opening,
   dues: [Opening],
-) -> List<Moment?> {
-  require overrun.gate < network.gates.size and dues.all(due => due.gate < network.gates.size)
+  window: Span,
+) -> List<List<Span>> {
+  require dues.all(due => due.gate < network.gates.size)
   claim result.size == dues.size
-  claim every i in 0..dues.size {
-    if result[i] is some(first) { shorts(plan, network, overrun, dues[i], first) }
-  }
+  claim every i in 0..dues.size { are_starved_times(plan, network, dues[i], window, result[i]) }
 
-  claim every i in 0..dues.size {
-    every moment: Moment {
-      if shorts(plan, network, overrun, dues[i], moment) {
-        result[i] is some(first) and first <= moment
-      }
-    }
-  }
-
-  is_downstream = network.downstream_of(network.gates[overrun.gate].stretch)
-  var firsts: List<Moment?> = List.filled(dues.size, none), at = overrun.span.from
-  while at < overrun.span.until {
-    invariant overrun.span.from <= at and firsts.size == dues.size
+  var starved = List.filled(dues.size, List<Span>()), at = window.from
+  while at < window.until {
+    invariant window.from <= at and starved.size == dues.size
+    invariant at == window.from or at <= window.until
     invariant every i in 0..dues.size {
-      is_first_before(plan, network, overrun, dues[i], at, firsts[i])
+      are_starved_times(plan, network, dues[i], Span { from: window.from, until: at }, starved[i])
     }
 
     (supply, is_open) = (plan.supply_at(at), plan.gates_at(network, at))
     flows = network.flows(supply, is_open)
-    steady = Span { from: at, until: plan.next_change(at, overrun.span.until) }
+    steady = Span { from: at, until: plan.next_change(at, window.until) }
     prove every moment: Moment {
       if steady.covers(moment) {
         plan.supply_at(moment) == supply and plan.open_gates(network, moment) == is_open
@@ -64,34 +44,106 @@ pub fn first_shorted(
     }
 
     for done, due in dues {
-      if firsts[done] is not none or not due.span.overlaps(steady) { continue }
-      stretch = network.gates[due.gate].stretch
+      invariant starved.size == dues.size
+      invariant every i in 0..dues.size {
+        until = if i < done { steady.until } else { at }
+        are_starved_times(plan, network, dues[i], Span { from: window.from, until }, starved[i])
+      }
+
+      if not due.span.overlaps(steady) { continue }
       flow = network.flow_if_open(proof_only(supply), is_open, flows, due.gate)
-      is_short = is_downstream[stretch] and flow < network.stretches[stretch].minimum.units
-      if is_short or due.gate == overrun.gate { firsts[done] = max(due.span.from, at) }
+      if flow < network.stretches[network.gates[due.gate].stretch].minimum.units {
+        span.add(edit starved[done], due.span.intersection(steady))
+      }
     }
 
     at = steady.until
   }
 
-  firsts
+  starved
 }
 
-// Whether `found` is the first moment before `limit` at which the overrun shorts the turn.
-spec fn is_first_before(
+pub spec fn are_starved_times(
   plan: Schedule,
   network: Canal,
-  overrun: Opening,
   due: Opening,
-  limit: Moment,
-  found: Moment?,
+  window: Span,
+  times: [Span],
 ) -> Bool {
-  require overrun.gate < network.gates.size and due.gate < network.gates.size
+  require due.gate < network.gates.size
 
-  (if found is some(first) { first < limit and shorts(plan, network, overrun, due, first) })
-    and every moment: Moment {
-      if moment < limit and shorts(plan, network, overrun, due, moment) {
-        found is some(first) and first <= moment
+  every moment: Moment {
+    any_covers(times, moment)
+      == (window.covers(moment)
+        and due.span.covers(moment)
+        and is_starved(plan, network, due.gate, moment))
+  }
+}
+
+// Some of the time that a turn was due, and the parts of that in which its gate was starved.
+pub data Need { turn: Text, gate: Size, due: Span, starved: List<Span> }
+
+// Whether a gate that overruns at this moment keeps a turn from its water: it's that turn's gate,
+// or it draws at or above the turn's stretch while the turn is starved.
+pub spec fn shorts(network: Canal, gate: Int, need: Need, moment: Moment) -> Bool {
+  require 0 <= gate < network.gates.size and need.gate < network.gates.size
+
+  if gate == need.gate { return need.due.covers(moment) }
+  network.feeds(network.gates[gate].stretch, network.gates[need.gate].stretch)
+    and any_covers(need.starved, moment)
+}
+
+// By turn, the first moment at which this gate's overruns short it.
+pub fn first_shorted(
+  network: Canal,
+  gate: Size,
+  overruns: [Span],
+  needs: [Need],
+) -> Map<Text, Moment> {
+  proved require gate < network.gates.size
+    and every need in needs { need.gate < network.gates.size }
+  claim every turn, first in result {
+    any_covers(overruns, first)
+      and any need in needs { need.turn == turn and shorts(network, gate, need, first) }
+  }
+
+  claim every need in needs {
+    every moment: Moment {
+      if any_covers(overruns, moment) and shorts(network, gate, need, moment) {
+        result.get(need.turn) is some(first) and first <= moment
       }
     }
+  }
+
+  is_downstream = network.downstream_of(network.gates[gate].stretch)
+  var firsts = Map<Text, Moment>()
+  for done, need in needs {
+    invariant every turn, first in firsts {
+      any_covers(overruns, first) and any earlier in needs {
+        earlier.turn == turn and shorts(network, gate, earlier, first)
+      }
+    }
+
+    invariant every i in 0..done {
+      every moment: Moment {
+        if any_covers(overruns, moment) and shorts(network, gate, needs[i], moment) {
+          firsts.get(needs[i].turn) is some(first) and first <= moment
+        }
+      }
+    }
+
+    found = if need.gate == gate {
+      span.first_shared(overruns, [need.due])
+    } else if is_downstream[network.gates[need.gate].stretch] {
+      span.first_shared(overruns, need.starved)
+    } else {
+      none
+    }
+
+    if found is some(first) {
+      firsts[need.turn] = min(firsts.get(need.turn) else first, first)
+    }
+  }
+
+  firsts
 }

@@ -14,7 +14,7 @@ import ./turns
 
 pub fn add_routes(edit router: http.Router<Text>) {
   // A gate that was forgotten for weeks has many turns to flag.
-  router.with(http.Options { cpu: 30s }, group => {
+  router.with(http.Options { cpu: 30s, memory: 1 << 30 }, group => {
     group.write("POST /turns/:id/open", open)
     group.write("POST /turns/:id/close", close)
     group.write("PUT /turns/:id/record", write_up)

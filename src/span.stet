@@ -49,3 +49,53 @@ pub fn Span.pieces(self, longest: Duration) -> List<Span> {
 
   pieces
 }
+
+// Adds a span's time to `spans`, by making the last one longer if it can.
+pub fn add(edit spans: List<Span>, next: Span) {
+  claim every moment: Moment {
+    any_covers(spans, moment) == (any_covers(old spans, moment) or next.covers(moment))
+  }
+
+  if edit spans.last() is some(last) and last.from <= next.from <= last.until {
+    last.until = max(last.until, next.until)
+  } else {
+    spans.push(next)
+  }
+}
+
+// The same times, with each moment in only one span.
+pub fn union(spans: [Span]) -> List<Span> {
+  claim every moment: Moment { any_covers(result, moment) == any_covers(spans, moment) }
+
+  in_order = spans.sorted_by(span => span.from)
+  var joined = List<Span>()
+  for done, span in in_order {
+    invariant every moment: Moment {
+      any_covers(joined, moment) == any_covers(in_order[..done], moment)
+    }
+
+    add(edit joined, span)
+  }
+
+  joined
+}
+
+// The first moment that's in both of these sets of times.
+pub fn first_shared(ones: [Span], others: [Span]) -> Moment? {
+  claim if result is some(first) { any_covers(ones, first) and any_covers(others, first) }
+  claim every moment: Moment {
+    if any_covers(ones, moment) and any_covers(others, moment) {
+      result is some(first) and first <= moment
+    }
+  }
+
+  var first: Moment? = none
+  for one in ones {
+    for other in others {
+      from = max(one.from, other.from)
+      if one.overlaps(other) { first = min(first else from, from) }
+    }
+  }
+
+  first
+}
