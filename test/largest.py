@@ -142,6 +142,16 @@ def main():
         assert halved and len(halved) + len(dried) == TURNS - len(overruns) + len(waiting[48:])
         assert book(1, first, 1, 409)["error"] == "below_minimum_flow"
 
+        # At a handover, 600 gates are still open when their next turns begin.
+        set_supply(20_000)
+        late = together(lambda n: book(200 + n, first, 30), 600)
+        kept_waiting = together(lambda n: book(200 + n, now() + timedelta(seconds=3), 30), 600)
+        due = now() + timedelta(seconds=3)
+        time.sleep(4)
+        overruns = timed("600 overruns", lambda: [record(late[n], 0, 1 + n) for n in range(600)])
+        shorted = [[flag["turn"] for flag in turn["shorted"]] for turn in overruns]
+        assert shorted == [[turn["id"]] for turn in kept_waiting]
+
         # Each gate has two short turns a day, and the water lasts for all but the week's last minute.
         set_supply(2000)
         monday, count = first + timedelta(days=30), 14 * GATES
