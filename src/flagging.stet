@@ -167,7 +167,6 @@ fn needs_during(
 
   // The work grows with the square of the turns in a piece, and a gate may be forgotten for weeks.
   pieces = span.union(times).flat_map(joined => joined.pieces(12h))
-  prove every moment: Moment { any_covers(pieces, moment) == any_covers(times, moment) }
   var needs = List<Need>()
   for done, piece in pieces {
     invariant are_needs(state, needs, pieces[..done], now)

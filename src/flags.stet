@@ -118,6 +118,7 @@ pub fn first_shorted(
   is_downstream = network.downstream_of(network.gates[gate].stretch)
   var firsts = Map<Text, Moment>()
   for done, need in needs {
+    // Each moment found so far is true, and no need that's done was shorted any earlier.
     invariant every turn, first in firsts {
       any_covers(overruns, first) and any earlier in needs {
         earlier.turn == turn and shorts(network, gate, earlier, first)

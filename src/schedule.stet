@@ -164,14 +164,7 @@ pub fn Schedule.first_shortage(self, network: Canal, is_watched: [Bool], span: S
     invariant @is_first_shortage(network, is_watched, Span { from: span.from, until: from }, none)
 
     piece = Span { from, until: min(from + 1h, span.until) }
-    nearby = @during(piece)
-    prove every moment: Moment {
-      if piece.covers(moment) {
-        nearby.open_gates(network, moment) == @open_gates(network, moment)
-      }
-    }
-
-    if nearby.scan(network, is_watched, piece) is some(found) { return found }
+    if @during(piece).scan(network, is_watched, piece) is some(found) { return found }
     from = piece.until
   }
 
