@@ -14,6 +14,10 @@
   All of its minutes come back until it's recorded, and the report doesn't count it as unrecorded.
 - **Should a gate that's open outside its turn hold minutes?** Here it's charged at its closing, so
   its farmer can first trade away the minutes that it's using, and end the season in debt.
+- **Should a new token withdraw its farmer's open offers?** Here it doesn't. An offer that was made
+  with a stolen token is held back while the farmer has none, and can be accepted once they do.
+- **Should minutes be converted when a gate's draw or losses change?** Here they aren't. If a gate
+  goes from 5 L/s to 40, its minutes buy eight times as many in a trade, until they're allotted anew.
 
 ## Rules that must always hold
 1. No booking takes a flow downstream of its gate below the minimum, at any moment. A refusal says
@@ -106,5 +110,7 @@
   10,000,000 L/s. A name is 1 to 64 of a-z, 0-9, - and _. A time is in the years 0 to 9999, in UTC.
 - A turn lasts up to a week, and an allotment or a trade is up to 1,000,000 minutes. Each allotment
   can make 2,000 bookings and 2,000 offers.
+- One change can save 64 MiB, which is about 300,000 turns giving way if names are at their longest.
+  A larger one gets 413 and saves nothing, so the manager has to enter such a supply in parts.
 - Once the disk or the memory is full, farmers' writes get 507. Small changes by the manager and
   gatekeepers are still saved, until the store's reserve runs out.

@@ -151,8 +151,8 @@ checked for leaks at all.
   have to get the same replies from the routes that they may use. NOTES.md lists what is meant to
   show.
 - On the largest canal, with 120 gates open at once and 150,000 turns booked, a booking took 3 ms
-  and a drop in supply took 3 s, during which other writes wait. A late opening during 120
-  overruns at once took under 0.2 s.
+  and a drop in supply took 3 s, during which other writes wait. A record during 1,000
+  overruns at once took about 0.05 s, with some 25,000 flags among them.
 - Other writes wait for these too. Booking a week that has 28,000 turns takes about 0.6 s, even if
-  it's refused, and a booking gets 2 s. A record that works out overruns again takes about 0.5 s for
-  each month of each one, at 720 turns a day, and a record gets 30 s.
+  it's refused, and a booking gets 2 s. A record that works out overruns again takes about 0.25 s
+  for each month that they cover at 720 turns a day, or 0.15 s for each day at 4,000. It gets 30 s.
