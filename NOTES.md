@@ -17,7 +17,7 @@
 - **Should a new token withdraw its farmer's open offers?** Here it doesn't. An offer that was made
   with a stolen token is held back while the farmer has none, and can be accepted once they do.
 - **Should minutes be converted when a gate's draw or losses change?** Here they aren't. If a gate
-  goes from 5 L/s to 40, its minutes buy eight times as many in a trade, until they're allotted anew.
+  goes from 5 L/s to 40, its minutes buy eight times as many in a trade, until they're reallotted.
 
 ## Rules that must always hold
 1. No booking takes a flow downstream of its gate below the minimum, at any moment. A refusal says
