@@ -4,20 +4,14 @@
 - **Should a closing before a turn's start end the turn?** Here it does. So a gatekeeper who records
   a gate as opened and shut, up to a day ahead, has in effect cancelled the turn, despite rule 9.
   The alternative is to keep the booking, and let a turn have more than one record.
-- **Should the manager be able to take back a mistaken closing?** Here it can only be moved. If
-  someone has booked the water that it freed, moving it later within the turn flags nobody.
 - **Should `must_close` list a gate that's open early or overdue?** Here it doesn't, even if the new
   supply can't feed it. It's only listed if it's short during its own turn.
 - **Should a turn be kept if giving it up saves nobody?** Here, with a supply of 30 and a minimum of
   10, a turn of 5 L/s gives way, and then so does an earlier one of 40. The 5 would have fitted.
 - **Should a turn give way once it has started, if its opening isn't recorded yet?** Here it does.
   All of its minutes come back until it's recorded, and the report doesn't count it as unrecorded.
-- **Should a gate that's open outside its turn hold minutes?** Here it's charged at its closing, so
-  its farmer can first trade away the minutes that it's using, and end the season in debt.
 - **Should a new token withdraw its farmer's open offers?** Here it doesn't. An offer that was made
   with a stolen token is held back while the farmer has none, and can be accepted once they do.
-- **Should minutes be converted when a gate's draw or losses change?** Here they aren't. If a gate
-  goes from 5 L/s to 40, its minutes buy eight times as many in a trade, until they're reallotted.
 
 ## Rules that must always hold
 1. No booking takes a flow downstream of its gate below the minimum, at any moment. A refusal says
@@ -65,6 +59,10 @@
   person who changed it.
 - A closing ends the turn, and frees the rest of its time. A turn that was cancelled or gave way is
   charged if its gate was opened all the same.
+- The manager can move a closing, but can't take it back. If someone has booked the water that it
+  freed, moving it later within the turn flags nobody.
+- A gate that's open outside its turn holds no extra minutes. It's charged at its closing, so its
+  farmer can trade those minutes away first.
 - A farmer pays for the time that the gate was open, so an hour's turn that opens and closes ten
   minutes late still costs an hour.
 - A late closing can take a balance below zero. The debt stays in that season's report, and isn't
@@ -94,7 +92,9 @@
 - An offer holds no minutes. It can't be accepted while the giver lacks them or has no token, or if
   a new canal has changed what it's worth. One that's worth less than a minute is refused.
 - An allotment can't be lowered below what has been spent. A gate that has ever had an allotment
-  can't be left out of the canal, and a change to its draw or losses leaves its minutes as they are.
+  can't be left out of the canal.
+- Minutes aren't converted when the canal changes. If a gate goes from 5 L/s to 40, its minutes buy
+  eight times as many in a trade, until they're reallotted.
 
 **Reports**
 - A late closing is any closing after the booked end. A turn that gave way no longer counts as that
