@@ -1,7 +1,7 @@
 import server/scenarios { TestClient, move_clock }
 import ./scene {
   add_farmer, add_person, balance, book_turn, booked, manager, record_run, record_step, refusal,
-  set_up_district, with_server,
+  set_clock, set_up_district, standing, with_server, with_village,
 }
 
 with scenarios
@@ -138,5 +138,48 @@ test "a turn that opened late keeps all of its time from bookings, even if the c
     move_clock(-90m)
     expect refusal(book_turn(bo, "top", "10:00", 30)) == "409 gate_taken"
     expect refusal(book_turn(cy, "east-1", "10:00", 30)) == "409 below_minimum_flow"
+  })
+}
+
+test "a gatekeeper can't close a turn until its start has come, by either route" {
+  with_village(village => {
+    (kim, a) = (village.keeper, village.book("a", "07:00", 60))
+    expect refusal(record_run(kim, a, "05:50", "05:50")) == "403 not_allowed"
+    expect refusal(record_step(kim, a, "close", "05:50")) == "403 not_allowed"
+    expect standing(a) == "booked 60"
+
+    expect record_step(kim, a, "open", "05:50").status() == 200
+    expect refusal(kim.post("{a}/close", `{}`)) == "403 not_allowed"
+    expect refusal(record_run(kim, a, "05:50", "05:55")) == "403 not_allowed"
+    expect scene.correct_opening(kim, a, "05:50").status() == 200
+    expect standing(a) == "open 60"
+
+    set_clock("07:00")
+    expect record_step(kim, a, "close", "06:10").status() == 200
+    expect standing(a) == "closed 20"
+  })
+}
+
+test "before its start, the manager can close a turn, and a gatekeeper can if it was withdrawn" {
+  (gives_way, in_one_record) = (each(false, true), each(false, true))
+  with_village(village => {
+    (a, b) = (village.book("a", "07:00", 60), village.book("b", "07:00", 60))
+    if gives_way {
+      expect scene.enter_supply("06:00", "23:00", 60).int_at("gave_way.size") == 1
+    } else {
+      expect village.farmers["b"].post("{b}/cancel", "").status() == 200
+    }
+
+    if in_one_record {
+      expect record_run(manager(), a, "05:50", "05:50").status() == 200
+      expect record_run(village.keeper, b, "05:30", "05:50").status() == 200
+    } else {
+      for (person, path, opened) in [(manager(), a, "05:50"), (village.keeper, b, "05:30")] {
+        expect record_step(person, path, "open", opened).status() == 200
+        expect record_step(person, path, "close", "05:50").status() == 200
+      }
+    }
+
+    expect standing(a) == "closed 0" and standing(b) == "closed 20"
   })
 }

@@ -1,6 +1,6 @@
 // What the scenes share. A scene runs the real server on a simulated network, disk and clock.
 import json
-import server/scenarios { Reply, TestClient, as_user }
+import server/scenarios { Reply, TestClient, as_user, move_clock }
 import ./main
 
 const manager_token = "the-managers-token-for-tests"
@@ -97,4 +97,52 @@ pub fn correct_opening(keeper: TestClient, path: Str, opened: Str) -> Reply {
 pub fn offer_minutes(giver: TestClient, gate: Str, minutes: Int, to: Str, to_gate: Str) -> Reply {
   body = json.object().put("season", "dry").put("gate", gate).put("minutes", minutes)
   giver.post("/trades", body.put("to_farmer", to).put("to_gate", to_gate).finish())
+}
+
+// Sets the server's clock to just after this time of day.
+pub fn set_clock(clock: Str) {
+  moment = json.decode<Moment>(json.encode(today(clock)))
+  move_clock(moment - Moment.from_ms(scenarios.checkpoint().at) + 10ms)
+}
+
+// One stretch with no loss, so that its flow is the supply less the open gates' draws.
+pub fn straight_canal(minimum: Int) -> Text {
+  """
+    \{"stretches": [\{"name": "main", "loss": 0, "minimum_flow": {minimum}}], "gates": [
+      \{"name": "a", "stretch": "main", "draw": 40},
+      \{"name": "b", "stretch": "main", "draw": 40},
+      \{"name": "c", "stretch": "main", "draw": 40},
+      \{"name": "d", "stretch": "main", "draw": 5}
+    ]}
+    """
+}
+
+// Each gate's farmer has its name.
+pub data Village { farmers: Map<Text, TestClient>, keeper: TestClient }
+
+pub fn Village.book(self, gate: Str, start: Str, minutes: Int) -> Text {
+  booked(@farmers[gate], gate, start, minutes)
+}
+
+// It's 06:00 on the straight canal. The minimum is 10, the supply is 100, and each farmer has 120
+// minutes.
+pub fn with_village(scene: fn(Village)) {
+  with_server(() => {
+    set_clock("06:00")
+    set_up_district()
+    expect manager().put("/canal", straight_canal(10)).status() == 200
+    var farmers = Map<Text, TestClient>()
+    for gate in ["a", "b", "c", "d"] {
+      farmers[gate] = add_person(gate, "farmer")
+      expect allot_minutes(gate, gate, 120).status() == 200
+    }
+
+    scene(Village { farmers, keeper: add_person("kim", "gatekeeper") })
+  })
+}
+
+// A turn's status and charge, as in "booked 60".
+pub fn standing(path: Str) -> Text {
+  shown = manager().get(path)
+  "{shown.text_at("status")} {shown.int_at("charged")}"
 }
