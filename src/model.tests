@@ -415,17 +415,19 @@ fn Model.record(edit self, reply: Reply, which: Int, opened: Moment, closed: Mom
   }
 }
 
-// Records both times at once. Only the manager can do that for a turn that has closed.
+// The gatekeeper sends a turn's closing, and then the manager does if it's only theirs to record.
+fn Model.send_closing(self, turn: ModelTurn, send: fn(TestClient) -> Reply) -> Reply {
+  reply = send(@keeper)
+  if turn.closed is none and (turn.from <= @now or turn.withdrawn is not none) { return reply }
+  expect refusal(reply) == "403 not_allowed"
+  send(manager())
+}
+
+// Records both times at once.
 fn Model.write_up(edit self, which: Int, from: Moment, until: Moment) {
   path = "/turns/{@turns[which].id}/record"
   body = json.object().put("opened", from).put("closed", until).finish()
-  var reply = @keeper.put(path, body)
-  if @turns[which].closed is not none {
-    expect refusal(reply) == "403 not_allowed"
-    reply = manager().put(path, body)
-  }
-
-  @record(reply, which, from, until)
+  @record(@send_closing(@turns[which], person => person.put(path, body)), which, from, until)
 }
 
 fn Model.correct_opening(edit self, which: Int, opened: Moment) {
@@ -444,7 +446,10 @@ fn Model.move_gate(edit self, which: Int, ago: Int) {
   body = json.object().put("at", at).finish()
   match turn.opened {
     none => @record(@keeper.post("/turns/{turn.id}/open", body), which, at, none)
-    some(opened) => @record(@keeper.post("/turns/{turn.id}/close", body), which, opened, at)
+    some(opened) => {
+      reply = @send_closing(turn, person => person.post("/turns/{turn.id}/close", body))
+      @record(reply, which, opened, at)
+    }
   }
 }
 

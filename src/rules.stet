@@ -57,6 +57,14 @@ fn records_are_kept(before: State, after: State, tx: Tx) -> Bool {
   })
 }
 
+// The harm: a turn that's still to come loses none of its time to a gatekeeper, by any means.
+fn turns_to_come_are_whole(before: State, after: State, now: Moment) -> Bool {
+  after.turns.all_changes(before.turns, (_, was, new) => {
+    earlier = was else return true
+    earlier.start <= now or earlier.withdrawal is not none or new?.due() == earlier.due()
+  })
+}
+
 fn charges_add_up(before: State, after: State) -> Bool {
   after.turns.totals_match(
     before.turns,

@@ -287,6 +287,14 @@ pub State is saved_state.Stored {
     )
     proved require records_kept
 
+    left_whole = tx.keeps_rule(
+      "no gatekeeper ends a turn before its start",
+      access.is_manager(tx)
+        or access.is_farmer(tx)
+        or turns_to_come_are_whole(before, after, tx.now),
+    )
+    proved require left_whole
+
     charged = tx.keeps_rule("an account is charged for its turns", charges_add_up(before, after))
     proved require charged
 

@@ -148,6 +148,22 @@ test "a record is signed and past, and only the manager corrects a closing" {
   expect broken_at(start, open, "manager", state => state.turns.put("turn", anns_turn)) == rule
 }
 
+test "no gatekeeper ends a turn before its start" {
+  (user_id, now) = (each("kim", "manager"), each(start - 1ms, start))
+  (run, withdrawal) = (
+    each(none, some(Run { ..opening, opened: start - 9m })),
+    each(none, some(Withdrawal { at: start - 10m, reason: :cancelled })),
+  )
+
+  closing = Run { opened: start - 9m, closed: start - 5m, draw: 30, recorded_by: user_id }
+  broken = broken_at(now, Turn { ..anns_turn, run, withdrawal }, user_id, state => {
+    _ = state.record_run("turn", closing)
+  })
+
+  is_allowed = user_id == "manager" or now == start or withdrawal is not none
+  expect broken == if is_allowed { "" } else { "no gatekeeper ends a turn before its start" }
+}
+
 test "a turn is paid for, from minutes that the farmer has" {
   expect broken_by("ann", state => state.turns.put("new", anns_turn))
     == "an account is charged for its turns"
