@@ -1,9 +1,6 @@
 # Notes
 
 ## Open questions about the spec
-- **Should a closing before a turn's start end the turn?** Here it does. So a gatekeeper who records
-  a gate as opened and shut, up to a day ahead, has in effect cancelled the turn, despite rule 9.
-  The alternative is to keep the booking, and let a turn have more than one record.
 - **Should `must_close` list a gate that's open early or overdue?** Here it doesn't, even if the new
   supply can't feed it. It's only listed if it's short during its own turn.
 - **Should a turn be kept if giving it up saves nobody?** Here, with a supply of 30 and a minimum of
@@ -27,7 +24,7 @@
 8. After a new canal or supply, the turns that are still waiting fit. A turn that has opened stays,
    and I only give way if my turn doesn't fit beside those that were booked earlier or have opened.
 9. My turn keeps the gate, start and length that I booked. I can't cancel it once it has started,
-   and no gatekeeper can cancel it at all.
+   and no gatekeeper can cancel it, or end it before its start has come.
 10. Only I and the manager can see my balances, and only its two farmers and the manager can see a
     trade.
 11. A turn is never counted as drawing water at a time when its record shows its gate shut, except
@@ -57,6 +54,8 @@
   current millisecond is saved as the start of that millisecond.
 - Until a turn has closed, any gatekeeper can correct its opening. Its record names only the last
   person who changed it.
+- Until a turn's start, a gatekeeper's closing gets 403 whatever its times, and even if the turn
+  isn't open, unless it was cancelled or gave way.
 - A closing ends the turn, and frees the rest of its time. A turn that was cancelled or gave way is
   charged if its gate was opened all the same.
 - The manager can move a closing, but can't take it back. If someone has booked the water that it

@@ -79,6 +79,12 @@ Send `Authorization: Bearer TOKEN`. Times are RFC 3339. A list has `items` and `
 | `GET /trades/:id`, `/seasons/:season/trades`, `/seasons/:season/balances`, `/seasons/:season/report` | a farmer for their own, the manager for all | |
 | `GET /healthz` | anyone | |
 
+Until a turn's start has come, only the manager can record its closing, unless it was cancelled or
+gave way. If a gate really did open and shut before then, the gatekeeper should record the opening,
+note when it shut, and tell the manager, who can record the closing at once. Otherwise the gatekeeper
+can record it, with its true time, once the start has come. Until then the gate counts as open. That
+closing ends the turn, so if the farmer still wants the water, they have to book again.
+
 A new canal or supply answers with the turns that `gave_way`, and the open ones that `must_close`.
 NOTES.md says how those are chosen, and has the other rules that the spec left open.
 
@@ -105,7 +111,7 @@ panics saves nothing. "The supply" and "the canal" are what the manager has ente
 - *Turns.* A farmer books only for themselves and for a time to come, and changes nobody else's
   turn. A turn never changes its farmer, gate, start or length, and is never removed. Its farmer can
   only cancel it before its start, the manager only before its opening is recorded, and a gatekeeper
-  never. But a gatekeeper's closing ends a turn, even before its start.
+  never. Before its start, nothing that a gatekeeper does takes any of its time away.
 - *Seasons.* A new turn is inside its season, and new dates only leave out one that was withdrawn
   and has no record.
 - *Records.* No farmer records a gate's times or changes a flag. A record names who made it, isn't

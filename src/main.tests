@@ -106,7 +106,9 @@ fn set_up_neighbours(name: Str) -> Customer {
     _ = offer_minutes(neighbour, "west-1", 20, name, "east-2")
   }
 
+  // A gatekeeper can only close a turn before its start if it has been withdrawn.
   first = booked(farmer, "east-2", "{hour + 1}:00", 30)
+  expect farmer.post("{first}/cancel", "").status() == 200
   expect keeper.post("{first}/open", `{}`).status() == 200
   expect keeper.post("{first}/close", `{}`).status() == 200
 

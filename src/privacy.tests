@@ -52,6 +52,7 @@ fn Village.carry_on(self, edit worlds: Worlds, hidden_trade: Str?) {
   }
 
   _ = booked(@cy, "top", "12:00", 30)
+  scenarios.move_clock(1h)
   for step in ["open", "close"] {
     expect @kim.post("{@anns_turn}/{step}", `{}`).status() == 200
   }

@@ -41,6 +41,7 @@ fn close(caller: SignedIn<Text>, request: Request, id: Str, when: When) -> Respo
   database.write(request, caller, (state, tx) => {
     access.permit(tx, :record)
     held = error.found(state.turns.get(id))
+    check_may_close(tx, held)
     if held.run is some(run) and run.closed is none {
       return record(edit state, tx, id, run.opened, when.time(tx.now))
     }
@@ -55,11 +56,13 @@ data Times is Json { opened: Moment, closed: Moment? }
 fn write_up(caller: SignedIn<Text>, request: Request, id: Str, times: Times) -> Response {
   database.write(request, caller, (state, tx) => {
     access.permit(tx, :record)
-    status = error.found(state.turns.get(id)).status()
+    held = error.found(state.turns.get(id))
+    status = held.status()
     if status is :closed and not access.is_manager(tx) {
       fail error.forbidden("Only the manager can correct a closed turn.", code: "not_allowed")
     }
 
+    if times.closed is not none { check_may_close(tx, held) }
     if times.closed is none and status is not :open {
       fail error.conflict("That turn isn't open, so give its closing too.", code: "not_open")
     }
@@ -67,6 +70,13 @@ fn write_up(caller: SignedIn<Text>, request: Request, id: Str, times: Times) -> 
     closed = times.closed.map(given => past_time(given, tx.now))
     record(edit state, tx, id, past_time(times.opened, tx.now), closed)
   })
+}
+
+// A closing ends a turn, so one before its start would cancel it.
+fn check_may_close(tx: Tx, held: Turn) {
+  if tx.now < held.start and held.withdrawal is none and not access.is_manager(tx) {
+    fail error.forbidden("Only the manager can close a turn before its start.", code: "not_allowed")
+  }
 }
 
 // An opening that's earlier than this is taken for a slip, such as the wrong turn or the wrong

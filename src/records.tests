@@ -51,7 +51,7 @@ test "a time in the server's current millisecond is now, and the next one is the
     expect refusal(kim.post("{first}/close", at(moment + 1ms))) == "409 in_the_future"
     expect kim.post("{first}/close", at(moment + 999us)).text_at("closed") == now
     expect kim.post("{second}/open", at(moment + 400us)).text_at("opened") == now
-    expect kim.post("{second}/close", `{}`).text_at("closed") == now
+    expect manager().post("{second}/close", `{}`).text_at("closed") == now
 
     times = json.object().put("opened", moment + 1us).put("closed", moment + 2us).finish()
     expect manager().put("{second}/record", times).text_at("closed") == now
