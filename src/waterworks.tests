@@ -1,10 +1,22 @@
-import server/scenarios { move_clock }
+import server/scenarios { Reply, move_clock }
 import ./scene {
-  add_farmer, add_person, balance, booked, enter_supply, manager, record_step, refusal,
-  set_up_district, small_canal, today, with_server,
+  add_farmer, add_person, balance, booked, enter_supply, manager, record_step, refusal, set_clock,
+  set_up_district, small_canal, standing, today, with_server, with_village,
 }
 
 with scenarios
+
+// The answer to a new canal or supply, with each turn as its path.
+data Lists is Json { gave_way: List<Text> = [], must_close: List<Text> = [] }
+
+fn lists(reply: Reply) -> Lists {
+  expect reply.status() == 200
+  ids = json.decode<Lists>(reply.body)
+  Lists {
+    gave_way: ids.gave_way.map(id => "/turns/{id}"),
+    must_close: ids.must_close.map(id => "/turns/{id}"),
+  }
+}
 
 test "the manager enters the canal, and a farmer reads it back" {
   with_server(() => {
@@ -114,5 +126,21 @@ test "a turn that's over doesn't give way or have to close, even if the clock is
     move_clock(-30m)
     expect enter_supply("10:00", "11:00", 0).body == `{"gave_way":[],"must_close":[]}`
     expect manager().get(cancelled).text_at("status") == "cancelled"
+  })
+}
+
+test "a turn whose start has come stays, even if its opening isn't recorded yet" {
+  with_village(village => {
+    (b, a) = (village.book("b", "07:30", 60), village.book("a", "07:00", 60))
+    set_clock("07:10")
+    expect lists(enter_supply("07:10", "23:00", 60)) == Lists { gave_way: [b] }
+    expect lists(enter_supply("07:10", "23:00", 30)) == Lists { must_close: [a] }
+    expect standing(a) == "booked 60"
+
+    set_clock("08:00")
+    report = village.farmers["a"].get("/seasons/dry/report")
+    expect report.int_at("items.0.turns_unrecorded") == 1
+    expect report.int_at("items.0.turns_given_way") == 0
+    expect manager().post("{a}/cancel", "").status() == 200 and standing(a) == "cancelled 0"
   })
 }
