@@ -323,8 +323,9 @@ fn Model.give_way(edit self, reply: Reply, from: Moment, until: Moment) {
   times = @moments().filter(at => max(from, @now) <= at < until)
   var gave_way = Set<Text>()
   for at in times {
-    while @turns.find_last_where(turn => turn.is_waiting() and @lacks_water(turn, at))
-        is some(last) {
+    while @turns.find_last_where(turn => {
+      turn.is_waiting() and @now < turn.from and @lacks_water(turn, at)
+    }) is some(last) {
       @turns[last].withdrawn = @now
       gave_way.add(@turns[last].id)
     }

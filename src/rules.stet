@@ -32,17 +32,16 @@ fn turns_are_as_booked(before: State, after: State, tx: Tx) -> Bool {
 }
 
 // A withdrawal gives back the turn's minutes, so it has to come before any water could be taken.
-// It's final, and can't be backdated.
+// After the start, only the manager can vouch for that. It's final, and can't be backdated.
 fn withdrawals_are_in_time(before: State, after: State, tx: Tx) -> Bool {
   after.turns.all_changes(before.turns, (_, was, now) => {
     if was?.withdrawal == now?.withdrawal { return true }
     (earlier, new) = (was else return false, now else return false)
     Withdrawal { at, reason } = new.withdrawal else return false
-    earlier.status() is :booked
-      and new.run is none
-      and at == tx.now
-      and (access.is_manager(tx)
-        or (access.is_farmer(tx) and reason is :cancelled and tx.now < earlier.start))
+    earlier.status() is :booked and new.run is none and at == tx.now and match reason {
+      :cancelled => access.is_manager(tx) or (access.is_farmer(tx) and tx.now < earlier.start)
+      :gave_way => access.is_manager(tx) and tx.now < earlier.start
+    }
   })
 }
 

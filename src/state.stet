@@ -276,7 +276,7 @@ pub State is saved_state.Stored {
     proved require as_booked
 
     in_time = tx.keeps_rule(
-      "a farmer cancels before the start, and the manager before the opening",
+      "a turn is withdrawn before its start, or the manager cancels it before its opening",
       withdrawals_are_in_time(before, after, tx),
     )
     proved require in_time

@@ -105,7 +105,9 @@ test "a new turn is for a time to come" {
     == "a turn stays as a farmer booked it"
 }
 
-const withdrawal_rule = "a farmer cancels before the start, and the manager before the opening"
+const withdrawal_rule =
+  "a turn is withdrawn before its start, or the manager cancels it before its opening"
+
 const opening = Run { opened: start, closed: none, draw: 30, recorded_by: "kim" }
 
 fn may_withdraw(user_id: Str, now: Moment, stored: Turn, withdrawal: Withdrawal) -> Bool {
@@ -114,21 +116,23 @@ fn may_withdraw(user_id: Str, now: Moment, stored: Turn, withdrawal: Withdrawal)
   broken == ""
 }
 
-test "a farmer cancels before the start, the manager at any time, and a gatekeeper never" {
+test "after its start a turn can only be cancelled by the manager, and a gatekeeper never can" {
   (now, reason) = (each(start - 1ms, start, start + 1h), each(turn.Reason.all))
   withdrawal = Withdrawal { at: now, reason }
   expect may_withdraw("ann", now, anns_turn, withdrawal) == (now < start and reason is :cancelled)
   expect may_withdraw("manager", now, anns_turn, withdrawal)
+    == (now < start or reason is :cancelled)
   expect not may_withdraw("kim", now, anns_turn, withdrawal)
 }
 
 test "not even the manager withdraws a turn that has opened, or backdates or undoes a withdrawal" {
-  withdrawal = Withdrawal { at: start, reason: each(turn.Reason.all) }
+  now = each(start - 2ms, start)
+  withdrawal = Withdrawal { at: now, reason: each(turn.Reason.all) }
   withdrawn = Turn { ..anns_turn, withdrawal: Withdrawal { at: start - 1m, reason: :cancelled } }
-  expect not may_withdraw("manager", start, Turn { ..anns_turn, run: opening }, withdrawal)
-  expect not may_withdraw("manager", start, withdrawn, withdrawal)
-  expect not may_withdraw("manager", start + 1ms, anns_turn, withdrawal)
-  expect broken_at(start, withdrawn, "manager", state => state.turns.put("turn", anns_turn))
+  expect not may_withdraw("manager", now, Turn { ..anns_turn, run: opening }, withdrawal)
+  expect not may_withdraw("manager", now, withdrawn, withdrawal)
+  expect not may_withdraw("manager", now + 1ms, anns_turn, withdrawal)
+  expect broken_at(now, withdrawn, "manager", state => state.turns.put("turn", anns_turn))
     == withdrawal_rule
 }
 
