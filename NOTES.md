@@ -5,8 +5,6 @@
   supply can't feed it. It's only listed if it's short during its own turn.
 - **Should a turn be kept if giving it up saves nobody?** Here, with a supply of 30 and a minimum of
   10, a turn of 5 L/s gives way, and then so does an earlier one of 40. The 5 would have fitted.
-- **Should a turn give way once it has started, if its opening isn't recorded yet?** Here it does.
-  All of its minutes come back until it's recorded, and the report doesn't count it as unrecorded.
 - **Should a new token withdraw its farmer's open offers?** Here it doesn't. An offer that was made
   with a stolen token is held back while the farmer has none, and can be accepted once they do.
 
@@ -21,8 +19,8 @@
    whether or not my gate had opened.
 7. Only the manager changes the canal, the supply and the allotments, and no farmer records a
    gate's times.
-8. After a new canal or supply, the turns that are still waiting fit. A turn that has opened stays,
-   and I only give way if my turn doesn't fit beside those that were booked earlier or have opened.
+8. After a new canal or supply, the turns that are still waiting fit. A turn that has started or
+   opened stays, and I only give way if my turn doesn't fit beside those and the earlier bookings.
 9. My turn keeps the gate, start and length that I booked. I can't cancel it once it has started,
    and no gatekeeper can cancel it, or end it before its start has come.
 10. Only I and the manager can see my balances, and only its two farmers and the manager can see a
@@ -83,7 +81,9 @@
 - When the supply or the canal changes, the time to come is checked in order. At each moment that a
   flow is short, the turns at or above it give way, the last booked first, until it isn't.
 - A turn gives way whole, gets its minutes back, and isn't restored if water comes free.
-- A turn that has opened never gives way, and nobody gives way to a gate that's overdue.
+- A turn whose start has come stays, as one that has opened does, and keeps its status and its
+  charge. Either is in `must_close` if it's left short in its booked time.
+- Nobody gives way to a gate that's open outside its turn.
 
 **Trades and allotments**
 - A trade goes one way, within a season that hasn't ended, to an allotment that exists (it may be

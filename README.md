@@ -85,7 +85,7 @@ note when it shut, and tell the manager, who can record the closing at once. Oth
 can record it, with its true time, once the start has come. Until then the gate counts as open. That
 closing ends the turn, so if the farmer still wants the water, they have to book again.
 
-A new canal or supply answers with the turns that `gave_way`, and the open ones that `must_close`.
+A new canal or supply answers with the turns that `gave_way`, and those that `must_close`.
 NOTES.md says how those are chosen, and has the other rules that the spec left open.
 
 ## What's proved, and what's tested
@@ -99,7 +99,7 @@ panics saves nothing. "The supply" and "the canal" are what the manager has ente
   short already. This goes by all of the stored turns and supply, so it covers finding them.
 - *Giving way.* After a new canal, and wherever a new supply differs, no waiting turn is left with a
   flow short at or below its gate at any time to come. Gates that are open outside their turns
-  aren't counted. A turn whose opening is recorded never gives way.
+  aren't counted. A turn never gives way once its start has come or its opening is recorded.
 - *Flags.* A record leaves its turn with a flag for exactly the turns that it shorted, each at the
   first moment that it did. Each is judged with its own gate open, and with no other turn drawing
   before its recorded opening. No change adds a wrong flag or drops a true one, and a record, even
@@ -133,8 +133,8 @@ puts their answers in its reply, is only tested.
   first moment, a stretch that's short then, and that stretch's flow.
 - A turn only gives way if it would leave a flow short with no other gates open but those of earlier
   bookings and of turns that can't be taken back. Those earlier bookings may give way too, at
-  that moment or later, so it might have fitted in the end. Every open turn that's left short in its
-  booked time is told to close. That no other is, is only tested.
+  that moment or later, so it might have fitted in the end. Every started or open turn that's left
+  short in its booked time is told to close. That no other is, is only tested.
 - The flows shown are those of the supply and all of the stored turns. No turn draws in them while
   its record shows its gate shut.
 - A new supply replaces the old one for its own time, and for no other.

@@ -11,39 +11,39 @@ import ./supply { Period }
 import ./turn { Turn, Withdrawal }
 import ./turns
 
-// Ids of turns. Those that `must_close` are open now, and there's no longer enough water for them.
+// Ids of turns. Those that `must_close` have started or opened, and no longer have enough water.
 pub data Rationed is Json { gave_way: List<Text>, must_close: List<Text> }
 
 // The gates that would be due without the waiting turns that were booked after `last`.
-spec fn gates_up_to(state: State, last: Text, moment: Moment) -> [Bool] {
+spec fn gates_up_to(state: State, last: Text, moment: Moment, now: Moment) -> [Bool] {
   claim result.size == state.canal().gates.size
 
   range_list(0, state.canal().gates.size).map(gate => any id: Text {
     state.turns.row(id) is some(held)
       and state.canal().is_gate(held.account.gate, gate)
       and held.is_due(moment)
-      and (id <= last or held.status() is not :booked)
+      and (id <= last or not held.is_waiting(now))
   })
 }
 
 // Whether a turn would leave a flow short during `window`, even with no later booking beside it.
-spec fn had_to_give_way(state: State, id: Text, window: Span) -> Bool {
+spec fn had_to_give_way(state: State, id: Text, window: Span, now: Moment) -> Bool {
   held = state.turns.row(id) else return false
   gate = state.canal().position_of(held.account.gate) else return false
   any moment: Moment {
     window.covers(moment)
       and held.is_due(moment)
       and state.canal()
-        .is_short_below(state.supply.at(moment), gates_up_to(state, id, moment), gate)
+        .is_short_below(state.supply.at(moment), gates_up_to(state, id, moment, now), gate)
   }
 }
 
-// Whether these turns were waiting to open and have now given way, and no other has changed.
+// Whether these turns were waiting and have now given way, and no other has changed.
 spec fn only_withdrew(before: State, after: State, ids: [Text], now: Moment) -> Bool {
   every id: Text {
     if ids.has(id) {
       before.turns.row(id) is some(held)
-        and held.status() is :booked
+        and held.is_waiting(now)
         and after.turns.row(id)
           == Turn { ..held, withdrawal: Withdrawal { at: now, reason: :gave_way } }
     } else {
@@ -60,7 +60,7 @@ fn find_demands(
   now: Moment,
 ) -> (List<Text>, List<Demand>) {
   proved require identical(network, state.canal())
-  claim are_demands(state, result.0, result.1, window)
+  claim are_demands(state, result.0, result.1, window, now)
 
   positions = network.gate_positions()
   found = turns.during(state.turns, window, now)
@@ -73,12 +73,12 @@ fn find_demands(
   var demands = List<Demand>()
   for done, id in ids {
     invariant demands.size == done
-      and every at in 0..done { is_demand_of(state, ids[at], demands[at]) }
+      and every at in 0..done { is_demand_of(state, ids[at], demands[at], now) }
 
     held = found[id]
     demands.push(Demand {
       opening: Opening { gate: positions.of(held.account.gate), span: held.due() },
-      stays: held.status() is not :booked,
+      stays: not held.is_waiting(now),
     })
   }
 
@@ -97,9 +97,7 @@ fn ids_at(ids: [Text], positions: Set<Int>) -> List<Text> {
 }
 
 fn withdraw_all(edit state: State, ids: [Text], now: Moment) {
-  proved require every id in ids {
-    state.turns.row(id) is some(held) and held.status() is :booked
-  }
+  proved require every id in ids { state.turns.row(id) is some(held) and held.is_waiting(now) }
 
   claim only_withdrew(old state, state, ids, now)
 
@@ -116,14 +114,16 @@ pub fn make_way(edit state: State, window: Span, now: Moment) -> Rationed {
   proved require now <= window.from
   claim only_withdrew(old state, state, result.gave_way, now)
 
-  // What's left fits, but for the turns that can't be taken back. If one is open, it has to close.
+  // What's left fits, but for the turns that can't be taken back. Unless it's over, such a turn
+  // has to close.
   claim if state.is_valid() {
     every id: Text {
       every moment: Moment {
         if state.turns.row(id) is some(held)
             and window.covers(moment)
             and state.lacks_water(held, moment) {
-          held.status() is not :booked and if held.status() is :open { result.must_close.has(id) }
+          not held.is_waiting(now)
+            and if held.status() is :booked | :open { result.must_close.has(id) }
         }
       }
     }
@@ -131,7 +131,7 @@ pub fn make_way(edit state: State, window: Span, now: Moment) -> Rationed {
 
   // The harm: nobody loses a turn to a later booking, or to a gate that's overdue.
   claim if state.is_valid() {
-    every id in result.gave_way { had_to_give_way(old state, id, window) }
+    every id in result.gave_way { had_to_give_way(old state, id, window, now) }
   }
 
   network = state.canal()
@@ -142,14 +142,15 @@ pub fn make_way(edit state: State, window: Span, now: Moment) -> Rationed {
   prove every at in 0..ids.size { gave_way.has(ids[at]) == outcome.gave_way.has(at) }
 
   // If the clock has been set back, a turn that's over may still be due.
-  must_close = ids_at(ids, outcome.must_close).filter(id => state.turns.get(id)?.status() == :open)
+  must_close = ids_at(ids, outcome.must_close)
+    .filter(id => state.turns.get(id)?.status() is some(:booked | :open))
   withdraw_all(edit state, gave_way, now)
 
   prove if state.is_valid() {
-    every at in outcome.gave_way { had_to_give_way(old state, ids[at], window) }
+    every at in outcome.gave_way { had_to_give_way(old state, ids[at], window, now) }
   } by {
-    prove every at in outcome.gave_way { had_to_give_way(old state, ids[at], window) } by {
-      reason_is_stored(old state, ids, demands, periods, window, at)
+    prove every at in outcome.gave_way { had_to_give_way(old state, ids[at], window, now) } by {
+      reason_is_stored(old state, ids, demands, periods, window, now, at)
     }
   }
 
@@ -160,7 +161,7 @@ pub fn make_way(edit state: State, window: Span, now: Moment) -> Rationed {
           and window.covers(moment)
           and state.lacks_water(held, moment) {
         any at in outcome.must_close {
-          ids[at] == id and held.status() is not :booked and (old state).turns.row(id) == held
+          ids[at] == id and not held.is_waiting(now) and (old state).turns.row(id) == held
         }
       }
     }

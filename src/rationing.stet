@@ -8,7 +8,7 @@ import ./span { Span }
 import ./supply { Period }
 import ./units { Flow }
 
-// A demand `stays` if its turn can't be taken back, as when it has already opened.
+// A demand `stays` if its turn can't be taken back, as when it has started or opened.
 pub data Demand { opening: Opening, stays: Bool }
 
 // Positions among the demands. Those that `must_close` stay, and still leave a flow short.

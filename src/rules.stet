@@ -193,7 +193,7 @@ spec fn turns_made_way(before: State, after: State, now: Moment) -> Bool {
         and (not identical(after.canal(), before.canal())
           or after.supply.at(moment) != before.supply.at(moment)) {
       every id: Text {
-        if after.turns.row(id) is some(held) and held.status() is :booked {
+        if after.turns.row(id) is some(held) and held.status() is :booked and now < held.start {
           not after.lacks_water(held, moment)
         }
       }

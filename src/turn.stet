@@ -48,6 +48,10 @@ pub fn Turn.status(self) -> Status {
   }
 }
 
+// Only a turn that's waiting can give way. Once its start has come, its gate may be open, whether
+// or not that's recorded yet.
+pub fn Turn.is_waiting(self, now: Moment) -> Bool { @status() is :booked and now < @start }
+
 // A turn has a right to water for the time that was booked, until it's withdrawn or its gate
 // closes. This and the next two are what the claims about bookings and flags mean by a turn's
 // times.

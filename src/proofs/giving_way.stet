@@ -1,17 +1,23 @@
 // What's proved of rationing's list of demands is true of the stored turns that it came from.
 part of giving_way
 
-spec fn is_demand_of(state: State, id: Text, demand: Demand) -> Bool {
+spec fn is_demand_of(state: State, id: Text, demand: Demand, now: Moment) -> Bool {
   state.turns.row(id) is some(held)
     and state.canal().is_gate(held.account.gate, demand.opening.gate)
-    and demand.stays == (held.status() is not :booked)
+    and demand.stays == (not held.is_waiting(now))
     and every moment: Moment { demand.covers(moment) == held.is_due(moment) }
 }
 
-spec fn are_demands(state: State, ids: [Text], demands: [Demand], window: Span) -> Bool {
+spec fn are_demands(
+  state: State,
+  ids: [Text],
+  demands: [Demand],
+  window: Span,
+  now: Moment,
+) -> Bool {
   ids.size == demands.size
     and rationing.have_gates(state.canal(), demands)
-    and (every at in 0..ids.size { is_demand_of(state, ids[at], demands[at]) })
+    and (every at in 0..ids.size { is_demand_of(state, ids[at], demands[at], now) })
     and (every j in 0..ids.size {
       every i in 0..j { ids[i] < ids[j] }
     })
@@ -30,23 +36,24 @@ proof fn reason_is_stored(
   demands: [Demand],
   periods: [Period],
   window: Span,
+  now: Moment,
   at: Int,
 ) {
-  require are_demands(state, ids, demands, window) and 0 <= at < ids.size
+  require are_demands(state, ids, demands, window, now) and 0 <= at < ids.size
   require every moment: Moment {
     if window.covers(moment) { supply.flow_at(periods, moment) == state.supply.at(moment) }
   }
 
   require rationing.had_to_give_way(state.canal(), periods, demands, at, window)
-  claim had_to_give_way(state, ids[at], window)
+  claim had_to_give_way(state, ids[at], window, now)
 
   prove every moment: Moment {
     if window.covers(moment) {
       rationing.gates_up_to(state.canal(), demands, at, moment)
-        == gates_up_to(state, ids[at], moment)
+        == gates_up_to(state, ids[at], moment, now)
     }
   } by {
-    same_gates_up_to(state, ids, demands, window, at, moment)
+    same_gates_up_to(state, ids, demands, window, now, at, moment)
   }
 }
 
@@ -55,17 +62,22 @@ proof fn same_gates_up_to(
   ids: [Text],
   demands: [Demand],
   window: Span,
+  now: Moment,
   at: Int,
   moment: Moment,
 ) {
-  require are_demands(state, ids, demands, window) and 0 <= at < ids.size and window.covers(moment)
+  require are_demands(state, ids, demands, window, now)
+    and 0 <= at < ids.size
+    and window.covers(moment)
   claim rationing.gates_up_to(state.canal(), demands, at, moment)
-    == gates_up_to(state, ids[at], moment)
+    == gates_up_to(state, ids[at], moment, now)
 
   prove every other in 0..ids.size { (other <= at) == (ids[other] <= ids[at]) }
 
-  (listed, stored) =
-    (rationing.gates_up_to(state.canal(), demands, at, moment), gates_up_to(state, ids[at], moment))
+  (listed, stored) = (
+    rationing.gates_up_to(state.canal(), demands, at, moment),
+    gates_up_to(state, ids[at], moment, now),
+  )
 
   prove every gate in 0..listed.size {
     if stored[gate] { listed[gate] }
@@ -84,7 +96,7 @@ proof fn stored_turns_fit(
   id: Text,
   moment: Moment,
 ) {
-  require are_demands(before, ids, demands, window) and window.covers(moment) and now <= moment
+  require are_demands(before, ids, demands, window, now) and window.covers(moment) and now <= moment
   require only_withdrew(before, after, gave_way, now)
   require every at in 0..ids.size { gave_way.has(ids[at]) == outcome.gave_way.has(at) }
   require identical(after.canal(), before.canal())
@@ -93,7 +105,7 @@ proof fn stored_turns_fit(
     any at in 0..ids.size {
       outcome.must_close.has(at)
         and ids[at] == id
-        and held.status() is not :booked
+        and not held.is_waiting(now)
         and before.turns.row(id) == held
     }
   }
