@@ -1,5 +1,5 @@
 import tasks
-import server/scenarios { TestClient, day, move_clock }
+import server/scenarios { TestClient, as_user, day, kill, move_clock, start }
 import ./scene {
   add_farmer, balance, booked, manager, offer_minutes, refusal, set_up_district, small_canal,
   with_server,
@@ -67,6 +67,68 @@ test "an offer can't be accepted once its rate, its giver or its season has gone
     move_clock(day * 200)
     expect refusal(bo.post("{path}/accept", "")) == "409 season_over"
     expect bo.get(path).text_at("status") == "offered" and balance(bo) == 300
+  })
+}
+
+test "a new token withdraws its farmer's open offers, and not those made to them" {
+  is_revoked_first = each(false, true)
+  scene.with_village(village => {
+    (a, b) = (village.farmers["a"], village.farmers["b"])
+    made = "/trades/{offer_minutes(a, "a", 60, "b", "b").text_at("id")}"
+    received = "/trades/{offer_minutes(b, "b", 30, "a", "a").text_at("id")}"
+    if is_revoked_first {
+      expect manager().delete("/people/a/token").status() == 204
+      expect b.get(made).text_at("status") == "offered"
+    }
+
+    new_a = as_user("a").with_login(manager().post("/people/a/token", ""))
+    expect b.get(made).text_at("status") == "withdrawn"
+    kill()
+    start([])
+    expect b.get(made).text_at("status") == "withdrawn"
+    expect refusal(b.post("{made}/accept", "")) == "409 not_offered"
+    expect new_a.post("{received}/accept", "").status() == 200
+    expect balance(new_a) == 150 and balance(b) == 90
+  })
+}
+
+test "a new token withdraws offers from every gate and season, and leaves answered ones alone" {
+  with_offer((ann, bo, declined) => {
+    dates = `{"from":"2027-07-01T00:00:00Z","until":"2027-11-01T00:00:00Z"}`
+    expect manager().put("/seasons/wet", dates).status() == 200
+    for gate in ["top", "west-1"] {
+      expect manager().put("/seasons/wet/allotments/ann/{gate}", `{"minutes":50}`).status() == 200
+    }
+
+    to_herself = `{"season":"wet","gate":"west-1","minutes":9,"to_farmer":"ann","to_gate":"top"}`
+    paths = [
+      offer_minutes(ann, "top", 10, "bo", "east-1"),
+      offer_minutes(ann, "top", 10, "bo", "east-1"),
+      ann.post("/trades", to_herself),
+    ].map(reply => "/trades/{reply.text_at("id")}")
+    expect bo.post("{declined}/decline", "").status() == 200
+    expect bo.post("{paths[0]}/accept", "").status() == 200
+
+    expect manager().post("/people/ann/token", "").status() == 200
+    expect bo.get(declined).text_at("status") == "declined"
+    expect paths.map(path => manager().get(path).text_at("status"))
+      == ["accepted", "withdrawn", "withdrawn"]
+  })
+}
+
+test "no offer is left open if it's made or accepted just as its farmer gets a new token" {
+  with_offer((thief, bo, path) => {
+    statuses = simulate(only: [], () => tasks.map_index(3, i => match i {
+      0 => offer_minutes(thief, "top", 50, "bo", "east-1").status()
+      1 => manager().post("/people/ann/token", "").status()
+      else => bo.post("{path}/accept", "").status()
+    }))
+
+    trades = bo.get("/seasons/dry/trades")
+    expect statuses[1] == 200 and not trades.contains(`"status":"offered"`)
+    expect statuses[0] == if trades.int_at("items.size") == 2 { 201 } else { 401 }
+    expect (statuses[2], bo.get(path).text_at("status"), balance(bo))
+      == if statuses[2] == 200 { (200, "accepted", 620) } else { (409, "withdrawn", 300) }
   })
 }
 
