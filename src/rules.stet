@@ -95,6 +95,23 @@ fn trades_are_agreed(before: State, after: State, user_id: Str) -> Bool {
   })
 }
 
+fn has_new_token(before: State, after: State, name: Text) -> Bool {
+  earlier = before.people.get(name) else return false
+  hash = after.people.get(name)?.token_hash else return false
+  earlier.token_hash != hash
+}
+
+// The harm: whoever had a farmer's old token leaves behind no offer that could be accepted.
+spec fn offers_end_with_their_token(before: State, after: State) -> Bool {
+  every id: Text {
+    if before.trades.row(id) is some(row)
+        and row.status is :offered
+        and has_new_token(before, after, row.terms.giver.farmer) {
+      after.trades.row(id) is some(ended) and ended.status is :withdrawn
+    }
+  }
+}
+
 fn trades_add_up(before: State, after: State) -> Bool {
   given_adds_up = after.trades.totals_match(
     before.trades,

@@ -325,6 +325,7 @@ pub State is saved_state.Stored {
       proved require turns_stay_in_season(before, after)
       proved require records_share_no_time(before, after)
       proved require trades_create_no_water(before, after)
+      proved require offers_end_with_their_token(before, after)
     }
   }
 }
