@@ -5,14 +5,13 @@
   supply can't feed it. It's only listed if it's short during its own turn.
 - **Should a turn be kept if giving it up saves nobody?** Here, with a supply of 30 and a minimum of
   10, a turn of 5 L/s gives way, and then so does an earlier one of 40. The 5 would have fitted.
-- **Should a new token withdraw its farmer's open offers?** Here it doesn't. An offer that was made
-  with a stolen token is held back while the farmer has none, and can be accepted once they do.
 
 ## Rules that must always hold
 1. No booking takes a flow downstream of its gate below the minimum, at any moment. A refusal says
    where and when.
 2. A trade never creates water.
-3. My minutes move only if I offered them and the other farmer accepted, and only once.
+3. My minutes move only if I offered them and the other farmer accepted, and only once. Once I'm
+   given a new token, no offer of mine from before it can be accepted.
 4. I can't book or give away minutes that I don't have.
 5. I pay for the time that my gate was really open, and for nobody else's.
 6. If someone's late closing leaves too little water for my gate during my turn, my turn is flagged,
@@ -90,6 +89,8 @@
   of 0 minutes). A farmer can trade between two of their own gates.
 - An offer holds no minutes. It can't be accepted while the giver lacks them or has no token, or if
   a new canal has changed what it's worth. One that's worth less than a minute is refused.
+- A new token withdraws every open offer that its farmer made, in every season. Revoking a token
+  only holds them back. A token that an earlier version replaced withdrew nothing.
 - An allotment can't be lowered below what has been spent. A gate that has ever had an allotment
   can't be left out of the canal.
 - Minutes aren't converted when the canal changes. If a gate goes from 5 L/s to 40, its minutes buy

@@ -62,7 +62,7 @@ Send `Authorization: Bearer TOKEN`. Times are RFC 3339. A list has `items` and `
 | Route | Who | Body, or what it does |
 |-|-|-|
 | `POST /people` | manager | `name`, `role` (farmer or gatekeeper). The reply has their `token`, once |
-| `POST`, `DELETE /people/:name/token` | manager | Replaces or revokes a token |
+| `POST`, `DELETE /people/:name/token` | manager | Replaces or revokes a token. Replacing it withdraws that farmer's open offers |
 | `PUT /canal` | manager | The whole network, as above, with each parent before its branches |
 | `POST /supply` | manager | `from`, `until`, `flow`. It replaces the supply for that time |
 | `PUT /seasons/:season` | manager | `from`, `until` |
@@ -121,7 +121,8 @@ panics saves nothing. "The supply" and "the canal" are what the manager has ente
   exactly what its accepted trades say. Nothing that a farmer does takes a balance below zero, or
   further below.
 - *Trades.* Only the giver makes an offer, only the taker accepts it, its terms don't change, and
-  it's answered once. It's accepted at what it's worth then, and creates no water.
+  it's answered once. It's accepted at what it's worth then, and creates no water. A new token
+  withdraws all of its farmer's open offers, and the manager can change a trade in no other way.
 - Only the manager changes people, the canal, the supply, seasons and allotments.
 
 The proofs about flows rest on supply periods never overlapping, which is proved of an empty store

@@ -14,8 +14,12 @@ import ./units { Name }
 pub fn add_routes(edit router: http.Router<Text>) {
   router.read("GET /people", list)
   router.write("POST /people", add)
-  router.write("POST /people/:name/token", replace_token)
   router.write("DELETE /people/:name/token", revoke_token)
+
+  // A thief may have left 2,000 offers from each of the farmer's allotments.
+  router.with(http.Options { cpu: 30s, memory: 1 << 30 }, group => {
+    group.write("POST /people/:name/token", replace_token)
+  })
 }
 
 pub fn sign_in(manager_token: keys.Key, request: http.SignInRequest) -> auth.SignIn<Text> {
@@ -70,8 +74,13 @@ fn replace_token(caller: SignedIn<Text>, request: Request, name: Str) -> Respons
   token = auth.new_token()
   database.write(request, caller, (state, tx) => {
     access.permit(tx, :manage)
-    person = Person { ..error.found(state.people.get(name)), token_hash: codec.hex(token.hash) }
+    earlier = error.found(state.people.get(name))
+    person = Person { ..earlier, token_hash: codec.hex(token.hash) }
+    if person.token_hash == earlier.token_hash { panic("a random token is never the same twice") }
     state.people.put(name, person)
+
+    // The old token may have been stolen.
+    state.withdraw_offers_by(name)
     http.json_of(200, describe(name, person)).with_token("token", token)
   })
 }

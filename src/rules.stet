@@ -83,15 +83,19 @@ fn overdraws_nobody(before: State, after: State) -> Bool {
 }
 
 // A trade begins as the giver's offer, keeps its terms, and is answered once. Only the taker
-// accepts.
-fn trades_are_agreed(before: State, after: State, user_id: Str) -> Bool {
+// accepts. The manager only withdraws one along with its giver's old token.
+fn trades_are_agreed(before: State, after: State, tx: Tx) -> Bool {
   after.trades.all_changes(before.trades, (_, was, now) => {
     new = now else return false
     Terms { giver, taker, .. } = new.terms
-    earlier = was else return new.status is :offered and user_id == giver.farmer
-    earlier.status is :offered
-      and earlier.terms == new.terms
-      and user_id == if new.status is :accepted | :declined { taker.farmer } else { giver.farmer }
+    earlier = was else return new.status is :offered and tx.user_id == giver.farmer
+    earlier.status is :offered and earlier.terms == new.terms and match new.status {
+      :accepted | :declined => tx.user_id == taker.farmer
+      :offered | :withdrawn => tx.user_id == giver.farmer
+        or (new.status is :withdrawn
+          and access.is_manager(tx)
+          and has_new_token(before, after, giver.farmer))
+    }
   })
 }
 

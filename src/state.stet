@@ -217,6 +217,32 @@ pub fn State.record_run(edit self, id: Str, run: Run) -> Turn {
   held
 }
 
+pub fn State.withdraw_offers_by(edit self, farmer: Text) {
+  claim every id: Text {
+    if (old @trades).row(id) is some(row)
+        and row.status is :offered
+        and row.terms.giver.farmer == farmer {
+      @trades.row(id) == Trade { ..row, status: :withdrawn }
+    } else {
+      @trades.row(id) == (old @trades).row(id)
+    }
+  }
+
+  ids = @trades.all_with_key(it => it.open_offer_by, farmer).keys()
+  for done, id in ids {
+    invariant every other: Text {
+      if (old @trades).row(other) is some(row) and ids[..done].has(other) {
+        @trades.row(other) == Trade { ..row, status: :withdrawn }
+      } else {
+        @trades.row(other) == (old @trades).row(other)
+      }
+    }
+
+    held = @trades.get(id) else panic("an index has only the table's rows")
+    @trades.put(id, Trade { ..held, status: :withdrawn })
+  }
+}
+
 // Whether `to_minutes` at `to_gate` take no more water from the head than `minutes` at `gate`.
 pub spec fn State.is_covered(self, gate: Str, minutes: Int, to_gate: Str, to_minutes: Int) -> Bool {
   from = @canal().position_of(gate) else return false
@@ -304,8 +330,7 @@ pub State is saved_state.Stored {
     )
     proved require covered
 
-    agreed =
-      tx.keeps_rule("a trade takes both farmers", trades_are_agreed(before, after, tx.user_id))
+    agreed = tx.keeps_rule("a trade takes both farmers", trades_are_agreed(before, after, tx))
     proved require agreed
 
     moved = tx.keeps_rule("minutes only move by accepted trades", trades_add_up(before, after))

@@ -26,6 +26,10 @@ fn broken_at(now: Moment, stored: Turn, user_id: Str, make_edit: fn(edit State))
   var before = State {}
   before.set_canal(forked)
   for id in [anns, bos] { before.accounts.put(id, Account { allotted: 100 }) }
+  for name in ["ann", "bo"] {
+    before.people.put(name, Person { role: :farmer, token_hash: name })
+  }
+
   before.add_turn("turn", stored)
   before.trades.put("offer", offer)
   before.trades.put("generous", Trade { ..offer, terms: Terms { ..offer.terms, to_minutes: 61 } })
@@ -187,4 +191,16 @@ test "a trade takes both farmers, and moves what it's worth" {
     == "minutes only move by accepted trades"
   expect broken_by("bo", state => accept(edit state, "generous", 50, 61))
     == "a trade is accepted at its worth"
+}
+
+test "the manager only withdraws an offer by giving its farmer a new token" {
+  (name, token_hash) = (each("ann", "bo"), each(none, some(Text("ann")), some(Text("new"))))
+  status = each(trade.Status.accepted, trade.Status.declined, trade.Status.withdrawn)
+  broken = broken_by("manager", state => {
+    state.people.put(name, Person { role: :farmer, token_hash })
+    state.trades.put("offer", Trade { ..offer, status })
+  })
+
+  is_allowed = name == "ann" and token_hash == "new" and status is :withdrawn
+  expect broken == if is_allowed { "" } else { "a trade takes both farmers" }
 }

@@ -36,6 +36,7 @@ pub data TradeIndexes {
   giver: store.Index<AccountId>,
   season: store.Index<Text>,
   season_and_party: store.Index<(Text, Text)>,
+  open_offer_by: store.Index<Text>,
 }
 
 pub TradeIndexes is store.Indexes<Text, Trade> {
@@ -43,6 +44,7 @@ pub TradeIndexes is store.Indexes<Text, Trade> {
     Terms { giver, taker, .. } = row.terms
     @giver.add(giver)
     @season.add(giver.season)
+    if row.status is :offered { @open_offer_by.add(giver.farmer) }
     @season_and_party.add((giver.season, giver.farmer))
     if taker.farmer != giver.farmer { @season_and_party.add((giver.season, taker.farmer)) }
   }
