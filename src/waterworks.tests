@@ -1,7 +1,7 @@
 import server/scenarios { Reply, move_clock }
 import ./scene {
   add_farmer, add_person, balance, booked, enter_supply, manager, record_step, refusal, set_clock,
-  set_up_district, small_canal, standing, today, with_server, with_village,
+  set_up_district, small_canal, standing, straight_canal, today, with_server, with_village,
 }
 
 with scenarios
@@ -110,7 +110,7 @@ test "nobody gives way to an overdue gate, or for a time that has passed" {
     _ = booked(add_farmer("bo", "east-1"), "east-1", "11:00", 60)
     move_clock(2h + 10m)
     _ = record_step(manager(), late, "open", "10:00")
-    expect enter_supply("10:00", "13:00", 100).body == `{"gave_way":[],"must_close":[]}`
+    expect lists(enter_supply("10:00", "13:00", 100)) == Lists { must_close: [late] }
     expect enter_supply("10:00", "11:05", 0).body == `{"gave_way":[],"must_close":[]}`
   })
 }
@@ -142,5 +142,41 @@ test "a turn whose start has come stays, even if its opening isn't recorded yet"
     expect report.int_at("items.0.turns_unrecorded") == 1
     expect report.int_at("items.0.turns_given_way") == 0
     expect manager().post("{a}/cancel", "").status() == 200 and standing(a) == "cancelled 0"
+  })
+}
+
+test "an overdue gate must close if a flow is short within the hour, and nobody gives way to it" {
+  with_village(village => {
+    set_clock("05:00")
+    (a, _) = (village.book("a", "06:00", 60), village.book("b", "07:30", 60))
+    set_clock("07:10")
+    expect record_step(village.keeper, a, "open", "06:00").status() == 200
+    expect lists(enter_supply("09:00", "10:00", 30)) == Lists {}
+    expect lists(enter_supply("07:10", "23:00", 90)) == Lists {}
+    expect lists(enter_supply("07:10", "23:00", 60)) == Lists { must_close: [a] }
+
+    // The hour ends just after 08:10.
+    expect lists(enter_supply("08:10", "08:11", 60)) == Lists { must_close: [a] }
+    expect lists(enter_supply("08:11", "08:12", 60)) == Lists {}
+  })
+}
+
+test "a gate that opened early must close, and is listed once" {
+  until = each("23:00", "08:00")
+  with_village(village => {
+    a = village.book("a", "09:00", 60)
+    set_clock("07:00")
+    expect record_step(village.keeper, a, "open", "06:50").status() == 200
+    expect lists(enter_supply("07:00", until, 30)) == Lists { must_close: [a] }
+  })
+}
+
+test "a gate that's open outside its turn needn't close for a turn that has just given way" {
+  with_village(village => {
+    (d, a) = (village.book("d", "09:00", 60), village.book("a", "06:30", 60))
+    expect village.farmers["d"].post("{d}/cancel", "").status() == 200
+    expect record_step(village.keeper, d, "open", "05:50").status() == 200
+    expect lists(manager().put("/canal", straight_canal(56))) == Lists { must_close: [d] }
+    expect lists(manager().put("/canal", straight_canal(61))) == Lists { gave_way: [a] }
   })
 }
