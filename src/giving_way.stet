@@ -38,6 +38,19 @@ spec fn had_to_give_way(state: State, id: Text, window: Span, now: Moment) -> Bo
   }
 }
 
+// Whether a turn's gate is open outside its turn now, and the gates that a booking would count
+// leave a flow at or below it short, during `window` and within the hour.
+spec fn overdraws(state: State, id: Text, window: Span, now: Moment) -> Bool {
+  held = state.turns.row(id) else return false
+  gate = state.canal().position_of(held.account.gate) else return false
+  held.status() is :open and not held.is_due(now) and any moment: Moment {
+    window.covers(moment)
+      and moment < now + 1h
+      and state.canal()
+        .is_short_below(state.supply.at(moment), state.open_gates(:reserved, moment, now), gate)
+  }
+}
+
 // Whether these turns were waiting and have now given way, and no other has changed.
 spec fn only_withdrew(before: State, after: State, ids: [Text], now: Moment) -> Bool {
   every id: Text {
@@ -126,6 +139,13 @@ pub fn make_way(edit state: State, window: Span, now: Moment) -> Rationed {
             and if held.status() is :booked | :open { result.must_close.has(id) }
         }
       }
+    }
+  }
+
+  // So does a gate that's open outside its turn, if it leaves a flow short.
+  claim if state.is_valid() {
+    every id: Text {
+      if overdraws(state, id, window, now) { result.must_close.has(id) }
     }
   }
 

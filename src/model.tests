@@ -122,8 +122,9 @@ fn moment_at(reply: Reply, path: Str) -> Moment {
 
 fn millilitres_at(reply: Reply, path: Str) -> Int? { reply.json_at(path).replace(".", "").to_int() }
 
-fn ids_at(reply: Reply, path: Str) -> Set<Text> {
-  Set.of(json.decode<List<Text>>(reply.json_at(path)))
+// In the order of booking.
+fn ids_at(reply: Reply, path: Str) -> List<Text> {
+  json.decode<List<Text>>(reply.json_at(path)).sorted()
 }
 
 type Flags = List<(Text, Moment)>
@@ -331,9 +332,16 @@ fn Model.give_way(edit self, reply: Reply, from: Moment, until: Moment) {
     }
   }
 
-  expect ids_at(reply, "gave_way") == gave_way
-  must_close = @turns.filter(turn => times.any(at => @lacks_water(turn, at)))
-  expect ids_at(reply, "must_close") == Set.of(must_close.map(turn => turn.id))
+  expect ids_at(reply, "gave_way") == gave_way.keys().sorted()
+  must_close = @turns.filter(turn => times.any(at => {
+    @lacks_water(turn, at)
+      or (turn.is_open()
+        and not turn.is_due(@now)
+        and at < @now + 1h
+        and @leaves_short(turn.gate, at, @reserved(at)))
+  }))
+
+  expect ids_at(reply, "must_close") == must_close.map(turn => turn.id)
 }
 
 // A new canal or supply alone doesn't change the flags.
