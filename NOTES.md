@@ -1,8 +1,6 @@
 # Notes
 
 ## Open questions about the spec
-- **Should `must_close` list a gate that's open early or overdue?** Here it doesn't, even if the new
-  supply can't feed it. It's only listed if it's short during its own turn.
 - **Should a turn be kept if giving it up saves nobody?** Here, with a supply of 30 and a minimum of
   10, a turn of 5 L/s gives way, and then so does an earlier one of 40. The 5 would have fitted.
 
@@ -82,7 +80,9 @@
 - A turn gives way whole, gets its minutes back, and isn't restored if water comes free.
 - A turn whose start has come stays, as one that has opened does, and keeps its status and its
   charge. Either is in `must_close` if it's left short in its booked time.
-- Nobody gives way to a gate that's open outside its turn.
+- Nobody gives way to a gate that's open outside its turn. It's in `must_close`, once, if a flow at
+  or below it is short at any moment of the changed time within the next hour. That counts the gates
+  that a booking would, once turns have given way.
 
 **Trades and allotments**
 - A trade goes one way, within a season that hasn't ended, to an allotment that exists (it may be

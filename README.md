@@ -135,7 +135,8 @@ puts their answers in its reply, is only tested.
 - A turn only gives way if it would leave a flow short with no other gates open but those of earlier
   bookings and of turns that can't be taken back. Those earlier bookings may give way too, at
   that moment or later, so it might have fitted in the end. Every started or open turn that's left
-  short in its booked time is told to close. That no other is, is only tested.
+  short in its booked time is told to close, and so is every gate that's open outside its turn with
+  a flow short at or below it, in the changed time within the hour. That no other is, is only tested.
 - The flows shown are those of the supply and all of the stored turns. No turn draws in them while
   its record shows its gate shut.
 - A new supply replaces the old one for its own time, and for no other.

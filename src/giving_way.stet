@@ -4,7 +4,7 @@ part proofs/giving_way
 import json { Json }
 import ./canal { Canal }
 import ./rationing { Demand, Outcome }
-import ./schedule { Opening }
+import ./schedule { Opening, Schedule }
 import ./span { Span }
 import ./state { State }
 import ./supply { Period }
@@ -121,6 +121,41 @@ fn withdraw_all(edit state: State, ids: [Text], now: Moment) {
   }
 }
 
+// The turns whose gates are open outside their turns, and leave a flow short within the hour.
+fn find_overdrawing(state: State, network: Canal, window: Span, now: Moment) -> List<Text> {
+  proved require identical(network, state.canal())
+  claim if state.is_valid() {
+    every id: Text { result.has(id) == overdraws(state, id, window, now) }
+  }
+
+  outside = turns.open_outside_their_time(state.turns, now)
+  if outside.is_empty() { return [] }
+
+  positions = network.gate_positions()
+  soon = Span { from: window.from, until: min(window.until, now + turn.overrun_allowance) }
+  plan = state.schedule(positions, :reserved, soon, now)
+  feeds_shortage = plan.feeding_shortages(network, soon)
+  var ids = List<Text>()
+  for id, held in outside {
+    invariant if state.is_valid() {
+      every other: Text {
+        ids.has(other)
+          == (outside.has(other) and not _rest.has(other) and overdraws(state, other, window, now))
+      }
+    }
+
+    gate = positions.of(held.account.gate)
+    is_short = feeds_shortage[network.gates[gate].stretch]
+    prove if state.is_valid() { is_short == overdraws(state, id, window, now) } by {
+      shortage_is_stored(state, plan, gate, soon, now)
+    }
+
+    if is_short { ids.push(id) }
+  }
+
+  ids
+}
+
 // Withdraws the turns that no longer fit during `window`, and gives back their minutes. It counts
 // only the time that turns are due, so nobody loses a turn to a gate that's overdue.
 pub fn make_way(edit state: State, window: Span, now: Moment) -> Rationed {
@@ -191,5 +226,6 @@ pub fn make_way(edit state: State, window: Span, now: Moment) -> Rationed {
     }
   }
 
-  Rationed { gave_way, must_close }
+  overdrawing = find_overdrawing(state, network, window, now)
+  Rationed { gave_way, must_close: Set.of(must_close + overdrawing).keys() }
 }

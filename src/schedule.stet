@@ -210,6 +210,70 @@ fn Schedule.scan(self, network: Canal, is_watched: [Bool], span: Span) -> Shorta
   none
 }
 
+// Whether a flow at or below the stretch `top` is short at some moment of `span`.
+pub spec fn Schedule.is_ever_short_below(self, network: Canal, top: Int, span: Span) -> Bool {
+  any moment: Moment {
+    span.covers(moment) and any stretch in 0..network.stretches.size {
+      network.feeds(top, stretch) and @is_short(network, stretch, moment)
+    }
+  }
+}
+
+// Marks the stretches that are under their minimum at some moment of `span`, and all that feed one.
+pub fn Schedule.feeding_shortages(self, network: Canal, span: Span) -> List<Bool> {
+  claim result.size == network.stretches.size
+  claim every top in 0..result.size { result[top] == @is_ever_short_below(network, top, span) }
+
+  var marks = List.filled(network.stretches.size, false), from = span.from
+  while from < span.until {
+    invariant span.from <= from and (from == span.from or from <= span.until)
+    invariant marks.size == network.stretches.size
+    invariant every top in 0..marks.size {
+      marks[top] == @is_ever_short_below(network, top, Span { from: span.from, until: from })
+    }
+
+    piece = Span { from, until: min(from + 1m, span.until) }
+    @during(piece).mark_shortages(network, piece, edit marks)
+    from = piece.until
+  }
+
+  marks
+}
+
+// This reads the whole schedule at each change, so it's only given a minute's at a time.
+fn Schedule.mark_shortages(self, network: Canal, span: Span, edit marks: List<Bool>) {
+  require marks.size == network.stretches.size and span.from <= span.until
+  claim marks.size == network.stretches.size
+  claim every top in 0..marks.size {
+    marks[top] == ((old marks)[top] or @is_ever_short_below(network, top, span))
+  }
+
+  var at = span.from
+  while at < span.until {
+    invariant span.from <= at <= span.until and marks.size == network.stretches.size
+    invariant every top in 0..marks.size {
+      marks[top]
+        == ((old marks)[top]
+          or @is_ever_short_below(network, top, Span { from: span.from, until: at }))
+    }
+
+    short_now = network.feeding_shortages(@flows_at(network, at))
+    marks = List.filled_by(marks.size, top => marks[top] or short_now[top])
+    next = @next_change(at, span.until)
+    prove every moment: Moment {
+      if at <= moment < next {
+        every stretch in 0..marks.size {
+          @flow(network, stretch, moment) == @flow(network, stretch, at)
+        }
+      }
+    } by {
+      if at <= moment < next { flows_hold_steady(self, network, at, next, moment) }
+    }
+
+    at = next
+  }
+}
+
 proof fn opening_only_affects_downstream(
   before: Schedule,
   after: Schedule,

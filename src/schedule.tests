@@ -53,6 +53,13 @@ test "a gate that's open twice over draws once" {
   expect with_openings([top(1, 3), top(2, 4)]).flows_at(forked, hour(2))[0] == 51_000
 }
 
+test "the stretches that feed a shortage are marked, however briefly it lasts" {
+  brief = Opening { gate: 1, span: Span { from: hour(4) + 10s, until: hour(4) + 11s } }
+  plan = with_openings([top(3, 5), brief])
+  expect plan.feeding_shortages(forked, hours(3, 5)) == [true, true, false, true]
+  expect plan.feeding_shortages(forked, hours(3, 4)) == [false, false, false, false]
+}
+
 // What there's a lot of in a busy week.
 type Crowd = turns | supplies | both
 

@@ -127,7 +127,7 @@ pub fn Turn.overruns(self) -> List<Span> {
 }
 
 // Nobody knows when a gate that's open outside its turn will close, so bookings allow it this long.
-const overrun_allowance = 1h
+pub const overrun_allowance = 1h
 
 // The times at which the gate counts as open: in its turn, and when it really is.
 pub fn Turn.open_times(self, basis: Basis, now: Moment) -> List<Span> {

@@ -155,6 +155,20 @@ pub fn during(turns: Turns, span: Span, now: Moment) -> Map<Text, Turn> {
   found
 }
 
+// The turns whose gates are open early, overdue, or although they were withdrawn, by id.
+pub fn open_outside_their_time(turns: Turns, now: Moment) -> Map<Text, Turn> {
+  claim every id, turn in result { turns.row(id) == turn }
+  claim every id: Text {
+    result.has(id)
+      == (turns.row(id) is some(turn) and turn.status() is :open and not turn.is_due(now))
+  }
+
+  var found = Map<Text, Turn>()
+  fetch(edit found, turns, still_open(turns))
+  found.retain((_, turn) => turn.status() is :open and not turn.due().covers(now))
+  found
+}
+
 // The turns that have a record at this gate, by id.
 pub fn recorded_at(turns: Turns, gate: Text) -> Map<Text, Turn> {
   claim every id, turn in result { turns.row(id) == turn }

@@ -128,3 +128,17 @@ proof fn stored_turns_fit(
     if stored[gate] { listed[gate] }
   }
 }
+
+proof fn shortage_is_stored(state: State, plan: Schedule, gate: Int, span: Span, now: Moment) {
+  require state.agrees_with(plan, :reserved, span, now) and 0 <= gate < state.canal().gates.size
+
+  spec network = state.canal()
+  claim plan.is_ever_short_below(network, network.gates[gate].stretch, span) == any moment: Moment {
+    span.covers(moment)
+      and network.is_short_below(
+        state.supply.at(moment),
+        state.open_gates(:reserved, moment, now),
+        gate,
+      )
+  }
+}
