@@ -186,22 +186,59 @@ fn Canal.draws(self, is_open: [Bool]) -> List<Int> {
   draws
 }
 
+// Some open gates, with the sums that their flows need. It saves a caller who tries many sets of
+// gates from adding those up each time.
+pub type Load { pub readonly is_open: List<Bool>, draws: List<Int>, shares: List<Int> }
+
+pub spec fn Load.is_for(self, network: Canal) -> Bool {
+  @is_open.size == network.gates.size
+    and @draws.size == network.stretches.size
+    and @shares.size == network.stretches.size + 1
+    and (every at in 0..@draws.size { @draws[at] == network.drawn(@is_open, at) })
+    and every stretch in network.stretches {
+      @shares[stretch.fork()] == network.shares_below(stretch.parent)
+    }
+}
+
+pub fn Canal.load(self, is_open: [Bool]) -> Load {
+  require is_open.size == @gates.size
+  claim result.is_for(self) and result.is_open == is_open
+
+  Load { is_open, draws: @draws(is_open), shares: @fork_shares() }
+}
+
+pub fn Load.open(edit self, network: Canal, gate: Size) {
+  proved require @is_for(network) and gate < network.gates.size
+  claim @is_for(network) and @is_open == (old @is_open).with_item_at(gate, true)
+
+  if @is_open[gate] { return }
+  @is_open[gate] = true
+  @draws[network.gates[gate].stretch] += network.gates[gate].draw.units
+}
+
 // Each stretch's flow in millilitres a second, rounded down. It's negative where the open gates ask
 // for more than arrives, and then nothing goes on to the branches.
+pub fn Load.flows(self, network: Canal, supply: Flow) -> List<Int> {
+  proved require @is_for(network)
+  claim result.size == network.stretches.size
+  claim every at in 0..result.size { result[at] == network.flow(supply, @is_open, at) }
+
+  var flows = List<Int>()
+  for at, stretch in network.stretches {
+    above = if stretch.parent is some(parent) { max(flows[parent], 0) } else { supply.units }
+    kept = stretch.share * (whole - stretch.loss.units)
+    flows.push(above * kept / (@shares[stretch.fork()] * whole) - @draws[at])
+  }
+
+  flows
+}
+
 pub fn Canal.flows(self, supply: Flow, is_open: [Bool]) -> List<Int> {
   require is_open.size == @gates.size
   claim result.size == @stretches.size
   claim every at in 0..result.size { result[at] == @flow(supply, is_open, at) }
 
-  (shares, draws) = (@fork_shares(), @draws(is_open))
-  var flows = List<Int>()
-  for at, stretch in @stretches {
-    above = if stretch.parent is some(parent) { max(flows[parent], 0) } else { supply.units }
-    kept = stretch.share * (whole - stretch.loss.units)
-    flows.push(above * kept / (shares[stretch.fork()] * whole) - draws[at])
-  }
-
-  flows
+  @load(is_open).flows(self, supply)
 }
 
 // The flow that a gate's stretch would have with that gate open, given the `flows` as they are.

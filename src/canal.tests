@@ -29,3 +29,9 @@ test "the largest supply and share don't overflow" {
   stretch = Stretch { name: "main", parent: none, share: 1_000, loss: 0, minimum: 0 }
   expect Canal { stretches: [stretch] }.flows(10_000_000, []) == [10_000_000_000]
 }
+
+test "gates that are opened one at a time give the same flows, and each draws once" {
+  var load = forked.load([false, false])
+  for gate in [1, 0, 1] { load.open(forked, gate) }
+  expect load.flows(forked, 100) == forked.flows(100, [true, true])
+}

@@ -55,3 +55,78 @@ proof fn marks_reach_the_top(network: Canal, marks: [Bool], top: Int, at: Int) {
 
   if network.stretches[at].parent is some(next) { marks_reach_the_top(network, marks, top, next) }
 }
+
+// No flow is lower for having more water at the head and fewer gates open.
+pub proof fn worst_case_leaves_least(
+  network: Canal,
+  low: Flow,
+  more: [Bool],
+  supply: Flow,
+  few: [Bool],
+  at: Int,
+) {
+  require few.size == network.gates.size and more.size == network.gates.size
+  require 0 <= at < network.stretches.size and low <= supply
+  require every gate in 0..few.size {
+    if few[gate] { more[gate] }
+  }
+
+  decreases at
+  claim network.flow(low, more, at) <= network.flow(supply, few, at)
+
+  prove network.drawn(few, at) <= network.drawn(more, at)
+
+  if network.stretches[at].parent is some(parent) {
+    worst_case_leaves_least(network, low, more, supply, few, parent)
+  }
+}
+
+// A stretch passes on no more than it gets, so no flow falls by more than a gate's draw.
+pub proof fn opening_takes_at_most_its_draw(
+  network: Canal,
+  supply: Flow,
+  was: [Bool],
+  gate: Int,
+  at: Int,
+) {
+  require was.size == network.gates.size
+    and 0 <= gate < was.size
+    and 0 <= at < network.stretches.size
+  decreases at
+
+  spec opened = was.with_item_at(gate, true)
+  spec draw = network.gates[gate].draw.units
+  claim network.flow(supply, opened, at) >= network.flow(supply, was, at) - draw
+
+  if at == network.gates[gate].stretch {
+    opening_takes_its_draw(network, supply, was, gate)
+    return
+  }
+
+  prove network.drawn(opened, at) == network.drawn(was, at)
+
+  stretch = network.stretches[at]
+  if stretch.parent is some(parent) {
+    opening_takes_at_most_its_draw(network, supply, was, gate, parent)
+    prove stretch.share <= network.shares_below(stretch.parent)
+    fraction_falls_less(
+      max(network.flow(supply, was, parent), 0),
+      max(network.flow(supply, opened, parent), 0),
+      draw,
+      stretch.share * (whole - stretch.loss.units),
+      max(network.shares_below(stretch.parent), 1) * whole,
+    )
+  }
+}
+
+proof fn fraction_falls_less(was: Int, now: Int, fall: Int, part: Int, divisor: Int) {
+  require 0 <= was
+    and 0 <= now
+    and 0 <= fall
+    and was - fall <= now
+    and 0 <= part <= divisor
+    and 0 < divisor
+  claim was * part / divisor - fall <= now * part / divisor
+
+  prove was * part <= now * part + fall * divisor
+}
