@@ -129,6 +129,30 @@ test "a turn that's over doesn't give way or have to close, even if the clock is
   })
 }
 
+test "a small turn doesn't give way for a large one that has to give way too" {
+  with_village(village => {
+    (a, _) = (village.book("a", "07:00", 60), village.book("d", "07:00", 60))
+    expect lists(enter_supply("06:00", "23:00", 30)) == Lists { gave_way: [a] }
+    expect manager().get("/flows?at={today("07:30")}").json_at("stretches.0.flow") == "25.000"
+  })
+}
+
+test "a turn that gives way counts against nobody, even at an earlier time" {
+  is_new_canal = each(false, true)
+  with_village(village => {
+    _ = village.book("a", "08:00", 60)
+    (b, _) = (village.book("b", "07:00", 90), village.book("c", "07:00", 60))
+    changed = if is_new_canal {
+      manager().put("/canal", straight_canal(50))
+    } else {
+      enter_supply("06:00", "23:00", 60)
+    }
+
+    expect lists(changed) == Lists { gave_way: [b] }
+    expect ["a", "b", "c"].map(name => balance(village.farmers[name])) == [60, 120, 60]
+  })
+}
+
 test "a turn whose start has come stays, even if its opening isn't recorded yet" {
   with_village(village => {
     (b, a) = (village.book("b", "07:30", 60), village.book("a", "07:00", 60))
