@@ -322,17 +322,24 @@ fn Model.lacks_water(self, turn: ModelTurn, at: Moment) -> Bool {
 // `reply` is the answer to a new supply or canal, which applies between these times.
 fn Model.give_way(edit self, reply: Reply, from: Moment, until: Moment) {
   times = @moments().filter(at => max(from, @now) <= at < until)
-  var gave_way = Set<Text>()
-  for at in times {
-    while @turns.find_last_where(turn => {
-      turn.is_waiting() and @now < turn.from and @lacks_water(turn, at)
-    }) is some(last) {
-      @turns[last].withdrawn = @now
-      gave_way.add(@turns[last].id)
+  can_give_way = @turns.map(turn => turn.is_waiting() and @now < turn.from)
+  var kept = List<ModelTurn>(), gave_way = List<Text>()
+  for which, turn in @turns {
+    if not can_give_way[which] { kept.push(turn) }
+  }
+
+  for which in 0..@turns.size {
+    if not can_give_way[which] { continue }
+    trial = Model { ..self, turns: kept + [@turns[which]] }
+    if times.any(at => trial.lacks_water(@turns[which], at)) {
+      @turns[which].withdrawn = @now
+      gave_way.push(@turns[which].id)
+    } else {
+      kept = trial.turns
     }
   }
 
-  expect ids_at(reply, "gave_way") == gave_way.keys().sorted()
+  expect ids_at(reply, "gave_way") == gave_way
   must_close = @turns.filter(turn => times.any(at => {
     @lacks_water(turn, at)
       or (turn.is_open()
@@ -563,6 +570,29 @@ test "it agrees when gates are left open, and plans and records come in any orde
 
       model.check()
     }
+  })
+}
+
+// The tests above seldom have one turn give way beside another. Here the water falls in steps,
+// while some turns are under way and some gates are open.
+test "it agrees on who gives way and who must close, as a busy day's supply falls" (
+  works: Works,
+  bookings: [(Gate, Slot, Length); 16],
+  steps: [(Which?, Slot); 5],
+) {
+  set_time_limit(5m)
+  with_server(() => {
+    var model = Model([Width.half_hour], 20_000)
+    model.set_canal(works)
+    model.set_supply(model.edges[0], model.edges[slots], 200)
+    for (gate, slot, length) in bookings { model.book(gate, slot, length) }
+    for i, (opens, slot) in steps {
+      model.move_to(model.edges[i / 2] + 1s * (i + 1))
+      if opens is some(which) { model.play(:open(which, 0)) }
+      model.set_supply(model.edges[slot / 2], model.edges[slots], 110 - 20 * i)
+    }
+
+    model.check()
   })
 }
 

@@ -29,7 +29,7 @@ type Hour = Int where 0 <= it <= 5
 type Gate = Int where 0 <= it <= 1
 type Level = none_expected | low | enough_for_one | plenty
 
-test "what's left fits, and nobody gives way who'd have fitted beside the earlier bookings" (
+test "a turn gives way just if it couldn't be booked beside the earlier ones that are kept" (
   levels: [Level; 6],
   wanted: List<(Gate, Hour, Hour)>,
 ) {
@@ -49,15 +49,6 @@ test "what's left fits, and nobody gives way who'd have fitted beside the earlie
   gave_way = ration(forked, periods, demands, hours(0, 6)).gave_way
   var kept = Schedule { supply: periods, openings: [] }
   for at, Demand { opening, .. } in demands {
-    if gave_way.has(at) {
-      var earlier = Schedule {
-        supply: periods,
-        openings: demands[..at].map(other => other.opening),
-      }
-
-      expect earlier.admit(forked, opening) is not none
-    } else {
-      expect kept.admit(forked, opening) is none
-    }
+    expect gave_way.has(at) == (kept.admit(forked, opening) is not none)
   }
 }

@@ -222,6 +222,41 @@ spec fn turns_made_way(before: State, after: State, now: Moment) -> Bool {
   }
 }
 
+// Whether a turn would leave a flow short at this moment, with no gates open but its own, those of
+// the turns that can't give way, and those of the earlier bookings that are kept.
+pub spec fn State.is_one_too_many(self, id: Text, moment: Moment, now: Moment) -> Bool {
+  held = @turns.row(id) else return false
+  gate = @canal().position_of(held.account.gate) else return false
+  held.start <= moment < held.start + 1m * held.minutes
+    and @canal().is_short_below(
+      @supply.at(moment),
+      @gates_ahead_of(id, moment, now).with_item_at(gate, true),
+      gate,
+    )
+}
+
+pub spec fn State.gates_ahead_of(self, id: Text, moment: Moment, now: Moment) -> [Bool] {
+  claim result.size == @canal().gates.size
+
+  range_list(0, @canal().gates.size).map(gate => any other_id: Text {
+    @turns.row(other_id) is some(other)
+      and @canal().is_gate(other.account.gate, gate)
+      and other.is_due(moment)
+      and (other_id < id or other.start <= now or other.status() is not :booked)
+  })
+}
+
+// The harm: nobody loses a turn for nothing, to a later booking or to a gate that's overdue.
+spec fn turns_had_to_give_way(before: State, after: State, now: Moment) -> Bool {
+  every id: Text {
+    if after.turns.row(id)?.withdrawal is some(withdrawal)
+        and withdrawal.reason is :gave_way
+        and before.turns.row(id)?.withdrawal is none {
+      any moment: Moment { now <= moment and after.is_one_too_many(id, moment, now) }
+    }
+  }
+}
+
 // The harm: nobody pays for a time when someone else's turn had the gate.
 spec fn records_share_no_time(before: State, after: State) -> Bool {
   every id: Text {

@@ -346,6 +346,7 @@ pub State is saved_state.Stored {
       proved require if before.is_valid() { after.is_valid() }
       proved require if before.is_valid() { new_turns_have_water(before, after, tx.now) }
       proved require if before.is_valid() { turns_made_way(before, after, tx.now) }
+      proved require if before.is_valid() { turns_had_to_give_way(before, after, tx.now) }
       proved require if before.is_valid() { flags_follow_records(before, after, tx.now) }
       proved require turns_stay_in_season(before, after)
       proved require records_share_no_time(before, after)
