@@ -1,8 +1,7 @@
 # Notes
 
 ## Open questions about the spec
-- **Should a turn be kept if giving it up saves nobody?** Here, with a supply of 30 and a minimum of
-  10, a turn of 5 L/s gives way, and then so does an earlier one of 40. The 5 would have fitted.
+None.
 
 ## Rules that must always hold
 1. No booking takes a flow downstream of its gate below the minimum, at any moment. A refusal says
@@ -16,8 +15,9 @@
    whether or not my gate had opened.
 7. Only the manager changes the canal, the supply and the allotments, and no farmer records a
    gate's times.
-8. After a new canal or supply, the turns that are still waiting fit. A turn that has started or
-   opened stays, and I only give way if my turn doesn't fit beside those and the earlier bookings.
+8. After a new canal or supply, the turns that are still waiting fit. I only give way if my turn
+   hasn't started or opened, and doesn't fit beside those that have and the earlier bookings that are
+   kept.
 9. My turn keeps the gate, start and length that I booked. I can't cancel it once it has started,
    and no gatekeeper can cancel it, or end it before its start has come.
 10. Only I and the manager can see my balances, and only its two farmers and the manager can see a
@@ -75,8 +75,9 @@
 - A flag refunds nothing. The manager can allot more minutes.
 
 **Giving way**
-- When the supply or the canal changes, the time to come is checked in order. At each moment that a
-  flow is short, the turns at or above it give way, the last booked first, until it isn't.
+- After a new canal or supply, the waiting turns are taken in the order of booking. Each is kept if
+  it leaves no flow at or below its gate short, beside the turns that stay and those already kept.
+  Otherwise it gives way, and counts against nobody. Only the changed time to come is checked.
 - A turn gives way whole, gets its minutes back, and isn't restored if water comes free.
 - A turn whose start has come stays, as one that has opened does, and keeps its status and its
   charge. Either is in `must_close` if it's left short in its booked time.

@@ -98,8 +98,10 @@ panics saves nothing. "The supply" and "the canal" are what the manager has ente
   below that gate is at its minimum or more. It leaves no stretch short, on any branch, that wasn't
   short already. This goes by all of the stored turns and supply, so it covers finding them.
 - *Giving way.* After a new canal, and wherever a new supply differs, no waiting turn is left with a
-  flow short at or below its gate at any time to come. Gates that are open outside their turns
-  aren't counted. A turn never gives way once its start has come or its opening is recorded.
+  flow short at or below its gate at any time to come. A turn never gives way once its start has come
+  or its opening is recorded. Any other only does if, at some time to come, it would leave such a flow
+  short beside those turns and the earlier bookings that are kept. Gates that are open outside their
+  turns aren't counted.
 - *Flags.* A record leaves its turn with a flag for exactly the turns that it shorted, each at the
   first moment that it did. Each is judged with its own gate open, and with no other turn drawing
   before its recorded opening. No change adds a wrong flag or drops a true one, and a record, even
@@ -132,11 +134,9 @@ and of every change. Data that an earlier version saved isn't checked.
 puts their answers in its reply, is only tested.
 - A booking is refused for its gate or its water only if that's true. A shortage is given with its
   first moment, a stretch that's short then, and that stretch's flow.
-- A turn only gives way if it would leave a flow short with no other gates open but those of earlier
-  bookings and of turns that can't be taken back. Those earlier bookings may give way too, at
-  that moment or later, so it might have fitted in the end. Every started or open turn that's left
-  short in its booked time is told to close, and so is every gate that's open outside its turn with
-  a flow short at or below it, in the changed time within the hour. That no other is, is only tested.
+- Only the changed time decides who gives way. `must_close` has just the started or open turns that
+  are left short in their booked time, and the gates that are open outside their turns with a flow
+  short at or below them within the hour. That it lists each only once is only tested.
 - The flows shown are those of the supply and all of the stored turns. No turn draws in them while
   its record shows its gate shut.
 - A new supply replaces the old one for its own time, and for no other.

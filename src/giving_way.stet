@@ -14,28 +14,15 @@ import ./turns
 // Ids of turns. Those that `must_close` have started or opened, and no longer have enough water.
 pub data Rationed is Json { gave_way: List<Text>, must_close: List<Text> }
 
-// The gates that would be due without the waiting turns that were booked after `last`.
-spec fn gates_up_to(state: State, last: Text, moment: Moment, now: Moment) -> [Bool] {
-  claim result.size == state.canal().gates.size
-
-  range_list(0, state.canal().gates.size).map(gate => any id: Text {
-    state.turns.row(id) is some(held)
-      and state.canal().is_gate(held.account.gate, gate)
-      and held.is_due(moment)
-      and (id <= last or not held.is_waiting(now))
-  })
+spec fn had_to_give_way(state: State, id: Text, window: Span, now: Moment) -> Bool {
+  any moment: Moment {
+    window.covers(moment) and state.is_one_too_many(id, moment, now)
+  }
 }
 
-// Whether a turn would leave a flow short during `window`, even with no later booking beside it.
-spec fn had_to_give_way(state: State, id: Text, window: Span, now: Moment) -> Bool {
-  held = state.turns.row(id) else return false
-  gate = state.canal().position_of(held.account.gate) else return false
-  any moment: Moment {
-    window.covers(moment)
-      and held.is_due(moment)
-      and state.canal()
-        .is_short_below(state.supply.at(moment), gates_up_to(state, id, moment, now), gate)
-  }
+spec fn is_left_short(state: State, id: Text, window: Span) -> Bool {
+  state.turns.row(id) is some(held)
+    and any moment: Moment { window.covers(moment) and state.lacks_water(held, moment) }
 }
 
 // Whether a turn's gate is open outside its turn now, and the gates that a booking would count
@@ -156,76 +143,89 @@ fn find_overdrawing(state: State, network: Canal, window: Span, now: Moment) -> 
   ids
 }
 
-// Withdraws the turns that no longer fit during `window`, and gives back their minutes. It counts
-// only the time that turns are due, so nobody loses a turn to a gate that's overdue.
+// Withdraws the turns that no longer fit, and returns those and the ones that stay and are short.
+fn ration_turns(
+  edit state: State,
+  network: Canal,
+  window: Span,
+  now: Moment,
+) -> (List<Text>, List<Text>) {
+  proved require identical(network, state.canal()) and now <= window.from
+  claim only_withdrew(old state, state, result.0, now)
+  claim every id in result.1 {
+    state.turns.row(id) is some(held) and not held.is_waiting(now)
+  }
+
+  claim if state.is_valid() {
+    every id: Text {
+      is_settled(old state, state, id, result.0.has(id), result.1.has(id), window, now)
+    }
+  }
+
+  (ids, demands) = find_demands(state, network, window, now)
+  periods = state.supply.during(window)
+  outcome = rationing.ration(network, periods, demands, window)
+  (gave_way, short) = (ids_at(ids, outcome.gave_way), ids_at(ids, outcome.must_close))
+  prove every at in 0..ids.size { gave_way.has(ids[at]) == outcome.gave_way.has(at) }
+  prove every at in 0..ids.size { short.has(ids[at]) == outcome.must_close.has(at) }
+  prove every id: Text { ids.has(id) or not (gave_way.has(id) or short.has(id)) }
+
+  withdraw_all(edit state, gave_way, now)
+  prove follows(old state, state, ids, demands, outcome.gave_way, window, now)
+  prove every id: Text {
+    if state.is_valid() {
+      is_settled(old state, state, id, gave_way.has(id), short.has(id), window, now)
+    }
+  } by {
+    if ids.find(id) is some(at) {
+      demand_is_settled(old state, state, ids, demands, periods, outcome, window, now, at)
+    } else {
+      other_turn_is_settled(old state, state, ids, demands, outcome.gave_way, window, now, id)
+    }
+  }
+
+  (gave_way, short)
+}
+
+// Withdraws the turns that no longer fit during `window`, and gives back their minutes. For that it
+// counts only the time that turns are due, so nobody loses a turn to a gate that's overdue.
 pub fn make_way(edit state: State, window: Span, now: Moment) -> Rationed {
   proved require now <= window.from
   claim only_withdrew(old state, state, result.gave_way, now)
 
-  // What's left fits, but for the turns that can't be taken back. Unless it's over, such a turn
-  // has to close.
+  // A waiting turn gives way just if it doesn't fit beside those that stay and the earlier ones
+  // kept.
   claim if state.is_valid() {
     every id: Text {
-      every moment: Moment {
-        if state.turns.row(id) is some(held)
-            and window.covers(moment)
-            and state.lacks_water(held, moment) {
-          not held.is_waiting(now)
-            and if held.status() is :booked | :open { result.must_close.has(id) }
-        }
+      if (old state).turns.row(id) is some(held) and held.is_waiting(now) {
+        result.gave_way.has(id) == had_to_give_way(state, id, window, now)
       }
     }
   }
 
-  // So does a gate that's open outside its turn, if it leaves a flow short.
+  // The harm: no turn is left waiting for water that won't come.
   claim if state.is_valid() {
     every id: Text {
-      if overdraws(state, id, window, now) { result.must_close.has(id) }
+      if state.turns.row(id) is some(held) and held.is_waiting(now) {
+        not is_left_short(state, id, window)
+      }
     }
   }
 
-  // The harm: nobody loses a turn to a later booking, or to a gate that's overdue.
   claim if state.is_valid() {
-    every id in result.gave_way { had_to_give_way(old state, id, window, now) }
+    every id: Text {
+      result.must_close.has(id)
+        == (overdraws(state, id, window, now)
+          or (is_left_short(state, id, window)
+            and state.turns.row(id)?.status() is some(:booked | :open)))
+    }
   }
 
   network = state.canal()
-  (ids, demands) = find_demands(state, network, window, now)
-  periods = state.supply.during(window)
-  outcome = rationing.ration(network, periods, demands, window)
-  gave_way = ids_at(ids, outcome.gave_way)
-  prove every at in 0..ids.size { gave_way.has(ids[at]) == outcome.gave_way.has(at) }
+  (gave_way, short) = ration_turns(edit state, network, window, now)
 
   // If the clock has been set back, a turn that's over may still be due.
-  must_close = ids_at(ids, outcome.must_close)
-    .filter(id => state.turns.get(id)?.status() is some(:booked | :open))
-  withdraw_all(edit state, gave_way, now)
-
-  prove if state.is_valid() {
-    every at in outcome.gave_way { had_to_give_way(old state, ids[at], window, now) }
-  } by {
-    prove every at in outcome.gave_way { had_to_give_way(old state, ids[at], window, now) } by {
-      reason_is_stored(old state, ids, demands, periods, window, now, at)
-    }
-  }
-
-  prove every id: Text {
-    every moment: Moment {
-      if state.is_valid()
-          and state.turns.row(id) is some(held)
-          and window.covers(moment)
-          and state.lacks_water(held, moment) {
-        any at in outcome.must_close {
-          ids[at] == id and not held.is_waiting(now) and (old state).turns.row(id) == held
-        }
-      }
-    }
-  } by {
-    if state.is_valid() and window.covers(moment) {
-      stored_turns_fit(old state, state, ids, demands, outcome, gave_way, window, now, id, moment)
-    }
-  }
-
+  under_way = short.filter(id => state.turns.get(id)?.status() is some(:booked | :open))
   overdrawing = find_overdrawing(state, network, window, now)
-  Rationed { gave_way, must_close: Set.of(must_close + overdrawing).keys() }
+  Rationed { gave_way, must_close: Set.of(under_way + overdrawing).keys() }
 }

@@ -110,7 +110,7 @@ data Crowd { throughout: Load, partly: List<Opening> }
 // The same gates, for the checks from `first` to `last`.
 fn Crowd.between(self, network: Canal, first: Moment, last: Moment) -> Crowd {
   proved require @is_for(network)
-  claim result.is_for(network)
+  claim result.is_for(network) and (first != last or result.partly.is_empty())
   claim every moment: Moment {
     every gate in 0..network.gates.size {
       if first <= moment <= last { result.has_open(gate, moment) == @has_open(gate, moment) }
@@ -164,6 +164,7 @@ fn Crowd.all_at_once(self, network: Canal) -> Load {
 fn lowest_supply(checks: [Check], first: Int, end: Int) -> Flow {
   require 0 <= first < end <= checks.size
   claim every i in first..end { result <= checks[i].supply }
+  claim any i in first..end { result == checks[i].supply }
 
   var lowest = checks[first].supply
   for i in first..end { lowest = min(lowest, checks[i].supply) }
@@ -263,6 +264,7 @@ fn Ledger.search(edit self, trial: Trial, around: Crowd, from: Int, until: Int) 
   claim result
     == any i in from..until { is_short_with(@network, @given.all, trial.gate, @checks[i]) }
   claim @is_same_as(old self)
+  decreases until - from
 
   (first, end) = @in_doubt(trial.gate, from, until)
   if first == end { return false }
@@ -292,6 +294,7 @@ fn Ledger.search(edit self, trial: Trial, around: Crowd, from: Int, until: Int) 
     return true
   }
 
+  prove end - first > 1
   middle = (first + end) / 2
   @search(trial, crowd, busiest, busiest + 1)
     or @search(trial, crowd, first, middle)

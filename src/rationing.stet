@@ -1,9 +1,10 @@
-// Who gives way when there's less water than the turns were booked for. At each moment that a flow
-// would be short, the turns that draw from it give way, the last booked first, until it isn't.
+// Who gives way when there's less water than the turns were booked for. In the order of booking,
+// each is kept if it fits beside the turns that stay and those that have been kept already.
 part proofs/rationing
 
 import ./canal { Canal }
-import ./schedule { Opening, Schedule }
+import ./ledger { Check, Ledger }
+import ./schedule { Opening }
 import ./span { Span }
 import ./supply { Period }
 import ./units { Flow }
@@ -22,74 +23,30 @@ pub spec fn have_gates(network: Canal, demands: [Demand]) -> Bool {
   every demand in demands { demand.opening.gate < network.gates.size }
 }
 
-// The gates that are open at this moment, once some of the demands have given way.
-pub spec fn gates_left(
+// The gates of the demands that stay, and of those among the first `count` that didn't give way.
+pub spec fn gates_kept(
   network: Canal,
   demands: [Demand],
   gave_way: Set<Int>,
+  count: Int,
   moment: Moment,
 ) -> [Bool] {
   claim result.size == network.gates.size
 
   range_list(0, network.gates.size).map(gate => any at in 0..demands.size {
-    demands[at].opening.gate == gate and demands[at].covers(moment) and not gave_way.has(at)
-  })
-}
-
-// The gates that would be open if the only demands were `last`, those that were booked before it,
-// and those that stay.
-pub spec fn gates_up_to(network: Canal, demands: [Demand], last: Int, moment: Moment) -> [Bool] {
-  claim result.size == network.gates.size
-
-  range_list(0, network.gates.size).map(gate => any at in 0..demands.size {
     demands[at].opening.gate == gate
       and demands[at].covers(moment)
-      and (at <= last or demands[at].stays)
+      and (demands[at].stays or (at < count and not gave_way.has(at)))
   })
 }
 
-// No flow is short below a demand that's left, unless that stays and is told to close.
-pub spec fn Outcome.fits(
-  self,
-  network: Canal,
-  flow: Flow,
-  demands: [Demand],
-  moment: Moment,
-) -> Bool {
-  require have_gates(network, demands)
-
-  is_open = gates_left(network, demands, @gave_way, moment)
-  every at, demand in demands {
-    if demand.covers(moment)
-        and not @gave_way.has(at)
-        and network.is_short_below(flow, is_open, demand.opening.gate) {
-      demand.stays and @must_close.has(at)
-    }
-  }
-}
-
-// Whether a demand would leave a flow short even with none of those that were booked after it.
-pub spec fn is_one_too_many(
-  network: Canal,
-  flow: Flow,
-  demands: [Demand],
-  at: Int,
-  moment: Moment,
-) -> Bool {
-  require have_gates(network, demands) and 0 <= at < demands.size
-
-  demands[at].covers(moment)
-    and network.is_short_below(
-      flow,
-      gates_up_to(network, demands, at, moment),
-      demands[at].opening.gate,
-    )
-}
-
-pub spec fn had_to_give_way(
+// Whether a demand would leave a flow short during `window`, beside those gates.
+pub spec fn is_ever_short(
   network: Canal,
   periods: [Period],
   demands: [Demand],
+  gave_way: Set<Int>,
+  count: Int,
   at: Int,
   window: Span,
 ) -> Bool {
@@ -97,7 +54,49 @@ pub spec fn had_to_give_way(
 
   any moment: Moment {
     window.covers(moment)
-      and is_one_too_many(network, supply.flow_at(periods, moment), demands, at, moment)
+      and is_short_at(
+        network,
+        supply.flow_at(periods, moment),
+        demands,
+        gave_way,
+        count,
+        at,
+        moment,
+      )
+  }
+}
+
+pub spec fn is_short_at(
+  network: Canal,
+  flow: Flow,
+  demands: [Demand],
+  gave_way: Set<Int>,
+  count: Int,
+  at: Int,
+  moment: Moment,
+) -> Bool {
+  require have_gates(network, demands) and 0 <= at < demands.size
+
+  gate = demands[at].opening.gate
+  is_open = gates_kept(network, demands, gave_way, count, moment).with_item_at(gate, true)
+  demands[at].covers(moment) and network.is_short_below(flow, is_open, gate)
+}
+
+// Whether each of the first `count` demands has given way just if it had to.
+pub spec fn are_decided(
+  network: Canal,
+  periods: [Period],
+  demands: [Demand],
+  gave_way: Set<Int>,
+  count: Int,
+  window: Span,
+) -> Bool {
+  require have_gates(network, demands) and count <= demands.size
+
+  every at in 0..count {
+    gave_way.has(at)
+      == (not demands[at].stays
+        and is_ever_short(network, periods, demands, gave_way, at, at, window))
   }
 }
 
@@ -115,122 +114,113 @@ fn moments_to_check(periods: [Period], demands: [Demand], window: Span) -> List<
   moments
 }
 
-// The period that has this moment, if any does.
-fn current_period(periods: [Period], moment: Moment) -> [Period] {
-  claim if supply.are_in_order(periods) {
-    supply.flow_at(result, moment) == supply.flow_at(periods, moment)
-  }
+fn supply_at(periods: [Period], moment: Moment) -> Flow {
+  claim if supply.are_in_order(periods) { result == supply.flow_at(periods, moment) }
 
-  periods[periods.partition_point(period => period.span.until <= moment)..].first_items(1)
+  period = periods.get(periods.partition_point(period => period.span.until <= moment)) else return 0
+  if period.span.from <= moment { period.flow } else { 0 }
 }
 
-// Those of the active demands that draw at or above a stretch that's short.
-fn overdrawing(
-  network: Canal,
-  periods: [Period],
-  demands: [Demand],
-  gave_way: ProofOnly<Set<Int>>,
-  active: [Int],
-  moment: Moment,
-) -> List<Int> {
-  proved require have_gates(network, demands) and are_active(active, demands, gave_way, moment)
-  spec flow = supply.flow_at(periods, moment)
-  spec is_open = gates_left(network, demands, gave_way, moment)
-  claim every at: Int {
-    result.has(at)
-      == (active.has(at) and network.is_short_below(flow, is_open, demands[at].opening.gate))
-  }
+// A ledger in which the demands that stay have their water, and no others do yet.
+fn open_ledger(network: Canal, periods: [Period], demands: [Demand], window: Span) -> Ledger {
+  proved require have_gates(network, demands)
+  claim identical(result.network, network) and has_kept(result, demands, Set(), 0)
+  claim if supply.are_in_order(periods) { are_enough(result.checks, periods, demands, window) }
 
-  plan = Schedule { supply: periods, openings: active.map(at => demands[at].opening) }
-  prove plan.open_gates(network, moment) == is_open
-  feeds_shortage = network.feeding_shortages(plan.flows_at(network, moment))
-
-  active.filter(at => feeds_shortage[network.gates[demands[at].opening.gate].stretch])
-}
-
-// Has active demands give way until the rest fit at this moment.
-fn Outcome.settle(
-  edit self,
-  network: Canal,
-  periods: [Period],
-  demands: [Demand],
-  edit active: List<Int>,
-  moment: Moment,
-) {
-  proved require have_gates(network, demands) and are_active(active, demands, @gave_way, moment)
-  spec flow = supply.flow_at(periods, moment)
-  claim are_active(active, demands, @gave_way, moment) and @fits(network, flow, demands, moment)
-  claim @includes(old self)
-  claim every at in @gave_way {
-    (old @gave_way).has(at)
-      or (0 <= at < demands.size
-        and not demands[at].stays
-        and is_one_too_many(network, flow, demands, at, moment))
-  }
-
-  claim every at in @must_close {
-    (old @must_close).has(at) or (0 <= at < demands.size and demands[at].stays)
-  }
-
-  while not active.is_empty() {
-    invariant are_active(active, demands, @gave_way, moment) and @includes(old self)
-    invariant identical(@must_close, old @must_close)
-    invariant every at in @gave_way {
-      (old @gave_way).has(at)
-        or (0 <= at < demands.size
-          and not demands[at].stays
-          and is_one_too_many(network, flow, demands, at, moment))
+  moments = moments_to_check(periods, demands, window)
+  checks = moments.map(at => Check { at, supply: supply_at(periods, at) })
+  prove checks.map(check => check.at) == moments
+  var book = Ledger(network, copy checks, demands.map(demand => demand.opening))
+  for done, demand in demands {
+    invariant identical(book.network, network) and book.checks == checks
+    invariant every gate: Int {
+      every moment: Moment {
+        schedule.has_open(book.given.all, gate, moment) == any at in 0..done {
+          demands[at].opening.gate == gate and demands[at].covers(moment) and demands[at].stays
+        }
+      }
     }
 
-    too_many = overdrawing(network, periods, demands, proof_only(@gave_way), active, moment)
-    last_booked = too_many.filter(at => not demands[at].stays).max() else {
-      @must_close.extend(too_many)
-      return
+    if demand.stays { book.add(demand.opening) }
+  }
+
+  book
+}
+
+// The demands that stay and are short of water, even with no other beside them.
+fn short_stayers(
+  edit book: Ledger,
+  periods: [Period],
+  demands: [Demand],
+  window: Span,
+) -> Set<Int> {
+  proved require have_gates(book.network, demands) and has_kept(book, demands, Set(), 0)
+  claim book.is_same_as(old book)
+  claim every at in result { 0 <= at < demands.size and demands[at].stays }
+  claim if are_enough(book.checks, periods, demands, window) {
+    every at, demand in demands {
+      result.has(at)
+        == (demand.stays and is_ever_short(book.network, periods, demands, Set(), 0, at, window))
+    }
+  }
+
+  var short = Set<Int>()
+  for at, demand in demands {
+    invariant book.is_same_as(old book)
+    invariant every done in short { 0 <= done < at and demands[done].stays }
+    invariant if are_enough(book.checks, periods, demands, window) {
+      every done in 0..at {
+        short.has(done)
+          == (demands[done].stays
+            and is_ever_short(book.network, periods, demands, Set(), 0, done, window))
+      }
     }
 
-    prove too_many.has(last_booked)
-    proof canal.shortage_remains(
-      network,
-      flow,
-      gates_left(network, demands, @gave_way, moment),
-      gates_up_to(network, demands, last_booked, moment),
-      demands[last_booked].opening.gate,
-    )
-    @gave_way.add(last_booked)
-    active.retain(at => at != last_booked)
+    proof checks_decide(book, periods, demands, Set(), 0, at, window)
+    if demand.stays and book.would_short(demand.opening) { short.add(at) }
   }
+
+  short
 }
 
-// The demands' positions, with the one that starts first at the end.
-fn latest_first(demands: [Demand]) -> List<Int> {
-  claim every at: Int { result.has(at) == (0 <= at < demands.size) }
-  claim are_latest_first(result, demands)
-
-  var order = List.filled_by(demands.size, at => Int(at))
-  order.sort_by(at => demands[at].opening.span.from)
-  order.reverse()
-  order
-}
-
-// Makes the demands active that have started by this moment.
-fn activate(edit waiting: List<Int>, edit active: List<Int>, demands: [Demand], moment: Moment) {
-  proved require are_latest_first(waiting, demands)
-  claim are_latest_first(waiting, demands)
-  claim every at in waiting {
-    (old waiting).has(at) and moment < demands[at].opening.span.from
+// Gives water to each of the other demands in turn if it fits, and returns those that don't.
+fn keep_in_order(
+  edit book: Ledger,
+  periods: [Period],
+  demands: [Demand],
+  window: Span,
+) -> Set<Int> {
+  proved require have_gates(book.network, demands) and has_kept(book, demands, Set(), 0)
+  claim every at in result { 0 <= at < demands.size and not demands[at].stays }
+  claim if are_enough(old book.checks, periods, demands, window) {
+    are_decided(old book.network, periods, demands, result, demands.size, window)
   }
 
-  claim every at in active {
-    (old active).has(at) or ((old waiting).has(at) and demands[at].opening.span.from <= moment)
+  spec network = book.network
+  var gave_way = Set<Int>()
+  for at, demand in demands {
+    invariant identical(book.network, network) and book.checks == old book.checks
+    invariant has_kept(book, demands, gave_way, at)
+    invariant every done in gave_way { 0 <= done < at and not demands[done].stays }
+    invariant if are_enough(book.checks, periods, demands, window) {
+      are_decided(network, periods, demands, gave_way, at, window)
+    }
+
+    spec earlier = gave_way
+    proof checks_decide(book, periods, demands, gave_way, at, at, window)
+    if not demand.stays {
+      if book.would_short(demand.opening) { gave_way.add(at) } else { book.add(demand.opening) }
+    }
+
+    prove every done in 0..at + 1 {
+      is_ever_short(network, periods, demands, gave_way, done, done, window)
+        == is_ever_short(network, periods, demands, earlier, done, done, window)
+    } by {
+      later_ones_dont_matter(network, periods, demands, gave_way, earlier, done, done, window)
+    }
   }
 
-  claim every at in old active { active.has(at) }
-  claim every at in old waiting { waiting.has(at) or active.has(at) }
-
-  while waiting.last() is some(next) and demands[next].opening.span.from <= moment {
-    active.push(next)
-    _ = waiting.pop()
-  }
+  gave_way
 }
 
 // `periods` are in order of time, and `demands` in the order that they were booked.
@@ -241,92 +231,40 @@ pub fn ration(network: Canal, periods: [Period], demands: [Demand], window: Span
   claim every at in result.gave_way { 0 <= at < demands.size and not demands[at].stays }
   claim every at in result.must_close { 0 <= at < demands.size and demands[at].stays }
 
-  // What's left fits, at every moment.
+  // Any other gives way just if it doesn't fit beside those that stay and the earlier ones kept.
   claim if supply.are_in_order(periods) {
-    every moment: Moment {
-      if window.covers(moment) {
-        result.fits(network, supply.flow_at(periods, moment), demands, moment)
-      }
-    }
+    are_decided(network, periods, demands, result.gave_way, demands.size, window)
   }
 
-  // The harm: nobody loses a turn to a later booking that hasn't opened.
+  // The harm: no demand that's left is short of water in the end, but for those told to close.
   claim if supply.are_in_order(periods) {
-    every at in result.gave_way { had_to_give_way(network, periods, demands, at, window) }
-  }
-
-  moments = moments_to_check(periods, demands, window)
-  var outcome = Outcome {}, waiting = latest_first(demands), active = List<Int>()
-  for done, moment in moments {
-    invariant every at in active { 0 <= at < demands.size and not outcome.gave_way.has(at) }
-    invariant every at in waiting { not outcome.gave_way.has(at) }
-    invariant every at in active {
-      done > 0 and demands[at].opening.span.from <= moments[done - 1]
-    }
-
-    invariant every at in 0..demands.size {
-      waiting.has(at)
-        or active.has(at)
-        or outcome.gave_way.has(at)
-        or (done > 0 and demands[at].opening.span.until <= moments[done - 1])
-    }
-
-    invariant every at in outcome.gave_way { 0 <= at < demands.size and not demands[at].stays }
-    invariant if supply.are_in_order(periods) {
-      every at in outcome.gave_way { had_to_give_way(network, periods, demands, at, window) }
-    }
-
-    // What's left fits at each moment that has been checked, even after more have given way.
-    invariant if supply.are_in_order(periods) {
-      every i in 0..done {
-        outcome.fits(network, supply.flow_at(periods, moments[i]), demands, moments[i])
-      }
-    }
-
-    prove done == 0 or moments[done - 1] <= moment
-    activate(edit waiting, edit active, demands, moment)
-    active.retain(at => demands[at].opening.span.covers(moment))
-    prove every at in 0..demands.size {
-      waiting.has(at)
-        or active.has(at)
-        or outcome.gave_way.has(at)
-        or demands[at].opening.span.until <= moment
-    }
-
-    spec earlier = outcome
-    outcome.settle(network, current_period(periods, moment), demands, edit active, moment)
-    prove every i in 0..done {
-      if earlier.fits(network, supply.flow_at(periods, moments[i]), demands, moments[i]) {
-        outcome.fits(network, supply.flow_at(periods, moments[i]), demands, moments[i])
-      }
-    } by {
-      still_fits(
-        network,
-        supply.flow_at(periods, moments[i]),
-        demands,
-        earlier,
-        moments[i],
-        outcome,
-        moments[i],
-      )
+    every at in 0..demands.size {
+      result.gave_way.has(at)
+        or result.must_close.has(at)
+          == is_ever_short(network, periods, demands, result.gave_way, demands.size, at, window)
     }
   }
 
+  var book = open_ledger(network, periods, demands, window)
+
+  // A demand is only kept if it causes no shortage, so those that follow can't change this.
+  must_close = short_stayers(edit book, periods, demands, window)
+  gave_way = keep_in_order(edit book, periods, demands, window)
   prove if supply.are_in_order(periods) {
-    every moment: Moment {
-      if window.covers(moment) {
-        outcome.fits(network, supply.flow_at(periods, moment), demands, moment)
-      }
+    every at in 0..demands.size {
+      gave_way.has(at)
+        or is_ever_short(network, periods, demands, gave_way, demands.size, at, window)
+          == (demands[at].stays and is_ever_short(network, periods, demands, Set(), 0, at, window))
     }
   } by {
-    prove every moment: Moment {
-      if window.covers(moment) {
-        outcome.fits(network, supply.flow_at(periods, moment), demands, moment)
-      }
+    prove every at in 0..demands.size {
+      gave_way.has(at)
+        or is_ever_short(network, periods, demands, gave_way, demands.size, at, window)
+          == (demands[at].stays and is_ever_short(network, periods, demands, Set(), 0, at, window))
     } by {
-      fits_between_checks(network, periods, demands, window, moments, outcome, moment)
+      only_stayers_are_short(network, periods, demands, gave_way, at, window)
     }
   }
 
-  outcome
+  Outcome { gave_way, must_close }
 }

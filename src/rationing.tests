@@ -1,4 +1,5 @@
 import ./canal { forked }
+import ./schedule { Schedule }
 import ./units
 
 fn hour(n: Int) -> Moment { Moment.epoch() + 1h * n }

@@ -30,103 +30,196 @@ spec fn are_demands(
     }
 }
 
-proof fn reason_is_stored(
-  state: State,
-  ids: [Text],
-  demands: [Demand],
-  periods: [Period],
-  window: Span,
-  now: Moment,
-  at: Int,
-) {
-  require are_demands(state, ids, demands, window, now) and 0 <= at < ids.size
-  require every moment: Moment {
-    if window.covers(moment) { supply.flow_at(periods, moment) == state.supply.at(moment) }
-  }
-
-  require rationing.had_to_give_way(state.canal(), periods, demands, at, window)
-  claim had_to_give_way(state, ids[at], window, now)
-
-  prove every moment: Moment {
-    if window.covers(moment) {
-      rationing.gates_up_to(state.canal(), demands, at, moment)
-        == gates_up_to(state, ids[at], moment, now)
-    }
-  } by {
-    same_gates_up_to(state, ids, demands, window, now, at, moment)
-  }
-}
-
-proof fn same_gates_up_to(
-  state: State,
-  ids: [Text],
-  demands: [Demand],
-  window: Span,
-  now: Moment,
-  at: Int,
-  moment: Moment,
-) {
-  require are_demands(state, ids, demands, window, now)
-    and 0 <= at < ids.size
-    and window.covers(moment)
-  claim rationing.gates_up_to(state.canal(), demands, at, moment)
-    == gates_up_to(state, ids[at], moment, now)
-
-  prove every other in 0..ids.size { (other <= at) == (ids[other] <= ids[at]) }
-
-  (listed, stored) = (
-    rationing.gates_up_to(state.canal(), demands, at, moment),
-    gates_up_to(state, ids[at], moment, now),
-  )
-
-  prove every gate in 0..listed.size {
-    if stored[gate] { listed[gate] }
-  }
-}
-
-proof fn stored_turns_fit(
+// Whether just the demands at the positions in `gave_way` were withdrawn.
+spec fn follows(
   before: State,
   after: State,
   ids: [Text],
   demands: [Demand],
+  gave_way: Set<Int>,
+  window: Span,
+  now: Moment,
+) -> Bool {
+  are_demands(before, ids, demands, window, now)
+    and now <= window.from
+    and identical(after.canal(), before.canal())
+    and (every id: Text { ids.has(id) or after.turns.row(id) == before.turns.row(id) })
+    and every at, id in ids {
+      before.turns.row(id) is some(held)
+        and if gave_way.has(at) {
+          held.is_waiting(now)
+            and after.turns.row(id)
+              == Turn { ..held, withdrawal: Withdrawal { at: now, reason: :gave_way } }
+        } else {
+          after.turns.row(id) == held
+        }
+    }
+}
+
+// Whether these are the right answers for one turn.
+spec fn is_settled(
+  before: State,
+  after: State,
+  id: Text,
+  gave_way: Bool,
+  is_short: Bool,
+  window: Span,
+  now: Moment,
+) -> Bool {
+  is_short == is_left_short(after, id, window)
+    and if before.turns.row(id) is some(held) and held.is_waiting(now) {
+      gave_way == had_to_give_way(after, id, window, now)
+    }
+}
+
+proof fn same_gates(
+  before: State,
+  after: State,
+  ids: [Text],
+  demands: [Demand],
+  gave_way: Set<Int>,
+  window: Span,
+  now: Moment,
+  at: Int,
+  moment: Moment,
+) {
+  require follows(before, after, ids, demands, gave_way, window, now)
+  require 0 <= at < ids.size and window.covers(moment)
+
+  spec ahead = rationing.gates_kept(after.canal(), demands, gave_way, at, moment)
+  spec left = rationing.gates_kept(after.canal(), demands, gave_way, demands.size, moment)
+  claim ahead == after.gates_ahead_of(ids[at], moment, now) and left == after.due_gates(moment)
+
+  prove every other in 0..ids.size { (other < at) == (ids[other] < ids[at]) }
+  prove every id: Text {
+    if after.turns.row(id) is some(held) and held.is_due(moment) {
+      any other in 0..ids.size {
+        ids[other] == id and not gave_way.has(other) and before.turns.row(id) == held
+      }
+    }
+  }
+
+  prove every other, demand in demands {
+    if demand.covers(moment) and not gave_way.has(other) {
+      after.turns.row(ids[other]) is some(held)
+        and held.is_due(moment)
+        and after.canal().is_gate(held.account.gate, demand.opening.gate)
+        and demand.stays == not held.is_waiting(now)
+    }
+  }
+
+  (stored_ahead, due) = (after.gates_ahead_of(ids[at], moment, now), after.due_gates(moment))
+  prove every gate in 0..ahead.size {
+    if ahead[gate] { stored_ahead[gate] }
+  }
+
+  prove every gate in 0..ahead.size {
+    if stored_ahead[gate] { ahead[gate] }
+  }
+
+  prove every gate in 0..left.size {
+    if left[gate] { due[gate] }
+  }
+
+  prove every gate in 0..left.size {
+    if due[gate] { left[gate] }
+  }
+}
+
+proof fn same_shortages(
+  before: State,
+  after: State,
+  ids: [Text],
+  demands: [Demand],
+  gave_way: Set<Int>,
+  window: Span,
+  now: Moment,
+  at: Int,
+  moment: Moment,
+) {
+  require follows(before, after, ids, demands, gave_way, window, now)
+  require 0 <= at < ids.size and window.covers(moment)
+
+  spec network = after.canal()
+  spec flow = after.supply.at(moment)
+  claim demands[at].stays
+    or after.is_one_too_many(ids[at], moment, now)
+      == rationing.is_short_at(network, flow, demands, gave_way, at, at, moment)
+  claim after.turns.row(ids[at]) is some(held)
+    and after.lacks_water(held, moment)
+      == (not gave_way.has(at)
+        and rationing.is_short_at(network, flow, demands, gave_way, demands.size, at, moment))
+
+  same_gates(before, after, ids, demands, gave_way, window, now, at, moment)
+  if demands[at].covers(moment) and not gave_way.has(at) {
+    left = rationing.gates_kept(network, demands, gave_way, demands.size, moment)
+    prove left.with_item_at(demands[at].opening.gate, true) == left
+  }
+}
+
+proof fn demand_is_settled(
+  before: State,
+  after: State,
+  ids: [Text],
+  demands: [Demand],
+  periods: [Period],
   outcome: Outcome,
-  gave_way: [Text],
+  window: Span,
+  now: Moment,
+  at: Int,
+) {
+  require follows(before, after, ids, demands, outcome.gave_way, window, now) and 0 <= at < ids.size
+  require every moment: Moment {
+    if window.covers(moment) { supply.flow_at(periods, moment) == after.supply.at(moment) }
+  }
+
+  spec network = before.canal()
+  spec gave_way = outcome.gave_way
+
+  require rationing.are_decided(network, periods, demands, gave_way, demands.size, window)
+  require outcome.must_close.has(at)
+    == (not gave_way.has(at)
+      and rationing.is_ever_short(network, periods, demands, gave_way, demands.size, at, window))
+
+  claim is_settled(
+    before,
+    after,
+    ids[at],
+    gave_way.has(at),
+    outcome.must_close.has(at),
+    window,
+    now,
+  )
+
+  held = after.turns.row(ids[at]) else return
+  prove every moment: Moment {
+    if window.covers(moment) {
+      flow = supply.flow_at(periods, moment)
+      (demands[at].stays
+          or after.is_one_too_many(ids[at], moment, now)
+            == rationing.is_short_at(network, flow, demands, gave_way, at, at, moment))
+        and after.lacks_water(held, moment)
+          == (not gave_way.has(at)
+            and rationing.is_short_at(network, flow, demands, gave_way, demands.size, at, moment))
+    }
+  } by {
+    same_shortages(before, after, ids, demands, gave_way, window, now, at, moment)
+  }
+}
+
+// A turn that isn't among the demands isn't due during the window.
+proof fn other_turn_is_settled(
+  before: State,
+  after: State,
+  ids: [Text],
+  demands: [Demand],
+  gave_way: Set<Int>,
   window: Span,
   now: Moment,
   id: Text,
-  moment: Moment,
 ) {
-  require are_demands(before, ids, demands, window, now) and window.covers(moment) and now <= moment
-  require only_withdrew(before, after, gave_way, now)
-  require every at in 0..ids.size { gave_way.has(ids[at]) == outcome.gave_way.has(at) }
-  require identical(after.canal(), before.canal())
-  require outcome.fits(after.canal(), after.supply.at(moment), demands, moment)
-  claim if after.turns.row(id) is some(held) and after.lacks_water(held, moment) {
-    any at in 0..ids.size {
-      outcome.must_close.has(at)
-        and ids[at] == id
-        and not held.is_waiting(now)
-        and before.turns.row(id) == held
-    }
-  }
-
-  prove every other: Text {
-    if after.turns.row(other) is some(held) and held.is_due(moment) {
-      not gave_way.has(other) and before.turns.row(other) == held and ids.has(other)
-    }
-  }
-
-  (listed, stored) = (
-    rationing.gates_left(after.canal(), demands, outcome.gave_way, moment),
-    after.due_gates(moment),
-  )
-  prove every gate in 0..listed.size {
-    if listed[gate] { stored[gate] }
-  }
-
-  prove every gate in 0..listed.size {
-    if stored[gate] { listed[gate] }
-  }
+  require follows(before, after, ids, demands, gave_way, window, now) and not ids.has(id)
+  claim is_settled(before, after, id, false, false, window, now)
 }
 
 proof fn shortage_is_stored(state: State, plan: Schedule, gate: Int, span: Span, now: Moment) {
