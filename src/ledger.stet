@@ -5,27 +5,29 @@
 // before it looks at any one of them.
 part proofs/ledger
 
-import ./canal { Canal, Load }
+import ./canal { Canal, Gate, Load }
 import ./schedule { Opening }
+import ./spare { Doubt, Spare }
 import ./timeline { Timeline }
 import ./units { Flow }
 
 // A moment at which the flows matter, and the supply then.
 pub data Check { at: Moment, supply: Flow }
 
-// At each check, every stretch is at least `spare` above its minimum, in millilitres a second. If
+// At each check, each stretch is above its minimum by at least its figure in `spare`. If
 // that isn't positive, it says nothing, and only hints at how busy the canal is.
 pub type Ledger {
   pub readonly network: Canal,
   pub readonly checks: List<Check>,
   pub readonly given: Timeline,
-  spare: List<Int>,
+  spare: Spare,
   all_shut: Load,
 }
-  claim are_in_order(@checks) and @all_shut.is_for(@network) and @spare.size == @checks.size
+  claim are_in_order(@checks) and @all_shut.is_for(@network)
+  claim identical(@spare.network, @network) and @spare.checks == @checks.size
   claim every is_open in @all_shut.is_open { not is_open }
   claim every opening in @given.all { opening.gate < @network.gates.size }
-  claim every i in 0..@checks.size { has_spare(@network, @given.all, @checks[i], @spare[i]) }
+  claim every i in 0..@checks.size { has_spare(@network, @given.all, @checks[i], @spare, i) }
 
 pub spec fn are_in_order(checks: [Check]) -> Bool {
   every j in 0..checks.size {
@@ -55,7 +57,7 @@ pub fn Ledger.new(network: Canal, take checks: List<Check>, expected: [Opening])
 
   Ledger {
     network,
-    spare: List.filled(checks.size, 0),
+    spare: Spare(network, checks.size),
     checks,
     // Each gate has one turn at a time, so few openings are in more than two or three pieces.
     given: Timeline(expected, per_piece: network.gates.size / 2 + 1),
@@ -78,26 +80,13 @@ pub fn Ledger.add(edit self, opening: Opening) {
   claim @given.all == old @given.all + [opening]
   claim identical(@network, old @network) and @checks == old @checks
 
-  draw = @network.gates[opening.gate].draw.units
+  Gate { stretch, draw, .. } = @network.gates[opening.gate]
   (first, end) = (first_from(@checks, opening.span.from), first_from(@checks, opening.span.until))
-  for done in first..end {
-    invariant @spare.size == @checks.size and every i in 0..@spare.size {
-      @spare[i] == (old @spare)[i] - if first <= i < done { draw } else { 0 }
-    }
-
-    @spare[done] -= draw
-  }
-
+  @spare.spend(stretch, first, end, draw.units)
   @given.add(opening)
-  prove every i in 0..@checks.size { has_spare(@network, @given.all, @checks[i], @spare[i]) } by {
-    spare_falls_by_the_draw(
-      @network,
-      old @given.all,
-      opening,
-      @checks[i],
-      (old @spare)[i],
-      @spare[i],
-    )
+  prove every i in 0..@checks.size { has_spare(@network, @given.all, @checks[i], @spare, i) } by {
+    prove (first <= i < end) == opening.span.covers(@checks[i].at)
+    spare_falls_by_the_draw(@network, old @given.all, opening, @checks[i], old @spare, @spare, i)
   }
 }
 
@@ -192,64 +181,19 @@ fn Ledger.try_worst_case(
   claim @is_same_as(old self)
 
   flows = load.flows(@network, supply)
-  var least = Int.max_value(), is_short = false
-  for at, stretch in @network.stretches {
-    invariant every done in 0..at {
-      least <= flows[done] - @network.stretches[done].minimum.units
+  surplus = List.filled_by(flows.size, at => flows[at] - @network.stretches[at].minimum.units)
+  @spare.note(surplus, first, end)
+  prove every i in 0..@checks.size { has_spare(@network, @given.all, @checks[i], @spare, i) } by {
+    if first <= i < end {
+      worst_case_has_least_spare(@network, @given.all, @checks[i], supply, load.is_open)
     }
-
-    invariant is_short == any done in 0..at {
-      trial.is_below[done] and flows[done] < @network.stretches[done].minimum.units
-    }
-
-    least = min(least, flows[at] - stretch.minimum.units)
-    if trial.is_below[at] and flows[at] < stretch.minimum.units { is_short = true }
   }
 
-  prove every i in first..end { has_spare(@network, @given.all, @checks[i], least) } by {
-    worst_case_has_least_spare(@network, @given.all, @checks[i], supply, load.is_open, least)
+  for at, over in surplus {
+    if over < 0 and trial.is_below[at] { return true }
   }
 
-  for done in first..end {
-    invariant @spare.size == @checks.size and every i in 0..@spare.size {
-      @spare[i] == (old @spare)[i] or (first <= i < end and @spare[i] == least)
-    }
-
-    @spare[done] = max(@spare[done], least)
-  }
-
-  is_short
-}
-
-// Leaves out the checks at either end of a run that have this gate's draw to spare.
-fn Ledger.in_doubt(self, gate: Size, from: Int, until: Int) -> (Int, Int) {
-  proved require gate < @network.gates.size and 0 <= from <= until <= @checks.size
-  claim from <= result.0 <= result.1 <= until
-  claim every i in from..until {
-    result.0 <= i < result.1 or not is_short_with(@network, @given.all, gate, @checks[i])
-  }
-
-  draw = @network.gates[gate].draw.units
-  var first = from, end = until
-  while first < end and @spare[first] >= draw {
-    invariant from <= first <= end and every i in from..first { @spare[i] >= draw }
-
-    first += 1
-  }
-
-  while first < end and @spare[end - 1] >= draw {
-    invariant first <= end <= until and every i in end..until { @spare[i] >= draw }
-
-    end -= 1
-  }
-
-  prove every i in from..until {
-    @spare[i] < draw or not is_short_with(@network, @given.all, gate, @checks[i])
-  } by {
-    spare_draw_fits(@network, @given.all, gate, @checks[i], @spare[i])
-  }
-
-  (first, end)
+  false
 }
 
 // Whether the trial's gate would leave a flow short at any check from `from` to `until`.
@@ -264,18 +208,25 @@ fn Ledger.search(edit self, trial: Trial, around: Crowd, from: Int, until: Int) 
   claim result
     == any i in from..until { is_short_with(@network, @given.all, trial.gate, @checks[i]) }
   claim @is_same_as(old self)
+  claim terminates
   decreases until - from
 
-  (first, end) = @in_doubt(trial.gate, from, until)
-  if first == end { return false }
+  Gate { stretch, draw, .. } = @network.gates[trial.gate]
+  doubt = @spare.in_doubt(stretch, draw.units, from, until)
+  prove every i in from..until {
+    spare.has_check(doubt, i) or not is_short_with(@network, @given.all, trial.gate, @checks[i])
+  } by {
+    if not spare.has_check(doubt, i) {
+      spare_draw_fits(@network, @given.all, trial.gate, @checks[i], @spare, i)
+    }
+  }
 
+  Doubt { first, end, lowest, .. } = doubt else return false
   start = @checks[first]
   crowd = around.between(@network, start.at, @checks[end - 1].at)
   prove every i in first..end { crowd.is_at(@network, @given.all, trial.gate, @checks[i].at) }
 
   (supply, load) = (lowest_supply(@checks, first, end), crowd.all_at_once(@network))
-  busiest =
-    first + (@spare[first..end].find_min_by(spare => spare) else panic("the run isn't empty"))
   prove every i in first..end {
     is_worst_case(@network, @given.all, @checks[i], supply, load.is_open)
       and if is_short_with(@network, @given.all, trial.gate, @checks[i]) {
@@ -296,7 +247,7 @@ fn Ledger.search(edit self, trial: Trial, around: Crowd, from: Int, until: Int) 
 
   prove end - first > 1
   middle = (first + end) / 2
-  @search(trial, crowd, busiest, busiest + 1)
+  @search(trial, crowd, lowest, lowest + 1)
     or @search(trial, crowd, first, middle)
     or @search(trial, crowd, middle, end)
 }

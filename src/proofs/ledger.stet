@@ -35,10 +35,16 @@ spec fn Crowd.is_at(self, network: Canal, openings: [Opening], tried: Int, momen
   }
 }
 
-spec fn has_spare(network: Canal, openings: [Opening], check: Check, spare: Int) -> Bool {
-  spare <= 0 or every at, stretch in network.stretches {
-    network.flow(check.supply, open_gates(network, openings, check.at), at)
-      >= stretch.minimum.units + spare
+spec fn has_figure(known: Spare, network: Canal, i: Int) -> Bool {
+  identical(known.network, network) and 0 <= i < known.checks
+}
+
+// Whether the figures at position `i` are true of this check.
+spec fn has_spare(network: Canal, openings: [Opening], check: Check, known: Spare, i: Int) -> Bool {
+  has_figure(known, network, i) and every at, stretch in network.stretches {
+    known.at(at, i) <= 0
+      or network.flow(check.supply, open_gates(network, openings, check.at), at)
+        >= stretch.minimum.units + known.at(at, i)
   }
 }
 
@@ -59,13 +65,26 @@ proof fn spare_falls_by_the_draw(
   openings: [Opening],
   new: Opening,
   check: Check,
-  was: Int,
-  spare: Int,
+  was: Spare,
+  known: Spare,
+  i: Int,
 ) {
-  require new.gate < network.gates.size and has_spare(network, openings, check, was)
-  require spare
-    == was - if new.span.covers(check.at) { network.gates[new.gate].draw.units } else { 0 }
-  claim has_spare(network, openings + [new], check, spare)
+  require new.gate < network.gates.size and has_spare(network, openings, check, was, i)
+  require has_figure(known, network, i)
+
+  spec gate = network.gates[new.gate]
+
+  require every at in 0..network.stretches.size {
+    known.at(at, i)
+      <= was.at(at, i)
+        - if new.span.covers(check.at) and network.feeds(gate.stretch, at) {
+          gate.draw.units
+        } else {
+          0
+        }
+  }
+
+  claim has_spare(network, openings + [new], check, known, i)
 
   (before, after) =
     (open_gates(network, openings, check.at), open_gates(network, openings + [new], check.at))
@@ -77,20 +96,39 @@ proof fn spare_falls_by_the_draw(
   prove after == before.with_item_at(new.gate, true)
   prove every at in 0..network.stretches.size {
     network.flow(check.supply, after, at)
-      >= network.flow(check.supply, before, at) - network.gates[new.gate].draw.units
+      >= network.flow(check.supply, before, at)
+        - if network.feeds(gate.stretch, at) { gate.draw.units } else { 0 }
   } by {
-    canal.opening_takes_at_most_its_draw(network, check.supply, before, new.gate, at)
+    if network.feeds(gate.stretch, at) {
+      canal.opening_takes_at_most_its_draw(network, check.supply, before, new.gate, at)
+    } else {
+      canal.gate_only_affects_downstream(network, check.supply, before, after, new.gate, at)
+    }
   }
 }
 
-proof fn spare_draw_fits(network: Canal, openings: [Opening], gate: Int, check: Check, spare: Int) {
-  require 0 <= gate < network.gates.size and has_spare(network, openings, check, spare)
-  claim spare < network.gates[gate].draw.units or not is_short_with(network, openings, gate, check)
+proof fn spare_draw_fits(
+  network: Canal,
+  openings: [Opening],
+  gate: Int,
+  check: Check,
+  known: Spare,
+  i: Int,
+) {
+  require 0 <= gate < network.gates.size and has_spare(network, openings, check, known, i)
+
+  spec draw = network.gates[gate].draw.units
+
+  require every at in 0..network.stretches.size {
+    if network.feeds(network.gates[gate].stretch, at) { known.at(at, i) >= draw }
+  }
+
+  claim not is_short_with(network, openings, gate, check)
 
   was = open_gates(network, openings, check.at)
   prove every at in 0..network.stretches.size {
     network.flow(check.supply, was.with_item_at(gate, true), at)
-      >= network.flow(check.supply, was, at) - network.gates[gate].draw.units
+      >= network.flow(check.supply, was, at) - draw
   } by {
     canal.opening_takes_at_most_its_draw(network, check.supply, was, gate, at)
   }
@@ -102,16 +140,14 @@ proof fn worst_case_has_least_spare(
   check: Check,
   supply: Flow,
   is_open: [Bool],
-  least: Int,
 ) {
   require is_worst_case(network, openings, check, supply, is_open)
-  require every at, stretch in network.stretches {
-    least <= network.flow(supply, is_open, at) - stretch.minimum.units
+
+  spec real = open_gates(network, openings, check.at)
+  claim every at in 0..network.stretches.size {
+    network.flow(supply, is_open, at) <= network.flow(check.supply, real, at)
   }
 
-  claim has_spare(network, openings, check, least)
-
-  real = open_gates(network, openings, check.at)
   prove every at in 0..network.stretches.size {
     network.flow(supply, is_open, at) <= network.flow(check.supply, real, at)
   } by {
