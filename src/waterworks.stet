@@ -17,7 +17,8 @@ pub fn add_routes(edit router: http.Router<Text>) {
   router.read("GET /supply", list_supply)
 
   // Either of these may have to look at every turn that's still to come.
-  router.with(http.Options { max_body: 1 << 20, cpu: 30s, memory: 1 << 30 }, group => {
+  limits = http.Options { max_body: 1 << 20, cpu: 60s, time_limit: 90s, memory: 1 << 30 }
+  router.with(limits, group => {
     group.write("PUT /canal", set_canal)
     group.write("POST /supply", set_supply)
   })

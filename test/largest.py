@@ -137,9 +137,11 @@ def main():
         timed("48 late openings", lambda: [open_now(turn) for turn in waiting[:48]])
         assert all(call(MANAGER, "GET", f"/turns/{turn['id']}")["shorted"] == [] for turn in overruns)
 
+        # The turns that have started stay, whether or not their openings are recorded.
         halved = timed("half of the water", lambda: set_supply(1000))["gave_way"]
-        dried = timed("no water", lambda: set_supply(0))["gave_way"]
-        assert halved and len(halved) + len(dried) == TURNS - len(overruns) + len(waiting[48:])
+        dried = timed("no water", lambda: set_supply(0))
+        assert halved and len(halved) + len(dried["gave_way"]) == TURNS - len(overruns)
+        assert sorted(dried["must_close"]) == sorted(turn["id"] for turn in waiting)
         assert book(1, first, 1, 409)["error"] == "below_minimum_flow"
 
         # At a handover, 600 gates are still open when their next turns begin.
@@ -169,4 +171,5 @@ def main():
         server.kill()
 
 
-main()
+if __name__ == "__main__":
+    main()
