@@ -1,7 +1,14 @@
 # Notes
 
 ## Open questions about the spec
-None.
+- **Should a new canal or supply get more than a minute?** It gets 60 s of CPU, and other writes wait
+  meanwhile. The changes that README.md times go through. But turns that were booked in any order,
+  with little water to spare, take up to six times as long as they did under the old rule, which had
+  30 s. So about 250,000 turns to come with 1,900 gates open at once, or 800,000 with 120, may now be
+  too many. Such a change saves nothing. A supply can be entered in parts, but a canal can't.
+- **Should a new token go through however many offers it withdraws?** Here it's one change, so it
+  gets 413 somewhere between 100,000 and 200,000 open offers if names are at their longest. That takes
+  over 50 allotments. The old token can still be revoked, which holds the offers back.
 
 ## Rules that must always hold
 1. No booking takes a flow downstream of its gate below the minimum, at any moment. A refusal says
@@ -16,8 +23,8 @@ None.
 7. Only the manager changes the canal, the supply and the allotments, and no farmer records a
    gate's times.
 8. After a new canal or supply, the turns that are still waiting fit. I only give way if my turn
-   hasn't started or opened, and doesn't fit beside those that have and the earlier bookings that are
-   kept.
+   hasn't started or opened, and doesn't fit beside those that have and the earlier bookings that
+   are kept.
 9. My turn keeps the gate, start and length that I booked. I can't cancel it once it has started,
    and no gatekeeper can cancel it, or end it before its start has come.
 10. Only I and the manager can see my balances, and only its two farmers and the manager can see a
@@ -111,7 +118,7 @@ None.
   10,000,000 L/s. A name is 1 to 64 of a-z, 0-9, - and _. A time is in the years 0 to 9999, in UTC.
 - A turn lasts up to a week, and an allotment or a trade is up to 1,000,000 minutes. Each allotment
   can make 2,000 bookings and 2,000 offers.
-- One change can save 64 MiB, which is about 300,000 turns giving way if names are at their longest.
+- One change can save 64 MiB, which is under 250,000 turns giving way if names are at their longest.
   A larger one gets 413 and saves nothing, so the manager has to enter such a supply in parts.
 - Once the disk or the memory is full, farmers' writes get 507. Small changes by the manager and
   gatekeepers are still saved, until the store's reserve runs out.

@@ -81,9 +81,9 @@ Send `Authorization: Bearer TOKEN`. Times are RFC 3339. A list has `items` and `
 
 Until a turn's start has come, only the manager can record its closing, unless it was cancelled or
 gave way. If a gate really did open and shut before then, the gatekeeper should record the opening,
-note when it shut, and tell the manager, who can record the closing at once. Otherwise the gatekeeper
-can record it, with its true time, once the start has come. Until then the gate counts as open. That
-closing ends the turn, so if the farmer still wants the water, they have to book again.
+and tell the manager when it shut. The manager can record that at once. Otherwise the gatekeeper can
+record the closing, with its true time, once the start has come. Until then the gate counts as open.
+The closing ends the turn, so a farmer who still wants the water has to book again.
 
 A new canal or supply answers with the turns that `gave_way`, and those that `must_close`.
 NOTES.md says how those are chosen, and has the other rules that the spec left open.
@@ -98,10 +98,10 @@ panics saves nothing. "The supply" and "the canal" are what the manager has ente
   below that gate is at its minimum or more. It leaves no stretch short, on any branch, that wasn't
   short already. This goes by all of the stored turns and supply, so it covers finding them.
 - *Giving way.* After a new canal, and wherever a new supply differs, no waiting turn is left with a
-  flow short at or below its gate at any time to come. A turn never gives way once its start has come
-  or its opening is recorded. Any other only does if, at some time to come, it would leave such a flow
-  short beside those turns and the earlier bookings that are kept. Gates that are open outside their
-  turns aren't counted.
+  flow short at or below its gate at any time to come. A turn never gives way once its start has
+  come or its opening is recorded. Any other only does if, at some time to come, it would leave such
+  a flow short beside those turns and the earlier bookings that are kept. Gates that are open outside
+  their turns aren't counted. That ids are in the order of booking is only tested.
 - *Flags.* A record leaves its turn with a flag for exactly the turns that it shorted, each at the
   first moment that it did. Each is judged with its own gate open, and with no other turn drawing
   before its recorded opening. No change adds a wrong flag or drops a true one, and a record, even
@@ -113,7 +113,7 @@ panics saves nothing. "The supply" and "the canal" are what the manager has ente
 - *Turns.* A farmer books only for themselves and for a time to come, and changes nobody else's
   turn. A turn never changes its farmer, gate, start or length, and is never removed. Its farmer can
   only cancel it before its start, the manager only before its opening is recorded, and a gatekeeper
-  never. Before its start, nothing that a gatekeeper does takes any of its time away.
+  never. Until it starts or is withdrawn, nothing that a gatekeeper does takes any of its time away.
 - *Seasons.* A new turn is inside its season, and new dates only leave out one that was withdrawn
   and has no record.
 - *Records.* No farmer records a gate's times or changes a flag. A record names who made it, isn't
@@ -124,7 +124,7 @@ panics saves nothing. "The supply" and "the canal" are what the manager has ente
   further below.
 - *Trades.* Only the giver makes an offer, only the taker accepts it, its terms don't change, and
   it's answered once. It's accepted at what it's worth then, and creates no water. A new token
-  withdraws all of its farmer's open offers, and the manager can change a trade in no other way.
+  withdraws all of its farmer's open offers, and nothing else lets a third person change a trade.
 - Only the manager changes people, the canal, the supply, seasons and allotments.
 
 The proofs about flows rest on supply periods never overlapping, which is proved of an empty store
@@ -154,13 +154,29 @@ reports, and that what was confirmed survives a crash or a full disk. How long a
 checked for leaks at all.
 - The server is compared with a plain model of five small canals, with turns from a minute to a
   week. Bookings, cancellations, trades, records, gates left open, new canals and supplies, and
-  crashes come in any order. It's also compared after each record of a busy handover.
+  crashes come in any order. It's also compared after each record of a busy handover, and as a busy
+  day's supply falls.
 - Scenes are played with and without a secret balance or trade, and another farmer and a gatekeeper
   have to get the same replies from the routes that they may use. NOTES.md lists what is meant to
   show.
-- On the largest canal, with 120 gates open at once and 150,000 turns booked, a booking took 3 ms
-  and a drop in supply took 3 s, during which other writes wait. A record during 1,000
-  overruns at once took about 0.05 s, with some 25,000 flags among them.
-- Other writes wait for these too. Booking a week that has 28,000 turns takes about 0.6 s, even if
+- On the largest canal, with 120 gates open at once and 150,000 turns booked, a booking took 3 ms. A
+  record during 1,000 overruns at once took about 0.05 s, with some 25,000 flags among them.
+- Other writes wait for each write. Booking a week that has 28,000 turns takes about 0.6 s, even if
   it's refused, and a booking gets 2 s. A record that works out overruns again takes about 0.25 s
   for each month that they cover at 720 turns a day, or 0.15 s for each day at 4,000. It gets 30 s.
+- A new token that withdraws 100,000 offers takes 1.5 s, and gets 30 s.
+- A new canal or supply gets 60 s. These are the times for a new supply on 500 stretches and 2,000
+  gates, and a new canal does the same work. slow/drought.py, which the gate doesn't run, has a
+  smaller case.
+
+| Turns to come | Booked | Canal | Gates open at once | Give way | Time |
+|-:|-|-|-:|-:|-:|
+| 150,000 | in order of time | one line | 120 | 77,500 | 3 s |
+| 360,000 | in order of time | one line | 120 | all | 8 s |
+| 1,800,000 | in order of time | one line | 120 | none | 30 s |
+| 150,000 | in any order | one line | 120 | 81,000 | 5 s |
+| 150,000 | in any order | ten branches | 120 | 87,000 | 10 s |
+| 720,000 | in any order | one line | 120 | 390,000 | 31 s |
+| 720,000 | in any order | ten branches | 120 | 418,000 | 50 s |
+| 250,000 | in any order | ten branches | 1,900 | 132,000 | 27 s |
+| 250,000 | in any order | a fork at every stretch | 1,900 | 155,000 | 50 to 60 s |

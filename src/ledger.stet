@@ -1,6 +1,6 @@
 // The openings that have been given water so far, and whether another would fit beside them.
 //
-// Working out the flows at every moment of every turn would take hours in a busy season. So the
+// Working out the flows at every moment of every turn would take minutes in a busy season. So the
 // ledger remembers where there's water to spare, and tries the worst case of a whole run of moments
 // before it looks at any one of them.
 part proofs/ledger
@@ -14,8 +14,8 @@ import ./units { Flow }
 // A moment at which the flows matter, and the supply then.
 pub data Check { at: Moment, supply: Flow }
 
-// At each check, each stretch is above its minimum by at least its figure in `spare`. If
-// that isn't positive, it says nothing, and only hints at how busy the canal is.
+// At each check, each stretch is above its minimum by at least its figure in `spare`. If that isn't
+// positive, it says nothing, and only hints at how busy the canal is.
 pub type Ledger {
   pub readonly network: Canal,
   pub readonly checks: List<Check>,
@@ -245,6 +245,7 @@ fn Ledger.search(edit self, trial: Trial, around: Crowd, from: Int, until: Int) 
     return true
   }
 
+  // The check with the least to spare is the likeliest to be short.
   prove end - first > 1
   middle = (first + end) / 2
   @search(trial, crowd, lowest, lowest + 1)
