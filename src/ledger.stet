@@ -85,7 +85,6 @@ pub fn Ledger.add(edit self, opening: Opening) {
   @spare.spend(stretch, first, end, draw.units)
   @given.add(opening)
   prove every i in 0..@checks.size { has_spare(@network, @given.all, @checks[i], @spare, i) } by {
-    prove (first <= i < end) == opening.span.covers(@checks[i].at)
     spare_falls_by_the_draw(@network, old @given.all, opening, @checks[i], old @spare, @spare, i)
   }
 }
@@ -108,8 +107,6 @@ fn Crowd.between(self, network: Canal, first: Moment, last: Moment) -> Crowd {
 
   var throughout = @throughout, partly = List<Opening>()
   for done, opening in @partly {
-    invariant throughout.is_for(network)
-      and every other in partly { other.gate < network.gates.size }
     invariant every moment: Moment {
       every gate in 0..network.gates.size {
         if first <= moment <= last {
@@ -138,14 +135,7 @@ fn Crowd.all_at_once(self, network: Canal) -> Load {
   }
 
   var load = @throughout
-  for done, opening in @partly {
-    invariant load.is_for(network) and every gate in 0..network.gates.size {
-      load.is_open[gate]
-        == (@throughout.is_open[gate] or any i in 0..done { @partly[i].gate == gate })
-    }
-
-    load.open(network, opening.gate)
-  }
+  for opening in @partly { load.open(network, opening.gate) }
 
   load
 }
@@ -241,7 +231,6 @@ fn Ledger.search(edit self, trial: Trial, around: Crowd, from: Int, until: Int) 
   // The worst case may be just what happens at the start, as it is for a run of one check.
   if supply == start.supply and crowd.partly.all(opening => opening.span.covers(start.at)) {
     prove load.is_open == open_gates(@network, @given.all, start.at).with_item_at(trial.gate, true)
-    prove is_short_with(@network, @given.all, trial.gate, @checks[first])
     return true
   }
 
@@ -269,6 +258,5 @@ pub fn Ledger.would_short(edit self, opening: Opening) -> Bool {
   crowd.throughout.open(@network, gate)
   trial = Trial { gate, is_below: @network.downstream_of(@network.gates[gate].stretch) }
   (first, end) = (first_from(@checks, span.from), first_from(@checks, span.until))
-  prove every i in 0..@checks.size { (first <= i < end) == span.covers(@checks[i].at) }
   @search(trial, crowd, first, end)
 }

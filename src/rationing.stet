@@ -129,18 +129,8 @@ fn open_ledger(network: Canal, periods: [Period], demands: [Demand], window: Spa
 
   moments = moments_to_check(periods, demands, window)
   checks = moments.map(at => Check { at, supply: supply_at(periods, at) })
-  prove checks.map(check => check.at) == moments
   var book = Ledger(network, copy checks, demands.map(demand => demand.opening))
-  for done, demand in demands {
-    invariant identical(book.network, network) and book.checks == checks
-    invariant every gate: Int {
-      every moment: Moment {
-        schedule.has_open(book.given.all, gate, moment) == any at in 0..done {
-          demands[at].opening.gate == gate and demands[at].covers(moment) and demands[at].stays
-        }
-      }
-    }
-
+  for demand in demands {
     if demand.stays { book.add(demand.opening) }
   }
 
@@ -166,7 +156,6 @@ fn short_stayers(
 
   var short = Set<Int>()
   for at, demand in demands {
-    invariant book.is_same_as(old book)
     invariant every done in short { 0 <= done < at and demands[done].stays }
     invariant if are_enough(book.checks, periods, demands, window) {
       every done in 0..at {
@@ -199,7 +188,6 @@ fn keep_in_order(
   spec network = book.network
   var gave_way = Set<Int>()
   for at, demand in demands {
-    invariant identical(book.network, network) and book.checks == old book.checks
     invariant has_kept(book, demands, gave_way, at)
     invariant every done in gave_way { 0 <= done < at and not demands[done].stays }
     invariant if are_enough(book.checks, periods, demands, window) {

@@ -227,7 +227,6 @@ pub fn Schedule.feeding_shortages(self, network: Canal, span: Span) -> List<Bool
   var marks = List.filled(network.stretches.size, false), from = span.from
   while from < span.until {
     invariant span.from <= from and (from == span.from or from <= span.until)
-    invariant marks.size == network.stretches.size
     invariant every top in 0..marks.size {
       marks[top] == @is_ever_short_below(network, top, Span { from: span.from, until: from })
     }

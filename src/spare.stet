@@ -148,15 +148,7 @@ pub fn Spare.note(edit self, surplus: [Int], first: Int, end: Int) {
     if surplus[at] < least[zone] { least[zone] = surplus[at] }
   }
 
-  for zone in 0..@by_zone.size {
-    invariant @by_zone.size == (old @by_zone).size and every z, figures in @by_zone {
-      figures.size == @checks and every i in 0..@checks {
-        figures[i] == (old @by_zone)[z][i] or (first <= i < end and figures[i] == least[z])
-      }
-    }
-
-    raise(edit @by_zone[zone], first, end, least[zone])
-  }
+  for zone in 0..@by_zone.size { raise(edit @by_zone[zone], first, end, least[zone]) }
 }
 
 // A run of checks, and the one among them that has the `lowest` figure.
@@ -179,11 +171,6 @@ fn widen(edit doubt: Doubt?, figures: [Int], draw: Int, from: Int, until: Int) {
   }
 
   for i in from..until {
-    invariant is_within(doubt, from, until)
-    invariant every j in from..until {
-      if has_check(old doubt, j) or (j < i and figures[j] < draw) { has_check(doubt, j) }
-    }
-
     figure = figures[i]
     if figure >= draw { continue }
     var run = doubt else Doubt { first: i, end: i + 1, lowest: i, figure }

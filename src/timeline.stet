@@ -60,7 +60,6 @@ pub fn Timeline.during(self, span: Span) -> List<Opening> {
   (first, last) = (piece_at(@cuts, span.from), piece_at(@cuts, span.until))
   var found = @pieces[first].filter(opening => opening.span.overlaps(span))
   for at in first + 1..last + 1 {
-    invariant every opening in found { @all.has(opening) }
     invariant every opening in @all {
       if opening.span.overlaps(span) and (at > @cuts.size or opening.span.from < @cuts[at - 1]) {
         found.has(opening)

@@ -103,12 +103,9 @@ pub proof fn opening_takes_at_most_its_draw(
     return
   }
 
-  prove network.drawn(opened, at) == network.drawn(was, at)
-
   stretch = network.stretches[at]
   if stretch.parent is some(parent) {
     opening_takes_at_most_its_draw(network, supply, was, gate, parent)
-    prove stretch.share <= network.shares_below(stretch.parent)
     fraction_falls_less(
       max(network.flow(supply, was, parent), 0),
       max(network.flow(supply, opened, parent), 0),
@@ -127,6 +124,4 @@ proof fn fraction_falls_less(was: Int, now: Int, fall: Int, part: Int, divisor: 
     and 0 <= part <= divisor
     and 0 < divisor
   claim was * part / divisor - fall <= now * part / divisor
-
-  prove was * part <= now * part + fall * divisor
 }

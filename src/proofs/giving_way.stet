@@ -109,16 +109,9 @@ proof fn same_gates(
   }
 
   (stored_ahead, due) = (after.gates_ahead_of(ids[at], moment, now), after.due_gates(moment))
-  prove every gate in 0..ahead.size {
-    if ahead[gate] { stored_ahead[gate] }
-  }
 
   prove every gate in 0..ahead.size {
     if stored_ahead[gate] { ahead[gate] }
-  }
-
-  prove every gate in 0..left.size {
-    if left[gate] { due[gate] }
   }
 
   prove every gate in 0..left.size {
@@ -151,10 +144,6 @@ proof fn same_shortages(
         and rationing.is_short_at(network, flow, demands, gave_way, demands.size, at, moment))
 
   same_gates(before, after, ids, demands, gave_way, window, now, at, moment)
-  if demands[at].covers(moment) and not gave_way.has(at) {
-    left = rationing.gates_kept(network, demands, gave_way, demands.size, moment)
-    prove left.with_item_at(demands[at].opening.gate, true) == left
-  }
 }
 
 proof fn demand_is_settled(

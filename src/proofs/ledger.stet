@@ -93,7 +93,6 @@ proof fn spare_falls_by_the_draw(
     return
   }
 
-  prove after == before.with_item_at(new.gate, true)
   prove every at in 0..network.stretches.size {
     network.flow(check.supply, after, at)
       >= network.flow(check.supply, before, at)

@@ -78,7 +78,6 @@ proof fn shortage_shows_at_a_check(
 
   moments = checks.map(check => check.at)
   check = checks[last_up_to(moments, moment)]
-  prove every other in moments { other <= check.at or moment < other }
   prove supply.flow_at(periods, moment) == supply.flow_at(periods, check.at)
   prove every demand in demands {
     if demand.covers(moment) { demand.covers(check.at) }
@@ -92,7 +91,6 @@ proof fn shortage_shows_at_a_check(
     gates_kept(network, demands, gave_way, count, check.at).with_item_at(gate, true),
     gate,
   )
-  prove is_short_at(network, check.supply, demands, gave_way, count, at, check.at)
 }
 
 // So the ledger's answer, which is only about its checks, is true of every moment.
@@ -161,11 +159,6 @@ proof fn later_ones_dont_matter(
   require every earlier in 0..count { one.has(earlier) == other.has(earlier) }
   claim is_ever_short(network, periods, demands, one, count, at, window)
     == is_ever_short(network, periods, demands, other, count, at, window)
-
-  prove every moment: Moment {
-    gates_kept(network, demands, one, count, moment)
-      == gates_kept(network, demands, other, count, moment)
-  }
 }
 
 // A demand that's kept feeds no stretch that's short, so it changes no such stretch's flow.
@@ -204,7 +197,6 @@ proof fn keeping_shorts_no_stretch(
 
   gate = demands[last].opening.gate
   prove now == was.with_item_at(gate, true)
-  prove not is_short_at(network, flow, demands, gave_way, last, last, moment)
   canal.worst_case_leaves_least(network, flow, now, flow, was, stretch)
   if not network.feeds(network.gates[gate].stretch, stretch) {
     canal.gate_only_affects_downstream(network, flow, was, now, gate, stretch)
@@ -286,9 +278,7 @@ proof fn only_stayers_are_short(
     }
   } by {
     left_short_as_at_first(network, periods, demands, gave_way, demands.size, at, window, moment)
-    if demands[at].stays {
-      left_short_as_at_first(network, periods, demands, gave_way, 0, at, window, moment)
-    } else {
+    if not demands[at].stays {
       left_short_as_at_first(network, periods, demands, gave_way, at + 1, at, window, moment)
       gate = demands[at].opening.gate
       prove gates_kept(network, demands, gave_way, at + 1, moment).with_item_at(gate, true)
