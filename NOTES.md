@@ -2,7 +2,7 @@
 
 ## Open questions about the spec
 - **Should a new canal or supply get more than a minute?** It gets 60 s of CPU, and other writes wait
-  meanwhile. The changes that README.md times go through. But turns that were booked in any order,
+  meanwhile. README.md gives the times of the largest. Turns that were booked in any order,
   with little water to spare, take up to six times as long as they did under the old rule, which had
   30 s. So about 250,000 turns to come with 1,900 gates open at once, or 800,000 with 120, may now be
   too many. Such a change saves nothing. A supply can be entered in parts, but a canal can't.

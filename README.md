@@ -166,8 +166,8 @@ checked for leaks at all.
   for each month that they cover at 720 turns a day, or 0.15 s for each day at 4,000. It gets 30 s.
 - A new token that withdraws 100,000 offers takes 1.5 s, and gets 30 s.
 - A new canal or supply gets 60 s. These are the times for a new supply on 500 stretches and 2,000
-  gates, and a new canal does the same work. slow/drought.py, which the gate doesn't run, has a
-  smaller case.
+  gates, and a new canal does the same work. On a slower machine, those of 50 s or more may not go
+  through. slow/drought.py, which the gate doesn't run, has a smaller case.
 
 | Turns to come | Booked | Canal | Gates open at once | Give way | Time |
 |-:|-|-|-:|-:|-:|

@@ -237,6 +237,8 @@ fn Ledger.search(edit self, trial: Trial, around: Crowd, from: Int, until: Int) 
   // The check with the least to spare is the likeliest to be short.
   prove end - first > 1
   middle = (first + end) / 2
+
+  // allow(deep-input): each call has at most half of the checks, rounded up.
   @search(trial, crowd, lowest, lowest + 1)
     or @search(trial, crowd, first, middle)
     or @search(trial, crowd, middle, end)
