@@ -1,14 +1,12 @@
 # Notes
 
 ## Open questions about the spec
-- **Should a new canal or supply get more than a minute?** It gets 60 s of CPU, and other writes wait
-  meanwhile. README.md gives the times of the largest. Turns that were booked in any order,
-  with little water to spare, take up to six times as long as they did under the old rule, which had
-  30 s. So about 250,000 turns to come with 1,900 gates open at once, or 800,000 with 120, may now be
-  too many. Such a change saves nothing. A supply can be entered in parts, but a canal can't.
-- **Should a new token go through however many offers it withdraws?** Here it's one change, so it
-  gets 413 somewhere between 100,000 and 200,000 open offers if names are at their longest. That takes
-  over 50 allotments. The old token can still be revoked, which holds the offers back.
+- **Is an order still `cancelled` if a gatekeeper then records one of its turns?** Here it is, since
+  the ticket only says that a record turns a waiting order into a placed one. The turn is charged
+  either way, and the order gets no other.
+- **Should an order be refused when its allotment has used up its 2,000 turns?** The ticket doesn't
+  list `too_many_turns` among an order's refusals. So it's accepted, and waits until it expires or is
+  cancelled, since no start can fit.
 
 ## Rules that must always hold
 1. No booking takes a flow downstream of its gate below the minimum, at any moment. A refusal says
@@ -27,12 +25,17 @@
    are kept.
 9. My turn keeps the gate, start and length that I booked. I can't cancel it once it has started,
    and no gatekeeper can cancel it, or end it before its start has come.
-10. Only I and the manager can see my balances, and only its two farmers and the manager can see a
-    trade.
+10. Only I and the manager can see my balances and my orders, and only its two farmers and the
+    manager can see a trade.
 11. A turn is never counted as drawing water at a time when its record shows its gate shut, except
     to judge its own flags.
 12. On an unchanged canal and supply, the same records give the same flags in whatever order they
     arrive.
+13. Nobody else books a turn in my name, except for my own order: at its gate, of its length and
+    inside one of its windows.
+14. My order never gets another turn while it has one that hasn't given way, or once it's cancelled
+    or any of its turns has a record.
+15. An order's turn passes every check that my own booking would.
 
 ## Other rules
 **Water**
@@ -85,12 +88,28 @@
 - After a new canal or supply, the waiting turns are taken in the order of booking. Each is kept if
   it leaves no flow at or below its gate short, beside the turns that stay and those already kept.
   Otherwise it gives way, and counts against nobody. Only the changed time to come is checked.
-- A turn gives way whole, gets its minutes back, and isn't restored if water comes free.
+- A turn gives way whole, gets its minutes back, and isn't restored if water comes free. If it was
+  for an order, that order waits for a new turn.
 - A turn whose start has come stays, as one that has opened does, and keeps its status and its
   charge. Either is in `must_close` if it's left short in its booked time.
 - Nobody gives way to a gate that's open outside its turn. It's in `must_close`, once, if a flow at
   or below it is short at any moment of the changed time within the next hour. That counts the gates
   that a booking would, once turns have given way.
+
+**Orders**
+- All of an order's windows lie inside one season, even those that are past. One window may begin as
+  another ends, but a turn can't run from one into the other.
+- A window still has room if a turn that started now would end inside it, or it hasn't begun.
+- A waiting order doesn't stop its season's dates from changing. It then only gets a turn inside the
+  new dates.
+- Expired orders don't count among an allotment's 20 waiting ones, and every order counts among its
+  2,000. Turns that give way can leave more than 20 waiting.
+- An order's turns count among its allotment's 2,000 bookings, including those that gave way.
+- A turn that's placed again is a new booking, so it's the first to give way the next time.
+- An order gets its old start back even if that's under an hour away, but not once it has passed.
+  Only the start of its latest turn is tried.
+- Placing with an empty list of `orders` tries none, and an id that's given twice is tried once.
+- A gatekeeper who tries to cancel an order gets 403, as for a turn.
 
 **Trades and allotments**
 - A trade goes one way, within a season that hasn't ended, to an allotment that exists (it may be
@@ -109,7 +128,8 @@
   once it has a record.
 
 **Privacy**
-- The timetable, with each turn's charge, is open to everyone who's signed in.
+- The timetable, with each turn's charge, is open to everyone who's signed in. It doesn't say which
+  turns were ordered.
 - Making an offer shows whether the other farmer has an allotment at that gate, but not its size.
 - Trying to accept an offer shows whether its giver still has those minutes, and still has a token.
 
@@ -120,5 +140,10 @@
   can make 2,000 bookings and 2,000 offers.
 - One change can save 64 MiB, which is under 250,000 turns giving way if names are at their longest.
   A larger one gets 413 and saves nothing, so the manager has to enter such a supply in parts.
+- A new canal or supply gets 60 s of CPU, and so does a placing. Other writes wait meanwhile, and one
+  that takes longer saves nothing. A supply can be entered in parts, and orders placed in parts, but
+  a canal can't.
+- A new token gets 413 if it would withdraw too many offers, which is somewhere between 100,000 and
+  200,000 if names are at their longest. The old token can still be revoked, which holds them back.
 - Once the disk or the memory is full, farmers' writes get 507. Small changes by the manager and
   gatekeepers are still saved, until the store's reserve runs out.
