@@ -233,6 +233,36 @@ pub fn Load.flows(self, network: Canal, supply: Flow) -> List<Int> {
   flows
 }
 
+// The flow that each stretch needs, so that neither it nor any stretch below it is short. Above one
+// that's short already, it's only known to be more than the stretch has.
+fn Load.needed_flows(self, network: Canal, flows: [Int]) -> List<Int> {
+  var needed = network.stretches.map(stretch => Int(stretch.minimum.units))
+  for at, stretch in reverse network.stretches {
+    parent = stretch.parent else continue
+    needed_above = if flows[at] < needed[at] {
+      flows[parent] + 1
+    } else {
+      kept = stretch.share * (whole - stretch.loss.units)
+      ((needed[at] + @draws[at]) * (@shares[stretch.fork()] * whole)).ceil_div(kept)
+    }
+
+    needed[parent] = max(needed[parent], needed_above)
+  }
+
+  needed
+}
+
+// The most that one more gate could draw from each stretch, and leave no flow at or below it short.
+// It's negative where one is short already.
+pub fn Canal.spare_draws(self, supply: Flow, is_open: [Bool]) -> List<Int> {
+  require is_open.size == @gates.size
+
+  load = @load(is_open)
+  flows = load.flows(self, supply)
+  needed = load.needed_flows(self, flows)
+  List.filled_by(flows.size, at => flows[at] - needed[at])
+}
+
 pub fn Canal.flows(self, supply: Flow, is_open: [Bool]) -> List<Int> {
   require is_open.size == @gates.size
   claim result.size == @stretches.size
