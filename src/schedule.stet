@@ -107,7 +107,7 @@ pub proof fn flows_hold_steady(
 }
 
 // The part of this schedule that matters during `span`.
-fn Schedule.during(self, span: Span) -> Schedule {
+pub fn Schedule.during(self, span: Span) -> Schedule {
   claim every moment: Moment {
     if span.covers(moment) { result.supply_at(moment) == @supply_at(moment) }
   }
