@@ -15,7 +15,7 @@ import ./turns
 import ./units { Flow, Litres, Name }
 
 // This counts cancelled turns too, since they're kept.
-const max_turns_per_account = 2_000
+pub const max_turns_per_account = 2_000
 
 pub fn add_routes(edit router: http.Router<Text>) {
   router.write("POST /turns", book)
@@ -96,26 +96,35 @@ fn refuse_for(shortage: Shortage, network: Canal) -> Response {
 
 data Booking is Json { gate: Name, start: Moment, minutes: TurnMinutes }
 
-// Fails unless the farmer has the minutes for this turn, in a season that holds all of it.
-fn turn_for(state: State, farmer: Str, booking: Booking) -> Turn {
-  span = Span { from: booking.start, until: booking.start + 1m * booking.minutes }
+// Fails unless the farmer has these minutes at the gate, in a season that holds all of `span`.
+pub fn account_for(state: State, farmer: Str, gate: Str, span: Span, minutes: Int) -> AccountId {
   season = state.season_containing(span)
     else fail error.conflict("A turn must be inside one season.", code: "outside_season")
-  id = AccountId { season, farmer, gate: booking.gate }
+  id = AccountId { season, farmer, gate }
   held = state.accounts.get(id)
     else fail error.conflict("You have no allotment at that gate.", code: "no_allotment")
-  if held.balance() < booking.minutes {
+  if held.balance() < minutes {
     fail error.conflict("You don't have that many minutes.", code: "not_enough_minutes")
   }
 
-  if state.turns.count_by(it => it.account, id) >= max_turns_per_account {
+  id
+}
+
+pub fn has_turns_left(state: State, id: AccountId) -> Bool {
+  state.turns.count_by(it => it.account, id) < max_turns_per_account
+}
+
+fn turn_for(state: State, farmer: Str, booking: Booking) -> Turn {
+  span = Span { from: booking.start, until: booking.start + 1m * booking.minutes }
+  id = account_for(state, farmer, booking.gate, span, booking.minutes)
+  if not has_turns_left(state, id) {
     fail error.conflict("You've booked too many turns at that gate.", code: "too_many_turns")
   }
 
   Turn { account: id, start: booking.start, minutes: booking.minutes }
 }
 
-type Clash = gate_taken | short(Shortage)
+pub type Clash = gate_taken | short(Shortage)
 
 // A stretch's flow if this gate were open too, going by all of the stored turns and supply.
 spec fn flow_with(state: State, gate: Int, stretch: Int, moment: Moment, now: Moment) -> Int {
@@ -134,7 +143,7 @@ spec fn would_short(state: State, gate: Int, stretch: Int, moment: Moment, now: 
 }
 
 // Why a gate can't be opened for this time, if it can't.
-fn find_clash(
+pub fn find_clash(
   state: State,
   network: Canal,
   positions: GatePositions,

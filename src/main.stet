@@ -10,6 +10,7 @@ import server/http
 import server/saved_state
 import ./access { Role }
 import ./bookings
+import ./ordering
 import ./people
 import ./privacy
 import ./records
@@ -24,6 +25,7 @@ fn add_routes(edit router: http.Router<Text>) {
   waterworks.add_routes(edit router)
   seasons.add_routes(edit router)
   bookings.add_routes(edit router)
+  ordering.add_routes(edit router)
   records.add_routes(edit router)
   trading.add_routes(edit router)
   reports.add_routes(edit router)

@@ -6,8 +6,8 @@ import server/access_test { Customer }
 import server/request_search
 import server/scenarios { Reply, TestClient, move_clock }
 import ./scene {
-  add_farmer, add_person, balance, book_turn, booked, enter_supply, manager, offer_minutes, refusal,
-  set_up_district, today, with_server,
+  add_farmer, add_person, balance, book_turn, booked, enter_supply, manager, offer_minutes,
+  order_water, refusal, set_up_district, today, with_server,
 }
 
 with scenarios
@@ -105,6 +105,10 @@ fn set_up_neighbours(name: Str) -> Customer {
     _ = offer_minutes(farmer, "east-2", 20, "{name}-next", "west-1")
     _ = offer_minutes(neighbour, "west-1", 20, name, "east-2")
   }
+
+  // One order is placed, and there's no supply for the other.
+  expect order_water(farmer, "east-2", 10, ["20:00-21:00"]).text_at("status") == "placed"
+  expect order_water(farmer, "east-2", 10, ["23:00-23:30"]).text_at("status") == "waiting"
 
   // A gatekeeper can only close a turn before its start if it has been withdrawn.
   first = booked(farmer, "east-2", "{hour + 1}:00", 30)

@@ -1,4 +1,5 @@
 // A farmer's wish for a turn at any time within some windows.
+import error
 import server/store
 import ./account { AccountId }
 import ./span { Span }
@@ -23,7 +24,7 @@ pub fn extent(windows: Windows) -> Span {
 fn is_whole_minute(moment: Moment) -> Bool { moment.round_down(1m) == moment }
 
 // What's wrong with these windows, if anything.
-pub fn fault_in(windows: Windows, minutes: TurnMinutes) -> Str? {
+pub fn fault_in(windows: Windows, minutes: TurnMinutes) -> error.Sentence? {
   for at, window in windows {
     if not (is_whole_minute(window.from) and is_whole_minute(window.until)) {
       return "A window must begin and end on whole minutes."

@@ -2,6 +2,7 @@
 import json
 import server/scenarios { Reply, TestClient, as_user, move_clock }
 import ./main
+import ./span { Span }
 
 const manager_token = "the-managers-token-for-tests"
 
@@ -37,6 +38,8 @@ pub const small_canal = """
 
 // A time of day, such as "10:30", on the day that a scene starts. That's just after 09:00.
 pub fn today(clock: Str) -> Text { "2027-03-01T{clock}:00.000Z" }
+
+pub fn moment_of(clock: Str) -> Moment { json.decode<Moment>(json.encode(today(clock))) }
 
 pub fn enter_supply(from: Str, until: Str, flow: Int) -> Reply {
   body = json.object().put("from", today(from)).put("until", today(until)).put("flow", flow)
@@ -80,6 +83,18 @@ pub fn booked(farmer: TestClient, gate: Str, start: Str, minutes: Int) -> Text {
   "/turns/{reply.text_at("id")}"
 }
 
+// Each window is two times of day, as in "07:00-09:00".
+pub fn order_water(farmer: TestClient, gate: Str, minutes: Int, windows: [Str]) -> Reply {
+  spans =
+    windows.map(window => Span { from: moment_of(window[..5]), until: moment_of(window[6..]) })
+  order_within(farmer, gate, minutes, spans)
+}
+
+pub fn order_within(farmer: TestClient, gate: Str, minutes: Int, windows: [Span]) -> Reply {
+  body = json.object().put("gate", gate).put("minutes", minutes).put("windows", windows)
+  farmer.post("/orders", body.finish())
+}
+
 // `step` is "open" or "close".
 pub fn record_step(keeper: TestClient, path: Str, step: Str, at: Str) -> Reply {
   keeper.post("{path}/{step}", json.object().put("at", today(at)).finish())
@@ -101,8 +116,7 @@ pub fn offer_minutes(giver: TestClient, gate: Str, minutes: Int, to: Str, to_gat
 
 // Sets the server's clock to just after this time of day.
 pub fn set_clock(clock: Str) {
-  moment = json.decode<Moment>(json.encode(today(clock)))
-  move_clock(moment - Moment.from_ms(scenarios.checkpoint().at) + 10ms)
+  move_clock(moment_of(clock) - Moment.from_ms(scenarios.checkpoint().at) + 10ms)
 }
 
 // One stretch with no loss, so that its flow is the supply less the open gates' draws.
@@ -126,9 +140,11 @@ pub fn Village.book(self, gate: Str, start: Str, minutes: Int) -> Text {
 
 // It's 06:00 on the straight canal. The minimum is 10, the supply is 100, and each farmer has 120
 // minutes.
-pub fn with_village(scene: fn(Village)) {
+pub fn with_village(scene: fn(Village)) { with_village_at("06:00", scene) }
+
+pub fn with_village_at(clock: Str, scene: fn(Village)) {
   with_server(() => {
-    set_clock("06:00")
+    set_clock(clock)
     set_up_district()
     expect manager().put("/canal", straight_canal(10)).status() == 200
     var farmers = Map<Text, TestClient>()

@@ -1,6 +1,8 @@
+import json { Json }
+
 // A stretch of time. It includes `from` and not `until`, so one turn can start as another ends.
 // It's empty unless `from` is before `until`.
-pub data Span { from: Moment, until: Moment }
+pub data Span is Json { from: Moment, until: Moment }
 
 pub const end_of_time = Moment.epoch() + 1us * (1 << 59)
 

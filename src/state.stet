@@ -10,6 +10,7 @@ import ./account { Account, AccountId }
 import ./canal { Canal, GatePositions }
 import ./conversion
 import ./flagging
+import ./order { Order, Orders }
 import ./schedule { Schedule }
 import ./span { Span }
 import ./supply { Supply }
@@ -60,6 +61,7 @@ pub type State {
   // By the turn that overran and the turn that it shorted, the first moment that it did so.
   pub flags: store.Table<(Text, Text), Moment, store.InMemory, FlagIndexes> = store.Table(),
   pub trades: Trades = store.Table(),
+  pub orders: Orders = store.Table(),
 }
 
 pub State is store.Tables
@@ -217,6 +219,20 @@ pub fn State.record_run(edit self, id: Str, run: Run) -> Turn {
   held
 }
 
+pub fn State.order_status(self, id: Text, ordered: Order, now: Moment) -> order.Status {
+  ordered.status(turns.of_order(@turns, id), now)
+}
+
+// How many of an account's orders have this status.
+pub fn State.count_orders(self, id: AccountId, status: order.Status, now: Moment) -> Int {
+  var count = 0
+  for row in @orders.all_with_key(it => it.account, id) {
+    if @order_status(row.key(), row.value(), now) == status { count += 1 }
+  }
+
+  count
+}
+
 pub fn State.withdraw_offers_by(edit self, farmer: Text) {
   claim every id: Text {
     if (old @trades).row(id) is some(row)
@@ -277,6 +293,7 @@ pub State is saved_state.Stored {
       turns: _,
       flags: _,
       trades: _,
+      orders: _,
     } = after
 
     managed = tx.keeps_rule(

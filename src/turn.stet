@@ -32,6 +32,7 @@ pub data Turn {
   minutes: TurnMinutes,
   withdrawal: Withdrawal? = none,
   run: Run? = none,
+  order: Text? = none,  // the id of the order that it was placed for
 }
 
 pub type Status = booked | cancelled | gave_way | open | closed

@@ -17,6 +17,7 @@ pub data TurnIndexes {
   length_and_start: store.Index<(Int, Moment)>,
   open_since: store.Index<Moment>,
   recorded_gate: store.Index<Text>,
+  order: store.Index<Text>,
 }
 
 // A span of class n lasts at most 4^n minutes, so it can only reach a moment if it starts at most
@@ -45,6 +46,7 @@ pub TurnIndexes is store.Indexes<Text, Turn> {
     if turn.ran() is some(ran) { @add_span(ran) }
     if turn.run is some(run) and run.closed is none { @open_since.add(run.opened) }
     if turn.run is not none { @recorded_gate.add(turn.account.gate) }
+    if turn.order is some(order_id) { @order.add(order_id) }
   }
 }
 
@@ -181,6 +183,17 @@ pub fn recorded_at(turns: Turns, gate: Text) -> Map<Text, Turn> {
   var found = Map<Text, Turn>()
   fetch(edit found, turns, turns.all_with_key(it => it.recorded_gate, gate).keys())
   found
+}
+
+// The turns that an order has had, in the order that they were booked.
+pub fn of_order(turns: Turns, order_id: Text) -> List<Turn> {
+  turns.all_with_key(it => it.order, order_id).values()
+}
+
+// The last of those, and its id.
+pub fn latest_of_order(turns: Turns, order_id: Text) -> (Text, Turn)? {
+  id = try turns.all_with_key(it => it.order, order_id).keys().last()
+  (id, turns.get(id) else panic("an index has only the table's rows"))
 }
 
 // Which gates count as open at `moment`, going by every turn in the table.

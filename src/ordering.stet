@@ -1,0 +1,92 @@
+// The routes by which farmers order water, and leave it to the service to find the time.
+import error
+import json { Json }
+import server/http { Created, Reply, Request, Response, SignedIn }
+import server/verbs { Verbs }
+import ./access
+import ./bookings { TurnReply }
+import ./order { Order, Status, Windows }
+import ./placing
+import ./span { Span }
+import ./state { database, State }
+import ./turn { TurnMinutes }
+import ./turns
+import ./units { Name }
+
+const max_orders_per_account = 2_000
+const max_waiting_per_account = 20
+
+pub fn add_routes(edit router: http.Router<Text>) {
+  // An order may read its week a few times over, where a booking reads it once.
+  router.with(http.Options { cpu: 10s }, group => {
+    // allow(mass-assignment): a Span is just a window's two ends, which the farmer chooses.
+    group.write("POST /orders", make)
+  })
+
+  router.read("GET /orders/:id", show)
+}
+
+pub data OrderReply {
+  id: Text,
+  farmer: Text,
+  gate: Text,
+  minutes: Int,
+  windows: List<Span>,
+  status: Status,
+  turn: TurnReply?,
+}
+
+pub OrderReply is Json { writes_null = true }
+
+fn describe(state: State, id: Text, ordered: Order, now: Moment) -> OrderReply {
+  OrderReply {
+    id,
+    farmer: ordered.account.farmer,
+    gate: ordered.account.gate,
+    minutes: ordered.minutes,
+    windows: ordered.windows,
+    status: state.order_status(id, ordered, now),
+    turn: turns.latest_of_order(state.turns, id)
+      .map(((turn_id, held)) => bookings.describe(state, turn_id, held)),
+  }
+}
+
+data NewOrder is Json { gate: Name, minutes: TurnMinutes, windows: Windows }
+
+fn make(caller: SignedIn<Text>, request: Request, given: NewOrder) -> Response {
+  NewOrder { gate, minutes, windows } = given
+  if order.fault_in(windows, minutes) is some(fault) {
+    fail error.bad_request(fault, code: "bad_windows")
+  }
+
+  database.write(request, caller, (state, tx) => {
+    access.permit(tx, :farm)
+    if not order.has_room(windows, minutes, tx.now) {
+      fail error.conflict("No window still has room for the turn.", code: "in_the_past")
+    }
+
+    account = bookings.account_for(state, tx.user_id, gate, order.extent(windows), minutes)
+    if state.orders.count_by(it => it.account, account) >= max_orders_per_account
+        or state.count_orders(account, :waiting, tx.now) >= max_waiting_per_account {
+      fail error.conflict("You have too many orders at that gate.", code: "too_many_orders")
+    }
+
+    new = Order { account, minutes, windows }
+    id = placing.add_order(edit state, edit tx, new)
+    Created(describe(state, id, new, tx.now)).respond()
+  })
+}
+
+fn show(caller: SignedIn<Text>, request: Request, id: Str) -> OrderReply {
+  now = Clock.now()
+  database.read(request, state => order_seen_by(state, caller, id, now))
+}
+
+pub fn order_seen_by(state: State, caller: SignedIn<Text>, id: Str, now: Moment) -> OrderReply {
+  ordered = error.found(state.orders.get(id))
+  if not (access.sees_every_account(caller) or ordered.account.farmer == caller.id) {
+    fail error.not_found()
+  }
+
+  describe(state, id, ordered, now)
+}

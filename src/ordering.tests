@@ -1,0 +1,156 @@
+import tasks
+import server/scenarios
+import ./scene {
+  Village, allot_minutes, balance, enter_supply, manager, moment_of, order_water, order_within,
+  refusal, set_clock, today, with_village_at,
+}
+
+with scenarios
+
+// It's 05:00, in a month's season that began yesterday, and the supply is 100 for all of it.
+fn with_season(scene: fn(Village)) {
+  with_village_at("05:00", village => {
+    dates = json.object().put("from", "2027-02-28T00:00:00Z").put("until", "2027-03-28T00:00:00Z")
+    expect manager().put("/seasons/dry", dates.finish()).status() == 200
+    expect manager().post("/supply", dates.put("flow", 100).finish()).status() == 200
+    scene(village)
+  })
+}
+
+// Makes an order that has to be accepted, and returns its id.
+fn ordered(village: Village, gate: Str, windows: [Str], minutes: Int = 60) -> Text {
+  reply = order_water(village.farmers[gate], gate, minutes, windows)
+  expect reply.status() == 201
+  expect reply.body == read_order(reply.text_at("id")).body
+  reply.text_at("id")
+}
+
+fn read_order(id: Str) -> scenarios.Reply { manager().get("/orders/{id}") }
+
+// An order's status, and when its turn starts if it's placed, as in "placed 07:00".
+fn outcome(id: Str) -> Text {
+  shown = read_order(id)
+  status = shown.text_at("status")
+  if status == "placed" { "placed {shown.text_at("turn.start")[11..16]}" } else { status }
+}
+
+fn turn_of(id: Str) -> Text { "/turns/{read_order(id).text_at("turn.id")}" }
+
+// It's for the rest of the day.
+fn supply_becomes(flow: Int) { expect enter_supply("05:00", "23:59", flow).status() == 200 }
+
+test "an order gets the earliest start that fits" {
+  with_season(village => {
+    for gate in ["a", "b"] {
+      _ = (village.book(gate, "07:00", 60), village.book(gate, "08:30", 60))
+    }
+
+    expect outcome(ordered(village, "c", ["07:00-11:00"])) == "placed 09:30"
+    expect outcome(ordered(village, "d", ["07:00-11:00"])) == "placed 07:00"
+    expect outcome(ordered(village, "c", ["07:00-11:00"], 30)) == "placed 08:00"
+    c = village.farmers["c"]
+    expect balance(c) == 30
+    expect refusal(order_water(c, "c", 60, ["07:00-11:00"])) == "409 not_enough_minutes"
+  })
+}
+
+test "an order shows its terms, and its turn as the timetable does" {
+  with_season(village => {
+    id = ordered(village, "a", ["07:00-09:00", "10:00-11:00"])
+    shown = village.farmers["a"].get("/orders/{id}")
+    expect (shown.text_at("farmer"), shown.text_at("gate"), shown.int_at("minutes"))
+      == ("a", "a", 60)
+    expect shown.int_at("windows.size") == 2
+    expect shown.text_at("windows.1.from") == today("10:00")
+    expect shown.text_at("windows.1.until") == today("11:00")
+
+    turn = village.keeper.get(turn_of(id))
+    expect shown.json_at("turn") == turn.body and not turn.contains(id)
+  })
+}
+
+test "a new order needs no notice, but doesn't start in the past" {
+  with_season(village => {
+    expect outcome(ordered(village, "a", ["03:00-04:00", "04:30-09:00"])) == "placed 05:01"
+  })
+}
+
+test "a turn doesn't run from one window into the next" {
+  with_season(village => {
+    _ = village.book("a", "07:00", 30)
+    expect outcome(ordered(village, "a", ["07:00-08:00", "08:00-09:00"])) == "placed 08:00"
+  })
+}
+
+test "an order leaves an hour for a gate that's open outside its turn" {
+  with_season(village => {
+    early = village.book("a", "12:00", 30)
+    expect village.keeper.post("{early}/open", `{}`).status() == 200
+    expect outcome(ordered(village, "a", ["05:00-09:00"])) == "placed 06:01"
+  })
+}
+
+test "windows that make no sense get 400, and those that are past get 409" {
+  with_season(village => {
+    a = village.farmers["a"]
+    morning = Span { from: moment_of("07:00"), until: moment_of("09:00") }
+    later =
+      List.filled_by(15, n => Span { from: morning.from + 2h * n, until: morning.until + 2h * n })
+    for reply in [
+      order_water(a, "a", 60, []),
+      order_water(a, "a", 60, ["07:00-07:30"]),
+      order_within(a, "a", 60, [Span { ..morning, from: morning.from + 30s }]),
+      order_water(a, "a", 60, ["07:00-09:00", "08:00-10:00"]),
+      order_within(a, "a", 60, [
+        morning,
+        Span { from: morning.from + 168h, until: morning.until + 168h },
+      ]),
+      order_within(a, "a", 60, later),
+      order_water(a, "a", 0, ["07:00-09:00"]),
+    ] {
+      expect reply.status() == 400
+    }
+
+    expect refusal(order_water(a, "a", 60, ["03:00-05:30"])) == "409 in_the_past"
+    expect order_within(a, "a", 60, later[..14]).status() == 201
+  })
+}
+
+test "only a farmer orders, at their own gate and inside a season" {
+  with_season(village => {
+    for staff in [village.keeper, manager()] {
+      expect refusal(order_water(staff, "a", 60, ["07:00-09:00"])) == "403 not_allowed"
+    }
+
+    a = village.farmers["a"]
+    expect refusal(order_water(a, each("b", "nowhere"), 60, ["07:00-09:00"])) == "409 no_allotment"
+    end = moment_of("00:00") + 24h * 27
+    windows = [Span { from: end - 5h, until: end - 4h }, Span { from: end - 1h, until: end + 1m }]
+    expect refusal(order_within(a, "a", 60, windows)) == "409 outside_season"
+    expect order_within(a, "a", 60, [Span { from: end - 1h, until: end }]).status() == 201
+  })
+}
+
+test "an allotment can't order while 20 orders are waiting, and expired ones don't count" {
+  with_season(village => {
+    a = village.farmers["a"]
+    expect allot_minutes("a", "d", 120).status() == 200
+    expect enter_supply("07:00", "12:00", 0).status() == 200
+    _ = ordered(village, "a", ["07:00-08:00"])
+    for _ in 0..19 { _ = ordered(village, "a", ["07:00-12:00"]) }
+    expect refusal(order_water(a, "a", 60, ["13:00-14:00"])) == "409 too_many_orders"
+    expect order_water(a, "d", 60, ["07:00-12:00"]).status() == 201
+
+    set_clock("07:00")
+    expect outcome(ordered(village, "a", ["13:00-14:00"])) == "placed 13:00"
+  })
+}
+
+test "orders that arrive together share out the water" {
+  with_season(village => {
+    gates = ["a", "a", "b", "b", "c", "c"]
+    ids = tasks.map_index(6, i => ordered(village, gates[i], ["07:00-08:00"]))
+    expect ids.count(id => outcome(id) == "placed 07:00") == 2
+    expect ids.count(id => outcome(id) == "waiting") == 4
+  })
+}
