@@ -30,7 +30,7 @@ pub fn permit(tx: Tx, action: Action) {
   }
 }
 
-// Everyone else sees only their own balances and trades.
+// Everyone else sees only their own balances, trades and orders.
 pub fn sees_every_account(caller: SignedIn<Text>) -> Bool { caller.role == Role.manager.rank }
 
 pub fn is_manager(tx: Tx) -> Bool { tx.role == Role.manager.rank }

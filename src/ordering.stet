@@ -2,10 +2,12 @@
 import error
 import json { Json }
 import server/http { Created, Reply, Request, Response, SignedIn }
+import server/saved_state { Tx }
 import server/verbs { Verbs }
 import ./access
 import ./bookings { TurnReply }
 import ./order { Order, Status, Windows }
+import ./paging { Page, PageSize }
 import ./placing
 import ./span { Span }
 import ./state { database, State }
@@ -23,7 +25,9 @@ pub fn add_routes(edit router: http.Router<Text>) {
     group.write("POST /orders", make)
   })
 
+  router.write("POST /orders/:id/cancel", cancel)
   router.read("GET /orders/:id", show)
+  router.read("GET /seasons/:season/orders", list)
 }
 
 pub data OrderReply {
@@ -77,6 +81,27 @@ fn make(caller: SignedIn<Text>, request: Request, given: NewOrder) -> Response {
   })
 }
 
+fn cancel(caller: SignedIn<Text>, request: Request, id: Str) -> Response {
+  database.write(request, caller, (state, tx) => {
+    access.permit(tx, :cancel)
+    cancelled = cancel_waiting(edit state, tx, id)
+    http.json_of(200, describe(state, id, cancelled, tx.now))
+  })
+}
+
+// Cancels an order, if it's waiting and is the caller's to cancel.
+pub fn cancel_waiting(edit state: State, tx: Tx, id: Str) -> Order {
+  var ordered = error.found(state.orders.get(id))
+  if not (access.is_manager(tx) or ordered.account.farmer == tx.user_id) { fail error.not_found() }
+  if state.order_status(id, ordered, tx.now) is not :waiting {
+    fail error.conflict("That order isn't waiting.", code: "not_waiting")
+  }
+
+  ordered.is_cancelled = true
+  state.orders.put(id, ordered)
+  ordered
+}
+
 fn show(caller: SignedIn<Text>, request: Request, id: Str) -> OrderReply {
   now = Clock.now()
   database.read(request, state => order_seen_by(state, caller, id, now))
@@ -89,4 +114,36 @@ pub fn order_seen_by(state: State, caller: SignedIn<Text>, id: Str, now: Moment)
   }
 
   describe(state, id, ordered, now)
+}
+
+pub data Search is http.Query { status: Status?, cursor: Text = "", limit: PageSize = 100 }
+
+fn list(caller: SignedIn<Text>, request: Request, season: Str, search: Search) -> Page<OrderReply> {
+  now = Clock.now()
+  database.read(request, state => orders_seen_by(state, caller, season, search, now))
+}
+
+pub fn orders_seen_by(
+  state: State,
+  caller: SignedIn<Text>,
+  season: Str,
+  search: Search,
+  now: Moment,
+) -> Page<OrderReply> {
+  if not state.seasons.has(season) { fail error.not_found("There's no such season.") }
+  rows = if access.sees_every_account(caller) {
+    state.orders.all_with_key(it => it.season, season)
+  } else {
+    state.orders.all_with_key(it => it.season_and_farmer, (season, caller.id))
+  }
+
+  page = rows.page(search.cursor, search.limit, (id, ordered) => {
+    if search.status is some(status) and status != state.order_status(id, ordered, now) {
+      return none
+    }
+
+    describe(state, id, ordered, now)
+  })
+
+  Page { items: page.items, next: page.next }
 }

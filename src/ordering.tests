@@ -1,5 +1,5 @@
 import tasks
-import server/scenarios
+import server/scenarios { TestClient }
 import ./scene {
   Village, allot_minutes, balance, enter_supply, manager, moment_of, order_water, order_within,
   refusal, set_clock, today, with_village_at,
@@ -35,6 +35,16 @@ fn outcome(id: Str) -> Text {
 }
 
 fn turn_of(id: Str) -> Text { "/turns/{read_order(id).text_at("turn.id")}" }
+
+fn cancel_order(caller: TestClient, id: Str) -> scenarios.Reply {
+  caller.post("/orders/{id}/cancel", "")
+}
+
+// The ids on a page of orders.
+fn listed(caller: TestClient, query: Str = "") -> List<Text> {
+  page = caller.get("/seasons/dry/orders{query}")
+  List.filled_by(page.int_at("items.size"), i => page.text_at("items.{i}.id"))
+}
 
 // It's for the rest of the day.
 fn supply_becomes(flow: Int) { expect enter_supply("05:00", "23:59", flow).status() == 200 }
@@ -152,5 +162,81 @@ test "orders that arrive together share out the water" {
     ids = tasks.map_index(6, i => ordered(village, gates[i], ["07:00-08:00"]))
     expect ids.count(id => outcome(id) == "placed 07:00") == 2
     expect ids.count(id => outcome(id) == "waiting") == 4
+  })
+}
+
+test "an order whose turn gave way waits, and expires once its window has no room" {
+  with_season(village => {
+    ids = ["a", "b", "c"].map(gate => ordered(village, gate, ["07:00-09:00"]))
+    supply_becomes(60)
+    expect ids.map(outcome) == ["placed 07:00", "waiting", "placed 08:00"]
+    expect read_order(ids[1]).text_at("turn.status") == "gave_way"
+
+    b = village.farmers["b"]
+    set_clock("07:59")
+    expect outcome(ids[1]) == "waiting"
+    expect b.get("/seasons/dry/report").int_at("items.0.orders_expired") == 0
+
+    set_clock("08:01")
+    expect outcome(ids[1]) == "expired"
+    expect refusal(cancel_order(b, ids[1])) == "409 not_waiting"
+    expect b.get("/seasons/dry/report").int_at("items.0.turns_given_way") == 1
+    report = manager().get("/seasons/dry/report")
+    expect [0, 1, 2, 3].map(line => report.int_at("items.{line}.orders_expired")) == [0, 1, 0, 0]
+  })
+}
+
+test "its farmer or the manager cancels a waiting order, once" {
+  with_season(village => {
+    supply_becomes(17)
+    id = ordered(village, "a", ["07:00-09:00"])
+    expect refusal(cancel_order(village.keeper, id)) == "403 not_allowed"
+
+    caller = each(village.farmers["a"], manager())
+    reply = cancel_order(caller, id)
+    expect reply.status() == 200 and reply.body == read_order(id).body
+    expect outcome(id) == "cancelled"
+    expect refusal(cancel_order(caller, id)) == "409 not_waiting"
+
+    set_clock("10:00")
+    expect outcome(id) == "cancelled"
+  })
+}
+
+test "nobody but its farmer and the manager can tell that an order exists" {
+  with_season(village => {
+    supply_becomes(17)
+    (id, b) = (ordered(village, "a", ["07:00-09:00"]), village.farmers["b"])
+    expect cancel_order(b, id).status() == 404
+    for outsider in [b, village.keeper] {
+      expect outsider.get("/orders/{id}").status() == 404
+      expect listed(outsider).is_empty()
+    }
+
+    expect listed(village.farmers["a"]) == [id] and outcome(id) == "waiting"
+  })
+}
+
+test "the list is oldest first, comes in pages, and takes a status" {
+  with_season(village => {
+    expect enter_supply("05:00", "09:00", 0).status() == 200
+    placed = ordered(village, "b", ["09:00-10:00"])
+    expired = ordered(village, "a", ["06:00-07:00"])
+    cancelled = ordered(village, "a", ["07:00-09:00"])
+    waiting = ["b", "a"].map(gate => ordered(village, gate, ["07:00-09:00"]))
+    expect cancel_order(manager(), cancelled).status() == 200
+    set_clock("06:30")
+
+    expect listed(manager()) == [placed, expired, cancelled] + waiting
+    expect listed(village.farmers["b"]) == [placed, waiting[0]]
+    for (status, id) in [("placed", placed), ("expired", expired), ("cancelled", cancelled)] {
+      expect listed(manager(), "?status={status}") == [id]
+    }
+
+    query = "?status=waiting&limit=1"
+    cursor = manager().get("/seasons/dry/orders{query}").text_at("next")
+    expect listed(manager(), query) + listed(manager(), "{query}&cursor={cursor}") == waiting
+    expect manager().get("/seasons/dry/orders?status=booked").status() == 400
+    expect manager().get("/seasons/wet/orders").status() == 404
   })
 }

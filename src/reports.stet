@@ -28,6 +28,7 @@ pub data Line is Json {
   turns_shorted: Int = 0,
   turns_given_way: Int = 0,
   turns_unrecorded: Int = 0,  // Their time is over, and no closing has been recorded.
+  orders_expired: Int = 0,
 }
 
 pub fn line_for(state: State, id: AccountId, held: Account, now: Moment) -> Line {
@@ -50,6 +51,7 @@ pub fn line_for(state: State, id: AccountId, held: Account, now: Moment) -> Line
     }
   }
 
+  line.orders_expired = state.count_orders(id, :expired, now)
   line
 }
 
