@@ -106,9 +106,11 @@ fn set_up_neighbours(name: Str) -> Customer {
     _ = offer_minutes(neighbour, "west-1", 20, name, "east-2")
   }
 
-  // One order is placed, and there's no supply for the other.
+  // One order is placed. The other waits, though there's water for it by now.
+  expect enter_supply("22:00", "23:00", 0).status() == 200
   expect order_water(farmer, "east-2", 10, ["20:00-21:00"]).text_at("status") == "placed"
-  expect order_water(farmer, "east-2", 10, ["23:00-23:30"]).text_at("status") == "waiting"
+  expect order_water(farmer, "east-2", 10, ["22:00-23:00"]).text_at("status") == "waiting"
+  expect enter_supply("22:00", "23:00", 100).status() == 200
 
   // A gatekeeper can only close a turn before its start if it has been withdrawn.
   first = booked(farmer, "east-2", "{hour + 1}:00", 30)
@@ -124,6 +126,7 @@ fn set_up_neighbours(name: Str) -> Customer {
       "PUT /canal",
       "POST /supply",
       "PUT /seasons/*",
+      "POST /seasons/:season/orders/place",
       "/turns/:id/open",
       "/turns/:id/close",
       "/turns/:id/record",

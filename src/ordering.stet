@@ -25,6 +25,8 @@ pub fn add_routes(edit router: http.Router<Text>) {
     group.write("POST /orders", make)
   })
 
+  limits = http.Options { max_body: 1 << 20, cpu: 60s, time_limit: 90s, memory: 1 << 30 }
+  router.with(limits, group => group.write("POST /seasons/:season/orders/place", place))
   router.write("POST /orders/:id/cancel", cancel)
   router.read("GET /orders/:id", show)
   router.read("GET /seasons/:season/orders", list)
@@ -79,6 +81,31 @@ fn make(caller: SignedIn<Text>, request: Request, given: NewOrder) -> Response {
     id = placing.add_order(edit state, edit tx, new)
     Created(describe(state, id, new, tx.now)).respond()
   })
+}
+
+// With no ids, it's all of the season's orders.
+data Selection is Json { orders: List<Text>? }
+
+fn place(caller: SignedIn<Text>, request: Request, season: Str, given: Selection) -> Response {
+  database.write(request, caller, (state, tx) => {
+    access.permit(tx, :manage)
+    waiting = waiting_among(state, season, given, tx.now)
+    http.json_of(200, placing.place_orders(edit state, edit tx, waiting))
+  })
+}
+
+// By id, oldest first.
+fn waiting_among(state: State, season: Str, given: Selection, now: Moment) -> Map<Text, Order> {
+  if not state.seasons.has(season) { fail error.not_found("There's no such season.") }
+  ids = given.orders?.sorted() else state.orders.all_with_key(it => it.season, season).keys()
+  var waiting = Map<Text, Order>()
+  for id in ids {
+    ordered = error.found(state.orders.get(id))
+    if ordered.account.season != season { fail error.not_found() }
+    if state.order_status(id, ordered, now) is :waiting { waiting[id] = ordered }
+  }
+
+  waiting
 }
 
 fn cancel(caller: SignedIn<Text>, request: Request, id: Str) -> Response {

@@ -1,8 +1,8 @@
 import tasks
 import server/scenarios { TestClient }
 import ./scene {
-  Village, allot_minutes, balance, enter_supply, manager, moment_of, order_water, order_within,
-  refusal, set_clock, today, with_village_at,
+  Village, allot_minutes, balance, enter_supply, manager, moment_of, order_water, offer_minutes,
+  order_within, record_step, standing, refusal, set_clock, today, with_village_at,
 }
 
 with scenarios
@@ -44,6 +44,21 @@ fn cancel_order(caller: TestClient, id: Str) -> scenarios.Reply {
 fn listed(caller: TestClient, query: Str = "") -> List<Text> {
   page = caller.get("/seasons/dry/orders{query}")
   List.filled_by(page.int_at("items.size"), i => page.text_at("items.{i}.id"))
+}
+
+// Returns the orders that were placed, and those that still wait.
+fn place_orders(only: List<Text>? = none) -> (List<Text>, List<Text>) {
+  body = if only is some(ids) { json.object().put("orders", ids) } else { json.object() }
+  reply = manager().post("/seasons/dry/orders/place", body.finish())
+  expect reply.status() == 200
+  (
+    json.decode<List<Text>>(reply.json_at("placed")),
+    json.decode<List<Text>>(reply.json_at("waiting")),
+  )
+}
+
+fn cancel_turn(farmer: TestClient, path: Str) {
+  expect farmer.post("{path}/cancel", "").status() == 200
 }
 
 // It's for the rest of the day.
@@ -173,6 +188,9 @@ test "an order whose turn gave way waits, and expires once its window has no roo
     expect read_order(ids[1]).text_at("turn.status") == "gave_way"
 
     b = village.farmers["b"]
+    expect balance(b) == 120
+    expect place_orders() == ([], [ids[1]])
+
     set_clock("07:59")
     expect outcome(ids[1]) == "waiting"
     expect b.get("/seasons/dry/report").int_at("items.0.orders_expired") == 0
@@ -180,6 +198,7 @@ test "an order whose turn gave way waits, and expires once its window has no roo
     set_clock("08:01")
     expect outcome(ids[1]) == "expired"
     expect refusal(cancel_order(b, ids[1])) == "409 not_waiting"
+    expect place_orders() == ([], [])
     expect b.get("/seasons/dry/report").int_at("items.0.turns_given_way") == 1
     report = manager().get("/seasons/dry/report")
     expect [0, 1, 2, 3].map(line => report.int_at("items.{line}.orders_expired")) == [0, 1, 0, 0]
@@ -238,5 +257,195 @@ test "the list is oldest first, comes in pages, and takes a status" {
     expect listed(manager(), query) + listed(manager(), "{query}&cursor={cursor}") == waiting
     expect manager().get("/seasons/dry/orders?status=booked").status() == 400
     expect manager().get("/seasons/wet/orders").status() == 404
+  })
+}
+
+test "an order that doesn't fit holds nothing, and waits until the manager places it" {
+  with_season(village => {
+    (anns_turn, _) = (village.book("a", "07:00", 120), village.book("b", "07:00", 120))
+    expect outcome(ordered(village, "c", ["08:00-09:30", "14:00-16:00"])) == "placed 14:00"
+    (id, c) = (ordered(village, "c", ["08:00-09:30"]), village.farmers["c"])
+    expect outcome(id) == "waiting" and read_order(id).json_at("turn") == "null"
+    expect balance(c) == 60
+
+    cancel_turn(village.farmers["a"], anns_turn)
+    expect outcome(id) == "waiting"
+    scenarios.kill()
+    scenarios.start([])
+    expect outcome(id) == "waiting"
+
+    expect place_orders() == ([id], [])
+    expect outcome(id) == "placed 08:00" and balance(c) == 0
+    expect place_orders() == ([], [])
+  })
+}
+
+test "an order whose turn gave way can get another hour" {
+  with_season(village => {
+    ids = ["a", "b", "c"].map(gate => ordered(village, gate, ["07:00-09:00"]))
+    supply_becomes(60)
+    expect place_orders() == ([], [ids[1]])
+    expect enter_supply("08:00", "09:00", 100).status() == 200
+    expect place_orders() == ([ids[1]], [])
+    expect ids.map(outcome) == ["placed 07:00", "placed 08:00", "placed 08:00"]
+  })
+}
+
+test "an order gets its old start back, ahead of an older order and an earlier start" {
+  with_season(village => {
+    supply_becomes(60)
+    (first, second) = (village.book("a", "07:00", 60), village.book("a", "08:00", 60))
+    older = ordered(village, "b", ["08:00-09:00"])
+    cancel_turn(village.farmers["a"], second)
+    newer = ordered(village, "c", ["07:00-09:00"])
+    expect (outcome(older), outcome(newer)) == ("waiting", "placed 08:00")
+
+    lost = turn_of(newer)
+    for flow in [17, 60] { supply_becomes(flow) }
+    expect place_orders() == ([newer], [older])
+    expect outcome(newer) == "placed 08:00" and turn_of(newer) != lost
+    expect (standing(first), standing(lost)) == ("gave_way 0", "gave_way 0")
+  })
+}
+
+test "old starts go back in the order that their turns were booked, and need no notice" {
+  with_season(village => {
+    supply_becomes(17)
+    older = ordered(village, "a", ["07:00-09:00"])
+    supply_becomes(100)
+    newer = ordered(village, "b", ["07:00-09:00"])
+    expect place_orders() == ([older], [])
+
+    for flow in [17, 60] { supply_becomes(flow) }
+    set_clock("06:59")
+    expect place_orders() == ([newer, older], [])
+    expect (outcome(newer), outcome(older)) == ("placed 07:00", "placed 08:00")
+  })
+}
+
+test "an old start that has passed isn't given back" {
+  with_season(village => {
+    id = ordered(village, "a", ["07:00-12:00"])
+    for flow in [17, 100] { supply_becomes(flow) }
+    set_clock("07:00")
+    expect place_orders() == ([id], [])
+    expect outcome(id) == "placed 08:01"
+  })
+}
+
+test "placing gives an hour's notice, oldest order first, to those that the manager names" {
+  with_season(village => {
+    supply_becomes(17)
+    ids = ["a", "b", "c"].map(gate => ordered(village, gate, ["05:00-09:00"]))
+    expect ids.all(id => outcome(id) == "waiting")
+    set_clock("05:20")
+    scenarios.move_clock(30s)
+    supply_becomes(60)
+    expect place_orders([]) == ([], [])
+
+    if each(false, true) {
+      expect place_orders([ids[2]]) == ([ids[2]], [])
+      expect ids.map(outcome) == ["waiting", "waiting", "placed 06:21"]
+    } else {
+      only = each(none, some([ids[2], ids[1], ids[0], ids[1], ids[2]]))
+      expect place_orders(only) == ([ids[0], ids[1]], [ids[2]])
+      expect ids.map(outcome) == ["placed 06:21", "placed 07:21", "waiting"]
+    }
+  })
+}
+
+test "an order that lacks the minutes keeps waiting, and holds up no other" {
+  with_season(village => {
+    supply_becomes(17)
+    (long, short) =
+      (ordered(village, "a", ["07:00-12:00"], 120), ordered(village, "a", ["07:00-12:00"]))
+    a = village.farmers["a"]
+    trade = offer_minutes(a, "a", 30, "b", "b").text_at("id")
+    expect village.farmers["b"].post("/trades/{trade}/accept", "").status() == 200
+
+    supply_becomes(100)
+    expect place_orders() == ([short], [long])
+    expect outcome(short) == "placed 07:00" and balance(a) == 30
+    expect cancel_order(a, long).text_at("status") == "cancelled"
+  })
+}
+
+test "an order gets no other turn once its turn is cancelled or has a record" {
+  with_season(village => {
+    ids = ["a", "b"].map(gate => ordered(village, gate, ["07:00-12:00"]))
+    expect ids.map(outcome) == ["placed 07:00", "placed 07:00"]
+    expect refusal(cancel_order(village.farmers["b"], ids[1])) == "409 not_waiting"
+    cancel_turn(village.farmers["a"], turn_of(ids[0]))
+    supply_becomes(17)
+    expect ids.map(outcome) == ["cancelled", "waiting"]
+
+    set_clock("07:10")
+    expect record_step(village.keeper, turn_of(ids[1]), "open", "07:00").status() == 200
+    expect outcome(ids[1]) == "placed 07:00"
+    supply_becomes(100)
+    expect place_orders() == ([], []) and place_orders(ids) == ([], [])
+  })
+}
+
+test "only the manager places orders, and an id from elsewhere changes nothing" {
+  with_season(village => {
+    dates = json.object().put("from", "2027-04-01T00:00:00Z").put("until", "2027-05-01T00:00:00Z")
+    expect manager().put("/seasons/wet", dates.finish()).status() == 200
+    supply_becomes(17)
+    id = ordered(village, "a", ["07:00-09:00"])
+    supply_becomes(100)
+    for caller in [village.farmers["a"], village.keeper] {
+      expect refusal(caller.post("/seasons/dry/orders/place", `{}`)) == "403 not_allowed"
+    }
+
+    for (season, other) in [("dry", "nothing"), ("wet", id[..]), ("cold", id[..])] {
+      body = json.object().put("orders", [id[..], other]).finish()
+      expect manager().post("/seasons/{season}/orders/place", body).status() == 404
+    }
+
+    expect manager().post("/seasons/wet/orders/place", `{}`).int_at("placed.size") == 0
+    expect outcome(id) == "waiting"
+  })
+}
+
+test "an order outlasts its farmer's token, and keeps to its season's new dates" {
+  with_season(village => {
+    supply_becomes(17)
+    id = ordered(village, "a", ["07:00-12:00"])
+    expect manager().post("/people/a/token", "").status() == 200
+    expect manager().delete("/people/a/token").status() == 204
+    dates = json.object().put("from", today("09:30")).put("until", today("10:29"))
+    expect manager().put("/seasons/dry", dates.finish()).status() == 200
+
+    supply_becomes(100)
+    expect place_orders() == ([], [id])
+    longer = json.object().put("from", today("09:30")).put("until", today("10:30"))
+    expect manager().put("/seasons/dry", longer.finish()).status() == 200
+    expect place_orders() == ([id], []) and outcome(id) == "placed 09:30"
+  })
+}
+
+test "placings and a cancellation that arrive together give an order one turn at most" {
+  with_season(village => {
+    supply_becomes(17)
+    (id, a) = (ordered(village, "a", ["07:00-12:00"]), village.farmers["a"])
+    supply_becomes(100)
+    cancels_at = each(0..3)
+    replies = simulate(() => tasks.map_index(3, i => {
+      if i == cancels_at {
+        cancel_order(a, id)
+      } else {
+        manager().post("/seasons/dry/orders/place", `{}`)
+      }
+    }))
+
+    // Whatever failed meanwhile, what was confirmed is kept.
+    status = outcome(id)
+    confirmed = replies.count(reply => reply.end is :status(200) and reply.contains(id))
+    expect confirmed == 0 or (confirmed == 1 and status != "waiting")
+    expect if replies[cancels_at].end is :status(200) { status == "cancelled" }
+    count = manager().get("/seasons/dry/turns").int_at("items.size")
+    expect count == if status == "placed 07:00" { 1 } else { 0 }
+    expect balance(a) == 120 - 60 * count
   })
 }

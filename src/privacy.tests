@@ -17,6 +17,7 @@ const managers_writes: [Str] = [
   "PUT /canal",
   "POST /supply",
   "PUT /seasons/:season",
+  "POST /seasons/:season/orders/place",
   "PUT /seasons/:season/allotments/:farmer/:gate",
 ]
 

@@ -14,20 +14,31 @@ fn are_records_unchanged(before: State, after: State) -> Bool {
     and after.flags.all_changes(before.flags, (_, _, _) => false)
 }
 
-// Staff can't book a turn for someone. The next three rules say what they may do to one.
+// Staff can't book a turn for someone, except that the manager places orders. The next three rules
+// say what they may do to one.
 fn changes_own_turns(before: State, after: State, tx: Tx) -> Bool {
-  after.turns.all_new_values(before.turns, row => row.account, id => id.farmer == tx.user_id)
+  after.turns.all_changes(before.turns, (_, was, now) => {
+    new = now else return true
+    was?.account == new.account or new.account.farmer == tx.user_id or is_placing(new, tx)
+  })
     and (access.is_staff(tx)
       or after.turns.all_old_rows(before.turns, row => row.account.farmer == tx.user_id))
 }
 
-// A turn begins as a farmer's booking for a time to come, and is never moved, resized or removed.
+fn is_placing(new: Turn, tx: Tx) -> Bool { access.is_manager(tx) and new.order is not none }
+
+// A turn begins as a farmer's booking or order, for a time to come. It's never moved, resized or
+// removed, or passed to another order.
 fn turns_are_as_booked(before: State, after: State, tx: Tx) -> Bool {
   after.turns.all_changes(before.turns, (_, was, now) => {
     new = now else return false
-    earlier =
-      was else return access.is_farmer(tx) and new.status() is :booked and tx.now <= new.start
-    new.account == earlier.account and new.start == earlier.start and new.minutes == earlier.minutes
+    earlier = was
+      else return (access.is_farmer(tx) or is_placing(new, tx))
+        and new.status() is :booked
+        and tx.now <= new.start
+
+    (new.account, new.start, new.minutes, new.order)
+      == (earlier.account, earlier.start, earlier.minutes, earlier.order)
   })
 }
 
@@ -61,6 +72,32 @@ fn turns_to_come_are_whole(before: State, after: State, now: Moment) -> Bool {
   after.turns.all_changes(before.turns, (_, was, new) => {
     earlier = was else return true
     earlier.start <= now or earlier.withdrawal is not none or new?.due() == earlier.due()
+  })
+}
+
+// An order's new turn is what its farmer asked for, and is within their minutes, whoever placed it.
+fn turns_are_as_ordered(before: State, after: State) -> Bool {
+  after.turns.all_changes(before.turns, (_, was, now) => {
+    if was is not none { return true }
+    new = now else return true
+    ordered = after.orders.get(new.order else return true) else return false
+    new.account == ordered.account
+      and new.minutes == ordered.minutes
+      and ordered.windows.any(window => window.contains(new.booked()))
+      and not ordered.is_cancelled
+      and after.accounts.get(new.account) is some(held)
+      and held.balance() >= 0
+  })
+}
+
+// An order is made by its own farmer and keeps its terms. Only they or the manager cancel it, and
+// that's final.
+fn orders_are_as_made(before: State, after: State, tx: Tx) -> Bool {
+  after.orders.all_changes(before.orders, (_, was, now) => {
+    new = now else return false
+    is_own = access.is_farmer(tx) and new.account.farmer == tx.user_id
+    earlier = was else return is_own
+    new == Order { ..earlier, is_cancelled: true } and (is_own or access.is_manager(tx))
   })
 }
 

@@ -338,6 +338,16 @@ pub State is saved_state.Stored {
     )
     proved require left_whole
 
+    as_ordered = tx.keeps_rule(
+      "an order's turn is as it was ordered, and within its farmer's minutes",
+      turns_are_as_ordered(before, after),
+    )
+    proved require as_ordered
+
+    as_made =
+      tx.keeps_rule("an order stays as its farmer made it", orders_are_as_made(before, after, tx))
+    proved require as_made
+
     charged = tx.keeps_rule("an account is charged for its turns", charges_add_up(before, after))
     proved require charged
 

@@ -4,6 +4,7 @@ import ./canal { forked }
 import ./supply { Period }
 
 const start = Moment.epoch() + 1h
+const day = Span { from: start, until: start + 24h }
 const anns = AccountId { season: "dry", farmer: "ann", gate: "top" }
 const bos = AccountId { season: "dry", farmer: "bo", gate: "low" }
 const anns_turn = Turn { account: anns, start, minutes: 10 }
@@ -11,6 +12,15 @@ const anns_turn = Turn { account: anns, start, minutes: 10 }
 const offer = Trade {
   terms: Terms { giver: anns, minutes: 50, taker: bos, to_minutes: 60 },
   offered_at: start,
+}
+
+const anns_order = Order {
+  account: anns,
+  minutes: 10,
+  windows: [
+    Span { from: start, until: start + 20m },
+    Span { from: start + 20m, until: start + 1h },
+  ],
 }
 
 // Only this module can build one.
@@ -31,6 +41,9 @@ fn broken_at(now: Moment, stored: Turn, user_id: Str, make_edit: fn(edit State))
   }
 
   before.add_turn("turn", stored)
+  before.orders.put("order", anns_order)
+  before.orders.put("large", Order { ..anns_order, account: bos, minutes: 101, windows: [day] })
+  before.orders.put("cancelled", Order { ..anns_order, is_cancelled: true })
   before.trades.put("offer", offer)
   before.trades.put("generous", Trade { ..offer, terms: Terms { ..offer.terms, to_minutes: 61 } })
 
@@ -83,7 +96,7 @@ test "farmers book their own turns, and change nobody else's" {
   cancelled = Withdrawal { at: start - 1ms, reason: :cancelled }
   expect broken_by("ann", state => { _ = state.withdraw_turn("turn", cancelled) }) == ""
   expect broken_by("bo", state => { _ = state.withdraw_turn("turn", cancelled) }) == rule
-  expect broken_by("kim", state => state.add_turn("new", anns_turn)) == rule
+  expect broken_by(each("kim", "manager"), state => state.add_turn("new", anns_turn)) == rule
   expect broken_by("bo", state => state.turns.put("turn", Turn { ..anns_turn, account: bos }))
     == rule
 }
@@ -91,7 +104,11 @@ test "farmers book their own turns, and change nobody else's" {
 test "a turn stays as a farmer booked it" {
   rule = "a turn stays as a farmer booked it"
   user_id = each("manager", "kim", "ann")
-  for changed in [Turn { ..anns_turn, start: start + 1m }, Turn { ..anns_turn, minutes: 11 }] {
+  for changed in [
+    Turn { ..anns_turn, start: start + 1m },
+    Turn { ..anns_turn, minutes: 11 },
+    Turn { ..anns_turn, order: "order" },
+  ] {
     expect broken_by(user_id, state => state.turns.put("turn", changed)) == rule
   }
 
@@ -170,6 +187,48 @@ test "no gatekeeper ends a turn before its start" {
 
   is_allowed = user_id == "manager" or now == start or withdrawal is not none
   expect broken == if is_allowed { "" } else { "no gatekeeper ends a turn before its start" }
+}
+
+const ordered_turn = Turn { ..anns_turn, order: "order" }
+
+test "only its farmer or the manager books an order's turn" {
+  user_id = each("ann", "manager", "bo", "kim")
+  expect broken_by(user_id, state => state.add_turn("new", ordered_turn))
+    == if user_id is "ann" | "manager" {
+      ""
+    } else {
+      "farmers book their own turns, and change nobody else's"
+    }
+}
+
+test "an order's turn is as it was ordered, and within its farmer's minutes" {
+  for new in [
+    Turn { ..ordered_turn, account: bos },
+    Turn { ..ordered_turn, minutes: 9 },
+    Turn { ..ordered_turn, start: start + 15m },
+    Turn { ..ordered_turn, start: start + 51m },
+    Turn { ..ordered_turn, order: "cancelled" },
+    Turn { ..ordered_turn, order: "missing" },
+    Turn { account: bos, start, minutes: 101, order: "large" },
+  ] {
+    expect broken_by("manager", state => state.add_turn("new", new))
+      == "an order's turn is as it was ordered, and within its farmer's minutes"
+  }
+}
+
+test "an order stays as its farmer made it" {
+  rule = "an order stays as its farmer made it"
+  user_id = each("ann", "manager", "bo", "kim")
+  expect broken_by(user_id, state => state.orders.put("new", anns_order))
+    == if user_id == "ann" { "" } else { rule }
+
+  cancelled = Order { ..anns_order, is_cancelled: true }
+  expect broken_by(user_id, state => state.orders.put("order", cancelled))
+    == if user_id is "ann" | "manager" { "" } else { rule }
+  expect broken_by(user_id, state => state.orders.put("order", Order { ..cancelled, minutes: 9 }))
+    == rule
+  expect broken_by(user_id, state => state.orders.put("cancelled", anns_order)) == rule
+  expect broken_by(user_id, state => state.orders.remove("order")) == rule
 }
 
 test "a turn is paid for, from minutes that the farmer has" {
