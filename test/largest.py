@@ -58,15 +58,16 @@ def gate(number):
     return f"gate-{number}".ljust(64, "x")
 
 
-def canal(minimum):
+def canal(minimum, stretch_count=STRETCHES, gate_count=GATES):
     """One long line of stretches, so that every gate is upstream of the last."""
-    names = [f"stretch-{at}".ljust(64, "x") for at in range(STRETCHES)]
+    names = [f"stretch-{at}".ljust(64, "x") for at in range(stretch_count)]
     stretches = [
         {"name": name, "parent": names[at - 1] if at else None, "loss": 0.0001, "minimum_flow": minimum}
         for at, name in enumerate(names)
     ]
     gates = [
-        {"name": gate(at), "stretch": names[at * STRETCHES // GATES], "draw": 10} for at in range(GATES)
+        {"name": gate(at), "stretch": names[at * stretch_count // gate_count], "draw": 10}
+        for at in range(gate_count)
     ]
     return {"stretches": stretches, "gates": gates}
 
