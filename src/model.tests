@@ -1,7 +1,7 @@
 // Compares the server with a plain model of a small canal, which calls none of the server's code.
-// Time is cut into slots. Turns, supply and records keep to those, and the model works everything
-// out afresh at each moment that something could change.
-import json
+// Time is cut into slots. Bookings, windows, supply and records keep to those, and the model works
+// everything out afresh at each moment that something could change.
+import json { Json }
 import server/scenarios { Reply, TestClient, kill, move_clock, start }
 import ./scene {
   add_farmer, allot_minutes, balance, manager, offer_minutes, refusal, set_up_district, with_server,
@@ -135,6 +135,7 @@ data ModelTurn {
   from: Moment,
   until: Moment,
   withdrawn: Moment? = none,
+  gave_way: Bool = false,
   opened: Moment? = none,
   closed: Moment? = none,
   // The turns that it shorted, if a new canal or supply has left those flags out of date.
@@ -172,6 +173,17 @@ fn ModelTurn.cost(self) -> Int {
   if @is_waiting() or @is_open() { (@until - @from) / 1m } else { 0 }
 }
 
+data Window is Json { from: Moment, until: Moment }
+
+data ModelOrder {
+  id: Text,
+  gate: Gate,
+  minutes: Int,
+  windows: List<Window>,
+  turns: List<Int> = [],  // positions among the model's turns
+  is_cancelled: Bool = false,
+}
+
 data Model {
   farmers: List<TestClient>,
   keeper: TestClient,
@@ -181,6 +193,7 @@ data Model {
   works: Works = :original,
   supplies: List<(Moment, Moment, Int)> = [],  // In the order that they were entered.
   turns: List<ModelTurn> = [],
+  orders: List<ModelOrder> = [],
 }
 
 // Sets up a district whose slots take these widths in rotation, from 10:00.
@@ -209,7 +222,12 @@ fn Model.move_to(edit self, now: Moment) {
 }
 
 fn Model.moments(self) -> List<Moment> {
-  (@edges + @turns.filter_map(turn => turn.withdrawn) + [@now]).sorted()
+  var moments = Set.of(@edges + [@now])
+  for turn in @turns {
+    moments.extend([turn.from, turn.until, turn.withdrawn else turn.from])
+  }
+
+  moments.keys().sorted()
 }
 
 // The slot that began this many slots ago, or else the first.
@@ -280,7 +298,7 @@ fn Model.book(edit self, gate: Gate, slot: Int, length: Int) {
     return
   }
 
-  wanted = @edges.filter(at => new.is_due(at))
+  wanted = @moments().filter(at => new.is_due(at))
   if wanted.any(at => @reserved(at).has(gate)) {
     expect reply.text_at("error") == "gate_taken"
     return
@@ -333,6 +351,7 @@ fn Model.give_way(edit self, reply: Reply, from: Moment, until: Moment) {
     trial = Model { ..self, turns: kept + [@turns[which]] }
     if times.any(at => trial.lacks_water(@turns[which], at)) {
       @turns[which].withdrawn = @now
+      @turns[which].gave_way = true
       gave_way.push(@turns[which].id)
     } else {
       kept = trial.turns
@@ -496,6 +515,117 @@ fn Model.play(edit self, event: Event) {
   }
 }
 
+fn Model.has_room(self, order: ModelOrder) -> Bool {
+  order.windows.any(window => window.until - 1m * order.minutes >= @now)
+}
+
+fn Model.latest_turn(self, order: ModelOrder) -> ModelTurn? { @turns[try order.turns.last()] }
+
+fn Model.status_of(self, order: ModelOrder) -> Str {
+  if order.is_cancelled { return "cancelled" }
+  if @latest_turn(order) is some(turn) and not turn.gave_way {
+    return if turn.withdrawn is none { "placed" } else { "cancelled" }
+  }
+
+  if order.turns.any(which => @turns[which].opened is not none) { return "placed" }
+  if @has_room(order) { "waiting" } else { "expired" }
+}
+
+// Gives an order a turn at the first of these starts that fits. Its id is left for `learn_turn`.
+fn Model.place(edit self, which: Int, starts: [Moment]) -> Bool {
+  (order, moments) = (@orders[which], @moments())
+  gate = order.gate
+  for from in starts {
+    new = ModelTurn { id: "", gate, from, until: from + 1m * order.minutes }
+    if @now <= from
+        and order.windows.any(window => window.from <= from and new.until <= window.until)
+        and order.minutes <= @balance(gate)
+        and ([from] + moments.filter(at => new.is_due(at))).all(at => {
+          not @reserved(at).has(gate) and not @leaves_short(gate, at, @reserved(at) + [gate])
+        }) {
+      @orders[which].turns.push(@turns.size)
+      @turns.push(new)
+      return true
+    }
+  }
+
+  false
+}
+
+fn Model.learn_turn(edit self, which: Int) {
+  order = @orders[which]
+  id = manager().get("/orders/{order.id}").text_at("turn.id")
+  @turns[order.turns[order.turns.size - 1]].id = id
+}
+
+fn ModelOrder.every_minute(self) -> List<Moment> {
+  @windows.flat_map(
+    window => List.filled_by((window.until - window.from) / 1m, n => window.from + 1m * n)
+  )
+}
+
+fn Model.order(edit self, gate: Gate, minutes: Int, windows: List<Window>) {
+  body = json.object().put("gate", gate.label).put("minutes", minutes).put("windows", windows)
+  reply = @farmers[Int(gate)].post("/orders", body.finish())
+  new = ModelOrder { id: "", gate, minutes, windows }
+  if windows.any(window => window.until - window.from < 1m * minutes) {
+    expect reply.status() == 400
+  } else if not @has_room(new) {
+    expect refusal(reply) == "409 in_the_past"
+  } else if @balance(gate) < minutes {
+    expect refusal(reply) == "409 not_enough_minutes"
+  } else {
+    @orders.push(ModelOrder { ..new, id: reply.text_at("id") })
+    if @place(@orders.size - 1, new.every_minute()) { @learn_turn(@orders.size - 1) }
+    @check_order(@orders[@orders.size - 1], reply)
+  }
+}
+
+fn Model.cancel_order(edit self, which: Int) {
+  order = @orders[which]
+  reply = @farmers[Int(order.gate)].post("/orders/{order.id}/cancel", "")
+  if @status_of(order) == "waiting" {
+    expect reply.status() == 200
+    @orders[which].is_cancelled = true
+  } else {
+    expect refusal(reply) == "409 not_waiting"
+  }
+}
+
+// Places all of the orders, or all but those at one gate.
+fn Model.place_orders(edit self, left_out: Gate?) {
+  named = List.filled_by(@orders.size, at => Int(at)).filter(at => @orders[at].gate != left_out)
+  ids = if left_out is none { none } else { some(named.reversed().map(at => @orders[at].id)) }
+  reply = manager().post("/seasons/dry/orders/place", json.object().put("orders", ids).finish())
+
+  tried = named.filter(at => @status_of(@orders[at]) == "waiting")
+  var placed = List<Int>()
+  for lost in 0..@turns.size {
+    which = tried.first_where(at => @orders[at].turns.last() == lost) else continue
+    if @place(which, [@turns[lost].from]) { placed.push(which) }
+  }
+
+  for which in tried {
+    starts = @orders[which].every_minute().filter(from => from >= @now + 1h)
+    if not placed.has(which) and @place(which, starts) { placed.push(which) }
+  }
+
+  waiting = tried.filter(at => not placed.has(at))
+  expect reply.json_at("placed") == json.encode(placed.map(at => @orders[at].id))
+  expect reply.json_at("waiting") == json.encode(waiting.map(at => @orders[at].id))
+  for which in placed { @learn_turn(which) }
+}
+
+fn Model.check_order(self, order: ModelOrder, shown: Reply) {
+  expect shown.text_at("status") == @status_of(order)
+  if @latest_turn(order) is some(turn) {
+    expect shown.text_at("turn.id") == turn.id
+    expect (moment_at(shown, "turn.start"), moment_at(shown, "turn.end")) == (turn.from, turn.until)
+  } else {
+    expect shown.json_at("turn") == "null"
+  }
+}
+
 fn flags_at(shown: Reply, path: Str) -> Flags {
   List.filled_by(shown.int_at("{path}.size"), i => {
     (shown.text_at("{path}.{i}.turn"), moment_at(shown, "{path}.{i}.at"))
@@ -504,6 +634,7 @@ fn flags_at(shown: Reply, path: Str) -> Flags {
 
 fn Model.check(self) {
   for gate in Gate.all { expect balance(@farmers[Int(gate)]) == @balance(gate) }
+  for order in @orders { @check_order(order, manager().get("/orders/{order.id}")) }
   flags = @turns.map(cause => (cause.id, cause.old_flags else @shorted_by(cause)))
   for which, turn in @turns {
     shown = manager().get("/turns/{turn.id}")
@@ -630,6 +761,67 @@ test "it agrees after each record of a busy handover, however early or late the 
         model.correct_opening(other % model.turns.size, model.edges[opened])
         model.check()
       }
+    }
+  })
+}
+
+type OrderMinutes = Int where 1 <= it <= 45
+
+// A gate, the minutes, the first window, and the slots that are left out before a second one.
+type NewOrder = (Gate, OrderMinutes, Slot, Length, Ago?)
+
+// What happens in one slot, in this order. The supply falls and then changes again, so that some
+// turns give way and some of their starts come free.
+data OrderRound {
+  orders: [NewOrder; 3],
+  events: [Event; 2],
+  cancels: Which?,
+  levels: (Level, Level),
+  left_out: Gate?,
+}
+
+test "it agrees on orders, with every minute tried in turn" (
+  works: Works,
+  rounds: [OrderRound; 5],
+) {
+  set_time_limit(5m)
+  with_server(() => {
+    var model = Model([Width.half_hour], 150)
+    model.set_canal(works)
+    edges = model.edges
+    for slot, round in rounds {
+      model.move_to(edges[slot] + 1s)
+      for (gate, minutes, after, length, gap) in round.orders {
+        end = slot + after + length
+        var windows: List<Window> = [Window { from: edges[slot + after], until: edges[end] }]
+        if gap is some(skipped) {
+          windows.push(Window { from: edges[end + skipped], until: edges[end + skipped + 2] })
+        }
+
+        model.order(gate, minutes, windows)
+      }
+
+      for i, event in round.events {
+        model.move_to(edges[slot] + 1s * (i + 2))
+        model.play(event)
+      }
+
+      model.move_to(edges[slot] + 4s)
+      model.set_supply(edges[slot], edges[slots], 15 * round.levels.0)
+      if round.cancels is some(which) and not model.orders.is_empty() {
+        model.cancel_order(which % model.orders.size)
+      }
+
+      model.set_supply(edges[slot], edges[slots], 50 + 15 * round.levels.1)
+      model.place_orders(round.left_out)
+      model.check()
+    }
+
+    report = manager().get("/seasons/dry/report")
+    for line in 0..Gate.all.size {
+      own = model.orders.filter(order => order.gate.label == report.text_at("items.{line}.gate"))
+      expect report.int_at("items.{line}.orders_expired")
+        == own.count(order => model.status_of(order) == "expired")
     }
   })
 }
