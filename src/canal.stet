@@ -138,6 +138,13 @@ pub spec fn Canal.is_short_below(self, supply: Flow, is_open: [Bool], gate: Int)
   }
 }
 
+// Whether a booking couldn't have this gate, since it's open already or would leave a flow short.
+pub spec fn Canal.is_blocked(self, supply: Flow, is_open: [Bool], gate: Int) -> Bool {
+  require is_open.size == @gates.size and 0 <= gate < @gates.size
+
+  is_open[gate] or @is_short_below(supply, is_open.with_item_at(gate, true), gate)
+}
+
 // A shortage lasts for as long as the open gates above it stay open, whatever the others do.
 pub proof fn shortage_remains(network: Canal, supply: Flow, was: [Bool], now: [Bool], gate: Int) {
   require was.size == network.gates.size and now.size == network.gates.size
@@ -233,11 +240,34 @@ pub fn Load.flows(self, network: Canal, supply: Flow) -> List<Int> {
   flows
 }
 
+// Whether any gate that took this stretch's flow under `needed` would leave it, or one below,
+// short.
+spec fn Canal.needs(self, supply: Flow, is_open: [Bool], top: Int, needed: Int) -> Bool {
+  require is_open.size == @gates.size and 0 <= top < @stretches.size
+
+  every gate in 0..@gates.size {
+    opened = is_open.with_item_at(gate, true)
+    if @flow(supply, opened, top) < needed {
+      any at in 0..@stretches.size {
+        @feeds(top, at) and @flow(supply, opened, at) < @stretches[at].minimum.units
+      }
+    }
+  }
+}
+
 // The flow that each stretch needs, so that neither it nor any stretch below it is short. Above one
 // that's short already, it's only known to be more than the stretch has.
-fn Load.needed_flows(self, network: Canal, flows: [Int]) -> List<Int> {
+fn Load.needed_flows(self, network: Canal, supply: ProofOnly<Flow>, flows: [Int]) -> List<Int> {
+  proved require @is_for(network) and flows.size == network.stretches.size
+  proved require every at in 0..flows.size { flows[at] == network.flow(supply, @is_open, at) }
+  claim result.size == flows.size
+  claim every at in 0..result.size { network.needs(supply, @is_open, at, result[at]) }
+
   var needed = network.stretches.map(stretch => Int(stretch.minimum.units))
   for at, stretch in reverse network.stretches {
+    invariant needed.size == flows.size
+    invariant every top in 0..needed.size { network.needs(supply, @is_open, top, needed[top]) }
+
     parent = stretch.parent else continue
     needed_above = if flows[at] < needed[at] {
       flows[parent] + 1
@@ -246,6 +276,7 @@ fn Load.needed_flows(self, network: Canal, flows: [Int]) -> List<Int> {
       ((needed[at] + @draws[at]) * (@shares[stretch.fork()] * whole)).ceil_div(kept)
     }
 
+    proof parent_needs_too(network, supply, @is_open, at, parent, needed[at], needed_above)
     needed[parent] = max(needed[parent], needed_above)
   }
 
@@ -256,10 +287,23 @@ fn Load.needed_flows(self, network: Canal, flows: [Int]) -> List<Int> {
 // It's negative where one is short already.
 pub fn Canal.spare_draws(self, supply: Flow, is_open: [Bool]) -> List<Int> {
   require is_open.size == @gates.size
+  claim result.size == @stretches.size
+  claim every gate in 0..@gates.size {
+    if @gates[gate].draw.units > result[@gates[gate].stretch] { @is_blocked(supply, is_open, gate) }
+  }
 
   load = @load(is_open)
   flows = load.flows(self, supply)
-  needed = load.needed_flows(self, flows)
+  needed = load.needed_flows(self, proof_only(supply), flows)
+  prove every gate in 0..@gates.size {
+    at = @gates[gate].stretch
+    if not is_open[gate] {
+      @flow(supply, is_open.with_item_at(gate, true), at) == flows[at] - @gates[gate].draw.units
+    }
+  } by {
+    opening_takes_its_draw(self, supply, is_open, gate)
+  }
+
   List.filled_by(flows.size, at => flows[at] - needed[at])
 }
 

@@ -6,6 +6,8 @@ pub data Span is Json { from: Moment, until: Moment }
 
 pub const end_of_time = Moment.epoch() + 1us * (1 << 59)
 
+pub spec fn is_on_a_minute(moment: Moment) -> Bool { moment.micros() % 60_000_000 == 0 }
+
 pub fn Span.covers(self, moment: Moment) -> Bool { @from <= moment < @until }
 
 pub fn Span.is_empty(self) -> Bool { @until <= @from }

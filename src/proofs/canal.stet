@@ -125,3 +125,66 @@ proof fn fraction_falls_less(was: Int, now: Int, fall: Int, part: Int, divisor: 
     and 0 < divisor
   claim was * part / divisor - fall <= now * part / divisor
 }
+
+// A stretch needs whatever leaves one of its branches with what that needs.
+proof fn parent_needs_too(
+  network: Canal,
+  supply: Flow,
+  is_open: [Bool],
+  at: Int,
+  parent: Int,
+  needed: Int,
+  needed_above: Int,
+) {
+  require is_open.size == network.gates.size and 0 <= at < network.stretches.size
+  require network.stretches[at].parent is some(above) and above == parent
+  require network.needs(supply, is_open, at, needed)
+
+  spec stretch = network.stretches[at]
+  spec kept = stretch.share * (whole - stretch.loss.units)
+  spec divisor = max(network.shares_below(stretch.parent), 1) * whole
+  spec arriving = needed + network.drawn(is_open, at)
+
+  require network.flow(supply, is_open, at) < needed
+    or (needed_above - 1) * kept < arriving * divisor
+
+  claim network.needs(supply, is_open, parent, needed_above)
+
+  prove every gate in 0..network.gates.size {
+    opened = is_open.with_item_at(gate, true)
+    if 0 <= network.flow(supply, opened, parent) < needed_above {
+      network.flow(supply, opened, at) < needed
+    }
+  } by {
+    opened = is_open.with_item_at(gate, true)
+    more_gates_leave_less(network, supply, is_open, opened, at)
+    prove network.drawn(is_open, at) <= network.drawn(opened, at)
+    too_little_arrives(network.flow(supply, opened, parent), needed_above, kept, divisor, arriving)
+  }
+
+  prove every low in 0..network.stretches.size {
+    if network.feeds(at, low) { network.feeds(parent, low) }
+  } by {
+    parent_feeds_too(network, parent, at, low)
+  }
+}
+
+proof fn too_little_arrives(above: Int, enough: Int, part: Int, divisor: Int, wanted: Int) {
+  require 0 < part and 0 < divisor
+  claim if 0 <= above < enough and (enough - 1) * part < wanted * divisor {
+    above * part / divisor < wanted
+  }
+}
+
+// A gate that's blocked stays so when others open.
+pub proof fn stays_blocked(network: Canal, supply: Flow, few: [Bool], more: [Bool], gate: Int) {
+  require few.size == network.gates.size and more.size == few.size and 0 <= gate < few.size
+  require every other in 0..few.size {
+    if few[other] { more[other] }
+  }
+
+  claim if network.is_blocked(supply, few, gate) { network.is_blocked(supply, more, gate) }
+
+  (was, now) = (few.with_item_at(gate, true), more.with_item_at(gate, true))
+  if network.is_short_below(supply, was, gate) { shortage_remains(network, supply, was, now, gate) }
+}
