@@ -14,9 +14,6 @@ import ./turn { Status, Turn, TurnMinutes, Withdrawal }
 import ./turns
 import ./units { Flow, Litres, Name }
 
-// This counts cancelled turns too, since they're kept.
-pub const max_turns_per_account = 2_000
-
 pub fn add_routes(edit router: http.Router<Text>) {
   router.write("POST /turns", book)
   router.write("POST /turns/:id/cancel", cancel)
@@ -111,7 +108,7 @@ pub fn account_for(state: State, farmer: Str, gate: Str, span: Span, minutes: In
 }
 
 pub fn has_turns_left(state: State, id: AccountId) -> Bool {
-  state.turns.count_by(it => it.account, id) < max_turns_per_account
+  state.turns.count_by(it => it.account, id) < turns.max_per_account
 }
 
 fn turn_for(state: State, farmer: Str, booking: Booking) -> Turn {
@@ -186,6 +183,8 @@ pub fn find_clash(
     }
   }
 
+  claim if state.is_valid() { (result is none) == state.can_open(gate, opening.span, now) }
+
   var plan = state.schedule(positions, :reserved, opening.span, now)
   prove if state.is_valid() {
     every moment: Moment {
@@ -206,21 +205,32 @@ pub fn find_clash(
   :short(try plan.admit(network, opening))
 }
 
-// Adds a new turn, unless it clashes with what's already booked.
-fn try_to_add(edit state: State, id: Str, new: Turn, now: Moment) -> Clash? {
-  proved require new.withdrawal is none and new.run is none
-  claim if (old state).is_valid() and result is none { state.has_water_for(new, old state, now) }
-  claim if (old state).is_valid() { state.has_no_new_shortage(old state, now) }
+// Adds a new turn that has been found not to clash.
+pub fn add_without_clash(
+  edit state: State,
+  id: Str,
+  new: Turn,
+  gate: ProofOnly<Size>,
+  now: Moment,
+) {
+  proved require new.withdrawal is none
+    and new.run is none
+    and state.canal().is_gate(new.account.gate, gate)
+  proved require if state.is_valid() { state.can_open(gate, new.booked(), now) }
+  claim (old state).turns.row(id) is none and state.turns.row(id) == new
+  claim state.turns.differs_only_at((old state).turns, id)
+  claim if (old state).is_valid() {
+    state.has_water_for(new, old state, now) and state.has_no_new_shortage(old state, now)
+  }
 
-  network = state.canal()
-  positions = network.gate_positions()
-  opening = Opening { gate: positions.of(new.account.gate), span: new.booked() }
-  if find_clash(state, network, positions, opening, now) is some(clash) { return clash }
+  claim state.blocks_all_that(old state, now)
+
+  spec network = state.canal()
   state.add_turn(id, new)
   prove every moment: Moment {
     state.open_gates(:reserved, moment, now)
       == if new.is_due(moment) {
-        (old state).open_gates(:reserved, moment, now).with_item_at(opening.gate, true)
+        (old state).open_gates(:reserved, moment, now).with_item_at(gate, true)
       } else {
         (old state).open_gates(:reserved, moment, now)
       }
@@ -231,7 +241,7 @@ fn try_to_add(edit state: State, id: Str, new: Turn, now: Moment) -> Clash? {
       network,
       id,
       new,
-      opening.gate,
+      gate,
       moment,
       now,
     )
@@ -239,7 +249,7 @@ fn try_to_add(edit state: State, id: Str, new: Turn, now: Moment) -> Clash? {
 
   prove every moment: Moment {
     every stretch in 0..network.stretches.size {
-      if not network.feeds(network.gates[opening.gate].stretch, stretch) {
+      if not network.feeds(network.gates[gate].stretch, stretch) {
         state.is_short(stretch, moment, now) == (old state).is_short(stretch, moment, now)
       }
     }
@@ -249,11 +259,37 @@ fn try_to_add(edit state: State, id: Str, new: Turn, now: Moment) -> Clash? {
       state.supply.at(moment),
       (old state).open_gates(:reserved, moment, now),
       state.open_gates(:reserved, moment, now),
-      opening.gate,
+      gate,
       stretch,
     )
   }
 
+  prove every other in 0..network.gates.size {
+    every moment: Moment {
+      if (old state).is_blocked(other, moment, now) { state.is_blocked(other, moment, now) }
+    }
+  } by {
+    canal.stays_blocked(
+      network,
+      state.supply.at(moment),
+      (old state).open_gates(:reserved, moment, now),
+      state.open_gates(:reserved, moment, now),
+      other,
+    )
+  }
+}
+
+// Adds a new turn, unless it clashes with what's already booked.
+fn try_to_add(edit state: State, id: Str, new: Turn, now: Moment) -> Clash? {
+  proved require new.withdrawal is none and new.run is none
+  claim if (old state).is_valid() and result is none { state.has_water_for(new, old state, now) }
+  claim if (old state).is_valid() { state.has_no_new_shortage(old state, now) }
+
+  network = state.canal()
+  positions = network.gate_positions()
+  opening = Opening { gate: positions.of(new.account.gate), span: new.booked() }
+  if find_clash(state, network, positions, opening, now) is some(clash) { return clash }
+  add_without_clash(edit state, id, new, proof_only(opening.gate), now)
   none
 }
 

@@ -15,6 +15,9 @@ pub data Order {
   windows: Windows,
   is_cancelled: Bool = false,
 }
+  where every later in 0..windows.size {
+    every earlier in 0..later { windows[earlier].until <= windows[later].from }
+  }
 
 // From the start of the first window to the end of the last.
 pub fn extent(windows: Windows) -> Span {

@@ -7,7 +7,7 @@ import ./bookings
 import ./canal { Canal, GatePositions }
 import ./order { Order }
 import ./schedule { Opening }
-import ./span { Span, end_of_time }
+import ./span { Span, end_of_time, is_on_a_minute }
 import ./state { State }
 import ./turn { Turn }
 import ./turns
@@ -18,11 +18,40 @@ const notice = 1h
 // What the orders of one change share.
 type Placer { network: Canal, positions: GatePositions, blocked: Blocked }
 
+// Whether it has this canal, and all that it takes to be blocked really is.
+spec fn Placer.is_for(self, state: State, now: Moment) -> Bool {
+  identical(@network, state.canal())
+    and @positions.are_for(@network)
+    and if state.is_valid() {
+      every gate in 0..@network.gates.size {
+        every moment: Moment {
+          if @blocked.knows(gate, moment) { state.is_blocked(gate, moment, now) }
+        }
+      }
+    }
+}
+
 fn Placer.new(state: State, gates: [Text]) -> Placer {
+  claim every now: Moment { result.is_for(state, now) }
+
   network = state.canal()
   positions = network.gate_positions()
   blocked = Blocked(network, Set.of(gates.map(gate => positions.of(gate))))
   Placer { network, positions, blocked }
+}
+
+spec fn is_free(
+  state: State,
+  gate: Int,
+  start: Moment,
+  length: Duration,
+  window: Span,
+  now: Moment,
+) -> Bool {
+  require 0 <= gate < state.canal().gates.size
+
+  span = Span { from: start, until: start + length }
+  is_on_a_minute(start) and window.contains(span) and state.can_open(gate, span, now)
 }
 
 // The earliest whole minute at which this gate could be booked for `length`, all inside `window`.
@@ -34,8 +63,31 @@ fn Placer.earliest_start(
   window: Span,
   now: Moment,
 ) -> Moment? {
+  require length > 0s and window.until < end_of_time
+  proved require @is_for(state, now) and gate < @network.gates.size
+  claim @is_for(state, now)
+  claim if state.is_valid() and result is some(start) {
+    is_free(state, gate, start, length, window, now)
+  }
+
+  claim if result is some(start) { window.contains(Span { from: start, until: start + length }) }
+  claim if state.is_valid() {
+    every other: Moment {
+      if is_free(state, gate, other, length, window, now) {
+        result is some(start) and start <= other
+      }
+    }
+  }
+
   var from = window.from, reach = length
   loop {
+    invariant @is_for(state, now) and window.from <= from
+    invariant if state.is_valid() {
+      every other: Moment {
+        if other < from { not is_free(state, gate, other, length, window, now) }
+      }
+    }
+
     start = @blocked.first_gap(gate, from, length)
     span = Span { from: start, until: start + length }
     if span.until > window.until { return none }
@@ -52,26 +104,97 @@ fn Placer.earliest_start(
   }
 }
 
-// Gives a waiting order the earliest turn that fits and lies inside `limits`, if there is one.
-fn Placer.place(edit self, edit state: State, edit tx: Tx, id: Text, limits: Span) -> Bool {
-  ordered = state.orders.get(id) else panic("the caller has just found that order")
-  if state.order_status(id, ordered, tx.now) is not :waiting { return false }
+// Whether a turn would be inside one of the order's windows, and pass the checks of a booking that
+// aren't about its gate or its water, in the order's season.
+spec fn passes_all_but_water(state: State, ordered: Order, start: Moment, now: Moment) -> Bool {
+  span = Span { from: start, until: start + 1m * ordered.minutes }
+  (any window in ordered.windows { window.contains(span) })
+    and now <= start
+    and state.seasons.row(ordered.account.season) is some(season)
+    and season.contains(span)
+    and state.accounts.row(ordered.account) is some(held)
+    and held.balance() >= ordered.minutes
+    and bookings.has_turns_left(state, ordered.account)
+}
+
+// Whether a start fits, with all of the turn inside `limits`.
+spec fn fits_in(state: State, ordered: Order, start: Moment, limits: Span, now: Moment) -> Bool {
+  gate = state.canal().position_of(ordered.account.gate) else return false
+  passes_all_but_water(state, ordered, start, now)
+    and is_free(state, gate, start, 1m * ordered.minutes, limits, now)
+}
+
+// The earliest start that fits, with all of the turn inside `limits`.
+fn Placer.earliest_fit(
+  edit self,
+  state: State,
+  ordered: Order,
+  limits: Span,
+  now: Moment,
+) -> Moment? {
+  proved require @is_for(state, now)
+  claim @is_for(state, now)
+  claim if result is some(start) { passes_all_but_water(state, ordered, start, now) }
+  claim if state.is_valid() and result is some(start) {
+    fits_in(state, ordered, start, limits, now)
+  }
+
+  claim if state.is_valid() {
+    every other: Moment {
+      if fits_in(state, ordered, other, limits, now) { result is some(start) and start <= other }
+    }
+  }
 
   Order { account, minutes, windows, .. } = ordered
   held = state.accounts.get(account) else panic("an order is made from an account")
-  if held.balance() < minutes or not bookings.has_turns_left(state, account) { return false }
+  if held.balance() < minutes or not bookings.has_turns_left(state, account) { return none }
 
   season = state.seasons.get(account.season) else panic("an account is in a season")
-  allowed = season.intersection(limits).intersection(Span { from: tx.now, until: end_of_time })
+  allowed = season.intersection(limits).intersection(Span { from: now, until: end_of_time })
   gate = @positions.of(account.gate)
-  for window in windows {
-    start =
-      @earliest_start(state, gate, 1m * minutes, window.intersection(allowed), tx.now) else continue
-    state.add_turn(tx.new_id(), Turn { account, start, minutes, order: id })
-    return true
+  for done, window in windows {
+    invariant @is_for(state, now)
+    invariant if state.is_valid() {
+      every other: Moment {
+        every earlier in 0..done {
+          not is_free(state, gate, other, 1m * minutes, windows[earlier].intersection(allowed), now)
+        }
+      }
+    }
+
+    if @earliest_start(state, gate, 1m * minutes, window.intersection(allowed), now)
+        is some(start) {
+      return start
+    }
   }
 
-  false
+  none
+}
+
+spec fn got_a_turn(before: State, after: State, order_id: Text) -> Bool {
+  any id: Text {
+    before.turns.row(id) is none and after.turns.row(id)?.order == order_id
+  }
+}
+
+// Gives an order the earliest turn that fits and lies inside `limits`, if it's waiting and one
+// does.
+fn Placer.place(edit self, edit state: State, edit tx: Tx, id: Text, limits: Span) -> Bool {
+  proved require @is_for(state, tx.now)
+  claim @is_for(state, tx.now)
+  claim state.has_only_placed(old state, tx.now)
+  claim every other: Text {
+    got_a_turn(old state, state, other) == (result and other == id)
+  }
+
+  ordered = state.orders.get(id) else panic("the caller has just found that order")
+  if state.order_status(id, ordered, tx.now) is not :waiting { return false }
+
+  start = @earliest_fit(state, ordered, limits, tx.now) else return false
+  new = Turn { account: ordered.account, start, minutes: ordered.minutes, order: id }
+  gate = @positions.of(new.account.gate)
+  bookings.add_without_clash(edit state, tx.new_id(), new, proof_only(gate), tx.now)
+  true
 }
 
 // Saves a new order, places it if some start fits, and returns its id.
@@ -95,11 +218,21 @@ fn lost_times(state: State, ids: [Text]) -> List<(Text, Span)> {
 
 // Tries these waiting orders, which are by id and oldest first.
 pub fn place_orders(edit state: State, edit tx: Tx, waiting: Map<Text, Order>) -> Placed {
+  claim state.has_only_placed(old state, tx.now)
+  claim every id: Text { result.placed.has(id) == got_a_turn(old state, state, id) }
+  claim every id: Text {
+    result.waiting.has(id) == (waiting.has(id) and not result.placed.has(id))
+  }
+
   ids = waiting.keys()
   with_notice = Span { from: tx.now + notice, until: end_of_time }
   var placer = Placer(state, waiting.map((_, ordered) => ordered.account.gate))
   var placed = Set<Text>()
   for (id, limits) in lost_times(state, ids) + ids.map(id => (id, with_notice)) {
+    invariant placer.is_for(state, tx.now)
+    invariant state.has_only_placed(old state, tx.now)
+    invariant every other: Text { placed.has(other) == got_a_turn(old state, state, other) }
+
     if placer.place(edit state, edit tx, id, limits) { placed.add(id) }
   }
 

@@ -90,6 +90,27 @@ fn turns_are_as_ordered(before: State, after: State) -> Bool {
   })
 }
 
+fn turns_are_few_enough(before: State, after: State) -> Bool {
+  after.turns.all_new_values(
+    before.turns,
+    row => row.account,
+    id => after.turns.count_by(it => it.account, id) <= turns.max_per_account,
+  )
+}
+
+// The harm: an order never gets a turn beside one that stands, was cancelled or has a record.
+spec fn orders_get_one_turn(before: State, after: State) -> Bool {
+  every id: Text {
+    if before.turns.row(id) is none and after.turns.row(id)?.order is some(order_id) {
+      every other_id: Text {
+        if other_id != id and after.turns.row(other_id) is some(other) and other.order == order_id {
+          other.status() is :gave_way
+        }
+      }
+    }
+  }
+}
+
 // An order is made by its own farmer and keeps its terms. Only they or the manager cancel it, and
 // that's final.
 fn orders_are_as_made(before: State, after: State, tx: Tx) -> Bool {
@@ -221,6 +242,22 @@ pub spec fn State.has_no_new_shortage(self, before: State, now: Moment) -> Bool 
   }
 }
 
+// `has_water_for` only compares a new turn with the old ones, and a placing adds many at once.
+spec fn new_turns_share_no_gate(before: State, after: State) -> Bool {
+  every id: Text {
+    every other_id: Text {
+      if id != other_id
+          and before.turns.row(id) is none
+          and before.turns.row(other_id) is none
+          and after.turns.row(id) is some(new)
+          and after.turns.row(other_id) is some(other)
+          and new.account.gate == other.account.gate {
+        every moment: Moment { not (new.is_due(moment) and other.is_due(moment)) }
+      }
+    }
+  }
+}
+
 spec fn new_turns_have_water(before: State, after: State, now: Moment) -> Bool {
   every id: Text {
     if before.turns.row(id) is none and after.turns.row(id) is some(new) {
@@ -329,5 +366,55 @@ spec fn flags_follow_records(before: State, after: State, now: Moment) -> Bool {
     and every ids: (Text, Text) {
       flag = after.flags.row(ids)
       flag == before.flags.row(ids) or flagging.is_right(after, ids.0, ids.1, flag, now)
+    }
+}
+
+spec fn State.turn_count(self, id: AccountId) -> Int {
+  @turns.rows_with(it => it.account, id).size()
+}
+
+spec fn State.is_in_credit(self, id: AccountId) -> Bool {
+  @accounts.row(id) is some(held) and held.allotted + held.received >= held.given + held.charged
+}
+
+spec fn State.is_well_placed(self, new: Turn, now: Moment) -> Bool {
+  order_id = new.order else return false
+  ordered = @orders.row(order_id) else return false
+  new.status() is :booked
+    and now <= new.start
+    and @is_in_its_season(new)
+    and not ordered.is_cancelled
+    and new.account == ordered.account
+    and new.minutes == ordered.minutes
+    and (any window in ordered.windows { window.contains(new.booked()) })
+    and @is_in_credit(new.account)
+    and @turn_count(new.account) <= turns.max_per_account
+}
+
+// Whether an account is as it was, or else has only been charged, and is within its limits.
+spec fn State.has_only_paid(self, before: State, id: AccountId) -> Bool {
+  @turn_count(id) <= max(before.turn_count(id), turns.max_per_account)
+    and (@accounts.row(id) == before.accounts.row(id)
+      or (@is_in_credit(id)
+        and before.accounts.row(id) is some(was)
+        and @accounts.row(id) is some(held)
+        and held == Account { ..was, charged: held.charged }))
+}
+
+// What the rules need to know of a placing, however many orders it places.
+pub spec fn State.has_only_placed(self, before: State, now: Moment) -> Bool {
+  (every id: Text {
+    if before.turns.row(id) is none and @turns.row(id) is some(new) {
+      @is_well_placed(new, now)
+    } else {
+      @turns.row(id) == before.turns.row(id)
+    }
+  })
+    and (every id: AccountId { @has_only_paid(before, id) })
+    and orders_get_one_turn(before, self)
+    and if before.is_valid() {
+      new_turns_have_water(before, self, now)
+        and new_turns_share_no_gate(before, self)
+        and @has_no_new_shortage(before, now)
     }
 }

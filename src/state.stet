@@ -119,6 +119,29 @@ pub spec fn State.is_short(self, stretch: Int, moment: Moment, now: Moment) -> B
     < @canal().stretches[stretch].minimum.units
 }
 
+// Whether a booking couldn't have this gate at this moment, as it's taken or lacks water.
+pub spec fn State.is_blocked(self, gate: Int, moment: Moment, now: Moment) -> Bool {
+  require 0 <= gate < @canal().gates.size
+
+  @canal().is_blocked(@supply.at(moment), @open_gates(:reserved, moment, now), gate)
+}
+
+pub spec fn State.blocks_all_that(self, before: State, now: Moment) -> Bool {
+  identical(@canal(), before.canal()) and every gate in 0..@canal().gates.size {
+    every moment: Moment {
+      if before.is_blocked(gate, moment, now) { @is_blocked(gate, moment, now) }
+    }
+  }
+}
+
+pub spec fn State.can_open(self, gate: Int, span: Span, now: Moment) -> Bool {
+  require 0 <= gate < @canal().gates.size
+
+  every moment: Moment {
+    if span.covers(moment) { not @is_blocked(gate, moment, now) }
+  }
+}
+
 // The gates whose turns are due, which leaves out any that's open outside its turn.
 pub spec fn State.due_gates(self, moment: Moment) -> [Bool] {
   claim result.size == @canal().gates.size
@@ -219,7 +242,16 @@ pub fn State.record_run(edit self, id: Str, run: Run) -> Turn {
   held
 }
 
+// Whether every turn that an order has had gave way, and has no record.
+pub spec fn State.has_lost_all_turns(self, order_id: Text) -> Bool {
+  every id: Text {
+    if @turns.row(id) is some(held) and held.order == order_id { held.status() is :gave_way }
+  }
+}
+
 pub fn State.order_status(self, id: Text, ordered: Order, now: Moment) -> order.Status {
+  claim (result is :waiting | :expired) == (not ordered.is_cancelled and @has_lost_all_turns(id))
+
   ordered.status(turns.of_order(@turns, id), now)
 }
 
@@ -296,6 +328,12 @@ pub State is saved_state.Stored {
       orders: _,
     } = after
 
+    // The prover only follows the charges through a placing's loop if it comes to them first.
+    adds_up = charges_add_up(before, after)
+    if not tx.skips_proof {
+      proved require adds_up
+    }
+
     managed = tx.keeps_rule(
       "only the manager sets up the district",
       access.is_manager(tx) or is_setup_unchanged(before, after),
@@ -338,18 +376,7 @@ pub State is saved_state.Stored {
     )
     proved require left_whole
 
-    as_ordered = tx.keeps_rule(
-      "an order's turn is as it was ordered, and within its farmer's minutes",
-      turns_are_as_ordered(before, after),
-    )
-    proved require as_ordered
-
-    as_made =
-      tx.keeps_rule("an order stays as its farmer made it", orders_are_as_made(before, after, tx))
-    proved require as_made
-
-    charged = tx.keeps_rule("an account is charged for its turns", charges_add_up(before, after))
-    proved require charged
+    tx.guard_rule("an account is charged for its turns", adds_up)
 
     covered = tx.keeps_rule(
       "no farmer overdraws an account",
@@ -367,6 +394,20 @@ pub State is saved_state.Stored {
       tx.keeps_rule("a trade is accepted at its worth", trades_are_at_their_worth(before, after))
     proved require fair
 
+    as_ordered = tx.keeps_rule(
+      "an order's turn is as it was ordered, and within its farmer's minutes",
+      turns_are_as_ordered(before, after),
+    )
+    proved require as_ordered
+
+    few_enough =
+      tx.keeps_rule("an account has 2,000 turns at most", turns_are_few_enough(before, after))
+    proved require few_enough
+
+    as_made =
+      tx.keeps_rule("an order stays as its farmer made it", orders_are_as_made(before, after, tx))
+    proved require as_made
+
     // These are about every moment or every row, so they're only proved, and cost nothing as the
     // server runs.
     if not tx.skips_proof {
@@ -375,6 +416,8 @@ pub State is saved_state.Stored {
       proved require if before.is_valid() { turns_made_way(before, after, tx.now) }
       proved require if before.is_valid() { turns_had_to_give_way(before, after, tx.now) }
       proved require if before.is_valid() { flags_follow_records(before, after, tx.now) }
+      proved require if before.is_valid() { new_turns_share_no_gate(before, after) }
+      proved require orders_get_one_turn(before, after)
       proved require turns_stay_in_season(before, after)
       proved require records_share_no_time(before, after)
       proved require trades_create_no_water(before, after)

@@ -216,6 +216,21 @@ test "an order's turn is as it was ordered, and within its farmer's minutes" {
   }
 }
 
+test "an account has 2,000 turns at most" {
+  (user_id, count) = (each("ann", "manager"), each(1_999, 2_000))
+  var before = State {}
+  before.accounts.put(anns, Account { allotted: 100_000 })
+  before.orders.put("order", anns_order)
+  for n in 0..count { before.add_turn("{n}", anns_turn) }
+
+  role: Role = if user_id == "ann" { :farmer } else { :manager }
+  var after = copy before, tx = saved_state.fake_tx(user_id, start, role.rank)
+  after.add_turn("new", ordered_turn)
+  saved_state.run_rules(before, after, edit tx)
+  expect tx.broken_rule.map(rule => "{rule.text()}")
+    == if count == 2_000 { some("an account has 2,000 turns at most") } else { none }
+}
+
 test "an order stays as its farmer made it" {
   rule = "an order stays as its farmer made it"
   user_id = each("ann", "manager", "bo", "kim")

@@ -8,6 +8,9 @@ import ./schedule { Opening }
 import ./span { Span }
 import ./turn { Basis, Turn }
 
+// This counts cancelled turns too, since they're kept.
+pub const max_per_account = 2_000
+
 // The ids are in the order that the turns were booked.
 pub type Turns = store.Table<Text, Turn, store.InMemory, TurnIndexes>
 
@@ -187,6 +190,14 @@ pub fn recorded_at(turns: Turns, gate: Text) -> Map<Text, Turn> {
 
 // The turns that an order has had, in the order that they were booked.
 pub fn of_order(turns: Turns, order_id: Text) -> List<Turn> {
+  claim every id: Text {
+    if turns.row(id) is some(turn) and turn.order == order_id { result.has(turn) }
+  }
+
+  claim every turn in result {
+    turn.order == order_id and any id: Text { turns.row(id) == turn }
+  }
+
   turns.all_with_key(it => it.order, order_id).values()
 }
 
