@@ -4,7 +4,7 @@ import json { Json }
 import server/http { Created, Reply, Request, Response, SignedIn }
 import server/saved_state { Tx }
 import server/verbs { Verbs }
-import ./access
+import ./access { Role }
 import ./bookings { TurnReply }
 import ./order { Order, Status, Windows }
 import ./paging { Page, PageSize }
@@ -150,6 +150,17 @@ fn list(caller: SignedIn<Text>, request: Request, season: Str, search: Search) -
   database.read(request, state => orders_seen_by(state, caller, season, search, now))
 }
 
+fn describe_if_wanted(
+  state: State,
+  id: Text,
+  ordered: Order,
+  wanted: Status?,
+  now: Moment,
+) -> OrderReply? {
+  if wanted is some(status) and status != state.order_status(id, ordered, now) { return none }
+  describe(state, id, ordered, now)
+}
+
 pub fn orders_seen_by(
   state: State,
   caller: SignedIn<Text>,
@@ -157,6 +168,17 @@ pub fn orders_seen_by(
   search: Search,
   now: Moment,
 ) -> Page<OrderReply> {
+  // Anyone but the manager is only shown their own orders.
+  claim if succeeds and caller.role != Role.manager.rank {
+    every item in result.items {
+      any id: Text {
+        state.orders.row(id) is some(ordered)
+          and ordered.account.farmer == caller.id
+          and describe_if_wanted(state, id, ordered, search.status, now) == item
+      }
+    }
+  }
+
   if not state.seasons.has(season) { fail error.not_found("There's no such season.") }
   rows = if access.sees_every_account(caller) {
     state.orders.all_with_key(it => it.season, season)
@@ -165,11 +187,7 @@ pub fn orders_seen_by(
   }
 
   page = rows.page(search.cursor, search.limit, (id, ordered) => {
-    if search.status is some(status) and status != state.order_status(id, ordered, now) {
-      return none
-    }
-
-    describe(state, id, ordered, now)
+    describe_if_wanted(state, id, ordered, search.status, now)
   })
 
   Page { items: page.items, next: page.next }

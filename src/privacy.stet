@@ -1,20 +1,23 @@
-// Proves that a reply doesn't depend on someone else's balances or trades. Nothing calls this code.
+// Proves that a reply doesn't depend on someone else's balances, trades or orders. Nothing calls
+// this code.
 //
 // A proof can't tell which rows are on a page of a table that has changed. So the lists of
-// balances, trades and report lines aren't here, and have claims that each item is the caller's
-// own.
+// balances, trades, orders and report lines aren't here, and have claims that each item is the
+// caller's own.
 import server/http { SignedIn }
 import server/saved_state { Tx }
 import ./access { Role }
 import ./account { Account, AccountId }
 import ./bookings { Search }
+import ./order { Order }
+import ./ordering
 import ./reports
 import ./state { State }
 import ./trade { Status, Trade }
 import ./trading
 
-// Any change at all to one account or one trade. None removes it.
-pub type Secret = account(AccountId, Account?) | trade(Text, Trade?)
+// Any change at all to one account, trade or order. None removes it.
+pub type Secret = account(AccountId, Account?) | trade(Text, Trade?) | order(Text, Order?)
 
 // This doesn't call `has_party`, or a mistake there would change the rule along with the code.
 fn involves(row: Trade?, user_id: Str) -> Bool {
@@ -25,6 +28,8 @@ fn Secret.is_own(self, state: State, user_id: Str) -> Bool {
   match self {
     :account(id, _) => id.farmer == user_id
     :trade(id, row) => involves(row, user_id) or involves(state.trades.get(id), user_id)
+    :order(id, row) =>
+      row?.account.farmer == user_id or state.orders.get(id)?.account.farmer == user_id
   }
 }
 
@@ -34,6 +39,8 @@ fn Secret.apply(self, edit state: State) {
     :account(id, none) => state.accounts.remove(id)
     :trade(id, some(row)) => state.trades.put(id, row)
     :trade(id, none) => state.trades.remove(id)
+    :order(id, some(row)) => state.orders.put(id, row)
+    :order(id, none) => state.orders.remove(id)
   }
 }
 
@@ -56,6 +63,22 @@ pub fn trade_keeps_secret(
   before = outcome(() => trading.trade_seen_by(state, caller, id))
   secret.apply(edit state)
   after = outcome(() => trading.trade_seen_by(state, caller, id))
+  proof_only(identical(before, after))
+}
+
+pub fn order_keeps_secret(
+  edit state: State,
+  secret: Secret,
+  caller: SignedIn<Text>,
+  id: Str,
+  now: Moment,
+) -> ProofOnly<Bool> fails nothing {
+  claim result
+
+  if caller.role == Role.manager.rank or secret.is_own(state, caller.id) { return proof_only(true) }
+  before = outcome(() => ordering.order_seen_by(state, caller, id, now))
+  secret.apply(edit state)
+  after = outcome(() => ordering.order_seen_by(state, caller, id, now))
   proof_only(identical(before, after))
 }
 
@@ -106,6 +129,8 @@ pub fn report_line_keeps_secret(
 ) -> ProofOnly<Bool> fails nothing {
   claim result
 
+  // A line counts its account's orders, by walking an index. privacy.tests covers that.
+  if secret is :order(_, _) { return proof_only(true) }
   before = reports.line_for(state, id, held, now)
   secret.apply(edit state)
   after = reports.line_for(state, id, held, now)
@@ -131,5 +156,26 @@ pub fn answer_keeps_secret(
   before = outcome(() => answer_to(copy state, tx, id, status))
   secret.apply(edit state)
   after = outcome(() => answer_to(copy state, tx, id, status))
+  proof_only(identical(before, after))
+}
+
+fn cancellation_of(take state: State, tx: Tx, id: Str) -> Order {
+  // allow(lost-edit): only the answer is compared.
+  ordering.cancel_waiting(edit state, tx, id)
+}
+
+// Nor does trying to cancel someone else's order.
+pub fn cancelling_keeps_secret(
+  edit state: State,
+  tx: Tx,
+  id: Str,
+  secret: Secret,
+) -> ProofOnly<Bool> fails nothing {
+  claim result
+
+  if tx.role == Role.manager.rank or secret.is_own(state, tx.user_id) { return proof_only(true) }
+  before = outcome(() => cancellation_of(copy state, tx, id))
+  secret.apply(edit state)
+  after = outcome(() => cancellation_of(copy state, tx, id))
   proof_only(identical(before, after))
 }

@@ -1,10 +1,10 @@
 // Each scene is played with and without a secret, and then outsiders try the routes in both. These
 // cover what the proofs don't: writes, ids, cursors, and that each handler passes its real caller.
-import server/scenarios { Reply, TestClient }
+import server/scenarios { TestClient }
 import server/two_worlds { Worlds }
 import ./scene {
-  add_farmer, add_person, allot_minutes, booked, offer_minutes, order_water, set_up_district,
-  with_server,
+  add_farmer, add_person, allot_minutes, booked, enter_supply, offer_minutes, order_water,
+  set_up_district, with_server,
 }
 
 with scenarios
@@ -39,9 +39,6 @@ fn set_up_village() -> Village {
   }
 }
 
-// There's no supply that late, so it waits, and leaves nothing in the timetable.
-fn order_late(farmer: TestClient) -> Reply { order_water(farmer, "top", 30, ["23:00-23:59"]) }
-
 // What the outsiders do after the secret, so that any trace of it in a reply or an id would show.
 fn Village.carry_on(self, edit worlds: Worlds, hidden_trade: Str?) {
   for answer in ["accept", "decline", "withdraw"] {
@@ -58,7 +55,8 @@ fn Village.carry_on(self, edit worlds: Worlds, hidden_trade: Str?) {
 
   _ = booked(@cy, "top", "12:00", 30)
   expect order_water(@cy, "top", 30, ["12:00-14:00"]).text_at("status") == "placed"
-  expect @cy.post("/orders/{order_late(@cy).text_at("id")}/cancel", "").status() == 200
+  waiting = order_water(@cy, "top", 30, ["23:00-23:59"]).text_at("id")
+  expect @cy.post("/orders/{waiting}/cancel", "").status() == 200
   scenarios.move_clock(1h)
   for step in ["open", "close"] {
     expect @kim.post("{@anns_turn}/{step}", `{}`).status() == 200
@@ -119,13 +117,14 @@ test "nobody else can tell how an offer was answered" {
   })
 }
 
-test "nobody else can tell that a farmer has an order waiting" {
+test "nobody else can tell that a farmer has an order that waits, and then expires" {
   set_time_limit(3m)
   play_twice((worlds, village) => {
+    expect enter_supply("09:00", "10:00", 0).status() == 200
     ordered = worlds.secretly(
       owner: village.ann,
       outsiders: [village.cy, village.kim],
-      () => order_late(village.ann),
+      () => order_water(village.ann, "top", 30, ["09:00-10:00"]),
     )
 
     path = "/orders/{ordered.text_at("id")}/cancel"
