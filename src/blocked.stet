@@ -44,19 +44,7 @@ pub fn Blocked.new(network: Canal, take wanted: Set<Size>) -> Blocked {
 pub fn Blocked.survey(edit self, plan: Schedule, network: Canal, window: Span) {
   claim @has_learned(old self, plan, network, window)
 
-  for piece in window.pieces(1h) {
-    invariant @has_learned(old self, plan, network, window)
-
-    nearby = plan.during(piece)
-    prove every moment: Moment {
-      if piece.covers(moment) {
-        window.covers(moment)
-          and nearby.open_gates(network, moment) == plan.open_gates(network, moment)
-      }
-    }
-
-    @scan(nearby, network, piece)
-  }
+  for piece in window.pieces(1h) { @scan(plan.during(piece), network, piece) }
 }
 
 // This reads the whole schedule at each change, so it's only given an hour's at a time.
@@ -108,17 +96,10 @@ pub fn Blocked.first_gap(edit self, gate: Size, from: Moment, length: Duration) 
   @times[gate] = span.union(@times[gate])
   var start = from.round_up(1m)
   for taken in @times[gate] {
-    invariant from <= start and (is_on_a_minute(start) or start == end_of_time)
     invariant @rules_out(gate, Span { from, until: start }, length)
 
     if start + length <= taken.from { break }
     if taken.overlaps(Span { from: start, until: start + length }) {
-      prove every skipped: Moment {
-        if start <= skipped < taken.until {
-          max(skipped, taken.from) < skipped + length and @knows(gate, max(skipped, taken.from))
-        }
-      }
-
       start = taken.until.round_up(1m)
     }
   }

@@ -40,6 +40,7 @@ fn Placer.new(state: State, gates: [Text]) -> Placer {
   Placer { network, positions, blocked }
 }
 
+// Whether a turn would be on a whole minute and inside `window`, with its gate and its water free.
 spec fn is_free(
   state: State,
   gate: Int,
@@ -153,7 +154,6 @@ fn Placer.earliest_fit(
   allowed = season.intersection(limits).intersection(Span { from: now, until: end_of_time })
   gate = @positions.of(account.gate)
   for done, window in windows {
-    invariant @is_for(state, now)
     invariant if state.is_valid() {
       every other: Moment {
         every earlier in 0..done {

@@ -158,14 +158,11 @@ proof fn parent_needs_too(
   } by {
     opened = is_open.with_item_at(gate, true)
     more_gates_leave_less(network, supply, is_open, opened, at)
-    prove network.drawn(is_open, at) <= network.drawn(opened, at)
     too_little_arrives(network.flow(supply, opened, parent), needed_above, kept, divisor, arriving)
   }
 
   prove every low in 0..network.stretches.size {
     if network.feeds(at, low) { network.feeds(parent, low) }
-  } by {
-    parent_feeds_too(network, parent, at, low)
   }
 }
 
