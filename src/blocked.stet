@@ -2,13 +2,12 @@
 // flows are worked out once, for all of their gates. A new turn only blocks more, so what's known
 // stays true while orders are placed. A time that isn't known to be blocked may still be.
 import ./canal { Canal }
-import ./schedule { Schedule }
+import ./schedule { Opening, Schedule }
 import ./span { Span, any_covers, end_of_time, is_on_a_minute }
 
-pub type Blocked {
-  wanted: Set<Size>,        // the gates that are worth remembering
-  times: List<List<Span>>,  // by gate
-}
+// Both are by gate. It only learns about a gate around the times when that's `wanted`, or a season
+// of orders would fill the memory.
+pub type Blocked { wanted: Map<Size, List<Span>>, times: List<List<Span>> }
 
 pub spec fn Blocked.knows(self, gate: Int, moment: Moment) -> Bool {
   0 <= gate < @times.size and any_covers(@times[gate], moment)
@@ -32,23 +31,32 @@ pub spec fn Blocked.has_learned(
   }
 }
 
-pub fn Blocked.new(network: Canal, take wanted: Set<Size>) -> Blocked {
+pub fn Blocked.new(network: Canal, openings: [Opening]) -> Blocked {
   claim every gate: Int {
     every moment: Moment { not result.knows(gate, moment) }
+  }
+
+  var wanted = Map<Size, List<Span>>()
+  for opening in openings {
+    span.add(edit wanted.get_or_insert(opening.gate, []), opening.span)
   }
 
   Blocked { wanted, times: List.filled(network.gates.size, List<Span>()) }
 }
 
-// Learns when each wanted gate is taken or lacks water during `window`.
+// Learns when the gates that are wanted during `window` are taken or lack water.
 pub fn Blocked.survey(edit self, plan: Schedule, network: Canal, window: Span) {
   claim @has_learned(old self, plan, network, window)
 
-  for piece in window.pieces(1h) { @scan(plan.during(piece), network, piece) }
+  gates = @wanted.filter_map((gate, spans) => {
+    if spans.any(wanted => wanted.overlaps(window)) { gate } else { none }
+  })
+
+  for piece in window.pieces(1h) { @scan(plan.during(piece), network, gates, piece) }
 }
 
 // This reads the whole schedule at each change, so it's only given an hour's at a time.
-fn Blocked.scan(edit self, plan: Schedule, network: Canal, window: Span) {
+fn Blocked.scan(edit self, plan: Schedule, network: Canal, gates: [Size], window: Span) {
   claim @has_learned(old self, plan, network, window)
 
   var at = window.from
@@ -64,7 +72,7 @@ fn Blocked.scan(edit self, plan: Schedule, network: Canal, window: Span) {
       }
     }
 
-    for gate in @wanted {
+    for gate in gates {
       invariant @has_learned(old self, plan, network, window)
 
       if is_open[gate] or network.gates[gate].draw.units > spare[network.gates[gate].stretch] {

@@ -18,7 +18,7 @@ fn with_top_open(spans: [Span]) -> Schedule {
 }
 
 fn surveyed(plan: Schedule, windows: [Span]) -> Blocked {
-  var blocked = Blocked(forked, Set.of<Size>([top, low]))
+  var blocked = Blocked(forked, [top, low].map(gate => Opening { gate, span: minutes(0, 700) }))
   for window in windows { blocked.survey(plan, forked, window) }
   blocked
 }
@@ -43,6 +43,15 @@ test "only the times that were surveyed are known, in whatever order that was" {
   plan = with_top_open([minutes(0, 600)])
   var blocked = surveyed(plan, [minutes(200, 300), minutes(0, 150), minutes(100, 200)])
   expect blocked.first_gap(low, minute(0), 10m) == minute(300)
+}
+
+test "nothing is kept about a gate at times when it isn't wanted" {
+  var blocked = Blocked(forked, [Opening { gate: low, span: minutes(100, 200) }])
+  for window in minutes(0, 300).pieces(100m) {
+    blocked.survey(with_top_open([minutes(0, 600)]), forked, window)
+  }
+
+  expect blocked.times == [[], [minutes(100, 200)]]
 }
 
 type Minute = Int where 0 <= it <= 150

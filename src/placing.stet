@@ -31,12 +31,17 @@ spec fn Placer.is_for(self, state: State, now: Moment) -> Bool {
     }
 }
 
-fn Placer.new(state: State, gates: [Text]) -> Placer {
+fn Placer.new(state: State, orders: [Order]) -> Placer {
   claim every now: Moment { result.is_for(state, now) }
 
   network = state.canal()
   positions = network.gate_positions()
-  blocked = Blocked(network, Set.of(gates.map(gate => positions.of(gate))))
+  wanted = orders.map(ordered => Opening {
+    gate: positions.of(ordered.account.gate),
+    span: order.extent(ordered.windows),
+  })
+
+  blocked = Blocked(network, wanted)
   Placer { network, positions, blocked }
 }
 
@@ -201,7 +206,7 @@ fn Placer.place(edit self, edit state: State, edit tx: Tx, id: Text, limits: Spa
 pub fn add_order(edit state: State, edit tx: Tx, new: Order) -> Text {
   id = tx.new_id()
   state.orders.insert(id, new)
-  var placer = Placer(state, [new.account.gate])
+  var placer = Placer(state, [new])
   _ = placer.place(edit state, edit tx, id, Span { from: tx.now, until: end_of_time })
   id
 }
@@ -226,7 +231,7 @@ pub fn place_orders(edit state: State, edit tx: Tx, waiting: Map<Text, Order>) -
 
   ids = waiting.keys()
   with_notice = Span { from: tx.now + notice, until: end_of_time }
-  var placer = Placer(state, waiting.map((_, ordered) => ordered.account.gate))
+  var placer = Placer(state, waiting.values())
   var placed = Set<Text>()
   for (id, limits) in lost_times(state, ids) + ids.map(id => (id, with_notice)) {
     invariant placer.is_for(state, tx.now)
