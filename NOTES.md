@@ -1,12 +1,16 @@
 # Notes
 
 ## Open questions about the spec
+- **Must 1,000 orders go through however crowded their weeks are?** On 50 stretches and 300 gates
+  they do, unless the new turns overlap more than about 12,000,000 others in all, as 1,000 orders of
+  a day each would in a week of 100,000 turns. Such a placing saves nothing, and has to be done in
+  parts.
 - **Is an order still `cancelled` if a gatekeeper then records one of its turns?** Here it is, since
   the ticket only says that a record turns a waiting order into a placed one. The turn is charged
   either way, and the order gets no other.
 - **Should an order be refused when its allotment has used up its 2,000 turns?** The ticket doesn't
-  list `too_many_turns` among an order's refusals. So it's accepted, and waits until it expires or is
-  cancelled, since no start can fit.
+  list `too_many_turns` among an order's refusals. So it's accepted, and waits until it expires or
+  is cancelled, since no start can fit.
 
 ## Rules that must always hold
 1. No booking takes a flow downstream of its gate below the minimum, at any moment. A refusal says
@@ -140,9 +144,9 @@
   can make 2,000 bookings and 2,000 offers.
 - One change can save 64 MiB, which is under 250,000 turns giving way if names are at their longest.
   A larger one gets 413 and saves nothing, so the manager has to enter such a supply in parts.
-- A new canal or supply gets 60 s of CPU, and so does a placing. Other writes wait meanwhile, and one
-  that takes longer saves nothing. A supply can be entered in parts, and orders placed in parts, but
-  a canal can't.
+- A new canal or supply gets 60 s of CPU, and so does a placing. Other writes wait meanwhile, and
+  one that runs out of time saves nothing. A supply can be entered in parts, and orders placed in
+  parts, but a canal can't.
 - A new token gets 413 if it would withdraw too many offers, which is somewhere between 100,000 and
   200,000 if names are at their longest. The old token can still be revoked, which holds them back.
 - Once the disk or the memory is full, farmers' writes get 507. Small changes by the manager and

@@ -2,7 +2,8 @@
 
 An HTTP service where rice farmers book and trade turns at canal gates. The manager enters the canal
 and its supply, and allots minutes. A booking that would leave a downstream flow below its minimum
-is refused. Gatekeepers record when gates really opened and closed, and balances follow that.
+is refused. A farmer can also order water, and leave it to the service to find the time. Gatekeepers
+record when gates really opened and closed, and balances follow that.
 
 ## Running it
 
@@ -32,6 +33,10 @@ It listens on `HOST` and `PORT` (127.0.0.1:8080), and keeps its data in the fold
     # Bo gets his turn. Ann's is refused, since east would be down to 20 L/s at 07:00.
     api $bo POST /turns '{"gate": "low", "start": "2099-03-01T07:00:00Z", "minutes": 60}'
     api $ann POST /turns '{"gate": "top", "start": "2099-03-01T06:00:00Z", "minutes": 90}'
+
+    # Ann orders her 90 minutes instead, and gets 08:00.
+    api $ann POST /orders '{"gate": "top", "minutes": 90,
+      "windows": [{"from": "2099-03-01T06:00:00Z", "until": "2099-03-01T12:00:00Z"}]}'
 
     # Ann's 100 minutes are worth 160 at Bo's gate.
     trade=$(api $ann POST /trades '{"season": "dry", "gate": "top", "minutes": 100,
@@ -69,6 +74,10 @@ Send `Authorization: Bearer TOKEN`. Times are RFC 3339. A list has `items` and `
 | `PUT /seasons/:season/allotments/:farmer/:gate` | manager | `minutes` |
 | `POST /turns` | farmer | `gate`, `start`, `minutes`. The refusal `below_minimum_flow` has `stretch`, `at`, `flow` and `minimum_flow` |
 | `POST /turns/:id/cancel` | its farmer, manager | Gives back its minutes |
+| `POST /orders` | farmer | `gate`, `minutes`, and `windows`: 1 to 14 of `from` and `until`, on whole minutes, in order and within a week. The reply has its `status` and its latest `turn`, or null |
+| `POST /orders/:id/cancel` | its farmer, manager | Only while it's waiting. Once it's placed, cancel its turn |
+| `POST /seasons/:season/orders/place` | manager | `orders`, or `{}` for all. The reply has the ids that were `placed`, and those still `waiting` |
+| `GET /orders/:id`, `/seasons/:season/orders` | a farmer for their own, the manager for all | The list is oldest first, and takes `status` |
 | `POST /turns/:id/open`, `/close` | gatekeeper, manager | `at`, or `{}` for now |
 | `PUT /turns/:id/record` | gatekeeper, manager | `opened`, `closed`. Leave out `closed` to correct an open turn and keep it open. Only the manager can correct a closed turn |
 | `POST /trades` | farmer | `season`, `gate`, `minutes`, `to_farmer`, `to_gate`. The reply has `to_minutes` |
@@ -88,15 +97,38 @@ The closing ends the turn, so a farmer who still wants the water has to book aga
 A new canal or supply answers with the turns that `gave_way`, and those that `must_close`.
 NOTES.md says how those are chosen, and has the other rules that the spec left open.
 
+## Orders
+
+A start fits an order if it's on a whole minute, the turn lies inside one window, and the farmer's
+own booking of it would be accepted. A new order gets the earliest start that fits, or else waits.
+
+| Status | The order |
+|-|-|
+| `placed` | has an ordinary turn, or one of its turns has a record |
+| `waiting` | has had no turn, or its latest gave way. It holds no minutes or water |
+| `cancelled` | was cancelled while it waited, or its turn was |
+| `expired` | would be waiting, but no window still has room. The report counts it in `orders_expired` |
+
+A waiting order is only placed when the manager asks. First, each order whose turn gave way gets the
+same start back if it fits, in the order that those turns were booked. Then the rest, oldest first,
+get the earliest start that fits and is at least an hour away. No other turn moves or gives way.
+
+An allotment can make 2,000 orders, and none while 20 are waiting.
+
 ## What's proved, and what's tested
 
 The proofs trust the library's store and sign-in. They're about requests that finish, and one that
 panics saves nothing. "The supply" and "the canal" are what the manager has entered.
 
 **Proved for every route,** so a new route can't break these either:
-- *Bookings.* At every moment of a new turn, no earlier booking has its gate, and every flow at or
-  below that gate is at its minimum or more. It leaves no stretch short, on any branch, that wasn't
-  short already. This goes by all of the stored turns and supply, so it covers finding them.
+- *Bookings.* At every moment of a new turn, booked or ordered, no other booking has its gate, and
+  every flow at or below that gate is at its minimum or more. It leaves no stretch short, on any
+  branch, that wasn't short already. This goes by all of the stored turns and supply, so it covers
+  finding them. No allotment gets more than 2,000 turns.
+- *Orders.* Only its farmer makes an order, its terms don't change, and only they or the manager
+  cancel it, for good. Its turn is at its gate, of its length, inside one of its windows, and within
+  its farmer's minutes. It gets no turn once it's cancelled, or while it has one that hasn't given
+  way or that has a record.
 - *Giving way.* After a new canal, and wherever a new supply differs, no waiting turn is left with a
   flow short at or below its gate at any time to come. A turn never gives way once its start has
   come or its opening is recorded. Any other only does if, at some time to come, it would leave such
@@ -110,10 +142,11 @@ panics saves nothing. "The supply" and "the canal" are what the manager has ente
   set back. That nothing else does is only tested.
 - *The order of records.* Only one set of flags is right for the same turns, records, canal and
   supply, unless the clock is set back. So flags that were right end up the same in any order.
-- *Turns.* A farmer books only for themselves and for a time to come, and changes nobody else's
-  turn. A turn never changes its farmer, gate, start or length, and is never removed. Its farmer can
-  only cancel it before its start, the manager only before its opening is recorded, and a gatekeeper
-  never. Until it starts or is withdrawn, nothing that a gatekeeper does takes any of its time away.
+- *Turns.* A new turn is for a time to come, and is in its booker's own name unless the manager is
+  placing an order. A farmer changes nobody else's turn. A turn never changes its farmer, gate,
+  start or length, and is never removed. Its farmer can only cancel it before its start, the manager
+  only before its opening is recorded, and a gatekeeper never. Until it starts or is withdrawn,
+  nothing that a gatekeeper does takes any of its time away.
 - *Seasons.* A new turn is inside its season, and new dates only leave out one that was withdrawn
   and has no record.
 - *Records.* No farmer records a gate's times or changes a flag. A record names who made it, isn't
@@ -134,6 +167,9 @@ and of every change. Data that an earlier version saved isn't checked.
 puts their answers in its reply, is only tested.
 - A booking is refused for its gate or its water only if that's true. A shortage is given with its
   first moment, a stretch that's short then, and that stretch's flow.
+- The start that's found for an order is the earliest that fits within the time that's searched, and
+  one is found if any fits. A placing lists as `placed` just the orders that got a turn. The order
+  in which it tries them, the old starts and the hour's notice are only tested.
 - Only the changed time decides who gives way. `must_close` has just the started or open turns that
   are left short in their booked time, and the gates that are open outside their turns with a flow
   short at or below them within the hour. That it lists each only once is only tested.
@@ -143,28 +179,30 @@ puts their answers in its reply, is only tested.
 - Converting minutes loses less than a minute. On an unchanged canal, minutes that are converted
   there and back never come to more than there were.
 - A closed turn costs the minutes that its gate was open, rounded up.
-- A trade, a turn, the timetable, the flows and a line of the report look the same to a farmer or a
-  gatekeeper whatever anyone else's balances and trades are, and so do their refusals. Trying to
-  answer someone else's offer doesn't show that it exists.
-- Each item in a farmer's list of balances, trades or report lines is their own. That a list's order
-  and cursor give nothing away is only tested.
+- A trade, an order, a turn, the timetable, the flows and a line of the report look the same to a
+  farmer or a gatekeeper whatever anyone else's balances, trades and orders are, and so do their
+  refusals. The exception is that a report line gives away no orders, which is only tested. Trying
+  to answer someone else's offer, or cancel their order, doesn't show that it exists. An order's
+  turn is in the timetable like any other.
+- Each item in a farmer's list of balances, trades, orders or report lines is their own. That a
+  list's order and cursor give nothing away is only tested.
 
-**Only tested:** all the rest, including that a valid request is accepted, the figures in the
-reports, and that what was confirmed survives a crash or a full disk. How long a reply takes isn't
-checked for leaks at all.
+**Only tested:** all the rest, including that a valid request is accepted, an order's status, the
+figures in the reports, and that what was confirmed survives a crash or a full disk. How long a
+reply takes isn't checked for leaks at all.
 - The server is compared with a plain model of five small canals, with turns from a minute to a
   week. Bookings, cancellations, trades, records, gates left open, new canals and supplies, and
   crashes come in any order. It's also compared after each record of a busy handover, and as a busy
-  day's supply falls.
-- Scenes are played with and without a secret balance or trade, and another farmer and a gatekeeper
-  have to get the same replies from the routes that they may use. NOTES.md lists what is meant to
-  show.
+  day's supply falls. For orders and placings, the model tries every minute in turn.
+- Scenes are played with and without a secret balance, trade or order, and another farmer and a
+  gatekeeper have to get the same replies from the routes that they may use. NOTES.md lists what is
+  meant to show.
 - On the largest canal, with 120 gates open at once and 150,000 turns booked, a booking took 3 ms. A
   record during 1,000 overruns at once took about 0.05 s, with some 25,000 flags among them.
 - Other writes wait for each write. Booking a week that has 28,000 turns takes about 0.6 s, even if
   it's refused, and a booking gets 2 s. A record that works out overruns again takes about 0.25 s
   for each month that they cover at 720 turns a day, or 0.15 s for each day at 4,000. It gets 30 s.
-- A new token that withdraws 100,000 offers takes 1.5 s, and gets 30 s.
+- A new token that withdraws 100,000 offers takes 1.5 s, and gets 30 s. NOTES.md gives its limit.
 - A new canal or supply gets 60 s. These are the times for a new supply on 500 stretches and 2,000
   gates, and a new canal does the same work. On a slower machine, those of 50 s or more may not go
   through. slow/drought.py, which the gate doesn't run, has a smaller case.
@@ -180,3 +218,26 @@ checked for leaks at all.
 | 720,000 | in any order | ten branches | 120 | 418,000 | 50 s |
 | 250,000 | in any order | ten branches | 1,900 | 132,000 | 27 s |
 | 250,000 | in any order | a fork at every stretch | 1,900 | 155,000 | 50 to 60 s |
+
+**Placing 1,000 orders on 50 stretches and 300 gates takes about 0.1 s,** or about a second among
+tens of thousands of other turns. test/orders.py times it. A new order takes up to 1 s in a week
+that has 28,000 turns on the largest canal, and gets 10 s.
+
+A placing gets 60 s. **On the largest canal, the limit is about 40,000 orders of an hour at once.**
+Each turn that's placed is checked against every turn that it overlaps, so long orders in a crowded
+week reach the limit sooner: at about 3,000,000 such overlaps in all on the largest canal, and
+12,000,000 on the smaller one. A placing that runs out of time saves nothing, so name the orders in
+`orders`, some at a time.
+
+| Stretches and gates | Orders | Each of about | Other turns | Placed | Time |
+|-|-:|-|-|-:|-:|
+| 50 and 300 | 1,000 | an hour | none | all | 0.1 s |
+| 50 and 300 | 1,000 | a day | none | 955 | 1 s |
+| 50 and 300 | 1,000 | an hour | 150,000 in their 30 weeks | none | 1 s |
+| 50 and 300 | 1,000 | half an hour | 28,000 in their week | all | 1 s |
+| 50 and 300 | 1,000 | a day | 28,000 in their week | all | 21 s |
+| 50 and 300 | 1,000 | a day | 100,000 in their week | | too long |
+| 500 and 2,000 | 1,000 | an hour | none | all | 0.3 s |
+| 500 and 2,000 | 10,000 | two hours | none | 9,500 | 17 s |
+| 500 and 2,000 | 40,000 | an hour | none | 39,000 | 45 to 55 s |
+| 500 and 2,000 | 1,000 | a week | 10,000 in their week | | too long |
