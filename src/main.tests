@@ -106,17 +106,25 @@ fn set_up_neighbours(name: Str) -> Customer {
     _ = offer_minutes(neighbour, "west-1", 20, name, "east-2")
   }
 
-  // One order is placed. The other waits, though there's water for it by now.
-  expect enter_supply("22:00", "23:00", 0).status() == 200
+  // One order is placed at once, and one by the manager. The rest wait, though there's water.
   expect order_water(farmer, "east-2", 10, ["20:00-21:00"]).text_at("status") == "placed"
-  expect order_water(farmer, "east-2", 10, ["22:00-23:00"]).text_at("status") == "waiting"
+  expect enter_supply("22:00", "23:00", 0).status() == 200
+  late = [0, 1, 2, 3].map(_ => order_water(farmer, "east-2", 5, ["22:00-23:00"]).text_at("id"))
   expect enter_supply("22:00", "23:00", 100).status() == 200
+  chosen = json.object().put("orders", late[..1]).finish()
+  expect manager().post("/seasons/dry/orders/place", chosen).int_at("placed.size") == 1
+
+  // Otherwise that turn would give way in the next customer's set-up, and be taken for theirs.
+  placed = farmer.get("/orders/{late[0]}").text_at("turn.id")
+  expect farmer.post("/turns/{placed}/cancel", "").status() == 200
 
   // A gatekeeper can only close a turn before its start if it has been withdrawn.
   first = booked(farmer, "east-2", "{hour + 1}:00", 30)
   expect farmer.post("{first}/cancel", "").status() == 200
   expect keeper.post("{first}/open", `{}`).status() == 200
   expect keeper.post("{first}/close", `{}`).status() == 200
+
+  expect farmer.post("/orders/{late[1]}/cancel", "").status() == 200
 
   Customer {
     people: [farmer, neighbour],

@@ -1,5 +1,6 @@
 // What the scenes share. A scene runs the real server on a simulated network, disk and clock.
 import json
+import time
 import server/scenarios { Reply, TestClient, as_user, move_clock }
 import ./main
 import ./span { Span }
@@ -39,7 +40,9 @@ pub const small_canal = """
 // A time of day, such as "10:30", on the day that a scene starts. That's just after 09:00.
 pub fn today(clock: Str) -> Text { "2027-03-01T{clock}:00.000Z" }
 
-pub fn moment_of(clock: Str) -> Moment { json.decode<Moment>(json.encode(today(clock))) }
+pub fn moment_of(clock: Str) -> Moment {
+  time.parse(today(clock)) else panic("that isn't a time of day")
+}
 
 pub fn enter_supply(from: Str, until: Str, flow: Int) -> Reply {
   body = json.object().put("from", today(from)).put("until", today(until)).put("flow", flow)
