@@ -1,16 +1,13 @@
 # Notes
 
 ## Open questions about the spec
-- **Must 1,000 orders go through however crowded their weeks are?** On 50 stretches and 300 gates
-  they do, unless the new turns overlap more than about 12,000,000 others in all, as 1,000 orders of
-  a day each would in a week of 100,000 turns. Such a placing saves nothing, and has to be done in
-  parts.
-- **Is an order still `cancelled` if a gatekeeper then records one of its turns?** Here it is, since
-  the ticket only says that a record turns a waiting order into a placed one. The turn is charged
-  either way, and the order gets no other.
-- **Should an order be refused when its allotment has used up its 2,000 turns?** The ticket doesn't
-  list `too_many_turns` among an order's refusals. So it's accepted, and waits until it expires or
-  is cancelled, since no start can fit.
+- **Should a record be taken back if its turn no longer fits in the time to come?** The ticket has
+  the turn `booked` again and no other turn changed, which would break rules 1, 4 or 8 if its gate,
+  water or minutes have gone meanwhile. Here those rules win, and it's refused. The manager can
+  first cancel the other turn, enter more supply or allot more minutes.
+- **And if that time is over?** Here it's taken back, just as a closing can be moved later. So two
+  turns may have had one gate booked, the past flows may be short, and the balance may go below
+  zero. The manager can then cancel the turn, which gives back its minutes.
 
 ## Rules that must always hold
 1. No booking takes a flow downstream of its gate below the minimum, at any moment. A refusal says
@@ -37,9 +34,13 @@
     arrive.
 13. Nobody else books a turn in my name, except for my own order: at its gate, of its length and
     inside one of its windows.
-14. My order never gets another turn while it has one that hasn't given way, or once it's cancelled
-    or any of its turns has a record.
+14. My order never gets another turn while it has one that hasn't given way or that has a record, or
+    once it's cancelled.
 15. An order's turn passes every check that my own booking would.
+16. Only the manager takes a record back.
+17. Taking one back changes nothing about any other turn, except its flags.
+18. On an unchanged canal and supply, the charges and flags are then those that the remaining
+    records alone would give.
 
 ## Other rules
 **Water**
@@ -67,8 +68,8 @@
   isn't open, unless it was cancelled or gave way.
 - A closing ends the turn, and frees the rest of its time. A turn that was cancelled or gave way is
   charged if its gate was opened all the same.
-- The manager can move a closing, but can't take it back. If someone has booked the water that it
-  freed, moving it later within the turn flags nobody.
+- The manager can move a closing, but can only take it back along with its opening. If someone has
+  booked the water that it freed, moving it later within the turn flags nobody.
 - A gate that's open outside its turn holds no extra minutes. It's charged at its closing, so its
   farmer can trade those minutes away first.
 - A farmer pays for the time that the gate was open, so an hour's turn that opens and closes ten
@@ -83,10 +84,22 @@
 - An early opening flags turns as a late closing does. Flags appear once the closing is recorded.
 - An overrun's flags are worked out again, from the canal and the supply as they're then entered,
   when its own record is corrected, or when another record for the same time has or had a gate open
-  outside its turn, opened late or closed early. Until then, saved flags stay as they are.
+  outside its turn, opened late or closed early. Taking a record back counts as correcting it. Until
+  then, saved flags stay as they are.
 - A new canal or supply alone doesn't change flags. So the manager who enters a lower supply
   afterward has to send the late closing's record again to flag the turns that it shorted.
 - A flag refunds nothing. The manager can allot more minutes.
+
+**Taking a record back**
+- If the closing freed time that's still to come, the turn only gets that back if a booking could
+  have its gate and its water. That counts gates that are open outside their turns, so an overdue
+  gate's closing may have to be recorded first.
+- Nor does it get such time back if its charge would take the balance below zero, or further below.
+- A turn that would be waiting again has to fit beside all of the turns that are due, as after a new
+  supply. It doesn't give way instead. One that has started keeps the time that it has, even if
+  it's short.
+- A turn that gave way to the wrongly recorded one isn't restored.
+- Nothing is kept of the record. A fresh one takes the gate's draw from the canal as it is then.
 
 **Giving way**
 - After a new canal or supply, the waiting turns are taken in the order of booking. Each is kept if
@@ -107,8 +120,11 @@
 - A waiting order doesn't stop its season's dates from changing. It then only gets a turn inside the
   new dates.
 - Expired orders don't count among an allotment's 20 waiting ones, and every order counts among its
-  2,000. Turns that give way can leave more than 20 waiting.
-- An order's turns count among its allotment's 2,000 bookings, including those that gave way.
+  2,000. Turns that give way, and records that are taken back, can leave more than 20 waiting.
+- An order's turns count among its allotment's 2,000 bookings, including those that gave way. Once
+  those are used up, an order is still accepted, and waits until it expires or is cancelled.
+- A cancelled order stays `cancelled` even if one of its turns is then recorded. That turn is
+  charged.
 - A turn that's placed again is a new booking, so it's the first to give way the next time.
 - An order gets its old start back even if that's under an hour away, but not once it has passed.
   Only the start of its latest turn is tried.
@@ -128,8 +144,8 @@
   eight times as many in a trade, until they're reallotted.
 
 **Reports**
-- A late closing is any closing after the booked end. A turn that gave way no longer counts as that
-  once it has a record.
+- A late closing is any closing after the booked end. A turn that gave way doesn't count as that
+  while it has a record.
 
 **Privacy**
 - The timetable, with each turn's charge, is open to everyone who's signed in. It doesn't say which
@@ -147,6 +163,8 @@
 - A new canal or supply gets 60 s of CPU, and so does a placing. Other writes wait meanwhile, and
   one that runs out of time saves nothing. A supply can be entered in parts, and orders placed in
   parts, but a canal can't.
+- On 50 stretches and 300 gates, 1,000 orders go through at once unless the new turns overlap more
+  than about 12,000,000 others in all.
 - A new token gets 413 if it would withdraw too many offers, which is somewhere between 100,000 and
   200,000 if names are at their longest. The old token can still be revoked, which holds them back.
 - Once the disk or the memory is full, farmers' writes get 507. Small changes by the manager and

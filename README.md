@@ -226,8 +226,8 @@ that has 28,000 turns on the largest canal, and gets 10 s.
 A placing gets 60 s. **On the largest canal, the limit is about 40,000 orders of an hour at once.**
 Each turn that's placed is checked against every turn that it overlaps, so long orders in a crowded
 week reach the limit sooner: at about 3,000,000 such overlaps in all on the largest canal, and
-12,000,000 on the smaller one. A placing that runs out of time saves nothing, so name the orders in
-`orders`, some at a time.
+12,000,000 on the smaller one. **A placing that's too large can hold up other writes for 90 s,** and
+then saves nothing. So name the orders in `orders`, some at a time.
 
 | Stretches and gates | Orders | Each of about | Other turns | Placed | Time |
 |-|-:|-|-|-:|-:|
