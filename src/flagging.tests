@@ -2,8 +2,8 @@
 import tasks
 import server/scenarios { TestClient, kill, move_clock, start }
 import ./scene {
-  add_farmer, add_person, booked, correct_opening, enter_supply, manager, record_run, record_step,
-  set_up_district, today, with_server,
+  add_farmer, add_person, booked, correct_opening, enter_supply, flow_at, manager, record_run,
+  record_step, set_up_district, shorted_at, with_server,
 }
 
 with scenarios
@@ -50,18 +50,6 @@ fn Handover.record(self, letters: Str) {
       else => write_up(@c, "07:30", "08:00")
     }
   }
-}
-
-// The time of day of each of a turn's flags.
-fn shorted_at(path: Str) -> List<Text> {
-  shown = manager().get(path)
-  List.filled_by(shown.int_at("shorted_by.size"), i => {
-    copy shown.text_at("shorted_by.{i}.at")[11..16]
-  })
-}
-
-fn flow_at(clock: Str) -> Text {
-  manager().get("/flows?at={today(clock)}").json_at("stretches.0.flow")
 }
 
 test "only the farmer who was kept waiting is flagged, in whatever order the records come" {

@@ -2,20 +2,10 @@ import tasks
 import server/scenarios { TestClient }
 import ./scene {
   Village, allot_minutes, balance, enter_supply, manager, moment_of, order_water, offer_minutes,
-  order_within, record_step, standing, refusal, set_clock, today, with_village_at,
+  order_within, record_step, standing, refusal, set_clock, supply_becomes, today, with_season,
 }
 
 with scenarios
-
-// It's 05:00, in a month's season that began yesterday, and the supply is 100 for all of it.
-fn with_season(scene: fn(Village)) {
-  with_village_at("05:00", village => {
-    dates = json.object().put("from", "2027-02-28T00:00:00Z").put("until", "2027-03-28T00:00:00Z")
-    expect manager().put("/seasons/dry", dates.finish()).status() == 200
-    expect manager().post("/supply", dates.put("flow", 100).finish()).status() == 200
-    scene(village)
-  })
-}
 
 // Makes an order that has to be accepted, and returns its id.
 fn ordered(village: Village, gate: Str, windows: [Str], minutes: Int = 60) -> Text {
@@ -60,9 +50,6 @@ fn place_orders(only: List<Text>? = none) -> (List<Text>, List<Text>) {
 fn cancel_turn(farmer: TestClient, path: Str) {
   expect farmer.post("{path}/cancel", "").status() == 200
 }
-
-// It's for the rest of the day.
-fn supply_becomes(flow: Int) { expect enter_supply("05:00", "23:59", flow).status() == 200 }
 
 test "an order gets the earliest start that fits" {
   with_season(village => {

@@ -165,3 +165,28 @@ pub fn standing(path: Str) -> Text {
   shown = manager().get(path)
   "{shown.text_at("status")} {shown.int_at("charged")}"
 }
+
+// It's 05:00, in a month's season that began yesterday, and the supply is 100 for all of it.
+pub fn with_season(scene: fn(Village)) {
+  with_village_at("05:00", village => {
+    dates = json.object().put("from", "2027-02-28T00:00:00Z").put("until", "2027-03-28T00:00:00Z")
+    expect manager().put("/seasons/dry", dates.finish()).status() == 200
+    expect manager().post("/supply", dates.put("flow", 100).finish()).status() == 200
+    scene(village)
+  })
+}
+
+// It's for the rest of the day.
+pub fn supply_becomes(flow: Int) { expect enter_supply("05:00", "23:59", flow).status() == 200 }
+
+// The time of day of each of a turn's flags.
+pub fn shorted_at(path: Str) -> List<Text> {
+  shown = manager().get(path)
+  List.filled_by(shown.int_at("shorted_by.size"), i => {
+    copy shown.text_at("shorted_by.{i}.at")[11..16]
+  })
+}
+
+pub fn flow_at(clock: Str) -> Text {
+  manager().get("/flows?at={today(clock)}").json_at("stretches.0.flow")
+}
