@@ -1,4 +1,4 @@
-// Keeps the stored flags up to date as records are made and corrected.
+// Keeps the stored flags up to date as records are made, corrected and taken back.
 import ./canal { Canal, GatePositions }
 import ./flags { Need }
 import ./schedule { Opening }
@@ -303,9 +303,10 @@ fn flag_all(edit state: State, network: Canal, causes: Map<Text, Turn>, now: Mom
   }
 }
 
-// Saves a turn's record, brings the flags up to date, and returns the turn. Records can come in any
-// order, so this also looks again at each overrun that the record may have made better or worse.
-pub fn save_record(edit state: State, network: Canal, id: Text, run: Run, now: Moment) -> Turn {
+// Saves a turn's record, or takes it back if `run` is none, brings the flags up to date, and
+// returns the turn. Records can come in any order, so this also looks again at each overrun that
+// the change may have made better or worse.
+pub fn save_record(edit state: State, network: Canal, id: Text, run: Run?, now: Moment) -> Turn {
   proved require identical(network, state.canal())
   claim if state.is_valid() { follow_record(old state, state, id, now) }
 

@@ -122,6 +122,8 @@ fn set_up_neighbours(name: Str) -> Customer {
   first = booked(farmer, "east-2", "{hour + 1}:00", 30)
   expect farmer.post("{first}/cancel", "").status() == 200
   expect keeper.post("{first}/open", `{}`).status() == 200
+  expect manager().delete("{first}/record").status() == 200
+  expect keeper.post("{first}/open", `{}`).status() == 200
   expect keeper.post("{first}/close", `{}`).status() == 200
 
   expect farmer.post("/orders/{late[1]}/cancel", "").status() == 200
@@ -141,6 +143,7 @@ fn set_up_neighbours(name: Str) -> Customer {
     ],
     refused: [
       (keeper, "POST PUT DELETE /* except /turns/:id/open /turns/:id/close /turns/:id/record"),
+      (keeper, "DELETE /turns/:id/record"),
       (leaver, "/* except /healthz"),
     ],
   }

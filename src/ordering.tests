@@ -2,7 +2,8 @@ import tasks
 import server/scenarios { TestClient }
 import ./scene {
   Village, allot_minutes, balance, enter_supply, manager, moment_of, order_water, offer_minutes,
-  order_within, record_step, standing, refusal, set_clock, supply_becomes, today, with_season,
+  order_within, record_step, standing, refusal, set_clock, supply_becomes, take_record_back, today,
+  with_season,
 }
 
 with scenarios
@@ -371,6 +372,47 @@ test "an order gets no other turn once its turn is cancelled or has a record" {
     expect outcome(ids[1]) == "placed 07:00"
     supply_becomes(100)
     expect place_orders() == ([], []) and place_orders(ids) == ([], [])
+  })
+}
+
+test "an order waits again once the record of its lost turn is taken back" {
+  with_season(village => {
+    id = ordered(village, "b", ["07:00-12:00"])
+    expect outcome(id) == "placed 07:00"
+    supply_becomes(17)
+    set_clock("07:10")
+    lost = turn_of(id)
+    expect record_step(village.keeper, lost, "open", "07:00").status() == 200
+    expect outcome(id) == "placed 07:00"
+
+    expect take_record_back(lost).text_at("status") == "gave_way"
+    b = village.farmers["b"]
+    expect outcome(id) == "waiting" and balance(b) == 120
+    expect b.get("/seasons/dry/report").int_at("items.0.turns_given_way") == 1
+
+    set_clock("07:20")
+    scenarios.move_clock(30s)
+    supply_becomes(100)
+    expect place_orders() == ([id], []) and outcome(id) == "placed 08:21"
+  })
+}
+
+test "an order stays as it was if it has another turn, or was cancelled, when that's taken back" {
+  is_cancelled = each(false, true)
+  with_season(village => {
+    id = ordered(village, "b", ["07:00-12:00"])
+    lost = turn_of(id)
+    for flow in [17, 100] { supply_becomes(flow) }
+    if is_cancelled {
+      expect cancel_order(manager(), id).status() == 200
+    } else {
+      expect place_orders() == ([id], [])
+    }
+
+    was = read_order(id).body
+    expect village.keeper.post("{lost}/open", `{}`).status() == 200
+    expect take_record_back(lost).text_at("status") == "gave_way"
+    expect read_order(id).body == was and place_orders() == ([], [])
   })
 }
 

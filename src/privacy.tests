@@ -20,6 +20,7 @@ const managers_writes: [Str] = [
   "PUT /seasons/:season",
   "POST /seasons/:season/orders/place",
   "PUT /seasons/:season/allotments/:farmer/:gate",
+  "DELETE /turns/:id/record",
 ]
 
 data Village { ann: TestClient, bo: TestClient, cy: TestClient, kim: TestClient, anns_turn: Text }

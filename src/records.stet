@@ -1,5 +1,5 @@
 // The routes by which gatekeepers record when gates really opened and closed. A record is a fact,
-// so it isn't refused for what it does to a flow or a balance.
+// so it isn't refused for what it does to a flow or a balance. The manager can take one back.
 import error
 import json { Json }
 import server/http { Request, Response, SignedIn }
@@ -18,6 +18,7 @@ pub fn add_routes(edit router: http.Router<Text>) {
     group.write("POST /turns/:id/open", open)
     group.write("POST /turns/:id/close", close)
     group.write("PUT /turns/:id/record", write_up)
+    group.write("DELETE /turns/:id/record", take_back)
   })
 }
 
@@ -125,4 +126,19 @@ fn record(edit state: State, tx: Tx, id: Str, opened: Moment, closed: Moment?) -
 
   after = flagging.save_record(edit state, network, id, run, tx.now)
   http.json_of(200, bookings.describe(state, id, after))
+}
+
+// For a record that was put on the wrong turn.
+fn take_back(caller: SignedIn<Text>, request: Request, id: Str) -> Response {
+  database.write(request, caller, (state, tx) => {
+    access.permit(tx, :manage)
+    held = error.found(state.turns.get(id))
+    if held.run is none {
+      fail error.conflict("That turn has no record.", code: "no_record")
+    }
+
+    network = state.canal()
+    restored = flagging.save_record(edit state, network, id, none, tx.now)
+    http.json_of(200, bookings.describe(state, id, restored))
+  })
 }

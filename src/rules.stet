@@ -56,11 +56,11 @@ fn withdrawals_are_in_time(before: State, after: State, tx: Tx) -> Bool {
   })
 }
 
-// A record is signed, is of a time that has come, and is never taken away.
+// A record is signed, is of a time that has come, and is only taken back by the manager.
 fn records_are_kept(before: State, after: State, tx: Tx) -> Bool {
   after.turns.all_changes(before.turns, (_, was, now) => {
     if was?.run == now?.run { return true }
-    run = now?.run else return false
+    run = now?.run else return access.is_manager(tx)
     run.recorded_by == tx.user_id
       and (run.closed else run.opened) <= tx.now
       and (was?.run?.closed is none or (access.is_manager(tx) and run.closed is not none))

@@ -112,6 +112,8 @@ pub fn correct_opening(keeper: TestClient, path: Str, opened: Str) -> Reply {
   keeper.put("{path}/record", json.object().put("opened", today(opened)).finish())
 }
 
+pub fn take_record_back(path: Str) -> Reply { manager().delete("{path}/record") }
+
 pub fn offer_minutes(giver: TestClient, gate: Str, minutes: Int, to: Str, to_gate: Str) -> Reply {
   body = json.object().put("season", "dry").put("gate", gate).put("minutes", minutes)
   giver.post("/trades", body.put("to_farmer", to).put("to_gate", to_gate).finish())

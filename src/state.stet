@@ -232,8 +232,8 @@ pub fn State.withdraw_turn(edit self, id: Str, withdrawal: Withdrawal) -> Turn {
   held
 }
 
-// Saves a turn's real times, charges for them, and returns it as it now is.
-pub fn State.record_run(edit self, id: Str, run: Run) -> Turn {
+// Saves a turn's real times or takes them back, charges it afresh, and returns it as it now is.
+pub fn State.record_run(edit self, id: Str, run: Run?) -> Turn {
   var held = @turns.get(id) else panic("the caller has just found that turn")
   was_charged = held.charge()
   held.run = run
@@ -363,7 +363,7 @@ pub State is saved_state.Stored {
     proved require in_time
 
     records_kept = tx.keeps_rule(
-      "a record is signed and past, and only the manager corrects a closing",
+      "a record is signed and past, and only the manager corrects a closing or takes one back",
       records_are_kept(before, after, tx),
     )
     proved require records_kept

@@ -79,7 +79,7 @@ test "only the manager sets up the district" {
   expect broken == if user_id == "manager" { "" } else { "only the manager sets up the district" }
 }
 
-fn broken_by_record(user_id: Str, stored: Turn, run: Run) -> Text {
+fn broken_by_record(user_id: Str, stored: Turn, run: Run?) -> Text {
   broken_at(start + 200m, stored, user_id, state => { _ = state.record_run("turn", run) })
 }
 
@@ -88,6 +88,7 @@ test "no farmer records a gate's times or changes a flag" {
   rule = "no farmer records a gate's times or changes a flag"
   expect broken_by_record("kim", anns_turn, run) == ""
   expect broken_by_record("ann", anns_turn, run) == rule
+  expect broken_by_record("ann", Turn { ..anns_turn, run }, none) == rule
   expect broken_by("ann", state => state.flags.put(("a", "b"), start)) == rule
 }
 
@@ -157,8 +158,8 @@ test "not even the manager withdraws a turn that has opened, or backdates or und
     == withdrawal_rule
 }
 
-test "a record is signed and past, and only the manager corrects a closing" {
-  rule = "a record is signed and past, and only the manager corrects a closing"
+test "a record is signed and past, and only the manager corrects a closing or takes one back" {
+  rule = "a record is signed and past, and only the manager corrects a closing or takes one back"
   closing = Run { ..opening, closed: start + 10m }
   (open, closed) = (Turn { ..anns_turn, run: opening }, Turn { ..anns_turn, run: closing })
   expect broken_by_record("kim", open, closing) == ""
@@ -170,7 +171,11 @@ test "a record is signed and past, and only the manager corrects a closing" {
   expect broken_by_record("kim", closed, corrected) == rule
   expect broken_by_record("manager", closed, Run { ..corrected, recorded_by: "manager" }) == ""
   expect broken_by_record("manager", closed, Run { ..opening, recorded_by: "manager" }) == rule
-  expect broken_at(start, open, "manager", state => state.turns.put("turn", anns_turn)) == rule
+
+  for recorded in [open, closed] {
+    expect broken_by_record("manager", recorded, none) == ""
+    expect broken_by_record("kim", recorded, none) == rule
+  }
 }
 
 test "no gatekeeper ends a turn before its start" {
