@@ -76,7 +76,11 @@ data ShortageReply is Json {
   minimum_flow: Flow,
 }
 
-fn refuse_for(shortage: Shortage, network: Canal) -> Response {
+pub fn refuse_for(clash: Clash, network: Canal) -> Response {
+  :short(shortage) = clash else fail error.conflict(
+    "Another turn has that gate for some of that time.",
+    code: "gate_taken",
+  )
   stretch = network.stretches[shortage.stretch]
   flow = Litres.units(shortage.flow)
   message = "At {shortage.at}, the flow in {stretch.name} would be {flow} L/s, and its minimum is {stretch.minimum}."
@@ -304,9 +308,7 @@ fn book(caller: SignedIn<Text>, request: Request, booking: Booking) -> Response 
     id = tx.new_id()
     match try_to_add(edit state, id, new, tx.now) {
       none => Created(describe(state, id, new)).respond()
-      some(:short(shortage)) => refuse_for(shortage, state.canal())
-      some(:gate_taken) =>
-        fail error.conflict("Another turn has that gate for some of that time.", code: "gate_taken")
+      some(clash) => refuse_for(clash, state.canal())
     }
   })
 }

@@ -1,13 +1,16 @@
 // The routes by which gatekeepers record when gates really opened and closed. A record is a fact,
-// so it isn't refused for what it does to a flow or a balance. The manager can take one back.
+// so it isn't refused for what it does to a flow or a balance. The manager can take one back,
+// unless its turn would then no longer fit.
 import error
 import json { Json }
 import server/http { Request, Response, SignedIn }
 import server/saved_state { Tx }
 import server/verbs { Verbs }
 import ./access
-import ./bookings
+import ./bookings { Clash }
+import ./canal { Canal }
 import ./flagging
+import ./schedule { Opening }
 import ./state { database, State }
 import ./turn { Run, Turn }
 import ./turns
@@ -128,6 +131,27 @@ fn record(edit state: State, tx: Tx, id: Str, opened: Moment, closed: Moment?) -
   http.json_of(200, bookings.describe(state, id, after))
 }
 
+// The farmer may have spent the minutes that a closing gave back. They can be left in debt for a
+// turn that's over, as by a correction, but not for time to come.
+fn check_minutes(state: State, held: Turn, now: Moment) {
+  account = state.accounts.get(held.account) else panic("a turn is booked from an account")
+  extra = held.without_record().charge() - held.charge()
+  if not held.freed(now).is_empty() and extra > max(account.balance(), 0) {
+    fail error.conflict("Its farmer no longer has the minutes for it.", code: "not_enough_minutes")
+  }
+}
+
+// Why a turn wouldn't fit without its record, if it wouldn't. Someone may have booked the gate or
+// the water that its closing freed.
+fn clash_without_record(state: State, network: Canal, held: Turn, now: Moment) -> Clash? {
+  proved require identical(network, state.canal())
+
+  positions = network.gate_positions()
+  freed = Opening { gate: positions.of(held.account.gate), span: held.freed(now) }
+  if freed.span.is_empty() { return none }
+  bookings.find_clash(state, network, positions, freed, now)
+}
+
 // For a record that was put on the wrong turn.
 fn take_back(caller: SignedIn<Text>, request: Request, id: Str) -> Response {
   database.write(request, caller, (state, tx) => {
@@ -137,7 +161,12 @@ fn take_back(caller: SignedIn<Text>, request: Request, id: Str) -> Response {
       fail error.conflict("That turn has no record.", code: "no_record")
     }
 
+    check_minutes(state, held, tx.now)
     network = state.canal()
+    if clash_without_record(state, network, held, tx.now) is some(clash) {
+      return bookings.refuse_for(clash, network)
+    }
+
     restored = flagging.save_record(edit state, network, id, none, tx.now)
     http.json_of(200, bookings.describe(state, id, restored))
   })

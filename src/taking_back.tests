@@ -1,8 +1,9 @@
 // The manager takes back a record that was put on the wrong turn.
-import server/scenarios { kill, start }
+import tasks
+import server/scenarios { Reply, kill, start }
 import ./scene {
-  Village, balance, enter_supply, flow_at, manager, record_run, record_step, refusal, set_clock,
-  shorted_at, standing, take_record_back, with_season,
+  Village, allot_minutes, balance, book_turn, enter_supply, flow_at, manager, offer_minutes, today,
+  record_run, record_step, refusal, set_clock, shorted_at, standing, take_record_back, with_season,
 }
 
 with scenarios
@@ -144,5 +145,136 @@ test "only the manager takes a record back, and only if there is one" {
     take_back(path)
     expect refusal(take_record_back(path)) == "409 no_record"
     expect take_record_back("/turns/nothing").status() == 404
+  })
+}
+
+// All that the manager can read of the turns and the balances.
+fn everything() -> List<Text> {
+  ["turns", "balances", "report"].map(list => manager().get("/seasons/dry/{list}").body)
+}
+
+// Tries to take a record back, which has to be refused and change nothing.
+fn refused(path: Str) -> Reply {
+  before = everything()
+  reply = take_record_back(path)
+  expect reply.status() == 409 and everything() == before
+  reply
+}
+
+// It's 07:10. The turn at gate a, from 07:00 to 08:00, has just been closed at zero length.
+fn with_wrong_closing(scene: fn(Village, Str)) {
+  with_season(village => {
+    path = village.book("a", "07:00", 60)
+    set_clock("07:10")
+    write_up(village, path, "07:10", "07:10")
+    scene(village, path)
+  })
+}
+
+test "a turn gets back the time that its closing freed, and holds it against bookings again" {
+  with_wrong_closing((village, path) => {
+    _ = (village.book("a", "08:00", 60), village.book("b", "07:30", 30))
+    take_back(path)
+    expect standing(path) == "booked 60" and balance(village.farmers["a"]) == 0
+    expect refusal(book_turn(village.farmers["c"], "c", "07:30", 30)) == "409 below_minimum_flow"
+  })
+}
+
+test "it doesn't while another turn has its gate" {
+  with_wrong_closing((village, path) => {
+    other = village.book("a", "07:59", 30)
+    expect refusal(refused(path)) == "409 gate_taken"
+    expect manager().post("{other}/cancel", "").status() == 200
+    take_back(path)
+  })
+}
+
+test "it doesn't if its water has been booked, or the supply has fallen" {
+  with_wrong_closing((village, path) => {
+    if each(false, true) {
+      _ = (village.book("b", "07:20", 60), village.book("c", "07:30", 60))
+    } else {
+      expect enter_supply("07:30", "09:00", 20).status() == 200
+    }
+
+    reply = refused(path)
+    expect reply.text_at("error") == "below_minimum_flow" and reply.json_at("flow") == "-20.000"
+    expect (reply.text_at("stretch"), reply.text_at("at")) == ("main", today("07:30"))
+    expect enter_supply("07:30", "08:00", 130).status() == 200
+    take_back(path)
+  })
+}
+
+test "it doesn't while an overdue gate has its water" {
+  with_season(village => {
+    (overdue, path) = (village.book("c", "06:00", 60), village.book("a", "07:00", 60))
+    _ = village.book("b", "07:00", 60)
+    set_clock("07:10")
+    expect record_step(village.keeper, overdue, "open", "06:00").status() == 200
+    write_up(village, path, "06:00", "07:05")
+    expect refusal(refused(path)) == "409 below_minimum_flow"
+
+    expect record_step(village.keeper, overdue, "close", "07:05").status() == 200
+    take_back(path)
+    expect shorted_at(path) == ["07:00"]
+  })
+}
+
+test "it doesn't if its farmer has booked or traded the minutes that the closing gave back" {
+  with_wrong_closing((village, path) => {
+    a = village.farmers["a"]
+    if each(false, true) {
+      _ = village.book("a", "12:00", 61)
+    } else {
+      trade = offer_minutes(a, "a", 61, "b", "b").text_at("id")
+      expect village.farmers["b"].post("/trades/{trade}/accept", "").status() == 200
+    }
+
+    expect refusal(refused(path)) == "409 not_enough_minutes"
+    expect allot_minutes("a", "a", 121).status() == 200
+    take_back(path)
+    expect balance(a) == 0
+  })
+}
+
+test "a farmer's debt is no bar if the turn then costs no more" {
+  with_season(village => {
+    (late, path) = (village.book("a", "05:30", 30), village.book("a", "12:00", 60))
+    set_clock("10:00")
+    write_up(village, late, "05:30", "09:00")
+    expect record_run(manager(), path, "09:00", "10:00").status() == 200
+    take_back(path)
+    expect standing(path) == "booked 60" and balance(village.farmers["a"]) == -150
+  })
+}
+
+test "once the turn is over, its record is taken back whoever had its gate, water or minutes" {
+  with_wrong_closing((village, path) => {
+    _ = (village.book("a", "07:20", 120), village.book("b", "07:20", 60))
+    expect enter_supply("07:00", "07:20", 0).status() == 200
+    set_clock("07:59")
+    _ = refused(path)
+
+    set_clock("08:00")
+    take_back(path)
+    expect balance(village.farmers["a"]) == -60
+    expect manager().post("{path}/cancel", "").status() == 200
+    expect balance(village.farmers["a"]) == 0
+  })
+}
+
+test "whatever fails, the freed time goes to a booking or back to its turn, and never to both" {
+  with_wrong_closing((village, path) => {
+    (a, takes_back_at) = (village.farmers["a"], each(0..2))
+    replies = simulate(() => tasks.map_index(2, i => {
+      if i == takes_back_at { take_record_back(path) } else { book_turn(a, "a", "07:30", 30) }
+    }))
+
+    is_back = standing(path) == "booked 60"
+    is_booked = a.get("/seasons/dry/turns").int_at("items.size") == 2
+    expect not (is_back and is_booked)
+    expect is_back or replies[takes_back_at].end is not :status(200)
+    expect is_booked or replies[1 - takes_back_at].end is not :status(201)
+    expect balance(a) == if is_back { 60 } else if is_booked { 90 } else { 120 }
   })
 }

@@ -114,6 +114,19 @@ pub fn Turn.served(self) -> Span {
   span
 }
 
+pub fn Turn.without_record(self) -> Turn { Turn { ..self, run: none } }
+
+// The time to come that its closing freed, and that it would have again without its record.
+pub fn Turn.freed(self, now: Moment) -> Span {
+  claim every moment: Moment {
+    result.covers(moment)
+      == (now <= moment and @without_record().is_due(moment) and not @is_due(moment))
+  }
+
+  whole = @without_record().due()
+  Span { ..whole, from: max(whole.from, max(now, @due().until)) }
+}
+
 // The time for which the gate was open, once it has closed.
 pub fn Turn.ran(self) -> Span? {
   run = try @run
