@@ -141,15 +141,24 @@ fn check_minutes(state: State, held: Turn, now: Moment) {
   }
 }
 
-// Why a turn wouldn't fit without its record, if it wouldn't. Someone may have booked the gate or
-// the water that its closing freed.
+// Why a turn wouldn't fit without its record, if it wouldn't.
 fn clash_without_record(state: State, network: Canal, held: Turn, now: Moment) -> Clash? {
   proved require identical(network, state.canal())
 
   positions = network.gate_positions()
-  freed = Opening { gate: positions.of(held.account.gate), span: held.freed(now) }
-  if freed.span.is_empty() { return none }
-  bookings.find_clash(state, network, positions, freed, now)
+  gate = positions.of(held.account.gate)
+
+  // Someone may have booked the gate or the water that its closing freed.
+  freed = Opening { gate, span: held.freed(now) }
+  if not freed.span.is_empty()
+      and bookings.find_clash(state, network, positions, freed, now) is some(clash) {
+    return clash
+  }
+
+  // An early opening may have kept it from giving way to a new supply or canal.
+  if not held.without_record().is_waiting(now) { return none }
+  var plan = state.schedule(positions, :due, held.booked(), now)
+  :short(try plan.admit(network, Opening { gate, span: held.booked() }))
 }
 
 // For a record that was put on the wrong turn.

@@ -263,6 +263,50 @@ test "once the turn is over, its record is taken back whoever had its gate, wate
   })
 }
 
+test "a turn isn't left waiting without water, if its opening kept it from giving way" {
+  with_season(village => {
+    path = village.book("a", "07:00", 60)
+    expect record_step(village.keeper, path, "open", "05:00").status() == 200
+    expect enter_supply("07:30", "09:00", 17).int_at("must_close.size") == 1
+    reply = refused(path)
+    expect (reply.text_at("error"), reply.text_at("at")) == ("below_minimum_flow", today("07:30"))
+
+    // Once it has started, it would stay however short it was.
+    if each(false, true) {
+      set_clock("07:00")
+    } else {
+      expect enter_supply("07:30", "08:00", 50).status() == 200
+    }
+
+    take_back(path)
+    expect standing(path) == "booked 60"
+  })
+}
+
+test "a turn that gave way to the wrongly opened one stays so" {
+  with_season(village => {
+    (earlier, path) = (village.book("b", "07:00", 60), village.book("a", "07:00", 60))
+    expect record_step(village.keeper, path, "open", "05:00").status() == 200
+    expect enter_supply("07:00", "08:00", 60).int_at("gave_way.size") == 1
+    take_back(path)
+    expect standing(path) == "booked 60" and standing(earlier) == "gave_way 0"
+  })
+}
+
+test "a gate that's overdue doesn't stop an early opening from being taken back" {
+  with_season(village => {
+    (overdue, path) = (village.book("c", "05:30", 30), village.book("a", "07:00", 60))
+    _ = village.book("b", "07:00", 60)
+    set_clock("06:50")
+    for opened in [overdue, path] {
+      expect record_step(village.keeper, opened, "open", "05:30").status() == 200
+    }
+
+    expect flow_at("07:00") == "-20.000"
+    take_back(path)
+  })
+}
+
 test "whatever fails, the freed time goes to a booking or back to its turn, and never to both" {
   with_wrong_closing((village, path) => {
     (a, takes_back_at) = (village.farmers["a"], each(0..2))

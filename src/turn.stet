@@ -86,12 +86,14 @@ pub spec fn Turn.draws(self, moment: Moment, now: Moment) -> Bool {
 }
 
 // When a gate counts as open. Bookings go by what's reserved, and flows and flags by what's drawn.
-pub type Basis = reserved | drawn
+// A turn that's waiting only has to fit beside what's due.
+pub type Basis = reserved | drawn | due
 
 pub spec fn Turn.is_open(self, basis: Basis, moment: Moment, now: Moment) -> Bool {
   match basis {
     :reserved => @reserves(moment, now)
     :drawn => @draws(moment, now)
+    :due => @is_due(moment)
   }
 }
 
@@ -154,8 +156,8 @@ pub fn Turn.open_times(self, basis: Basis, now: Moment) -> List<Span> {
     }
   }
 
-  var spans: List<Span> = [if basis is :reserved { @due() } else { @served() }]
-  if @run is some(run) {
+  var spans: List<Span> = [if basis is :drawn { @served() } else { @due() }]
+  if basis is not :due and @run is some(run) {
     expected_closing = if @due().covers(now) { @due().until } else { now + overrun_allowance }
     spans.push(Span { from: run.opened, until: run.closed else expected_closing })
   }
