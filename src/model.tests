@@ -110,6 +110,7 @@ type Event =
   | close(Which, Ago)
   | correct_opening(Which, Ago)
   | write_up(Which, Ago, Length)
+  | take_back(Which)
   | manager_cancels(Which)
   | correct_supply(Length, Level)
 
@@ -243,6 +244,11 @@ fn Model.drawing(self, at: Moment) -> List<Gate> {
   @turns.filter(turn => turn.reserves(at, @now) and not turn.was_shut(at)).map(turn => turn.gate)
 }
 
+// What a waiting turn has to fit beside.
+fn Model.due(self, at: Moment) -> List<Gate> {
+  @turns.filter(turn => turn.is_due(at)).map(turn => turn.gate)
+}
+
 // In millilitres a second.
 fn Model.flow(self, reach: Reach, at: Moment, open: [Gate]) -> Int {
   (above, shares) = if reach is :main {
@@ -283,6 +289,15 @@ fn Model.shorted_by(self, cause: ModelTurn) -> Flags {
   @turns.filter_map(other => (other.id, try overrun.first_where(at => @shorts(cause, other, at))))
 }
 
+// `reply` is a refusal for the water that this gate would take.
+fn Model.check_shortage(self, reply: Reply, gate: Gate, at: Moment, open: [Gate]) {
+  expect moment_at(reply, "at") == at
+  expect Reach.from_name(reply.text_at("stretch")) is some(reach)
+    and @works.draws_from(gate, reach)
+    and @is_short(reach, at, open)
+    and millilitres_at(reply, "flow") == @flow(reach, at, open)
+}
+
 fn Model.book(edit self, gate: Gate, slot: Int, length: Int) {
   (from, until) = (@edges[slot], @edges[slot + length])
   new = ModelTurn { id: "", gate, from, until }
@@ -306,11 +321,7 @@ fn Model.book(edit self, gate: Gate, slot: Int, length: Int) {
 
   trial = Model { ..self, turns: @turns + [new] }
   if wanted.first_where(at => trial.leaves_short(gate, at, trial.reserved(at))) is some(at) {
-    expect moment_at(reply, "at") == at
-    expect Reach.from_name(reply.text_at("stretch")) is some(reach)
-      and @works.draws_from(gate, reach)
-      and trial.is_short(reach, at, trial.reserved(at))
-      and millilitres_at(reply, "flow") == trial.flow(reach, at, trial.reserved(at))
+    @check_shortage(reply, gate, at, trial.reserved(at))
     return
   }
 
@@ -333,8 +344,7 @@ fn Model.cancel(edit self, which: Int, by_manager: Bool) {
 
 // Whether a turn is short of water, not counting any gate that's open outside its turn.
 fn Model.lacks_water(self, turn: ModelTurn, at: Moment) -> Bool {
-  due = @turns.filter(other => other.is_due(at)).map(other => other.gate)
-  turn.is_due(at) and @leaves_short(turn.gate, at, due)
+  turn.is_due(at) and @leaves_short(turn.gate, at, @due(at))
 }
 
 // `reply` is the answer to a new supply or canal, which applies between these times.
@@ -438,15 +448,48 @@ fn Model.record(edit self, reply: Reply, which: Int, opened: Moment, closed: Mom
     expect refusal(reply) == "409 gate_was_open"
   } else {
     expect reply.status() == 200
-    @turns[which] = new
-    off_plan = @moments().filter(at => {
-      [was, new].any(turn => turn.reserves(at, @now))
-        and [was, new].any(turn => not turn.is_due(at) or turn.was_shut(at))
-    })
+    @change_record(which, new)
+  }
+}
 
-    for edit cause in @turns {
-      if off_plan.any(at => cause.overran(at)) { cause.old_flags = none }
-    }
+// The overruns at any time that the turn is or was off its plan get their flags afresh.
+fn Model.change_record(edit self, which: Int, new: ModelTurn) {
+  was = @turns[which]
+  @turns[which] = new
+  off_plan = @moments().filter(at => {
+    [was, new].any(turn => turn.reserves(at, @now))
+      and [was, new].any(turn => not turn.is_due(at) or turn.was_shut(at))
+  })
+
+  for edit cause in @turns {
+    if off_plan.any(at => cause.overran(at)) { cause.old_flags = none }
+  }
+}
+
+fn Model.take_back(edit self, which: Int) {
+  was = @turns[which]
+  gate = was.gate
+  reply = scene.take_record_back("/turns/{was.id}")
+  new = ModelTurn { ..was, opened: none, closed: none, old_flags: none }
+  var trial = copy self
+  trial.change_record(which, new)
+
+  to_come = @moments().filter(at => @now <= at and new.is_due(at))
+  regained = to_come.filter(at => not was.is_due(at))
+  if was.opened is none {
+    expect refusal(reply) == "409 no_record"
+  } else if not regained.is_empty() and trial.balance(gate) < min(@balance(gate), 0) {
+    expect refusal(reply) == "409 not_enough_minutes"
+  } else if regained.any(at => @reserved(at).has(gate)) {
+    expect refusal(reply) == "409 gate_taken"
+  } else if regained.first_where(at => @leaves_short(gate, at, trial.reserved(at))) is some(at) {
+    @check_shortage(reply, gate, at, trial.reserved(at))
+  } else if @now < new.from and to_come.first_where(at => trial.lacks_water(new, at)) is some(at) {
+    @check_shortage(reply, gate, at, trial.due(at))
+  } else {
+    expect reply.text_at("status")
+      == if new.gave_way { "gave_way" } else if new.is_waiting() { "booked" } else { "cancelled" }
+    self = trial
   }
 }
 
@@ -509,6 +552,7 @@ fn Model.play(edit self, event: Event) {
       @edges[@slot_ago(ago + length)],
       @edges[@slot_ago(ago)],
     )
+    :take_back(which) => @take_back(@pick(which, turn => turn.opened is not none) else return)
     :manager_cancels(which) =>
       @cancel(@pick(which, turn => @now < turn.until) else return, by_manager: true)
     :correct_supply(length, level) => @set_supply(@edges[@slot_ago(length)], next, level * 25)
@@ -737,6 +781,7 @@ test "it agrees after each record of a busy handover, however early or late the 
   works: Works,
   records: [HandoverRecord; 10],
   corrections: [(Which, FewSlots)?; 10],
+  taken_back: [Which; 5],
 ) {
   set_time_limit(5m)
   with_server(() => {
@@ -761,6 +806,57 @@ test "it agrees after each record of a busy handover, however early or late the 
         model.correct_opening(other % model.turns.size, model.edges[opened])
         model.check()
       }
+    }
+
+    for which in taken_back {
+      model.take_back(which % model.turns.size)
+      model.check()
+    }
+  })
+}
+
+// A record on the wrong turn, what's booked and supplied before anyone notices, and whether that
+// takes until the next slot.
+data Slip {
+  which: Which,
+  is_closed: Bool,
+  bookings: [(Gate, Ago, Length); 3],
+  level: Level?,
+  is_noticed_late: Bool,
+}
+
+// The tests above seldom take back a record whose turn is still to come. Here most are.
+test "it agrees on which records can be taken back, once others have used what they freed" (
+  works: Works,
+  bookings: [(Gate, Slot, Length); 6],
+  slips: [Slip; 6],
+) {
+  set_time_limit(5m)
+  with_server(() => {
+    var model = Model([Width.half_hour], 180)
+    model.set_canal(works)
+    for (gate, slot, length) in bookings { model.book(gate, slot, length) }
+    var slot = 0
+    for i, slip in slips {
+      model.move_to(model.edges[slot] + 1s * (i + 1))
+      which =
+        model.pick(slip.which, turn => turn.is_waiting() and model.now < turn.until) else break
+      model.move_gate(which, ago: 0)
+      if slip.is_closed { model.move_gate(which, ago: 0) }
+
+      booked_slot = model.edges.count(edge => edge < model.turns[which].from)
+      for (gate, after, length) in slip.bookings { model.book(gate, booked_slot + after, length) }
+      if slip.level is some(level) {
+        model.set_supply(model.edges[slot], model.edges[slots], 25 * level)
+      }
+
+      if slip.is_noticed_late {
+        slot += 1
+        model.move_to(model.edges[slot] + 1s * (i + 1))
+      }
+
+      model.take_back(which)
+      model.check()
     }
   })
 }
