@@ -141,9 +141,22 @@ fn check_minutes(state: State, held: Turn, now: Moment) {
   }
 }
 
+// Whether a booking could have the time that a turn's closing freed, and the turn would have water
+// beside those that are due if it were waiting again.
+spec fn fits_without_record(state: State, held: Turn, now: Moment) -> Bool {
+  gate = state.canal().position_of(held.account.gate) else return false
+  state.can_open(gate, held.freed(now), now) and every moment: Moment {
+    if held.withdrawal is none and now < held.start and held.booked().covers(moment) {
+      is_open = state.open_gates(:due, moment, now).with_item_at(gate, true)
+      not state.canal().is_short_below(state.supply.at(moment), is_open, gate)
+    }
+  }
+}
+
 // Why a turn wouldn't fit without its record, if it wouldn't.
 fn clash_without_record(state: State, network: Canal, held: Turn, now: Moment) -> Clash? {
   proved require identical(network, state.canal())
+  claim if state.is_valid() { (result is none) == fits_without_record(state, held, now) }
 
   positions = network.gate_positions()
   gate = positions.of(held.account.gate)
@@ -161,6 +174,44 @@ fn clash_without_record(state: State, network: Canal, held: Turn, now: Moment) -
   :short(try plan.admit(network, Opening { gate, span: held.booked() }))
 }
 
+// Takes a turn's record back, unless the turn would then clash with the others.
+fn try_to_take_back(edit state: State, id: Text, held: Turn, now: Moment) -> Clash? {
+  proved require state.turns.row(id) == held
+  claim if state.is_valid() and result is none { state.has_room_again(held, old state, now) }
+
+  network = state.canal()
+  if clash_without_record(state, network, held, now) is some(clash) { return clash }
+  _ = flagging.save_record(edit state, network, id, none, now)
+  prove if state.is_valid() { state.has_room_again(held, old state, now) } by {
+    fit_leaves_room(old state, state, id, held, now)
+  }
+
+  none
+}
+
+// Whenever the turn is due, the open gates are those that the check went by.
+proof fn fit_leaves_room(before: State, after: State, id: Text, held: Turn, now: Moment) {
+  require identical(after.canal(), before.canal()) and identical(after.supply, before.supply)
+  require before.turns.row(id) == held and after.turns.row(id) == held.without_record()
+  require after.turns.differs_only_at(before.turns, id)
+  require fits_without_record(before, held, now)
+  claim after.has_room_again(held, before, now)
+
+  gate = before.canal().position_of(held.account.gate) else return
+  prove every moment: Moment {
+    if held.without_record().is_due(moment) {
+      after.open_gates(:reserved, moment, now)
+        == before.open_gates(:reserved, moment, now).with_item_at(gate, true)
+    }
+  }
+
+  prove every moment: Moment {
+    if held.without_record().is_due(moment) {
+      after.due_gates(moment) == before.open_gates(:due, moment, now).with_item_at(gate, true)
+    }
+  }
+}
+
 // For a record that was put on the wrong turn.
 fn take_back(caller: SignedIn<Text>, request: Request, id: Str) -> Response {
   database.write(request, caller, (state, tx) => {
@@ -171,12 +222,9 @@ fn take_back(caller: SignedIn<Text>, request: Request, id: Str) -> Response {
     }
 
     check_minutes(state, held, tx.now)
-    network = state.canal()
-    if clash_without_record(state, network, held, tx.now) is some(clash) {
-      return bookings.refuse_for(clash, network)
+    match try_to_take_back(edit state, id, held, tx.now) {
+      none => http.json_of(200, bookings.find_turn(state, id))
+      some(clash) => bookings.refuse_for(clash, state.canal())
     }
-
-    restored = flagging.save_record(edit state, network, id, none, tx.now)
-    http.json_of(200, bookings.describe(state, id, restored))
   })
 }

@@ -67,6 +67,63 @@ fn records_are_kept(before: State, after: State, tx: Tx) -> Bool {
   })
 }
 
+spec fn was_taken_back(before: State, after: State, id: Text) -> Bool {
+  before.turns.row(id)?.run is not none and after.turns.row(id)?.run is none
+}
+
+// A turn whose record is taken back loses nothing else, and no other turn changes at all.
+spec fn taking_back_changes_one_turn(before: State, after: State) -> Bool {
+  every id: Text {
+    if was_taken_back(before, after, id) and before.turns.row(id) is some(was) {
+      after.turns.row(id) == Turn { ..was, run: none }
+        and after.turns.differs_only_at(before.turns, id)
+    }
+  }
+}
+
+// The harm: a turn whose record is taken back gets no time to come that a booking couldn't have,
+// and isn't left waiting for water that won't come.
+spec fn taking_back_leaves_room(before: State, after: State, now: Moment) -> Bool {
+  every id: Text {
+    if was_taken_back(before, after, id) and before.turns.row(id) is some(was) {
+      after.has_room_again(was, before, now)
+    }
+  }
+}
+
+// `was` is the turn as it was, with its record.
+pub spec fn State.has_room_again(self, was: Turn, before: State, now: Moment) -> Bool {
+  network = @canal()
+  gate = network.position_of(was.account.gate) else return false
+  held = Turn { ..was, run: none }
+  every moment: Moment {
+    (if now <= moment and held.is_due(moment) and not was.is_due(moment) {
+      not turns.open_gates(before.turns, network, :reserved, moment, now)[gate]
+        and not network.is_short_below(
+          @supply.at(moment),
+          @open_gates(:reserved, moment, now),
+          gate,
+        )
+    }) and if held.withdrawal is none and now < held.start { not @lacks_water(held, moment) }
+  }
+}
+
+// The harm: nobody gets back time to come on minutes that they don't have.
+spec fn taking_back_lends_no_minutes(before: State, after: State, now: Moment) -> Bool {
+  every id: Text {
+    every moment: Moment {
+      if now <= moment
+          and was_taken_back(before, after, id)
+          and before.turns.row(id) is some(was)
+          and after.turns.row(id) is some(held)
+          and held.is_due(moment)
+          and not was.is_due(moment) {
+        after.is_in_credit(held.account) or held.charge() <= was.charge()
+      }
+    }
+  }
+}
+
 // The harm: a turn that's still to come loses none of its time to a gatekeeper, by any means.
 fn turns_to_come_are_whole(before: State, after: State, now: Moment) -> Bool {
   after.turns.all_changes(before.turns, (_, was, new) => {

@@ -417,6 +417,9 @@ pub State is saved_state.Stored {
       proved require if before.is_valid() { turns_had_to_give_way(before, after, tx.now) }
       proved require if before.is_valid() { flags_follow_records(before, after, tx.now) }
       proved require if before.is_valid() { new_turns_share_no_gate(before, after) }
+      proved require if before.is_valid() { taking_back_leaves_room(before, after, tx.now) }
+      proved require taking_back_lends_no_minutes(before, after, tx.now)
+      proved require taking_back_changes_one_turn(before, after)
       proved require orders_get_one_turn(before, after)
       proved require turns_stay_in_season(before, after)
       proved require records_share_no_time(before, after)
