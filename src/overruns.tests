@@ -49,7 +49,7 @@ fn busy_handover(flow: Flow) -> State {
   state
 }
 
-fn record_within(limit: Duration, state: State, id: Text, new: Run) -> State {
+fn record_within(limit: Duration, state: State, id: Text, new: Run?) -> State {
   tasks.isolated(limits: tasks.Limits { cpu: :total(limit) }, () => {
     var after = copy state
     _ = flagging.save_record(edit after, state.canal(), id, new, handover + 240h)
@@ -89,7 +89,7 @@ table Entry     | id: Str  | opened: Duration | closed: Duration? {
   correction    | "late-1" | -1h              | 15m
 }
 
-test "a record is made within a second, however many overruns it's among, and however long" {
+test "a record is made or taken back within a second, however many overruns it's among, and however long" {
   (crowd, entry, is_short) = (each(Crowd.all), each(Entry.all), each(false, true))
   busy = match crowd {
     :at_handover => busy_handover(if is_short { 19_500 } else { 20_000 })
@@ -99,4 +99,7 @@ test "a record is made within a second, however many overruns it's among, and ho
   new = run(handover + entry.opened, entry.closed.map(after => handover + after))
   after = record_within(1s, busy, entry.id, new)
   expect (after.flags.size() > 0) == is_short
+
+  taken_back = record_within(1s, after, entry.id, none)
+  expect taken_back.flags.count_under(entry.id) == 0
 }

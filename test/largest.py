@@ -155,16 +155,29 @@ def main():
         shorted = [[flag["turn"] for flag in turn["shorted"]] for turn in overruns]
         assert shorted == [[turn["id"]] for turn in kept_waiting]
 
+        take_back = lambda turn, status=200: call(MANAGER, "DELETE", f"/turns/{turn['id']}/record", None, status)
+        assert timed("one of those taken back", lambda: take_back(late[-1])) == late[-1]
+        assert call(MANAGER, "GET", f"/turns/{kept_waiting[-1]['id']}")["shorted_by"] == []
+
         # Each gate has two short turns a day, and the water lasts for all but the week's last minute.
         set_supply(2000)
-        monday, count = first + timedelta(days=30), 14 * GATES
+        monday, count = first + timedelta(hours=2), 14 * GATES
         book_short = lambda n: book(2 + n % (GATES - 2), monday + timedelta(weeks=1) * n / count, 5)
         timed(f"{count} bookings in one week", lambda: together(book_short, count))
         last_minute = monday + timedelta(minutes=10_079)
         call(MANAGER, "POST", "/supply", {**season, "from": last_minute.isoformat(), "flow": 0})
         refused = timed("a refusal of that week", lambda: book(1, monday, 10_080, 409))
         assert datetime.fromisoformat(refused["at"].replace("Z", "+00:00")) == last_minute
-        timed("a booking of the rest of it", lambda: book(1, monday, 10_079))
+        rest = timed("a booking of the rest of it", lambda: book(1, monday, 10_079))
+
+        # A closing before its start frees all of that week, so taking it back checks all of it.
+        record(rest, 0, 0)
+        assert timed("that week's record taken back", lambda: take_back(rest)) == rest
+        call(MANAGER, "POST", f"/turns/{rest['id']}/open", {"at": None})
+        dry_from = last_minute - timedelta(minutes=1)
+        call(MANAGER, "POST", "/supply", {**season, "from": dry_from.isoformat(), "flow": 0})
+        refused = timed("a refusal to take one back", lambda: take_back(rest, 409))
+        assert datetime.fromisoformat(refused["at"].replace("Z", "+00:00")) == dry_from
 
         server.terminate()
         assert server.wait(20) == 0
