@@ -80,6 +80,7 @@ Send `Authorization: Bearer TOKEN`. Times are RFC 3339. A list has `items` and `
 | `GET /orders/:id`, `/seasons/:season/orders` | a farmer for their own, the manager for all | The list is oldest first, and takes `status` |
 | `POST /turns/:id/open`, `/close` | gatekeeper, manager | `at`, or `{}` for now |
 | `PUT /turns/:id/record` | gatekeeper, manager | `opened`, `closed`. Leave out `closed` to correct an open turn and keep it open. Only the manager can correct a closed turn |
+| `DELETE /turns/:id/record` | manager | Takes back a record that was put on the wrong turn |
 | `POST /trades` | farmer | `season`, `gate`, `minutes`, `to_farmer`, `to_gate`. The reply has `to_minutes` |
 | `POST /trades/:id/accept`, `/decline` | the farmer it's offered to | |
 | `POST /trades/:id/withdraw` | the farmer who offered it | |
@@ -93,6 +94,17 @@ gave way. If a gate really did open and shut before then, the gatekeeper should 
 and tell the manager when it shut. The manager can record that at once. Otherwise the gatekeeper can
 record the closing, with its true time, once the start has come. Until then the gate counts as open.
 The closing ends the turn, so a farmer who still wants the water has to book again.
+
+A turn whose record is taken back is `booked`, `cancelled` or `gave_way` again, as it was before its
+first record. Its charge, its order's status and the flags follow, and it can be recorded afresh.
+No other turn is moved to make room for it, so the request may get 409, which changes nothing:
+
+| Code | Why |
+|-|-|
+| `no_record` | There's no record to take back |
+| `not_enough_minutes` | Its closing freed time that's still to come, and its farmer has spent the minutes |
+| `gate_taken` | Another turn has its gate for some of that time |
+| `below_minimum_flow` | There's no longer water for that time, or the turn hasn't started and no longer fits. It says where and when, as for a booking |
 
 A new canal or supply answers with the turns that `gave_way`, and those that `must_close`.
 NOTES.md says how those are chosen, and has the other rules that the spec left open.
@@ -149,9 +161,15 @@ panics saves nothing. "The supply" and "the canal" are what the manager has ente
   nothing that a gatekeeper does takes any of its time away.
 - *Seasons.* A new turn is inside its season, and new dates only leave out one that was withdrawn
   and has no record.
-- *Records.* No farmer records a gate's times or changes a flag. A record names who made it, isn't
-  of the future and is never taken away, and only the manager corrects a closed turn. It never has a
-  gate open at a time when another turn's record has.
+- *Records.* No farmer records a gate's times or changes a flag. A record names who made it and
+  isn't of the future, and only the manager corrects a closed turn. It never has a gate open at a
+  time when another turn's record has.
+- *Taking a record back.* Only the manager does. The turn loses its record and nothing else, and no
+  other turn changes, except in its flags. What's proved of flags and minutes holds for this too, so
+  flags that were right are then those that the remaining records give. The turn only gets back
+  time to come if no other turn has its gate then, no flow at or below it would be short, and its
+  farmer isn't put in debt by it, or further in debt. If it's waiting again, no such flow is short
+  beside the turns that are due.
 - *Minutes.* An account is charged for its own turns and nothing else, and gives and receives
   exactly what its accepted trades say. Nothing that a farmer does takes a balance below zero, or
   further below.
@@ -167,6 +185,7 @@ and of every change. Data that an earlier version saved isn't checked.
 puts their answers in its reply, is only tested.
 - A booking is refused for its gate or its water only if that's true. A shortage is given with its
   first moment, a stretch that's short then, and that stretch's flow.
+- Taking a record back is refused for its gate or its water only if the turn wouldn't fit.
 - The start that's found for an order is the earliest that fits within the time that's searched, and
   one is found if any fits. A placing lists as `placed` just the orders that got a turn. The order
   in which it tries them, the old starts and the hour's notice are only tested.
@@ -192,8 +211,9 @@ figures in the reports, and that what was confirmed survives a crash or a full d
 reply takes isn't checked for leaks at all.
 - The server is compared with a plain model of five small canals, with turns from a minute to a
   week. Bookings, cancellations, trades, records, gates left open, new canals and supplies, and
-  crashes come in any order. It's also compared after each record of a busy handover, and as a busy
-  day's supply falls. For orders and placings, the model tries every minute in turn.
+  crashes come in any order, and records are taken back. It's also compared after each record of a
+  busy handover, as a busy day's supply falls, and when others have used what a wrong record freed.
+  For orders and placings, the model tries every minute in turn.
 - Scenes are played with and without a secret balance, trade or order, and another farmer and a
   gatekeeper have to get the same replies from the routes that they may use. NOTES.md lists what is
   meant to show.
@@ -202,6 +222,8 @@ reply takes isn't checked for leaks at all.
 - Other writes wait for each write. Booking a week that has 28,000 turns takes about 0.6 s, even if
   it's refused, and a booking gets 2 s. A record that works out overruns again takes about 0.25 s
   for each month that they cover at 720 turns a day, or 0.15 s for each day at 4,000. It gets 30 s.
+  So does taking one back, which does the same work, and takes up to 1.5 s more if its turn is a
+  week that has 28,000 others.
 - A new token that withdraws 100,000 offers takes 1.5 s, and gets 30 s. NOTES.md gives its limit.
 - A new canal or supply gets 60 s. These are the times for a new supply on 500 stretches and 2,000
   gates, and a new canal does the same work. On a slower machine, those of 50 s or more may not go
