@@ -129,8 +129,13 @@ An allotment can make 2,000 orders, and none while 20 are waiting.
 
 ## What's proved, and what's tested
 
-The proofs trust the library's store and sign-in. They're about requests that finish, and one that
-panics saves nothing. "The supply" and "the canal" are what the manager has entered.
+The proofs trust the library's store, and take it as given who's calling. Finding whose token it is
+and what role they have, and refusing an old token, are only tested. The proofs are about requests
+that finish, and one that panics saves nothing.
+
+They go by the canal and the supply as they're now entered, even for times that are past. A turn
+with no record counts as drawing water until it ends or is withdrawn (cancelled, or made to give
+way). For a booking, a gate that's open outside its turn counts as open for one more hour.
 
 **Proved for every route,** so a new route can't break these either:
 - *Bookings.* At every moment of a new turn, booked or ordered, no other booking has its gate, and
@@ -141,41 +146,42 @@ panics saves nothing. "The supply" and "the canal" are what the manager has ente
   cancel it, for good. Its turn is at its gate, of its length, inside one of its windows, and within
   its farmer's minutes. It gets no turn once it's cancelled, or while it has one that hasn't given
   way or that has a record.
-- *Giving way.* After a new canal, and wherever a new supply differs, no waiting turn is left with a
-  flow short at or below its gate at any time to come. A turn never gives way once its start has
-  come or its opening is recorded. Any other only does if, at some time to come, it would leave such
-  a flow short beside those turns and the earlier bookings that are kept. Gates that are open outside
-  their turns aren't counted. That ids are in the order of booking is only tested.
-- *Flags.* A record leaves its turn with a flag for exactly the turns that it shorted, each at the
-  first moment that it did. Each is judged with its own gate open, and with no other turn drawing
-  before its recorded opening. No change adds a wrong flag or drops a true one, and a record, even
-  of an opening alone, leaves every other flag right that was right before. A new canal or supply
-  can leave flags out of date, as NOTES.md says, and so can an earlier version, or a clock that's
-  set back. That nothing else does is only tested.
+- *Giving way.* A turn never gives way once its start has come or its opening is recorded, even by
+  mistake. Any other only does if it would leave a flow short at or below its gate, beside those
+  turns and the earlier bookings that are kept. After a new canal, and wherever a new supply
+  differs, each turn that's still waiting to start has its water. None of this counts gates that are
+  open outside their turns. That the service knows which booking was earlier is only tested.
+- *Flags.* Once a turn's closing is recorded, it has a flag for exactly the turns that it shorted,
+  each at the first moment that it did. Until then it flags nobody. No change adds a wrong flag or
+  drops a right one, and every record leaves right the flags that were right. But a new canal, or a
+  new supply for a past time, changes what's right. The saved flags stay until a record has them
+  worked out again, and **a flag that was true at the time may then go.** An earlier version, or a
+  clock that's set back, can also leave flags out of date. That nothing else does is only tested.
 - *The order of records.* Only one set of flags is right for the same turns, records, canal and
   supply, unless the clock is set back. So flags that were right end up the same in any order.
 - *Turns.* A new turn is for a time to come, and is in its booker's own name unless the manager is
   placing an order. A farmer changes nobody else's turn. A turn never changes its farmer, gate,
   start or length, and is never removed. Its farmer can only cancel it before its start, the manager
-  only before its opening is recorded, and a gatekeeper never. Until it starts or is withdrawn,
-  nothing that a gatekeeper does takes any of its time away.
+  only while it has no record, and a gatekeeper never. Until it starts or is withdrawn, no
+  gatekeeper can end or shorten it.
 - *Seasons.* A new turn is inside its season, and new dates only leave out one that was withdrawn
   and has no record.
 - *Records.* No farmer records a gate's times or changes a flag. A record names who made it and
   isn't of the future, and only the manager corrects a closed turn. It never has a gate open at a
   time when another turn's record has.
 - *Taking a record back.* Only the manager does. The turn loses its record and nothing else, and no
-  other turn changes, except in its flags. What's proved of flags and minutes holds for this too, so
-  flags that were right are then those that the remaining records give. The turn only gets back
-  time to come if no other turn has its gate then, no flow at or below it would be short, and its
-  farmer isn't put in debt by it, or further in debt. If it's waiting again, no such flow is short
-  beside the turns that are due.
+  other turn changes, except in its flags. The charges are then those that the remaining records
+  give, and so are the flags, unless they were out of date. The turn only gets back time to come if
+  its gate and its water are free, and its farmer has the minutes for any extra charge. If it's
+  `booked` again and hasn't started, it has its water beside the other bookings. Time that's past
+  isn't checked, so it can leave a debt, or two past turns booked at one gate.
 - *Minutes.* An account is charged for its own turns and nothing else, and gives and receives
   exactly what its accepted trades say. Nothing that a farmer does takes a balance below zero, or
   further below.
 - *Trades.* Only the giver makes an offer, only the taker accepts it, its terms don't change, and
-  it's answered once. It's accepted at what it's worth then, and creates no water. A new token
-  withdraws all of its farmer's open offers, and nothing else lets a third person change a trade.
+  it's answered once. On the canal as it is when it's accepted, it gives what it's worth and creates
+  no water. A new token withdraws all of its farmer's open offers, and nothing else lets a third
+  person change a trade.
 - Only the manager changes people, the canal, the supply, seasons and allotments.
 
 The proofs about flows rest on supply periods never overlapping, which is proved of an empty store
@@ -198,11 +204,12 @@ puts their answers in its reply, is only tested.
 - Converting minutes loses less than a minute. On an unchanged canal, minutes that are converted
   there and back never come to more than there were.
 - A closed turn costs the minutes that its gate was open, rounded up.
-- A trade, an order, a turn, the timetable, the flows and a line of the report look the same to a
-  farmer or a gatekeeper whatever anyone else's balances, trades and orders are, and so do their
-  refusals. The exception is that a report line gives away no orders, which is only tested. Trying
-  to answer someone else's offer, or cancel their order, doesn't show that it exists. An order's
-  turn is in the timetable like any other.
+- When a farmer or a gatekeeper reads a trade, an order, a turn, the timetable or the flows, the
+  answer gives away nobody else's balances, trades or orders. An order's turn is in the timetable
+  like any other. A line of the report gives away no balances or trades, and that it gives away no
+  orders is only tested.
+- Trying to answer someone else's offer, or cancel their order, doesn't show that it exists. What
+  other writes give away isn't proved, and NOTES.md lists what's meant to show.
 - Each item in a farmer's list of balances, trades, orders or report lines is their own. That a
   list's order and cursor give nothing away is only tested.
 
