@@ -53,3 +53,69 @@ Unless it says otherwise, the supply is 100, the minimum is 10, and gates a, b a
   README.md's 0.05 s is for 25,000. With 300 gates it took 1 s in all.
 - Under "Reports", NOTES.md reads as if a turn that gave way is never a late closing. It counts as
   one if it closes late. What it no longer counts in is `turns_given_way`.
+
+## 2027-01-07, again, at 2e470af
+
+**Two bugs found.** This review looked where the first didn't.
+- On the built server: other callers during a long write; what ids give away; full memory, with
+  restarts; data saved by 3070ccb and 6279692; data files that are cut short, damaged, replaced in
+  use or reached through a link; a second server on one folder; turns of 15 minutes to a week mixed
+  together, with a supply for each quarter of an hour; misspelt fields; and keys across a new token.
+- In scenes that aren't committed: a full disk and a clock that's set back, each with a restart.
+- Not tried: a record or a new token that takes over 10 s.
+
+### Bugs
+1. **A supply, canal or placing that takes over about 10 s is thrown away if anyone else writes
+   meanwhile,** even if that other write is refused.
+   - *Input.* Take 50 stretches in a line, and 300 gates that draw 10. With no supply, 200 of the
+     gates make 1,000 orders of a day, all for one week. Enter a supply of 100,000, and have the
+     other 100 gates book 27,900 half hours across that week. The manager sends
+     `POST /seasons/dry/orders/place` with `{}`. Two seconds later, a farmer books five minutes in
+     another week.
+   - *Right answer.* 200 with 1,000 placed, and then the farmer's 201. README.md says that a placing
+     gets 60 s, that other writes wait, and that this very case places all in 21 s. NOTES.md says
+     that these orders "go through at once". With no other write, they do, in 23 to 26 s.
+   - *What it did.* The farmer got 201 after 9 s. The manager got 503 `unavailable`, "it can't be
+     done now", after 23 s, and nothing was placed. It was the same when the booking came after
+     15 s, and when the other write only got 403 or 404. So any farmer can stop it, by accident or
+     on purpose. The log says "it took more than 10 s and other writers that were waiting went
+     first".
+   - *A drought can't be entered either.* Take slow/drought.py's canal, with 300,000 turns booked as
+     it books them. With one booking sent 2 s into each try, a supply of 1,140 got 503 three times
+     of three, and so did a canal whose gates draw 175. With nobody else writing, they went through
+     in 21 s and 26 s. Until then the old supply stays, and bookings are accepted against it. A
+     canal can't be entered in parts.
+2. **Anyone who's signed in can tell from a turn's id that it was ordered.**
+   - *Input.* Farmer a books one turn, and orders another, which is placed at once. Another farmer
+     or a gatekeeper reads `GET /seasons/dry/turns`, and takes each id's first 14 hex digits as a
+     number.
+   - *Right answer.* Nothing tells the two apart. NOTES.md says that the timetable "doesn't say
+     which turns were ordered", and its rule 10 keeps orders private. README.md lists it as proved
+     that the timetable gives away nobody else's orders.
+   - *What it did.* In decimal, the number ends in 000 for a booking (`06647b52b33840…`), and in 001
+     for an order's turn (`06647b52b7d3f1…`). Among 400 turns made one at a time, that picked out
+     all 210 that were ordered, and none of the 190 that were booked. The turns of one placing have
+     consecutive numbers, so they show too. An order's windows don't show.
+
+### For the owner to decide
+README.md or NOTES.md allows each of these, and each was seen. The canal is the first review's.
+
+1. **One mistyped supply loses the season's bookings for good.** The manager enters 10 for 100, and
+   corrects it at once. a's booking and b's ordered turn have given way, and stay so. c and a then
+   book that hour, and b's order stays waiting. Should there be a preview, or a way to undo it?
+2. **A closing that's sent in time can be saved as late.** During the long placing above, a
+   gatekeeper sent `/close` with `{}` 3 s before a turn's end. It waited, and was saved as 7 s after
+   the end. That cost an extra minute, counted as a late closing, and flagged the gate's next turn.
+   A cancellation sent 3 s before a start got 409 `started`. Should "now" be when the request
+   arrives? If bug 1 is mended by making writes wait longer, this gets worse.
+3. **The order in which a forecast is entered decides who keeps a turn.** a books two hours, and b
+   then books the first of them. The supply is to be 50 for the first hour and 0 for the second,
+   which takes two requests. In that order, both give way. In the other, b keeps the turn.
+4. **A farmer can be named for a shortage that they didn't cause.** The supply becomes 0 during b's
+   turn. a's gate is then recorded as open for half a second outside its turn, and a is flagged as
+   having shorted b, who had no water either way.
+
+### Also noticed
+- After a kill, a journal that was cut in half started with 138 of its 300 turns. The log only
+  mentions 143 bytes. That's the store's way, and after a clean stop it refuses a file that's cut.
+- With memory full at 300,000 turns, staff could still record, but sending the same canal got 507.
