@@ -6,4 +6,7 @@ limits src/main.stet
   may read $BACKUP_SENT
   // `including` lets an operator link a subfolder to another disk, which they name in MORE_DATA.
   may edit ($DATA or data) including $MORE_DATA
+  // A change that didn't wait in line could have a long one thrown away.
+  only src/line may use saved_state.Database.write
+  nobody may use saved_state.Database.change
   nobody may use saved_state.Tx.skip_proof
