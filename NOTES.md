@@ -41,6 +41,8 @@
 17. Taking one back changes nothing about any other turn, except its flags.
 18. On an unchanged canal and supply, the charges and flags are then those that the remaining
     records alone would give.
+19. The manager's supply, canal or placing is never thrown away because someone else wrote
+    meanwhile.
 
 ## Other rules
 **Water**
@@ -160,9 +162,8 @@
   can make 2,000 bookings and 2,000 offers.
 - One change can save 64 MiB, which is under 250,000 turns giving way if names are at their longest.
   A larger one gets 413 and saves nothing, so the manager has to enter such a supply in parts.
-- A new canal or supply gets 60 s of CPU, and so does a placing. Other writes wait meanwhile, and
-  one that runs out of time saves nothing. A supply can be entered in parts, and orders placed in
-  parts, but a canal can't.
+- A change that runs out of its own time gets 503 and saves nothing. A supply can be entered in
+  parts, and orders placed in parts, but a canal can't.
 - On 50 stretches and 300 gates, 1,000 orders go through at once unless the new turns overlap more
   than about 12,000,000 others in all.
 - A new token gets 413 if it would withdraw too many offers, which is somewhere between 100,000 and

@@ -127,6 +127,15 @@ get the earliest start that fits and is at least an hour away. No other turn mov
 
 An allotment can make 2,000 orders, and none while 20 are waiting.
 
+## Writes that wait
+
+Writes take their turns in the order that they arrive, and reads carry on meanwhile. A canal, a
+supply or a placing gets 90 s, and a record or a new token gets 30 s. That time begins when its turn
+comes, and it waits for that as long as it takes, so nothing that others send can stop it.
+
+**Any other write waits for up to 2 minutes,** and then gets 503 and changes nothing. That's longer
+than any one change may run, so it takes several long ones in a row.
+
 ## What's proved, and what's tested
 
 The proofs trust the library's store, and take it as given who's calling. Finding whose token it is
@@ -224,6 +233,9 @@ reply takes isn't checked for leaks at all.
 - Scenes are played with and without a secret balance, trade or order, and another farmer and a
   gatekeeper have to get the same replies from the routes that they may use. NOTES.md lists what is
   meant to show.
+- The line of writes is tried with long and short ones in any order, and package.stet lets no route
+  go round it. test/long_writes.py has others write during a placing of 20 s. slow/busy_drought.py,
+  which the gate doesn't run, does so during a canal and a supply among 300,000 turns.
 - On the largest canal, with 120 gates open at once and 150,000 turns booked, a booking took 3 ms. A
   record during 1,000 overruns at once took about 0.05 s, with some 25,000 flags among them.
 - Other writes wait for each write. Booking a week that has 28,000 turns takes about 0.6 s, even if
@@ -232,9 +244,9 @@ reply takes isn't checked for leaks at all.
   So does taking one back, which does the same work, and takes up to 1.5 s more if its turn is a
   week that has 28,000 others.
 - A new token that withdraws 100,000 offers takes 1.5 s, and gets 30 s. NOTES.md gives its limit.
-- A new canal or supply gets 60 s. These are the times for a new supply on 500 stretches and 2,000
-  gates, and a new canal does the same work. On a slower machine, those of 50 s or more may not go
-  through. slow/drought.py, which the gate doesn't run, has a smaller case.
+- These are the times for a new supply on 500 stretches and 2,000 gates, and a new canal does the
+  same work. On a slower machine, those of 50 s or more may not go through. slow/drought.py, which
+  the gate doesn't run, has a smaller case.
 
 | Turns to come | Booked | Canal | Gates open at once | Give way | Time |
 |-:|-|-|-:|-:|-:|
@@ -252,7 +264,7 @@ reply takes isn't checked for leaks at all.
 tens of thousands of other turns. test/orders.py times it. A new order takes up to 1 s in a week
 that has 28,000 turns on the largest canal, and gets 10 s.
 
-A placing gets 60 s. **On the largest canal, the limit is about 40,000 orders of an hour at once.**
+**On the largest canal, the limit is about 40,000 orders of an hour at once.**
 Each turn that's placed is checked against every turn that it overlaps, so long orders in a crowded
 week reach the limit sooner: at about 3,000,000 such overlaps in all on the largest canal, and
 12,000,000 on the smaller one. **A placing that's too large can hold up other writes for 90 s,** and

@@ -6,6 +6,7 @@ import server/verbs { Verbs }
 import ./access
 import ./account { AccountId }
 import ./canal { Canal, GatePositions }
+import ./line
 import ./paging { Page, PageSize }
 import ./schedule { Opening, Schedule, Shortage }
 import ./span { Span }
@@ -298,7 +299,7 @@ fn try_to_add(edit state: State, id: Str, new: Turn, now: Moment) -> Clash? {
 }
 
 fn book(caller: SignedIn<Text>, request: Request, booking: Booking) -> Response {
-  database.write(request, caller, (state, tx) => {
+  line.write(request, caller, (state, tx) => {
     access.permit(tx, :farm)
     if booking.start < tx.now {
       fail error.conflict("A turn can't start in the past.", code: "in_the_past")
@@ -314,7 +315,7 @@ fn book(caller: SignedIn<Text>, request: Request, booking: Booking) -> Response 
 }
 
 fn cancel(caller: SignedIn<Text>, request: Request, id: Str) -> Response {
-  database.write(request, caller, (state, tx) => {
+  line.write(request, caller, (state, tx) => {
     access.permit(tx, :cancel)
     held = error.found(state.turns.get(id))
     if not access.is_manager(tx) {

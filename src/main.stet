@@ -3,6 +3,7 @@
 
 import cores
 import keys { Keys }
+import semaphore
 import settings
 import system
 import server/config
@@ -10,6 +11,7 @@ import server/http
 import server/saved_state
 import ./access { Role }
 import ./bookings
+import ./line
 import ./ordering
 import ./people
 import ./privacy
@@ -49,6 +51,7 @@ fn main() {
   http_config = http.Config {
     max_body: 65_536,
     cpu: 2s,  // That's enough to book a week that has about 100,000 turns, on the largest canal.
+    time_limit: line.short_route_time,
     logged_params: ["id", "name", "season", "farmer", "gate"],
     // Gatekeepers and the manager may use the store's reserve, once its disk or memory is full.
     staff_role: Role.gatekeeper.rank,
@@ -56,7 +59,9 @@ fn main() {
 
   // Check the settings first, since opening the data may upgrade it, and that can't be undone.
   http_config.validate(host)
-  with saved_state.Store = database.open() {
+  with saved_state.Store = database.open(),
+      line.Front = semaphore.Semaphore.new(1),
+      line.Running = line.ShortWrites.new() {
     cores.each(config.core_count(port), _ => {
       http.serve(
         host,

@@ -6,6 +6,7 @@ import server/saved_state { Tx }
 import server/verbs { Verbs }
 import ./access { Role }
 import ./bookings { TurnReply }
+import ./line
 import ./order { Order, Status, Windows }
 import ./paging { Page, PageSize }
 import ./placing
@@ -25,7 +26,7 @@ pub fn add_routes(edit router: http.Router<Text>) {
     group.write("POST /orders", make)
   })
 
-  limits = http.Options { max_body: 1 << 20, cpu: 60s, time_limit: 90s, memory: 1 << 30 }
+  limits = http.Options { max_body: 1 << 20, cpu: 60s, time_limit: forever, memory: 1 << 30 }
   router.with(limits, group => group.write("POST /seasons/:season/orders/place", place))
   router.write("POST /orders/:id/cancel", cancel)
   router.read("GET /orders/:id", show)
@@ -65,7 +66,7 @@ fn make(caller: SignedIn<Text>, request: Request, given: NewOrder) -> Response {
     fail error.bad_request(fault, code: "bad_windows")
   }
 
-  database.write(request, caller, (state, tx) => {
+  line.write(request, caller, (state, tx) => {
     access.permit(tx, :farm)
     if not order.has_room(windows, minutes, tx.now) {
       fail error.conflict("No window still has room for the turn.", code: "in_the_past")
@@ -87,7 +88,7 @@ fn make(caller: SignedIn<Text>, request: Request, given: NewOrder) -> Response {
 data Selection is Json { orders: List<Text>? }
 
 fn place(caller: SignedIn<Text>, request: Request, season: Str, given: Selection) -> Response {
-  database.write(request, caller, (state, tx) => {
+  line.write_alone(request, caller, 90s, (state, tx) => {
     access.permit(tx, :manage)
     waiting = waiting_among(state, season, given, tx.now)
     http.json_of(200, placing.place_orders(edit state, edit tx, waiting))
@@ -109,7 +110,7 @@ fn waiting_among(state: State, season: Str, given: Selection, now: Moment) -> Ma
 }
 
 fn cancel(caller: SignedIn<Text>, request: Request, id: Str) -> Response {
-  database.write(request, caller, (state, tx) => {
+  line.write(request, caller, (state, tx) => {
     access.permit(tx, :cancel)
     cancelled = cancel_waiting(edit state, tx, id)
     http.json_of(200, describe(state, id, cancelled, tx.now))

@@ -7,6 +7,7 @@ import server/auth
 import server/http { Created, Reply, Request, Response, SignedIn }
 import server/verbs { Verbs }
 import ./access { Role }
+import ./line
 import ./paging { Page, Paging }
 import ./state { database, Person }
 import ./units { Name }
@@ -17,7 +18,7 @@ pub fn add_routes(edit router: http.Router<Text>) {
   router.write("DELETE /people/:name/token", revoke_token)
 
   // A thief may have left 2,000 offers from each of the farmer's allotments.
-  router.with(http.Options { cpu: 30s, memory: 1 << 30 }, group => {
+  router.with(http.Options { cpu: 30s, time_limit: forever, memory: 1 << 30 }, group => {
     group.write("POST /people/:name/token", replace_token)
   })
 }
@@ -58,7 +59,7 @@ data NewPerson is Json { name: Name, role: NewRole }
 
 fn add(caller: SignedIn<Text>, request: Request, new: NewPerson) -> Response {
   token = auth.new_token()
-  database.write(request, caller, (state, tx) => {
+  line.write(request, caller, (state, tx) => {
     access.permit(tx, :manage)
     if new.name == access.manager_id or state.people.has(new.name) {
       fail error.conflict("Someone already has that name.", code: "name_taken")
@@ -72,7 +73,7 @@ fn add(caller: SignedIn<Text>, request: Request, new: NewPerson) -> Response {
 
 fn replace_token(caller: SignedIn<Text>, request: Request, name: Str) -> Response {
   token = auth.new_token()
-  database.write(request, caller, (state, tx) => {
+  line.write_alone(request, caller, 30s, (state, tx) => {
     access.permit(tx, :manage)
     earlier = error.found(state.people.get(name))
     person = Person { ..earlier, token_hash: codec.hex(token.hash) }
@@ -86,7 +87,7 @@ fn replace_token(caller: SignedIn<Text>, request: Request, name: Str) -> Respons
 }
 
 fn revoke_token(caller: SignedIn<Text>, request: Request, name: Str) -> Response {
-  database.write(request, caller, (state, tx) => {
+  line.write(request, caller, (state, tx) => {
     access.permit(tx, :manage)
     state.people.put(name, Person { ..error.found(state.people.get(name)), token_hash: none })
     http.empty(204)

@@ -10,14 +10,17 @@ import ./access
 import ./bookings { Clash }
 import ./canal { Canal }
 import ./flagging
+import ./line
 import ./schedule { Opening }
-import ./state { database, State }
+import ./state { State }
 import ./turn { Run, Turn }
 import ./turns
 
+// A gate that was forgotten for weeks has many turns to flag.
+const time_limit = 30s
+
 pub fn add_routes(edit router: http.Router<Text>) {
-  // A gate that was forgotten for weeks has many turns to flag.
-  router.with(http.Options { cpu: 30s, memory: 1 << 30 }, group => {
+  router.with(http.Options { cpu: 30s, time_limit: forever, memory: 1 << 30 }, group => {
     group.write("POST /turns/:id/open", open)
     group.write("POST /turns/:id/close", close)
     group.write("PUT /turns/:id/record", write_up)
@@ -31,7 +34,7 @@ data When is Json { at: Moment? }
 fn When.time(self, now: Moment) -> Moment { past_time(@at else now, now) }
 
 fn open(caller: SignedIn<Text>, request: Request, id: Str, when: When) -> Response {
-  database.write(request, caller, (state, tx) => {
+  line.write_alone(request, caller, time_limit, (state, tx) => {
     access.permit(tx, :record)
     if error.found(state.turns.get(id)).run is not none {
       fail error.conflict("That turn's opening is already recorded.", code: "already_opened")
@@ -42,7 +45,7 @@ fn open(caller: SignedIn<Text>, request: Request, id: Str, when: When) -> Respon
 }
 
 fn close(caller: SignedIn<Text>, request: Request, id: Str, when: When) -> Response {
-  database.write(request, caller, (state, tx) => {
+  line.write_alone(request, caller, time_limit, (state, tx) => {
     access.permit(tx, :record)
     held = error.found(state.turns.get(id))
     check_may_close(tx, held)
@@ -58,7 +61,7 @@ data Times is Json { opened: Moment, closed: Moment? }
 
 // For a turn that's written up afterward, and to correct one. With no closing, it stays open.
 fn write_up(caller: SignedIn<Text>, request: Request, id: Str, times: Times) -> Response {
-  database.write(request, caller, (state, tx) => {
+  line.write_alone(request, caller, time_limit, (state, tx) => {
     access.permit(tx, :record)
     held = error.found(state.turns.get(id))
     status = held.status()
@@ -214,7 +217,7 @@ proof fn fit_leaves_room(before: State, after: State, id: Text, held: Turn, now:
 
 // For a record that was put on the wrong turn.
 fn take_back(caller: SignedIn<Text>, request: Request, id: Str) -> Response {
-  database.write(request, caller, (state, tx) => {
+  line.write_alone(request, caller, time_limit, (state, tx) => {
     access.permit(tx, :manage)
     held = error.found(state.turns.get(id))
     if held.run is none {

@@ -5,6 +5,7 @@ import server/http { Request, Response, SignedIn }
 import server/verbs { Verbs }
 import ./access { Role }
 import ./account { Account, AccountId }
+import ./line
 import ./paging { Page, Paging }
 import ./span { Span }
 import ./state { database, State }
@@ -67,7 +68,7 @@ fn set_dates(caller: SignedIn<Text>, request: Request, season: Name, dates: Date
     fail error.bad_request("It must end after it starts.", code: "bad_times")
   }
 
-  database.write(request, caller, (state, tx) => {
+  line.write(request, caller, (state, tx) => {
     access.permit(tx, :manage)
     for other in state.seasons.all() {
       if other.key() != season and other.value().overlaps(span) {
@@ -117,7 +118,7 @@ fn allot(
   gate: Str,
   allotment: Allotment,
 ) -> Response {
-  database.write(request, caller, (state, tx) => {
+  line.write(request, caller, (state, tx) => {
     access.permit(tx, :manage)
     if not state.seasons.has(season) { fail error.not_found("There's no such season.") }
     if state.people.get(farmer)?.role != :farmer { fail error.not_found("There's no such farmer.") }

@@ -6,6 +6,7 @@ import server/saved_state { Tx }
 import server/verbs { Verbs }
 import ./access { Role }
 import ./account { AccountId }
+import ./line
 import ./paging { Page, Paging }
 import ./state { database, State }
 import ./trade { Status, Terms, Trade }
@@ -68,7 +69,7 @@ fn check_can_give(state: State, giver: AccountId, minutes: Minutes, now: Moment)
 data Offer is Json { season: Name, gate: Name, minutes: Minutes, to_farmer: Name, to_gate: Name }
 
 fn offer(caller: SignedIn<Text>, request: Request, given: Offer) -> Response {
-  database.write(request, caller, (state, tx) => {
+  line.write(request, caller, (state, tx) => {
     access.permit(tx, :farm)
     giver = AccountId { season: given.season, farmer: tx.user_id, gate: given.gate }
     taker = AccountId { season: given.season, farmer: given.to_farmer, gate: given.to_gate }
@@ -120,7 +121,7 @@ pub fn settle(edit state: State, tx: Tx, id: Str, status: Status) -> Trade {
 }
 
 fn accept(caller: SignedIn<Text>, request: Request, id: Str) -> Response {
-  database.write(request, caller, (state, tx) => {
+  line.write(request, caller, (state, tx) => {
     access.permit(tx, :farm)
     accepted = settle(edit state, tx, id, :accepted)
     Terms { giver, minutes, taker, to_minutes } = accepted.terms
@@ -145,14 +146,14 @@ fn accept(caller: SignedIn<Text>, request: Request, id: Str) -> Response {
 }
 
 fn decline(caller: SignedIn<Text>, request: Request, id: Str) -> Response {
-  database.write(request, caller, (state, tx) => {
+  line.write(request, caller, (state, tx) => {
     access.permit(tx, :farm)
     http.json_of(200, describe(id, settle(edit state, tx, id, :declined)))
   })
 }
 
 fn withdraw(caller: SignedIn<Text>, request: Request, id: Str) -> Response {
-  database.write(request, caller, (state, tx) => {
+  line.write(request, caller, (state, tx) => {
     access.permit(tx, :farm)
     http.json_of(200, describe(id, settle(edit state, tx, id, :withdrawn)))
   })

@@ -6,18 +6,21 @@ import server/verbs { Verbs }
 import ./access
 import ./giving_way
 import ./layout { Layout }
+import ./line
 import ./paging { Page, Paging }
 import ./span { Span, end_of_time }
 import ./state { database }
 import ./supply { Period }
 import ./units { Flow, Time }
 
+// A new canal or supply may have to look at every turn that's still to come.
+const time_limit = 90s
+
 pub fn add_routes(edit router: http.Router<Text>) {
   router.read("GET /canal", show_canal)
   router.read("GET /supply", list_supply)
 
-  // Either of these may have to look at every turn that's still to come.
-  limits = http.Options { max_body: 1 << 20, cpu: 60s, time_limit: 90s, memory: 1 << 30 }
+  limits = http.Options { max_body: 1 << 20, cpu: 60s, time_limit: forever, memory: 1 << 30 }
   router.with(limits, group => {
     group.write("PUT /canal", set_canal)
     group.write("POST /supply", set_supply)
@@ -30,7 +33,7 @@ fn show_canal(_: SignedIn<Text>, request: Request) -> Layout {
 
 fn set_canal(caller: SignedIn<Text>, request: Request, given: Layout) -> Response {
   network = given.to_canal()
-  database.write(request, caller, (state, tx) => {
+  line.write_alone(request, caller, time_limit, (state, tx) => {
     access.permit(tx, :manage)
     kept = Set.of(network.gates.map(gate => gate.name))
     for gate in state.canal().gates {
@@ -68,7 +71,7 @@ fn set_supply(caller: SignedIn<Text>, request: Request, given: NewSupply) -> Res
     fail error.bad_request("It must end after it starts.", code: "bad_times")
   }
 
-  database.write(request, caller, (state, tx) => {
+  line.write_alone(request, caller, time_limit, (state, tx) => {
     access.permit(tx, :manage)
     state.supply.set(Period { span, flow: given.flow })
     to_come = Span { from: max(span.from, tx.now), until: span.until }
