@@ -43,6 +43,7 @@
     records alone would give.
 19. The manager's supply, canal or placing is never thrown away because someone else wrote
     meanwhile.
+20. A preview changes nothing, and lists exactly the turns that the real request would.
 
 ## Other rules
 **Water**
@@ -114,6 +115,7 @@
 - Nobody gives way to a gate that's open outside its turn. It's in `must_close`, once, if a flow at
   or below it is short at any moment of the changed time within the next hour. That counts the gates
   that a booking would, once turns have given way.
+- A preview doesn't use up its `Idempotency-Key`, so sending it again works it out afresh.
 
 **Orders**
 - All of an order's windows lie inside one season, even those that are past. One window may begin as

@@ -70,6 +70,7 @@ Send `Authorization: Bearer TOKEN`. Times are RFC 3339. A list has `items` and `
 | `POST`, `DELETE /people/:name/token` | manager | Replaces or revokes a token. Replacing it withdraws that farmer's open offers |
 | `PUT /canal` | manager | The whole network, as above, with each parent before its branches |
 | `POST /supply` | manager | `from`, `until`, `flow`. It replaces the supply for that time |
+| `POST /canal/preview`, `/supply/preview` | manager | The same bodies. Each gets the answer or the refusal that the real request would, and changes nothing |
 | `PUT /seasons/:season` | manager | `from`, `until` |
 | `PUT /seasons/:season/allotments/:farmer/:gate` | manager | `minutes` |
 | `POST /turns` | farmer | `gate`, `start`, `minutes`. The refusal `below_minimum_flow` has `stretch`, `at`, `flow` and `minimum_flow` |
@@ -107,7 +108,9 @@ No other turn is moved to make room for it, so the request may get 409, which ch
 | `below_minimum_flow` | There's no longer water for that time, or the turn hasn't started and no longer fits. It says where and when, as for a booking |
 
 A new canal or supply answers with the turns that `gave_way`, and those that `must_close`.
-NOTES.md says how those are chosen, and has the other rules that the spec left open.
+**A turn that gave way isn't restored, even if the supply was mistyped, so preview it first.** A
+preview holds nothing, so turns that are booked after it may give way too. NOTES.md says how the
+turns are chosen, and has the other rules that the spec left open.
 
 ## Orders
 
@@ -131,7 +134,8 @@ An allotment can make 2,000 orders, and none while 20 are waiting.
 
 Writes take their turns in the order that they arrive, and reads carry on meanwhile. A canal, a
 supply or a placing gets 90 s, and a record or a new token gets 30 s. That time begins when its turn
-comes, and it waits for that as long as it takes, so nothing that others send can stop it.
+comes, and it waits for that as long as it takes, so nothing that others send can stop it. A
+preview does all of the real request's work, so it takes as long, and writes wait for it too.
 
 **Any other write waits for up to 2 minutes,** and then gets 503 and changes nothing. That's longer
 than any one change may run, so it takes several long ones in a row.
@@ -229,7 +233,8 @@ reply takes isn't checked for leaks at all.
   week. Bookings, cancellations, trades, records, gates left open, new canals and supplies, and
   crashes come in any order, and records are taken back. It's also compared after each record of a
   busy handover, as a busy day's supply falls, and when others have used what a wrong record freed.
-  For orders and placings, the model tries every minute in turn.
+  For orders and placings, the model tries every minute in turn. Each canal and supply is previewed
+  first, which has to give the same answer and leave every stored row as it was.
 - Scenes are played with and without a secret balance, trade or order, and another farmer and a
   gatekeeper have to get the same replies from the routes that they may use. NOTES.md lists what is
   meant to show.

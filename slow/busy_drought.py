@@ -60,7 +60,7 @@ def main():
 
         slots = random.Random(1).sample(range(TURNS), TURNS)
         book_nth = lambda n: book(slots[n] * 777 % GATES, NOW + timedelta(hours=2, minutes=2 * slots[n]), 240)
-        timed(f"{TURNS} bookings", lambda: together(book_nth, TURNS))
+        booked = set(timed(f"{TURNS} bookings", lambda: together(book_nth, TURNS)))
 
         for entry in network["gates"][100:]:
             entry["draw"] = 175
@@ -72,7 +72,9 @@ def main():
             try:
                 for method, path, body in changes:
                     time.sleep(1)
-                    assert timed(f"{method} {path}", lambda: call(MANAGER, method, path, body))["gave_way"]
+                    preview = timed(f"{path}/preview", lambda: call(MANAGER, "POST", f"{path}/preview", body))
+                    real = timed(f"{method} {path}", lambda: call(MANAGER, method, path, body))
+                    assert booked & set(preview["gave_way"]) == booked & set(real["gave_way"]) != set()
             finally:
                 done.set()
             for writer in writers:

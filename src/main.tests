@@ -96,7 +96,9 @@ fn set_up_neighbours(name: Str) -> Customer {
   (farmer, neighbour) = (add_farmer(name, "east-2"), add_farmer("{name}-next", "west-1"))
   (keeper, leaver) = (add_person("{name}-keeper", "gatekeeper"), add_farmer("{name}-gone", "top"))
   expect manager().delete("/people/{name}-gone/token").status() == 204
-  expect manager().put("/canal", manager().get("/canal").body).status() == 200
+  layout = manager().get("/canal").body
+  expect manager().post("/canal/preview", layout).status() == 200
+  expect manager().put("/canal", layout).status() == 200
 
   hour = 10 + 2 * manager().get("/people").int_at("items.size") / 4
   _ = (booked(farmer, "east-2", "{hour}:00", 30), booked(neighbour, "west-1", "{hour}:00", 30))
@@ -134,7 +136,9 @@ fn set_up_neighbours(name: Str) -> Customer {
     staff_only: [
       "POST DELETE /people/*",
       "PUT /canal",
+      "POST /canal/preview",
       "POST /supply",
+      "POST /supply/preview",
       "PUT /seasons/*",
       "POST /seasons/:season/orders/place",
       "/turns/:id/open",
@@ -165,5 +169,6 @@ test "each route keeps to its roles, and keeps one farmer's minutes from another
 
 test "no sequence of requests breaks a rule or panics" (seed: request_search.Seed) {
   set_time_limit(5m)
-  request_search.run(with_district, seed, set_up_neighbours)
+  previews = ["POST /canal/preview", "POST /supply/preview"]
+  request_search.run(with_district, seed, set_up_neighbours, except: previews)
 }

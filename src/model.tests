@@ -388,19 +388,31 @@ fn Model.keep_flags_of(edit self, earlier: Model) {
   }
 }
 
+// Previews a new supply or canal, which has to change nothing and give the answer that it then
+// gets.
+fn enter_after_preview(method: Str, path: Str, body: Str) -> Reply {
+  rows = scenarios.stored_rows()
+  preview = manager().post("{path}/preview", body)
+  expect scenarios.stored_rows() == rows
+
+  reply = manager().call(method, path, body)
+  expect preview.status() == 200 and preview.body == reply.body
+  reply
+}
+
 fn Model.set_supply(edit self, from: Moment, until: Moment, flow: Int) {
   body = json.object().put("from", from).put("until", until).put("flow", flow)
   earlier = self
   @supplies.push((from, until, flow))
   @keep_flags_of(earlier)
-  @give_way(manager().post("/supply", body.finish()), from, until)
+  @give_way(enter_after_preview("POST", "/supply", body.finish()), from, until)
 }
 
 fn Model.set_canal(edit self, works: Works) {
   earlier = self
   @works = works
   @keep_flags_of(earlier)
-  @give_way(manager().put("/canal", works.layout()), @edges[0], @edges[slots])
+  @give_way(enter_after_preview("PUT", "/canal", works.layout()), @edges[0], @edges[slots])
 }
 
 fn Model.trade(edit self, giver: Gate, taker: Gate, minutes: Int) {

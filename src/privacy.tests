@@ -16,7 +16,9 @@ const managers_writes: [Str] = [
   "POST /people/:name/token",
   "DELETE /people/:name/token",
   "PUT /canal",
+  "POST /canal/preview",
   "POST /supply",
+  "POST /supply/preview",
   "PUT /seasons/:season",
   "POST /seasons/:season/orders/place",
   "PUT /seasons/:season/allotments/:farmer/:gate",

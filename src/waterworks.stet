@@ -1,4 +1,5 @@
-// The routes by which the manager enters the canal and the supply, and everyone reads them.
+// The routes by which the manager previews and enters the canal and the supply, and everyone reads
+// them.
 import error
 import json { Json }
 import server/http { Request, Response, SignedIn }
@@ -23,18 +24,38 @@ pub fn add_routes(edit router: http.Router<Text>) {
   limits = http.Options { max_body: 1 << 20, cpu: 60s, time_limit: forever, memory: 1 << 30 }
   router.with(limits, group => {
     group.write("PUT /canal", set_canal)
+    group.write("POST /canal/preview", preview_canal)
     group.write("POST /supply", set_supply)
+    group.write("POST /supply/preview", preview_supply)
   })
 }
+
+// A preview is the very same change, with its edits discarded at the end.
+type Purpose = save | preview
 
 fn show_canal(_: SignedIn<Text>, request: Request) -> Layout {
   database.read(request, state => Layout.of(state.canal()))
 }
 
 fn set_canal(caller: SignedIn<Text>, request: Request, given: Layout) -> Response {
+  change_canal(caller, request, given, :save)
+}
+
+fn preview_canal(caller: SignedIn<Text>, request: Request, given: Layout) -> Response {
+  change_canal(caller, request, given, :preview)
+}
+
+fn change_canal(
+  caller: SignedIn<Text>,
+  request: Request,
+  given: Layout,
+  purpose: Purpose,
+) -> Response {
   network = given.to_canal()
   line.write_alone(request, caller, time_limit, (state, tx) => {
     access.permit(tx, :manage)
+    if purpose is :preview { tx.dry_run() }
+
     kept = Set.of(network.gates.map(gate => gate.name))
     for gate in state.canal().gates {
       if not kept.has(gate.name) and state.accounts.count_by(it => it.gate, gate.name) > 0 {
@@ -66,6 +87,19 @@ fn list_supply(_: SignedIn<Text>, request: Request, paging: Paging) -> Page<Supp
 data NewSupply is Json { from: Time, until: Time, flow: Flow }
 
 fn set_supply(caller: SignedIn<Text>, request: Request, given: NewSupply) -> Response {
+  change_supply(caller, request, given, :save)
+}
+
+fn preview_supply(caller: SignedIn<Text>, request: Request, given: NewSupply) -> Response {
+  change_supply(caller, request, given, :preview)
+}
+
+fn change_supply(
+  caller: SignedIn<Text>,
+  request: Request,
+  given: NewSupply,
+  purpose: Purpose,
+) -> Response {
   span = Span { from: given.from, until: given.until }
   if span.is_empty() {
     fail error.bad_request("It must end after it starts.", code: "bad_times")
@@ -73,6 +107,8 @@ fn set_supply(caller: SignedIn<Text>, request: Request, given: NewSupply) -> Res
 
   line.write_alone(request, caller, time_limit, (state, tx) => {
     access.permit(tx, :manage)
+    if purpose is :preview { tx.dry_run() }
+
     state.supply.set(Period { span, flow: given.flow })
     to_come = Span { from: max(span.from, tx.now), until: span.until }
     http.json_of(200, giving_way.make_way(edit state, to_come, tx.now))

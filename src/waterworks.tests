@@ -1,7 +1,8 @@
-import server/scenarios { Reply, move_clock }
+import server/scenarios { Reply, kill, move_clock, start }
 import ./scene {
-  add_farmer, add_person, balance, booked, enter_supply, manager, record_step, refusal, set_clock,
-  set_up_district, small_canal, standing, straight_canal, today, with_server, with_village,
+  Village, order_water, with_season, add_farmer, add_person, balance, booked, enter_supply, manager,
+  record_step, refusal, set_clock, set_up_district, small_canal, standing, straight_canal, today,
+  with_server, with_village,
 }
 
 with scenarios
@@ -202,5 +203,82 @@ test "a gate that's open outside its turn needn't close for a turn that has just
     expect record_step(village.keeper, d, "open", "05:50").status() == 200
     expect lists(manager().put("/canal", straight_canal(56))) == Lists { must_close: [d] }
     expect lists(manager().put("/canal", straight_canal(61))) == Lists { gave_way: [a] }
+  })
+}
+
+fn season_supply(flow: Int) -> Text {
+  dates = json.object().put("from", "2027-02-28T00:00:00Z").put("until", "2027-03-28T00:00:00Z")
+  dates.put("flow", flow).finish()
+}
+
+// a books 07:00, and b's order gets the same hour. Returns their turns, and the order.
+fn book_and_order(village: Village) -> (Text, Text, Text) {
+  a = village.book("a", "07:00", 60)
+  ordered = order_water(village.farmers["b"], "b", 60, ["07:00-12:00"])
+  expect ordered.text_at("turn.start") == today("07:00")
+  (a, "/turns/{ordered.text_at("turn.id")}", "/orders/{ordered.text_at("id")}")
+}
+
+test "a preview of a supply lists who would give way, and changes nothing" {
+  restarts = each(false, true)
+  with_season(village => {
+    (a, b, order) = book_and_order(village)
+    expect lists(manager().post("/supply/preview", season_supply(10))) == Lists { gave_way: [a, b] }
+    if restarts {
+      kill()
+      start([])
+    }
+
+    expect manager().get("/flows?at={today("07:00")}").json_at("supply") == "100.000"
+    expect [a, b].map(standing) == ["booked 60", "booked 60"]
+    expect manager().get(order).text_at("status") == "placed"
+    expect ["a", "b"].map(name => balance(village.farmers[name])) == [60, 60]
+
+    for path in ["/supply/preview", "/supply"] {
+      expect lists(manager().post(path, season_supply(50))) == Lists { gave_way: [b] }
+    }
+  })
+}
+
+test "so does a preview of a canal" {
+  with_season(village => {
+    (a, _, _) = book_and_order(village)
+    thirsty = straight_canal(10)
+      .replace(`"a", "stretch": "main", "draw": 40`, `"a", "stretch": "main", "draw": 400`)
+    expect lists(manager().post("/canal/preview", thirsty)) == Lists { gave_way: [a] }
+    expect standing(a) == "booked 60"
+    expect manager().get("/canal").json_at("gates.0.draw") == "40.000"
+  })
+}
+
+test "a preview is refused just as the real request is" {
+  with_season(village => {
+    (layout, boss) = (straight_canal(10), manager())
+    for (caller, method, path, body, status) in [
+      (boss, "POST", "/supply", season_supply(-1), 400),
+      (boss, "POST", "/supply", season_supply(1).replace("03-28", "02-28"), 400),
+      (boss, "PUT", "/canal", layout.replace(`"name": "b"`, `"name": "a"`), 400),
+      (boss, "PUT", "/canal", layout.replace(`"name": "b"`, `"name": "e"`), 409),
+      (village.farmers["a"], "POST", "/supply", season_supply(1), 403),
+      (village.farmers["a"], "PUT", "/canal", layout, 403),
+      (village.keeper, "POST", "/supply", season_supply(1), 403),
+      (village.keeper, "PUT", "/canal", layout, 403),
+    ] {
+      (preview, real) = (caller.post("{path}/preview", body), caller.call(method, path, body))
+      expect (preview.status(), real.status()) == (status, status) and preview.body == real.body
+    }
+  })
+}
+
+test "a preview doesn't use up its idempotency key, so it's never stale" {
+  with_season(village => {
+    boss = manager().with_header("idempotency-key", "drought")
+    expect lists(boss.post("/supply/preview", season_supply(10))) == Lists {}
+    a = village.book("a", "07:00", 60)
+    for path in ["/supply/preview", "/supply"] {
+      expect lists(boss.post(path, season_supply(10))) == Lists { gave_way: [a] }
+    }
+
+    expect standing(a) == "gave_way 0"
   })
 }

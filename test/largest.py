@@ -139,8 +139,11 @@ def main():
         assert all(call(MANAGER, "GET", f"/turns/{turn['id']}")["shorted"] == [] for turn in overruns)
 
         # The turns that have started stay, whether or not their openings are recorded.
+        preview = lambda: call(MANAGER, "POST", "/supply/preview", {**season, "flow": 1000})
+        foreseen = timed("a preview", preview)["gave_way"]
         halved = timed("half of the water", lambda: set_supply(1000))["gave_way"]
         dried = timed("no water", lambda: set_supply(0))
+        assert halved == foreseen
         assert halved and len(halved) + len(dried["gave_way"]) == TURNS - len(overruns)
         assert sorted(dried["must_close"]) == sorted(turn["id"] for turn in waiting)
         assert book(1, first, 1, 409)["error"] == "below_minimum_flow"
