@@ -3,7 +3,8 @@ import tasks
 import server/scenarios { TestClient, kill, move_clock, start }
 import ./scene {
   add_farmer, add_person, booked, correct_opening, enter_supply, flow_at, manager, record_run,
-  record_step, set_up_district, shorted_at, with_server,
+  record_step, set_clock, set_up_district, shorted_at, straight_canal, take_record_back,
+  with_season, with_server,
 }
 
 with scenarios
@@ -160,5 +161,69 @@ test "after a corrected supply, a late opening updates the flags, and a record o
     expect shorted_at(day.b).is_empty()
     write_up(day.c, "07:35", "08:00")
     expect shorted_at(day.b) == ["07:00"]
+  })
+}
+
+// A turn `a` at 07:00 closed half an hour late, into the turns `b` and `c`. All three gates drew
+// this much at the time, and it's now 10:00.
+fn with_late_closing(draw: Int, scene: fn(Handover)) {
+  with_season(village => {
+    draws_become(draw)
+    day = Handover {
+      kim: village.keeper,
+      a: village.book("a", "07:00", 60),
+      b: village.book("b", "08:00", 60),
+      c: village.book("c", "08:00", 60),
+    }
+
+    set_clock("10:00")
+    day.send_late_closing()
+    scene(day)
+  })
+}
+
+fn Handover.send_late_closing(self) { write_up(@a, "07:00", "08:30") }
+
+// When `b` and `c` were shorted.
+fn Handover.flags(self) -> Text { "{shorted_at(@b).join(" ")}/{shorted_at(@c).join(" ")}" }
+
+fn draws_become(draw: Int) {
+  layout = straight_canal(10).replace(`"draw": 40`, "\"draw\": {draw}")
+  expect manager().put("/canal", layout).status() == 200
+}
+
+test "after smaller draws, true flags stay until the late turn's own record is sent again" {
+  with_late_closing(40, day => {
+    expect day.flags() == "08:00/08:00"
+    draws_become(20)
+    expect record_run(day.kim, day.c, "08:00", "08:20").status() == 200
+    expect day.flags() == "08:00/08:00"
+    expect take_record_back(day.c).status() == 200
+    expect day.flags() == "08:00/08:00"
+    day.send_late_closing()
+    expect day.flags() == "/"
+  })
+}
+
+test "after larger draws, turns that had their water aren't flagged until then" {
+  with_late_closing(20, day => {
+    expect day.flags() == "/"
+    draws_become(40)
+    expect record_run(day.kim, day.c, "08:00", "08:20").status() == 200
+    expect day.flags() == "/"
+    day.send_late_closing()
+    expect day.flags() == "08:00/08:00"
+  })
+}
+
+test "flags that a new canal judges the same still follow each record" {
+  with_late_closing(40, day => {
+    one_more = `"gates": [{"name": "e", "stretch": "main", "draw": 5},`
+    expect manager().put("/canal", straight_canal(10).replace(`"gates": [`, one_more)).status()
+      == 200
+    expect record_run(day.kim, day.c, "08:40", "09:00").status() == 200
+    expect day.flags() == "/08:00"
+    expect take_record_back(day.c).status() == 200
+    expect day.flags() == "08:00/08:00"
   })
 }
