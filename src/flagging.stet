@@ -48,14 +48,15 @@ pub spec fn is_right(
 }
 
 // Whether the flags are as they should be after a record for the turn `id`. Those that it causes
-// are right. Any other is right too, unless it was already out of date and has been left alone.
+// are right, and so is any other that was right. One that was out of date stays as it was.
 pub spec fn follow_record(before: State, after: State, id: Text, now: Moment) -> Bool {
   every ids: (Text, Text) {
-    flag = after.flags.row(ids)
-    is_right(after, ids.0, ids.1, flag, now)
-      or (ids.0 != id
-        and flag == before.flags.row(ids)
-        and not is_right(before, ids.0, ids.1, flag, now))
+    (was, flag) = (before.flags.row(ids), after.flags.row(ids))
+    if ids.0 == id or is_right(before, ids.0, ids.1, was, now) {
+      is_right(after, ids.0, ids.1, flag, now)
+    } else {
+      flag == was
+    }
   }
 }
 

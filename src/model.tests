@@ -139,8 +139,8 @@ data ModelTurn {
   gave_way: Bool = false,
   opened: Moment? = none,
   closed: Moment? = none,
-  // The turns that it shorted, if a new canal or supply has left those flags out of date.
-  old_flags: Flags? = none,
+  // By the other turn, each flag or lack of one that the canal and supply now judge differently.
+  old_flags: Map<Text, Moment?> = Map(),
 }
 
 fn ModelTurn.is_waiting(self) -> Bool { @withdrawn is none and @opened is none }
@@ -284,9 +284,37 @@ fn Model.shorts(self, cause: ModelTurn, other: ModelTurn, at: Moment) -> Bool {
         and @is_short(reach, at, @drawing(at) + [other.gate])))
 }
 
-fn Model.shorted_by(self, cause: ModelTurn) -> Flags {
+// The first moment that it shorted each of the turns, by the canal and the supply as they now are.
+fn Model.judge(self, cause: ModelTurn) -> List<Moment?> {
   overrun = @moments().filter(at => cause.overran(at))
-  @turns.filter_map(other => (other.id, try overrun.first_where(at => @shorts(cause, other, at))))
+  @turns.map(other => overrun.first_where(at => @shorts(cause, other, at)))
+}
+
+// Its flag for each of the turns.
+fn Model.flags_of(self, cause: ModelTurn) -> List<Moment?> {
+  var flags = @judge(cause)
+  for which, other in @turns {
+    if cause.old_flags.get(other.id) is some(kept) { flags[which] = kept }
+  }
+
+  flags
+}
+
+fn Model.shorted_by(self, cause: ModelTurn) -> Flags {
+  flags = @flags_of(cause)
+  List
+    .filled_by(@turns.size, which => Int(which))
+    .filter_map(which => (@turns[which].id, try flags[which]))
+}
+
+// Notes which of a turn's `flags` would now be judged differently.
+fn Model.keep_flags(edit self, which: Int, flags: [Moment?]) {
+  var kept = Map<Text, Moment?>()
+  for other, judged in @judge(@turns[which]) {
+    if flags[other] != judged { kept[@turns[other].id] = flags[other] }
+  }
+
+  @turns[which].old_flags = kept
 }
 
 // `reply` is a refusal for the water that this gate would take.
@@ -382,10 +410,7 @@ fn Model.give_way(edit self, reply: Reply, from: Moment, until: Moment) {
 
 // A new canal or supply alone doesn't change the flags.
 fn Model.keep_flags_of(edit self, earlier: Model) {
-  for which, cause in earlier.turns {
-    flags = cause.old_flags else earlier.shorted_by(cause)
-    @turns[which].old_flags = if flags == @shorted_by(cause) { none } else { flags }
-  }
+  for which, cause in earlier.turns { @keep_flags(which, earlier.flags_of(cause)) }
 }
 
 // Previews a new supply or canal, which has to change nothing and give the answer that it then
@@ -449,7 +474,7 @@ fn Model.follow(edit self, plan: Plan) {
 // `reply` is the answer to a record that would give a turn these times.
 fn Model.record(edit self, reply: Reply, which: Int, opened: Moment, closed: Moment?) {
   was = @turns[which]
-  new = ModelTurn { ..was, opened, closed, old_flags: none }
+  new = ModelTurn { ..was, opened, closed }
   held_times = @edges.filter(at => new.had_gate(at, @now))
   others = @turns.filter(other => other.id != new.id and other.gate == new.gate)
   if (closed else opened) < opened {
@@ -464,25 +489,18 @@ fn Model.record(edit self, reply: Reply, which: Int, opened: Moment, closed: Mom
   }
 }
 
-// The overruns at any time that the turn is or was off its plan get their flags afresh.
+// Only the turn's own old flags go. Any other stays, and is no longer old if it now happens to
+// agree.
 fn Model.change_record(edit self, which: Int, new: ModelTurn) {
-  was = @turns[which]
-  @turns[which] = new
-  off_plan = @moments().filter(at => {
-    [was, new].any(turn => turn.reserves(at, @now))
-      and [was, new].any(turn => not turn.is_due(at) or turn.was_shut(at))
-  })
-
-  for edit cause in @turns {
-    if off_plan.any(at => cause.overran(at)) { cause.old_flags = none }
-  }
+  @turns[which] = ModelTurn { ..new, old_flags: Map() }
+  for cause in 0..@turns.size { @keep_flags(cause, @flags_of(@turns[cause])) }
 }
 
 fn Model.take_back(edit self, which: Int) {
   was = @turns[which]
   gate = was.gate
   reply = scene.take_record_back("/turns/{was.id}")
-  new = ModelTurn { ..was, opened: none, closed: none, old_flags: none }
+  new = ModelTurn { ..was, opened: none, closed: none }
   var trial = copy self
   trial.change_record(which, new)
 
@@ -691,7 +709,7 @@ fn flags_at(shown: Reply, path: Str) -> Flags {
 fn Model.check(self) {
   for gate in Gate.all { expect balance(@farmers[Int(gate)]) == @balance(gate) }
   for order in @orders { @check_order(order, manager().get("/orders/{order.id}")) }
-  flags = @turns.map(cause => (cause.id, cause.old_flags else @shorted_by(cause)))
+  flags = @turns.map(cause => (cause.id, @shorted_by(cause)))
   for which, turn in @turns {
     shown = manager().get("/turns/{turn.id}")
     expect shown.int_at("charged") == turn.cost()
@@ -788,6 +806,19 @@ type FewSlots = Int where 0 <= it <= 3
 // A turn, the slot at which its gate moved, and how long it was open if both times are recorded.
 type HandoverRecord = (Which, FewSlots, FewSlots?)
 
+// The top gate has closed two slots late, while every other gate was due.
+fn busy_handover(works: Works) -> Model {
+  var model = Model([Width.half_hour], 300)
+  model.set_canal(works)
+  model.book(:top, 0, 1)
+  for gate in Gate.all[1..] { model.book(gate, 1, 2) }
+  model.book(:top, 3, 1)
+
+  model.move_to(model.edges[3] + 1s)
+  model.write_up(0, model.edges[0], model.edges[3])
+  model
+}
+
 // The tests above seldom have a flag that depends on a third turn's record. Here most do.
 test "it agrees after each record of a busy handover, however early or late the gates move" (
   works: Works,
@@ -797,14 +828,7 @@ test "it agrees after each record of a busy handover, however early or late the 
 ) {
   set_time_limit(5m)
   with_server(() => {
-    var model = Model([Width.half_hour], 300)
-    model.set_canal(works)
-    model.book(:top, 0, 1)
-    for gate in Gate.all[1..] { model.book(gate, 1, 2) }
-    model.book(:top, 3, 1)
-
-    model.move_to(model.edges[3] + 1s)
-    model.write_up(0, model.edges[0], model.edges[3])
+    var model = busy_handover(works)
     for i, (choice, slot, length) in records {
       which = choice % model.turns.size
       if length is some(count) {
@@ -823,6 +847,38 @@ test "it agrees after each record of a busy handover, however early or late the 
     for which in taken_back {
       model.take_back(which % model.turns.size)
       model.check()
+    }
+  })
+}
+
+type Revision = canal(Works) | supply(FewSlots, Level)
+
+// A turn, and the slot at which its gate opened and for how many, or none to take its record back.
+type Rewrite = (Which, (FewSlots, FewSlots)?)
+
+test "it agrees on which flags stay, when the canal and the past supply change between records" (
+  works: Works,
+  rounds: [(Revision, [Rewrite; 3]); 5],
+) {
+  set_time_limit(5m)
+  with_server(() => {
+    var model = busy_handover(works)
+    edges = model.edges
+    for (revision, rewrites) in rounds {
+      match revision {
+        :canal(new) => model.set_canal(new)
+        :supply(slot, level) => model.set_supply(edges[slot], edges[4], 25 * level)
+      }
+
+      for (choice, times) in rewrites {
+        which = choice % model.turns.size
+        match times {
+          some((slot, count)) => model.write_up(which, edges[slot], edges[min(slot + count, 3)])
+          none => model.take_back(which)
+        }
+
+        model.check()
+      }
     }
   })
 }

@@ -426,6 +426,21 @@ spec fn flags_follow_records(before: State, after: State, now: Moment) -> Bool {
     }
 }
 
+// The harm: nobody gains or loses a flag to a new canal or supply, or to another turn's record that
+// makes no difference to whether they were shorted.
+spec fn flags_change_for_a_reason(before: State, after: State, now: Moment) -> Bool {
+  every ids: (Text, Text) {
+    if after.flags.row(ids) != before.flags.row(ids) {
+      identical(after.canal(), before.canal())
+        and identical(after.supply, before.supply)
+        and (after.turns.differs_only_at(before.turns, ids.0) or any moment: Moment {
+          flagging.turn_shorts(after, ids.0, ids.1, moment, now)
+            != flagging.turn_shorts(before, ids.0, ids.1, moment, now)
+        })
+    }
+  }
+}
+
 spec fn State.turn_count(self, id: AccountId) -> Int {
   @turns.rows_with(it => it.account, id).size()
 }

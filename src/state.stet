@@ -416,6 +416,7 @@ pub State is saved_state.Stored {
       proved require if before.is_valid() { turns_made_way(before, after, tx.now) }
       proved require if before.is_valid() { turns_had_to_give_way(before, after, tx.now) }
       proved require if before.is_valid() { flags_follow_records(before, after, tx.now) }
+      proved require if before.is_valid() { flags_change_for_a_reason(before, after, tx.now) }
       proved require if before.is_valid() { new_turns_share_no_gate(before, after) }
       proved require if before.is_valid() { taking_back_leaves_room(before, after, tx.now) }
       proved require taking_back_lends_no_minutes(before, after, tx.now)
