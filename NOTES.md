@@ -44,6 +44,7 @@
 19. The manager's supply, canal or placing is never thrown away because someone else wrote
     meanwhile.
 20. A preview changes nothing, and lists exactly the turns that the real request would.
+21. Another turn's record only changes a flag if that record itself makes the difference.
 
 ## Other rules
 **Water**
@@ -85,12 +86,8 @@
   keep its minimum. It's judged from its booked start until it ends, closes or is withdrawn, as
   though its own gate were open throughout.
 - An early opening flags turns as a late closing does. Flags appear once the closing is recorded.
-- An overrun's flags are worked out again, from the canal and the supply as they're then entered,
-  when its own record is corrected, or when another record for the same time has or had a gate open
-  outside its turn, opened late or closed early. Taking a record back counts as correcting it. Until
-  then, saved flags stay as they are.
-- A new canal or supply alone doesn't change flags. So the manager who enters a lower supply
-  afterward has to send the late closing's record again to flag the turns that it shorted.
+- Each pair of turns is taken by itself, so some of an overrun's flags may stay while the rest
+  follow a record. A flag counts as judged differently even if only its moment would differ.
 - A flag refunds nothing. The manager can allot more minutes.
 
 **Taking a record back**

@@ -112,6 +112,22 @@ A new canal or supply answers with the turns that `gave_way`, and those that `mu
 preview holds nothing, so turns that are booked after it may give way too. NOTES.md says how the
 turns are chosen, and has the other rules that the spec left open.
 
+## Flags after a new canal or supply
+
+A new canal or supply changes no flag. If it would judge a flag differently, or the lack of one,
+that stays as it is through other turns' records. It only changes when the manager sends the late
+turn's own record again, or takes it back. All other flags follow each record. An early opening
+counts as a late closing does.
+
+The service doesn't keep earlier canals or supplies, so this is still inexact:
+- A flag that stays does so even if a later record shows that it was wrong, and a missing one isn't
+  added even if a later record shows that it was deserved.
+- Whatever is worked out goes by the present canal and supply, and not by those of the time. That
+  covers a late closing that's first recorded or sent again after the change, and any flag that
+  still follows records.
+- If a record happens to make the present canal agree with a flag that stayed, that flag follows
+  records from then on. So taking that record back may not put things back as they were.
+
 ## Orders
 
 A start fits an order if it's on a whole minute, the turn lies inside one window, and the farmer's
@@ -166,10 +182,11 @@ way). For a booking, a gate that's open outside its turn counts as open for one 
   open outside their turns. That the service knows which booking was earlier is only tested.
 - *Flags.* Once a turn's closing is recorded, it has a flag for exactly the turns that it shorted,
   each at the first moment that it did. Until then it flags nobody. No change adds a wrong flag or
-  drops a right one, and every record leaves right the flags that were right. But a new canal, or a
-  new supply for a past time, changes what's right. The saved flags stay until a record has them
-  worked out again, and **a flag that was true at the time may then go.** An earlier version, or a
-  clock that's set back, can also leave flags out of date. That nothing else does is only tested.
+  drops a right one, and every record leaves right the flags that were right. A new canal, or a new
+  supply for a past time, changes what's right, but changes no flag. When another turn's record
+  changes, a flag that's out of date stays as it is, and any other only changes if that record makes
+  a difference to that shortage. An earlier version, or a clock that's set back, can also leave
+  flags out of date. That nothing else does is only tested.
 - *The order of records.* Only one set of flags is right for the same turns, records, canal and
   supply, unless the clock is set back. So flags that were right end up the same in any order.
 - *Turns.* A new turn is for a time to come, and is in its booker's own name unless the manager is
@@ -204,6 +221,7 @@ and of every change. Data that an earlier version saved isn't checked.
 puts their answers in its reply, is only tested.
 - A booking is refused for its gate or its water only if that's true. A shortage is given with its
   first moment, a stretch that's short then, and that stretch's flow.
+- A record that's sent again unchanged puts right that turn's own flags, and no other old ones.
 - Taking a record back is refused for its gate or its water only if the turn wouldn't fit.
 - The start that's found for an order is the earliest that fits within the time that's searched, and
   one is found if any fits. A placing lists as `placed` just the orders that got a turn. The order
@@ -233,8 +251,9 @@ reply takes isn't checked for leaks at all.
   week. Bookings, cancellations, trades, records, gates left open, new canals and supplies, and
   crashes come in any order, and records are taken back. It's also compared after each record of a
   busy handover, as a busy day's supply falls, and when others have used what a wrong record freed.
-  For orders and placings, the model tries every minute in turn. Each canal and supply is previewed
-  first, which has to give the same answer and leave every stored row as it was.
+  Flags are compared as canals and past supplies change between records. For orders and placings,
+  the model tries every minute in turn. Each canal and supply is previewed first, which has to give
+  the same answer and leave every stored row as it was.
 - Scenes are played with and without a secret balance, trade or order, and another farmer and a
   gatekeeper have to get the same replies from the routes that they may use. NOTES.md lists what is
   meant to show.
@@ -245,9 +264,9 @@ reply takes isn't checked for leaks at all.
   record during 1,000 overruns at once took about 0.05 s, with some 25,000 flags among them.
 - Other writes wait for each write. Booking a week that has 28,000 turns takes about 0.6 s, even if
   it's refused, and a booking gets 2 s. A record that works out overruns again takes about 0.25 s
-  for each month that they cover at 720 turns a day, or 0.15 s for each day at 4,000. It gets 30 s.
-  So does taking one back, which does the same work, and takes up to 1.5 s more if its turn is a
-  week that has 28,000 others.
+  for each month that they cover at 720 turns a day, or 0.15 s for each day at 4,000. It takes up to
+  twice that if many of their flags change or are out of date. Taking one back does the same work,
+  and takes up to 1.5 s more if its turn is a week that has 28,000 others.
 - A new token that withdraws 100,000 offers takes 1.5 s, and gets 30 s. NOTES.md gives its limit.
 - These are the times for a new supply on 500 stretches and 2,000 gates, and a new canal does the
   same work. On a slower machine, those of 50 s or more may not go through. slow/drought.py, which

@@ -47,16 +47,39 @@ pub spec fn is_right(
     }
 }
 
-// Whether the flags are as they should be after a record for the turn `id`. Those that it causes
-// are right, and so is any other that was right. One that was out of date stays as it was.
+// Whether `flag` is as it should be after a record for the turn `id`. One that it causes is right,
+// and so is any other that was right. One that was out of date stays as it was.
+spec fn has_followed(
+  before: State,
+  after: State,
+  id: Text,
+  ids: (Text, Text),
+  flag: Moment?,
+  now: Moment,
+) -> Bool {
+  was = before.flags.row(ids)
+  if ids.0 == id or is_right(before, ids.0, ids.1, was, now) {
+    is_right(after, ids.0, ids.1, flag, now)
+  } else {
+    flag == was
+  }
+}
+
 pub spec fn follow_record(before: State, after: State, id: Text, now: Moment) -> Bool {
   every ids: (Text, Text) {
-    (was, flag) = (before.flags.row(ids), after.flags.row(ids))
-    if ids.0 == id or is_right(before, ids.0, ids.1, was, now) {
-      is_right(after, ids.0, ids.1, flag, now)
-    } else {
-      flag == was
-    }
+    has_followed(before, after, id, ids, after.flags.row(ids), now)
+  }
+}
+
+// Whether a change alters the moments at which one turn shorted another.
+pub spec fn makes_a_difference(
+  before: State,
+  after: State,
+  ids: (Text, Text),
+  now: Moment,
+) -> Bool {
+  any moment: Moment {
+    turn_shorts(after, ids.0, ids.1, moment, now) != turn_shorts(before, ids.0, ids.1, moment, now)
   }
 }
 
@@ -178,32 +201,25 @@ fn needs_during(
   needs
 }
 
-// Replaces the flags that name this turn as their cause. Most are as they were, and aren't written.
-fn set_flags(edit state: State, id: Text, shorted: Map<Text, Moment>) {
-  claim every ids: (Text, Text) {
-    state.flags.row(ids)
-      == if ids.0 == id { shorted.get(ids.1) } else { (old state).flags.row(ids) }
-  }
+// The flags that name this turn as their cause, by the turn that it shorted.
+fn saved_flags(state: State, id: Text) -> Map<Text, Moment> {
+  claim every other_id: Text { result.get(other_id) == state.flags.row((id, other_id)) }
 
-  saved = state.flags.all().under(id).keys()
-  for done, flagged in saved {
-    invariant every ids: (Text, Text) {
-      is_dropped = saved[..done].has(ids) and not shorted.has(ids.1)
-      state.flags.row(ids) == if is_dropped { none } else { (old state).flags.row(ids) }
+  var saved = Map<Text, Moment>()
+  for row in state.flags.all().under(id) {
+    invariant every other_id: Text {
+      saved.get(other_id)
+        == if _rest.rows_left().has((id, other_id)) {
+          none
+        } else {
+          state.flags.row((id, other_id))
+        }
     }
 
-    if not shorted.has(flagged.1) { state.flags.remove(flagged) }
+    saved[row.key().1] = row.value()
   }
 
-  spec kept = state.flags
-  for other_id, first in shorted {
-    invariant every ids: (Text, Text) {
-      is_set = ids.0 == id and shorted.has(ids.1) and not _rest.has(ids.1)
-      state.flags.row(ids) == if is_set { shorted.get(ids.1) } else { kept.row(ids) }
-    }
-
-    if state.flags.get((id, other_id)) != first { state.flags.put((id, other_id), first) }
-  }
+  saved
 }
 
 fn overruns_of(causes: Map<Text, Turn>) -> List<Span> {
@@ -263,31 +279,102 @@ fn overran_during(state: State, spans: [Span], now: Moment) -> Map<Text, Turn> {
   causes
 }
 
-fn flag_all(edit state: State, network: Canal, causes: Map<Text, Turn>, now: Moment) {
-  proved require identical(network, state.canal())
-    and every id, cause in causes { state.turns.row(id) == cause }
+// Flags to save, by the turn that overran and the turn that it shorted. None removes one.
+type Changes = Map<(Text, Text), Moment?>
+
+spec fn flag_after(changes: Changes, state: State, ids: (Text, Text)) -> Moment? {
+  if changes.get(ids) is some(flag) { flag } else { state.flags.row(ids) }
+}
+
+// Adds whatever would turn the saved flags of the turn `id` into `shorted`.
+fn add_changes(edit changes: Changes, state: State, id: Text, shorted: Map<Text, Moment>) {
   claim every ids: (Text, Text) {
-    causes.has(ids.0) or state.flags.row(ids) == (old state).flags.row(ids)
+    if ids.0 == id and shorted.get(ids.1) != state.flags.row(ids) {
+      changes.get(ids) is some(flag) and flag == shorted.get(ids.1)
+    } else {
+      changes.get(ids) == (old changes).get(ids)
+    }
   }
 
+  saved = saved_flags(state, id)
+  for other_id, _ in saved {
+    invariant every ids: (Text, Text) {
+      is_dropped =
+        ids.0 == id and saved.has(ids.1) and not _rest.has(ids.1) and not shorted.has(ids.1)
+      if is_dropped {
+        changes.get(ids) is some(none)
+      } else {
+        changes.get(ids) == (old changes).get(ids)
+      }
+    }
+
+    if not shorted.has(other_id) { changes[(id, other_id)] = none }
+  }
+
+  spec dropped = changes
+  for other_id, first in shorted {
+    invariant every ids: (Text, Text) {
+      is_set = ids.0 == id
+        and shorted.has(ids.1)
+        and not _rest.has(ids.1)
+        and saved.get(ids.1) != shorted.get(ids.1)
+      if is_set {
+        changes.get(ids) is some(flag) and flag == shorted.get(ids.1)
+      } else {
+        changes.get(ids) == dropped.get(ids)
+      }
+    }
+
+    if saved.get(other_id) != first { changes[(id, other_id)] = first }
+  }
+}
+
+// Whether `changes` would put this flag right, and only has it if it isn't right already.
+spec fn corrects(changes: Changes, state: State, ids: (Text, Text), now: Moment) -> Bool {
+  is_right(state, ids.0, ids.1, flag_after(changes, state, ids), now)
+    and changes.has(ids) != is_right(state, ids.0, ids.1, state.flags.row(ids), now)
+}
+
+// Whether `times` has every moment at which one turn overran while the other was due.
+spec fn is_settled_by(times: [Span], state: State, ids: (Text, Text)) -> Bool {
+  every moment: Moment {
+    if state.turns.row(ids.0) is some(cause)
+        and state.turns.row(ids.1) is some(other)
+        and cause.overran(moment)
+        and other.is_due(moment) {
+      any_covers(times, moment)
+    }
+  }
+}
+
+// What would put the saved flags of these causes right, going by what happened at these `times`.
+fn corrections(
+  state: State,
+  network: Canal,
+  causes: Map<Text, Turn>,
+  times: [Span],
+  now: Moment,
+) -> Changes {
+  proved require identical(network, state.canal())
+    and every id, cause in causes { state.turns.row(id) == cause }
+  claim every ids, _ in result { causes.has(ids.0) }
   claim if state.is_valid() {
     every ids: (Text, Text) {
-      if causes.has(ids.0) { is_right(old state, ids.0, ids.1, state.flags.row(ids), now) }
+      if causes.has(ids.0) and is_settled_by(times, state, ids) {
+        corrects(result, state, ids, now)
+      }
     }
   }
 
   positions = network.gate_positions()
-  overruns = overruns_of(causes)
-  needs = needs_during(state, network, positions, overruns, now)
+  needs = needs_during(state, network, positions, times, now)
+  var changes = Changes()
   for id, cause in causes {
-    invariant every ids: (Text, Text) {
-      causes.has(ids.0) or state.flags.row(ids) == (old state).flags.row(ids)
-    }
-
+    invariant every ids, _ in changes { causes.has(ids.0) and not _rest.has(ids.0) }
     invariant if state.is_valid() {
       every ids: (Text, Text) {
-        if causes.has(ids.0) and not _rest.has(ids.0) {
-          is_right(old state, ids.0, ids.1, state.flags.row(ids), now)
+        if causes.has(ids.0) and not _rest.has(ids.0) and is_settled_by(times, state, ids) {
+          corrects(changes, state, ids, now)
         }
       }
     }
@@ -296,11 +383,87 @@ fn flag_all(edit state: State, network: Canal, causes: Map<Text, Turn>, now: Mom
       flags.first_shorted(network, positions.of(cause.account.gate), cause.overruns(), needs)
     prove if state.is_valid() {
       every other_id: Text {
-        is_right(old state, id, other_id, shorted.get(other_id), now)
+        if is_settled_by(times, state, (id, other_id)) {
+          is_right(state, id, other_id, shorted.get(other_id), now)
+        }
       }
     }
 
-    set_flags(edit state, id, shorted)
+    add_changes(edit changes, state, id, shorted)
+  }
+
+  changes
+}
+
+// The times that settle each of these flags. Only they need a second look, where an overrun may
+// last for weeks.
+fn times_that_settle(state: State, causes: Map<Text, Turn>, changes: Changes) -> List<Span> {
+  proved require every id, cause in causes { state.turns.row(id) == cause }
+  claim every ids, _ in changes {
+    if causes.has(ids.0) { is_settled_by(result, state, ids) }
+  }
+
+  var shorted = Map<Text, Span>()
+  for ids, _ in changes {
+    invariant every id, due in shorted { state.turns.row(id) is some(held) and held.due() == due }
+    invariant every done, _ in changes {
+      _rest.has(done) or not causes.has(done.0) or shorted.has(done.1)
+    }
+
+    if causes.has(ids.0) and not shorted.has(ids.1) {
+      held = state.turns.get(ids.1) else panic("a flag is between two turns")
+      shorted[ids.1] = held.due()
+    }
+  }
+
+  dues = shorted.values()
+  prove every id, _ in shorted {
+    every moment: Moment {
+      if state.turns.row(id) is some(held) and held.is_due(moment) { any_covers(dues, moment) }
+    }
+  }
+
+  span.shared(overruns_of(causes), dues)
+}
+
+// Drops the changes to those flags of these causes that were out of date already, in `state`.
+fn keep_old_flags(
+  edit changes: Changes,
+  state: State,
+  network: Canal,
+  causes: Map<Text, Turn>,
+  now: Moment,
+) {
+  proved require identical(network, state.canal())
+    and every id, cause in causes { state.turns.row(id) == cause }
+  claim if state.is_valid() {
+    every ids: (Text, Text) {
+      is_old = causes.has(ids.0) and not is_right(state, ids.0, ids.1, state.flags.row(ids), now)
+      changes.get(ids) == if is_old { none } else { (old changes).get(ids) }
+    }
+  }
+
+  if not changes.any((ids, _) => causes.has(ids.0)) { return }
+
+  times = times_that_settle(state, causes, changes)
+  out_of_date = corrections(state, network, causes, times, now)
+  changes.retain((ids, _) => not out_of_date.has(ids))
+}
+
+fn save_flags(edit state: State, changes: Changes) {
+  claim every ids: (Text, Text) { state.flags.row(ids) == flag_after(changes, old state, ids) }
+
+  for ids, flag in changes {
+    invariant every other: (Text, Text) {
+      state.flags.row(other)
+        == if _rest.has(other) {
+          (old state).flags.row(other)
+        } else {
+          flag_after(changes, old state, other)
+        }
+    }
+
+    if flag is some(first) { state.flags.put(ids, first) } else { state.flags.remove(ids) }
   }
 }
 
@@ -310,7 +473,15 @@ fn flag_all(edit state: State, network: Canal, causes: Map<Text, Turn>, now: Mom
 pub fn save_record(edit state: State, network: Canal, id: Text, run: Run?, now: Moment) -> Turn {
   proved require identical(network, state.canal())
   claim if state.is_valid() { follow_record(old state, state, id, now) }
+  claim if state.is_valid() {
+    every ids: (Text, Text) {
+      if ids.0 != id and state.flags.row(ids) != (old state).flags.row(ids) {
+        makes_a_difference(old state, state, ids, now)
+      }
+    }
+  }
 
+  earlier = copy state
   before = state.turns.get(id) else panic("the caller has just found that turn")
   after = state.record_run(id, run)
   changed = changed_times(before, after, now)
@@ -328,7 +499,10 @@ pub fn save_record(edit state: State, network: Canal, id: Text, run: Run?, now: 
     shorts_as_before(old state, state, id, before, after, ids, moment, now)
   }
 
-  flag_all(edit state, network, causes, now)
+  var changes = corrections(state, network, causes, overruns_of(causes), now)
+  causes.retain((cause_id, _) => cause_id != id)
+  keep_old_flags(edit changes, earlier, network, causes, now)
+  save_flags(edit state, changes)
   prove every ids: (Text, Text) {
     every moment: Moment {
       turn_shorts(state, ids.0, ids.1, moment, now)

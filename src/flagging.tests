@@ -9,6 +9,12 @@ import ./scene {
 
 with scenarios
 
+// For a state that a test has built by hand, since a record leaves alone a flag that's missing.
+pub fn flag_every_overrun(edit state: State, now: Moment) {
+  all = state.turns.all().to_map()
+  save_flags(edit state, corrections(state, state.canal(), all, overruns_of(all), now))
+}
+
 // A supply of 100 feeds any two of these gates, but not all three.
 const one_stretch = """
   \{"stretches": [\{"name": "main", "loss": 0, "minimum_flow": 10}], "gates": [
@@ -153,13 +159,15 @@ test "a turn whose gate was shut for all of its time is still flagged" {
   })
 }
 
-test "after a corrected supply, a late opening updates the flags, and a record on time doesn't" {
+test "after a corrected supply, only the late turn's own record updates its flags" {
   with_handover("c", day => {
     day.record("ac")
     expect enter_supply("07:00", "07:20", 80).status() == 200
     day.record("b")
     expect shorted_at(day.b).is_empty()
     write_up(day.c, "07:35", "08:00")
+    expect shorted_at(day.b).is_empty()
+    day.record("a")
     expect shorted_at(day.b) == ["07:00"]
   })
 }
@@ -225,5 +233,32 @@ test "flags that a new canal judges the same still follow each record" {
     expect day.flags() == "/08:00"
     expect take_record_back(day.c).status() == 200
     expect day.flags() == "08:00/08:00"
+  })
+}
+
+test "an early opening's flags stay too, until its own record is taken back" {
+  with_late_closing(40, day => {
+    write_up(day.a, "07:00", "08:00")
+    write_up(day.c, "07:40", "09:00")
+    expect enter_supply("07:00", "08:00", 50).status() == 200
+    write_up(day.c, "07:40", "09:00")
+    expect shorted_at(day.a) == ["07:40"]
+
+    expect enter_supply("07:00", "08:00", 100).status() == 200
+    write_up(day.a, "07:00", "07:50")
+    expect shorted_at(day.a) == ["07:40"]
+    expect take_record_back(day.c).status() == 200
+    expect shorted_at(day.a).is_empty()
+  })
+}
+
+// README.md gives this as something that's still inexact.
+test "an old flag follows records again, once one has made the new canal agree with it" {
+  with_late_closing(20, day => {
+    draws_become(40)
+    write_up(day.c, "08:40", "09:00")
+    expect day.flags() == "/"
+    expect take_record_back(day.c).status() == 200
+    expect day.flags() == "08:00/"
   })
 }

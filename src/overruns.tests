@@ -11,6 +11,7 @@ import ./turn { Run, Turn, TurnMinutes }
 import ./units { Flow }
 
 const handover = Moment.epoch() + 24h
+const now = handover + 240h
 
 // The largest canal, as one long line with no losses. Each gate draws 10 L/s.
 fn district(flow: Flow) -> State {
@@ -52,7 +53,7 @@ fn busy_handover(flow: Flow) -> State {
 fn record_within(limit: Duration, state: State, id: Text, new: Run?) -> State {
   tasks.isolated(limits: tasks.Limits { cpu: :total(limit) }, () => {
     var after = copy state
-    _ = flagging.save_record(edit after, state.canal(), id, new, handover + 240h)
+    _ = flagging.save_record(edit after, state.canal(), id, new, now)
     after
   })
 }
@@ -89,17 +90,35 @@ table Entry     | id: Str  | opened: Duration | closed: Duration? {
   correction    | "late-1" | -1h              | 15m
 }
 
-test "a record is made or taken back within a second, however many overruns it's among, and however long" {
-  (crowd, entry, is_short) = (each(Crowd.all), each(Entry.all), each(false, true))
-  busy = match crowd {
+fn Crowd.state(self, is_short: Bool) -> State {
+  match self {
     :at_handover => busy_handover(if is_short { 19_500 } else { 20_000 })
     :forgotten => forgotten_gates(if is_short { 4_700 } else { 20_000 })
   }
+}
 
-  new = run(handover + entry.opened, entry.closed.map(after => handover + after))
-  after = record_within(1s, busy, entry.id, new)
-  expect (after.flags.size() > 0) == is_short
+fn Entry.run(self) -> Run {
+  run(handover + @opened, @closed.map(after => handover + after))
+}
+
+// No flags are saved, so where the water is short, it's as if a lower supply was entered afterward.
+test "a record is made or taken back within a second, however many overruns it's among, and however long" {
+  (crowd, entry, is_short) = (each(Crowd.all), each(Entry.all), each(false, true))
+  after = record_within(1s, crowd.state(is_short), entry.id, entry.run())
+  expect after.flags.size() == if is_short { after.flags.count_under(entry.id) } else { 0 }
 
   taken_back = record_within(1s, after, entry.id, none)
+  expect taken_back.flags.count_under(entry.id) == 0
+}
+
+test "it's within two seconds when they have up to 180,000 flags that follow it" {
+  (crowd, entry) = (each(Crowd.all), each(Entry.all))
+  var busy = crowd.state(is_short: true)
+  flagging.flag_every_overrun(edit busy, now)
+
+  after = record_within(2s, busy, entry.id, entry.run())
+  expect after.flags.size() > 25_000
+
+  taken_back = record_within(2s, after, entry.id, none)
   expect taken_back.flags.count_under(entry.id) == 0
 }

@@ -433,10 +433,8 @@ spec fn flags_change_for_a_reason(before: State, after: State, now: Moment) -> B
     if after.flags.row(ids) != before.flags.row(ids) {
       identical(after.canal(), before.canal())
         and identical(after.supply, before.supply)
-        and (after.turns.differs_only_at(before.turns, ids.0) or any moment: Moment {
-          flagging.turn_shorts(after, ids.0, ids.1, moment, now)
-            != flagging.turn_shorts(before, ids.0, ids.1, moment, now)
-        })
+        and (after.turns.differs_only_at(before.turns, ids.0)
+          or flagging.makes_a_difference(before, after, ids, now))
     }
   }
 }

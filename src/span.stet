@@ -84,6 +84,16 @@ pub fn union(spans: [Span]) -> List<Span> {
   joined
 }
 
+// The times that are in both of these sets of times.
+pub fn shared(ones: [Span], others: [Span]) -> List<Span> {
+  claim every moment: Moment {
+    any_covers(result, moment) == (any_covers(ones, moment) and any_covers(others, moment))
+  }
+
+  joined = union(others)
+  union(ones).flat_map(one => joined.map(other => one.intersection(other)))
+}
+
 // The first moment that's in both of these sets of times.
 pub fn first_shared(ones: [Span], others: [Span]) -> Moment? {
   claim if result is some(first) { any_covers(ones, first) and any_covers(others, first) }

@@ -94,13 +94,13 @@ test "a flag comes back once the late opening that cleared it is taken back" {
   })
 }
 
-test "after a corrected supply, the flags are worked out again just where a correction would be" {
+test "after a corrected supply, taking another turn's record back leaves an old flag as it is" {
   is_on_time = each(false, true)
   with_overrun((village, _, b, c) => {
     write_up(village, b, "08:00", if is_on_time { "09:00" } else { "08:10" })
     expect enter_supply("08:00", "09:00", 200).status() == 200
     take_back(b)
-    expect shorted_at(c) == if is_on_time { ["08:00"] } else { [] }
+    expect shorted_at(c) == ["08:00"]
   })
 }
 
