@@ -40,6 +40,27 @@ def set_up():
     timed(f"{BOOKINGS} bookings", lambda: together(book_nth, BOOKINGS))
 
 
+def instant(text):
+    return datetime.fromisoformat(text.replace("Z", "+00:00"))
+
+
+def now():
+    return datetime.now(timezone.utc)
+
+
+def move_gate(keeper, turn, step):
+    """Sends an opening or a closing with no time, which has to be saved as when it was sent."""
+    sent = now()
+    reply = call(keeper, "POST", f"/turns/{turn['id']}/{step}", {"at": None})
+    saved = instant(reply["opened" if step == "open" else "closed"])
+    assert abs(saved - sent) < timedelta(seconds=1), f"it was sent at {sent}, and saved as {saved}"
+    return reply
+
+
+def add_keeper():
+    return call(MANAGER, "POST", "/people", {"name": "kim", "role": "gatekeeper"}, 201)["token"]
+
+
 def place():
     placed = timed("the placing", lambda: call(MANAGER, "POST", "/seasons/dry/orders/place", {"orders": None}))
     assert len(placed["placed"]) == ORDERS
@@ -49,12 +70,23 @@ def main():
     server = start()
     try:
         set_up()
+        keeper = add_keeper()
+        begins = now() + timedelta(seconds=1)
+        first, second = book(0, begins, 1), book(0, begins + timedelta(minutes=1), 1)
+        time.sleep(1)
+        move_gate(keeper, first, "open")
+
         with ThreadPoolExecutor(8) as pool:
             placing = pool.submit(place)
             time.sleep(2)
             booking = pool.submit(book, 0, MONDAY + 2 * WEEK, 5)
             refused = pool.submit(call, farmers[1], "POST", "/supply", {**SEASON, "flow": 1}, 403)
-            for reply in [placing, booking, refused]:
+
+            # The opening would be refused if it went ahead of the closing.
+            closing = pool.submit(move_gate, keeper, first, "close")
+            time.sleep(1)
+            opening = pool.submit(move_gate, keeper, second, "open")
+            for reply in [placing, booking, refused, closing, opening]:
                 reply.result()
 
         server.terminate()
