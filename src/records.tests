@@ -1,4 +1,5 @@
-import server/scenarios { TestClient, move_clock }
+import tasks
+import server/scenarios { Reply, TestClient, move_clock, set_disk_fault }
 import ./scene {
   add_farmer, add_person, balance, book_turn, booked, manager, record_run, record_step, refusal,
   set_clock, set_up_district, standing, with_server, with_village,
@@ -181,5 +182,46 @@ test "before its start, the manager can close a turn, and a gatekeeper can if it
     }
 
     expect standing(a) == "closed 0" and standing(b) == "closed 20"
+  })
+}
+
+// Sends a request two seconds into a new supply that takes this long to save. Returns its reply,
+// and when it was sent.
+fn send_during_long_write(length: Duration, send: concurrent fn() -> Reply) -> (Reply, Moment) {
+  set_disk_fault(:slow(length))
+  (_, sent) = tasks.all(
+    () => scene.enter_supply("20:00", "21:00", 50),
+    () => {
+      _ = tasks.sleep(2s)
+      set_disk_fault(:ok)
+      at = Moment.from_ms(scenarios.checkpoint().at)
+      (send(), at)
+    },
+  )
+
+  sent
+}
+
+type Wait = Int where 4 <= it <= 25
+type Lead = Int where -60 <= it <= 60
+
+test "an opening or a closing with no time is saved as when it came, however long it waits" (
+  closes: Bool,
+  wait: Wait,
+  lead: Lead,
+) {
+  with_village(village => {
+    path = village.book("a", "07:00", 60)
+    set_clock(if closes { "08:00" } else { "07:00" })
+    move_clock(-1s * lead)
+    if closes {
+      expect record_step(village.keeper, path, "open", "07:00").status() == 200
+    }
+
+    (step, field) = if closes { ("close", "closed") } else { ("open", "opened") }
+    (reply, sent) =
+      send_during_long_write(1s * wait, () => village.keeper.post("{path}/{step}", `{}`))
+    expect Moment.from_ms(scenarios.checkpoint().at) - sent > 1s
+    expect 0s <= json.decode<Moment>(reply.json_at(field)) - sent < 100ms
   })
 }
