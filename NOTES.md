@@ -69,7 +69,10 @@
 - Until a turn has closed, any gatekeeper can correct its opening. Its record names only the last
   person who changed it.
 - Until a turn's start, a gatekeeper's closing gets 403 whatever its times, and even if the turn
-  isn't open, unless it was cancelled or gave way.
+  isn't open, unless it was cancelled or gave way. So does one with no `at` that's received before
+  the start, even if the start comes while it waits.
+- If the clock is set back by up to a minute, a record with no `at` has the time of the last change
+  until the clock catches up.
 - A closing ends the turn, and frees the rest of its time. A turn that was cancelled or gave way is
   charged if its gate was opened all the same.
 - The manager can move a closing, but can only take it back along with its opening. If someone has

@@ -79,7 +79,7 @@ Send `Authorization: Bearer TOKEN`. Times are RFC 3339. A list has `items` and `
 | `POST /orders/:id/cancel` | its farmer, manager | Only while it's waiting. Once it's placed, cancel its turn |
 | `POST /seasons/:season/orders/place` | manager | `orders`, or `{}` for all. The reply has the ids that were `placed`, and those still `waiting` |
 | `GET /orders/:id`, `/seasons/:season/orders` | a farmer for their own, the manager for all | The list is oldest first, and takes `status` |
-| `POST /turns/:id/open`, `/close` | gatekeeper, manager | `at`, or `{}` for now |
+| `POST /turns/:id/open`, `/close` | gatekeeper, manager | `at`, or `{}` for when the service receives it |
 | `PUT /turns/:id/record` | gatekeeper, manager | `opened`, `closed`. Leave out `closed` to correct an open turn and keep it open. Only the manager can correct a closed turn |
 | `DELETE /turns/:id/record` | manager | Takes back a record that was put on the wrong turn |
 | `POST /trades` | farmer | `season`, `gate`, `minutes`, `to_farmer`, `to_gate`. The reply has `to_minutes` |
@@ -155,6 +155,15 @@ preview does all of the real request's work, so it takes as long, and writes wai
 
 **Any other write waits for up to 2 minutes,** and then gets 503 and changes nothing. That's longer
 than any one change may run, so it takes several long ones in a row.
+
+An opening or a closing with no `at` has the time that the service received it, however long it then
+waits. The service can't know of any delay before that: on the network, in a proxy, behind an
+earlier request on the same connection, or while the server is down, overloaded or stuck on its
+disk. A request that's sent again has the later time, unless the first was saved. **So gatekeepers
+should send `at`** whenever they have the time to hand, and always when they try again.
+
+**A cancellation is judged when it's carried out,** as a booking and an order are. One that's sent
+just before its turn's start may wait, and get 409 `started`. The manager can still cancel that turn.
 
 ## What's proved, and what's tested
 
@@ -259,7 +268,8 @@ reply takes isn't checked for leaks at all.
   meant to show.
 - The line of writes is tried with long and short ones in any order, and package.stet lets no route
   go round it. test/long_writes.py has others write during a placing of 20 s. slow/busy_drought.py,
-  which the gate doesn't run, does so during a canal and a supply among 300,000 turns.
+  which the gate doesn't run, does so during a canal and a supply among 300,000 turns. Openings and
+  closings are made to wait, in scenes and behind that placing, and have to keep their times.
 - On the largest canal, with 120 gates open at once and 150,000 turns booked, a booking took 3 ms. A
   record during 1,000 overruns at once took about 0.05 s, with some 25,000 flags among them.
 - Other writes wait for each write. Booking a week that has 28,000 turns takes about 0.6 s, even if

@@ -28,29 +28,40 @@ pub fn add_routes(edit router: http.Router<Text>) {
   })
 }
 
-// With no time, it's the time of the request.
+// With no time, it's when the request was received, however long it then waits in line.
 data When is Json { at: Moment? }
 
-fn When.time(self, now: Moment) -> Moment { past_time(@at else now, now) }
+fn When.time(self, received: Moment, now: Moment) -> Moment {
+  past_time(@at else by_store_clock(received, now), now)
+}
+
+// The store's time is in whole milliseconds, and stands still if the clock is set back a little.
+// Going by that too keeps a closing from coming before its opening.
+fn by_store_clock(received: Moment, now: Moment) -> Moment {
+  if Clock.now() < now { now } else { min(received.round_down(1ms), now) }
+}
 
 fn open(caller: SignedIn<Text>, request: Request, id: Str, when: When) -> Response {
+  received = Clock.now()
   line.write_alone(request, caller, time_limit, (state, tx) => {
     access.permit(tx, :record)
     if error.found(state.turns.get(id)).run is not none {
       fail error.conflict("That turn's opening is already recorded.", code: "already_opened")
     }
 
-    record(edit state, tx, id, when.time(tx.now), none)
+    record(edit state, tx, id, when.time(received, tx.now), none)
   })
 }
 
 fn close(caller: SignedIn<Text>, request: Request, id: Str, when: When) -> Response {
+  received = Clock.now()
   line.write_alone(request, caller, time_limit, (state, tx) => {
     access.permit(tx, :record)
     held = error.found(state.turns.get(id))
-    check_may_close(tx, held)
+    made_at = if when.at is none { by_store_clock(received, tx.now) } else { tx.now }
+    check_may_close(tx, held, made_at)
     if held.run is some(run) and run.closed is none {
-      return record(edit state, tx, id, run.opened, when.time(tx.now))
+      return record(edit state, tx, id, run.opened, when.time(received, tx.now))
     }
 
     fail error.conflict("That turn isn't open.", code: "not_open")
@@ -69,7 +80,7 @@ fn write_up(caller: SignedIn<Text>, request: Request, id: Str, times: Times) -> 
       fail error.forbidden("Only the manager can correct a closed turn.", code: "not_allowed")
     }
 
-    if times.closed is not none { check_may_close(tx, held) }
+    if times.closed is not none { check_may_close(tx, held, tx.now) }
     if times.closed is none and status is not :open {
       fail error.conflict("That turn isn't open, so give its closing too.", code: "not_open")
     }
@@ -80,8 +91,8 @@ fn write_up(caller: SignedIn<Text>, request: Request, id: Str, times: Times) -> 
 }
 
 // A closing ends a turn, so one before its start would cancel it.
-fn check_may_close(tx: Tx, held: Turn) {
-  if tx.now < held.start and held.withdrawal is none and not access.is_manager(tx) {
+fn check_may_close(tx: Tx, held: Turn, made_at: Moment) {
+  if made_at < held.start and held.withdrawal is none and not access.is_manager(tx) {
     fail error.forbidden("Only the manager can close a turn before its start.", code: "not_allowed")
   }
 }

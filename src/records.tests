@@ -225,3 +225,39 @@ test "an opening or a closing with no time is saved as when it came, however lon
     expect 0s <= json.decode<Moment>(reply.json_at(field)) - sent < 100ms
   })
 }
+
+test "a closing that's sent 3 s before the end isn't late, though it waits until after" {
+  with_village(village => {
+    (first, second) = (village.book("a", "07:00", 60), village.book("a", "08:00", 60))
+    set_clock("08:00")
+    move_clock(-5s)
+    expect record_step(village.keeper, first, "open", "07:00").status() == 200
+
+    (closed, _) = send_during_long_write(20s, () => village.keeper.post("{first}/close", `{}`))
+    expect closed.text_at("closed").starts_with("2027-03-01T07:59:57.")
+    expect closed.int_at("charged") == 60 and scene.shorted_at(second).is_empty()
+    expect manager().get("/seasons/dry/report").int_at("items.0.late_closings") == 0
+  })
+}
+
+test "neither a gatekeeper's closing nor a cancellation ends a turn if its start comes while they wait" {
+  closes = each(false, true)
+  with_village(village => {
+    path = village.book("a", "07:00", 60)
+    set_clock("07:00")
+    move_clock(-5s)
+    if closes {
+      expect record_step(village.keeper, path, "open", "06:50").status() == 200
+    }
+
+    (reply, _) = send_during_long_write(20s, () => {
+      if closes {
+        village.keeper.post("{path}/close", `{}`)
+      } else {
+        village.farmers["a"].post("{path}/cancel", "")
+      }
+    })
+
+    expect refusal(reply) == if closes { "403 not_allowed" } else { "409 started" }
+  })
+}
