@@ -478,3 +478,36 @@ test "placings and a cancellation that arrive together give an order one turn at
     expect balance(a) == 120 - 60 * count
   })
 }
+
+// The number in the first 14 hex digits of an id, which says when it was made.
+fn stamp_of(id: Str) -> Int { Int(id[..14].parse_digits(16) else panic("an id is in hex")) }
+
+// Gives a the nth half hour after 06:00, by a booking or an order, and returns the turn's id.
+fn get_turn(village: Village, n: Int, is_ordered: Bool) -> Text {
+  (farmer, from) = (village.farmers["a"], moment_of("06:00") + 30m * n)
+  if is_ordered {
+    return order_within(farmer, "a", 30, [Span { from, until: from + 1h }]).text_at("turn.id")
+  }
+
+  body = json.object().put("gate", "a").put("start", from).put("minutes", 30)
+  farmer.post("/turns", body.finish()).text_at("id")
+}
+
+// Each digit of an id in hex, and then of its stamp in decimal.
+fn digits_of(id: Str) -> List<u8> { concat([id, stamp_of(id).zero_pad(20)]) }
+
+test "no digit of a turn's id tells a new order's from a booking's" {
+  with_season(village => {
+    expect allot_minutes("a", "a", 10_000).status() == 200
+    pairs = List.filled_by(100, n => {
+      [false, true].map(is_ordered => {
+        scenarios.move_clock(3ms)
+        digits_of(get_turn(village, 2 * n + if is_ordered { 1 } else { 0 }, is_ordered))
+      })
+    })
+
+    for at in 0..pairs[0][0].size {
+      expect Set.of(pairs.map(pair => pair[0][at])).has_any(Set.of(pairs.map(pair => pair[1][at])))
+    }
+  })
+}
