@@ -511,3 +511,21 @@ test "no digit of a turn's id tells a new order's from a booking's" {
     }
   })
 }
+
+// Ids count up from the start of each millisecond. The store's time stands still while the clock
+// catches up, which puts turns in one millisecond, where a gap between two would give an order
+// away.
+test "turns are numbered as bookings would be, however they're mixed with orders and however close" (
+  steps: [(Bool, Bool); 8],
+) {
+  with_season(village => {
+    expect allot_minutes("a", "a", 10_000).status() == 200
+    var last = stamp_of(get_turn(village, 0, is_ordered: false))
+    for n, (is_ordered, is_same_millisecond) in steps {
+      scenarios.move_clock(if is_same_millisecond { -1s } else { 10s })
+      stamp = stamp_of(get_turn(village, n + 1, is_ordered))
+      expect if is_same_millisecond { stamp == last + 1 } else { stamp % 1_000 == 0 }
+      last = stamp
+    }
+  })
+}
