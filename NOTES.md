@@ -153,7 +153,9 @@
 
 **Privacy**
 - The timetable, with each turn's charge, is open to everyone who's signed in. It doesn't say which
-  turns were ordered.
+  turns were ordered, and the id of a new order's turn is just like a booking's.
+- Ids show when turns were made, so they can show that the turns of one placing were made together,
+  and so were ordered. Ids that an earlier version saved stay as they are, and still show an order.
 - Making an offer shows whether the other farmer has an allotment at that gate, but not its size.
 - Trying to accept an offer shows whether its giver still has those minutes, and still has a token.
 

@@ -146,6 +146,10 @@ get the earliest start that fits and is at least an hour away. No other turn mov
 
 An allotment can make 2,000 orders, and none while 20 are waiting.
 
+Orders are private, and the id of a new order's turn looks just like a booking's. But an id shows
+when it was made, so **others can tell that the turns of one placing were made together.** The ids
+that an earlier version gave to orders' turns are kept, and still give them away.
+
 ## Writes that wait
 
 Writes take their turns in the order that they arrive, and reads carry on meanwhile. A canal, a
@@ -245,9 +249,9 @@ puts their answers in its reply, is only tested.
   there and back never come to more than there were.
 - A closed turn costs the minutes that its gate was open, rounded up.
 - When a farmer or a gatekeeper reads a trade, an order, a turn, the timetable or the flows, the
-  answer gives away nobody else's balances, trades or orders. An order's turn is in the timetable
-  like any other. A line of the report gives away no balances or trades, and that it gives away no
-  orders is only tested.
+  answer gives away nobody else's balances, trades or orders. That takes the turns and their ids
+  as given. That a new order's turn has an id like a booking's is only tested. A line of the report
+  gives away no balances or trades, and that it gives away no orders is only tested.
 - Trying to answer someone else's offer, or cancel their order, doesn't show that it exists. What
   other writes give away isn't proved, and NOTES.md lists what's meant to show.
 - Each item in a farmer's list of balances, trades, orders or report lines is their own. That a

@@ -1,5 +1,6 @@
 // Finds times for orders, and books their turns. What's known to be blocked only says which starts
 // to skip. A booking's own check decides whether a start fits.
+import codec
 import json { Json }
 import server/saved_state { Tx }
 import ./blocked { Blocked }
@@ -183,8 +184,15 @@ spec fn got_a_turn(before: State, after: State, order_id: Text) -> Bool {
 }
 
 // Gives an order the earliest turn that fits and lies inside `limits`, if it's waiting and one
-// does.
-fn Placer.place(edit self, edit state: State, edit tx: Tx, id: Text, limits: Span) -> Bool {
+// does. The turn gets a new id, unless it's given one.
+fn Placer.place(
+  edit self,
+  edit state: State,
+  edit tx: Tx,
+  id: Text,
+  limits: Span,
+  turn_id: Text? = none,
+) -> Bool {
   proved require @is_for(state, tx.now)
   claim @is_for(state, tx.now)
   claim state.has_only_placed(old state, tx.now)
@@ -198,16 +206,20 @@ fn Placer.place(edit self, edit state: State, edit tx: Tx, id: Text, limits: Spa
   start = @earliest_fit(state, ordered, limits, tx.now) else return false
   new = Turn { account: ordered.account, start, minutes: ordered.minutes, order: id }
   gate = @positions.of(new.account.gate)
-  bookings.add_without_clash(edit state, tx.new_id(), new, proof_only(gate), tx.now)
+  new_id = turn_id else tx.new_id()
+  bookings.add_without_clash(edit state, new_id, new, proof_only(gate), tx.now)
   true
 }
 
 // Saves a new order, places it if some start fits, and returns its id.
 pub fn add_order(edit state: State, edit tx: Tx, new: Order) -> Text {
-  id = tx.new_id()
+  // The store numbers its ids, and everyone can see a turn's. So this takes just one, as a booking
+  // does. The order shares the 14 digits that ids are sorted by, and has its own for the rest.
+  turn_id = tx.new_id()
+  id = "{turn_id[..14]}{codec.hex(Random.bytes(9))}"
   state.orders.insert(id, new)
   var placer = Placer(state, [new])
-  _ = placer.place(edit state, edit tx, id, Span { from: tx.now, until: end_of_time })
+  _ = placer.place(edit state, edit tx, id, Span { from: tx.now, until: end_of_time }, turn_id)
   id
 }
 
