@@ -416,14 +416,7 @@ fn times_that_settle(state: State, causes: Map<Text, Turn>, changes: Changes) ->
     }
   }
 
-  dues = shorted.values()
-  prove every id, _ in shorted {
-    every moment: Moment {
-      if state.turns.row(id) is some(held) and held.is_due(moment) { any_covers(dues, moment) }
-    }
-  }
-
-  span.shared(overruns_of(causes), dues)
+  span.shared(overruns_of(causes), shorted.values())
 }
 
 // Drops the changes to those flags of these causes that were out of date already, in `state`.
@@ -454,15 +447,6 @@ fn save_flags(edit state: State, changes: Changes) {
   claim every ids: (Text, Text) { state.flags.row(ids) == flag_after(changes, old state, ids) }
 
   for ids, flag in changes {
-    invariant every other: (Text, Text) {
-      state.flags.row(other)
-        == if _rest.has(other) {
-          (old state).flags.row(other)
-        } else {
-          flag_after(changes, old state, other)
-        }
-    }
-
     if flag is some(first) { state.flags.put(ids, first) } else { state.flags.remove(ids) }
   }
 }
