@@ -1,13 +1,10 @@
 # Notes
 
 ## Open questions about the spec
-- **Should a record be taken back if its turn no longer fits in the time to come?** The ticket has
-  the turn `booked` again and no other turn changed, which would break rules 1, 4 or 8 if its gate,
-  water or minutes have gone meanwhile. Here those rules win, and it's refused. The manager can
-  first cancel the other turn, enter more supply or allot more minutes.
-- **And if that time is over?** Here it's taken back, just as a closing can be moved later. So two
-  turns may have had one gate booked, the past flows may be short, and the balance may go below
-  zero. The manager can then cancel the turn, which gives back its minutes.
+- **Should a gatekeeper's closing with no `at` count, if it's received before the turn's start and
+  carried out after?** Its time would be before the start, so it would end the whole turn, against
+  rule 9. Here it gets 403, as it would have with no wait. One with an `at` is judged when it's
+  carried out.
 
 ## Rules that must always hold
 1. No booking takes a flow downstream of its gate below the minimum, at any moment. A refusal says
@@ -69,8 +66,7 @@
 - Until a turn has closed, any gatekeeper can correct its opening. Its record names only the last
   person who changed it.
 - Until a turn's start, a gatekeeper's closing gets 403 whatever its times, and even if the turn
-  isn't open, unless it was cancelled or gave way. So does one with no `at` that's received before
-  the start, even if the start comes while it waits.
+  isn't open, unless it was cancelled or gave way.
 - If the clock is set back by up to a minute, a record with no `at` has the time of the last change
   until the clock catches up.
 - A closing ends the turn, and frees the rest of its time. A turn that was cancelled or gave way is
@@ -101,6 +97,11 @@
 - A turn that would be waiting again has to fit beside all of the turns that are due, as after a new
   supply. It doesn't give way instead. One that has started keeps the time that it has, even if
   it's short.
+- If it's refused, the manager can first cancel the other turn, enter more supply or allot more
+  minutes.
+- Time that's over isn't checked, just as a closing can be moved later. So two turns may have had
+  one gate booked, the past flows may be short, and the balance may go below zero. The manager can
+  then cancel the turn, which gives back its minutes.
 - A turn that gave way to the wrongly recorded one isn't restored.
 - Nothing is kept of the record. A fresh one takes the gate's draw from the canal as it is then.
 
