@@ -152,10 +152,10 @@ that an earlier version gave to orders' turns are kept, and still give them away
 
 ## Writes that wait
 
-Writes take their turns in the order that they arrive, and reads carry on meanwhile. A canal, a
-supply or a placing gets 90 s, and a record or a new token gets 30 s. That time begins when its turn
-comes, and it waits for that as long as it takes, so nothing that others send can stop it. A
-preview does all of the real request's work, so it takes as long, and writes wait for it too.
+A canal, a supply or a placing gets 90 s, and a record or a new token gets 30 s. Each of those runs
+alone, after the writes that came before it, and later writes wait for it while reads carry on. It
+waits for its turn as long as that takes, and its time only begins then, so nothing that others send
+can stop it. A preview does all of the real request's work, so it takes as long, and runs alone too.
 
 **Any other write waits for up to 2 minutes,** and then gets 503 and changes nothing. That's longer
 than any one change may run, so it takes several long ones in a row.
@@ -167,7 +167,7 @@ disk. A request that's sent again has the later time, unless the first was saved
 should send `at`** whenever they have the time to hand, and always when they try again.
 
 **A cancellation is judged when it's carried out,** as a booking and an order are. One that's sent
-just before its turn's start may wait, and get 409 `started`. The manager can still cancel that turn.
+just before its turn's start may wait, and get 409 `started`. The manager can still cancel it.
 
 ## What's proved, and what's tested
 

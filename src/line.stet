@@ -44,7 +44,8 @@ const short_write_time = 30s
 pub const short_route_time = max_wait + short_write_time
 
 fn busy() -> error.Error {
-  error.with_client_message(error.unavailable(), "Other writes took too long. Nothing was changed.")
+  refusal = error.unavailable("it gave up waiting for the writes ahead of it")
+  error.with_client_message(refusal, "Other writes took too long. Nothing was changed.")
 }
 
 inline fn run_short<R>(work: fn() -> R fails error.Error) -> R {
