@@ -222,6 +222,9 @@ fn Model.move_to(edit self, now: Moment) {
   @now = now
 }
 
+// For a test whose requests would otherwise take more than that second between them.
+fn Model.tick(edit self) { @move_to(@now + 1s) }
+
 fn Model.moments(self) -> List<Moment> {
   var moments = Set.of(@edges + [@now])
   for turn in @turns {
@@ -830,6 +833,7 @@ test "it agrees after each record of a busy handover, however early or late the 
   with_server(() => {
     var model = busy_handover(works)
     for i, (choice, slot, length) in records {
+      model.tick()
       which = choice % model.turns.size
       if length is some(count) {
         model.write_up(which, model.edges[slot], model.edges[min(slot + count, 3)])
@@ -845,6 +849,7 @@ test "it agrees after each record of a busy handover, however early or late the 
     }
 
     for which in taken_back {
+      model.tick()
       model.take_back(which % model.turns.size)
       model.check()
     }
@@ -871,6 +876,7 @@ test "it agrees on which flags stay, when the canal and the past supply change b
       }
 
       for (choice, times) in rewrites {
+        model.tick()
         which = choice % model.turns.size
         match times {
           some((slot, count)) => model.write_up(which, edges[slot], edges[min(slot + count, 3)])
