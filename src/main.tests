@@ -1,4 +1,5 @@
 // Tests that cover every route: who may call it, what breaks it, and what survives a failure.
+import io
 import json
 import tasks
 import time
@@ -7,7 +8,7 @@ import server/request_search
 import server/scenarios { Reply, TestClient, move_clock }
 import ./scene {
   add_farmer, add_person, balance, book_turn, booked, enter_supply, manager, offer_minutes,
-  order_water, refusal, set_up_district, today, with_server,
+  order_water, refusal, set_up_district, today, with_season, with_server,
 }
 
 with scenarios
@@ -171,4 +172,32 @@ test "no sequence of requests breaks a rule or panics" (seed: request_search.See
   set_time_limit(5m)
   previews = ["POST /canal/preview", "POST /supply/preview"]
   request_search.run(with_district, seed, set_up_neighbours, except: previews)
+}
+
+test "an allotment makes 2,000 bookings and 2,000 offers, even if each is withdrawn" {
+  set_time_limit(3m)
+  with_season(village => {
+    (a, b) = (village.farmers["a"], village.farmers["b"])
+    for _ in 0..2_000 {
+      expect a.post("{village.book("a", "07:00", 60)}/cancel", "").status() == 200
+      offer = offer_minutes(a, "a", 10, "b", "b").text_at("id")
+      expect a.post("/trades/{offer}/withdraw", "").status() == 200
+    }
+
+    expect refusal(book_turn(a, "a", "07:00", 60)) == "409 too_many_turns"
+    expect refusal(offer_minutes(a, "a", 10, "b", "b")) == "409 too_many_offers"
+    expect balance(a) == 120
+    expect offer_minutes(b, "b", 10, "a", "a").status() == 201
+  })
+}
+
+test "without a long enough token for the manager, the server says so and makes no data folder" {
+  variables = each("", "MANAGER_TOKEN={"x".repeat(15)}")
+  scenarios.run(main, autostart: false, () => {
+    // A scene's disk begins with a folder named "data", so this gives the server another name.
+    before = io.list_names(".")
+    ended = scenarios.run_command("DATA=new-data {variables}")
+    expect ended.exit_code != 0 and ended.stderr.contains("MANAGER_TOKEN")
+    expect io.list_names(".") == before
+  })
 }

@@ -1,5 +1,5 @@
 import tasks
-import server/scenarios { TestClient }
+import server/scenarios { TestClient, kill, start }
 import ./scene {
   Village, allot_minutes, balance, enter_supply, manager, moment_of, order_water, offer_minutes,
   order_within, record_step, standing, refusal, set_clock, supply_becomes, take_record_back, today,
@@ -124,6 +124,7 @@ test "windows that make no sense get 400, and those that are past get 409" {
       expect reply.status() == 400
     }
 
+    expect refusal(order_water(a, "a", 60, ["07:00-07:30"])) == "400 bad_windows"
     expect refusal(order_water(a, "a", 60, ["03:00-05:30"])) == "409 in_the_past"
     expect order_within(a, "a", 60, later[..14]).status() == 201
   })
@@ -165,6 +166,22 @@ test "orders that arrive together share out the water" {
     ids = tasks.map_index(6, i => ordered(village, gates[i], ["07:00-08:00"]))
     expect ids.count(id => outcome(id) == "placed 07:00") == 2
     expect ids.count(id => outcome(id) == "waiting") == 4
+  })
+}
+
+test "an order that's sent again with its key gets the same reply, even after a crash" {
+  with_season(village => {
+    a = village.farmers["a"]
+    with_key = a.with_header("idempotency-key", "morning")
+    first = order_water(with_key, "a", 60, ["07:00-12:00"])
+    expect first.status() == 201 and first.text_at("status") == "placed"
+    kill()
+    start([])
+
+    again = order_water(with_key, "a", 60, ["07:00-12:00"])
+    expect again.status() == 201 and again.body == first.body
+    expect listed(a) == [first.text_at("id")]
+    expect a.get("/seasons/dry/turns").int_at("items.size") == 1 and balance(a) == 60
   })
 }
 

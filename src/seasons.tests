@@ -1,7 +1,7 @@
 import server/scenarios { Reply, move_clock }
 import ./scene {
   add_farmer, add_person, allot_minutes, balance, booked, enter_supply, manager, record_run,
-  record_step, refusal, set_up_district, small_canal, today, with_server,
+  record_step, refusal, set_clock, set_up_district, small_canal, today, with_season, with_server,
 }
 
 with scenarios
@@ -87,5 +87,30 @@ test "it can leave out one that wasn't, and a later record of that doesn't freez
     expect end_season_at("09:30").status() == 200
     expect record_run(manager(), path, "10:00", "11:00").int_at("charged") == 60
     expect end_season_at("10:00").status() == 200
+  })
+}
+
+test "an allotment that's in debt can be raised but not lowered, and the debt stays in its season" {
+  with_season(village => {
+    (a, path) = (village.farmers["a"], village.book("a", "07:00", 60))
+    set_clock("10:30")
+    expect record_run(village.keeper, path, "07:00", "10:00").status() == 200
+    expect balance(a) == -60
+
+    raised = allot_minutes("a", "a", 150)
+    expect raised.status() == 200 and raised.int_at("balance") == -30
+    expect refusal(allot_minutes("a", "a", 149)) == "409 minutes_spent"
+
+    wet = `{"from":"2027-03-28T00:00:00Z","until":"2027-04-28T00:00:00Z"}`
+    expect manager().put("/seasons/wet", wet).status() == 200
+    expect manager().put("/seasons/wet/allotments/a/a", `{"minutes":120}`).int_at("balance") == 120
+  })
+}
+
+test "a season that doesn't exist has no lists" {
+  with_season(village => {
+    for list in ["turns", "balances", "trades", "report"] {
+      expect village.farmers["a"].get("/seasons/wet/{list}").status() == 404
+    }
   })
 }

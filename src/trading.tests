@@ -1,8 +1,8 @@
 import tasks
 import server/scenarios { TestClient, as_user, day, kill, move_clock, start }
 import ./scene {
-  add_farmer, balance, booked, manager, offer_minutes, refusal, set_up_district, small_canal,
-  with_server,
+  add_farmer, allot_minutes, balance, booked, manager, offer_minutes, refusal, set_up_district,
+  small_canal, with_season, with_server,
 }
 
 with scenarios
@@ -150,5 +150,15 @@ test "only its two farmers and the manager see a trade" {
     expect [ann, bo, manager(), cy].map(
       person => person.get("/seasons/dry/trades").int_at("items.size")
     ) == [1, 1, 1, 0]
+  })
+}
+
+test "an offer can be worth 1,000,000 minutes, and no more" {
+  with_season(village => {
+    a = village.farmers["a"]
+    expect allot_minutes("a", "a", 200_000).status() == 200
+    largest = offer_minutes(a, "a", 125_000, "d", "d")
+    expect largest.status() == 201 and largest.int_at("to_minutes") == 1_000_000
+    expect refusal(offer_minutes(a, "a", 125_001, "d", "d")) == "409 too_large"
   })
 }

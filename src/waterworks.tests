@@ -49,6 +49,13 @@ test "a canal that makes no sense is refused, with the field that's wrong" {
   })
 }
 
+test "so is one that has two gates of the same name" {
+  with_season(_ => {
+    reply = manager().put("/canal", straight_canal(10).replace(`"name": "b"`, `"name": "a"`))
+    expect refusal(reply) == "400 bad_canal" and reply.text_at("field") == "gates[1].name"
+  })
+}
+
 test "a new supply replaces the old one for its own time only" {
   with_server(() => {
     expect enter_supply("06:00", "20:00", 100).status() == 200
