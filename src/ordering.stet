@@ -5,7 +5,7 @@ import server/http { Created, Reply, Request, Response, SignedIn }
 import server/saved_state { Tx }
 import server/verbs { Verbs }
 import ./access { Role }
-import ./bookings { TurnReply }
+import ./fitting
 import ./line
 import ./order { Order, Status, Windows }
 import ./paging { Page, PageSize }
@@ -13,6 +13,7 @@ import ./placing
 import ./span { Span }
 import ./state { database, State }
 import ./turn { TurnMinutes }
+import ./turn_reply { TurnReply }
 import ./turns
 import ./units { Name }
 
@@ -54,7 +55,7 @@ fn describe(state: State, id: Text, ordered: Order, now: Moment) -> OrderReply {
     windows: ordered.windows,
     status: state.order_status(id, ordered, now),
     turn: turns.latest_of_order(state.turns, id)
-      .map(((turn_id, held)) => bookings.describe(state, turn_id, held)),
+      .map(((turn_id, held)) => turn_reply.describe(state, turn_id, held)),
   }
 }
 
@@ -72,7 +73,7 @@ fn make(caller: SignedIn<Text>, request: Request, given: NewOrder) -> Response {
       fail error.conflict("No window still has room for the turn.", code: "in_the_past")
     }
 
-    account = bookings.account_for(state, tx.user_id, gate, order.extent(windows), minutes)
+    account = fitting.account_for(state, tx.user_id, gate, order.extent(windows), minutes)
     if state.orders.count_by(it => it.account, account) >= max_orders_per_account
         or state.count_orders(account, :waiting, tx.now) >= max_waiting_per_account {
       fail error.conflict("You have too many orders at that gate.", code: "too_many_orders")

@@ -4,8 +4,8 @@ import codec
 import json { Json }
 import server/saved_state { Tx }
 import ./blocked { Blocked }
-import ./bookings
 import ./canal { Canal, GatePositions }
+import ./fitting
 import ./order { Order }
 import ./schedule { Opening }
 import ./span { Span, end_of_time, is_on_a_minute }
@@ -98,7 +98,7 @@ fn Placer.earliest_start(
     start = @blocked.first_gap(gate, from, length)
     span = Span { from: start, until: start + length }
     if span.until > window.until { return none }
-    if bookings.find_clash(state, @network, @positions, Opening { gate, span }, now) is none {
+    if fitting.find_clash(state, @network, @positions, Opening { gate, span }, now) is none {
       return start
     }
 
@@ -121,7 +121,7 @@ spec fn passes_all_but_water(state: State, ordered: Order, start: Moment, now: M
     and season.contains(span)
     and state.accounts.row(ordered.account) is some(held)
     and held.balance() >= ordered.minutes
-    and bookings.has_turns_left(state, ordered.account)
+    and fitting.has_turns_left(state, ordered.account)
 }
 
 // Whether a start fits, with all of the turn inside `limits`.
@@ -154,7 +154,7 @@ fn Placer.earliest_fit(
 
   Order { account, minutes, windows, .. } = ordered
   held = state.accounts.get(account) else panic("an order is made from an account")
-  if held.balance() < minutes or not bookings.has_turns_left(state, account) { return none }
+  if held.balance() < minutes or not fitting.has_turns_left(state, account) { return none }
 
   season = state.seasons.get(account.season) else panic("an account is in a season")
   allowed = season.intersection(limits).intersection(Span { from: now, until: end_of_time })
@@ -207,7 +207,7 @@ fn Placer.place(
   new = Turn { account: ordered.account, start, minutes: ordered.minutes, order: id }
   gate = @positions.of(new.account.gate)
   new_id = turn_id else tx.new_id()
-  bookings.add_without_clash(edit state, new_id, new, proof_only(gate), tx.now)
+  fitting.add_without_clash(edit state, new_id, new, proof_only(gate), tx.now)
   true
 }
 

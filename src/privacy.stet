@@ -15,6 +15,7 @@ import ./reports
 import ./state { State }
 import ./trade { Status, Trade }
 import ./trading
+import ./turn_reply
 
 // Any change at all to one account, trade or order. None removes it.
 pub type Secret = account(AccountId, Account?) | trade(Text, Trade?) | order(Text, Order?)
@@ -86,9 +87,9 @@ pub fn turn_keeps_secret(edit state: State, secret: Secret, id: Str) -> ProofOnl
     fails nothing {
   claim result
 
-  before = outcome(() => bookings.find_turn(state, id))
+  before = outcome(() => turn_reply.find_turn(state, id))
   secret.apply(edit state)
-  after = outcome(() => bookings.find_turn(state, id))
+  after = outcome(() => turn_reply.find_turn(state, id))
   proof_only(identical(before, after))
 }
 

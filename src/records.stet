@@ -7,13 +7,14 @@ import server/http { Request, Response, SignedIn }
 import server/saved_state { Tx }
 import server/verbs { Verbs }
 import ./access
-import ./bookings { Clash }
 import ./canal { Canal }
+import ./fitting { Clash }
 import ./flagging
 import ./line
 import ./schedule { Opening }
 import ./state { State }
 import ./turn { Run, Turn }
+import ./turn_reply
 import ./turns
 
 // A gate that was forgotten for weeks has many turns to flag.
@@ -142,7 +143,7 @@ fn record(edit state: State, tx: Tx, id: Str, opened: Moment, closed: Moment?) -
   check_gate_was_free(state, id, before.account.gate, run)
 
   after = flagging.save_record(edit state, network, id, run, tx.now)
-  http.json_of(200, bookings.describe(state, id, after))
+  http.json_of(200, turn_reply.describe(state, id, after))
 }
 
 // The farmer may have spent the minutes that a closing gave back. They can be left in debt for a
@@ -178,7 +179,7 @@ fn clash_without_record(state: State, network: Canal, held: Turn, now: Moment) -
   // Someone may have booked the gate or the water that its closing freed.
   freed = Opening { gate, span: held.freed(now) }
   if not freed.span.is_empty()
-      and bookings.find_clash(state, network, positions, freed, now) is some(clash) {
+      and fitting.find_clash(state, network, positions, freed, now) is some(clash) {
     return clash
   }
 
@@ -237,8 +238,8 @@ fn take_back(caller: SignedIn<Text>, request: Request, id: Str) -> Response {
 
     check_minutes(state, held, tx.now)
     match try_to_take_back(edit state, id, held, tx.now) {
-      none => http.json_of(200, bookings.find_turn(state, id))
-      some(clash) => bookings.refuse_for(clash, state.canal())
+      none => http.json_of(200, turn_reply.find_turn(state, id))
+      some(clash) => turn_reply.refuse_for(clash, state.canal())
     }
   })
 }
