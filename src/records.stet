@@ -9,6 +9,7 @@ import server/verbs { Verbs }
 import ./access
 import ./flagging
 import ./line
+import ./record_time { RecordTime }
 import ./state { State }
 import ./taking_back
 import ./turn { Run, Turn }
@@ -27,40 +28,28 @@ pub fn add_routes(edit router: http.Router<Text>) {
   })
 }
 
-// With no time, it's when the request was received, however long it then waits in line.
 data When is Json { at: Moment? }
 
-fn When.time(self, received: Moment, now: Moment) -> Moment {
-  past_time(@at else by_store_clock(received, now), now)
-}
-
-// The store's time is in whole milliseconds, and stands still if the clock is set back a little.
-// Going by that too keeps a closing from coming before its opening.
-fn by_store_clock(received: Moment, now: Moment) -> Moment {
-  if Clock.now() < now { now } else { min(received.round_down(1ms), now) }
-}
-
 fn open(caller: SignedIn<Text>, request: Request, id: Str, when: When) -> Response {
-  received = Clock.now()
+  opening = RecordTime(when.at)
   line.write_alone(request, caller, time_limit, (state, tx) => {
     access.permit(tx, :record)
     if error.found(state.turns.get(id)).run is not none {
       fail error.conflict("That turn's opening is already recorded.", code: "already_opened")
     }
 
-    record(edit state, tx, id, when.time(received, tx.now), none)
+    record(edit state, tx, id, opening.to_save(tx.now), none)
   })
 }
 
 fn close(caller: SignedIn<Text>, request: Request, id: Str, when: When) -> Response {
-  received = Clock.now()
+  closing = RecordTime(when.at)
   line.write_alone(request, caller, time_limit, (state, tx) => {
     access.permit(tx, :record)
     held = error.found(state.turns.get(id))
-    made_at = if when.at is none { by_store_clock(received, tx.now) } else { tx.now }
-    check_may_close(tx, held, made_at)
+    check_may_close(tx, held, closing)
     if held.run is some(run) and run.closed is none {
-      return record(edit state, tx, id, run.opened, when.time(received, tx.now))
+      return record(edit state, tx, id, run.opened, closing.to_save(tx.now))
     }
 
     fail error.conflict("That turn isn't open.", code: "not_open")
@@ -71,6 +60,8 @@ data Times is Json { opened: Moment, closed: Moment? }
 
 // For a turn that's written up afterward, and to correct one. With no closing, it stays open.
 fn write_up(caller: SignedIn<Text>, request: Request, id: Str, times: Times) -> Response {
+  opening = RecordTime.given(times.opened)
+  closing = times.closed.map(moment => RecordTime.given(moment))
   line.write_alone(request, caller, time_limit, (state, tx) => {
     access.permit(tx, :record)
     held = error.found(state.turns.get(id))
@@ -79,19 +70,21 @@ fn write_up(caller: SignedIn<Text>, request: Request, id: Str, times: Times) -> 
       fail error.forbidden("Only the manager can correct a closed turn.", code: "not_allowed")
     }
 
-    if times.closed is not none { check_may_close(tx, held, tx.now) }
-    if times.closed is none and status is not :open {
+    if closing is some(time) { check_may_close(tx, held, time) }
+    if closing is none and status is not :open {
       fail error.conflict("That turn isn't open, so give its closing too.", code: "not_open")
     }
 
-    closed = times.closed.map(given => past_time(given, tx.now))
-    record(edit state, tx, id, past_time(times.opened, tx.now), closed)
+    closed = closing.map(time => time.to_save(tx.now))
+    record(edit state, tx, id, opening.to_save(tx.now), closed)
   })
 }
 
 // A closing ends a turn, so one before its start would cancel it.
-fn check_may_close(tx: Tx, held: Turn, made_at: Moment) {
-  if made_at < held.start and held.withdrawal is none and not access.is_manager(tx) {
+fn check_may_close(tx: Tx, held: Turn, closing: RecordTime) {
+  if closing.made_at(tx.now) < held.start
+      and held.withdrawal is none
+      and not access.is_manager(tx) {
     fail error.forbidden("Only the manager can close a turn before its start.", code: "not_allowed")
   }
 }
@@ -108,16 +101,6 @@ fn check_times(held: Turn, opened: Moment, closed: Moment?) {
   if opened < held.start - earliest_opening {
     fail error.conflict("That's over a day before the turn starts.", code: "too_early")
   }
-}
-
-// The store rounds `now` down to a millisecond, so a caller with a finer clock can honestly give a
-// time just after it. That's saved as `now`, so that it isn't after the next record's default time.
-fn past_time(given: Moment, now: Moment) -> Moment {
-  if given >= now + 1ms {
-    fail error.conflict("That time hasn't come yet.", code: "in_the_future")
-  }
-
-  min(given, now)
 }
 
 // Two turns are never charged for the same time at one gate.
