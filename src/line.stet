@@ -74,13 +74,39 @@ pub inline fn write(
   run_short(() => database.write(request, caller, change))
 }
 
-// Makes a change that may take up to `limit`, which begins once the writes ahead of it are over.
-// Give its route `time_limit: forever`, so that they can't use up its time.
-pub inline fn write_alone(
+// The changes that may take over 10 s, and their limits. `time` begins once the writes ahead are
+// over. With no `max_body`, it's the server's usual one.
+pub table LongWrite | time: Duration | cpu: Duration | max_body: Int? {
+  // A new canal or supply may have to look at every turn that's still to come.
+  waterworks        | 90s            | 60s           | 1 << 20
+  // Each turn that's placed is checked against every turn that it overlaps.
+  placing           | 90s            | 60s           | 1 << 20
+  // A gate that was forgotten for weeks has many turns to flag.
+  record            | 30s            | 30s           | none
+  // A thief may have left 2,000 offers from each of the farmer's allotments.
+  new_token         | 30s            | 30s           | none
+}
+
+// Adds the routes that make this change. They have no time limit of their own, so that the writes
+// ahead of them can't use it up.
+pub fn LongWrite.add_routes(
+  self,
+  edit router: http.Router<Text>,
+  routes: fn(edit http.Router<Text>),
+) {
+  options = http.Options { max_body: @max_body, cpu: @cpu, time_limit: forever, memory: 1 << 30 }
+  router.with(options, routes)
+}
+
+// Makes this change alone.
+pub inline fn LongWrite.write(
+  self,
   request: Request,
   caller: SignedIn<Text>,
-  limit: Duration,
   change: Edit<State, Response>,
 ) -> Response {
-  run_alone(limit, () => database.write(request, caller, change))
+  // This stops any route that `add_routes` didn't add, the first time that it's tested.
+  require request.time_limit_ms() > short_route_time.ms()
+
+  run_alone(@time, () => database.write(request, caller, change))
 }

@@ -6,7 +6,7 @@ import server/saved_state { Tx }
 import server/verbs { Verbs }
 import ./access { Role }
 import ./fitting
-import ./line
+import ./line { LongWrite }
 import ./order { Order, Status, Windows }
 import ./paging { Page, PageSize }
 import ./placing
@@ -27,8 +27,10 @@ pub fn add_routes(edit router: http.Router<Text>) {
     group.write("POST /orders", make)
   })
 
-  limits = http.Options { max_body: 1 << 20, cpu: 60s, time_limit: forever, memory: 1 << 30 }
-  router.with(limits, group => group.write("POST /seasons/:season/orders/place", place))
+  LongWrite.placing.add_routes(edit router, group => {
+    group.write("POST /seasons/:season/orders/place", place)
+  })
+
   router.write("POST /orders/:id/cancel", cancel)
   router.read("GET /orders/:id", show)
   router.read("GET /seasons/:season/orders", list)
@@ -89,7 +91,7 @@ fn make(caller: SignedIn<Text>, request: Request, given: NewOrder) -> Response {
 data Selection is Json { orders: List<Text>? }
 
 fn place(caller: SignedIn<Text>, request: Request, season: Str, given: Selection) -> Response {
-  line.write_alone(request, caller, 90s, (state, tx) => {
+  LongWrite.placing.write(request, caller, (state, tx) => {
     access.permit(tx, :manage)
     waiting = waiting_among(state, season, given, tx.now)
     http.json_of(200, placing.place_orders(edit state, edit tx, waiting))

@@ -7,7 +7,7 @@ import server/auth
 import server/http { Created, Reply, Request, Response, SignedIn }
 import server/verbs { Verbs }
 import ./access { Role }
-import ./line
+import ./line { LongWrite }
 import ./paging { Page, Paging }
 import ./state { database, Person }
 import ./units { Name }
@@ -17,8 +17,7 @@ pub fn add_routes(edit router: http.Router<Text>) {
   router.write("POST /people", add)
   router.write("DELETE /people/:name/token", revoke_token)
 
-  // A thief may have left 2,000 offers from each of the farmer's allotments.
-  router.with(http.Options { cpu: 30s, time_limit: forever, memory: 1 << 30 }, group => {
+  LongWrite.new_token.add_routes(edit router, group => {
     group.write("POST /people/:name/token", replace_token)
   })
 }
@@ -73,7 +72,7 @@ fn add(caller: SignedIn<Text>, request: Request, new: NewPerson) -> Response {
 
 fn replace_token(caller: SignedIn<Text>, request: Request, name: Str) -> Response {
   token = auth.new_token()
-  line.write_alone(request, caller, 30s, (state, tx) => {
+  LongWrite.new_token.write(request, caller, (state, tx) => {
     access.permit(tx, :manage)
     earlier = error.found(state.people.get(name))
     person = Person { ..earlier, token_hash: codec.hex(token.hash) }

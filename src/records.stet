@@ -8,7 +8,7 @@ import server/saved_state { Tx }
 import server/verbs { Verbs }
 import ./access
 import ./flagging
-import ./line
+import ./line { LongWrite }
 import ./record_time { RecordTime }
 import ./state { State }
 import ./taking_back
@@ -16,11 +16,8 @@ import ./turn { Run, Turn }
 import ./turn_reply
 import ./turns
 
-// A gate that was forgotten for weeks has many turns to flag.
-const time_limit = 30s
-
 pub fn add_routes(edit router: http.Router<Text>) {
-  router.with(http.Options { cpu: 30s, time_limit: forever, memory: 1 << 30 }, group => {
+  LongWrite.record.add_routes(edit router, group => {
     group.write("POST /turns/:id/open", open)
     group.write("POST /turns/:id/close", close)
     group.write("PUT /turns/:id/record", write_up)
@@ -32,7 +29,7 @@ data When is Json { at: Moment? }
 
 fn open(caller: SignedIn<Text>, request: Request, id: Str, when: When) -> Response {
   opening = RecordTime(when.at)
-  line.write_alone(request, caller, time_limit, (state, tx) => {
+  LongWrite.record.write(request, caller, (state, tx) => {
     access.permit(tx, :record)
     if error.found(state.turns.get(id)).run is not none {
       fail error.conflict("That turn's opening is already recorded.", code: "already_opened")
@@ -44,7 +41,7 @@ fn open(caller: SignedIn<Text>, request: Request, id: Str, when: When) -> Respon
 
 fn close(caller: SignedIn<Text>, request: Request, id: Str, when: When) -> Response {
   closing = RecordTime(when.at)
-  line.write_alone(request, caller, time_limit, (state, tx) => {
+  LongWrite.record.write(request, caller, (state, tx) => {
     access.permit(tx, :record)
     held = error.found(state.turns.get(id))
     check_may_close(tx, held, closing)
@@ -62,7 +59,7 @@ data Times is Json { opened: Moment, closed: Moment? }
 fn write_up(caller: SignedIn<Text>, request: Request, id: Str, times: Times) -> Response {
   opening = RecordTime.given(times.opened)
   closing = times.closed.map(moment => RecordTime.given(moment))
-  line.write_alone(request, caller, time_limit, (state, tx) => {
+  LongWrite.record.write(request, caller, (state, tx) => {
     access.permit(tx, :record)
     held = error.found(state.turns.get(id))
     status = held.status()
@@ -129,7 +126,7 @@ fn record(edit state: State, tx: Tx, id: Str, opened: Moment, closed: Moment?) -
 
 // For a record that was put on the wrong turn.
 fn take_back(caller: SignedIn<Text>, request: Request, id: Str) -> Response {
-  line.write_alone(request, caller, time_limit, (state, tx) => {
+  LongWrite.record.write(request, caller, (state, tx) => {
     access.permit(tx, :manage)
     held = error.found(state.turns.get(id))
     if held.run is none {

@@ -7,22 +7,18 @@ import server/verbs { Verbs }
 import ./access
 import ./giving_way
 import ./layout { Layout }
-import ./line
+import ./line { LongWrite }
 import ./paging { Page, Paging }
 import ./span { Span, end_of_time }
 import ./state { database }
 import ./supply { Period }
 import ./units { Flow, Time }
 
-// A new canal or supply may have to look at every turn that's still to come.
-const time_limit = 90s
-
 pub fn add_routes(edit router: http.Router<Text>) {
   router.read("GET /canal", show_canal)
   router.read("GET /supply", list_supply)
 
-  limits = http.Options { max_body: 1 << 20, cpu: 60s, time_limit: forever, memory: 1 << 30 }
-  router.with(limits, group => {
+  LongWrite.waterworks.add_routes(edit router, group => {
     group.write("PUT /canal", set_canal)
     group.write("POST /canal/preview", preview_canal)
     group.write("POST /supply", set_supply)
@@ -52,7 +48,7 @@ fn change_canal(
   purpose: Purpose,
 ) -> Response {
   network = given.to_canal()
-  line.write_alone(request, caller, time_limit, (state, tx) => {
+  LongWrite.waterworks.write(request, caller, (state, tx) => {
     access.permit(tx, :manage)
     if purpose is :preview { tx.dry_run() }
 
@@ -105,7 +101,7 @@ fn change_supply(
     fail error.bad_request("It must end after it starts.", code: "bad_times")
   }
 
-  line.write_alone(request, caller, time_limit, (state, tx) => {
+  LongWrite.waterworks.write(request, caller, (state, tx) => {
     access.permit(tx, :manage)
     if purpose is :preview { tx.dry_run() }
 
