@@ -417,12 +417,12 @@ pub spec fn State.had_gate_alone(self, id: Str, gate: Str, run: Run) -> Bool {
 spec fn flags_follow_records(before: State, after: State, now: Moment) -> Bool {
   (every id: Text {
     if after.turns.row(id)?.run != before.turns.row(id)?.run {
-      flagging.follow_record(before, after, id, now)
+      right_flags.follow_record(before, after, id, now)
     }
   })
     and every ids: (Text, Text) {
       flag = after.flags.row(ids)
-      flag == before.flags.row(ids) or flagging.is_right(after, ids.0, ids.1, flag, now)
+      flag == before.flags.row(ids) or right_flags.is_right(after, ids.0, ids.1, flag, now)
     }
 }
 
@@ -434,7 +434,7 @@ spec fn flags_change_for_a_reason(before: State, after: State, now: Moment) -> B
       identical(after.canal(), before.canal())
         and identical(after.supply, before.supply)
         and (after.turns.differs_only_at(before.turns, ids.0)
-          or flagging.makes_a_difference(before, after, ids, now))
+          or right_flags.makes_a_difference(before, after, ids, now))
     }
   }
 }

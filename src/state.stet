@@ -9,8 +9,8 @@ import ./access { Role }
 import ./account { Account, AccountId }
 import ./canal { Canal, GatePositions }
 import ./conversion
-import ./flagging
 import ./order { Order, Orders }
+import ./right_flags
 import ./schedule { Schedule }
 import ./span { Span }
 import ./supply { Supply }
