@@ -21,16 +21,17 @@ fn overruns_of(causes: Map<Text, Turn>) -> List<Span> {
   overruns
 }
 
-// The times at which a new record may change whether a turn is due, or whether it draws.
-fn changed_times(before: Turn, after: Turn, now: Moment) -> List<Span> {
+// The times at which a new record may change whether a turn is due, or whether it draws. `was` is
+// the turn before that record, and `held` is the turn with it.
+fn changed_times(was: Turn, held: Turn, now: Moment) -> List<Span> {
   claim every moment: Moment {
     any_covers(result, moment)
-      or (before.is_due(moment) == after.is_due(moment)
-        and before.draws(moment, now) == after.draws(moment, now))
+      or (was.is_due(moment) == held.is_due(moment)
+        and was.draws(moment, now) == held.draws(moment, now))
   }
 
-  unchanged = before.served().intersection(after.served())
-  reserved = before.open_times(:reserved, now) + after.open_times(:reserved, now)
+  unchanged = was.served().intersection(held.served())
+  reserved = was.open_times(:reserved, now) + held.open_times(:reserved, now)
   reserved.flat_map(span => span.outside(unchanged))
 }
 
@@ -91,7 +92,7 @@ fn times_that_settle(state: State, causes: Map<Text, Turn>, changes: Changes) ->
 }
 
 // Drops the changes to those flags of these causes that were out of date already, in `state`.
-fn keep_old_flags(
+fn keep_out_of_date_flags(
   edit changes: Changes,
   state: State,
   network: Canal,
@@ -102,8 +103,9 @@ fn keep_old_flags(
     and every id, cause in causes { state.turns.row(id) == cause }
   claim if state.is_valid() {
     every ids: (Text, Text) {
-      is_old = causes.has(ids.0) and not is_right(state, ids.0, ids.1, state.flags.row(ids), now)
-      changes.get(ids) == if is_old { none } else { (old changes).get(ids) }
+      is_out_of_date =
+        causes.has(ids.0) and not is_right(state, ids.0, ids.1, state.flags.row(ids), now)
+      changes.get(ids) == if is_out_of_date { none } else { (old changes).get(ids) }
     }
   }
 
@@ -117,6 +119,10 @@ fn keep_old_flags(
 // Saves a turn's record, or takes it back if `run` is none, brings the flags up to date, and
 // returns the turn. Records can come in any order, so this also looks again at each overrun that
 // the change may have made better or worse.
+//
+// Flags are judged twice. Judging them with the record finds each one that's now wrong, but not
+// why. Another turn's flag may have been out of date already, and then it has to stay. Nothing
+// that's stored says which those are, so the wrong ones are judged again without the record.
 pub fn save_record(edit state: State, network: Canal, id: Text, run: Run?, now: Moment) -> Turn {
   proved require identical(network, state.canal())
   claim if state.is_valid() { follow_record(old state, state, id, now) }
@@ -128,12 +134,11 @@ pub fn save_record(edit state: State, network: Canal, id: Text, run: Run?, now: 
     }
   }
 
-  earlier = copy state
-  before = state.turns.get(id) else panic("the caller has just found that turn")
-  after = state.record_run(id, run)
-  changed = changed_times(before, after, now)
-  var causes = overran_during(state, changed, now)
-  causes[id] = after
+  before = copy state
+  was = state.turns.get(id) else panic("the caller has just found that turn")
+  held = state.record_run(id, run)
+  var causes = overran_during(state, changed_times(was, held, now), now)
+  causes[id] = held
   spec recorded = state
   prove every ids: (Text, Text) {
     every moment: Moment {
@@ -143,12 +148,13 @@ pub fn save_record(edit state: State, network: Canal, id: Text, run: Run?, now: 
       }
     }
   } by {
-    shorts_as_before(old state, state, id, before, after, ids, moment, now)
+    shorts_as_before(old state, state, id, was, held, ids, moment, now)
   }
 
   var changes = corrections(state, network, causes, overruns_of(causes), now)
-  causes.retain((cause_id, _) => cause_id != id)
-  keep_old_flags(edit changes, earlier, network, causes, now)
+  var other_causes = causes
+  other_causes.retain((cause_id, _) => cause_id != id)
+  keep_out_of_date_flags(edit changes, before, network, other_causes, now)
   save_flags(edit state, changes)
   prove every ids: (Text, Text) {
     every moment: Moment {
@@ -157,5 +163,5 @@ pub fn save_record(edit state: State, network: Canal, id: Text, run: Run?, now: 
     }
   }
 
-  after
+  held
 }

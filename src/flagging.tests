@@ -253,7 +253,7 @@ test "an early opening's flags stay too, until its own record is taken back" {
 }
 
 // README.md gives this as something that's still inexact.
-test "an old flag follows records again, once one has made the new canal agree with it" {
+test "an out-of-date flag follows records again, once one has made the new canal agree with it" {
   with_late_closing(20, day => {
     draws_become(40)
     write_up(day.c, "08:40", "09:00")

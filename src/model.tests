@@ -140,7 +140,7 @@ data ModelTurn {
   opened: Moment? = none,
   closed: Moment? = none,
   // By the other turn, each flag or lack of one that the canal and supply now judge differently.
-  old_flags: Map<Text, Moment?> = Map(),
+  out_of_date_flags: Map<Text, Moment?> = Map(),
 }
 
 fn ModelTurn.is_waiting(self) -> Bool { @withdrawn is none and @opened is none }
@@ -297,7 +297,7 @@ fn Model.judge(self, cause: ModelTurn) -> List<Moment?> {
 fn Model.flags_of(self, cause: ModelTurn) -> List<Moment?> {
   var flags = @judge(cause)
   for which, other in @turns {
-    if cause.old_flags.get(other.id) is some(kept) { flags[which] = kept }
+    if cause.out_of_date_flags.get(other.id) is some(kept) { flags[which] = kept }
   }
 
   flags
@@ -317,7 +317,7 @@ fn Model.keep_flags(edit self, which: Int, flags: [Moment?]) {
     if flags[other] != judged { kept[@turns[other].id] = flags[other] }
   }
 
-  @turns[which].old_flags = kept
+  @turns[which].out_of_date_flags = kept
 }
 
 // `reply` is a refusal for the water that this gate would take.
@@ -492,10 +492,10 @@ fn Model.record(edit self, reply: Reply, which: Int, opened: Moment, closed: Mom
   }
 }
 
-// Only the turn's own old flags go. Any other stays, and is no longer old if it now happens to
-// agree.
+// Only the turn's own out-of-date flags go. Any other stays, and is no longer out of date if it now
+// happens to agree.
 fn Model.change_record(edit self, which: Int, new: ModelTurn) {
-  @turns[which] = ModelTurn { ..new, old_flags: Map() }
+  @turns[which] = ModelTurn { ..new, out_of_date_flags: Map() }
   for cause in 0..@turns.size { @keep_flags(cause, @flags_of(@turns[cause])) }
 }
 

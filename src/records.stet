@@ -112,16 +112,16 @@ fn check_gate_was_free(state: State, id: Str, gate: Text, run: Run) {
 }
 
 fn record(edit state: State, tx: Tx, id: Str, opened: Moment, closed: Moment?) -> Response {
-  before = error.found(state.turns.get(id))
-  check_times(before, opened, closed)
+  was = error.found(state.turns.get(id))
+  check_times(was, opened, closed)
 
   network = state.canal()
-  draw = before.run?.draw else network.gates[network.gate_positions().of(before.account.gate)].draw
+  draw = was.run?.draw else network.gates[network.gate_positions().of(was.account.gate)].draw
   run = Run { opened, closed, draw, recorded_by: tx.user_id }
-  check_gate_was_free(state, id, before.account.gate, run)
+  check_gate_was_free(state, id, was.account.gate, run)
 
-  after = flagging.save_record(edit state, network, id, run, tx.now)
-  http.json_of(200, turn_reply.describe(state, id, after))
+  held = flagging.save_record(edit state, network, id, run, tx.now)
+  http.json_of(200, turn_reply.describe(state, id, held))
 }
 
 // For a record that was put on the wrong turn.

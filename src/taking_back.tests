@@ -94,7 +94,7 @@ test "a flag comes back once the late opening that cleared it is taken back" {
   })
 }
 
-test "after a corrected supply, taking another turn's record back leaves an old flag as it is" {
+test "after a corrected supply, taking another turn's record back leaves an out-of-date flag" {
   is_on_time = each(false, true)
   with_overrun((village, _, b, c) => {
     write_up(village, b, "08:00", if is_on_time { "09:00" } else { "08:10" })

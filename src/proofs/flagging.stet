@@ -3,33 +3,33 @@ part of flagging
 
 // A record only changes who's shorted at the moments that it changes its own turn.
 proof fn shorts_as_before(
-  was: State,
-  state: State,
+  before: State,
+  after: State,
   id: Text,
-  before: Turn,
-  after: Turn,
+  was: Turn,
+  held: Turn,
   ids: (Text, Text),
   moment: Moment,
   now: Moment,
 ) {
-  require was.turns.row(id) == before
-    and state.turns.row(id) == after
-    and after.account == before.account
+  require before.turns.row(id) == was
+    and after.turns.row(id) == held
+    and held.account == was.account
   require every other: Text {
-    other == id or state.turns.row(other) == was.turns.row(other)
+    other == id or after.turns.row(other) == before.turns.row(other)
   }
 
-  require identical(state.canal(), was.canal())
-    and identical(state.supply, was.supply)
+  require identical(after.canal(), before.canal())
+    and identical(after.supply, before.supply)
     and ids.0 != id
-  require if state.turns.row(ids.0) is some(cause) and cause.overran(moment) {
-    before.is_due(moment) == after.is_due(moment)
-      and before.draws(moment, now) == after.draws(moment, now)
+  require if after.turns.row(ids.0) is some(cause) and cause.overran(moment) {
+    was.is_due(moment) == held.is_due(moment) and was.draws(moment, now) == held.draws(moment, now)
   }
 
-  claim turn_shorts(state, ids.0, ids.1, moment, now) == turn_shorts(was, ids.0, ids.1, moment, now)
+  claim turn_shorts(after, ids.0, ids.1, moment, now)
+    == turn_shorts(before, ids.0, ids.1, moment, now)
 
-  if before.draws(moment, now) == after.draws(moment, now) {
-    prove state.open_gates(:drawn, moment, now) == was.open_gates(:drawn, moment, now)
+  if was.draws(moment, now) == held.draws(moment, now) {
+    prove after.open_gates(:drawn, moment, now) == before.open_gates(:drawn, moment, now)
   }
 }
