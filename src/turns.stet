@@ -224,26 +224,6 @@ pub spec fn open_gates(
   })
 }
 
-pub proof fn new_turn_opens_its_gate(
-  before: Turns,
-  after: Turns,
-  network: Canal,
-  id: Str,
-  new: Turn,
-  gate: Int,
-  moment: Moment,
-  now: Moment,
-) {
-  require before.row(id) is none
-    and after.row(id) == new
-    and network.is_gate(new.account.gate, gate)
-  require every other: Text { other == id or after.row(other) == before.row(other) }
-
-  spec was_open = open_gates(before, network, :reserved, moment, now)
-  claim open_gates(after, network, :reserved, moment, now)
-    == if new.reserves(moment, now) { was_open.with_item_at(gate, true) } else { was_open }
-}
-
 fn openings_of(turn: Turn, gate: Size, basis: Basis, now: Moment) -> List<Opening> {
   claim every other: Int {
     every moment: Moment {

@@ -1,6 +1,29 @@
 // Lemmas that follow the water up the canal, a stretch at a time.
 part of canal
 
+// Opening or closing a gate changes no flow but those downstream of it.
+pub proof fn gate_only_affects_downstream(
+  network: Canal,
+  supply: Flow,
+  before: [Bool],
+  after: [Bool],
+  gate: Int,
+  at: Int,
+) {
+  require before.size == network.gates.size and after.size == network.gates.size
+  require 0 <= gate < network.gates.size and 0 <= at < network.stretches.size
+  require every other in 0..before.size { other == gate or before[other] == after[other] }
+  require not network.feeds(network.gates[gate].stretch, at)
+  decreases at
+  claim network.flow(supply, after, at) == network.flow(supply, before, at)
+
+  prove network.drawn(after, at) == network.drawn(before, at)
+
+  if network.stretches[at].parent is some(parent) {
+    gate_only_affects_downstream(network, supply, before, after, gate, parent)
+  }
+}
+
 // Opening more of the gates that feed a stretch never raises its flow.
 proof fn more_gates_leave_less(network: Canal, supply: Flow, few: [Bool], more: [Bool], at: Int) {
   require few.size == network.gates.size and more.size == network.gates.size
@@ -16,6 +39,25 @@ proof fn more_gates_leave_less(network: Canal, supply: Flow, few: [Bool], more: 
 
   if network.stretches[at].parent is some(parent) {
     more_gates_leave_less(network, supply, few, more, parent)
+  }
+}
+
+// A shortage lasts for as long as the open gates above it stay open, whatever the others do.
+pub proof fn shortage_remains(network: Canal, supply: Flow, was: [Bool], now: [Bool], gate: Int) {
+  require was.size == network.gates.size and now.size == network.gates.size
+  require 0 <= gate < network.gates.size and network.is_short_below(supply, was, gate)
+  require every other in 0..was.size {
+    if was[other] and network.is_short_below(supply, was, other) { now[other] }
+  }
+
+  claim network.is_short_below(supply, now, gate)
+
+  prove every at in 0..network.stretches.size {
+    if network.flow(supply, was, at) < network.stretches[at].minimum.units {
+      network.flow(supply, now, at) <= network.flow(supply, was, at)
+    }
+  } by {
+    more_gates_leave_less(network, supply, was, now, at)
   }
 }
 

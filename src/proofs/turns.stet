@@ -1,4 +1,4 @@
-// Why the index by class of length finds every turn that matters.
+// Why the index by class of length finds every turn that matters, and what a new turn changes.
 part of turns
 
 // Whether the index has the turn under a span of this class that starts at `from`.
@@ -44,4 +44,25 @@ proof fn reserving_turn_is_near(turns: Turns, id: Text, span: Span, moment: Mome
     prove span.from - longest_of_class(length_class(ran)) <= ran.from
     prove is_near(turns, id, span, length_classes)
   }
+}
+
+// A new turn opens its own gate, and no other.
+pub proof fn new_turn_opens_its_gate(
+  before: Turns,
+  after: Turns,
+  network: Canal,
+  id: Str,
+  new: Turn,
+  gate: Int,
+  moment: Moment,
+  now: Moment,
+) {
+  require before.row(id) is none
+    and after.row(id) == new
+    and network.is_gate(new.account.gate, gate)
+  require every other: Text { other == id or after.row(other) == before.row(other) }
+
+  spec was_open = open_gates(before, network, :reserved, moment, now)
+  claim open_gates(after, network, :reserved, moment, now)
+    == if new.reserves(moment, now) { was_open.with_item_at(gate, true) } else { was_open }
 }
