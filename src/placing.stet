@@ -1,15 +1,18 @@
 // Finds times for orders, and books their turns. What's known to be blocked only says which starts
 // to skip. A booking's own check decides whether a start fits.
+part proofs/placing
+
 import codec
 import json { Json }
 import server/saved_state { Tx }
+import ./account { Account, AccountId }
 import ./blocked { Blocked }
 import ./canal { Canal, GatePositions }
 import ./fitting
 import ./order { Order }
 import ./schedule { Opening }
 import ./span { Span, end_of_time, is_on_a_minute }
-import ./state { State }
+import ./state { State, new_turns_have_water, new_turns_share_no_gate, orders_get_one_turn }
 import ./turn { Turn }
 import ./turns
 
@@ -195,7 +198,7 @@ fn Placer.place(
 ) -> Bool {
   proved require @is_for(state, tx.now)
   claim @is_for(state, tx.now)
-  claim state.has_only_placed(old state, tx.now)
+  claim has_only_placed(old state, state, tx.now)
   claim every other: Text {
     got_a_turn(old state, state, other) == (result and other == id)
   }
@@ -235,7 +238,7 @@ fn lost_times(state: State, ids: [Text]) -> List<(Text, Span)> {
 
 // Tries these waiting orders, which are by id and oldest first.
 pub fn place_orders(edit state: State, edit tx: Tx, waiting: Map<Text, Order>) -> Placed {
-  claim state.has_only_placed(old state, tx.now)
+  claim has_only_placed(old state, state, tx.now)
   claim every id: Text { result.placed.has(id) == got_a_turn(old state, state, id) }
   claim every id: Text {
     result.waiting.has(id) == (waiting.has(id) and not result.placed.has(id))
@@ -247,7 +250,7 @@ pub fn place_orders(edit state: State, edit tx: Tx, waiting: Map<Text, Order>) -
   var placed = Set<Text>()
   for (id, limits) in lost_times(state, ids) + ids.map(id => (id, with_notice)) {
     invariant placer.is_for(state, tx.now)
-    invariant state.has_only_placed(old state, tx.now)
+    invariant has_only_placed(old state, state, tx.now)
     invariant every other: Text { placed.has(other) == got_a_turn(old state, state, other) }
 
     if placer.place(edit state, edit tx, id, limits) { placed.add(id) }

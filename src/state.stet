@@ -1,5 +1,7 @@
-// The stored data, and the rules that every change to it has to follow.
-part rules
+// The stored data, and the rules that every change to it has to follow. `State.rules` lists them,
+// and the files in rules/ have what each one tests, by comparing the data before and after a
+// change.
+part rules/setup, rules/turns, rules/water, rules/records, rules/orders, rules/minutes
 
 import error
 import server/http { SignedIn }
@@ -315,7 +317,7 @@ pub State is saved_state.Stored {
   }
 
   fn rules(before: State, after: State, edit tx: Tx) {
-    // A new table won't compile until it's listed here. Give it a rule in rules.stet.
+    // A new table won't compile until it's listed here. Give it a rule in rules/.
     State {
       people: _,
       canals: _,
