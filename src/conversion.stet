@@ -82,7 +82,7 @@ pub fn convert(network: Canal, from: Size, minutes: Minutes, to: Size) -> Minute
   Minutes.of(try division.quotient.to_int())
 }
 
-// The harm: minutes that are traded away and back again never come to more than there were.
+// Minutes that are traded away and back again never come to more than there were.
 pub proof fn round_trip_gains_nothing(network: Canal, a: Size, b: Size, minutes: Minutes) {
   require a < network.gates.size and b < network.gates.size
   claim if convert(network, a, minutes, b) is some(there)

@@ -203,7 +203,7 @@ pub fn make_way(edit state: State, window: Span, now: Moment) -> Rationed {
     }
   }
 
-  // The harm: no turn is left waiting for water that won't come.
+  // No turn is left waiting for water that won't come.
   claim if state.is_valid() {
     every id: Text {
       if state.turns.row(id) is some(held) and held.is_waiting(now) {

@@ -224,7 +224,7 @@ pub fn ration(network: Canal, periods: [Period], demands: [Demand], window: Span
     are_decided(network, periods, demands, result.gave_way, demands.size, window)
   }
 
-  // The harm: no demand that's left is short of water in the end, but for those told to close.
+  // No demand that's left is short of water in the end, but for those told to close.
   claim if supply.are_in_order(periods) {
     every at in 0..demands.size {
       result.gave_way.has(at)

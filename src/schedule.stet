@@ -296,7 +296,7 @@ pub fn Schedule.admit(edit self, network: Canal, opening: Opening) -> Shortage? 
     }
   }
 
-  // The harm: nobody is left short who wasn't before, on any branch and at any time.
+  // Nobody is left short who wasn't before, on any branch and at any time.
   claim every moment: Moment {
     every stretch in 0..network.stretches.size {
       if @is_short(network, stretch, moment) { (old self).is_short(network, stretch, moment) }

@@ -1,6 +1,9 @@
 // The stored data, and the rules that every change to it has to follow. `State.rules` lists them,
 // and the files in rules/ have what each one tests, by comparing the data before and after a
 // change.
+//
+// Some rules overlap on purpose. One says what the code has to do, and another says what must never
+// happen to a farmer, so that a mistake in the first doesn't go unnoticed.
 part rules/setup, rules/turns, rules/water, rules/records, rules/orders, rules/minutes
 
 import error

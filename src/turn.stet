@@ -149,7 +149,7 @@ pub const overrun_allowance = 1h
 pub fn Turn.open_times(self, basis: Basis, now: Moment) -> List<Span> {
   claim every moment: Moment { any_covers(result, moment) == @is_open(basis, moment, now) }
 
-  // The harm: no turn is said to draw water while its record shows its gate shut.
+  // No turn is said to draw water while its record shows its gate shut.
   claim if basis is :drawn and @run is some(run) {
     every moment: Moment {
       if any_covers(result, moment) { run.was_open(moment) }

@@ -43,21 +43,27 @@ proof fn more_gates_leave_less(network: Canal, supply: Flow, few: [Bool], more: 
 }
 
 // A shortage lasts for as long as the open gates above it stay open, whatever the others do.
-pub proof fn shortage_remains(network: Canal, supply: Flow, was: [Bool], now: [Bool], gate: Int) {
-  require was.size == network.gates.size and now.size == network.gates.size
+pub proof fn shortage_remains(
+  network: Canal,
+  supply: Flow,
+  was: [Bool],
+  is_open: [Bool],
+  gate: Int,
+) {
+  require was.size == network.gates.size and is_open.size == network.gates.size
   require 0 <= gate < network.gates.size and network.is_short_below(supply, was, gate)
   require every other in 0..was.size {
-    if was[other] and network.is_short_below(supply, was, other) { now[other] }
+    if was[other] and network.is_short_below(supply, was, other) { is_open[other] }
   }
 
-  claim network.is_short_below(supply, now, gate)
+  claim network.is_short_below(supply, is_open, gate)
 
   prove every at in 0..network.stretches.size {
     if network.flow(supply, was, at) < network.stretches[at].minimum.units {
-      network.flow(supply, now, at) <= network.flow(supply, was, at)
+      network.flow(supply, is_open, at) <= network.flow(supply, was, at)
     }
   } by {
-    more_gates_leave_less(network, supply, was, now, at)
+    more_gates_leave_less(network, supply, was, is_open, at)
   }
 }
 
@@ -158,14 +164,14 @@ pub proof fn opening_takes_at_most_its_draw(
   }
 }
 
-proof fn fraction_falls_less(was: Int, now: Int, fall: Int, part: Int, divisor: Int) {
+proof fn fraction_falls_less(was: Int, left: Int, fall: Int, part: Int, divisor: Int) {
   require 0 <= was
-    and 0 <= now
+    and 0 <= left
     and 0 <= fall
-    and was - fall <= now
+    and was - fall <= left
     and 0 <= part <= divisor
     and 0 < divisor
-  claim was * part / divisor - fall <= now * part / divisor
+  claim was * part / divisor - fall <= left * part / divisor
 }
 
 // A stretch needs whatever leaves one of its branches with what that needs.
@@ -224,6 +230,8 @@ pub proof fn stays_blocked(network: Canal, supply: Flow, few: [Bool], more: [Boo
 
   claim if network.is_blocked(supply, few, gate) { network.is_blocked(supply, more, gate) }
 
-  (was, now) = (few.with_item_at(gate, true), more.with_item_at(gate, true))
-  if network.is_short_below(supply, was, gate) { shortage_remains(network, supply, was, now, gate) }
+  (was, is_open) = (few.with_item_at(gate, true), more.with_item_at(gate, true))
+  if network.is_short_below(supply, was, gate) {
+    shortage_remains(network, supply, was, is_open, gate)
+  }
 }

@@ -14,8 +14,8 @@ fn charges_add_up(before: State, after: State) -> Bool {
 
 // An account that a late closing left in debt can still be paid into.
 fn overdraws_nobody(before: State, after: State) -> Bool {
-  after.accounts.all_changes(before.accounts, (_, was, now) => {
-    (now?.balance() else 0) >= min(was?.balance() else 0, 0)
+  after.accounts.all_changes(before.accounts, (_, was, row) => {
+    (row?.balance() else 0) >= min(was?.balance() else 0, 0)
   })
 }
 
@@ -26,8 +26,8 @@ pub spec fn State.is_in_credit(self, id: AccountId) -> Bool {
 // A trade begins as the giver's offer, keeps its terms, and is answered once. Only the taker
 // accepts. The manager only withdraws one along with its giver's old token.
 fn trades_are_agreed(before: State, after: State, tx: Tx) -> Bool {
-  after.trades.all_changes(before.trades, (_, was, now) => {
-    new = now else return false
+  after.trades.all_changes(before.trades, (_, was, row) => {
+    new = row else return false
     Terms { giver, taker, .. } = new.terms
     earlier = was else return new.status is :offered and tx.user_id == giver.farmer
     earlier.status is :offered and earlier.terms == new.terms and match new.status {
@@ -46,7 +46,7 @@ fn has_new_token(before: State, after: State, name: Text) -> Bool {
   earlier.token_hash != hash
 }
 
-// The harm: whoever had a farmer's old token leaves behind no offer that could be accepted.
+// Whoever had a farmer's old token leaves behind no offer that could be accepted.
 spec fn offers_end_with_their_token(before: State, after: State) -> Bool {
   every id: Text {
     if before.trades.row(id) is some(row)
@@ -80,14 +80,14 @@ fn trades_add_up(before: State, after: State) -> Bool {
 }
 
 fn trades_are_at_their_worth(before: State, after: State) -> Bool {
-  after.trades.all_changes(before.trades, (_, _, now) => {
-    row = now else return true
-    Terms { giver, minutes, taker, to_minutes } = row.terms
-    row.status is not :accepted or after.worth(giver.gate, minutes, taker.gate) == to_minutes
+  after.trades.all_changes(before.trades, (_, _, row) => {
+    new = row else return true
+    Terms { giver, minutes, taker, to_minutes } = new.terms
+    new.status is not :accepted or after.worth(giver.gate, minutes, taker.gate) == to_minutes
   })
 }
 
-// The harm, which would show even if `worth` looked up the wrong gates.
+// A trade that created water would break this, even if `worth` looked up the wrong gates.
 spec fn trades_create_no_water(before: State, after: State) -> Bool {
   every id: Text {
     if after.trades.row(id) is some(row)

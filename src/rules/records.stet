@@ -2,22 +2,22 @@
 part of state
 
 fn are_records_unchanged(before: State, after: State) -> Bool {
-  after.turns.all_changes(before.turns, (_, was, now) => was?.run == now?.run)
+  after.turns.all_changes(before.turns, (_, was, row) => was?.run == row?.run)
     and after.flags.all_changes(before.flags, (_, _, _) => false)
 }
 
 // A record is signed, is of a time that has come, and is only taken back by the manager.
 fn records_are_kept(before: State, after: State, tx: Tx) -> Bool {
-  after.turns.all_changes(before.turns, (_, was, now) => {
-    if was?.run == now?.run { return true }
-    run = now?.run else return access.is_manager(tx)
+  after.turns.all_changes(before.turns, (_, was, row) => {
+    if was?.run == row?.run { return true }
+    run = row?.run else return access.is_manager(tx)
     run.recorded_by == tx.user_id
       and (run.closed else run.opened) <= tx.now
       and (was?.run?.closed is none or (access.is_manager(tx) and run.closed is not none))
   })
 }
 
-// The harm: nobody pays for a time when someone else's turn had the gate.
+// Nobody pays for a time when someone else's turn had the gate.
 spec fn records_share_no_time(before: State, after: State) -> Bool {
   every id: Text {
     if after.turns.row(id) is some(held)
@@ -55,7 +55,7 @@ spec fn flags_follow_records(before: State, after: State, now: Moment) -> Bool {
     }
 }
 
-// The harm: nobody gains or loses a flag to a new canal or supply, or to another turn's record that
+// Nobody gains or loses a flag to a new canal or supply, or to another turn's record that
 // makes no difference to whether they were shorted.
 spec fn flags_change_for_a_reason(before: State, after: State, now: Moment) -> Bool {
   every ids: (Text, Text) {
@@ -82,7 +82,7 @@ spec fn taking_back_changes_one_turn(before: State, after: State) -> Bool {
   }
 }
 
-// The harm: a turn whose record is taken back gets no time to come that a booking couldn't have,
+// A turn whose record is taken back gets no time to come that a booking couldn't have,
 // and isn't left waiting for water that won't come.
 spec fn taking_back_leaves_room(before: State, after: State, now: Moment) -> Bool {
   every id: Text {
@@ -109,7 +109,7 @@ pub spec fn State.has_room_again(self, was: Turn, before: State, now: Moment) ->
   }
 }
 
-// The harm: nobody gets back time to come on minutes that they don't have.
+// Nobody gets back time to come on minutes that they don't have.
 spec fn taking_back_lends_no_minutes(before: State, after: State, now: Moment) -> Bool {
   every id: Text {
     every moment: Moment {

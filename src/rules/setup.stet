@@ -6,5 +6,5 @@ fn is_setup_unchanged(before: State, after: State) -> Bool {
     and after.canals.all_changes(before.canals, (_, _, _) => false)
     and after.supply.is_unchanged(before.supply)
     and after.seasons.all_changes(before.seasons, (_, _, _) => false)
-    and after.accounts.all_changes(before.accounts, (_, was, now) => was?.allotted == now?.allotted)
+    and after.accounts.all_changes(before.accounts, (_, was, row) => was?.allotted == row?.allotted)
 }

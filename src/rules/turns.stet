@@ -4,8 +4,8 @@ part of state
 // Staff can't book a turn for someone, except that the manager places orders. The next rules here,
 // and those on records, say what they may do to one.
 fn changes_own_turns(before: State, after: State, tx: Tx) -> Bool {
-  after.turns.all_changes(before.turns, (_, was, now) => {
-    new = now else return true
+  after.turns.all_changes(before.turns, (_, was, row) => {
+    new = row else return true
     was?.account == new.account or new.account.farmer == tx.user_id or is_placing(new, tx)
   })
     and (access.is_staff(tx)
@@ -17,8 +17,8 @@ fn is_placing(new: Turn, tx: Tx) -> Bool { access.is_manager(tx) and new.order i
 // A turn begins as a farmer's booking or order, for a time to come. It's never moved, resized or
 // removed, or passed to another order.
 fn turns_are_as_booked(before: State, after: State, tx: Tx) -> Bool {
-  after.turns.all_changes(before.turns, (_, was, now) => {
-    new = now else return false
+  after.turns.all_changes(before.turns, (_, was, row) => {
+    new = row else return false
     earlier = was
       else return (access.is_farmer(tx) or is_placing(new, tx))
         and new.status() is :booked
@@ -32,9 +32,9 @@ fn turns_are_as_booked(before: State, after: State, tx: Tx) -> Bool {
 // A withdrawal gives back the turn's minutes, so it has to come before any water could be taken.
 // After the start, only the manager can vouch for that. It's final, and can't be backdated.
 fn withdrawals_are_in_time(before: State, after: State, tx: Tx) -> Bool {
-  after.turns.all_changes(before.turns, (_, was, now) => {
-    if was?.withdrawal == now?.withdrawal { return true }
-    (earlier, new) = (was else return false, now else return false)
+  after.turns.all_changes(before.turns, (_, was, row) => {
+    if was?.withdrawal == row?.withdrawal { return true }
+    (earlier, new) = (was else return false, row else return false)
     Withdrawal { at, reason } = new.withdrawal else return false
     earlier.status() is :booked and new.run is none and at == tx.now and match reason {
       :cancelled => access.is_manager(tx) or (access.is_farmer(tx) and tx.now < earlier.start)
@@ -43,11 +43,11 @@ fn withdrawals_are_in_time(before: State, after: State, tx: Tx) -> Bool {
   })
 }
 
-// The harm: a turn that's still to come loses none of its time to a gatekeeper, by any means.
+// A turn that's still to come loses none of its time to a gatekeeper, by any means.
 fn turns_to_come_are_whole(before: State, after: State, now: Moment) -> Bool {
-  after.turns.all_changes(before.turns, (_, was, new) => {
+  after.turns.all_changes(before.turns, (_, was, row) => {
     earlier = was else return true
-    earlier.start <= now or earlier.withdrawal is not none or new?.due() == earlier.due()
+    earlier.start <= now or earlier.withdrawal is not none or row?.due() == earlier.due()
   })
 }
 

@@ -17,7 +17,7 @@ pub spec fn State.has_water_for(self, new: Turn, before: State, now: Moment) -> 
   }
 }
 
-// The harm: nobody is left short who wasn't before, on any branch and at any time.
+// Nobody is left short who wasn't before, on any branch and at any time.
 pub spec fn State.has_no_new_shortage(self, before: State, now: Moment) -> Bool {
   every moment: Moment {
     every stretch in 0..@canal().stretches.size {
@@ -90,7 +90,7 @@ pub spec fn State.gates_ahead_of(self, id: Text, moment: Moment, now: Moment) ->
   })
 }
 
-// The harm: nobody loses a turn for nothing, to a later booking or to a gate that's overdue.
+// Nobody loses a turn for nothing, to a later booking or to a gate that's overdue.
 spec fn turns_had_to_give_way(before: State, after: State, now: Moment) -> Bool {
   every id: Text {
     if after.turns.row(id)?.withdrawal is some(withdrawal)
