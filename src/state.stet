@@ -227,24 +227,24 @@ pub fn State.add_turn(edit self, id: Str, new: Turn) {
   @add_charge(new.account, new.charge())
 }
 
-// Withdraws a turn, which gives back its minutes, and returns it as it now is.
-pub fn State.withdraw_turn(edit self, id: Str, withdrawal: Withdrawal) -> Turn {
+// Changes a stored turn, charges it afresh, and returns it as it now is.
+inline fn State.change_turn(edit self, id: Str, change: fn(edit Turn)) -> Turn {
   var held = @turns.get(id) else panic("the caller has just found that turn")
   was_charged = held.charge()
-  held.withdrawal = withdrawal
+  change(edit held)
   @turns.put(id, held)
   @add_charge(held.account, held.charge() - was_charged)
   held
 }
 
-// Saves a turn's real times or takes them back, charges it afresh, and returns it as it now is.
+// Withdraws a turn, which gives back its minutes.
+pub fn State.withdraw_turn(edit self, id: Str, withdrawal: Withdrawal) -> Turn {
+  @change_turn(id, held => held.withdrawal = withdrawal)
+}
+
+// Saves a turn's real times, or takes them back if `run` is none.
 pub fn State.record_run(edit self, id: Str, run: Run?) -> Turn {
-  var held = @turns.get(id) else panic("the caller has just found that turn")
-  was_charged = held.charge()
-  held.run = run
-  @turns.put(id, held)
-  @add_charge(held.account, held.charge() - was_charged)
-  held
+  @change_turn(id, held => held.run = run)
 }
 
 // Whether every turn that an order has had gave way, and has no record.
