@@ -4,7 +4,7 @@ import server/scenarios { TestClient, kill, move_clock, start }
 import ./scene {
   add_farmer, add_person, booked, correct_opening, enter_supply, flow_at, manager, record_run,
   record_step, set_clock, set_up_district, shorted_at, straight_canal, take_record_back,
-  with_season, with_server,
+  with_server, with_village_at,
 }
 
 with scenarios
@@ -175,7 +175,7 @@ test "after a corrected supply, only the late turn's own record updates its flag
 // A turn `a` at 07:00 closed half an hour late, into the turns `b` and `c`. All three gates drew
 // this much at the time, and it's now 10:00.
 fn with_late_closing(draw: Int, scene: fn(Handover)) {
-  with_season(village => {
+  with_village_at("05:00", village => {
     draws_become(draw)
     day = Handover {
       kim: village.keeper,

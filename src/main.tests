@@ -8,7 +8,7 @@ import server/request_search
 import server/scenarios { Reply, TestClient, move_clock }
 import ./scene {
   add_farmer, add_person, balance, book_turn, booked, enter_supply, manager, offer_minutes,
-  order_water, refusal, set_up_district, today, with_season, with_server,
+  order_water, refusal, set_up_district, today, with_server, with_village_at,
 }
 
 with scenarios
@@ -176,7 +176,7 @@ test "no sequence of requests breaks a rule or panics" (seed: request_search.See
 
 test "an allotment makes 2,000 bookings and 2,000 offers, even if each is withdrawn" {
   set_time_limit(3m)
-  with_season(village => {
+  with_village_at("05:00", village => {
     (a, b) = (village.farmers["a"], village.farmers["b"])
     for _ in 0..2_000 {
       expect a.post("{village.book("a", "07:00", 60)}/cancel", "").status() == 200

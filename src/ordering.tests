@@ -1,9 +1,9 @@
 import tasks
 import server/scenarios { TestClient, kill, start }
 import ./scene {
-  Village, allot_minutes, balance, enter_supply, manager, moment_of, order_water, offer_minutes,
-  order_within, record_step, standing, refusal, set_clock, supply_becomes, take_record_back, today,
-  with_season,
+  Village, allot_minutes, balance, enter_supply, manager, moment_of, offer_minutes, order_water,
+  order_within, record_step, refusal, set_clock, standing, supply_becomes, take_record_back, today,
+  with_village_at,
 }
 
 with scenarios
@@ -53,7 +53,7 @@ fn cancel_turn(farmer: TestClient, path: Str) {
 }
 
 test "an order gets the earliest start that fits" {
-  with_season(village => {
+  with_village_at("05:00", village => {
     for gate in ["a", "b"] {
       _ = (village.book(gate, "07:00", 60), village.book(gate, "08:30", 60))
     }
@@ -68,7 +68,7 @@ test "an order gets the earliest start that fits" {
 }
 
 test "an order shows its terms, and its turn as the timetable does" {
-  with_season(village => {
+  with_village_at("05:00", village => {
     id = ordered(village, "a", ["07:00-09:00", "10:00-11:00"])
     shown = village.farmers["a"].get("/orders/{id}")
     expect (shown.text_at("farmer"), shown.text_at("gate"), shown.int_at("minutes"))
@@ -83,20 +83,20 @@ test "an order shows its terms, and its turn as the timetable does" {
 }
 
 test "a new order needs no notice, but doesn't start in the past" {
-  with_season(village => {
+  with_village_at("05:00", village => {
     expect outcome(ordered(village, "a", ["03:00-04:00", "04:30-09:00"])) == "placed 05:01"
   })
 }
 
 test "a turn doesn't run from one window into the next" {
-  with_season(village => {
+  with_village_at("05:00", village => {
     _ = village.book("a", "07:00", 30)
     expect outcome(ordered(village, "a", ["07:00-08:00", "08:00-09:00"])) == "placed 08:00"
   })
 }
 
 test "an order leaves an hour for a gate that's open outside its turn" {
-  with_season(village => {
+  with_village_at("05:00", village => {
     early = village.book("a", "12:00", 30)
     expect village.keeper.post("{early}/open", `{}`).status() == 200
     expect outcome(ordered(village, "a", ["05:00-09:00"])) == "placed 06:01"
@@ -104,7 +104,7 @@ test "an order leaves an hour for a gate that's open outside its turn" {
 }
 
 test "windows that make no sense get 400, and those that are past get 409" {
-  with_season(village => {
+  with_village_at("05:00", village => {
     a = village.farmers["a"]
     morning = Span { from: moment_of("07:00"), until: moment_of("09:00") }
     later =
@@ -131,7 +131,7 @@ test "windows that make no sense get 400, and those that are past get 409" {
 }
 
 test "only a farmer orders, at their own gate and inside a season" {
-  with_season(village => {
+  with_village_at("05:00", village => {
     for staff in [village.keeper, manager()] {
       expect refusal(order_water(staff, "a", 60, ["07:00-09:00"])) == "403 not_allowed"
     }
@@ -146,7 +146,7 @@ test "only a farmer orders, at their own gate and inside a season" {
 }
 
 test "an allotment can't order while 20 orders are waiting, and expired ones don't count" {
-  with_season(village => {
+  with_village_at("05:00", village => {
     a = village.farmers["a"]
     expect allot_minutes("a", "d", 120).status() == 200
     expect enter_supply("07:00", "12:00", 0).status() == 200
@@ -161,7 +161,7 @@ test "an allotment can't order while 20 orders are waiting, and expired ones don
 }
 
 test "orders that arrive together share out the water" {
-  with_season(village => {
+  with_village_at("05:00", village => {
     gates = ["a", "a", "b", "b", "c", "c"]
     ids = tasks.map_index(6, i => ordered(village, gates[i], ["07:00-08:00"]))
     expect ids.count(id => outcome(id) == "placed 07:00") == 2
@@ -170,7 +170,7 @@ test "orders that arrive together share out the water" {
 }
 
 test "an order that's sent again with its key gets the same reply, even after a crash" {
-  with_season(village => {
+  with_village_at("05:00", village => {
     a = village.farmers["a"]
     with_key = a.with_header("idempotency-key", "morning")
     first = order_water(with_key, "a", 60, ["07:00-12:00"])
@@ -186,7 +186,7 @@ test "an order that's sent again with its key gets the same reply, even after a 
 }
 
 test "an order whose turn gave way waits, and expires once its window has no room" {
-  with_season(village => {
+  with_village_at("05:00", village => {
     ids = ["a", "b", "c"].map(gate => ordered(village, gate, ["07:00-09:00"]))
     supply_becomes(60)
     expect ids.map(outcome) == ["placed 07:00", "waiting", "placed 08:00"]
@@ -211,7 +211,7 @@ test "an order whose turn gave way waits, and expires once its window has no roo
 }
 
 test "its farmer or the manager cancels a waiting order, once" {
-  with_season(village => {
+  with_village_at("05:00", village => {
     supply_becomes(17)
     id = ordered(village, "a", ["07:00-09:00"])
     expect refusal(cancel_order(village.keeper, id)) == "403 not_allowed"
@@ -228,7 +228,7 @@ test "its farmer or the manager cancels a waiting order, once" {
 }
 
 test "nobody but its farmer and the manager can tell that an order exists" {
-  with_season(village => {
+  with_village_at("05:00", village => {
     supply_becomes(17)
     (id, b) = (ordered(village, "a", ["07:00-09:00"]), village.farmers["b"])
     expect cancel_order(b, id).status() == 404
@@ -242,7 +242,7 @@ test "nobody but its farmer and the manager can tell that an order exists" {
 }
 
 test "the list is oldest first, comes in pages, and takes a status" {
-  with_season(village => {
+  with_village_at("05:00", village => {
     expect enter_supply("05:00", "09:00", 0).status() == 200
     placed = ordered(village, "b", ["09:00-10:00"])
     expired = ordered(village, "a", ["06:00-07:00"])
@@ -266,7 +266,7 @@ test "the list is oldest first, comes in pages, and takes a status" {
 }
 
 test "an order that doesn't fit holds nothing, and waits until the manager places it" {
-  with_season(village => {
+  with_village_at("05:00", village => {
     (anns_turn, _) = (village.book("a", "07:00", 120), village.book("b", "07:00", 120))
     expect outcome(ordered(village, "c", ["08:00-09:30", "14:00-16:00"])) == "placed 14:00"
     (id, c) = (ordered(village, "c", ["08:00-09:30"]), village.farmers["c"])
@@ -286,7 +286,7 @@ test "an order that doesn't fit holds nothing, and waits until the manager place
 }
 
 test "an order whose turn gave way can get another hour" {
-  with_season(village => {
+  with_village_at("05:00", village => {
     ids = ["a", "b", "c"].map(gate => ordered(village, gate, ["07:00-09:00"]))
     supply_becomes(60)
     expect place_orders() == ([], [ids[1]])
@@ -297,7 +297,7 @@ test "an order whose turn gave way can get another hour" {
 }
 
 test "an order gets its old start back, ahead of an older order and an earlier start" {
-  with_season(village => {
+  with_village_at("05:00", village => {
     supply_becomes(60)
     (first, second) = (village.book("a", "07:00", 60), village.book("a", "08:00", 60))
     older = ordered(village, "b", ["08:00-09:00"])
@@ -314,7 +314,7 @@ test "an order gets its old start back, ahead of an older order and an earlier s
 }
 
 test "old starts go back in the order that their turns were booked, and need no notice" {
-  with_season(village => {
+  with_village_at("05:00", village => {
     supply_becomes(17)
     older = ordered(village, "a", ["07:00-09:00"])
     supply_becomes(100)
@@ -329,7 +329,7 @@ test "old starts go back in the order that their turns were booked, and need no 
 }
 
 test "an old start that has passed isn't given back" {
-  with_season(village => {
+  with_village_at("05:00", village => {
     id = ordered(village, "a", ["07:00-12:00"])
     for flow in [17, 100] { supply_becomes(flow) }
     set_clock("07:00")
@@ -339,7 +339,7 @@ test "an old start that has passed isn't given back" {
 }
 
 test "placing gives an hour's notice, oldest order first, to those that the manager names" {
-  with_season(village => {
+  with_village_at("05:00", village => {
     supply_becomes(17)
     ids = ["a", "b", "c"].map(gate => ordered(village, gate, ["05:00-09:00"]))
     expect ids.all(id => outcome(id) == "waiting")
@@ -360,7 +360,7 @@ test "placing gives an hour's notice, oldest order first, to those that the mana
 }
 
 test "an order that lacks the minutes keeps waiting, and holds up no other" {
-  with_season(village => {
+  with_village_at("05:00", village => {
     supply_becomes(17)
     (long, short) =
       (ordered(village, "a", ["07:00-12:00"], 120), ordered(village, "a", ["07:00-12:00"]))
@@ -376,7 +376,7 @@ test "an order that lacks the minutes keeps waiting, and holds up no other" {
 }
 
 test "an order gets no other turn once its turn is cancelled or has a record" {
-  with_season(village => {
+  with_village_at("05:00", village => {
     ids = ["a", "b"].map(gate => ordered(village, gate, ["07:00-12:00"]))
     expect ids.map(outcome) == ["placed 07:00", "placed 07:00"]
     expect refusal(cancel_order(village.farmers["b"], ids[1])) == "409 not_waiting"
@@ -393,7 +393,7 @@ test "an order gets no other turn once its turn is cancelled or has a record" {
 }
 
 test "an order waits again once the record of its lost turn is taken back" {
-  with_season(village => {
+  with_village_at("05:00", village => {
     id = ordered(village, "b", ["07:00-12:00"])
     expect outcome(id) == "placed 07:00"
     supply_becomes(17)
@@ -416,7 +416,7 @@ test "an order waits again once the record of its lost turn is taken back" {
 
 test "an order stays as it was if it has another turn, or was cancelled, when that's taken back" {
   is_cancelled = each(false, true)
-  with_season(village => {
+  with_village_at("05:00", village => {
     id = ordered(village, "b", ["07:00-12:00"])
     lost = turn_of(id)
     for flow in [17, 100] { supply_becomes(flow) }
@@ -434,7 +434,7 @@ test "an order stays as it was if it has another turn, or was cancelled, when th
 }
 
 test "only the manager places orders, and an id from elsewhere changes nothing" {
-  with_season(village => {
+  with_village_at("05:00", village => {
     dates = json.object().put("from", "2027-04-01T00:00:00Z").put("until", "2027-05-01T00:00:00Z")
     expect manager().put("/seasons/wet", dates.finish()).status() == 200
     supply_becomes(17)
@@ -455,7 +455,7 @@ test "only the manager places orders, and an id from elsewhere changes nothing" 
 }
 
 test "an order outlasts its farmer's token, and keeps to its season's new dates" {
-  with_season(village => {
+  with_village_at("05:00", village => {
     supply_becomes(17)
     id = ordered(village, "a", ["07:00-12:00"])
     expect manager().post("/people/a/token", "").status() == 200
@@ -472,7 +472,7 @@ test "an order outlasts its farmer's token, and keeps to its season's new dates"
 }
 
 test "placings and a cancellation that arrive together give an order one turn at most" {
-  with_season(village => {
+  with_village_at("05:00", village => {
     supply_becomes(17)
     (id, a) = (ordered(village, "a", ["07:00-12:00"]), village.farmers["a"])
     supply_becomes(100)
@@ -514,7 +514,7 @@ fn get_turn(village: Village, n: Int, is_ordered: Bool) -> Text {
 fn digits_of(id: Str) -> List<u8> { concat([id, stamp_of(id).zero_pad(20)]) }
 
 test "no digit of a turn's id tells a new order's from a booking's" {
-  with_season(village => {
+  with_village_at("05:00", village => {
     expect allot_minutes("a", "a", 10_000).status() == 200
     pairs = List.filled_by(100, n => {
       [false, true].map(is_ordered => {
@@ -535,7 +535,7 @@ test "no digit of a turn's id tells a new order's from a booking's" {
 test "turns are numbered as bookings would be, however they're mixed with orders and however close" (
   steps: [(Bool, Bool); 8],
 ) {
-  with_season(village => {
+  with_village_at("05:00", village => {
     expect allot_minutes("a", "a", 10_000).status() == 200
     var last = stamp_of(get_turn(village, 0, is_ordered: false))
     for n, (is_ordered, is_same_millisecond) in steps {

@@ -25,15 +25,15 @@ const managers_writes: [Str] = [
   "DELETE /turns/:id/record",
 ]
 
-data Village { ann: TestClient, bo: TestClient, cy: TestClient, kim: TestClient, anns_turn: Text }
+data Cast { ann: TestClient, bo: TestClient, cy: TestClient, kim: TestClient, anns_turn: Text }
 
 // Cy shares Ann's gate. He has a second gate and offers of his own, so that his lists have pages.
-fn set_up_village() -> Village {
+fn set_up_cast() -> Cast {
   set_up_district()
   (ann, bo, cy) = (add_farmer("ann", "top"), add_farmer("bo", "east-1"), add_farmer("cy", "top"))
   expect allot_minutes("cy", "west-1", 50).status() == 200
   expect offer_minutes(cy, "top", 10, "bo", "east-1").status() == 201
-  Village {
+  Cast {
     ann,
     bo,
     cy,
@@ -43,7 +43,7 @@ fn set_up_village() -> Village {
 }
 
 // What the outsiders do after the secret, so that any trace of it in a reply or an id would show.
-fn Village.carry_on(self, edit worlds: Worlds, hidden_trade: Str?) {
+fn Cast.carry_on(self, edit worlds: Worlds, hidden_trade: Str?) {
   for answer in ["accept", "decline", "withdraw"] {
     if hidden_trade is some(id) { expect @cy.post("/trades/{id}/{answer}", "").status() == 404 }
     own = offer_minutes(@cy, "top", 20, "cy", "west-1").text_at("id")
@@ -70,68 +70,64 @@ fn Village.carry_on(self, edit worlds: Worlds, hidden_trade: Str?) {
   )
 }
 
-fn play_twice(scene: concurrent fn(edit Worlds, Village)) {
-  two_worlds.run(
-    with_server,
-    worlds => scene(edit worlds, set_up_village()),
-    except: managers_writes,
-  )
+fn play_twice(scene: concurrent fn(edit Worlds, Cast)) {
+  two_worlds.run(with_server, worlds => scene(edit worlds, set_up_cast()), except: managers_writes)
 }
 
 test "nobody else can tell how many minutes a farmer has" {
   set_time_limit(3m)
-  play_twice((worlds, village) => {
+  play_twice((worlds, cast) => {
     _ = worlds.secretly_either(
-      owner: village.ann,
-      outsiders: [village.cy, village.kim],
+      owner: cast.ann,
+      outsiders: [cast.cy, cast.kim],
       () => allot_minutes("ann", "top", 60),
       () => allot_minutes("ann", "top", 900),
     )
 
-    village.carry_on(edit worlds, none)
+    cast.carry_on(edit worlds, none)
   })
 }
 
 test "nobody else can tell that one farmer has made another an offer" {
   set_time_limit(3m)
-  play_twice((worlds, village) => {
+  play_twice((worlds, cast) => {
     offered = worlds.secretly(
-      owner: village.ann,
-      outsiders: [village.cy, village.kim],
-      () => offer_minutes(village.ann, "top", 240, "bo", "east-1"),
+      owner: cast.ann,
+      outsiders: [cast.cy, cast.kim],
+      () => offer_minutes(cast.ann, "top", 240, "bo", "east-1"),
     )
 
-    village.carry_on(edit worlds, offered.text_at("id"))
+    cast.carry_on(edit worlds, offered.text_at("id"))
   })
 }
 
 test "nobody else can tell how an offer was answered" {
   set_time_limit(3m)
-  play_twice((worlds, village) => {
-    id = offer_minutes(village.ann, "top", 240, "bo", "east-1").text_at("id")
+  play_twice((worlds, cast) => {
+    id = offer_minutes(cast.ann, "top", 240, "bo", "east-1").text_at("id")
     _ = worlds.secretly_either(
-      owner: village.bo,
-      outsiders: [village.cy, village.kim],
-      () => village.bo.post("/trades/{id}/accept", ""),
-      () => village.bo.post("/trades/{id}/decline", ""),
+      owner: cast.bo,
+      outsiders: [cast.cy, cast.kim],
+      () => cast.bo.post("/trades/{id}/accept", ""),
+      () => cast.bo.post("/trades/{id}/decline", ""),
     )
 
-    village.carry_on(edit worlds, id)
+    cast.carry_on(edit worlds, id)
   })
 }
 
 test "nobody else can tell that a farmer has an order that waits, and then expires" {
   set_time_limit(3m)
-  play_twice((worlds, village) => {
+  play_twice((worlds, cast) => {
     expect enter_supply("09:00", "10:00", 0).status() == 200
     ordered = worlds.secretly(
-      owner: village.ann,
-      outsiders: [village.cy, village.kim],
-      () => order_water(village.ann, "top", 30, ["09:00-10:00"]),
+      owner: cast.ann,
+      outsiders: [cast.cy, cast.kim],
+      () => order_water(cast.ann, "top", 30, ["09:00-10:00"]),
     )
 
     path = "/orders/{ordered.text_at("id")}/cancel"
-    expect village.cy.post(path, "").status() == 404 and village.kim.post(path, "").status() == 403
-    village.carry_on(edit worlds, none)
+    expect cast.cy.post(path, "").status() == 404 and cast.kim.post(path, "").status() == 403
+    cast.carry_on(edit worlds, none)
   })
 }

@@ -2,7 +2,7 @@ import tasks
 import server/scenarios { Reply, TestClient, move_clock, set_disk_fault }
 import ./scene {
   add_farmer, add_person, balance, book_turn, booked, manager, record_run, record_step, refusal,
-  set_clock, set_up_district, standing, with_server, with_village,
+  set_clock, set_up_district, standing, with_server, with_village_at,
 }
 
 with scenarios
@@ -143,7 +143,7 @@ test "a turn that opened late keeps all of its time from bookings, even if the c
 }
 
 test "a gatekeeper can't close a turn until its start has come, by either route" {
-  with_village(village => {
+  with_village_at("06:00", village => {
     (kim, a) = (village.keeper, village.book("a", "07:00", 60))
     expect refusal(record_run(kim, a, "05:50", "05:50")) == "403 not_allowed"
     expect refusal(record_step(kim, a, "close", "05:50")) == "403 not_allowed"
@@ -163,7 +163,7 @@ test "a gatekeeper can't close a turn until its start has come, by either route"
 
 test "before its start, the manager can close a turn, and a gatekeeper can if it was withdrawn" {
   (gives_way, in_one_record) = (each(false, true), each(false, true))
-  with_village(village => {
+  with_village_at("06:00", village => {
     (a, b) = (village.book("a", "07:00", 60), village.book("b", "07:00", 60))
     if gives_way {
       expect scene.enter_supply("06:00", "23:00", 60).int_at("gave_way.size") == 1
@@ -210,7 +210,7 @@ test "an opening or a closing with no time is saved as when it came, however lon
   wait: Wait,
   lead: Lead,
 ) {
-  with_village(village => {
+  with_village_at("06:00", village => {
     path = village.book("a", "07:00", 60)
     set_clock(if closes { "08:00" } else { "07:00" })
     move_clock(-1s * lead)
@@ -227,7 +227,7 @@ test "an opening or a closing with no time is saved as when it came, however lon
 }
 
 test "a closing that's sent 3 s before the end isn't late, though it waits until after" {
-  with_village(village => {
+  with_village_at("06:00", village => {
     (first, second) = (village.book("a", "07:00", 60), village.book("a", "08:00", 60))
     set_clock("08:00")
     move_clock(-5s)
@@ -242,7 +242,7 @@ test "a closing that's sent 3 s before the end isn't late, though it waits until
 
 test "neither a gatekeeper's closing nor a cancellation ends a turn if its start comes while they wait" {
   closes = each(false, true)
-  with_village(village => {
+  with_village_at("06:00", village => {
     path = village.book("a", "07:00", 60)
     set_clock("07:00")
     move_clock(-5s)

@@ -1,7 +1,7 @@
 import server/scenarios { TestClient, move_clock }
 import ./scene {
   add_farmer, booked, enter_supply, manager, record_run, set_clock, set_up_district, straight_canal,
-  supply_becomes, take_record_back, today, with_season, with_server,
+  supply_becomes, take_record_back, today, with_server, with_village_at,
 }
 
 with scenarios
@@ -57,7 +57,7 @@ fn reported(farmer: TestClient, figure: Str) -> Int {
 }
 
 test "the litres drawn go by the gate's draw when the turn was first recorded" {
-  with_season(village => {
+  with_village_at("05:00", village => {
     (a, path) = (village.farmers["a"], village.book("a", "07:00", 60))
     set_clock("10:00")
     expect record_run(village.keeper, path, "07:00", "08:00").status() == 200
@@ -78,7 +78,7 @@ test "the litres drawn go by the gate's draw when the turn was first recorded" {
 }
 
 test "a turn that gave way and is recorded all the same counts as closed, and may be late" {
-  with_season(village => {
+  with_village_at("05:00", village => {
     (a, path) = (village.farmers["a"], village.book("a", "07:00", 60))
     supply_becomes(17)
     expect reported(a, "turns_given_way") == 1

@@ -143,15 +143,16 @@ pub fn Village.book(self, gate: Str, start: Str, minutes: Int) -> Text {
   booked(@farmers[gate], gate, start, minutes)
 }
 
-// It's 06:00 on the straight canal. The minimum is 10, the supply is 100, and each farmer has 120
-// minutes.
-pub fn with_village(scene: fn(Village)) { with_village_at("06:00", scene) }
-
+// It's this time of day on the straight canal, in a month's season that began yesterday. The
+// minimum is 10, the supply is 100 for all of the season, and each farmer has 120 minutes.
 pub fn with_village_at(clock: Str, scene: fn(Village)) {
   with_server(() => {
     set_clock(clock)
-    set_up_district()
+    dates = json.object().put("from", "2027-02-28T00:00:00Z").put("until", "2027-03-28T00:00:00Z")
     expect manager().put("/canal", straight_canal(10)).status() == 200
+    expect manager().put("/seasons/dry", dates.finish()).status() == 200
+    expect manager().post("/supply", dates.put("flow", 100).finish()).status() == 200
+
     var farmers = Map<Text, TestClient>()
     for gate in ["a", "b", "c", "d"] {
       farmers[gate] = add_person(gate, "farmer")
@@ -166,16 +167,6 @@ pub fn with_village_at(clock: Str, scene: fn(Village)) {
 pub fn standing(path: Str) -> Text {
   shown = manager().get(path)
   "{shown.text_at("status")} {shown.int_at("charged")}"
-}
-
-// It's 05:00, in a month's season that began yesterday, and the supply is 100 for all of it.
-pub fn with_season(scene: fn(Village)) {
-  with_village_at("05:00", village => {
-    dates = json.object().put("from", "2027-02-28T00:00:00Z").put("until", "2027-03-28T00:00:00Z")
-    expect manager().put("/seasons/dry", dates.finish()).status() == 200
-    expect manager().post("/supply", dates.put("flow", 100).finish()).status() == 200
-    scene(village)
-  })
 }
 
 // It's for the rest of the day.

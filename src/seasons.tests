@@ -1,7 +1,8 @@
 import server/scenarios { Reply, move_clock }
 import ./scene {
   add_farmer, add_person, allot_minutes, balance, booked, enter_supply, manager, record_run,
-  record_step, refusal, set_clock, set_up_district, small_canal, today, with_season, with_server,
+  record_step, refusal, set_clock, set_up_district, small_canal, today, with_server,
+  with_village_at,
 }
 
 with scenarios
@@ -91,7 +92,7 @@ test "it can leave out one that wasn't, and a later record of that doesn't freez
 }
 
 test "an allotment that's in debt can be raised but not lowered, and the debt stays in its season" {
-  with_season(village => {
+  with_village_at("05:00", village => {
     (a, path) = (village.farmers["a"], village.book("a", "07:00", 60))
     set_clock("10:30")
     expect record_run(village.keeper, path, "07:00", "10:00").status() == 200
@@ -108,7 +109,7 @@ test "an allotment that's in debt can be raised but not lowered, and the debt st
 }
 
 test "a season that doesn't exist has no lists" {
-  with_season(village => {
+  with_village_at("05:00", village => {
     for list in ["turns", "balances", "trades", "report"] {
       expect village.farmers["a"].get("/seasons/wet/{list}").status() == 404
     }

@@ -2,8 +2,9 @@
 import tasks
 import server/scenarios { Reply, kill, start }
 import ./scene {
-  Village, allot_minutes, balance, book_turn, enter_supply, flow_at, manager, offer_minutes, today,
-  record_run, record_step, refusal, set_clock, shorted_at, standing, take_record_back, with_season,
+  Village, allot_minutes, balance, book_turn, enter_supply, flow_at, manager, offer_minutes,
+  record_run, record_step, refusal, set_clock, shorted_at, standing, take_record_back, today,
+  with_village_at,
 }
 
 with scenarios
@@ -24,7 +25,7 @@ fn has_no_flags(path: Str) -> Bool {
 }
 
 test "a turn whose opening is taken back reads as it did, and can be cancelled" {
-  with_season(village => {
+  with_village_at("05:00", village => {
     (a, path) = (village.farmers["a"], village.book("a", "07:00", 60))
     as_booked = a.get(path).body
     set_clock("06:00")
@@ -42,7 +43,7 @@ test "a turn whose opening is taken back reads as it did, and can be cancelled" 
 }
 
 test "the balance and the report follow, and the turn can be recorded afresh" {
-  with_season(village => {
+  with_village_at("05:00", village => {
     (a, path) = (village.farmers["a"], village.book("a", "07:00", 60))
     set_clock("09:00")
     write_up(village, path, "07:00", "08:30")
@@ -63,7 +64,7 @@ test "the balance and the report follow, and the turn can be recorded afresh" {
 
 // It's 10:00. The turn at gate a closed half an hour late, and shorted those at b and c.
 fn with_overrun(scene: fn(Village, Text, Text, Text)) {
-  with_season(village => {
+  with_village_at("05:00", village => {
     a = village.book("a", "07:00", 60)
     (b, c) = (village.book("b", "08:00", 60), village.book("c", "08:00", 60))
     set_clock("10:00")
@@ -105,7 +106,7 @@ test "after a corrected supply, taking another turn's record back leaves an out-
 }
 
 test "the right turn can be recorded for the time that was put on the wrong one" {
-  with_season(village => {
+  with_village_at("05:00", village => {
     (first, second) = (village.book("a", "07:00", 60), village.book("a", "08:00", 60))
     set_clock("09:30")
     write_up(village, first, "08:00", "09:00")
@@ -119,7 +120,7 @@ test "the right turn can be recorded for the time that was put on the wrong one"
 }
 
 test "a cancelled turn is cancelled again, and costs nothing" {
-  with_season(village => {
+  with_village_at("05:00", village => {
     (a, path) = (village.farmers["a"], village.book("a", "07:00", 60))
     expect a.post("{path}/cancel", "").status() == 200
     set_clock("07:30")
@@ -132,7 +133,7 @@ test "a cancelled turn is cancelled again, and costs nothing" {
 }
 
 test "only the manager takes a record back, and only if there is one" {
-  with_season(village => {
+  with_village_at("05:00", village => {
     path = village.book("a", "07:00", 60)
     expect refusal(take_record_back(path)) == "409 no_record"
     set_clock("07:00")
@@ -163,7 +164,7 @@ fn refused(path: Str) -> Reply {
 
 // It's 07:10. The turn at gate a, from 07:00 to 08:00, has just been closed at zero length.
 fn with_wrong_closing(scene: fn(Village, Str)) {
-  with_season(village => {
+  with_village_at("05:00", village => {
     path = village.book("a", "07:00", 60)
     set_clock("07:10")
     write_up(village, path, "07:10", "07:10")
@@ -206,7 +207,7 @@ test "it doesn't if its water has been booked, or the supply has fallen" {
 }
 
 test "it doesn't while an overdue gate has its water" {
-  with_season(village => {
+  with_village_at("05:00", village => {
     (overdue, path) = (village.book("c", "06:00", 60), village.book("a", "07:00", 60))
     _ = village.book("b", "07:00", 60)
     set_clock("07:10")
@@ -238,7 +239,7 @@ test "it doesn't if its farmer has booked or traded the minutes that the closing
 }
 
 test "a farmer's debt is no bar if the turn then costs no more" {
-  with_season(village => {
+  with_village_at("05:00", village => {
     (late, path) = (village.book("a", "05:30", 30), village.book("a", "12:00", 60))
     set_clock("10:00")
     write_up(village, late, "05:30", "09:00")
@@ -264,7 +265,7 @@ test "once the turn is over, its record is taken back whoever had its gate, wate
 }
 
 test "a turn isn't left waiting without water, if its opening kept it from giving way" {
-  with_season(village => {
+  with_village_at("05:00", village => {
     path = village.book("a", "07:00", 60)
     expect record_step(village.keeper, path, "open", "05:00").status() == 200
     expect enter_supply("07:30", "09:00", 17).int_at("must_close.size") == 1
@@ -284,7 +285,7 @@ test "a turn isn't left waiting without water, if its opening kept it from givin
 }
 
 test "a turn that gave way to the wrongly opened one stays so" {
-  with_season(village => {
+  with_village_at("05:00", village => {
     (earlier, path) = (village.book("b", "07:00", 60), village.book("a", "07:00", 60))
     expect record_step(village.keeper, path, "open", "05:00").status() == 200
     expect enter_supply("07:00", "08:00", 60).int_at("gave_way.size") == 1
@@ -294,7 +295,7 @@ test "a turn that gave way to the wrongly opened one stays so" {
 }
 
 test "a gate that's overdue doesn't stop an early opening from being taken back" {
-  with_season(village => {
+  with_village_at("05:00", village => {
     (overdue, path) = (village.book("c", "05:30", 30), village.book("a", "07:00", 60))
     _ = village.book("b", "07:00", 60)
     set_clock("06:50")

@@ -2,7 +2,7 @@ import tasks
 import server/scenarios { TestClient, as_user, day, kill, move_clock, start }
 import ./scene {
   add_farmer, allot_minutes, balance, booked, manager, offer_minutes, refusal, set_up_district,
-  small_canal, with_season, with_server,
+  small_canal, with_server, with_village_at,
 }
 
 with scenarios
@@ -72,7 +72,7 @@ test "an offer can't be accepted once its rate, its giver or its season has gone
 
 test "a new token withdraws its farmer's open offers, and not those made to them" {
   is_revoked_first = each(false, true)
-  scene.with_village(village => {
+  with_village_at("06:00", village => {
     (a, b) = (village.farmers["a"], village.farmers["b"])
     made = "/trades/{offer_minutes(a, "a", 60, "b", "b").text_at("id")}"
     received = "/trades/{offer_minutes(b, "b", 30, "a", "a").text_at("id")}"
@@ -154,7 +154,7 @@ test "only its two farmers and the manager see a trade" {
 }
 
 test "an offer can be worth 1,000,000 minutes, and no more" {
-  with_season(village => {
+  with_village_at("05:00", village => {
     a = village.farmers["a"]
     expect allot_minutes("a", "a", 200_000).status() == 200
     largest = offer_minutes(a, "a", 125_000, "d", "d")

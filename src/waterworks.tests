@@ -1,8 +1,8 @@
 import server/scenarios { Reply, kill, move_clock, start }
 import ./scene {
-  Village, order_water, with_season, add_farmer, add_person, balance, booked, enter_supply, manager,
-  record_step, refusal, set_clock, set_up_district, small_canal, standing, straight_canal, today,
-  with_server, with_village,
+  Village, add_farmer, add_person, balance, booked, enter_supply, manager, order_water, record_step,
+  refusal, set_clock, set_up_district, small_canal, standing, straight_canal, today, with_server,
+  with_village_at,
 }
 
 with scenarios
@@ -50,7 +50,7 @@ test "a canal that makes no sense is refused, with the field that's wrong" {
 }
 
 test "so is one that has two gates of the same name" {
-  with_season(_ => {
+  with_village_at("05:00", _ => {
     reply = manager().put("/canal", straight_canal(10).replace(`"name": "b"`, `"name": "a"`))
     expect refusal(reply) == "400 bad_canal" and reply.text_at("field") == "gates[1].name"
   })
@@ -138,7 +138,7 @@ test "a turn that's over doesn't give way or have to close, even if the clock is
 }
 
 test "a small turn doesn't give way for a large one that has to give way too" {
-  with_village(village => {
+  with_village_at("06:00", village => {
     (a, _) = (village.book("a", "07:00", 60), village.book("d", "07:00", 60))
     expect lists(enter_supply("06:00", "23:00", 30)) == Lists { gave_way: [a] }
     expect manager().get("/flows?at={today("07:30")}").json_at("stretches.0.flow") == "25.000"
@@ -147,7 +147,7 @@ test "a small turn doesn't give way for a large one that has to give way too" {
 
 test "a turn that gives way counts against nobody, even at an earlier time" {
   is_new_canal = each(false, true)
-  with_village(village => {
+  with_village_at("06:00", village => {
     _ = village.book("a", "08:00", 60)
     (b, _) = (village.book("b", "07:00", 90), village.book("c", "07:00", 60))
     changed = if is_new_canal {
@@ -162,7 +162,7 @@ test "a turn that gives way counts against nobody, even at an earlier time" {
 }
 
 test "a turn whose start has come stays, even if its opening isn't recorded yet" {
-  with_village(village => {
+  with_village_at("06:00", village => {
     (b, a) = (village.book("b", "07:30", 60), village.book("a", "07:00", 60))
     set_clock("07:10")
     expect lists(enter_supply("07:10", "23:00", 60)) == Lists { gave_way: [b] }
@@ -178,7 +178,7 @@ test "a turn whose start has come stays, even if its opening isn't recorded yet"
 }
 
 test "an overdue gate must close if a flow is short within the hour, and nobody gives way to it" {
-  with_village(village => {
+  with_village_at("06:00", village => {
     set_clock("05:00")
     (a, _) = (village.book("a", "06:00", 60), village.book("b", "07:30", 60))
     set_clock("07:10")
@@ -195,7 +195,7 @@ test "an overdue gate must close if a flow is short within the hour, and nobody 
 
 test "a gate that opened early must close, and is listed once" {
   until = each("23:00", "08:00")
-  with_village(village => {
+  with_village_at("06:00", village => {
     a = village.book("a", "09:00", 60)
     set_clock("07:00")
     expect record_step(village.keeper, a, "open", "06:50").status() == 200
@@ -204,7 +204,7 @@ test "a gate that opened early must close, and is listed once" {
 }
 
 test "a gate that's open outside its turn needn't close for a turn that has just given way" {
-  with_village(village => {
+  with_village_at("06:00", village => {
     (d, a) = (village.book("d", "09:00", 60), village.book("a", "06:30", 60))
     expect village.farmers["d"].post("{d}/cancel", "").status() == 200
     expect record_step(village.keeper, d, "open", "05:50").status() == 200
@@ -228,7 +228,7 @@ fn book_and_order(village: Village) -> (Text, Text, Text) {
 
 test "a preview of a supply lists who would give way, and changes nothing" {
   restarts = each(false, true)
-  with_season(village => {
+  with_village_at("05:00", village => {
     (a, b, order) = book_and_order(village)
     expect lists(manager().post("/supply/preview", season_supply(10))) == Lists { gave_way: [a, b] }
     if restarts {
@@ -248,7 +248,7 @@ test "a preview of a supply lists who would give way, and changes nothing" {
 }
 
 test "so does a preview of a canal" {
-  with_season(village => {
+  with_village_at("05:00", village => {
     (a, _, _) = book_and_order(village)
     thirsty = straight_canal(10)
       .replace(`"a", "stretch": "main", "draw": 40`, `"a", "stretch": "main", "draw": 400`)
@@ -259,7 +259,7 @@ test "so does a preview of a canal" {
 }
 
 test "a preview is refused just as the real request is" {
-  with_season(village => {
+  with_village_at("05:00", village => {
     (layout, boss) = (straight_canal(10), manager())
     for (caller, method, path, body, status) in [
       (boss, "POST", "/supply", season_supply(-1), 400),
@@ -278,7 +278,7 @@ test "a preview is refused just as the real request is" {
 }
 
 test "a preview doesn't use up its idempotency key, so it's never stale" {
-  with_season(village => {
+  with_village_at("05:00", village => {
     boss = manager().with_header("idempotency-key", "drought")
     expect lists(boss.post("/supply/preview", season_supply(10))) == Lists {}
     a = village.book("a", "07:00", 60)
