@@ -108,6 +108,11 @@ pub fn record_run(keeper: TestClient, path: Str, opened: Str, closed: Str) -> Re
   keeper.put("{path}/record", body.finish())
 }
 
+// Sends a record that has to be accepted.
+pub fn write_up(keeper: TestClient, path: Str, opened: Str, closed: Str) {
+  expect record_run(keeper, path, opened, closed).status() == 200
+}
+
 pub fn correct_opening(keeper: TestClient, path: Str, opened: Str) -> Reply {
   keeper.put("{path}/record", json.object().put("opened", today(opened)).finish())
 }

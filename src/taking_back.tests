@@ -1,17 +1,14 @@
 // The manager takes back a record that was put on the wrong turn.
 import tasks
 import server/scenarios { Reply, kill, start }
+import ./handover { Handover, with_late_closing }
 import ./scene {
   Village, allot_minutes, balance, book_turn, enter_supply, flow_at, manager, offer_minutes,
   record_run, record_step, refusal, set_clock, shorted_at, standing, take_record_back, today,
-  with_village_at,
+  with_village_at, write_up,
 }
 
 with scenarios
-
-fn write_up(village: Village, path: Str, opened: Str, closed: Str) {
-  expect record_run(village.keeper, path, opened, closed).status() == 200
-}
 
 // Takes back a record that has to go.
 fn take_back(path: Str) {
@@ -46,7 +43,7 @@ test "the balance and the report follow, and the turn can be recorded afresh" {
   with_village_at("05:00", village => {
     (a, path) = (village.farmers["a"], village.book("a", "07:00", 60))
     set_clock("09:00")
-    write_up(village, path, "07:00", "08:30")
+    write_up(village.keeper, path, "07:00", "08:30")
     expect balance(a) == 30
 
     take_back(path)
@@ -57,25 +54,15 @@ test "the balance and the report follow, and the turn can be recorded afresh" {
       expect report.int_at("items.0.{figure}") == 0
     }
 
-    write_up(village, path, "07:00", "07:45")
+    write_up(village.keeper, path, "07:00", "07:45")
     expect balance(a) == 75
   })
 }
 
-// It's 10:00. The turn at gate a closed half an hour late, and shorted those at b and c.
-fn with_overrun(scene: fn(Village, Text, Text, Text)) {
-  with_village_at("05:00", village => {
-    a = village.book("a", "07:00", 60)
-    (b, c) = (village.book("b", "08:00", 60), village.book("c", "08:00", 60))
-    set_clock("10:00")
-    write_up(village, a, "07:00", "08:30")
-    expect shorted_at(b) == ["08:00"] and shorted_at(c) == ["08:00"]
-    scene(village, a, b, c)
-  })
-}
-
 test "the flags that a record caused go with it" {
-  with_overrun((_, a, b, c) => {
+  with_late_closing(40, day => {
+    Handover { a, b, c, .. } = day
+    expect day.flags() == "08:00/08:00"
     take_back(a)
     expect [a, b, c].all(has_no_flags)
     report = manager().get("/seasons/dry/report")
@@ -84,8 +71,10 @@ test "the flags that a record caused go with it" {
 }
 
 test "a flag comes back once the late opening that cleared it is taken back" {
-  with_overrun((village, _, b, c) => {
-    write_up(village, c, "08:40", "09:00")
+  with_late_closing(40, day => {
+    Handover { village, b, c, .. } = day
+    expect day.flags() == "08:00/08:00"
+    write_up(village.keeper, c, "08:40", "09:00")
     expect has_no_flags(b) and shorted_at(c) == ["08:00"]
     expect balance(village.farmers["c"]) == 100
 
@@ -97,8 +86,10 @@ test "a flag comes back once the late opening that cleared it is taken back" {
 
 test "after a corrected supply, taking another turn's record back leaves an out-of-date flag" {
   is_on_time = each(false, true)
-  with_overrun((village, _, b, c) => {
-    write_up(village, b, "08:00", if is_on_time { "09:00" } else { "08:10" })
+  with_late_closing(40, day => {
+    Handover { village, b, c, .. } = day
+    expect day.flags() == "08:00/08:00"
+    write_up(village.keeper, b, "08:00", if is_on_time { "09:00" } else { "08:10" })
     expect enter_supply("08:00", "09:00", 200).status() == 200
     take_back(b)
     expect shorted_at(c) == ["08:00"]
@@ -109,12 +100,12 @@ test "the right turn can be recorded for the time that was put on the wrong one"
   with_village_at("05:00", village => {
     (first, second) = (village.book("a", "07:00", 60), village.book("a", "08:00", 60))
     set_clock("09:30")
-    write_up(village, first, "08:00", "09:00")
+    write_up(village.keeper, first, "08:00", "09:00")
     expect shorted_at(second) == ["08:00"]
     expect refusal(record_run(village.keeper, second, "08:00", "09:00")) == "409 gate_was_open"
 
     take_back(first)
-    write_up(village, second, "08:00", "09:00")
+    write_up(village.keeper, second, "08:00", "09:00")
     expect [first, second].all(has_no_flags) and balance(village.farmers["a"]) == 0
   })
 }
@@ -124,7 +115,7 @@ test "a cancelled turn is cancelled again, and costs nothing" {
     (a, path) = (village.farmers["a"], village.book("a", "07:00", 60))
     expect a.post("{path}/cancel", "").status() == 200
     set_clock("07:30")
-    write_up(village, path, "07:00", "07:20")
+    write_up(village.keeper, path, "07:00", "07:20")
     expect balance(a) == 100
 
     take_back(path)
@@ -167,7 +158,7 @@ fn with_wrong_closing(scene: fn(Village, Str)) {
   with_village_at("05:00", village => {
     path = village.book("a", "07:00", 60)
     set_clock("07:10")
-    write_up(village, path, "07:10", "07:10")
+    write_up(village.keeper, path, "07:10", "07:10")
     scene(village, path)
   })
 }
@@ -212,7 +203,7 @@ test "it doesn't while an overdue gate has its water" {
     _ = village.book("b", "07:00", 60)
     set_clock("07:10")
     expect record_step(village.keeper, overdue, "open", "06:00").status() == 200
-    write_up(village, path, "06:00", "07:05")
+    write_up(village.keeper, path, "06:00", "07:05")
     expect refusal(refused(path)) == "409 below_minimum_flow"
 
     expect record_step(village.keeper, overdue, "close", "07:05").status() == 200
@@ -242,7 +233,7 @@ test "a farmer's debt is no bar if the turn then costs no more" {
   with_village_at("05:00", village => {
     (late, path) = (village.book("a", "05:30", 30), village.book("a", "12:00", 60))
     set_clock("10:00")
-    write_up(village, late, "05:30", "09:00")
+    write_up(village.keeper, late, "05:30", "09:00")
     expect record_run(manager(), path, "09:00", "10:00").status() == 200
     take_back(path)
     expect standing(path) == "booked 60" and balance(village.farmers["a"]) == -150
