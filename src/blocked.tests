@@ -1,13 +1,10 @@
 import ./canal { forked }
 import ./schedule { Opening }
+import ./span { minute, minutes }
 import ./supply { Period }
 
 const top = 0
 const low = 1
-
-fn minute(n: Int) -> Moment { Moment.epoch() + 1m * n }
-
-fn minutes(from: Int, until: Int) -> Span { Span { from: minute(from), until: minute(until) } }
 
 // For ten hours there's enough for either gate, but not for both.
 fn with_top_open(spans: [Span]) -> Schedule {

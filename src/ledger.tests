@@ -1,9 +1,7 @@
 import ./canal { Gate, forked }
 import ./schedule { Schedule }
-import ./span { Span }
+import ./span { Span, hour }
 import ./supply { Period }
-
-fn hour(n: Int) -> Moment { Moment.epoch() + 1h * n }
 
 type Hour = Int where 0 <= it <= 11
 type Length = Int where 1 <= it <= 8

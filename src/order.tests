@@ -1,8 +1,5 @@
+import ./span { minute, minutes }
 import ./turn { Run, Withdrawal }
-
-fn minute(n: Int) -> Moment { Moment.epoch() + 1m * n }
-
-fn minutes(from: Int, until: Int) -> Span { Span { from: minute(from), until: minute(until) } }
 
 test "windows may touch, may just hold the turn, and may span exactly a week" {
   expect fault_in([minutes(0, 60), minutes(60, 120), minutes(10_020, 10_080)], 60) is none

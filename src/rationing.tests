@@ -2,11 +2,8 @@ import random
 import tasks
 import ./canal { Stretch, forked }
 import ./schedule { Schedule }
+import ./span { hour, hours }
 import ./units
-
-fn hour(n: Int) -> Moment { Moment.epoch() + 1h * n }
-
-fn hours(from: Int, until: Int) -> Span { Span { from: hour(from), until: hour(until) } }
 
 fn demand(gate: Size, from: Int, until: Int, stays: Bool = false) -> Demand {
   Demand { opening: Opening { gate, span: hours(from, until) }, stays }

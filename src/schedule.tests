@@ -1,9 +1,6 @@
 import tasks
 import ./canal { forked }
-
-fn hour(n: Int) -> Moment { Moment.epoch() + 1h * n }
-
-fn hours(from: Int, until: Int) -> Span { Span { from: hour(from), until: hour(until) } }
+import ./span { hour, hours }
 
 fn top(from: Int, until: Int) -> Opening { Opening { gate: 0, span: hours(from, until) } }
 

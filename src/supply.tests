@@ -1,8 +1,6 @@
-type Hour = Int where 0 <= it <= 8
+import ./span { hours }
 
-fn hours(from: Int, until: Int) -> Span {
-  Span { from: Moment.epoch() + 1h * from, until: Moment.epoch() + 1h * until }
-}
+type Hour = Int where 0 <= it <= 8
 
 test "the supply agrees with a flow for each hour" (changes: List<(Hour, Hour, Flow)>) {
   var supply = Supply {}, model: List<Flow?> = List.filled(8, none)

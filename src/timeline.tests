@@ -1,9 +1,7 @@
+import ./span { hours }
+
 type Hour = Int where 0 <= it <= 9
 type PerPiece = Int where 1 <= it <= 3
-
-fn hours(from: Int, until: Int) -> Span {
-  Span { from: Moment.epoch() + 1h * from, until: Moment.epoch() + 1h * until }
-}
 
 test "a span finds each opening that overlaps it once, however time is cut up" (
   times: List<(Hour, Hour)>,
