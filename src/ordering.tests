@@ -454,6 +454,15 @@ test "only the manager places orders, and an id from elsewhere changes nothing" 
   })
 }
 
+test "a placing with null for its orders tries all of them" {
+  with_village_at("05:00", village => {
+    supply_becomes(17)
+    id = ordered(village, "a", ["07:00-09:00"])
+    supply_becomes(100)
+    expect manager().post("/seasons/dry/orders/place", `{"orders":null}`).text_at("placed.0") == id
+  })
+}
+
 test "an order outlasts its farmer's token, and keeps to its season's new dates" {
   with_village_at("05:00", village => {
     supply_becomes(17)

@@ -30,11 +30,12 @@ test "the balance follows the real closing, whether it's early or late, even int
 }
 
 test "a record with no time is for now, and part of a minute counts as one" {
+  body = each(`{}`, `{"at":null}`)
   with_turn((_, kim, path) => {
     move_clock(1h)
-    expect kim.post("{path}/open", `{}`).status() == 200
+    expect kim.post("{path}/open", body).status() == 200
     move_clock(30m + 5s)
-    expect kim.post("{path}/close", `{}`).int_at("charged") == 31
+    expect kim.post("{path}/close", body).int_at("charged") == 31
   })
 }
 

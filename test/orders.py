@@ -5,37 +5,14 @@ The numbers of orders, stretches, gates and turns in the crowded week can be giv
 """
 import sys
 from collections import Counter
-from datetime import datetime, timedelta, timezone
 
 sys.dont_write_bytecode = True
-from largest import MANAGER, add_farmer, call, canal, gate, start, timed, together
+from support.district import allot, book, canal, order, place, set_supply, set_up
+from support.server import MANAGER, Server, call, timed, together
+from support.times import DAY, HOUR, MINUTE, WEEK, between, instant, this_minute
 
 ORDERS, STRETCHES, GATES, CROWD = map(int, sys.argv[1:] or [1000, 50, 300, 10_000])
-MINUTE, WEEK = timedelta(minutes=1), timedelta(weeks=1)
-TOMORROW = datetime.now(timezone.utc).replace(second=0, microsecond=0) + timedelta(1)
-farmers = []
-
-
-def between(begins, ends):
-    return {"from": begins.isoformat(), "until": ends.isoformat()}
-
-
-def set_supply(begins, ends, flow):
-    return call(MANAGER, "POST", "/supply", {**between(begins, ends), "flow": flow})
-
-
-def order(number, minutes, windows, status=201):
-    body = {"gate": gate(number), "minutes": minutes, "windows": windows}
-    return call(farmers[number], "POST", "/orders", body, status)
-
-
-def book(number, begins, minutes):
-    body = {"gate": gate(number), "start": begins.isoformat(), "minutes": minutes}
-    return call(farmers[number], "POST", "/turns", body, 201)
-
-
-def place(ids=None, season="dry"):
-    return call(MANAGER, "POST", f"/seasons/{season}/orders/place", {"orders": ids})
+TOMORROW = this_minute() + DAY
 
 
 def turns_of(ids):
@@ -43,7 +20,7 @@ def turns_of(ids):
 
 
 def starts_of(ids):
-    return [datetime.fromisoformat(turn["start"].replace("Z", "+00:00")) for turn in turns_of(ids)]
+    return [instant(turn["start"]) for turn in turns_of(ids)]
 
 
 def empty_week(monday):
@@ -53,16 +30,16 @@ def empty_week(monday):
     ids = sorted(timed(f"{ORDERS} orders with no supply", lambda: together(make, ORDERS)))
     assert timed("placing them with no supply", place) == {"placed": [], "waiting": ids}
 
-    set_supply(monday, monday + WEEK, 89)
+    set_supply(between(monday, monday + WEEK), 89)
     placed = ids[: 8 * 168]
     expected = {"placed": placed, "waiting": ids[len(placed) :]}
     assert timed("placing them in an empty week", place) == expected
     starts = starts_of(placed)
     assert max(Counter(starts).values()) == 8
-    assert max(starts) <= monday + timedelta(hours=len(placed) // 8)
+    assert max(starts) <= monday + len(placed) // 8 * HOUR
 
-    assert len(set_supply(monday, monday + WEEK, 0)["gave_way"]) == len(placed)
-    set_supply(monday, monday + WEEK, 89)
+    assert len(set_supply(between(monday, monday + WEEK), 0)["gave_way"]) == len(placed)
+    set_supply(between(monday, monday + WEEK), 89)
     assert timed("giving them their starts back", place) == expected
     assert starts_of(placed) == starts
 
@@ -76,28 +53,27 @@ def crowded_week(monday):
 
     # At first there's only enough water for the crowd.
     needed = 10 * (CROWD // 10_080 + 1) + 9
-    set_supply(monday, monday + WEEK + MINUTE, needed)
+    set_supply(between(monday, monday + WEEK + MINUTE), needed)
     book_nth = lambda n: book(n % half, monday + WEEK * n / CROWD, 1)
     timed(f"{CROWD} bookings in one week", lambda: together(book_nth, CROWD))
     assert timed("an order that doesn't fit there", lambda: order(0, 30, week))["status"] == "waiting"
     assert timed("placing orders that don't fit there", lambda: place(short))["waiting"] == short
 
-    set_supply(monday, monday + WEEK + MINUTE, needed + 10 * (ORDERS // 250 + 1))
+    set_supply(between(monday, monday + WEEK + MINUTE), needed + 10 * (ORDERS // 250 + 1))
     assert timed("placing them with a little water", lambda: place(short))["placed"] == short
     for turn in turns_of(short):
         call(MANAGER, "POST", f"/turns/{turn['id']}/cancel")
 
-    set_supply(monday, monday + WEEK + MINUTE, 100_000)
+    set_supply(between(monday, monday + WEEK + MINUTE), 100_000)
     assert timed("placing orders that fill that week", lambda: place(long))["placed"] == long
 
 
 def limits(monday):
     """One allotment runs out of orders, and another out of turns."""
     week = [between(monday, monday + WEEK)]
-    set_supply(monday, monday + WEEK, 100)
+    set_supply(between(monday, monday + WEEK), 100)
     for number in [0, 1]:
-        path = f"/seasons/wet/allotments/farmer-{number}/{gate(number)}"
-        call(MANAGER, "PUT", path, {"minutes": 3000})
+        allot(number, number, 3000, "wet")
 
     make = lambda n: order(0, 1, [between(monday + n // 100 * 100 * MINUTE, monday + WEEK)])
     made = timed("an allotment's 2,000 orders", lambda: together(make, 2000))
@@ -110,24 +86,11 @@ def limits(monday):
     assert place(season="wet") == {"placed": [], "waiting": [extra["id"]]}
 
 
-def main():
-    server = start()
-    try:
-        call(MANAGER, "PUT", "/canal", canal(1, STRETCHES, GATES))
-        call(MANAGER, "PUT", "/seasons/dry", between(TOMORROW, TOMORROW + 4 * WEEK))
-        call(MANAGER, "PUT", "/seasons/wet", between(TOMORROW + 4 * WEEK, TOMORROW + 8 * WEEK))
-        farmers.extend(together(add_farmer, GATES))
-        empty_week(TOMORROW)
-        crowded_week(TOMORROW + 2 * WEEK)
-        limits(TOMORROW + 4 * WEEK)
-        timed("a list", lambda: call(MANAGER, "GET", "/seasons/dry/orders?status=expired"))
-        timed("a report", lambda: call(MANAGER, "GET", "/seasons/dry/report?limit=500"))
-
-        server.terminate()
-        assert server.wait(20) == 0
-    finally:
-        server.kill()
-
-
-if __name__ == "__main__":
-    main()
+with Server():
+    set_up(canal(1, STRETCHES, GATES), between(TOMORROW, TOMORROW + 4 * WEEK))
+    call(MANAGER, "PUT", "/seasons/wet", between(TOMORROW + 4 * WEEK, TOMORROW + 8 * WEEK))
+    empty_week(TOMORROW)
+    crowded_week(TOMORROW + 2 * WEEK)
+    limits(TOMORROW + 4 * WEEK)
+    timed("a list", lambda: call(MANAGER, "GET", "/seasons/dry/orders?status=expired"))
+    timed("a report", lambda: call(MANAGER, "GET", "/seasons/dry/report?limit=500"))
