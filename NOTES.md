@@ -77,20 +77,18 @@
 **Taking a record back**
 - The check of the time that a closing freed counts gates that are open outside their turns, so an
   overdue gate's closing may have to be recorded first.
-- A turn that would be waiting again is refused if it doesn't fit, and doesn't give way instead. One
-  that has started keeps the time that it has, even if it's short.
+- A turn that would be waiting again has to fit beside all of the turns that are due, and doesn't
+  give way instead. One that has started keeps the time that it has, even if it's short.
 - If it's refused, the manager can first cancel the other turn, enter more supply or allot more
   minutes.
-- Time that's over isn't checked, so the past flows may be short.
-- A turn that gave way to the wrongly recorded one isn't restored.
 - Nothing is kept of the record. A correction keeps the draw that the record was first made with,
   and a fresh record takes the gate's draw from the canal as it is then.
 
 **Giving way**
 - After a new canal or supply, the waiting turns are taken in the order of booking. One that gives
   way counts against nobody. Only the changed time to come is checked.
-- A turn gives way whole, and gets its minutes back.
-- A turn that has started or opened keeps its status and its charge, even if it's in `must_close`.
+- A turn gives way whole.
+- A turn in `must_close` keeps its status.
 - A gate that's open outside its turn is in `must_close`, once, if a flow at or below it is short at
   any moment of the changed time within the next hour. That counts the gates that a booking would,
   once turns have given way.
@@ -119,8 +117,8 @@
   of 0 minutes). A farmer can trade between two of their own gates.
 - An offer holds no minutes. It can't be accepted while the giver lacks them or has no token, or if
   a new canal has changed what it's worth. One that's worth less than a minute is refused.
-- A new token withdraws its farmer's open offers in every season. Revoking a token only holds them
-  back.
+- Revoking a token only holds back its farmer's open offers. A new one withdraws them in every
+  season.
 - An allotment can't be lowered while that would leave its balance below zero, and can always be
   raised. A gate that has ever had an allotment can't be left out of the canal.
 - Minutes aren't converted when the canal changes. If a gate goes from 5 L/s to 40, its minutes buy
@@ -136,10 +134,9 @@
 - Trying to accept an offer shows whether its giver still has those minutes, and still has a token.
 
 **Sizes**
-- A canal has up to 500 stretches and 2,000 gates, a share is 1 to 1,000, and a flow is at most
+- A share is 1 to 1,000, and a flow is at most
   10,000,000 L/s. A name is 1 to 64 of a-z, 0-9, - and _. A time is in the years 0 to 9999, in UTC.
 - A turn lasts up to a week, and an allotment or either side of a trade is up to 1,000,000 minutes.
-  Each allotment can make 2,000 bookings and 2,000 offers.
 - One change can save 64 MiB, which is under 250,000 turns giving way if names are at their longest.
   A larger one gets 413 and saves nothing, so the manager has to enter such a supply in parts.
 - A change that runs out of its own time gets 503 and saves nothing. A supply can be entered in

@@ -1,22 +1,37 @@
 # Paddy Water Turns
 
-An HTTP service where rice farmers book and trade turns at canal gates. The manager enters the canal
-and its supply, and allots minutes. A booking that would leave a downstream flow below its minimum
-is refused. A farmer can also order water, and leave it to the service to find the time. Gatekeepers
-record when gates really opened and closed, and balances follow that.
+Rice farmers along a branching canal share its water by taking turns to open the gates to their
+fields. This HTTP service keeps their timetable and counts their minutes. It refuses any turn that
+would leave too little water flowing downstream.
+
+- **The manager** enters the canal, the supply of water that's expected and the seasons. The manager
+  also gives everyone else a token to sign in with, and allots each farmer some minutes at a gate.
+- **A farmer** spends those minutes by booking a *turn*, which is a time to have that gate open. A
+  farmer can instead make an *order*, and leave the service to find the time. Two farmers can trade
+  minutes if both agree.
+- **A gatekeeper** makes a turn's *record*, which says when its gate really opened and closed. The
+  farmer pays for that time, and their *balance* is the minutes that they have left.
+
+If a gate is open outside its turn, and another turn goes short of water meanwhile, both turns get a
+*flag* that says who *shorted* whom. If the supply falls, and the booked turns no longer all fit,
+the latest bookings *give way*: they lose their time and get their minutes back.
 
 ## Running it
 
     stet build
     export MANAGER_TOKEN=choose-a-long-random-token
     tmp/main &
+    sleep 1
 
-It listens on `HOST` and `PORT` (127.0.0.1:8080), and keeps its data in the folder `DATA` (data).
-`MANAGER_TOKEN` needs at least 16 bytes. In the same shell:
+The server listens on `HOST` and `PORT` (127.0.0.1:8080), and keeps its data in the folder `DATA`
+(data). It won't start unless `MANAGER_TOKEN` has at least 16 bytes.
+
+The example below takes just over a minute. Run it in the same shell, on a new data folder. It needs
+curl 7.82 or later and GNU date. First the manager sets up the district.
 
     api() { curl -s -X "$2" "127.0.0.1:8080$3" -H "Authorization: Bearer $1" --json "${4-}"; echo; }
     field() { sed "s/.*\"$1\":\"\([^\"]*\)\".*/\1/"; }
-    dates='"from": "2027-01-01T00:00:00Z", "until": "2100-01-01T00:00:00Z"'
+    dates='"from": "2020-01-01T00:00:00Z", "until": "2100-01-01T00:00:00Z"'
 
     api $MANAGER_TOKEN PUT /canal '{
       "stretches": [{"name": "main", "loss": 0.1, "minimum_flow": 10},
@@ -27,54 +42,56 @@ It listens on `HOST` and `PORT` (127.0.0.1:8080), and keeps its data in the fold
     api $MANAGER_TOKEN PUT /seasons/dry "{$dates}"
     ann=$(api $MANAGER_TOKEN POST /people '{"name": "ann", "role": "farmer"}' | field token)
     bo=$(api $MANAGER_TOKEN POST /people '{"name": "bo", "role": "farmer"}' | field token)
+    kim=$(api $MANAGER_TOKEN POST /people '{"name": "kim", "role": "gatekeeper"}' | field token)
     api $MANAGER_TOKEN PUT /seasons/dry/allotments/ann/top '{"minutes": 300}'
     api $MANAGER_TOKEN PUT /seasons/dry/allotments/bo/low '{"minutes": 300}'
 
-    # Bo gets his turn. Ann's is refused, since east would be down to 20 L/s at 07:00.
-    api $bo POST /turns '{"gate": "low", "start": "2099-03-01T07:00:00Z", "minutes": 60}'
-    api $ann POST /turns '{"gate": "top", "start": "2099-03-01T06:00:00Z", "minutes": 90}'
+Ann books one minute, starting in two seconds. There isn't water for both gates, so Bo can't have
+the same time, and he books half an hour from the end of her turn.
 
-    # Ann orders her 90 minutes instead, and gets 08:00.
-    api $ann POST /orders '{"gate": "top", "minutes": 90,
-      "windows": [{"from": "2099-03-01T06:00:00Z", "until": "2099-03-01T12:00:00Z"}]}'
+    soon=$(date -u -d '+2 seconds' +%FT%TZ)
+    next=$(date -u -d "$soon +1 minute" +%FT%TZ)
+    turn=$(api $ann POST /turns '{"gate": "top", "start": "'$soon'", "minutes": 1}' | field id)
+    api $bo POST /turns '{"gate": "low", "start": "'$soon'", "minutes": 30}'
+    # {"error":"below_minimum_flow",…,"stretch":"east","at":"…","flow":20.000,…}
+    api $bo POST /turns '{"gate": "low", "start": "'$next'", "minutes": 30}'
+    # {"id":"…",…,"status":"booked","charged":30,"shorted":[],"shorted_by":[]}
 
-    # Ann's 100 minutes are worth 160 at Bo's gate.
+Kim records Ann's gate as it opens, and again when it closes a few seconds late. Ann pays for two
+minutes, and her turn is flagged as having shorted Bo's.
+
+    sleep 2; api $kim POST /turns/$turn/open '{}'
+    sleep 65; api $kim POST /turns/$turn/close '{}'
+    # {…,"status":"closed",…,"charged":2,"shorted":[{"turn":"…","at":"…"}],"shorted_by":[]}
+
+Ann gives Bo 100 of her minutes, which are worth 160 at his gate. The manager then reads the
+balances, and stops the server.
+
     trade=$(api $ann POST /trades '{"season": "dry", "gate": "top", "minutes": 100,
       "to_farmer": "bo", "to_gate": "low"}' | field id)
     api $bo POST /trades/$trade/accept
-
-## How the water is counted
-
-The supply enters at the head. Each stretch loses its `loss`, and then its open gates draw from it.
-What's left is that stretch's flow, which has to be at least its `minimum_flow`, and which divides
-among its branches by their `share`s (equal unless given). Flows are in litres a second, with three
-decimal places, and are rounded down at each stretch. A loss has four places.
-
-Once a turn's opening is recorded, it draws nothing before that, in the flows or in other turns'
-flags. Its own flags are judged as though its gate were open, so a farmer who was kept waiting is
-still flagged. A turn with no record counts as drawing for its booked time, since nobody knows that
-it stayed shut. Until it's recorded, the flows may be too low, and a neighbour flagged for nothing.
-
-A farmer's minutes belong to one gate and one season. In a trade, a minute is worth the water that
-has to enter the head for it: the gate's draw, divided by the fraction that survives the way there.
+    api $MANAGER_TOKEN GET /seasons/dry/balances
+    # {"items":[{"farmer":"ann",…,"received":0,"given":100,"charged":2,"balance":198},
+    #           {"farmer":"bo",…,"received":160,"given":0,"charged":30,"balance":430}],…}
+    kill $!
 
 ## Routes
 
 Send `Authorization: Bearer TOKEN`. Times are RFC 3339. A list has `items` and `next`, and takes
 `limit` and `cursor`. A refusal has an `error` code and a `message`. A write that repeats an
-`Idempotency-Key` header isn't done twice.
+`Idempotency-Key` header isn't done twice. NOTES.md has the finer rules and the largest sizes.
 
 | Route | Who | Body, or what it does |
 |-|-|-|
 | `POST /people` | manager | `name`, `role` (farmer or gatekeeper). The reply has their `token`, once |
-| `POST`, `DELETE /people/:name/token` | manager | Replaces or revokes a token. Replacing it withdraws that farmer's open offers |
+| `POST`, `DELETE /people/:name/token` | manager | Replaces or revokes a token |
 | `PUT /canal` | manager | The whole network, as above, with each parent before its branches |
 | `POST /supply` | manager | `from`, `until`, `flow`. It replaces the supply for that time |
-| `POST /canal/preview`, `/supply/preview` | manager | The same bodies. Each gets the answer or the refusal that the real request would, and changes nothing |
-| `PUT /seasons/:season` | manager | `from`, `until` |
+| `POST /canal/preview`, `/supply/preview` | manager | The same bodies. Each answers as the real request would, and changes nothing |
+| `PUT /seasons/:season` | manager | `from`, `until`. They can only leave out a turn that was cancelled or gave way, and has no record |
 | `PUT /seasons/:season/allotments/:farmer/:gate` | manager | `minutes` |
-| `POST /turns` | farmer | `gate`, `start`, `minutes`. The refusal `below_minimum_flow` has `stretch`, `at`, `flow` and `minimum_flow` |
-| `POST /turns/:id/cancel` | its farmer, manager | Gives back its minutes |
+| `POST /turns` | farmer | `gate`, `start`, `minutes`. It has to be in the future, inside one season and alone at its gate |
+| `POST /turns/:id/cancel` | its farmer until its start, the manager until it has a record | Gives back its minutes |
 | `POST /orders` | farmer | `gate`, `minutes`, and `windows`: 1 to 14 of `from` and `until`, on whole minutes, in order and within a week. The reply has its `status` and its latest `turn`, or null |
 | `POST /orders/:id/cancel` | its farmer, manager | Only while it's waiting. Once it's placed, cancel its turn |
 | `POST /seasons/:season/orders/place` | manager | `orders`, or `{}` for all. The reply has the ids that were `placed`, and those still `waiting` |
@@ -90,15 +107,63 @@ Send `Authorization: Bearer TOKEN`. Times are RFC 3339. A list has `items` and `
 | `GET /trades/:id`, `/seasons/:season/trades`, `/seasons/:season/balances`, `/seasons/:season/report` | a farmer for their own, the manager for all | |
 | `GET /healthz` | anyone | |
 
+## How the water is counted
+
+A canal is made of stretches, and the supply enters at its head. Each stretch loses its `loss`, and
+then its open gates take their `draw`. What's left is that stretch's flow, which has to be at least
+its `minimum_flow`. It divides among the branches by their `share`s, which are equal unless given.
+Flows are in litres a second, with three decimal places, and are rounded down at each stretch. A
+loss has four places.
+
+A turn draws nothing before its recorded opening. A turn with no record counts as drawing for its
+booked time, since nobody knows that it stayed shut, and **cancelling it once that time is over
+doesn't change that.** So the flows may be too low, and a neighbour flagged for nothing, until it's
+recorded. A record of zero length says that it stayed shut. While a gate is open outside its turn,
+bookings allow it one more hour.
+
+A farmer's minutes belong to one gate and one season. In a trade, a minute is worth the water that
+has to enter the head for it: the gate's draw, divided by the fraction that survives the way there.
+
+## When the canal or the supply changes
+
+The reply lists the turns that `gave_way`. A turn that has started or opened never gives way, and is
+listed in `must_close` if it's left short. So is a gate that's open outside its turn and leaves a
+flow short, though nobody gives way to that.
+
+- **A turn that gave way isn't restored, even if the supply was mistyped, so preview it first.** A
+  preview holds nothing, so turns that are booked after it may give way too.
+- **The order in which a forecast is entered can decide who keeps a turn,** since each request is
+  settled by itself. A turn may give way to an earlier booking that the next request then removes.
+- A turn that has started keeps its charge even with no water, until the manager cancels it or it's
+  recorded.
+
+## Records and flags
+
+A record can't be of the future, or have a gate open while another turn's record has. A turn flags
+others once its closing is recorded, whether it closed late or opened early. A farmer who was kept
+waiting is flagged as shorted too, but **loses that flag if their turn is recorded as closed at its
+start.** A flag doesn't prove blame, since it's given even if there was no water either way.
+
 Until a turn's start has come, only the manager can record its closing, unless it was cancelled or
 gave way. If a gate really did open and shut before then, the gatekeeper should record the opening,
-and tell the manager when it shut. The manager can record that at once. Otherwise the gatekeeper can
-record the closing, with its true time, once the start has come. Until then the gate counts as open.
-The closing ends the turn, so a farmer who still wants the water has to book again.
+and either tell the manager or record the closing once the start has come. Until then the gate
+counts as open. The closing ends the turn, so a farmer who still wants the water has to book again.
 
-A turn whose record is taken back is `booked`, `cancelled` or `gave_way` again, as it was before its
-first record. Its charge, its order's status and the flags follow, and it can be recorded afresh.
-No other turn is moved to make room for it, so the request may get 409, which changes nothing:
+**A new canal or supply changes no flag.** If it would judge a flag differently, or the lack of one,
+that flag is *out of date*. It stays as it is until the manager sends the late turn's own record
+again, or takes it back. All other flags follow each record. The service doesn't keep earlier canals
+or supplies, so this is inexact:
+- An out-of-date flag stays even if a later record shows that it was wrong, and a missing one isn't
+  added even if it was deserved.
+- Any flag that's worked out goes by the present canal and supply, and not by those of the time.
+- If a record makes the present canal agree with an out-of-date flag, that flag follows records from
+  then on. So a wrong record, even one that's taken back, can erase someone else's flag for good.
+
+### Taking a record back
+
+The turn is then `booked`, `cancelled` or `gave_way` again, and can be recorded afresh. Its charge,
+its order's status and the flags follow. No other turn is moved to make room for it, so the request
+may get 409, which changes nothing.
 
 | Code | Why |
 |-|-|
@@ -107,31 +172,19 @@ No other turn is moved to make room for it, so the request may get 409, which ch
 | `gate_taken` | Another turn has its gate for some of that time |
 | `below_minimum_flow` | There's no longer water for that time, or the turn hasn't started and no longer fits. It says where and when, as for a booking |
 
-A new canal or supply answers with the turns that `gave_way`, and those that `must_close`.
-**A turn that gave way isn't restored, even if the supply was mistyped, so preview it first.** A
-preview holds nothing, so turns that are booked after it may give way too. NOTES.md says how the
-turns are chosen, and has the other rules that the spec left open.
-
-## Flags after a new canal or supply
-
-A new canal or supply changes no flag. If it would judge a flag differently, or the lack of one,
-that stays as it is through other turns' records. It only changes when the manager sends the late
-turn's own record again, or takes it back. All other flags follow each record. An early opening
-counts as a late closing does.
-
-The service doesn't keep earlier canals or supplies, so this is still inexact:
-- A flag that stays does so even if a later record shows that it was wrong, and a missing one isn't
-  added even if a later record shows that it was deserved.
-- Whatever is worked out goes by the present canal and supply, and not by those of the time. That
-  covers a late closing that's first recorded or sent again after the change, and any flag that
-  still follows records.
-- If a record happens to make the present canal agree with a flag that stayed, that flag follows
-  records from then on. So taking that record back may not put things back as they were.
+- **In a drought, a wrong opening may be impossible to take back,** and a turn with a record can't
+  be cancelled. The manager has to enter more supply, wait for its start, or close it at zero
+  length.
+- A wrongly opened turn can make an earlier booking give way, and that one isn't restored.
+- Time that's over isn't checked. So two farmers may be charged for the same time at one gate, a
+  farmer left in debt, or a past flow left short. The manager can cancel the turn, which gives back
+  its minutes.
 
 ## Orders
 
 A start fits an order if it's on a whole minute, the turn lies inside one window, and the farmer's
 own booking of it would be accepted. A new order gets the earliest start that fits, or else waits.
+An allotment can make 2,000 orders, and none while 20 are waiting.
 
 | Status | The order |
 |-|-|
@@ -140,183 +193,119 @@ own booking of it would be accepted. A new order gets the earliest start that fi
 | `cancelled` | was cancelled while it waited, or its turn was |
 | `expired` | would be waiting, but no window still has room. The report counts it in `orders_expired` |
 
-A waiting order is only placed when the manager asks. First, each order whose turn gave way gets the
-same start back if it fits, in the order that those turns were booked. Then the rest, oldest first,
-get the earliest start that fits and is at least an hour away. No other turn moves or gives way.
-
-An allotment can make 2,000 orders, and none while 20 are waiting.
+A waiting order is only placed when the manager asks, which is called a *placing*. First, each order
+whose turn gave way gets the same start back if it fits, in the order that those turns were booked.
+Then the rest, oldest first, get the earliest start that fits and is at least an hour away. No other
+turn moves or gives way.
 
 Orders are private, and the id of a new order's turn looks just like a booking's. But an id shows
 when it was made, so **others can tell that the turns of one placing were made together.** The ids
-that an earlier version gave to orders' turns are kept, and still give them away.
+that an earlier version gave to orders' turns still give them away.
 
-## Writes that wait
+## If a token is stolen
 
-A canal, a supply or a placing gets 90 s, and a record or a new token gets 30 s. Each of those runs
-alone, after the writes that came before it, and later writes wait for it while reads carry on. It
-waits for its turn as long as that takes, and its time only begins then, so nothing that others send
-can stop it. A preview does all of the real request's work, so it takes as long, and runs alone too.
+A new token withdraws its farmer's open offers, though one that an earlier version issued didn't.
+**It undoes nothing else that a thief did.** Their bookings and accepted trades stand, and their
+orders can still be placed. An allotment can make 2,000 bookings and 2,000 offers, counting those
+that were cancelled or withdrawn, so a thief can use those up for the rest of the season.
 
-**Any other write waits for up to 2 minutes,** and then gets 503 and changes nothing. That's longer
-than any one change may run, so it takes several long ones in a row.
+## Waiting, and the limits of size
+
+A canal, a supply, a preview or a placing gets 90 s, and a record or a new token gets 30 s. Each of
+those waits as long as it takes for the writes ahead of it, and its time only begins then. It runs
+alone, while reads carry on. **Any other write waits for up to 2 minutes,** and then gets 503 and
+changes nothing. A new order gets 10 s of work, and the rest get 2 s.
 
 An opening or a closing with no `at` has the time that the service received it, however long it then
-waits. The service can't know of any delay before that: on the network, in a proxy, behind an
-earlier request on the same connection, or while the server is down, overloaded or stuck on its
-disk. A request that's sent again has the later time, unless the first was saved. **So gatekeepers
-should send `at`** whenever they have the time to hand, and always when they try again.
+waits. The service can't know of a delay before that, as on the network or while the server is down
+or overloaded, and a request that's sent again has the later time unless the first was saved. **So
+gatekeepers should send `at`** whenever they can, and always when they try again.
 
 **A cancellation is judged when it's carried out,** as a booking and an order are. One that's sent
 just before its turn's start may wait, and get 409 `started`. The manager can still cancel it.
 
+These times are for the largest canal, which has 500 stretches and 2,000 gates. On a slower machine,
+those of 50 s or more may not go through.
+
+| Job | Time |
+|-|-|
+| A booking | 3 ms, or 0.6 s for a whole week that has 28,000 turns |
+| A record, when 1,000 gates close late at once | 0.05 s with 25,000 flags among them. With 375,000 it's up to 0.4 s, and 154 s for all of them. A million flags on one stretch took 306 s |
+| A record of a gate that was left open | 0.25 s for each month at 720 turns a day, or 0.15 s for each day at 4,000, and up to twice that |
+| A new canal or supply, or its preview, with 150,000 turns to come | 3 to 10 s |
+| The same with 720,000, or with 250,000 and nearly every gate open at once | 30 to 60 s |
+| Placing 1,000 orders of an hour | 0.3 s |
+| Placing 40,000, which is about the limit | 45 to 55 s |
+
+- **A placing that's too large can hold up other writes for 90 s,** and then saves nothing. So name
+  the orders in `orders`, some at a time. Long orders in a crowded week reach the limit sooner, when
+  the new turns overlap about 3,000,000 others in all, or 12,000,000 on 50 stretches and 300 gates.
+- **Extending a season of about 1,800,000 turns or more may get 422 `over_cpu`.** That saves nothing
+  and can't be done in parts, though another try may go through.
+- Once the memory is full, gatekeepers can still record, but a new canal may get 507.
+- If the data's journal file is cut short after a crash, the server starts with only the changes
+  that are left in it, and logs little. After a clean stop, it refuses such a file.
+
 ## What's proved, and what's tested
 
-The proofs trust the library's store, and take it as given who's calling. Finding whose token it is
-and what role they have, and refusing an old token, are only tested. The proofs are about requests
-that finish, and one that panics saves nothing.
+The proofs trust the library's store, and take it as given who's calling. They cover requests that
+finish, and one that panics saves nothing. They go by the canal and the supply as they're now
+entered, even for past times. They rely on supply periods never overlapping, which is proved of
+every change, but isn't checked in data that an earlier version saved.
 
-They go by the canal and the supply as they're now entered, even for times that are past. A turn
-with no record counts as drawing water until it ends or is withdrawn (cancelled, or made to give
-way). For a booking, a gate that's open outside its turn counts as open for one more hour.
+**These are proved of every route,** so a new route can't break them either.
+- *Bookings.* A new turn is in the future and in its season, has its gate to itself, and keeps every
+  flow at or below that gate at its minimum. It leaves no stretch short that wasn't already.
+- *Turns.* A turn keeps its farmer, gate, start and length. A farmer books or changes only their
+  own, and can't cancel one that has started. No gatekeeper cancels a turn, or shortens one that's
+  waiting to start.
+- *Orders.* Only its farmer makes an order, and its terms don't change. Its turn keeps to those
+  terms and to the farmer's minutes. It gets no turn once it's cancelled, or while it has one that
+  hasn't given way or that has a record.
+- *Giving way.* A turn only gives way if it hasn't started or opened, and doesn't fit beside those
+  that have and the earlier bookings that are kept. The turns that are still waiting have their
+  water wherever the canal or supply changed. None of this counts gates that are open outside their
+  turns.
+- *Records.* No farmer records a gate's times, and only the manager corrects a closed turn. No
+  record is of the future, or overlaps another at its gate.
+- *Flags.* When a turn's closing is recorded, it flags exactly the turns that it shorted, each at
+  the first moment that it did. No change adds a wrong flag or drops a right one. Another turn's
+  record keeps right flags right, and leaves out-of-date ones alone. So flags that were right end up
+  the same in any order of records, unless the clock is set back.
+- *Taking a record back.* Only the manager does it, and it changes no other turn except in its
+  flags. The turn only gets back time to come if its gate and its water are free, and its farmer has
+  the minutes for any extra charge.
+- *Minutes and trades.* A farmer is charged for their own turns alone, and nothing that a farmer
+  does takes a balance below zero, or further below. Minutes only pass between farmers by an offer
+  that was accepted, and only once. On the canal as it is then, a trade creates no water. A new
+  token withdraws its farmer's open offers.
+- *Setting up.* Only the manager changes people, the canal, the supply, seasons and allotments.
 
-**Proved for every route,** so a new route can't break these either:
-- *Bookings.* At every moment of a new turn, booked or ordered, no other booking has its gate, and
-  every flow at or below that gate is at its minimum or more. It leaves no stretch short, on any
-  branch, that wasn't short already. This goes by all of the stored turns and supply, so it covers
-  finding them. No allotment gets more than 2,000 turns.
-- *Orders.* Only its farmer makes an order, its terms don't change, and only they or the manager
-  cancel it, for good. Its turn is at its gate, of its length, inside one of its windows, and within
-  its farmer's minutes. It gets no turn once it's cancelled, or while it has one that hasn't given
-  way or that has a record.
-- *Giving way.* A turn never gives way once its start has come or its opening is recorded, even by
-  mistake. Any other only does if it would leave a flow short at or below its gate, beside those
-  turns and the earlier bookings that are kept. After a new canal, and wherever a new supply
-  differs, each turn that's still waiting to start has its water. None of this counts gates that are
-  open outside their turns. That the service knows which booking was earlier is only tested.
-- *Flags.* Once a turn's closing is recorded, it has a flag for exactly the turns that it shorted,
-  each at the first moment that it did. Until then it flags nobody. No change adds a wrong flag or
-  drops a right one, and every record leaves right the flags that were right. A new canal, or a new
-  supply for a past time, changes what's right, but changes no flag. When another turn's record
-  changes, a flag that's out of date stays as it is, and any other only changes if that record makes
-  a difference to that shortage. An earlier version, or a clock that's set back, can also leave
-  flags out of date. That nothing else does is only tested.
-- *The order of records.* Only one set of flags is right for the same turns, records, canal and
-  supply, unless the clock is set back. So flags that were right end up the same in any order.
-- *Turns.* A new turn is for a time to come, and is in its booker's own name unless the manager is
-  placing an order. A farmer changes nobody else's turn. A turn never changes its farmer, gate,
-  start or length, and is never removed. Its farmer can only cancel it before its start, the manager
-  only while it has no record, and a gatekeeper never. Until it starts or is withdrawn, no
-  gatekeeper can end or shorten it.
-- *Seasons.* A new turn is inside its season, and new dates only leave out one that was withdrawn
-  and has no record.
-- *Records.* No farmer records a gate's times or changes a flag. A record names who made it and
-  isn't of the future, and only the manager corrects a closed turn. It never has a gate open at a
-  time when another turn's record has.
-- *Taking a record back.* Only the manager does. The turn loses its record and nothing else, and no
-  other turn changes, except in its flags. The charges are then those that the remaining records
-  give, and so are the flags, unless they were out of date. The turn only gets back time to come if
-  its gate and its water are free, and its farmer has the minutes for any extra charge. If it's
-  `booked` again and hasn't started, it has its water beside the other bookings. Time that's past
-  isn't checked, so it can leave a debt, or two past turns booked at one gate.
-- *Minutes.* An account is charged for its own turns and nothing else, and gives and receives
-  exactly what its accepted trades say. Nothing that a farmer does takes a balance below zero, or
-  further below.
-- *Trades.* Only the giver makes an offer, only the taker accepts it, its terms don't change, and
-  it's answered once. On the canal as it is when it's accepted, it gives what it's worth and creates
-  no water. A new token withdraws all of its farmer's open offers, and nothing else lets a third
-  person change a trade.
-- Only the manager changes people, the canal, the supply, seasons and allotments.
+**These are proved of the functions that the routes call.** That each route passes them the right
+values, and puts their answers in its reply, is only tested.
+- A booking, or taking a record back, is only refused for its gate or its water if that's true. A
+  booking's refusal gives the shortage's first moment, a stretch that's short then, and its flow.
+- An order gets the earliest start that fits in the time that's searched, if there is one.
+- `must_close` has just the turns that are described above, and the flows that are shown count the
+  supply and all of the stored turns.
+- A closed turn costs the minutes that its gate was open, rounded up. Converting minutes for a trade
+  loses less than one, and on an unchanged canal a round trip gains none.
+- Reading a trade, an order, a turn, the timetable or the flows gives away nobody else's balances,
+  trades or orders, taking the turns and their ids as given. A farmer's lists of balances, trades,
+  orders and report lines have only their own items. Trying to answer someone else's offer, or to
+  cancel their order, doesn't show that it exists.
 
-The proofs about flows rest on supply periods never overlapping, which is proved of an empty store
-and of every change. Data that an earlier version saved isn't checked.
+**Everything else is only tested,** including these:
+- The service finds whose token it is and what role they have, and refuses an old token.
+- A valid request is accepted, and what was confirmed survives a crash or a full disk.
+- The service knows which booking was earlier, and `must_close` lists each turn once.
+- A placing tries orders in the right order, with their old starts and the hour's notice.
+- An order's status and the report's figures are right, and a preview matches the real request.
+- Flags only go out of date through a new canal or supply, an earlier version, or a clock that's set
+  back.
+- Writes wait in line as described above, and records keep their times meanwhile.
+- Ids, cursors, a list's order, the report's count of orders and other writes give away no more than
+  this page and NOTES.md say. How long a reply takes isn't checked for leaks at all.
 
-**Proved of the functions that the routes call.** That each route gives them the right values, and
-puts their answers in its reply, is only tested.
-- A booking is refused for its gate or its water only if that's true. A shortage is given with its
-  first moment, a stretch that's short then, and that stretch's flow.
-- A record that's sent again unchanged puts right that turn's own flags, and no other old ones.
-- Taking a record back is refused for its gate or its water only if the turn wouldn't fit.
-- The start that's found for an order is the earliest that fits within the time that's searched, and
-  one is found if any fits. A placing lists as `placed` just the orders that got a turn. The order
-  in which it tries them, the old starts and the hour's notice are only tested.
-- Only the changed time decides who gives way. `must_close` has just the started or open turns that
-  are left short in their booked time, and the gates that are open outside their turns with a flow
-  short at or below them within the hour. That it lists each only once is only tested.
-- The flows shown are those of the supply and all of the stored turns. No turn draws in them while
-  its record shows its gate shut.
-- A new supply replaces the old one for its own time, and for no other.
-- Converting minutes loses less than a minute. On an unchanged canal, minutes that are converted
-  there and back never come to more than there were.
-- A closed turn costs the minutes that its gate was open, rounded up.
-- When a farmer or a gatekeeper reads a trade, an order, a turn, the timetable or the flows, the
-  answer gives away nobody else's balances, trades or orders. That takes the turns and their ids
-  as given. That a new order's turn has an id like a booking's is only tested. A line of the report
-  gives away no balances or trades, and that it gives away no orders is only tested.
-- Trying to answer someone else's offer, or cancel their order, doesn't show that it exists. What
-  other writes give away isn't proved, and NOTES.md lists what's meant to show.
-- Each item in a farmer's list of balances, trades, orders or report lines is their own. That a
-  list's order and cursor give nothing away is only tested.
-
-**Only tested:** all the rest, including that a valid request is accepted, an order's status, the
-figures in the reports, and that what was confirmed survives a crash or a full disk. How long a
-reply takes isn't checked for leaks at all.
-- The server is compared with a plain model of five small canals, with turns from a minute to a
-  week. Bookings, cancellations, trades, records, gates left open, new canals and supplies, and
-  crashes come in any order, and records are taken back. It's also compared after each record of a
-  busy handover, as a busy day's supply falls, and when others have used what a wrong record freed.
-  Flags are compared as canals and past supplies change between records. For orders and placings,
-  the model tries every minute in turn. Each canal and supply is previewed first, which has to give
-  the same answer and leave every stored row as it was.
-- Scenes are played with and without a secret balance, trade or order, and another farmer and a
-  gatekeeper have to get the same replies from the routes that they may use. NOTES.md lists what is
-  meant to show.
-- The line of writes is tried with long and short ones in any order, and package.stet lets no route
-  go round it. test/long_writes.py has others write during a placing of 20 s. slow/busy_drought.py,
-  which the gate doesn't run, does so during a canal and a supply among 300,000 turns. Openings and
-  closings are made to wait, in scenes and behind that placing, and have to keep their times.
-- On the largest canal, with 120 gates open at once and 150,000 turns booked, a booking took 3 ms. A
-  record during 1,000 overruns at once took about 0.05 s, with some 25,000 flags among them.
-- Other writes wait for each write. Booking a week that has 28,000 turns takes about 0.6 s, even if
-  it's refused, and a booking gets 2 s. A record that works out overruns again takes about 0.25 s
-  for each month that they cover at 720 turns a day, or 0.15 s for each day at 4,000. It takes up to
-  twice that if many of their flags change or are out of date. Taking one back does the same work,
-  and takes up to 1.5 s more if its turn is a week that has 28,000 others.
-- A new token that withdraws 100,000 offers takes 1.5 s, and gets 30 s. NOTES.md gives its limit.
-- These are the times for a new supply on 500 stretches and 2,000 gates, and a new canal does the
-  same work. On a slower machine, those of 50 s or more may not go through. slow/drought.py, which
-  the gate doesn't run, has a smaller case.
-
-| Turns to come | Booked | Canal | Gates open at once | Give way | Time |
-|-:|-|-|-:|-:|-:|
-| 150,000 | in order of time | one line | 120 | 77,500 | 3 s |
-| 360,000 | in order of time | one line | 120 | all | 8 s |
-| 1,800,000 | in order of time | one line | 120 | none | 30 s |
-| 150,000 | in any order | one line | 120 | 81,000 | 5 s |
-| 150,000 | in any order | ten branches | 120 | 87,000 | 10 s |
-| 720,000 | in any order | one line | 120 | 390,000 | 31 s |
-| 720,000 | in any order | ten branches | 120 | 418,000 | 50 s |
-| 250,000 | in any order | ten branches | 1,900 | 132,000 | 27 s |
-| 250,000 | in any order | a fork at every stretch | 1,900 | 155,000 | 50 to 60 s |
-
-**Placing 1,000 orders on 50 stretches and 300 gates takes about 0.1 s,** or about a second among
-tens of thousands of other turns. test/orders.py times it. A new order takes up to 1 s in a week
-that has 28,000 turns on the largest canal, and gets 10 s.
-
-**On the largest canal, the limit is about 40,000 orders of an hour at once.**
-Each turn that's placed is checked against every turn that it overlaps, so long orders in a crowded
-week reach the limit sooner: at about 3,000,000 such overlaps in all on the largest canal, and
-12,000,000 on the smaller one. **A placing that's too large can hold up other writes for 90 s,** and
-then saves nothing. So name the orders in `orders`, some at a time.
-
-| Stretches and gates | Orders | Each of about | Other turns | Placed | Time |
-|-|-:|-|-|-:|-:|
-| 50 and 300 | 1,000 | an hour | none | all | 0.1 s |
-| 50 and 300 | 1,000 | a day | none | 955 | 1 s |
-| 50 and 300 | 1,000 | an hour | 150,000 in their 30 weeks | none | 1 s |
-| 50 and 300 | 1,000 | half an hour | 28,000 in their week | all | 1 s |
-| 50 and 300 | 1,000 | a day | 28,000 in their week | all | 21 s |
-| 50 and 300 | 1,000 | a day | 100,000 in their week | | too long |
-| 500 and 2,000 | 1,000 | an hour | none | all | 0.3 s |
-| 500 and 2,000 | 10,000 | two hours | none | 9,500 | 17 s |
-| 500 and 2,000 | 40,000 | an hour | none | 39,000 | 45 to 55 s |
-| 500 and 2,000 | 1,000 | a week | 10,000 in their week | | too long |
+The tests compare the server with a plain model of five small canals, on generated requests and
+crashes in any order. The scripts in test/ and slow/ run the built server at the largest sizes.
