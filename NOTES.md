@@ -134,8 +134,8 @@
 - Trying to accept an offer shows whether its giver still has those minutes, and still has a token.
 
 **Sizes**
-- A share is 1 to 1,000, and a flow is at most
-  10,000,000 L/s. A name is 1 to 64 of a-z, 0-9, - and _. A time is in the years 0 to 9999, in UTC.
+- A share is 1 to 1,000, and a flow is at most 10,000,000 L/s. A name is 1 to 64 of a-z, 0-9, - and
+  _. A time is in the years 0 to 9999, in UTC.
 - A turn lasts up to a week, and an allotment or either side of a trade is up to 1,000,000 minutes.
 - One change can save 64 MiB, which is under 250,000 turns giving way if names are at their longest.
   A larger one gets 413 and saves nothing, so the manager has to enter such a supply in parts.

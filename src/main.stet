@@ -1,5 +1,5 @@
 // A service where rice farmers book and trade turns at canal gates. NOTES.md lists what must always
-// hold, and README.md says how each of those rules is checked.
+// hold, and README.md says what's proved and what's only tested.
 
 import cores
 import keys { Keys }
